@@ -1,0 +1,122 @@
+// Reads the owner's file, which holds each version of the menu under the time that it takes effect.
+import unicode
+import ./clock { ClockTime }
+import ./font
+
+pub type Kind = dish | heading | blank
+
+// `name` and `price` are lists of words. Only a dish can have a price.
+pub data Line { kind: Kind, name: List<Text>, price: List<Text> }
+
+pub data Version { time: ClockTime, lines: List<Line> }
+
+pub type Problem =
+  | no_time_yet
+  | bad_time
+  | not_later(ClockTime)
+  | first_has_no_date
+  | empty_heading
+  | missing_letter(Char)
+
+pub type Error = no_versions | on_line(number: Int, problem: Problem)
+
+pub fn Error.message(self) -> Text {
+  :on_line(number, problem) = self else return "there's no version, so begin with a time: @ 07:30"
+  reason: Text = match problem {
+    :no_time_yet => "a version has to begin with its time, as in @ 07:30"
+    :bad_time => "expected a time, as in @ 07:30 or @ 2027-01-07 07:30"
+    :not_later(previous) => "this time has to be later than the one before it, {previous}"
+    :first_has_no_date => "this version has a date, so the first one needs a date too"
+    :empty_heading => "the heading has no words"
+    :missing_letter(letter) => "there's no chalk letter for {letter} (U+{Int(letter).hex(4)})"
+  }
+
+  "line {number}: {reason}"
+}
+
+const blank_line = Line { kind: :blank, name: [], price: [] }
+
+fn has_digit(word: Str) -> Bool { word.bytes.any(byte => byte.is_digit()) }
+
+// Accepts 4, 4.50, £4,50, 3/3.50 and 80p, and a currency sign or a slash by itself.
+fn may_be_in_price(word: Str) -> Bool {
+  amount = if has_digit(word) { word.trim_suffix("p") } else { word }
+  amount.char_list()
+    .all(letter => letter is '0'..='9' | '.' | ',' | '/' | '+' | '$' | '£' | '€' | '¥' | '¢')
+}
+
+// The position of the price's first word, or the number of words if there's no price. Two numbers
+// side by side aren't one price, so "Combo 2 6.50" keeps its 2. The first word is never a price.
+fn price_start(words: [Text]) -> Size {
+  claim result <= words.size
+
+  var start = words.size
+  while start > 1 and may_be_in_price(words[start - 1]) {
+    if start < words.size and has_digit(words[start - 1]) and has_digit(words[start]) { break }
+    start -= 1
+  }
+
+  if words[start..].any(word => has_digit(word)) { start } else { words.size }
+}
+
+fn split_words(text: Str) -> List<Text> {
+  var words = List<Text>()
+  for word in unicode.words(unicode.nfc(text)) {
+    if font.first_missing_letter(word) is some(letter) { fail Problem.missing_letter(letter) }
+    words.push(word)
+  }
+
+  words
+}
+
+pub fn parse_line(text: Str) -> Line {
+  words = split_words(text)
+  if words.is_empty() { return blank_line }
+  if words[0] == "#" {
+    if words.size == 1 { fail Problem.empty_heading }
+    return Line { kind: :heading, name: words[1..], price: [] }
+  }
+
+  start = price_start(words)
+  Line { kind: :dish, name: words[..start], price: words[start..] }
+}
+
+fn parse_time(text: Str, previous: ClockTime?) -> ClockTime {
+  given = clock.parse(text) else fail Problem.bad_time
+  before = previous else return given
+  time = given.on_day_of(before)
+  gap = time.since(before) else fail Problem.first_has_no_date
+  if gap <= 0s { fail Problem.not_later(before) }
+  time
+}
+
+fn add_line(edit versions: List<Version>, text: Str) {
+  if unicode.trim(text).strip_prefix("@") is some(time) {
+    versions.push(Version { time: parse_time(time, versions.last()?.time), lines: [] })
+    return
+  }
+
+  line = parse_line(text)
+  if versions.is_empty() {
+    if line.kind != :blank { fail Problem.no_time_yet }
+    return
+  }
+
+  edit lines = versions[versions.size - 1].lines
+  if line.kind != :blank or not lines.is_empty() { lines.push(line) }
+}
+
+// Returns at least one version, in order of time. Blank lines at either end of one are dropped.
+pub fn parse(text: Str) -> List<Version> {
+  var versions = List<Version>()
+  for index, line in text.lines() {
+    add_line(edit versions, line) catch problem { fail Error.on_line(index + 1, problem) }
+  }
+
+  if versions.is_empty() { fail Error.no_versions }
+  for edit version in versions {
+    while version.lines.last()?.kind == :blank { _ = version.lines.pop() }
+  }
+
+  versions
+}

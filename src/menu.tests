@@ -1,0 +1,51 @@
+fn split(text: Str) -> Text {
+  line = parse_line(text)
+  "{line.name.join(" ")}|{line.price.join(" ")}"
+}
+
+fn complaint(text: Str) -> Text {
+  _ = parse(text) catch e { return e.message() }
+  "accepted"
+}
+
+test "a price is recognized at the end of a dish" {
+  expect split("Tomato  soup\t4.50") == "Tomato soup|4.50"
+  expect split("Scone £3") == "Scone|£3"
+  expect split("Jam 80p") == "Jam|80p"
+  expect split("Tarte 4,50 €") == "Tarte|4,50 €"
+  expect split("Latte 3.00 / 3.50") == "Latte|3.00 / 3.50"
+  expect split("Combo 2 6.50") == "Combo 2|6.50"
+  expect split("#1 special +1") == "#1 special|+1"
+}
+
+test "other lines have no price" {
+  expect split("Ask about cakes ...") == "Ask about cakes ...|"
+  expect split("Open until 5pm") == "Open until 5pm|"
+  expect split("1664") == "1664|"
+  expect split("# 2 for 5") == "2 for 5|"
+}
+
+test "an accent is the same however it was typed" {
+  expect parse_line("Cafe\u{301}") == parse_line("Café")
+}
+
+test "versions keep their inner blank lines, and take the date of the one before" {
+  versions = parse("\n@ 2027-01-07 7:30\r\n\n# Hot\n\nTea 2\n\n@11:00\n")
+  expect versions.map(version => "{version.time}") == ["2027-01-07 07:30", "2027-01-07 11:00"]
+  expect versions[0].lines.map(line => line.kind) == [:heading, :blank, :dish]
+  expect versions[1].lines.is_empty()
+}
+
+test "each mistake is reported with its line" {
+  expect complaint("\n") == "there's no version, so begin with a time: @ 07:30"
+  expect complaint("Tea") == "line 1: a version has to begin with its time, as in @ 07:30"
+  expect complaint("@ noon") == "line 1: expected a time, as in @ 07:30 or @ 2027-01-07 07:30"
+  expect complaint("@ 9:00\n@ {each("9:00", "8:59")}")
+    == "line 2: this time has to be later than the one before it, 09:00"
+  expect complaint("@ 9:00\n@ 2027-01-07 10:00")
+    == "line 2: this version has a date, so the first one needs a date too"
+  expect complaint("@ 9:00\n#") == "line 2: the heading has no words"
+  expect complaint("@ 9:00\nTea\n茶 2") == "line 3: there's no chalk letter for 茶 (U+8336)"
+}
+
+test "any text is either read or refused" (text: Text) { _ = complaint("@ 9:00\n{text}") }
