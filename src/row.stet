@@ -1,0 +1,109 @@
+// One line of the board, and what happens to its words when the menu rewords it.
+import diff
+import unicode
+import ./lettering
+import ./menu { Kind, Line }
+
+// A line's place in the owner's file.
+pub data Source { version: Int, line: Int }
+
+// A word keeps its id from when it's written until it's wiped, and no other word ever has it.
+pub data WordId { source: Source, is_price: Bool, position: Int }
+
+// A word that was replaced is still on the board, but crossed out.
+pub data Word { id: WordId, text: Text, width: Size, is_replaced: Bool = false }
+
+pub data Row {
+  kind: Kind,
+  name: List<Word> = [],
+  price: List<Word> = [],
+  sold_out_in: Int? = none,  // the version that dropped this dish
+}
+
+fn current_texts(words: [Word]) -> List<Text> {
+  words.filter(word => not word.is_replaced).map(word => word.text)
+}
+
+// What the row says, or what it said before it sold out.
+pub fn Row.line(self) -> Line {
+  Line { kind: @kind, name: current_texts(@name), price: current_texts(@price) }
+}
+
+pub fn Row.is_sold_out(self) -> Bool { @sold_out_in is not none }
+
+pub fn total_width(words: [Word]) -> Int { words.sum(word => word.width) }
+
+pub fn Row.width(self) -> Int {
+  gap = if @price.is_empty() { 0 } else { lettering.price_gap }
+  total_width(@name) + gap + total_width(@price)
+}
+
+// What two spellings of one word have in common, such as "Soup," and "soup".
+pub fn word_key(word: Str) -> Text {
+  core = unicode.trim_where(word, letter => unicode.is_punctuation_or_symbol(letter))
+  unicode.name_key(if core.is_empty() { word } else { core })
+}
+
+fn fresh_words(texts: [Text], kind: Kind, source: Source, is_price: Bool) -> List<Word> {
+  var words = List<Word>()
+  for position, text in texts {
+    id = WordId { source, is_price, position }
+    words.push(Word { id, text, width: lettering.word_width(text, kind) })
+  }
+
+  words
+}
+
+// A row in which every word is newly written.
+pub fn Row.fresh(line: Line, source: Source) -> Row {
+  Row {
+    kind: line.kind,
+    name: fresh_words(line.name, line.kind, source, is_price: false),
+    price: fresh_words(line.price, line.kind, source, is_price: true),
+  }
+}
+
+// Returns words that read as `wanted` does, using those that are already `written` where it can.
+// A word that's dropped is crossed out where it stood, until these words next change.
+fn revise_words(written: [Word], wanted: [Word]) -> List<Word> {
+  if current_texts(written) == current_texts(wanted) { return written }
+
+  keys = Set.of(wanted.map(word => word_key(word.text)))
+  var words = List<Word>()
+  for change in diff.items(written.map(word => word.text), wanted.map(word => word.text)) {
+    match change {
+      :same(from, _) => words.push(Word { ..written[from], is_replaced: false })
+      :added(to) => words.push(wanted[to])
+      :removed(from) => {
+        dropped = written[from]
+
+        // Crossing out a word that only moved, or changed its case, would say that it's gone.
+        if not dropped.is_replaced and not keys.has(word_key(dropped.text)) {
+          words.push(Word { ..dropped, is_replaced: true })
+        }
+      }
+    }
+  }
+
+  words
+}
+
+// Changes the row to say `line`, and puts it back on sale. Crossed-out words are wiped if they
+// would make it wider than `max_width`, or if they're in a heading.
+pub fn Row.revised(self, line: Line, source: Source, max_width: Int) -> Row {
+  if @line() == line { return Row { ..self, sold_out_in: none } }
+
+  fresh = Row.fresh(line, source)
+  var row = Row {
+    kind: line.kind,
+    name: revise_words(@name, fresh.name),
+    price: revise_words(@price, fresh.price),
+  }
+
+  if row.width() > max_width { row.price.retain(word => not word.is_replaced) }
+  if row.width() > max_width or row.kind == :heading {
+    row.name.retain(word => not word.is_replaced)
+  }
+
+  row
+}

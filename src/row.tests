@@ -1,0 +1,43 @@
+import ./menu
+
+// Rewords a row through each of the texts. The result shows the version that wrote each word, and
+// has brackets around those that are crossed out.
+fn history(texts: [Str], max_width: Int = 100_000) -> Text {
+  var row = Row.fresh(menu.parse_line(texts[0]), Source { version: 0, line: 0 })
+  for version in 1..texts.size {
+    row = row.revised(menu.parse_line(texts[version]), Source { version, line: 0 }, max_width)
+  }
+
+  (row.name + row.price)
+    .map(word => {
+      shown = "{word.text}:{word.id.source.version}"
+      if word.is_replaced { "[{shown}]" } else { shown }
+    })
+    .join(" ")
+}
+
+fn width_of(text: Str) -> Int {
+  Row.fresh(menu.parse_line(text), Source { version: 0, line: 0 }).width()
+}
+
+test "a new price is written beside the old one, and only the latest old one is kept" {
+  expect history(["Tea 3", "Tea 2"]) == "Tea:0 [3:0] 2:1"
+  expect history(["Tea 3", "Tea 2", "Tea 1"]) == "Tea:0 [2:1] 1:2"
+  expect history(["Tea 3", "Tea 2", "Tea 2", "Tea pot 2"]) == "Tea:0 pot:3 [3:0] 2:1"
+}
+
+test "a price that comes back is uncrossed" {
+  expect history(["Tea 3", "Tea 2", "Tea 3"]) == "Tea:0 3:0 [2:1]"
+}
+
+test "only the words that changed are written" {
+  expect history(["Soup of leek 4", "Soup of pea 4"]) == "Soup:0 of:0 [leek:0] pea:1 4:0"
+  expect history(["Tomato soup", "Roast tomato soup"]) == "Roast:1 tomato:1 soup:0"
+  expect history(["# Morning specials", "# Evening specials"]) == "Evening:1 specials:0"
+}
+
+test "crossed-out words give way when the row is too wide, the price first" {
+  texts = ["Leek pie 4", "Pea pie 5"]
+  expect history(texts, width_of("Leek Pea pie 5")) == "[Leek:0] Pea:1 pie:0 5:1"
+  expect history(texts, width_of("Leek Pea pie 5") - 1) == "Pea:1 pie:0 5:1"
+}
