@@ -1,0 +1,103 @@
+// Decides which row of the board each line of a new version is.
+import ./menu { Line }
+import ./row { Row, word_key }
+import ./sequences
+
+// For each line, the position of its row, or none if the line is new. No row is used twice.
+pub type Origins = List<Size?>
+
+// What a row says, if it isn't crossed out.
+fn on_sale(row: Row) -> Line? {
+  if row.is_sold_out() { none } else { row.line() }
+}
+
+// Comparing the lists as a whole tells identical lines apart by their neighbors.
+fn match_in_order(rows: [Row], lines: [Line]) -> Origins {
+  var origins = List<Size?>.filled(lines.size, none)
+  wanted: List<Line?> = lines.map(line => some(line))
+  for (from, to) in sequences.in_common(rows.map(row => on_sale(row)), wanted) {
+    origins[to] = from
+  }
+
+  origins
+}
+
+fn match_moved(rows: [Row], lines: [Line], edit origins: Origins) {
+  offered = rows.map(row => on_sale(row))
+  for to, line in lines {
+    if origins[to] is not none { continue }
+    for from, said in offered {
+      if said == line and not origins.has(from) {
+        origins[to] = from
+        break
+      }
+    }
+  }
+}
+
+// A line that has no identical row, or a row that has no identical line.
+data Unmatched { position: Size, line: Line, keys: List<Text>, is_sold_out: Bool }
+
+fn Unmatched.new(position: Size, line: Line, is_sold_out: Bool) -> Unmatched {
+  Unmatched { position, line, keys: line.name.map(word => word_key(word)), is_sold_out }
+}
+
+// How surely a line is a changed row, from 0 to 102, or none if it's a different one.
+fn likeness(row: Unmatched, line: Unmatched) -> Int? {
+  if row.line.kind != line.line.kind or line.line.kind == :blank { return none }
+  if row.keys == line.keys {
+    return if row.line == line.line { 102 } else { 101 }
+  }
+
+  if row.is_sold_out { return none }
+
+  shared = min(row.keys.count(key => line.keys.has(key)), line.keys.count(key => row.keys.has(key)))
+  longest = max(row.keys.size, line.keys.size)
+
+  // Half isn't enough for a dish, since "Pea soup" isn't a new name for "Leek soup".
+  is_enough = if line.line.kind == :heading { shared > 0 } else { 2 * shared > longest }
+  if is_enough { 100 * shared / longest } else { none }
+}
+
+data Candidate { from: Size, to: Size, likeness: Int, is_sold_out: Bool }
+
+// Finds the dishes that have a new price, were reworded or are back on sale. The likeliest go
+// first.
+fn match_changed(rows: [Row], lines: [Line], edit origins: Origins) {
+  var taken = Set.of(origins.filter_map(origin => origin)), free_rows = List<Unmatched>()
+  for from, row in rows {
+    if not taken.has(from) {
+      free_rows.push(Unmatched(from, row.line(), row.is_sold_out()))
+    }
+  }
+
+  var candidates = List<Candidate>()
+  for to, line in lines {
+    if origins[to] is not none { continue }
+    wanted = Unmatched(to, line, is_sold_out: false)
+    for free in free_rows {
+      score = likeness(free, wanted) else continue
+      candidates.push(Candidate {
+        from: free.position,
+        to,
+        likeness: score,
+        is_sold_out: free.is_sold_out,
+      })
+    }
+  }
+
+  candidates.sort_by(each => (-each.likeness, each.is_sold_out, (each.from - each.to).abs()))
+  for candidate in candidates {
+    if origins[candidate.to] is none and not taken.has(candidate.from) {
+      origins[candidate.to] = candidate.from
+      _ = taken.add(candidate.from)
+    }
+  }
+}
+
+pub fn match_lines(rows: [Row], lines: [Line]) -> Origins {
+  var origins = match_in_order(rows, lines)
+  match_moved(rows, lines, edit origins)
+  match_changed(rows, lines, edit origins)
+  origins
+}

@@ -1,0 +1,42 @@
+import ./menu
+import ./row { Source }
+
+// Lines are separated by commas, and a row that starts with ~ is sold out. Each line's row is
+// shown by its position, or as + if it has none.
+fn matched(board: Str, version: Str) -> Text {
+  var rows = List<Row>()
+  for text in board.split(',') {
+    fresh =
+      Row.fresh(menu.parse_line(text.trim_prefix("~")), Source { version: 0, line: rows.size })
+    rows.push(Row { ..fresh, sold_out_in: if text.starts_with("~") { 0 } else { none } })
+  }
+
+  origins = match_lines(rows, version.split(',').map(text => menu.parse_line(text)))
+  origins.map(origin => if origin is some(from) { "{from}" } else { "+" }).join(" ")
+}
+
+test "a moved dish is recognized, even with a new price" {
+  expect matched("Tea 2,Pie 4,Bun 1", "Bun 1,Tea 2,Pie 4") == "2 0 1"
+  expect matched("Tea 2,Pie 4,Bun 1", "bun 3,Jam 2,Pie 4") == "2 + 1"
+}
+
+test "identical lines are told apart by their neighbors" {
+  expect matched("# Tea,Large 1,# Coffee,Large 1", "# Tea,# Coffee,Large 1") == "0 2 3"
+}
+
+test "an unchanged dish isn't taken by a line that looks like it" {
+  expect matched("Tea 2,Pie 4,Bun 1", "Pie 4,Bun 1,Tea 3,Tea 2") == "1 2 + 0"
+}
+
+test "a dish is reworded only if most of its words stay" {
+  expect matched("Leek soup 4", "Pea soup 4") == "+"
+  expect matched("Tomato soup 4", "Roast tomato soup 5") == "0"
+  expect matched("Ham and egg pie", "Ham and leek pie,Big ham and egg pie") == "+ 0"
+  expect matched("# Morning specials", "Morning specials,# Evening specials") == "+ 0"
+}
+
+test "a sold-out dish comes back only under its own name" {
+  expect matched("~Ham and egg pie 4", "Ham and egg pie 5") == "0"
+  expect matched("~Ham and egg pie 4", "Ham and leek pie 4") == "+"
+  expect matched("~Tea 2,Tea 2", "Tea {each(2, 3)}") == "1"
+}
