@@ -1,0 +1,107 @@
+// What's on the board between changes, and how each version of the menu changes it.
+import ./matching { Origins }
+import ./menu { Line }
+import ./row { Row, Source }
+import ./sequences
+
+// The room that there is to write in.
+pub data Space { rows: Size, width: Size }
+
+// The rows run down from the top, with no free row between them.
+pub data Board { rows: List<Row> = [] }
+
+// What the board says, leaving out all that's crossed out.
+pub fn Board.reading(self) -> List<Line> {
+  @rows.filter(row => not row.is_sold_out()).map(row => row.line())
+}
+
+// A sold-out dish, and how many of the new version's lines go above it.
+data SoldOut { row: Row, lines_above: Size }
+
+// For lining up the old rows with the new lines. A new heading stands in for one that's gone.
+type Landmark = row(Size) | replaced_heading | new_line
+
+// For each row, how many of the new lines would be above it if it stayed among its neighbors. So a
+// sold-out dish keeps to its own section, and doesn't follow a single dish that moves away.
+fn places_among(rows: [Row], lines: [Line], origins: Origins) -> List<Size> {
+  var destinations = List<Size?>.filled(rows.size, none), after = List<Landmark>()
+  for to, origin in origins {
+    if origin is some(from) {
+      destinations[from] = to
+      after.push(:row(from))
+    } else {
+      after.push(if lines[to].kind == :heading { :replaced_heading } else { :new_line })
+    }
+  }
+
+  before: List<Landmark> = List.filled_by(rows.size, from => {
+    is_replaced = rows[from].kind == :heading and destinations[from] is none
+    if is_replaced { :replaced_heading } else { :row(from) }
+  })
+
+  in_order = Map.of_pairs(sequences.in_common(before, after))
+
+  var places = List<Size>(), place: Size = 0
+  for from, row in rows {
+    places.push(place)
+    if in_order.get(from) is some(to) {
+      place = to + 1
+    } else if destinations[from] is some(to) and (row.kind == :heading or to == place) {
+      place = to + 1
+    }
+  }
+
+  places
+}
+
+// The dishes that none of the lines is, including those that sold out earlier.
+fn sold_out_dishes(rows: [Row], lines: [Line], origins: Origins, version: Int) -> List<SoldOut> {
+  places = places_among(rows, lines, origins)
+  var dishes = List<SoldOut>()
+  for from, row in rows {
+    if row.kind == :dish and not origins.has(from) {
+      crossed = Row { ..row, sold_out_in: row.sold_out_in else version }
+      dishes.push(SoldOut { row: crossed, lines_above: places[from] })
+    }
+  }
+
+  dishes
+}
+
+// Wipes the dishes that have been crossed out longest, from the bottom up, until the rest fit.
+fn make_room(edit dishes: List<SoldOut>, free_rows: Size) {
+  while dishes.size > free_rows {
+    oldest = dishes.filter_map(dish => dish.row.sold_out_in).min()
+    at = dishes.find_last_where(dish => dish.row.sold_out_in == oldest) else panic("one is oldest")
+    _ = dishes.remove(at)
+  }
+}
+
+fn rows_for(rows: [Row], lines: [Line], origins: Origins, version: Int, width: Size) -> List<Row> {
+  var written = List<Row>()
+  for to, line in lines {
+    source = Source { version, line: to }
+    written.push(match origins[to] {
+      some(from) => rows[from].revised(line, source, width)
+      none => Row.fresh(line, source)
+    })
+  }
+
+  written
+}
+
+// The board after it has been changed to say `lines`. Each version needs a higher number than the
+// one before.
+pub fn Board.changed_to(self, lines: [Line], version: Int, space: Space) -> Board {
+  require lines.size <= space.rows
+
+  origins = matching.match_lines(@rows, lines)
+  var sold_out = sold_out_dishes(@rows, lines, origins, version)
+  make_room(edit sold_out, space.rows - lines.size)
+
+  var rows = rows_for(@rows, lines, origins, version, space.width)
+  sold_out.sort_by(dish => dish.lines_above)
+  for dish in reverse sold_out { rows.insert(dish.lines_above, dish.row) }
+
+  Board { rows }
+}
