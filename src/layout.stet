@@ -1,0 +1,113 @@
+// Sizes the board to suit the menu, and gives each word its place.
+import ./board { Board, Space }
+import ./lettering { row_height }
+import ./menu { Line, Version }
+import ./row { Row, Source, Word, WordId, total_width }
+
+type Side = Int where 1 <= it <= 100_000
+
+// The screen's proportions, such as 16:9.
+pub data Shape { across: Side, down: Side }
+
+pub Shape is Shown {
+  fn text(self) -> Text { "{@across}:{@down}" }
+}
+
+pub Shape is FromText {
+  misfit = "must be two numbers from 1 to 100000, such as 16:9"
+
+  fn read(text: Str) -> Shape? {
+    (across, some(down)) = text.cut(':') else return none
+    Shape { across: try Side.of(try across.to_int()), down: try Side.of(try down.to_int()) }
+  }
+}
+
+// The whole picture, and the corner at which its space for writing starts.
+pub data Layout { width: Int, height: Int, left: Int, top: Int, space: Space }
+
+// Even a tiny menu gets a board of this size, so that its letters aren't huge.
+const least_rows = 5
+const least_width = 3000
+
+// The longest line gets this much more, which is enough for a crossed-out price.
+const spare_width = 800
+
+// The margin on each side is one of this many parts of the picture's shorter side.
+const margin_parts = 10
+
+fn line_width(line: Line) -> Int { Row.fresh(line, Source { version: 0, line: 0 }).width() }
+
+// The smallest picture of this shape that holds every version, with rows to spare for sold-out
+// dishes.
+pub fn fit(versions: [Version], shape: Shape, spare_rows: Size) -> Layout {
+  var rows = least_rows, widest = least_width
+  for version in versions {
+    rows = max(rows, version.lines.size + spare_rows)
+    for line in version.lines { widest = max(widest, line_width(line) + spare_width) }
+  }
+
+  // The margin sets the size of everything else, so find the least one that leaves enough inside.
+  shorter = min(shape.across, shape.down)
+  parts_across = margin_parts * shape.across
+  parts_down = margin_parts * shape.down
+  margin = max(
+    (rows * row_height * shorter).ceil_div(parts_down - 2 * shorter),
+    (widest * shorter).ceil_div(parts_across - 2 * shorter),
+  )
+  width = margin * parts_across / shorter
+  height = margin * parts_down / shorter
+
+  // On a wide screen, prices stay near enough to their dishes to be read with them.
+  space = Space {
+    rows: (height - 2 * margin) / row_height,
+    width: min(width - 2 * margin, widest * 5 / 4),
+  }
+
+  left = (width - space.width) / 2
+  Layout { width, height, left, top: (height - space.rows * row_height) / 2, space }
+}
+
+// A word as it's seen on the board. It takes up `width` from `x`, measured from the space's left.
+pub data Mark {
+  id: WordId,
+  text: Text,
+  kind: menu.Kind,
+  row: Size,
+  x: Int,
+  width: Size,
+  is_crossed: Bool,
+}
+
+fn place_words(edit marks: List<Mark>, words: [Word], row: Row, row_number: Size, start: Int) {
+  var x = start
+  for word in words {
+    is_crossed = word.is_replaced or row.is_sold_out()
+    marks.push(Mark {
+      id: word.id,
+      text: word.text,
+      kind: row.kind,
+      row: row_number,
+      x,
+      width: word.width,
+      is_crossed,
+    })
+
+    x += word.width
+  }
+}
+
+// A heading is centered. A dish starts at the left, and its price ends at the right.
+fn place_row(row: Row, row_number: Size, width: Size) -> List<Mark> {
+  var marks = List<Mark>()
+  indent = if row.kind == :heading { (width - row.width()) / 2 } else { 0 }
+  place_words(edit marks, row.name, row, row_number, indent)
+  place_words(edit marks, row.price, row, row_number, width - total_width(row.price))
+  marks
+}
+
+// All the words on the board, in reading order.
+pub fn place(board: Board, width: Size) -> List<Mark> {
+  var marks = List<Mark>()
+  for row_number, row in board.rows { marks.append(place_row(row, row_number, width)) }
+  marks
+}

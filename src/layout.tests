@@ -1,0 +1,31 @@
+test "the board holds every version, on a screen of any shape" (
+  shape: Shape,
+  spare_rows: u8,
+  dishes: u8,
+) {
+  versions = menu.parse(
+    "@ 9:00\nTea 2\n@ 10:00\n" + "A rather long name for a dish 12.50\n".repeat(dishes % 20)
+  )
+  layout = fit(versions, shape, spare_rows)
+  for version in versions {
+    expect version.lines.size + spare_rows <= layout.space.rows
+    expect version.lines.all(line => line_width(line) <= layout.space.width)
+  }
+
+  expect layout.left > 0 and layout.left + layout.space.width < layout.width
+  expect layout.top > 0 and layout.top + layout.space.rows * row_height < layout.height
+  expect (layout.width * shape.down - layout.height * shape.across).abs()
+    < max(shape.across, shape.down)
+}
+
+test "a heading is centered, a dish is on the left and its price on the right" {
+  lines = menu.parse("@ 9:00\n# Hot\n\nMint tea 2")[0].lines
+  marks = place(Board {}.changed_to(lines, 0, Space { rows: 3, width: 5000 }), 5000)
+  [heading, mint, tea, price] = marks else panic("there are four words")
+  expect heading.row == 0 and heading.x == (5000 - heading.width) / 2
+  expect mint.row == 2 and mint.x == 0 and tea.x == mint.width
+  expect price.row == 2 and price.x + price.width == 5000
+}
+
+expect Shape.read("16:9") == Shape { across: 16, down: 9 }
+expect Shape.read(each("16", "0:9", "16:-9", "a:b")) is none
