@@ -1,0 +1,109 @@
+// Works out the erasing, sliding and writing that turn one board into the next, and their order.
+import ./layout { Mark }
+
+pub data Move { from: Mark, to: Mark }
+
+// The marks of one step are all in the same row. The moves of one step all happen at once.
+pub type Step =
+  | wipe(List<Mark>)
+  | uncross(List<Mark>)
+  | cross(List<Mark>)
+  | slide_off(List<Move>)  // out at the side of the board, to get past other rows
+  | slide(List<Move>)
+  | slide_on(List<Move>)  // back from the side, into its new row
+  | write(List<Mark>)
+
+// The marks whose words aren't among `others`.
+fn missing_from(others: [Mark], marks: [Mark]) -> List<Mark> {
+  ids = Set.of(others.map(mark => mark.id))
+  marks.filter(mark => not ids.has(mark.id))
+}
+
+// The words that are on both boards, whether or not they move.
+fn kept_words(before: [Mark], after: [Mark]) -> List<Move> {
+  places = Map.of(after, mark => (mark.id, mark))
+  before.filter_map(from => places.get(from.id).map(to => Move { from, to }))
+}
+
+// The most rows that can slide up or down without passing each other, by their old positions. Of
+// choices that are equally large, it takes the one in which most rows don't move at all.
+fn rows_in_order(kept: [Move]) -> Set<Size> {
+  var rows = kept.map(move => (move.from.row, move.to.row))
+  rows.dedup()
+
+  // For each row, the score of the best run that ends with it, and the row before it in that run.
+  var scores = List<Int>(), previous = List<Size?>()
+  for at, (from, to) in rows {
+    var best: Size? = none, best_score = 0
+    for earlier in 0..at {
+      if rows[earlier].1 < to and scores[earlier] > best_score {
+        best = earlier
+        best_score = scores[earlier]
+      }
+    }
+
+    scores.push(best_score + rows.size + (if from == to { 1 } else { 0 }))
+    previous.push(best)
+  }
+
+  var chosen = Set<Size>(), next = scores.find_max_by(score => score)
+  while next is some(at) {
+    _ = chosen.add(rows[at].0)
+    next = previous[at]
+  }
+
+  chosen
+}
+
+fn by_row(marks: [Mark]) -> List<List<Mark>> {
+  marks.chunks_by(mark => mark.row).map(row => copy row)
+}
+
+// Words that slide together keep their order, so they can't meet. A row that has to pass others
+// leaves the board while they slide.
+fn slides(kept: [Move]) -> List<Step> {
+  in_order = rows_in_order(kept)
+  passing = kept.filter(move => not in_order.has(move.from.row))
+  sliding = kept.filter(move => {
+    in_order.has(move.from.row) and (move.from.row, move.from.x) != (move.to.row, move.to.x)
+  })
+
+  var steps = List<Step>()
+  if not passing.is_empty() { steps.push(:slide_off(passing)) }
+  if not sliding.is_empty() { steps.push(:slide(sliding)) }
+  if not passing.is_empty() { steps.push(:slide_on(passing)) }
+  steps
+}
+
+// Space is cleared first: all the wiping comes before any sliding, and the writing comes last.
+pub fn between(before: [Mark], after: [Mark]) -> List<Step> {
+  kept = kept_words(before, after)
+  uncrossed = kept.filter(move => move.from.is_crossed and not move.to.is_crossed)
+  crossed = kept.filter(move => move.to.is_crossed and not move.from.is_crossed)
+
+  var steps = List<Step>()
+  for row in by_row(missing_from(after, before)) { steps.push(:wipe(row)) }
+  for row in by_row(uncrossed.map(move => move.from)) { steps.push(:uncross(row)) }
+  for row in by_row(crossed.map(move => move.from)) { steps.push(:cross(row)) }
+  steps.append(slides(kept))
+  for row in by_row(missing_from(before, after)) { steps.push(:write(row)) }
+  steps
+}
+
+fn quoted(marks: [Mark]) -> Text { "\"{marks.map(mark => mark.text).join(" ")}\"" }
+
+fn quoted_rows(moves: [Move]) -> Text {
+  by_row(moves.map(move => move.from)).map(row => quoted(row)).join(", ")
+}
+
+pub fn Step.description(self) -> Text {
+  match self {
+    :wipe(marks) => "wipe {quoted(marks)}"
+    :uncross(marks) => "uncross {quoted(marks)}"
+    :cross(marks) => "cross out {quoted(marks)}"
+    :slide_off(moves) => "slide off {quoted_rows(moves)}"
+    :slide(moves) => "slide {quoted_rows(moves)}"
+    :slide_on(moves) => "slide on {quoted_rows(moves)}"
+    :write(marks) => "write {quoted(marks)}"
+  }
+}

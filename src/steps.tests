@@ -1,0 +1,39 @@
+import ./board { Board, Space }
+import ./menu
+
+// The steps of the change to the last of the versions, whose lines are separated by commas.
+fn last_change(versions: [Str], rows: Size = 9) -> Text {
+  space = Space { rows, width: 9000 }
+  var before = Board {}, after = Board {}
+  for version, text in versions {
+    before = after
+    after = before.changed_to(text.split(',').map(line => menu.parse_line(line)), version, space)
+  }
+
+  steps = between(layout.place(before, space.width), layout.place(after, space.width))
+  steps.map(step => step.description()).join("; ")
+}
+
+test "the first version is written a row at a time, and the same again needs no steps" {
+  expect last_change(["# Hot,Tea 2"]) == `write "Hot"; write "Tea 2"`
+  expect last_change(["# Hot,Tea 2", "# Hot,Tea 2"]) == ""
+}
+
+test "an old price is crossed out and slides aside for the new one" {
+  expect last_change(["Tea 2", "Tea 3"]) == `cross out "2"; slide "2"; write "3"`
+}
+
+test "a sold-out dish is crossed out once, and uncrossed if it comes back" {
+  expect last_change(["Tea 2,Pie 4", "Tea 2"]) == `cross out "Pie 4"`
+  expect last_change(["Tea 2,Pie 4", "Tea 2", "Tea 2"]) == ""
+  expect last_change(["Tea 2,Pie 4", "Tea 2", "Tea 2,Pie 4"]) == `uncross "Pie 4"`
+}
+
+test "space is cleared before it's written in" {
+  expect last_change(["A,B,C", "A,B", "D,A,B"], rows: 3) == `wipe "C"; slide "A", "B"; write "D"`
+}
+
+test "a moved dish goes around the others" {
+  expect last_change(["A,B,C", "C,A,B"]) == `slide off "C"; slide "A", "B"; slide on "C"`
+  expect last_change(["A,B,C", "C,B,A"]) == `slide off "A", "C"; slide on "A", "C"`
+}
