@@ -8,7 +8,9 @@ pub const row_height = 420
 pub const price_gap = 200
 
 // The picture's units in one of the font's.
-pub fn scale(kind: Kind) -> F64 { if kind == :heading { 11.5 } else { 10.0 } }
+pub fn scale(kind: Kind) -> F64 {
+  if kind == :heading { 11.5 } else { 10.0 }
+}
 
 // Each word has this much room on both sides, in the font's units, so two of them make a space.
 pub const side_room = 6.0

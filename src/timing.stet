@@ -1,0 +1,50 @@
+// Says when each step happens. Times count from when the picture is opened.
+import ./layout { Mark }
+import ./steps { Step }
+
+pub data Cue { start: Duration, length: Duration, step: Step }
+
+pub fn Cue.end(self) -> Duration { @start + @length }
+
+// One change of the board. Nothing moves from `still_from` until `end`, so that it can be read.
+pub data Scene { start: Duration, cues: List<Cue>, still_from: Duration, end: Duration }
+
+// The hand rests this long before each step.
+const rest = 150ms
+
+// People read about 200 words a minute.
+const time_to_read_a_word = 300ms
+
+fn width_of(marks: [Mark]) -> Int { marks.sum(mark => mark.width) }
+
+fn length_of(step: Step) -> Duration {
+  match step {
+    :wipe(marks) | :uncross(marks) => 400ms + 1ms * (width_of(marks) / 10)
+    :cross(marks) => 200ms + 1ms * (width_of(marks) / 8)
+    :slide_off(_) | :slide(_) | :slide_on(_) => 900ms
+    :write(marks) => 100ms + 1ms * (width_of(marks) * 2 / 5)
+  }
+}
+
+// How many words a step gives people to read.
+fn news_in(step: Step) -> Int {
+  match step {
+    :write(marks) | :cross(marks) | :uncross(marks) => marks.size
+    :slide_on(moves) => moves.size
+    :wipe(_) | :slide_off(_) | :slide(_) => 0
+  }
+}
+
+// Plays the steps one at a time, and then pauses for `least_pause` and the time to read what
+// changed.
+pub fn schedule(steps: [Step], start: Duration, least_pause: Duration) -> Scene {
+  var cues = List<Cue>(), now = start
+  for step in steps {
+    cue = Cue { start: now + rest, length: length_of(step), step }
+    now = cue.end()
+    cues.push(cue)
+  }
+
+  pause = least_pause + time_to_read_a_word * steps.sum(step => news_in(step))
+  Scene { start, cues, still_from: now, end: now + pause }
+}
