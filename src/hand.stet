@@ -31,7 +31,7 @@ pub fn writing(mark: Mark) -> List<Stroke> {
     strokes.push(stroke.map(point => {
       x = lettering.side_room + point.x + offset.x + lean * (middle - point.y)
       y = point.y - middle + offset.y + waver * (phase + point.x / 7.0).sin()
-      vec2(x * scale, y * scale + F64(row_height) / 2.0)
+      vec2(x * scale * lettering.stretch(mark.kind), y * scale + F64(row_height) / 2.0)
     }))
   }
 

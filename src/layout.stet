@@ -30,7 +30,7 @@ const least_rows = 5
 const least_width = 3000
 
 // The longest line gets this much more, which is enough for a crossed-out price.
-const spare_width = 800
+const spare_width = 1000
 
 // The margin on each side is one of this many parts of the picture's shorter side.
 const margin_parts = 10
@@ -60,7 +60,7 @@ pub fn fit(versions: [Version], shape: Shape, spare_rows: Size) -> Layout {
   // On a wide screen, prices stay near enough to their dishes to be read with them.
   space = Space {
     rows: (height - 2 * margin) / row_height,
-    width: min(width - 2 * margin, widest * 5 / 4),
+    width: min(width - 2 * margin, widest * 9 / 8),
   }
 
   left = (width - space.width) / 2

@@ -9,7 +9,12 @@ pub const price_gap = 200
 
 // The picture's units in one of the font's.
 pub fn scale(kind: Kind) -> F64 {
-  if kind == :heading { 11.5 } else { 10.0 }
+  if kind == :heading { 11.5 } else { 10.5 }
+}
+
+// The letters are drawn wider than the font has them, which is easier to read from across a room.
+pub fn stretch(kind: Kind) -> F64 {
+  if kind == :heading { 1.4 } else { 1.2 }
 }
 
 // Each word has this much room on both sides, in the font's units, so two of them make a space.
@@ -17,6 +22,6 @@ pub const side_room = 6.0
 
 // The width of a word and the room on both sides of it.
 pub fn word_width(word: Str, kind: Kind) -> Size {
-  exact = (font.draw_word(word).width + 2.0 * side_room) * scale(kind)
+  exact = (font.draw_word(word).width + 2.0 * side_room) * scale(kind) * stretch(kind)
   Size(exact.ceil().to_int() else panic("a word's width is finite"))
 }

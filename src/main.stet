@@ -5,20 +5,23 @@ import system
 import ./film
 import ./layout { Shape }
 import ./menu
+import ./svg
 
 type Pause = Duration where it >= 0s, "can't be negative"
 type SpareRows = Int where 0 <= it <= 1000
 
-// Animates the versions of a menu on a chalkboard.
+// Writes an animated SVG of a chalkboard that goes through the versions of a menu.
 data Options {
   file: cli.File?,  // the menu's versions, or else standard input
+  out: cli.File?,  // where to save the result, or else standard output
+  plan: Bool,  // list the steps in words, in place of the SVG
   shape: Shape = Shape { across: 16, down: 9 },  // the screen's proportions
   spare: SpareRows = 2,  // rows for sold-out dishes, beyond what the longest version needs
   pause: Pause = 3s,  // the pause after each change, besides the time to read its words
 }
 
 Options is cli.Cli {
-  file as "MENU", shape as "--shape W:H", spare as "--spare ROWS"
+  file as "MENU", out as "-o --out", shape as "--shape W:H", spare as "--spare ROWS"
 }
 
 // The ways that a run can fail. Each one holds the message for the user.
@@ -30,7 +33,16 @@ fn read_menu(file: cli.File?) -> List<menu.Version> {
   menu.parse(text) catch e { fail Failure.bad_menu(e.message()) }
 }
 
+fn check_output_is_not_input(options: Options) {
+  (some(file), some(out)) = (options.file, options.out) else return
+  is_same = io.is_same_file(file.path(), out.path()) catch e { fail Failure.read_failed("{e}") }
+  if is_same {
+    fail Failure.write_failed("saving to {out.text()} would replace the menu")
+  }
+}
+
 fn run(options: Options) {
+  check_output_is_not_input(options)
   versions = read_menu(options.file)
   settings = film.Settings {
     shape: options.shape,
@@ -38,9 +50,10 @@ fn run(options: Options) {
     least_pause: options.pause,
   }
 
-  output = film.make(versions, settings).plan()
-  io.with_stdout(add => add(output)) catch e {
-    fail Failure.write_failed("the output is incomplete: {e.text()}")
+  made = film.make(versions, settings)
+  output = if options.plan { made.plan() } else { svg.draw(made) }
+  io.save_or_print(options.out?.path(), add => add(output)) catch e {
+    fail Failure.write_failed("couldn't write the output: {e.text()}")
   }
 }
 

@@ -1,5 +1,5 @@
 // These tests run the real main on a simulated machine.
-import server/scenarios { CommandResult, run_command, start_command }
+import server/scenarios { CommandResult, read_file, run_command, start_command }
 
 const two_versions = "@ 9:00\nTea 2\nPie 4\n@ 12:00\nTea 3\n"
 
@@ -14,21 +14,38 @@ fn refusal(exit_code: u8, message: Str) -> CommandResult {
 test "the plan lists each step and pause" with scenarios {
   plan = """
     @ 09:00
-        0.1s  write "Tea 2"
-        0.7s  write "Pie 4"
-        1.1s  pause for 4.2s
+        0.2s  write "Tea 2"
+        0.9s  write "Pie 4"
+        1.5s  pause for 4.2s
     @ 12:00
-        5.4s  cross out "2"
-        5.8s  cross out "Pie 4"
-        6.2s  slide "2"
-        7.3s  write "3"
-        7.5s  pause for 4.2s
+        5.9s  cross out "2"
+        6.3s  cross out "Pie 4"
+        6.8s  slide "2"
+        7.9s  write "3"
+        8.4s  pause for 4.2s
 
     """
   with_tool(() => {
-    expect run_command("menu") == CommandResult { stdout: plan }
-    expect run_command("", input: two_versions) == CommandResult { stdout: plan }
-    expect run_command("menu --pause 10s").stdout.ends_with("pause for 11.2s\n")
+    expect run_command("menu --plan") == CommandResult { stdout: plan }
+    expect run_command("--plan", input: two_versions) == CommandResult { stdout: plan }
+    expect run_command("menu --plan --pause 10s").stdout.ends_with("pause for 11.2s\n")
+  })
+}
+
+test "the picture is the same whether it's printed or saved" with scenarios {
+  with_tool(() => {
+    printed = run_command("menu").stdout
+    expect printed.starts_with("<svg ") and printed.contains("<desc>Pie</desc>")
+    expect run_command("menu -o board.svg") == CommandResult {}
+    expect read_file("board.svg") == printed
+  })
+}
+
+test "the picture never replaces the menu, and a bad menu leaves the old picture" with scenarios {
+  with_tool(() => {
+    expect run_command("menu -o ./menu") == refusal(3, "saving to ./menu would replace the menu")
+    expect run_command("-o menu", input: "Tea").exit_code == 1
+    expect read_file("menu") == two_versions
   })
 }
 

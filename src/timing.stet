@@ -9,8 +9,8 @@ pub fn Cue.end(self) -> Duration { @start + @length }
 // One change of the board. Nothing moves from `still_from` until `end`, so that it can be read.
 pub data Scene { start: Duration, cues: List<Cue>, still_from: Duration, end: Duration }
 
-// The hand rests this long before each step.
-const rest = 150ms
+// The hand has this long to reach each step, and to get out of the way after the last.
+pub const rest = 200ms
 
 // People read about 200 words a minute.
 const time_to_read_a_word = 300ms
@@ -45,6 +45,7 @@ pub fn schedule(steps: [Step], start: Duration, least_pause: Duration) -> Scene 
     cues.push(cue)
   }
 
+  now += rest
   pause = least_pause + time_to_read_a_word * steps.sum(step => news_in(step))
   Scene { start, cues, still_from: now, end: now + pause }
 }

@@ -19,7 +19,7 @@ expect_text() {
 }
 
 printf '@ 9:00\nTea 2\nPie 4\n@ 12:00\nTea 3\n' > menu
-expect_exit 0 "$PROGRAM" menu
+expect_exit 0 "$PROGRAM" menu --plan
 expect_text out 'cross out "Pie 4"'
 
 printf '@ 9:00\nCaf\351\n' > latin1
