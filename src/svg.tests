@@ -1,0 +1,162 @@
+// Checks the rules in NOTES.md against what the finished SVG shows.
+import ./film
+import ./menu
+import ./viewer { Picture, Seen }
+
+// A few lines that resemble each other in every way that the matching looks for.
+table Name   | text: Str {
+  blank      | ""
+  morning    | "# Early menu"
+  evening    | "# Late menu"
+  drinks     | "# Sips"
+  tea        | "Tea"
+  jam        | "Jam"
+  bun        | "Bun"
+  ham_pie    | "Ham & egg pie"
+  leek_pie   | "Leek & egg pie"
+  turned_pie | "Egg & ham pie"
+  long_pie   | "Big warm ham & egg pie"
+}
+
+table Price | text: Str {
+  free      | ""
+  low       | "2"
+  high      | "£10.50 / £12.50"
+}
+
+type Lines = List<(Name, Price)> where it.size <= 7
+type Versions = List<Lines> where 1 <= it.size <= 5
+type Spare = Int where 0 <= it <= 2
+
+fn text_of(lines: Lines) -> List<Text> {
+  texts = lines.map(((name, price)) => {
+    if name.text is "" or name.text.starts_with("#") {
+      "{name.text}"
+    } else {
+      "{name.text} {price.text}"
+    }
+  })
+
+  texts.join("\n").trim().lines().map(line => "{line.trim()}")
+}
+
+// The words in each row of the board, down to its last.
+fn rows_at(picture: Picture, now: Duration, layout: Layout) -> List<List<Seen>> {
+  var rows = List<List<Seen>>()
+  for word in picture.at(now.ms()) {
+    expect word.is_finished and (word.y - layout.top) % row_height == 0
+    expect word.ink.left > layout.left and word.ink.right < layout.left + layout.space.width
+    row = (word.y - layout.top) / row_height
+    rows.grow_to(row + 1, [])
+    rows[row].push(word)
+  }
+
+  expect rows.size <= layout.space.rows
+  rows
+}
+
+fn is_all_crossed(row: [Seen]) -> Bool { not row.is_empty() and row.all(word => word.is_crossed) }
+
+fn uncrossed_text(row: [Seen]) -> Text {
+  row.filter(word => not word.is_crossed).map(word => word.text).join(" ")
+}
+
+fn check_reading(rows: [List<Seen>], lines: [Text]) {
+  expect rows.filter(row => not is_all_crossed(row)).map(row => uncrossed_text(row))
+    == lines.map(line => "{line.trim_prefix("# ")}")
+}
+
+fn numbers_in(row: [Seen]) -> List<Int> { row.map(word => word.number) }
+
+fn check_unchanged_lines(before: [List<Seen>], after: [List<Seen>]) {
+  for row in before {
+    text = uncrossed_text(row)
+    if text.is_empty() { continue }
+    were = before.filter(each => uncrossed_text(each) == text).map(each => numbers_in(each))
+    are = after.filter(each => uncrossed_text(each) == text).map(each => numbers_in(each))
+    expect are.count(numbers => were.has(numbers)) == min(were.size, are.size)
+  }
+}
+
+// No two dishes' names differ only in case, so a dish that's still there keeps some of its words.
+fn check_sold_out_dishes(
+  before: [List<Seen>],
+  after: [List<Seen>],
+  headings: [Text],
+  is_full: Bool,
+) {
+  remaining = after.flat_map(row => numbers_in(row))
+  for row in before {
+    if row.is_empty() or headings.has("# {uncrossed_text(row)}") { continue }
+    expect is_full or row.any(word => remaining.has(word.number))
+  }
+
+  for row in after {
+    if is_all_crossed(row) {
+      expect before.any(each => numbers_in(each) == numbers_in(row))
+    }
+  }
+}
+
+fn check_no_overlap(picture: Picture) {
+  for now in picture.risky_moments() {
+    words = picture.at(now)
+    for i, word in words {
+      expect not words[..i].any(other => other.ink.touches(word.ink))
+    }
+  }
+}
+
+fn check_rules(versions: [List<Text>], spare_rows: Size) {
+  var text = ""
+  for minute, lines in versions { text.add("@ 9:{minute.zero_pad(2)}\n{lines.join("\n")}\n") }
+  settings = film.Settings {
+    shape: layout.Shape { across: 16, down: 9 },
+    spare_rows,
+    least_pause: 2s,
+  }
+
+  made = film.make(menu.parse(text), settings)
+  picture = viewer.open(draw(made))
+  check_no_overlap(picture)
+
+  var before = List<List<Seen>>(), headings = List<Text>()
+  for number, lines in versions {
+    scene = made.changes[number].scene
+    expect scene.end - scene.still_from >= 2s
+    expect picture.motions.all(
+      span => span.end <= scene.still_from.ms() or span.start >= scene.end.ms()
+    )
+
+    after = rows_at(picture, scene.still_from, made.layout)
+    check_reading(after, lines)
+    check_unchanged_lines(before, after)
+    check_sold_out_dishes(before, after, headings, is_full: after.size == made.layout.space.rows)
+    before = after
+    headings = lines.filter(line => line.starts_with("#"))
+  }
+}
+
+test "the rules hold for any versions" (versions: Versions, spare_rows: Spare) {
+  set_time_limit(120s)
+  check_rules(versions.map(lines => text_of(lines)), spare_rows)
+}
+
+test "the rules hold for every reordering of four lines, with one of them changed" {
+  set_time_limit(120s)
+  lines: List<Text> = ["# Hot", "Tea 2", "Pie 4", "Bun"]
+  var rest = copy lines, order = List<Text>()
+  for pick in [each(0..4), each(0..3), each(0..2), 0] { order.push(rest.remove(pick)) }
+  changed = order.map(line => line.replace("Pie 4", each("Pie 5", "Jam 4")))
+  check_rules([lines, changed, order, lines], 0)
+}
+
+const example: Str = embed "../examples/cafe.txt"
+
+test "the rules hold for the example" {
+  versions = example.split('@').list()[1..].map(version => {
+    version.trim().lines()[1..].map(line => line.words().list().join(" "))
+  })
+
+  check_rules(versions, each(0, 2))
+}
