@@ -9,6 +9,7 @@ import ./row { WordId }
 import ./scenery { Ink }
 import ./tags
 import ./timing { Cue }
+import ./tools { Track }
 
 // A stroke is one dash, which starts this far along its path and is pulled into view. It's over 1
 // so that the dash's round end is hidden too.
@@ -20,7 +21,7 @@ const crossed_opacity = 0.6
 // that nothing more happens to that.
 data Group { content: Text, strike: Text? = none }
 
-type Canvas { layout: Layout, groups: Map<WordId, Group> = Map() }
+type Canvas { layout: Layout, groups: Map<WordId, Group> = Map(), chalk: Track, eraser: Track }
 
 fn Canvas.corner_of(self, mark: Mark) -> Point {
   vec2(F64(@layout.left + mark.x), F64(@layout.top + mark.row * row_height))
@@ -46,6 +47,7 @@ fn drawn(stroke: TimedStroke, attributes: Str) -> Text {
 }
 
 fn Canvas.write(edit self, gesture: Gesture) {
+  @chalk.follow(gesture, @corner_of(gesture.mark))
   mark = gesture.mark
   place = "translate({tags.pair(@corner_of(mark))})"
   var content = "<g class=\"{ink_of(mark).name}\" transform=\"{place}\" display=\"none\">\n"
@@ -55,12 +57,14 @@ fn Canvas.write(edit self, gesture: Gesture) {
 }
 
 fn Canvas.wipe(edit self, gesture: Gesture) {
+  @eraser.follow(gesture, @corner_of(gesture.mark))
   edit group = @group(gesture.mark)
   group.content.add(tags.animate("opacity", 1.0, 0.0, gesture.start(), gesture.end()))
   group.content.add(tags.hide_at(gesture.end()))
 }
 
 fn Canvas.cross(edit self, gesture: Gesture) {
+  @chalk.follow(gesture, @corner_of(gesture.mark))
   edit group = @group(gesture.mark)
   group.strike = drawn(gesture.strokes[0], " class=\"strike\"")
   group.content.add(
@@ -69,6 +73,7 @@ fn Canvas.cross(edit self, gesture: Gesture) {
 }
 
 fn Canvas.uncross(edit self, gesture: Gesture) {
+  @eraser.follow(gesture, @corner_of(gesture.mark))
   edit group = @group(gesture.mark)
   strike = group.strike.take() else panic("only a crossed-out word is uncrossed")
   group.content.add(
@@ -129,16 +134,18 @@ fn Canvas.words(self) -> Text {
 
 pub fn draw(film: Film) -> Text {
   layout = film.layout
-  var canvas = Canvas { layout }
+  var canvas = Canvas { layout, chalk: Track(:chalk), eraser: Track(:eraser) }
   for change in film.changes {
     for cue in change.scene.cues { canvas.play(cue) }
   }
+
+  in_hand = canvas.eraser.draw(layout) + canvas.chalk.draw(layout)
 
   // The inner <svg> hides what's beside the board, even in a window that's wider than the picture.
   """
     <svg xmlns="http://www.w3.org/2000/svg" viewBox="0 0 {layout.width} {layout.height}" style="background: #1a130d">
     {scenery.definitions()}<svg width="{layout.width}" height="{layout.height}">
-    {scenery.slate(layout)}{canvas.words()}{scenery.frame(layout)}</svg>
+    {scenery.slate(layout)}{canvas.words()}{scenery.frame(layout)}{in_hand}</svg>
     </svg>
 
     """

@@ -160,3 +160,16 @@ test "the rules hold for the example" {
 
   check_rules(versions, each(0, 2))
 }
+
+test "a tool makes one trip to the board for each run of steps that needs it" {
+  settings = film.Settings {
+    shape: layout.Shape { across: 4, down: 3 },
+    spare_rows: 1,
+    least_pause: 2s,
+  }
+
+  svg = draw(film.make(menu.parse("@ 9:00\n# Hot\nTea 2\n@ 9:30\n# Cold\nTea 3"), settings))
+  (eraser, some(chalk)) = svg.cut_text("id=\"chalk\"") else panic("there's no chalk")
+  expect eraser.count(" values=") == 1
+  expect chalk.count(" values=") == 3  // The slide comes between crossing out and writing.
+}

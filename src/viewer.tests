@@ -106,6 +106,11 @@ pub fn open(svg: Str) -> Picture {
     }
   }
 
+  // The chalk and the eraser move too.
+  for line in svg.lines() {
+    if line.contains(" values=") { motions.push(span(line)) }
+  }
+
   Picture { words, motions }
 }
 
