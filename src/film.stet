@@ -1,30 +1,55 @@
 // Takes the board through every version of the menu.
 import ./board { Board }
 import ./clock { ClockTime }
-import ./layout { Layout, Shape }
+import ./layout { Layout, Mark, Shape }
 import ./menu { Version }
 import ./steps
 import ./timing { Scene }
 
-pub data Settings { shape: Shape, spare_rows: Size, least_pause: Duration }
+pub data Settings {
+  shape: Shape,
+  spare_rows: Size,
+  least_pause: Duration,
+  opens_at: ClockTime? = none,  // If this is given, each change waits for its own time.
+}
 
 pub data Change { time: ClockTime, scene: Scene }
 
-pub data Film { layout: Layout, changes: List<Change> }
+// `opening` is what's on the board already when the picture is opened.
+pub data Film { layout: Layout, opening: List<Mark>, changes: List<Change> }
+
+// How long after the picture is opened a version is due. It's negative if that time has passed.
+fn due_after(opens_at: ClockTime, version: ClockTime, first_version: ClockTime) -> Duration {
+  opened = if first_version.date is none {
+    ClockTime { ..opens_at, date: none }
+  } else {
+    opens_at.on_day_of(first_version)
+  }
+
+  version.since(opened) else panic("either every version has a date, or none has")
+}
 
 pub fn make(versions: [Version], settings: Settings) -> Film {
   sizes = layout.fit(versions, settings.shape, settings.spare_rows)
-  var board = Board {}, marks = List<layout.Mark>(), changes = List<Change>(), now = 0s
+  var film = Film { layout: sizes, opening: [], changes: [] }
+  var board = Board {}, marks = List<Mark>(), free_at = 0s
   for number, version in versions {
     board = board.changed_to(version.lines, number, sizes.space)
     next_marks = layout.place(board, sizes.space.width)
-    scene = timing.schedule(steps.between(marks, next_marks), now, settings.least_pause)
-    now = scene.end
-    changes.push(Change { time: version.time, scene })
+    due = settings.opens_at.map(time => due_after(time, version.time, versions[0].time)) else 0s
+    if due < 0s {
+      film.opening = next_marks
+    } else {
+      scene =
+        timing.schedule(steps.between(marks, next_marks), max(due, free_at), settings.least_pause)
+      free_at = scene.end
+      film.changes.push(Change { time: version.time, scene })
+    }
+
     marks = next_marks
   }
 
-  Film { layout: sizes, changes }
+  film
 }
 
 fn seconds(time: Duration) -> Text { "{time.float_seconds().to_fixed(1)}s" }

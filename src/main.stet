@@ -2,6 +2,7 @@
 import cli
 import io
 import system
+import ./clock { ClockTime }
 import ./film
 import ./layout { Shape }
 import ./menu
@@ -15,13 +16,18 @@ data Options {
   file: cli.File?,  // the menu's versions, or else standard input
   out: cli.File?,  // where to save the result, or else standard output
   plan: Bool,  // list the steps in words, in place of the SVG
+  from: ClockTime?,  // run in real time, on a screen that opens the picture at this time
   shape: Shape = Shape { across: 16, down: 9 },  // the screen's proportions
   spare: SpareRows = 2,  // rows for sold-out dishes, beyond what the longest version needs
   pause: Pause = 3s,  // the pause after each change, besides the time to read its words
 }
 
 Options is cli.Cli {
-  file as "MENU", out as "-o --out", shape as "--shape W:H", spare as "--spare ROWS"
+  file as "MENU",
+  out as "-o --out",
+  from as "--from TIME",
+  shape as "--shape W:H",
+  spare as "--spare ROWS"
 }
 
 // The ways that a run can fail. Each one holds the message for the user.
@@ -48,6 +54,7 @@ fn run(options: Options) {
     shape: options.shape,
     spare_rows: options.spare,
     least_pause: options.pause,
+    opens_at: options.from,
   }
 
   made = film.make(versions, settings)

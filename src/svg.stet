@@ -42,18 +42,35 @@ fn ink_of(mark: Mark) -> Ink {
 
 // The start of a path that draws itself.
 fn drawn(stroke: TimedStroke, attributes: Str) -> Text {
-  "<path{attributes} pathLength=\"1\" d=\"{tags.path_data(stroke.points)}\">\n"
+  dash = "pathLength=\"1\" stroke-dasharray=\"1 2\" stroke-dashoffset=\"{undrawn}\""
+  "<path{attributes} {dash} d=\"{tags.path_data(stroke.points)}\">\n"
     + tags.animate("stroke-dashoffset", undrawn, 0.0, stroke.start, stroke.end)
+}
+
+fn Canvas.start_of_group(self, mark: Mark, attributes: Str) -> Text {
+  place = "translate({tags.pair(@corner_of(mark))})"
+  "<g class=\"{ink_of(mark).name}\" transform=\"{place}\" {attributes}>\n"
+    + tags.description(mark.text)
+}
+
+// Adds a word that's there from the start.
+fn Canvas.show(edit self, mark: Mark) {
+  opacity = if mark.is_crossed { crossed_opacity } else { 1.0 }
+  var group = Group { content: @start_of_group(mark, "stroke-opacity=\"{opacity}\"") }
+  outline = hand.writing(mark).map(stroke => tags.path_data(stroke)).join(" ")
+  group.content.add("<path d=\"{outline}\"/>\n")
+  if mark.is_crossed {
+    group.strike = "<path class=\"strike\" d=\"{tags.path_data(hand.strike(mark))}\">\n"
+  }
+
+  @groups[mark.id] = group
 }
 
 fn Canvas.write(edit self, gesture: Gesture) {
   @chalk.follow(gesture, @corner_of(gesture.mark))
-  mark = gesture.mark
-  place = "translate({tags.pair(@corner_of(mark))})"
-  var content = "<g class=\"{ink_of(mark).name}\" transform=\"{place}\" display=\"none\">\n"
-  content.add(tags.description(mark.text) + tags.show_at(gesture.start()))
+  var content = @start_of_group(gesture.mark, "display=\"none\"") + tags.show_at(gesture.start())
   for stroke in gesture.strokes { content.add(drawn(stroke, "") + "</path>\n") }
-  @groups[mark.id] = Group { content }
+  @groups[gesture.mark.id] = Group { content }
 }
 
 fn Canvas.wipe(edit self, gesture: Gesture) {
@@ -121,8 +138,7 @@ fn Canvas.play(edit self, cue: Cue) {
 }
 
 fn Canvas.words(self) -> Text {
-  var svg = "<g id=\"words\" fill=\"none\" stroke-linecap=\"round\" stroke-linejoin=\"round\""
-  svg.add(" stroke-dasharray=\"1 2\" stroke-dashoffset=\"{undrawn}\">\n")
+  var svg = "<g id=\"words\" fill=\"none\" stroke-linecap=\"round\" stroke-linejoin=\"round\">\n"
   for _, group in @groups {
     svg.add(group.content)
     if group.strike is some(strike) { svg.add(strike + "</path>\n") }
@@ -135,6 +151,7 @@ fn Canvas.words(self) -> Text {
 pub fn draw(film: Film) -> Text {
   layout = film.layout
   var canvas = Canvas { layout, chalk: Track(:chalk), eraser: Track(:eraser) }
+  for mark in film.opening { canvas.show(mark) }
   for change in film.changes {
     for cue in change.scene.cues { canvas.play(cue) }
   }

@@ -1,4 +1,5 @@
 // Checks the rules in NOTES.md against what the finished SVG shows.
+import ./clock { ClockTime }
 import ./film
 import ./menu
 import ./viewer { Picture, Seen }
@@ -107,13 +108,22 @@ fn check_no_overlap(picture: Picture) {
   }
 }
 
-fn check_rules(versions: [List<Text>], spare_rows: Size) {
+fn check_pause(picture: Picture, scene: timing.Scene) {
+  expect scene.end - scene.still_from >= 2s
+  expect picture.motions.all(
+    span => span.end <= scene.still_from.ms() or span.start >= scene.end.ms()
+  )
+}
+
+// The versions are a minute apart. If `past` is given, the picture opens after that many of them.
+fn check_rules(versions: [List<Text>], spare_rows: Size, past: Size? = none) {
   var text = ""
   for minute, lines in versions { text.add("@ 9:{minute.zero_pad(2)}\n{lines.join("\n")}\n") }
   settings = film.Settings {
     shape: layout.Shape { across: 16, down: 9 },
     spare_rows,
     least_pause: 2s,
+    opens_at: past.map(minute => ClockTime { date: none, hour: 9, minute }),
   }
 
   made = film.make(menu.parse(text), settings)
@@ -122,16 +132,24 @@ fn check_rules(versions: [List<Text>], spare_rows: Size) {
 
   var before = List<List<Seen>>(), headings = List<Text>()
   for number, lines in versions {
-    scene = made.changes[number].scene
-    expect scene.end - scene.still_from >= 2s
-    expect picture.motions.all(
-      span => span.end <= scene.still_from.ms() or span.start >= scene.end.ms()
-    )
+    skipped = past else 0
+    if number + 1 < skipped { continue }
 
-    after = rows_at(picture, scene.still_from, made.layout)
+    var read_at = 0s
+    if number >= skipped {
+      scene = made.changes[number - skipped].scene
+      check_pause(picture, scene)
+      if past is not none { expect scene.start >= 1m * (number - skipped) }
+      read_at = scene.still_from
+    }
+
+    after = rows_at(picture, read_at, made.layout)
     check_reading(after, lines)
     check_unchanged_lines(before, after)
-    check_sold_out_dishes(before, after, headings, is_full: after.size == made.layout.space.rows)
+    if number >= skipped {
+      check_sold_out_dishes(before, after, headings, is_full: after.size == made.layout.space.rows)
+    }
+
     before = after
     headings = lines.filter(line => line.starts_with("#"))
   }
@@ -140,6 +158,11 @@ fn check_rules(versions: [List<Text>], spare_rows: Size) {
 test "the rules hold for any versions" (versions: Versions, spare_rows: Spare) {
   set_time_limit(120s)
   check_rules(versions.map(lines => text_of(lines)), spare_rows)
+}
+
+test "the rules hold in real time, whenever the picture is opened" (versions: Versions, past: u8) {
+  set_time_limit(120s)
+  check_rules(versions.map(lines => text_of(lines)), 1, past: Int(past) % (versions.size + 1))
 }
 
 test "the rules hold for every reordering of four lines, with one of them changed" {
@@ -158,7 +181,7 @@ test "the rules hold for the example" {
     version.trim().lines()[1..].map(line => line.words().list().join(" "))
   })
 
-  check_rules(versions, each(0, 2))
+  check_rules(versions, each(0, 2), past: each(none, 0, 2, 3))
 }
 
 test "a tool makes one trip to the board for each run of steps that needs it" {

@@ -56,7 +56,7 @@ fn span(line: Str) -> Span {
 
 fn Word.add_ink(edit self, path: Str) {
   half_a_line = 14
-  for point in numbers(path.trim_prefix("M")).chunks(2) {
+  for point in numbers(path.replace("M", "")).chunks(2) {
     box = @ink else Box { left: point[0], top: point[1], right: point[0], bottom: point[1] }
     @ink = Box {
       left: min(box.left, point[0] - half_a_line),
@@ -72,7 +72,7 @@ fn Word.add_animation(edit self, line: Str, is_in_strike: Bool) {
     ("display", false) if attribute(line, "to") == "inline" => @shown_at = time(line, "begin")
     ("display", false) => @hidden_at = time(line, "begin")
     ("stroke-dashoffset", false) => @finished_at = max(@finished_at, span(line).end)
-    ("stroke-dashoffset", true) => @strikes.push(Strike { drawn_at: span(line).end })
+    ("stroke-dashoffset", true) => @strikes[@strikes.size - 1].drawn_at = span(line).end
     ("opacity", true) => @strikes[@strikes.size - 1].gone_at = span(line).end
     ("opacity" | "stroke-opacity", false) => {}
     ("transform", false) => {
@@ -89,13 +89,15 @@ pub fn open(svg: Str) -> Picture {
   var words = List<Word>(), motions = List<Span>(), is_in_strike = false
   for line in between(svg, "<g id=\"words\"", "<rect").lines()[1..] {
     if line.starts_with("<g ") {
-      words.push(Word { place: pair(between(line, "translate(", ")")) })
+      shown_at: Int? = if line.contains("display=\"none\"") { none } else { 0 }
+      words.push(Word { place: pair(between(line, "translate(", ")")), shown_at })
     } else if not line.starts_with("</") {
       edit word = words[words.size - 1]
       if line.starts_with("<desc>") {
         word.text = between(line, "<desc>", "</desc>").replace("&amp;", "&")
       } else if line.starts_with("<path") {
         is_in_strike = line.contains("class=\"strike\"")
+        if is_in_strike { word.strikes.push(Strike { drawn_at: 0 }) }
         word.add_ink(attribute(line, "d"))
       } else {
         word.add_animation(line, is_in_strike)
