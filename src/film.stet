@@ -16,7 +16,7 @@ pub data Settings {
 pub data Change { time: ClockTime, scene: Scene }
 
 // `opening` is what's on the board already when the picture is opened.
-pub data Film { layout: Layout, opening: List<Mark>, changes: List<Change> }
+pub data Film { layout: Layout, opening: List<Mark>, changes: List<Change>, is_preview: Bool }
 
 // How long after the picture is opened a version is due. It's negative if that time has passed.
 fn due_after(opens_at: ClockTime, version: ClockTime, first_version: ClockTime) -> Duration {
@@ -31,7 +31,7 @@ fn due_after(opens_at: ClockTime, version: ClockTime, first_version: ClockTime) 
 
 pub fn make(versions: [Version], settings: Settings) -> Film {
   sizes = layout.fit(versions, settings.shape, settings.spare_rows)
-  var film = Film { layout: sizes, opening: [], changes: [] }
+  var film = Film { layout: sizes, opening: [], changes: [], is_preview: settings.opens_at is none }
   var board = Board {}, marks = List<Mark>(), free_at = 0s
   for number, version in versions {
     board = board.changed_to(version.lines, number, sizes.space)

@@ -41,6 +41,14 @@ test "the picture is the same whether it's printed or saved" with scenarios {
   })
 }
 
+test "a preview shows each version's time, and a board in real time doesn't" with scenarios {
+  with_tool(() => {
+    label = "<desc>{each("09:00", "12:00")}</desc>"
+    expect run_command("menu").stdout.contains(label)
+    expect not run_command("menu --from 8:00").stdout.contains(label)
+  })
+}
+
 test "the picture never replaces the menu, and a bad menu leaves the old picture" with scenarios {
   with_tool(() => {
     expect run_command("menu -o ./menu") == refusal(3, "saving to ./menu would replace the menu")
@@ -53,7 +61,9 @@ test "a mistake gets a message and an exit code" with scenarios {
   with_tool(() => {
     expect run_command("", input: "@ 9:00\n#") == refusal(1, "line 2: the heading has no words")
     expect run_command("x") == refusal(2, "\"x\": no such file or folder")
-    expect run_command("menu {each("--shape 16", "--spare=-1", "--pause=-1s")}").exit_code == 2
+    expect run_command(
+      "menu {each("--shape 16", "--spare=-1", "--pause=-1s", "--from noon")}"
+    ).exit_code == 2
   })
 }
 

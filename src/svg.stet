@@ -5,6 +5,7 @@ import ./font { Point }
 import ./hand { Gesture, TimedStroke }
 import ./layout { Layout, Mark }
 import ./lettering { row_height }
+import ./plate
 import ./row { WordId }
 import ./scenery { Ink }
 import ./tags
@@ -156,13 +157,14 @@ pub fn draw(film: Film) -> Text {
     for cue in change.scene.cues { canvas.play(cue) }
   }
 
+  clock = if film.is_preview { plate.draw(film.changes, layout) } else { "" }
   in_hand = canvas.eraser.draw(layout) + canvas.chalk.draw(layout)
 
   // The inner <svg> hides what's beside the board, even in a window that's wider than the picture.
   """
     <svg xmlns="http://www.w3.org/2000/svg" viewBox="0 0 {layout.width} {layout.height}" style="background: #1a130d">
     {scenery.definitions()}<svg width="{layout.width}" height="{layout.height}">
-    {scenery.slate(layout)}{canvas.words()}{scenery.frame(layout)}{in_hand}</svg>
+    {scenery.slate(layout)}{canvas.words()}{scenery.frame(layout)}{clock}{in_hand}</svg>
     </svg>
 
     """
