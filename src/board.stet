@@ -10,10 +10,10 @@ pub data Space { rows: Size, width: Size }
 // The rows run down from the top, with no free row between them.
 pub data Board { rows: List<Row> = [] }
 
+fn rows_on_sale(rows: [Row]) -> List<Row> { rows.filter(row => not row.is_sold_out()) }
+
 // What the board says, leaving out all that's crossed out.
-pub fn Board.reading(self) -> List<Line> {
-  @rows.filter(row => not row.is_sold_out()).map(row => row.line())
-}
+pub fn Board.reading(self) -> List<Line> { rows_on_sale(@rows).map(row => row.line()) }
 
 // A sold-out dish, and how many of the new version's lines go above it.
 data SoldOut { row: Row, lines_above: Size }
@@ -56,6 +56,8 @@ fn places_among(rows: [Row], lines: [Line], origins: Origins) -> List<Size> {
 
 // The dishes that none of the lines is, including those that sold out earlier.
 fn sold_out_dishes(rows: [Row], lines: [Line], origins: Origins, version: Int) -> List<SoldOut> {
+  claim every dish in result { dish.row.is_sold_out() }
+
   places = places_among(rows, lines, origins)
   var dishes = List<SoldOut>()
   for from, row in rows {
@@ -70,6 +72,8 @@ fn sold_out_dishes(rows: [Row], lines: [Line], origins: Origins, version: Int) -
 
 // Wipes the dishes that have been crossed out longest, from the bottom up, until the rest fit.
 fn make_room(edit dishes: List<SoldOut>, free_rows: Size) {
+  claim every dish in dishes { (old dishes).has(dish) }
+
   while dishes.size > free_rows {
     oldest = dishes.filter_map(dish => dish.row.sold_out_in).min()
     at = dishes.find_last_where(dish => dish.row.sold_out_in == oldest) else panic("one is oldest")
@@ -78,6 +82,9 @@ fn make_room(edit dishes: List<SoldOut>, free_rows: Size) {
 }
 
 fn rows_for(rows: [Row], lines: [Line], origins: Origins, version: Int, width: Size) -> List<Row> {
+  claim result.size == lines.size
+  claim every to, row in result { row.line() == lines[to] and not row.is_sold_out() }
+
   var written = List<Row>()
   for to, line in lines {
     source = Source { version, line: to }
@@ -90,18 +97,31 @@ fn rows_for(rows: [Row], lines: [Line], origins: Origins, version: Int, width: S
   written
 }
 
+fn interleave(on_sale: [Row], take sold_out: List<SoldOut>) -> List<Row> {
+  require on_sale.all(row => not row.is_sold_out()), sold_out.all(dish => dish.row.is_sold_out())
+  claim rows_on_sale(result) == on_sale
+
+  var rows = copy on_sale
+  sold_out.sort_by(dish => dish.lines_above)
+  for dish in reverse sold_out {
+    invariant rows_on_sale(rows) == on_sale
+
+    rows.insert(dish.lines_above, dish.row)
+  }
+
+  rows
+}
+
 // The board after it has been changed to say `lines`. Each version needs a higher number than the
 // one before.
 pub fn Board.changed_to(self, lines: [Line], version: Int, space: Space) -> Board {
   require lines.size <= space.rows
+  claim result.reading() == lines
 
   origins = matching.match_lines(@rows, lines)
   var sold_out = sold_out_dishes(@rows, lines, origins, version)
   make_room(edit sold_out, space.rows - lines.size)
 
-  var rows = rows_for(@rows, lines, origins, version, space.width)
-  sold_out.sort_by(dish => dish.lines_above)
-  for dish in reverse sold_out { rows.insert(dish.lines_above, dish.row) }
-
-  Board { rows }
+  rows = rows_for(@rows, lines, origins, version, space.width)
+  Board { rows: interleave(rows, sold_out) }
 }

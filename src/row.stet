@@ -1,8 +1,8 @@
 // One line of the board, and what happens to its words when the menu rewords it.
-import diff
 import unicode
 import ./lettering
 import ./menu { Kind, Line }
+import ./sequences
 
 // A line's place in the owner's file.
 pub data Source { version: Int, line: Int }
@@ -45,6 +45,8 @@ pub fn word_key(word: Str) -> Text {
 }
 
 fn fresh_words(texts: [Text], kind: Kind, source: Source, is_price: Bool) -> List<Word> {
+  claim result.all(word => not word.is_replaced) and current_texts(result) == texts
+
   var words = List<Word>()
   for position, text in texts {
     id = WordId { source, is_price, position }
@@ -56,6 +58,8 @@ fn fresh_words(texts: [Text], kind: Kind, source: Source, is_price: Bool) -> Lis
 
 // A row in which every word is newly written.
 pub fn Row.fresh(line: Line, source: Source) -> Row {
+  claim result.line() == line and not result.is_sold_out()
+
   Row {
     kind: line.kind,
     name: fresh_words(line.name, line.kind, source, is_price: false),
@@ -66,23 +70,33 @@ pub fn Row.fresh(line: Line, source: Source) -> Row {
 // Returns words that read as `wanted` does, using those that are already `written` where it can.
 // A word that's dropped is crossed out where it stood, until these words next change.
 fn revise_words(written: [Word], wanted: [Word]) -> List<Word> {
+  require wanted.all(word => not word.is_replaced)
+  claim current_texts(result) == current_texts(wanted)
+
   if current_texts(written) == current_texts(wanted) { return written }
 
-  keys = Set.of(wanted.map(word => word_key(word.text)))
-  var words = List<Word>()
-  for change in diff.items(written.map(word => word.text), wanted.map(word => word.text)) {
-    match change {
-      :same(from, _) => words.push(Word { ..written[from], is_replaced: false })
-      :added(to) => words.push(wanted[to])
-      :removed(from) => {
-        dropped = written[from]
-
-        // Crossing out a word that only moved, or changed its case, would say that it's gone.
-        if not dropped.is_replaced and not keys.has(word_key(dropped.text)) {
-          words.push(Word { ..dropped, is_replaced: true })
-        }
-      }
+  kept = sequences.in_common(written.map(word => word.text), wanted.map(word => word.text))
+  var words = copy wanted
+  for (from, to) in kept {
+    invariant words.size == wanted.size
+    invariant every i in 0..words.size {
+      words[i].text == wanted[i].text and not words[i].is_replaced
     }
+
+    words[to] = Word { ..written[from], is_replaced: false }
+  }
+
+  proof filter_all(words, word => not word.is_replaced)
+  proof filter_all(wanted, word => not word.is_replaced)
+
+  // Crossing out a word that only moved, or changed its case, would say that it's gone.
+  keys = Set.of(wanted.map(word => word_key(word.text)))
+  for from, word in reverse written {
+    invariant current_texts(words) == current_texts(wanted)
+
+    if word.is_replaced or keys.has(word_key(word.text)) { continue }
+    place = kept.last_where(pair => pair.0 < from).map(pair => pair.1 + 1) else 0
+    words.insert(place, Word { ..word, is_replaced: true })
   }
 
   words
@@ -91,6 +105,9 @@ fn revise_words(written: [Word], wanted: [Word]) -> List<Word> {
 // Changes the row to say `line`, and puts it back on sale. Crossed-out words are wiped if they
 // would make it wider than `max_width`, or if they're in a heading.
 pub fn Row.revised(self, line: Line, source: Source, max_width: Int) -> Row {
+  claim result.line() == line and not result.is_sold_out()
+  claim if @line() == line { result.name == @name and result.price == @price }
+
   if @line() == line { return Row { ..self, sold_out_in: none } }
 
   fresh = Row.fresh(line, source)
