@@ -1,5 +1,5 @@
 // What's on the board between changes, and how each version of the menu changes it.
-import ./matching { Origins }
+import ./matching { Origins, is_unchanged, on_sale }
 import ./menu { Line }
 import ./row { Row, Source }
 import ./sequences
@@ -84,6 +84,9 @@ fn make_room(edit dishes: List<SoldOut>, free_rows: Size) {
 fn rows_for(rows: [Row], lines: [Line], origins: Origins, version: Int, width: Size) -> List<Row> {
   claim result.size == lines.size
   claim every to, row in result { row.line() == lines[to] and not row.is_sold_out() }
+  claim every to, row in result {
+    if is_unchanged(rows, lines, origins, to) { rows.has(row) }
+  }
 
   var written = List<Row>()
   for to, line in lines {
@@ -97,14 +100,14 @@ fn rows_for(rows: [Row], lines: [Line], origins: Origins, version: Int, width: S
   written
 }
 
-fn interleave(on_sale: [Row], take sold_out: List<SoldOut>) -> List<Row> {
-  require on_sale.all(row => not row.is_sold_out()), sold_out.all(dish => dish.row.is_sold_out())
-  claim rows_on_sale(result) == on_sale
+fn interleave(written: [Row], take sold_out: List<SoldOut>) -> List<Row> {
+  require written.all(row => not row.is_sold_out()), sold_out.all(dish => dish.row.is_sold_out())
+  claim rows_on_sale(result) == written
 
-  var rows = copy on_sale
+  var rows = copy written
   sold_out.sort_by(dish => dish.lines_above)
   for dish in reverse sold_out {
-    invariant rows_on_sale(rows) == on_sale
+    invariant rows_on_sale(rows) == written
 
     rows.insert(dish.lines_above, dish.row)
   }
@@ -117,6 +120,13 @@ fn interleave(on_sale: [Row], take sold_out: List<SoldOut>) -> List<Row> {
 pub fn Board.changed_to(self, lines: [Line], version: Int, space: Space) -> Board {
   require lines.size <= space.rows
   claim result.reading() == lines
+
+  // An unchanged line keeps the very words that it had.
+  claim every line in lines {
+    if @rows.any(row => on_sale(row) == line) {
+      result.rows.any(row => on_sale(row) == line and @rows.has(row))
+    }
+  }
 
   origins = matching.match_lines(@rows, lines)
   var sold_out = sold_out_dishes(@rows, lines, origins, version)

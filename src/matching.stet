@@ -7,12 +7,24 @@ import ./sequences
 pub type Origins = List<Size?>
 
 // What a row says, if it isn't crossed out.
-fn on_sale(row: Row) -> Line? {
+pub fn on_sale(row: Row) -> Line? {
   if row.is_sold_out() { none } else { row.line() }
+}
+
+// Whether the line at `to` is matched with a row that's on sale and says exactly the same.
+pub spec fn is_unchanged(rows: [Row], lines: [Line], origins: [Size?], to: Int) -> Bool {
+  0 <= to < lines.size
+    and to < origins.size
+    and origins[to] is some(from)
+    and from < rows.size
+    and on_sale(rows[from]) == lines[to]
 }
 
 // Comparing the lists as a whole tells identical lines apart by their neighbors.
 fn match_in_order(rows: [Row], lines: [Line]) -> Origins {
+  claim result.size == lines.size
+  claim every to in 0..lines.size { result[to] is none or is_unchanged(rows, lines, result, to) }
+
   var origins = List<Size?>.filled(lines.size, none)
   wanted: List<Line?> = lines.map(line => some(line))
   for (from, to) in sequences.in_common(rows.map(row => on_sale(row)), wanted) {
@@ -23,6 +35,22 @@ fn match_in_order(rows: [Row], lines: [Line]) -> Origins {
 }
 
 fn match_moved(rows: [Row], lines: [Line], edit origins: Origins) {
+  proved require origins.size == lines.size
+  proved require every to in 0..lines.size {
+    origins[to] is none or is_unchanged(rows, lines, origins, to)
+  }
+
+  claim origins.size == lines.size
+  claim every to in 0..lines.size {
+    origins[to] is none or is_unchanged(rows, lines, origins, to)
+  }
+
+  claim every to, line in lines {
+    every from, row in rows {
+      if origins[to] is none and on_sale(row) == line { origins.has(from) }
+    }
+  }
+
   offered = rows.map(row => on_sale(row))
   for to, line in lines {
     if origins[to] is not none { continue }
@@ -64,6 +92,9 @@ data Candidate { from: Size, to: Size, likeness: Int, is_sold_out: Bool }
 // Finds the dishes that have a new price, were reworded or are back on sale. The likeliest go
 // first.
 fn match_changed(rows: [Row], lines: [Line], edit origins: Origins) {
+  claim origins.size == (old origins).size
+  claim every to, origin in old origins { origin is none or origins[to] == origin }
+
   var taken = Set.of(origins.filter_map(origin => origin)), free_rows = List<Unmatched>()
   for from, row in rows {
     if not taken.has(from) {
@@ -96,6 +127,13 @@ fn match_changed(rows: [Row], lines: [Line], edit origins: Origins) {
 }
 
 pub fn match_lines(rows: [Row], lines: [Line]) -> Origins {
+  // An unchanged line is always recognized. If it's listed twice, at least one of them is.
+  claim every line in lines {
+    if rows.any(row => on_sale(row) == line) {
+      any to in 0..lines.size { lines[to] == line and is_unchanged(rows, lines, result, to) }
+    }
+  }
+
   var origins = match_in_order(rows, lines)
   match_moved(rows, lines, edit origins)
   match_changed(rows, lines, edit origins)
