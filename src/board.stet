@@ -15,6 +15,10 @@ fn rows_on_sale(rows: [Row]) -> List<Row> { rows.filter(row => not row.is_sold_o
 // What the board says, leaving out all that's crossed out.
 pub fn Board.reading(self) -> List<Line> { rows_on_sale(@rows).map(row => row.line()) }
 
+spec fn is_crossed_out(row: Row, dish: Row) -> Bool {
+  row.sold_out_in is not none and row.name == dish.name and row.price == dish.price
+}
+
 // A sold-out dish, and how many of the new version's lines go above it.
 data SoldOut { row: Row, lines_above: Size }
 
@@ -57,6 +61,11 @@ fn places_among(rows: [Row], lines: [Line], origins: Origins) -> List<Size> {
 // The dishes that none of the lines is, including those that sold out earlier.
 fn sold_out_dishes(rows: [Row], lines: [Line], origins: Origins, version: Int) -> List<SoldOut> {
   claim every dish in result { dish.row.is_sold_out() }
+  claim every from, row in rows {
+    if row.kind == :dish and not origins.has(from) {
+      result.any(dish => is_crossed_out(dish.row, row))
+    }
+  }
 
   places = places_among(rows, lines, origins)
   var dishes = List<SoldOut>()
@@ -73,6 +82,7 @@ fn sold_out_dishes(rows: [Row], lines: [Line], origins: Origins, version: Int) -
 // Wipes the dishes that have been crossed out longest, from the bottom up, until the rest fit.
 fn make_room(edit dishes: List<SoldOut>, free_rows: Size) {
   claim every dish in dishes { (old dishes).has(dish) }
+  claim if (old dishes).size <= free_rows { dishes == old dishes } else { dishes.size == free_rows }
 
   while dishes.size > free_rows {
     oldest = dishes.filter_map(dish => dish.row.sold_out_in).min()
@@ -103,6 +113,8 @@ fn rows_for(rows: [Row], lines: [Line], origins: Origins, version: Int, width: S
 fn interleave(written: [Row], take sold_out: List<SoldOut>) -> List<Row> {
   require written.all(row => not row.is_sold_out()), sold_out.all(dish => dish.row.is_sold_out())
   claim rows_on_sale(result) == written
+  claim result.size == written.size + (old sold_out).size
+  claim every dish in old sold_out { result.has(dish.row) }
 
   var rows = copy written
   sold_out.sort_by(dish => dish.lines_above)
@@ -125,6 +137,14 @@ pub fn Board.changed_to(self, lines: [Line], version: Int, space: Space) -> Boar
   claim every line in lines {
     if @rows.any(row => on_sale(row) == line) {
       result.rows.any(row => on_sale(row) == line and @rows.has(row))
+    }
+  }
+
+  // A dish that isn't in this version stays, crossed out, unless the board is exactly full.
+  claim result.rows.size <= space.rows
+  claim every from, dish in @rows {
+    if dish.kind == :dish and not matching.match_lines(@rows, lines).has(from) {
+      result.rows.any(row => is_crossed_out(row, dish)) or result.rows.size == space.rows
     }
   }
 
