@@ -78,9 +78,31 @@ pub data Mark {
   is_crossed: Bool,
 }
 
-fn place_words(edit marks: List<Mark>, words: [Word], row: Row, row_number: Size, start: Int) {
-  var x = start
-  for word in words {
+// Each word ends before the later ones start, or is in a row above them.
+spec fn are_apart(marks: [Mark]) -> Bool {
+  every j in 0..marks.size {
+    every i in 0..j {
+      marks[i].row < marks[j].row
+        or (marks[i].row == marks[j].row and marks[i].x + marks[i].width <= marks[j].x)
+    }
+  }
+}
+
+fn place_words(words: [Word], row: Row, row_number: Size, start: Int) -> List<Mark> {
+  claim are_apart(result)
+  claim every mark in result {
+    mark.row == row_number
+      and start <= mark.x
+      and mark.x + mark.width <= start + words.sum(word => word.width)
+  }
+
+  var marks = List<Mark>(), x = start
+  for at, word in words {
+    invariant x == start + words[..at].sum(each => each.width) and x >= start and are_apart(marks)
+    invariant every mark in marks {
+      mark.row == row_number and start <= mark.x and mark.x + mark.width <= x
+    }
+
     is_crossed = word.is_replaced or row.is_sold_out()
     marks.push(Mark {
       id: word.id,
@@ -94,20 +116,35 @@ fn place_words(edit marks: List<Mark>, words: [Word], row: Row, row_number: Size
 
     x += word.width
   }
+
+  marks
 }
 
 // A heading is centered. A dish starts at the left, and its price ends at the right.
 fn place_row(row: Row, row_number: Size, width: Size) -> List<Mark> {
-  var marks = List<Mark>()
+  require row.width() <= width
+  claim are_apart(result)
+  claim every mark in result { mark.row == row_number and 0 <= mark.x <= width - mark.width }
+
   indent = if row.kind == :heading { (width - row.width()) / 2 } else { 0 }
-  place_words(edit marks, row.name, row, row_number, indent)
-  place_words(edit marks, row.price, row, row_number, width - total_width(row.price))
-  marks
+  place_words(row.name, row, row_number, indent)
+    + place_words(row.price, row, row_number, width - total_width(row.price))
 }
 
-// All the words on the board, in reading order.
+// All the words on the board, in reading order. Every row has to fit in `width`.
 pub fn place(board: Board, width: Size) -> List<Mark> {
+  claim are_apart(result)
+  claim every mark in result {
+    mark.row < board.rows.size and 0 <= mark.x <= width - mark.width
+  }
+
   var marks = List<Mark>()
-  for row_number, row in board.rows { marks.append(place_row(row, row_number, width)) }
+  for row_number, row in board.rows {
+    invariant are_apart(marks)
+    invariant every mark in marks { mark.row < row_number and 0 <= mark.x <= width - mark.width }
+
+    marks.append(place_row(row, row_number, width))
+  }
+
   marks
 }

@@ -13,8 +13,23 @@ pub type Step =
   | slide_on(List<Move>)  // back from the side, into its new row
   | write(List<Mark>)
 
+// Clearing is 0, sliding is 1 and writing is 2.
+spec fn stage(step: Step) -> Int {
+  match step {
+    :wipe(_) | :uncross(_) | :cross(_) => 0
+    :slide_off(_) | :slide(_) | :slide_on(_) => 1
+    :write(_) => 2
+  }
+}
+
+spec fn has_word(marks: [Mark], word: Mark) -> Bool {
+  any mark in marks { mark.id == word.id }
+}
+
 // The marks whose words aren't among `others`.
 fn missing_from(others: [Mark], marks: [Mark]) -> List<Mark> {
+  claim every mark in result { not has_word(others, mark) }
+
   ids = Set.of(others.map(mark => mark.id))
   marks.filter(mark => not ids.has(mark.id))
 }
@@ -56,12 +71,18 @@ fn rows_in_order(kept: [Move]) -> Set<Size> {
 }
 
 fn by_row(marks: [Mark]) -> List<List<Mark>> {
+  claim every row in result {
+    every mark in row { marks.has(mark) }
+  }
+
   marks.chunks_by(mark => mark.row).map(row => copy row)
 }
 
 // Words that slide together keep their order, so they can't meet. A row that has to pass others
 // leaves the board while they slide.
 fn slides(kept: [Move]) -> List<Step> {
+  claim every step in result { stage(step) == 1 }
+
   in_order = rows_in_order(kept)
   passing = kept.filter(move => not in_order.has(move.from.row))
   sliding = kept.filter(move => {
@@ -75,19 +96,30 @@ fn slides(kept: [Move]) -> List<Step> {
   steps
 }
 
-// Space is cleared first: all the wiping comes before any sliding, and the writing comes last.
 pub fn between(before: [Mark], after: [Mark]) -> List<Step> {
+  // Space is cleared first: all the wiping comes before any sliding, and the writing comes last.
+  claim every j in 0..result.size {
+    every i in 0..j { stage(result[i]) <= stage(result[j]) }
+  }
+
+  // A word that's on both boards is neither wiped nor written.
+  claim every step in result {
+    match step {
+      :wipe(marks) => every mark in marks { not has_word(after, mark) }
+      :write(marks) => every mark in marks { not has_word(before, mark) }
+      else => true
+    }
+  }
+
   kept = kept_words(before, after)
   uncrossed = kept.filter(move => move.from.is_crossed and not move.to.is_crossed)
   crossed = kept.filter(move => move.to.is_crossed and not move.from.is_crossed)
 
-  var steps = List<Step>()
-  for row in by_row(missing_from(after, before)) { steps.push(:wipe(row)) }
-  for row in by_row(uncrossed.map(move => move.from)) { steps.push(:uncross(row)) }
-  for row in by_row(crossed.map(move => move.from)) { steps.push(:cross(row)) }
-  steps.append(slides(kept))
-  for row in by_row(missing_from(before, after)) { steps.push(:write(row)) }
-  steps
+  wiping = by_row(missing_from(after, before)).map(row => Step.wipe(row))
+  uncrossing = by_row(uncrossed.map(move => move.from)).map(row => Step.uncross(row))
+  crossing = by_row(crossed.map(move => move.from)).map(row => Step.cross(row))
+  writing = by_row(missing_from(before, after)).map(row => Step.write(row))
+  wiping + uncrossing + crossing + slides(kept) + writing
 }
 
 fn quoted(marks: [Mark]) -> Text { "\"{marks.map(mark => mark.text).join(" ")}\"" }

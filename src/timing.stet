@@ -38,6 +38,11 @@ fn news_in(step: Step) -> Int {
 // Plays the steps one at a time, and then pauses for `least_pause` and the time to read what
 // changed.
 pub fn schedule(steps: [Step], start: Duration, least_pause: Duration) -> Scene {
+  claim result.cues.map(cue => cue.step) == steps
+  claim every i in 1..result.cues.size { result.cues[i - 1].end() <= result.cues[i].start }
+  claim every cue in result.cues { start <= cue.start and cue.end() <= result.still_from }
+  claim result.end >= result.still_from + least_pause
+
   var cues = List<Cue>(), now = start
   for step in steps {
     cue = Cue { start: now + rest, length: length_of(step), step }
