@@ -6,19 +6,24 @@ import ./row { Row, Source, Word, WordId, total_width }
 
 type Side = Int where 1 <= it <= 100_000
 
+// No screen is thinner than this, and one that was would have millions of empty rows.
+fn is_screen(across: Side, down: Side) -> Bool { across <= 10 * down and down <= 10 * across }
+
 // The screen's proportions, such as 16:9.
-pub data Shape { across: Side, down: Side }
+pub data Shape { across: Side, down: Side } where is_screen(across, down)
 
 pub Shape is Shown {
   fn text(self) -> Text { "{@across}:{@down}" }
 }
 
 pub Shape is FromText {
-  misfit = "must be two numbers from 1 to 100000, such as 16:9"
+  misfit = "must be like 16:9 or 1080:1920, and between 1:10 and 10:1"
 
   fn read(text: Str) -> Shape? {
-    (across, some(down)) = text.cut(':') else return none
-    Shape { across: try Side.of(try across.to_int()), down: try Side.of(try down.to_int()) }
+    (first, some(second)) = text.cut(':') else return none
+    across = try Side.of(try first.to_int())
+    down = try Side.of(try second.to_int())
+    if is_screen(across, down) { Shape { across, down } } else { none }
   }
 }
 

@@ -28,4 +28,4 @@ test "a heading is centered, a dish is on the left and its price on the right" {
 }
 
 expect Shape.read("16:9") == Shape { across: 16, down: 9 }
-expect Shape.read(each("16", "0:9", "16:-9", "a:b")) is none
+expect Shape.read(each("16", "0:9", "16:-9", "a:b", "1:100000", "11:1")) is none

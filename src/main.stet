@@ -8,7 +8,7 @@ import ./layout { Shape }
 import ./menu
 import ./svg
 
-type Pause = Duration where it >= 0s, "can't be negative"
+type Pause = Duration where 0s <= it <= 24h, "can be 24h at most"
 type SpareRows = Int where 0 <= it <= 1000
 
 // Writes an animated SVG of a chalkboard that goes through the versions of a menu.
@@ -18,7 +18,7 @@ data Options {
   plan: Bool,  // list the steps in words, in place of the SVG
   from: ClockTime?,  // run in real time, on a screen that opens the picture at this time
   shape: Shape = Shape { across: 16, down: 9 },  // the screen's proportions
-  spare: SpareRows = 2,  // rows for sold-out dishes, beyond what the longest version needs
+  spare: SpareRows = 2,  // the least extra rows, for sold-out dishes
   pause: Pause = 3s,  // the pause after each change, besides the time to read its words
 }
 

@@ -62,7 +62,7 @@ test "a mistake gets a message and an exit code" with scenarios {
     expect run_command("", input: "@ 9:00\n#") == refusal(1, "line 2: the heading has no words")
     expect run_command("x") == refusal(2, "\"x\": no such file or folder")
     expect run_command(
-      "menu {each("--shape 16", "--spare=-1", "--pause=-1s", "--from noon")}"
+      "menu {each("--shape 16", "--spare=-1", "--pause=-1s", "--pause 25h", "--from noon")}"
     ).exit_code == 2
   })
 }

@@ -1,0 +1,30 @@
+#!/bin/sh
+# Runs the built program on menus far larger than a café's.
+set -e
+
+# Prints $1 versions of $2 dishes. In each, a fifth of the dishes are new and the rest cost more.
+menu() {
+  awk -v versions="$1" -v dishes="$2" 'BEGIN {
+    for (v = 0; v < versions; v++) {
+      printf "@ %d:%02d\n", v / 60, v % 60
+      for (d = 0; d < dishes; d++) printf "Dish no%d %d.50\n", d + v * dishes / 5, v + 1
+    }
+  }'
+}
+
+# Checks the number of words that the picture ever shows, and that it's complete.
+expect_words() {
+  count=$(grep -c '^<g class=' board.svg)
+  [ "$count" = "$1" ] || { echo "expected $1 words, but got $count"; exit 1; }
+  [ "$(tail -n 1 board.svg)" = '</svg>' ]
+}
+
+menu 1000 20 | "$PROGRAM" -o board.svg
+expect_words $((20 * 3 + 999 * (4 * 3 + 16)))
+
+menu 3 2000 | "$PROGRAM" --shape 1:10 -o board.svg
+expect_words $((2000 * 3 + 2 * (400 * 3 + 1600)))
+
+awk 'BEGIN { print "@ 9:00"; for (w = 0; w < 5000; w++) printf "word "; print "" }' > wide
+"$PROGRAM" wide --shape 1:10 -o board.svg
+expect_words 5000
