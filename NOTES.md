@@ -5,6 +5,9 @@
   version leaves out counts as sold out.
 - **When is a crossed-out dish's space needed?** Here, only when the board has no free row left.
   Until then the other lines slide to make room.
+- **When is a similar line the same dish?** Here, when more than half of the words in the longer
+  name are in both. So "Ham and egg pie" to "Leek and egg pie" crosses out only "Ham", while "Leek
+  soup" to "Pea soup" crosses out the whole dish.
 - **Are the times real?** Both readings are offered. The changes normally play one after another,
   and `--from` makes each wait for its time.
 
@@ -14,3 +17,26 @@
 3. Nothing is written over other words, slides through them or is left off the edge of the board.
 4. A sold-out dish stays on the board, crossed out, until its space is needed.
 5. After each change, the board holds still for long enough to read it.
+
+## Other rules
+- The board is one column. Its writing is sized so that every version fits, and lines never wrap.
+- A full board wipes the dish that sold out first, or the lowest of those. A dish that's dropped when
+  there's no room for it is wiped without being crossed out.
+- A sold-out dish that returns under the same name is uncrossed, and not rewritten.
+- An old price stays, crossed out, until the price changes again or the line needs the room. The
+  same goes for words dropped from a name. A word that only changes its case, its punctuation or its
+  order in the name is wiped and rewritten.
+- Headings are never crossed out. They're wiped, apart from words that a new heading shares.
+- A dish that has to pass others slides out at the right, and back in at its new row.
+- A price is digits with `. , / +`, a currency sign or a final `p`, as in `3.00 / 3.50` or `80p`.
+  Headings have none.
+- A blank line inside a version takes a row. Runs of spaces count as one.
+- A pause lasts `--pause` (3s unless given, 24h at most), and 0.3s more for each word that was
+  written, crossed out, uncrossed or brought back in from the side.
+- The picture plays once, and stays on the last version. A preview shows each version's time on the
+  frame.
+- With `--from`, earlier versions are already on the board. A change starts at its time, or when
+  the pause before it ends. A `--from` with no date is on the first version's day, and its date is
+  ignored if the menu has none. Clock changes for summer time aren't allowed for.
+- `--shape` has to be between 1:10 and 10:1.
+- The same menu and options always give the same picture, and `-o` never replaces the menu's file.
