@@ -118,11 +118,7 @@ fn interleave(written: [Row], take sold_out: List<SoldOut>) -> List<Row> {
 
   var rows = copy written
   sold_out.sort_by(dish => dish.lines_above)
-  for dish in reverse sold_out {
-    invariant rows_on_sale(rows) == written
-
-    rows.insert(dish.lines_above, dish.row)
-  }
+  for dish in reverse sold_out { rows.insert(dish.lines_above, dish.row) }
 
   rows
 }

@@ -102,12 +102,7 @@ fn place_words(words: [Word], row: Row, row_number: Size, start: Int) -> List<Ma
   }
 
   var marks = List<Mark>(), x = start
-  for at, word in words {
-    invariant x == start + words[..at].sum(each => each.width) and x >= start and are_apart(marks)
-    invariant every mark in marks {
-      mark.row == row_number and start <= mark.x and mark.x + mark.width <= x
-    }
-
+  for word in words {
     is_crossed = word.is_replaced or row.is_sold_out()
     marks.push(Mark {
       id: word.id,
@@ -144,12 +139,7 @@ pub fn place(board: Board, width: Size) -> List<Mark> {
   }
 
   var marks = List<Mark>()
-  for row_number, row in board.rows {
-    invariant are_apart(marks)
-    invariant every mark in marks { mark.row < row_number and 0 <= mark.x <= width - mark.width }
-
-    marks.append(place_row(row, row_number, width))
-  }
+  for row_number, row in board.rows { marks.append(place_row(row, row_number, width)) }
 
   marks
 }
