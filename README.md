@@ -41,7 +41,7 @@ These are about the board and the steps that the program plans, for every menu.
   written.
 - A dish that isn't matched with a line of the new version stays, crossed out, unless the board is
   full. Matching a repriced or reworded dish is only tested.
-- Between changes, no two words' places overlap, and all are on the board. That a row is narrow
+- Between changes, every word has a place on the board, and no two overlap. That a row is narrow
   enough, and a version short enough, is checked on every run.
 - All wiping comes before any sliding, and writing comes last. The steps happen one at a time, and
   the pause follows them.

@@ -1,5 +1,5 @@
 // What's on the board between changes, and how each version of the menu changes it.
-import ./matching { Origins, is_unchanged, on_sale }
+import ./matching { Origins, is_unchanged }
 import ./menu { Line }
 import ./row { Row, Source }
 import ./sequences
@@ -14,6 +14,8 @@ fn rows_on_sale(rows: [Row]) -> List<Row> { rows.filter(row => not row.is_sold_o
 
 // What the board says, leaving out all that's crossed out.
 pub fn Board.reading(self) -> List<Line> { rows_on_sale(@rows).map(row => row.line()) }
+
+spec fn says(row: Row, line: Line) -> Bool { row.sold_out_in is none and row.line() == line }
 
 spec fn is_crossed_out(row: Row, dish: Row) -> Bool {
   row.sold_out_in is not none and row.name == dish.name and row.price == dish.price
@@ -119,7 +121,6 @@ fn interleave(written: [Row], take sold_out: List<SoldOut>) -> List<Row> {
   var rows = copy written
   sold_out.sort_by(dish => dish.lines_above)
   for dish in reverse sold_out { rows.insert(dish.lines_above, dish.row) }
-
   rows
 }
 
@@ -131,8 +132,8 @@ pub fn Board.changed_to(self, lines: [Line], version: Int, space: Space) -> Boar
 
   // An unchanged line keeps the very words that it had.
   claim every line in lines {
-    if @rows.any(row => on_sale(row) == line) {
-      result.rows.any(row => on_sale(row) == line and @rows.has(row))
+    if @rows.any(row => says(row, line)) {
+      result.rows.any(row => says(row, line) and @rows.has(row))
     }
   }
 

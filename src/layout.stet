@@ -93,7 +93,19 @@ spec fn are_apart(marks: [Mark]) -> Bool {
   }
 }
 
+// What's seen of each word in a row, whatever its place.
+spec fn looks_of(words: [Word], row: Row) -> [(WordId, Text, Size, Bool)] {
+  words.map(
+    word => (word.id, word.text, word.width, word.is_replaced or row.sold_out_in is not none)
+  )
+}
+
+spec fn looks(marks: [Mark]) -> [(WordId, Text, Size, Bool)] {
+  marks.map(mark => (mark.id, mark.text, mark.width, mark.is_crossed))
+}
+
 fn place_words(words: [Word], row: Row, row_number: Size, start: Int) -> List<Mark> {
+  claim looks(result) == looks_of(words, row)
   claim are_apart(result)
   claim every mark in result {
     mark.row == row_number
@@ -123,6 +135,7 @@ fn place_words(words: [Word], row: Row, row_number: Size, start: Int) -> List<Ma
 // A heading is centered. A dish starts at the left, and its price ends at the right.
 fn place_row(row: Row, row_number: Size, width: Size) -> List<Mark> {
   require row.width() <= width
+  claim looks(result) == looks_of(row.name + row.price, row)
   claim are_apart(result)
   claim every mark in result { mark.row == row_number and 0 <= mark.x <= width - mark.width }
 
@@ -133,6 +146,7 @@ fn place_row(row: Row, row_number: Size, width: Size) -> List<Mark> {
 
 // All the words on the board, in reading order. Every row has to fit in `width`.
 pub fn place(board: Board, width: Size) -> List<Mark> {
+  claim looks(result) == board.rows.flat_map(row => looks_of(row.name + row.price, row))
   claim are_apart(result)
   claim every mark in result {
     mark.row < board.rows.size and 0 <= mark.x <= width - mark.width
@@ -140,6 +154,5 @@ pub fn place(board: Board, width: Size) -> List<Mark> {
 
   var marks = List<Mark>()
   for row_number, row in board.rows { marks.append(place_row(row, row_number, width)) }
-
   marks
 }
