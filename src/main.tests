@@ -32,6 +32,100 @@ test "the plan lists each step and pause" with scenarios {
   })
 }
 
+// The plan for the last of these versions. Each also has a long line, which leaves room for old
+// prices.
+fn last_change(versions: [Str]) -> Text {
+  var input = ""
+  for hour, lines in versions {
+    input.add("@ {hour}:00\n{lines}\nEggs on sourdough toast with chilli £6.80\n")
+  }
+
+  ran = run_command("--plan --from {versions.size - 1}:00", input)
+  expect ran.exit_code == 0 and ran.stderr == ""
+  ran.stdout.lines()[1..].map(line => line.trim()).join("\n")
+}
+
+test "prices side by side are replaced, and the dish's name stays" with scenarios {
+  plan = """
+    0.2s  cross out "£3.00 £3.50"
+    0.8s  slide "£3.00 £3.50"
+    1.9s  write "£2.40 £2.90"
+    3.0s  pause for 4.2s
+    """
+  with_tool(() => {
+    expect last_change(["Latte £3.00 £3.50", "Latte £2.40 £2.90"]) == plan
+  })
+}
+
+test "a price that stays beside a new one is kept" with scenarios {
+  plan = """
+    0.2s  cross out "£3.00"
+    0.7s  slide "£3.00"
+    1.8s  write "£2.40"
+    2.5s  pause for 3.6s
+    """
+  with_tool(() => {
+    expect last_change(["Latte £3.00 £3.50", "Latte £2.40 £3.50"]) == plan
+  })
+}
+
+test "a dish can have three prices" with scenarios {
+  plan = """
+    0.2s  cross out "3,20 3,70 4,00"
+    0.9s  slide "3,20 3,70 4,00"
+    2.0s  write "2,70 3,10 3,50"
+    3.1s  pause for 4.8s
+    """
+  with_tool(() => {
+    expect last_change(["Mocha 3,20 3,70 4,00", "Mocha 2,70 3,10 3,50"]) == plan
+  })
+}
+
+test "prices side by side can be in pence or in whole pounds" with scenarios {
+  plan = """
+    0.2s  cross out "80p 95p"
+    0.8s  cross out "£3 £4"
+    1.3s  slide "80p 95p", "£3 £4"
+    2.4s  write "60p 75p"
+    3.2s  write "£1 £2"
+    3.9s  pause for 5.4s
+    """
+  with_tool(() => {
+    expect last_change(["Tea 80p 95p\nChai £3 £4", "Tea 60p 75p\nChai £1 £2"]) == plan
+  })
+}
+
+test "a second price is written beside the first" with scenarios {
+  plan = """
+    0.2s  slide "£2.00"
+    1.3s  write "£2.50"
+    2.0s  pause for 3.3s
+    """
+  with_tool(() => { expect last_change(["Tea £2.00", "Tea £2.00 £2.50"]) == plan })
+}
+
+test "a sold-out dish comes back with two new prices" with scenarios {
+  plan = """
+    0.2s  uncross "Latte"
+    0.9s  slide "£3.00 £3.50"
+    2.0s  write "£2.40 £2.90"
+    3.0s  pause for 3.9s
+    """
+  with_tool(() => {
+    expect last_change(["Latte £3.00 £3.50", "", "Latte £2.40 £2.90"]) == plan
+  })
+}
+
+test "a bare number before the price is part of the name" with scenarios {
+  plan = """
+    0.2s  cross out "Combo 2 6.50"
+    0.9s  slide "Eggs on sourdough toast with chilli £6.80"
+    2.0s  write "Combo 3 6.50"
+    3.1s  pause for 4.8s
+    """
+  with_tool(() => { expect last_change(["Combo 2 6.50", "Combo 3 6.50"]) == plan })
+}
+
 test "the picture is the same whether it's printed or saved" with scenarios {
   with_tool(() => {
     printed = run_command("menu").stdout
