@@ -116,7 +116,7 @@ fn check_pause(picture: Picture, scene: timing.Scene) {
 }
 
 // The versions are a minute apart. If `past` is given, the picture opens after that many of them.
-fn check_rules(versions: [List<Text>], spare_rows: Size, past: Size? = none) {
+fn film_of(versions: [List<Text>], spare_rows: Size, past: Size? = none) -> Film {
   var text = ""
   for minute, lines in versions { text.add("@ 9:{minute.zero_pad(2)}\n{lines.join("\n")}\n") }
   settings = film.Settings {
@@ -126,7 +126,11 @@ fn check_rules(versions: [List<Text>], spare_rows: Size, past: Size? = none) {
     opens_at: past.map(minute => ClockTime { date: none, hour: 9, minute }),
   }
 
-  made = film.make(menu.parse(text), settings)
+  film.make(menu.parse(text), settings)
+}
+
+fn check_rules(versions: [List<Text>], spare_rows: Size, past: Size? = none) {
+  made = film_of(versions, spare_rows, past)
   picture = viewer.open(draw(made))
   check_no_overlap(picture)
 
@@ -172,6 +176,51 @@ test "the rules hold for every reordering of four lines, with one of them change
   for pick in [each(0..4), each(0..3), each(0..2), 0] { order.push(rest.remove(pick)) }
   changed = order.map(line => line.replace("Pie 4", each("Pie 5", "Jam 4")))
   check_rules([lines, changed, order, lines], 0)
+}
+
+// Some of these names end in something like a price.
+table Dish | text: Str {
+  latte    | "Latte"
+  combo    | "Combo 2"
+  cola     | "Cola 0.33l"
+  beer     | "1664"
+  feast    | "Feast £20 4"
+  wine     | "Red wine 12.5"
+}
+
+table Amount | text: Str {
+  pounds     | "£3"
+  euros      | "4€"
+  dollars    | "$4.5"
+  yen        | "¥1,200"
+  cents      | "50¢"
+  pence      | "80p"
+  point      | "2.40"
+  comma      | "13,70"
+}
+
+type Amounts = List<Amount> where 1 <= it.size <= 4
+type Prices = List<(Amounts, Bool)> where 2 <= it.size <= 4
+
+test "a dish whose prices alone change keeps its name" (dish: Dish, drawn_prices: Prices) {
+  set_time_limit(120s)
+  prices = drawn_prices.map(((amounts, has_slashes)) => {
+    amounts.map(amount => amount.text).join(if has_slashes { " / " } else { " " })
+  })
+
+  versions: List<List<Text>> = prices.map(price => ["{dish.text} {price}"])
+  check_rules(versions, 2)
+
+  made = film_of(versions, 2)
+  picture = viewer.open(draw(made))
+  boards = made.changes.map(change => rows_at(picture, change.scene.still_from, made.layout))
+  first_name = boards[0][0].filter(word => word.color == "dish")
+  expect uncrossed_text(first_name) == dish.text
+  for number, rows in boards {
+    expect rows.size == 1
+    expect rows[0].filter(word => word.color == "dish") == first_name
+    expect uncrossed_text(rows[0].filter(word => word.color == "price")) == prices[number]
+  }
 }
 
 const example: Str = embed "../examples/cafe.txt"

@@ -13,6 +13,7 @@ pub data Strike { drawn_at: Int, gone_at: Int? = none }
 
 pub data Word {
   text: Text = "",
+  color: Text,
   place: (Int, Int),
   ink: Box? = none,
   shown_at: Int? = none,
@@ -28,6 +29,7 @@ pub data Picture { words: List<Word>, motions: List<Span> }
 pub data Seen {
   number: Int,
   text: Text,
+  color: Text,
   x: Int,
   y: Int,
   ink: Box,
@@ -90,7 +92,8 @@ pub fn open(svg: Str) -> Picture {
   for line in between(svg, "<g id=\"words\"", "<rect").lines()[1..] {
     if line.starts_with("<g ") {
       shown_at: Int? = if line.contains("display=\"none\"") { none } else { 0 }
-      words.push(Word { place: pair(between(line, "translate(", ")")), shown_at })
+      color = attribute(line, "class")
+      words.push(Word { color, place: pair(between(line, "translate(", ")")), shown_at })
     } else if not line.starts_with("</") {
       edit word = words[words.size - 1]
       if line.starts_with("<desc>") {
@@ -139,6 +142,7 @@ pub fn Picture.at(self, now: Int) -> List<Seen> {
     seen.push(Seen {
       number,
       text: word.text,
+      color: word.color,
       x,
       y,
       ink: Box {
