@@ -17,6 +17,7 @@
 3. Nothing is written over other words, slides through them or is left off the edge of the board.
 4. A sold-out dish stays on the board, crossed out, until its space is needed.
 5. After each change, the board holds still for long enough to read it.
+6. A dish whose prices alone change keeps its name as written, and is never shown as sold out.
 
 ## Other rules
 - The board is one column. Its writing is sized so that every version fits, and lines never wrap.
@@ -29,7 +30,7 @@
 - Headings are never crossed out. They're wiped, apart from words that a new heading shares.
 - A dish that has to pass others slides out at the right, and back in at its new row.
 - A price is digits with `. , / +`, a currency sign or a final `p`, as in `3.00 / 3.50` or `80p`.
-  Headings have none.
+  Prices side by side count as one price of several words.
 - A blank line inside a version takes a row. Runs of spaces count as one.
 - A pause lasts `--pause` (3s unless given, 24h at most), and 0.3s more for each word that was
   written, crossed out, uncrossed or brought back in from the side.

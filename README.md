@@ -29,6 +29,14 @@ the end of a dish is its price. To mark a dish as sold out, leave it out.
     # Specials
     Porridge with honey  £3.90
 
+A dish can have several prices side by side, as in `Latte £3.00 £3.50`. Each one before the last
+needs a currency sign, a final `p`, or an ending of `.` or `,` and exactly two digits. Any other
+number there stays in the name, with all before it, so `Combo 2 6.50 7.50` is named "Combo 2". A
+line's first word is never a price, and headings have none. There are some limits:
+- `Latte 3 4` needs a slash, as in `Latte 3 / 4`, or the 3 is part of the name.
+- A volume needs its unit, as in `Cola 0.33l 2.50`, or the 0.33 is a price.
+- `35kr` or `£4/cup` isn't read as a price.
+
 Times have to rise. For several days, date the first version and each that starts a new day, as in
 `@ 2027-01-07 07:30`. The letters cover ASCII, most European accents, and signs such as £ € ¥ ½ ♥.
 Any other character is refused, with its line's number.

@@ -38,21 +38,34 @@ const blank_line = Line { kind: :blank, name: [], price: [] }
 
 fn has_digit(word: Str) -> Bool { word.bytes.any(byte => byte.is_digit()) }
 
+fn is_currency_sign(letter: Char) -> Bool { letter is '$' | '£' | '€' | '¥' | '¢' }
+
 // Accepts 4, 4.50, £4,50, 3/3.50 and 80p, and a currency sign or a slash by itself.
 fn may_be_in_price(word: Str) -> Bool {
   amount = if has_digit(word) { word.trim_suffix("p") } else { word }
   amount.char_list()
-    .all(letter => letter is '0'..='9' | '.' | ',' | '/' | '+' | '$' | '£' | '€' | '¥' | '¢')
+    .all(letter => letter is '0'..='9' | '.' | ',' | '/' | '+' or is_currency_sign(letter))
 }
 
-// The position of the price's first word, or the number of words if there's no price. Two numbers
-// side by side aren't one price, so "Combo 2 6.50" keeps its 2. The first word is never a price.
+// Accepts £3, 80p, 3.50 and 3,50, but not 3 or 3.5, which could be a count or a size.
+fn is_written_as_money(number: Str) -> Bool {
+  letters = number.char_list()
+  letters.any(letter => is_currency_sign(letter))
+    or number.ends_with("p")
+    or letters.last_items(3) is ['.' | ',', '0'..='9', '0'..='9']
+}
+
+// The position of the price's first word, or the number of words if there's no price. A number
+// directly before another has to be written as money, so "Combo 2 6.50 7.50" keeps its 2. The first
+// word is never a price.
 fn price_start(words: [Text]) -> Size {
   claim result <= words.size
 
   var start = words.size
   while start > 1 and may_be_in_price(words[start - 1]) {
-    if start < words.size and has_digit(words[start - 1]) and has_digit(words[start]) { break }
+    word = words[start - 1]
+    is_before_number = start < words.size and has_digit(words[start])
+    if is_before_number and has_digit(word) and not is_written_as_money(word) { break }
     start -= 1
   }
 

@@ -18,11 +18,39 @@ test "a price is recognized at the end of a dish" {
   expect split("#1 special +1") == "#1 special|+1"
 }
 
+test "a number written as money joins the price that it stands before" {
+  money = each("£3", "3€", "$3", "¥300", "50¢", "80p", "+50p", "3.00", "3,00", ".50", "1,200.00")
+  expect split("Latte {money} 4") == "Latte|{money} 4"
+  expect split("Latte {money} {money} {money} 4 €") == "Latte|{money} {money} {money} 4 €"
+  expect split("Latte 2 / {money} 4") == "Latte|2 / {money} 4"
+}
+
+test "any other number there stays in the name, with all before it" {
+  other = each("3", "300", "3.5", "3.", "1.000", "3.00,", "3/10", "0.33l", "35kr", "£4/cup")
+  expect split("Latte {other} 4") == "Latte {other}|4"
+  expect split("Latte £2 {other} 6.50 7.50") == "Latte £2 {other}|6.50 7.50"
+}
+
+test "the limits that README.md gives" {
+  expect split("Combo 2 6.50 7.50") == "Combo 2|6.50 7.50"
+  expect split("Latte 3 4") == "Latte 3|4"
+  expect split("Latte 3 / 4") == "Latte|3 / 4"
+  expect split("Cola 0.33 2.50") == "Cola|0.33 2.50"
+  expect split("Cola 0.33l 2.50") == "Cola 0.33l|2.50"
+  expect split("Bun 35kr") == "Bun 35kr|"
+  expect split("Cocoa £4/cup") == "Cocoa £4/cup|"
+}
+
+test "a line's first word is never a price" {
+  expect split("£3.00 £3.50 £4.00") == "£3.00|£3.50 £4.00"
+}
+
 test "other lines have no price" {
   expect split("Ask about cakes ...") == "Ask about cakes ...|"
   expect split("Open until 5pm") == "Open until 5pm|"
   expect split("1664") == "1664|"
   expect split("# 2 for 5") == "2 for 5|"
+  expect split("# Coffee £3.00 £3.50") == "Coffee £3.00 £3.50|"
 }
 
 test "an accent is the same however it was typed" {

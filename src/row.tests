@@ -36,6 +36,12 @@ test "only the words that changed are written" {
   expect history(["# Morning specials", "# Evening specials"]) == "Evening:1 specials:0"
 }
 
+test "old prices side by side are wiped if the row needs the room" {
+  texts = ["Latte £3.00 £3.50", "Latte £2.40 £2.90"]
+  expect history(texts) == "Latte:0 [£3.00:0] [£3.50:0] £2.40:1 £2.90:1"
+  expect history(texts, width_of("Latte £3.00 £2.40 £2.90")) == "Latte:0 £2.40:1 £2.90:1"
+}
+
 test "crossed-out words give way when the row is too wide, the price first" {
   texts = ["Leek pie 4", "Pea pie 5"]
   expect history(texts, width_of("Leek Pea pie 5")) == "[Leek:0] Pea:1 pie:0 5:1"
