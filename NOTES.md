@@ -1,15 +1,7 @@
 # Notes
 
 ## Open questions about the spec
-- **How does the owner say that a dish is sold out?** The spec doesn't say. Here, any dish that a
-  version leaves out counts as sold out.
-- **When is a crossed-out dish's space needed?** Here, only when the board has no free row left.
-  Until then the other lines slide to make room.
-- **When is a similar line the same dish?** Here, when more than half of the words in the longer
-  name are in both. So "Ham and egg pie" to "Leek and egg pie" crosses out only "Ham", while "Leek
-  soup" to "Pea soup" crosses out the whole dish.
-- **Are the times real?** Both readings are offered. The changes normally play one after another,
-  and `--from` makes each wait for its time.
+None.
 
 ## Rules that must always hold
 1. After each change, the words that aren't crossed out read exactly as that version does.
@@ -20,6 +12,13 @@
 6. A dish whose prices alone change keeps its name as written, and is never shown as sold out.
 
 ## Other rules
+- Any dish that a version leaves out counts as sold out.
+- A crossed-out dish's space is needed only when the board has no free row left. Until then the
+  other lines slide to make room.
+- A similar line is the same dish when more than half of the words in the longer name are in both.
+  So "Ham and egg pie" to "Leek and egg pie" crosses out only "Ham", while "Leek soup" to "Pea soup"
+  crosses out the whole dish.
+- The changes normally play one after another, and `--from` makes each wait for its time.
 - The board is one column. Its writing is sized so that every version fits, and lines never wrap.
 - A full board wipes the dish that sold out first, or the lowest of those. A dish that's dropped when
   there's no room for it is wiped without being crossed out.
