@@ -30,6 +30,11 @@ test "a price that comes back is uncrossed" {
   expect history(["Tea 3", "Tea 2", "Tea 3"]) == "Tea:0 3:0 [2:1]"
 }
 
+test "an amount that stays isn't wiped to uncross others" {
+  expect history(["Tea £3 £4 £5", "Tea £1 £2 £2.50", "Tea £1 £4 £5"])
+    == "Tea:0 £1:1 [£2:1] [£2.50:1] £4:2 £5:2"
+}
+
 test "only the words that changed are written" {
   expect history(["Soup of leek 4", "Soup of pea 4"]) == "Soup:0 of:0 [leek:0] pea:1 4:0"
   expect history(["Tomato soup", "Roast tomato soup"]) == "Roast:1 tomato:1 soup:0"
