@@ -35,6 +35,20 @@ test "an amount that stays isn't wiped to uncross others" {
     == "Tea:0 £1:1 [£2:1] [£2.50:1] £4:2 £5:2"
 }
 
+type Pounds = Int where 1 <= it <= 6
+
+// A price's amounts rise from left to right, so those that stay never have to pass each other.
+test "an amount that stays is kept, whatever came before" (prices: List<List<Pounds>>) {
+  var row = Row.fresh(menu.parse_line("Tea"), Source { version: -1, line: 0 })
+  for version, pounds in prices {
+    amounts = Set.of(pounds).keys().sorted().map(amount => "£{amount}")
+    line = menu.parse_line("Tea {amounts.join(" ")}")
+    staying = row.price.filter(word => not word.is_replaced and amounts.has(word.text))
+    row = row.revised(line, Source { version, line: 0 }, 100_000)
+    expect staying.all(word => row.price.has(word))
+  }
+}
+
 test "only the words that changed are written" {
   expect history(["Soup of leek 4", "Soup of pea 4"]) == "Soup:0 of:0 [leek:0] pea:1 4:0"
   expect history(["Tomato soup", "Roast tomato soup"]) == "Roast:1 tomato:1 soup:0"
