@@ -67,6 +67,22 @@ pub fn Row.fresh(line: Line, source: Source) -> Row {
   }
 }
 
+// The words that needn't be written again, as pairs of their positions in each list. Old amounts
+// are only uncrossed if that doesn't cost one that stays.
+fn reusable_words(written: [Word], wanted: [Word]) -> List<(Size, Size)> {
+  claim every pair in result {
+    pair.0 < written.size and pair.1 < wanted.size and written[pair.0].text == wanted[pair.1].text
+  }
+
+  texts: List<Text?> = wanted.map(word => some(word.text))
+  most = sequences.in_common(written.map(word => some(word.text)), texts)
+  if not written.any(word => word.id.is_price and word.is_replaced) { return most }
+
+  current: List<Text?> = written.map(word => if word.is_replaced { none } else { word.text })
+  staying = sequences.in_common(current, texts)
+  if most.count(pair => current[pair.0] is not none) < staying.size { staying } else { most }
+}
+
 // Returns words that read as `wanted` does, using those that are already `written` where it can.
 // A word that's dropped is crossed out where it stood, until these words next change.
 fn revise_words(written: [Word], wanted: [Word]) -> List<Word> {
@@ -75,7 +91,7 @@ fn revise_words(written: [Word], wanted: [Word]) -> List<Word> {
 
   if current_texts(written) == current_texts(wanted) { return written }
 
-  kept = sequences.in_common(written.map(word => word.text), wanted.map(word => word.text))
+  kept = reusable_words(written, wanted)
   var words = copy wanted
   for (from, to) in kept {
     invariant words.size == wanted.size
