@@ -28,6 +28,25 @@ test "an unchanged dish isn't taken by a line that looks like it" {
   expect matched("Tea 2,Pie 4,Bun 1", "Pie 4,Bun 1,Tea 3,Tea 2") == "1 2 + 0"
 }
 
+test "a repriced dish isn't mistaken for one that's spelled nearly the same" {
+  expect matched("Brownie 3,Brownie* 4", "Brownie* 5") == "1"
+  expect matched("# Early,Brownie 3,Brownie* 4", "# Late,Brownie* 5") == "+ 2"
+}
+
+test "a repriced dish isn't mistaken for its namesake under another heading" {
+  expect matched("# Hot,Latte 3,# Iced,Latte 4", "# Iced,Latte 5") == "2 3"
+}
+
+test "a dish isn't sold out for taking the price of a sold-out namesake" {
+  expect matched("# Hot,Latte 3,# Iced,~Latte 4", "# Hot,Latte 4,# Iced") == "0 1 2"
+  expect matched("~Tea 2,Tea 3", "Tea 2") == "1"
+}
+
+test "a sold-out namesake that really is back takes its own row" {
+  expect matched("# Hot,Latte 3,# Iced,~Latte 4", "# Hot,# Iced,Latte 4") == "0 2 3"
+  expect matched("~Tea 2,Tea 3", "Jam 1,Tea 2,Tea 4") == "+ 0 1"
+}
+
 test "a dish is reworded only if most of its words stay" {
   expect matched("Leek soup 4", "Pea soup 4") == "+"
   expect matched("Tomato soup 4", "Roast tomato soup 5") == "0"
