@@ -44,3 +44,47 @@ test "a sold-out dish keeps to its section" {
   expect after(["# X,A,B,# Y,C,D,E", "# Y,C,D,E,# X,A"]) == "# Y,C,D,E,# X,A,~B"
   expect after(["# X,A,B,# Y,C,D", "# X,# Y,C,D,A"]) == "# X,~B,# Y,C,D,A"
 }
+
+// The matching treats all of these as one word.
+table Spelling | text: Str {
+  plain        | "Latte"
+  starred      | "Latte*"
+  capitals     | "LATTE"
+}
+
+type Pounds = Int where 1 <= it <= 4
+
+// The dishes under the headings Hot and Iced.
+type Sections = [List<(Spelling, Pounds)>; 2]
+
+// Each line of a version, by its heading and its name.
+fn listed(sections: Sections) -> Map<(Text, Text), Line> {
+  var lines = Map<(Text, Text), Line>()
+  for number, heading in ["# Hot", "# Iced"] {
+    lines[(heading, "")] = menu.parse_line(heading)
+    for (name, pounds) in sections[number] {
+      lines[(heading, name.text)] = menu.parse_line("{name.text} £{pounds} £5")
+    }
+  }
+
+  lines
+}
+
+test "a repriced dish keeps its name, whatever lookalikes it has" (versions: List<Sections>) {
+  var board = Board {}, before = Map<(Text, Text), Line>()
+  for version, sections in versions {
+    now = listed(sections)
+    old_lines = before.values()
+    old_rows = rows_on_sale(board.rows)
+    board = board.changed_to(now.values(), version, Space { rows: 12, width: 100_000 })
+    for to, dish in now.keys() {
+      from = before.keys().find(dish) else continue
+
+      // A line that's in both versions is an unchanged dish, even under another heading.
+      if now.values().has(old_lines[from]) or old_lines.has(now.values()[to]) { continue }
+      expect rows_on_sale(board.rows)[to].name == old_rows[from].name
+    }
+
+    before = now
+  }
+}
