@@ -23,6 +23,10 @@ None.
 - A full board wipes the dish that sold out first, or the lowest of those. A dish that's dropped when
   there's no room for it is wiped without being crossed out.
 - A sold-out dish that returns under the same name is uncrossed, and not rewritten.
+- Among dishes with nearly or exactly the same name, a changed line is the one on sale with its exact
+  name and heading, or else a sold-out one with its exact name and price, or else one on sale with
+  its exact name. But a line that was on sale word for word is that unchanged dish (rule 2), even
+  under another heading.
 - An old price stays, crossed out, until the price changes again or the line needs the room. The
   same goes for words dropped from a name. A word that only changes its case, its punctuation or its
   order in the name is wiped and rewritten.

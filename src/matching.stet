@@ -64,17 +64,28 @@ fn match_moved(rows: [Row], lines: [Line], edit origins: Origins) {
 }
 
 // A line that has no identical row, or a row that has no identical line.
-data Unmatched { position: Size, line: Line, keys: List<Text>, is_sold_out: Bool }
+data Unmatched { position: Size, line: Line, heading: Line?, keys: List<Text>, is_sold_out: Bool }
 
-fn Unmatched.new(position: Size, line: Line, is_sold_out: Bool) -> Unmatched {
-  Unmatched { position, line, keys: line.name.map(word => word_key(word)), is_sold_out }
+fn Unmatched.new(lines: [Line], position: Size, is_sold_out: Bool) -> Unmatched {
+  line = lines[position]
+  Unmatched {
+    position,
+    line,
+    heading: lines[..position].last_where(above => above.kind == :heading),
+    keys: line.name.map(word => word_key(word)),
+    is_sold_out,
+  }
 }
 
-// How surely a line is a changed row, from 0 to 102, or none if it's a different one.
+// How surely a line is a changed row, from 0 to 104, or none if it's a different one.
 fn likeness(row: Unmatched, line: Unmatched) -> Int? {
   if row.line.kind != line.line.kind or line.line.kind == :blank { return none }
   if row.keys == line.keys {
-    return if row.line == line.line { 102 } else { 101 }
+    // A dish whose prices alone change comes first, or it would be crossed out for a lookalike.
+    is_repriced = not row.is_sold_out and row.line.name == line.line.name
+    if is_repriced and row.heading == line.heading { return 104 }
+    if row.line == line.line { return 103 }
+    return if is_repriced { 102 } else { 101 }
   }
 
   if row.is_sold_out { return none }
@@ -87,7 +98,8 @@ fn likeness(row: Unmatched, line: Unmatched) -> Int? {
   if is_enough { 100 * shared / longest } else { none }
 }
 
-data Candidate { from: Size, to: Size, likeness: Int, is_sold_out: Bool }
+// `may_be_back` says that the line is exactly some sold-out row, so other rows should take it last.
+data Candidate { from: Size, to: Size, likeness: Int, is_sold_out: Bool, may_be_back: Bool }
 
 // Finds the dishes that have a new price, were reworded or are back on sale. The likeliest go
 // first.
@@ -96,16 +108,16 @@ fn match_changed(rows: [Row], lines: [Line], edit origins: Origins) {
   claim every to, origin in old origins { origin is none or origins[to] == origin }
 
   var taken = Set.of(origins.filter_map(origin => origin)), free_rows = List<Unmatched>()
+  said = rows.map(row => row.line())
   for from, row in rows {
-    if not taken.has(from) {
-      free_rows.push(Unmatched(from, row.line(), row.is_sold_out()))
-    }
+    if not taken.has(from) { free_rows.push(Unmatched(said, from, row.is_sold_out())) }
   }
 
   var candidates = List<Candidate>()
   for to, line in lines {
     if origins[to] is not none { continue }
-    wanted = Unmatched(to, line, is_sold_out: false)
+    wanted = Unmatched(lines, to, is_sold_out: false)
+    may_be_back = free_rows.any(free => free.line == line)
     for free in free_rows {
       score = likeness(free, wanted) else continue
       candidates.push(Candidate {
@@ -113,11 +125,14 @@ fn match_changed(rows: [Row], lines: [Line], edit origins: Origins) {
         to,
         likeness: score,
         is_sold_out: free.is_sold_out,
+        may_be_back,
       })
     }
   }
 
-  candidates.sort_by(each => (-each.likeness, each.is_sold_out, (each.from - each.to).abs()))
+  candidates.sort_by(
+    each => (-each.likeness, each.is_sold_out, each.may_be_back, (each.from - each.to).abs())
+  )
   for candidate in candidates {
     if origins[candidate.to] is none and not taken.has(candidate.from) {
       origins[candidate.to] = candidate.from
