@@ -35,7 +35,7 @@ None.
 - A price is digits with `. , / +`, a currency sign or a final `p`, as in `3.00 / 3.50` or `80p`.
   Prices side by side count as one price of several words.
 - When a price changes, an amount that stays is kept, unless it has to pass another word of the
-  price. Old amounts that come back are written afresh if uncrossing them would cost one that stays.
+  price. Old amounts that come back are written afresh if that saves one that stays.
 - A blank line inside a version takes a row. Runs of spaces count as one.
 - A pause lasts `--pause` (3s unless given, 24h at most), and 0.3s more for each word that was
   written, crossed out, uncrossed or brought back in from the side.

@@ -36,7 +36,7 @@ pub fn Error.message(self) -> Text {
 
 const blank_line = Line { kind: :blank, name: [], price: [] }
 
-fn has_digit(word: Str) -> Bool { word.bytes.any(byte => byte.is_digit()) }
+pub fn has_digit(word: Str) -> Bool { word.bytes.any(byte => byte.is_digit()) }
 
 fn is_currency_sign(letter: Char) -> Bool { letter is '$' | '£' | '€' | '¥' | '¢' }
 

@@ -1,7 +1,7 @@
 // One line of the board, and what happens to its words when the menu rewords it.
 import unicode
 import ./lettering
-import ./menu { Kind, Line }
+import ./menu { Kind, Line, has_digit }
 import ./sequences
 
 // A line's place in the owner's file.
@@ -68,7 +68,7 @@ pub fn Row.fresh(line: Line, source: Source) -> Row {
 }
 
 // The words that needn't be written again, as pairs of their positions in each list. Old amounts
-// are only uncrossed if that doesn't cost one that stays.
+// are left to be wiped if that keeps more of the current price, including an amount.
 fn reusable_words(written: [Word], wanted: [Word]) -> List<(Size, Size)> {
   claim every pair in result {
     pair.0 < written.size and pair.1 < wanted.size and written[pair.0].text == wanted[pair.1].text
@@ -80,7 +80,9 @@ fn reusable_words(written: [Word], wanted: [Word]) -> List<(Size, Size)> {
 
   current: List<Text?> = written.map(word => if word.is_replaced { none } else { word.text })
   staying = sequences.in_common(current, texts)
-  if most.count(pair => current[pair.0] is not none) < staying.size { staying } else { most }
+  keeps_more = staying.size > most.count(pair => current[pair.0] is not none)
+  saves_amount = staying.any(pair => has_digit(written[pair.0].text) and not most.has(pair))
+  if keeps_more and saves_amount { staying } else { most }
 }
 
 // Returns words that read as `wanted` does, using those that are already `written` where it can.

@@ -35,6 +35,11 @@ test "an amount that stays isn't wiped to uncross others" {
     == "Tea:0 £1:1 [£2:1] [£2.50:1] £4:2 £5:2"
 }
 
+test "with a slash, an amount that comes back is uncrossed" {
+  expect history(["Tea 3 / 4", "Tea 2 / 3", "Tea 3 / 4"]) == "Tea:0 [2:1] 3:2 /:0 4:0"
+  expect history(["Tea 1 / 4", "Tea 2 / 3", "Tea 4 / 5"]) == "Tea:0 [2:1] 4:0 [3:1] /:2 5:2"
+}
+
 type Pounds = Int where 1 <= it <= 6
 
 // A price's amounts rise from left to right, so those that stay never have to pass each other.
