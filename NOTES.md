@@ -1,7 +1,9 @@
 # Notes
 
 ## Open questions about the spec
-None.
+- **Is a line that turns up word for word under another heading the same dish?** Here it is, by rule
+  2. So if the hot "Latte £3" sells out just as the iced Latte drops from £4 to £3, the hot one's row
+  moves down, and the iced one's is crossed out, despite rule 6.
 
 ## Rules that must always hold
 1. After each change, the words that aren't crossed out read exactly as that version does.
@@ -25,8 +27,7 @@ None.
 - A sold-out dish that returns under the same name is uncrossed, and not rewritten.
 - Among dishes with nearly or exactly the same name, a changed line is the one on sale with its exact
   name and heading, or else a sold-out one with its exact name and price, or else one on sale with
-  its exact name. But a line that was on sale word for word is that unchanged dish (rule 2), even
-  under another heading.
+  its exact name.
 - An old price stays, crossed out, until the price changes again or the line needs the room. The
   same goes for words dropped from a name. A word that only changes its case, its punctuation or its
   order in the name is wiped and rewritten.

@@ -59,3 +59,6 @@ Reading the menu, the letters, real time, and everything about the SVG itself, i
 steps lead to the planned board and that sliding words never touch. For those, the tests play the
 finished SVG of generated menus in a small viewer of their own, and check each rule in NOTES.md
 against what it shows. The pictures have been looked at in Chromium only.
+
+That a repriced dish keeps its name and the amounts that stay, and isn't shown as sold out, is also
+only tested: on generated runs of prices, and on generated menus of dishes that look alike.

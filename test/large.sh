@@ -28,3 +28,13 @@ expect_words $((2000 * 3 + 2 * (400 * 3 + 1600)))
 awk 'BEGIN { print "@ 9:00"; for (w = 0; w < 5000; w++) printf "word "; print "" }' > wide
 "$PROGRAM" wide --shape 1:10 -o board.svg
 expect_words 5000
+
+# One dish with 2,000 prices side by side, which all change twice. Its name is written once.
+awk 'BEGIN {
+  for (v = 1; v <= 3; v++) {
+    printf "@ %d:00\nLatte", v
+    for (p = 0; p < 2000; p++) printf " %d.50", v * 2000 + p
+    print ""
+  }
+}' | "$PROGRAM" -o board.svg
+expect_words $((1 + 3 * 2000))
