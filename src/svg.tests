@@ -1,6 +1,7 @@
 // Checks the rules in NOTES.md against what the finished SVG shows.
 import ./clock { ClockTime }
 import ./film
+import ./font
 import ./menu
 import ./viewer { Picture, Seen }
 
@@ -46,6 +47,7 @@ fn rows_at(picture: Picture, now: Duration, layout: Layout) -> List<List<Seen>> 
   var rows = List<List<Seen>>()
   for word in picture.at(now.ms()) {
     expect word.is_finished and (word.y - layout.top) % row_height == 0
+    expect if word.is_crossed { 0.5 <= word.brightness < 1.0 } else { word.brightness == 1.0 }
     expect word.ink.left > layout.left and word.ink.right < layout.left + layout.space.width
     row = (word.y - layout.top) / row_height
     rows.grow_to(row + 1, [])
@@ -220,6 +222,20 @@ test "a dish whose prices alone change keeps its name" (dish: Dish, drawn_prices
     expect rows.size == 1
     expect rows[0].filter(word => word.color == "dish") == first_name
     expect uncrossed_text(rows[0].filter(word => word.color == "price")) == prices[number]
+  }
+}
+
+test "every letter is drawn in full, alone or in a long word" {
+  set_time_limit(120s)
+  letters = List
+    .filled_by(0x2700, code => Char.of(u32(code)) else ' ')
+    .filter(letter => font.draw_letter(letter) is not none)
+  start = each("A", "# A")
+  for batch in letters.chunks(20) {
+    words = batch.map(letter => "{letter} {"{letter}".repeat(12)}").join(" ")
+    made = film_of([["{start} {words}"]], 0)
+    seen = viewer.open(draw(made)).at(made.changes[0].scene.still_from.ms())
+    expect seen.size == 1 + 2 * batch.size and seen.all(word => word.is_finished)
   }
 }
 

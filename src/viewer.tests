@@ -7,25 +7,42 @@ pub fn Box.touches(self, other: Box) -> Bool {
   @left <= other.right and other.left <= @right and @top <= other.bottom and other.top <= @bottom
 }
 
+fn Box.joined(self, other: Box) -> Box {
+  Box {
+    left: min(@left, other.left),
+    top: min(@top, other.top),
+    right: max(@right, other.right),
+    bottom: max(@bottom, other.bottom),
+  }
+}
+
 pub data Span { start: Int, end: Int }
 pub data Slide { span: Span, from: (Int, Int), to: (Int, Int) }
-pub data Strike { drawn_at: Int, gone_at: Int? = none }
+pub data Ramp { span: Span, from: F64, to: F64 }
+
+// A number that's animated, such as an opacity.
+pub data Level { initial: F64, ramps: List<Ramp> = [] }
+
+pub data Line { ink: Box, dash_offset: Level, opacity: Level }
 
 pub data Word {
   text: Text = "",
   color: Text,
   place: (Int, Int),
+  opacity: Level,
+  stroke_opacity: Level,
   ink: Box? = none,
   shown_at: Int? = none,
-  finished_at: Int = 0,
   hidden_at: Int? = none,
   slides: List<Slide> = [],
-  strikes: List<Strike> = [],
+  strokes: List<Line> = [],
+  strikes: List<Line> = [],
 }
 
 pub data Picture { words: List<Word>, motions: List<Span> }
 
-// A word at one moment. `number` tells it from other words that have the same text.
+// A word at one moment. `number` tells it from other words that have the same text. It's finished
+// if it's all drawn, isn't fading and has no strike that's only partly there.
 pub data Seen {
   number: Int,
   text: Text,
@@ -35,6 +52,7 @@ pub data Seen {
   ink: Box,
   is_finished: Bool,
   is_crossed: Bool,
+  brightness: F64,
 }
 
 fn between(line: Str, opening: Str, closing: Str) -> Text {
@@ -56,60 +74,154 @@ fn span(line: Str) -> Span {
   Span { start: time(line, "begin"), end: time(line, "begin") + time(line, "dur") }
 }
 
-fn Word.add_ink(edit self, path: Str) {
+fn decimal(line: Str, name: Str) -> F64 {
+  attribute(line, name).to_float() else panic("not a number")
+}
+
+fn level(tag: Str, name: Str, default: F64) -> Level {
+  Level { initial: if tag.contains(" {name}=") { decimal(tag, name) } else { default } }
+}
+
+fn Level.at(self, now: Int) -> F64 {
+  ramp = @ramps.last_where(each => each.span.start <= now) else return @initial
+  if now >= ramp.span.end { return ramp.to }
+  done = F64(now - ramp.span.start) / F64(ramp.span.end - ramp.span.start)
+  ramp.from + (ramp.to - ramp.from) * done
+}
+
+// A level never jumps: each animation takes over where the one before it has ended.
+fn Level.animate(edit self, tag: Str) {
+  ramp = Ramp { span: span(tag), from: decimal(tag, "from"), to: decimal(tag, "to") }
+  expect @ramps.all(earlier => earlier.span.end <= ramp.span.start)
+  expect ramp.from == @at(ramp.span.start)
+  @ramps.push(ramp)
+}
+
+fn ink_of(path: Str) -> Box {
   half_a_line = 14
-  for point in numbers(path.replace("M", "")).chunks(2) {
-    box = @ink else Box { left: point[0], top: point[1], right: point[0], bottom: point[1] }
-    @ink = Box {
-      left: min(box.left, point[0] - half_a_line),
-      top: min(box.top, point[1] - half_a_line),
-      right: max(box.right, point[0] + half_a_line),
-      bottom: max(box.bottom, point[1] + half_a_line),
-    }
+  points = numbers(path.replace("M", "")).chunks(2).map(point => (point[0], point[1]))
+  var ink = Box { left: points[0].0, top: points[0].1, right: points[0].0, bottom: points[0].1 }
+  for (x, y) in points {
+    ink = ink.joined(Box {
+      left: x - half_a_line,
+      top: y - half_a_line,
+      right: x + half_a_line,
+      bottom: y + half_a_line,
+    })
+  }
+
+  ink
+}
+
+fn Line.new(tag: Str) -> Line {
+  // The viewer only knows a dash that's as long as its line, with a gap of twice that.
+  if tag.contains("dash") {
+    expect attribute(tag, "pathLength") == "1" and attribute(tag, "stroke-dasharray") == "1 2"
+  }
+
+  Line {
+    ink: ink_of(attribute(tag, "d")),
+    dash_offset: level(tag, "stroke-dashoffset", 0.0),
+    opacity: level(tag, "opacity", 1.0),
   }
 }
 
-fn Word.add_animation(edit self, line: Str, is_in_strike: Bool) {
-  match (attribute(line, "attributeName"), is_in_strike) {
-    ("display", false) if attribute(line, "to") == "inline" => @shown_at = time(line, "begin")
-    ("display", false) => @hidden_at = time(line, "begin")
-    ("stroke-dashoffset", false) => @finished_at = max(@finished_at, span(line).end)
-    ("stroke-dashoffset", true) => @strikes[@strikes.size - 1].drawn_at = span(line).end
-    ("opacity", true) => @strikes[@strikes.size - 1].gone_at = span(line).end
-    ("opacity" | "stroke-opacity", false) => {}
-    ("transform", false) => {
-      // A word never jumps, except while it's out of sight at the side.
-      from = pair(attribute(line, "from"))
-      expect from == @place_at(span(line).start) or from.0 > 4000
-      @slides.push(Slide { span: span(line), from, to: pair(attribute(line, "to")) })
+fn Line.animate(edit self, tag: Str) {
+  match attribute(tag, "attributeName") {
+    "stroke-dashoffset" => {
+      expect tag.contains("<animate ") and @dash_offset.initial > 0.0
+      @dash_offset.animate(tag)
     }
-    else => panic("an animation that this viewer doesn't know: {line}")
+    "opacity" => @opacity.animate(tag)
+    else => panic("an animation that this viewer doesn't know: {tag}")
   }
 }
+
+fn Line.is_whole(self, now: Int) -> Bool { @dash_offset.at(now) == 0.0 and @opacity.at(now) == 1.0 }
+
+// At an offset of exactly 1 or 2, a dash's round end would still show as a dot.
+fn Line.is_unseen(self, now: Int) -> Bool {
+  1.0 < @dash_offset.at(now) < 2.0 or @opacity.at(now) == 0.0
+}
+
+fn Word.add_line(edit self, tag: Str, is_strike: Bool) {
+  line = Line(tag)
+  @ink = line.ink.joined(@ink else line.ink)
+  if is_strike { @strikes.push(line) } else { @strokes.push(line) }
+}
+
+fn Word.animate(edit self, tag: Str) {
+  match attribute(tag, "attributeName") {
+    "display" if attribute(tag, "to") == "inline" => @shown_at = time(tag, "begin")
+    "display" if attribute(tag, "to") == "none" => @hidden_at = time(tag, "begin")
+    "opacity" => @opacity.animate(tag)
+    "stroke-opacity" => @stroke_opacity.animate(tag)
+    "transform" => {
+      // A word never jumps, except while it's out of sight at the side.
+      from = pair(attribute(tag, "from"))
+      expect from == @place_at(span(tag).start) or from.0 > 4000
+      @slides.push(Slide { span: span(tag), from, to: pair(attribute(tag, "to")) })
+    }
+    else => panic("an animation that this viewer doesn't know: {tag}")
+  }
+}
+
+// A word never pops in or out. It's shown before it's drawn, and has faded before it's hidden. Each
+// strike goes right through it.
+fn Word.check(self) {
+  shown_at = @shown_at else panic("a word is never shown")
+  expect shown_at == 0 or (@strokes + @strikes).all(line => line.is_unseen(shown_at))
+  if @hidden_at is some(hidden_at) { expect @opacity.at(hidden_at) == 0.0 }
+
+  var letters = @strokes[0].ink
+  for stroke in @strokes { letters = letters.joined(stroke.ink) }
+  for strike in @strikes {
+    expect strike.ink.left <= letters.left + 14 and letters.right - 14 <= strike.ink.right
+  }
+}
+
+// The element that the next tag is inside.
+type Parent = word | stroke | strike
 
 pub fn open(svg: Str) -> Picture {
-  var words = List<Word>(), motions = List<Span>(), is_in_strike = false
+  var words = List<Word>(), motions = List<Span>(), parent = Parent.word
   for line in between(svg, "<g id=\"words\"", "<rect").lines()[1..] {
     if line.starts_with("<g ") {
       shown_at: Int? = if line.contains("display=\"none\"") { none } else { 0 }
-      color = attribute(line, "class")
-      words.push(Word { color, place: pair(between(line, "translate(", ")")), shown_at })
+      words.push(Word {
+        color: attribute(line, "class"),
+        place: pair(between(line, "translate(", ")")),
+        opacity: level(line, "opacity", 1.0),
+        stroke_opacity: level(line, "stroke-opacity", 1.0),
+        shown_at,
+      })
     } else if not line.starts_with("</") {
       edit word = words[words.size - 1]
       if line.starts_with("<desc>") {
         word.text = between(line, "<desc>", "</desc>").replace("&amp;", "&")
       } else if line.starts_with("<path") {
-        is_in_strike = line.contains("class=\"strike\"")
-        if is_in_strike { word.strikes.push(Strike { drawn_at: 0 }) }
-        word.add_ink(attribute(line, "d"))
+        expect parent == :word
+        is_strike = line.contains("class=\"strike\"")
+        word.add_line(line, is_strike)
+        if not line.ends_with("/>") {
+          parent = if is_strike { :strike } else { :stroke }
+        }
       } else {
-        word.add_animation(line, is_in_strike)
+        match parent {
+          :word => word.animate(line)
+          :stroke => word.strokes[word.strokes.size - 1].animate(line)
+          :strike => word.strikes[word.strikes.size - 1].animate(line)
+        }
+
         if line.contains(" dur=") { motions.push(span(line)) }
       }
     } else {
-      is_in_strike = false
+      expect line == if parent == :word { "</g>" } else { "</path>" }
+      parent = :word
     }
   }
+
+  for word in words { word.check() }
 
   // The chalk and the eraser move too.
   for line in svg.lines() {
@@ -151,10 +263,11 @@ pub fn Picture.at(self, now: Int) -> List<Seen> {
         right: x + ink.right,
         bottom: y + ink.bottom,
       },
-      is_finished: word.finished_at <= now,
-      is_crossed: word.strikes.any(
-        strike => strike.drawn_at <= now and not has_passed(strike.gone_at, now)
-      ),
+      is_finished: word.opacity.at(now) == 1.0
+        and word.strokes.all(stroke => stroke.is_whole(now))
+        and word.strikes.all(strike => strike.is_whole(now) or strike.is_unseen(now)),
+      is_crossed: word.strikes.any(strike => strike.is_whole(now)),
+      brightness: word.stroke_opacity.at(now),
     })
   }
 
