@@ -2,6 +2,7 @@
 import ./clock { ClockTime }
 import ./film
 import ./font
+import ./layout { Shape }
 import ./menu
 import ./viewer { Picture, Seen }
 
@@ -48,6 +49,7 @@ fn rows_at(picture: Picture, now: Duration, layout: Layout) -> List<List<Seen>> 
   for word in picture.at(now.ms()) {
     expect word.is_finished and (word.y - layout.top) % row_height == 0
     expect if word.is_crossed { 0.5 <= word.brightness < 1.0 } else { word.brightness == 1.0 }
+    expect picture.slate.holds(word.ink)
     expect word.ink.left > layout.left and word.ink.right < layout.left + layout.space.width
     row = (word.y - layout.top) / row_height
     rows.grow_to(row + 1, [])
@@ -117,12 +119,19 @@ fn check_pause(picture: Picture, scene: timing.Scene) {
   )
 }
 
+const wide_screen = Shape { across: 16, down: 9 }
+
 // The versions are a minute apart. If `past` is given, the picture opens after that many of them.
-fn film_of(versions: [List<Text>], spare_rows: Size, past: Size? = none) -> Film {
+fn film_of(
+  versions: [List<Text>],
+  spare_rows: Size,
+  past: Size? = none,
+  shape: Shape = wide_screen,
+) -> Film {
   var text = ""
   for minute, lines in versions { text.add("@ 9:{minute.zero_pad(2)}\n{lines.join("\n")}\n") }
   settings = film.Settings {
-    shape: layout.Shape { across: 16, down: 9 },
+    shape,
     spare_rows,
     least_pause: 2s,
     opens_at: past.map(minute => ClockTime { date: none, hour: 9, minute }),
@@ -131,9 +140,16 @@ fn film_of(versions: [List<Text>], spare_rows: Size, past: Size? = none) -> Film
   film.make(menu.parse(text), settings)
 }
 
-fn check_rules(versions: [List<Text>], spare_rows: Size, past: Size? = none) {
-  made = film_of(versions, spare_rows, past)
+fn check_rules(
+  versions: [List<Text>],
+  spare_rows: Size,
+  past: Size? = none,
+  shape: Shape = wide_screen,
+) {
+  made = film_of(versions, spare_rows, past, shape)
   picture = viewer.open(draw(made))
+  expect (picture.width * shape.down - picture.height * shape.across).abs()
+    < max(shape.across, shape.down)
   check_no_overlap(picture)
 
   var before = List<List<Seen>>(), headings = List<Text>()
@@ -164,6 +180,12 @@ fn check_rules(versions: [List<Text>], spare_rows: Size, past: Size? = none) {
 test "the rules hold for any versions" (versions: Versions, spare_rows: Spare) {
   set_time_limit(120s)
   check_rules(versions.map(lines => text_of(lines)), spare_rows)
+}
+
+test "the rules hold on a screen of any shape" (versions: Versions, shape: Shape, past: u8?) {
+  set_time_limit(120s)
+  skipped: Size? = past.map(count => Int(count) % (versions.size + 1))
+  check_rules(versions.map(lines => text_of(lines)), 0, skipped, shape)
 }
 
 test "the rules hold in real time, whenever the picture is opened" (versions: Versions, past: u8) {
@@ -241,20 +263,23 @@ test "every letter is drawn in full, alone or in a long word" {
 
 const example: Str = embed "../examples/cafe.txt"
 
-test "the rules hold for the example" {
-  versions = example.split('@').list()[1..].map(version => {
+fn example_versions() -> List<List<Text>> {
+  example.split('@').list()[1..].map(version => {
     version.trim().lines()[1..].map(line => line.words().list().join(" "))
   })
+}
 
-  check_rules(versions, each(0, 2), past: each(none, 0, 2, 3))
+test "the rules hold for the example" {
+  check_rules(example_versions(), each(0, 2), past: each(none, 0, 2, 3))
+}
+
+test "the rules hold for the example on common screens, and on the thinnest" {
+  shape = Shape.read(each("4:3", "1:1", "9:16", "32:9", "1:10", "10:1")) else panic("a valid shape")
+  check_rules(example_versions(), 0, shape: shape)
 }
 
 test "a tool makes one trip to the board for each run of steps that needs it" {
-  settings = film.Settings {
-    shape: layout.Shape { across: 4, down: 3 },
-    spare_rows: 1,
-    least_pause: 2s,
-  }
+  settings = film.Settings { shape: Shape { across: 4, down: 3 }, spare_rows: 1, least_pause: 2s }
 
   svg = draw(film.make(menu.parse("@ 9:00\n# Hot\nTea 2\n@ 9:30\n# Cold\nTea 3"), settings))
   (eraser, some(chalk)) = svg.cut_text("id=\"chalk\"") else panic("there's no chalk")

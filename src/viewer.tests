@@ -7,6 +7,8 @@ pub fn Box.touches(self, other: Box) -> Bool {
   @left <= other.right and other.left <= @right and @top <= other.bottom and other.top <= @bottom
 }
 
+pub fn Box.holds(self, other: Box) -> Bool { @joined(other) == self }
+
 fn Box.joined(self, other: Box) -> Box {
   Box {
     left: min(@left, other.left),
@@ -39,7 +41,8 @@ pub data Word {
   strikes: List<Line> = [],
 }
 
-pub data Picture { words: List<Word>, motions: List<Span> }
+// `slate` is the part that the frame leaves clear.
+pub data Picture { width: Int, height: Int, slate: Box, words: List<Word>, motions: List<Span> }
 
 // A word at one moment. `number` tells it from other words that have the same text. It's finished
 // if it's all drawn, isn't fading and has no strike that's only partly there.
@@ -67,6 +70,7 @@ fn numbers(text: Str) -> List<Int> {
 }
 
 fn pair(text: Str) -> (Int, Int) { (numbers(text)[0], numbers(text)[1]) }
+fn whole(line: Str, name: Str) -> Int { numbers(attribute(line, name))[0] }
 fn time(line: Str, name: Str) -> Int { numbers(attribute(line, name).trim_suffix("ms"))[0] }
 
 fn span(line: Str) -> Span {
@@ -150,18 +154,28 @@ fn Word.add_line(edit self, tag: Str, is_strike: Bool) {
   if is_strike { @strikes.push(line) } else { @strokes.push(line) }
 }
 
-fn Word.animate(edit self, tag: Str) {
+// A word never jumps, except while it's out of sight at the side.
+fn Word.slide(edit self, tag: Str, picture_width: Int) {
+  slide = Slide {
+    span: span(tag),
+    from: pair(attribute(tag, "from")),
+    to: pair(attribute(tag, "to")),
+  }
+
+  expect attribute(tag, "type") == "translate"
+  expect @slides.all(earlier => earlier.span.end <= slide.span.start)
+  place = @place_at(slide.span.start)
+  expect slide.from == place or min(slide.from.0, place.0) >= picture_width
+  @slides.push(slide)
+}
+
+fn Word.animate(edit self, tag: Str, picture_width: Int) {
   match attribute(tag, "attributeName") {
     "display" if attribute(tag, "to") == "inline" => @shown_at = time(tag, "begin")
     "display" if attribute(tag, "to") == "none" => @hidden_at = time(tag, "begin")
     "opacity" => @opacity.animate(tag)
     "stroke-opacity" => @stroke_opacity.animate(tag)
-    "transform" => {
-      // A word never jumps, except while it's out of sight at the side.
-      from = pair(attribute(tag, "from"))
-      expect from == @place_at(span(tag).start) or from.0 > 4000
-      @slides.push(Slide { span: span(tag), from, to: pair(attribute(tag, "to")) })
-    }
+    "transform" => @slide(tag, picture_width)
     else => panic("an animation that this viewer doesn't know: {tag}")
   }
 }
@@ -183,7 +197,17 @@ fn Word.check(self) {
 // The element that the next tag is inside.
 type Parent = word | stroke | strike
 
+fn inside_frame(svg: Str, width: Int, height: Int) -> Box {
+  borders = svg.lines().filter(line => line.starts_with("<rect x=") and line.contains(" stroke="))
+  edges = borders.map(tag => whole(tag, "x") + whole(tag, "stroke-width") / 2)
+  wood = edges.max() else panic("there's no frame")
+  Box { left: wood, top: wood, right: width - wood, bottom: height - wood }
+}
+
 pub fn open(svg: Str) -> Picture {
+  [0, 0, width, height] = numbers(attribute(svg, "viewBox")) else panic("not a viewBox")
+  expect svg.contains("<svg width=\"{width}\" height=\"{height}\">")  // This hides the side.
+
   var words = List<Word>(), motions = List<Span>(), parent = Parent.word
   for line in between(svg, "<g id=\"words\"", "<rect").lines()[1..] {
     if line.starts_with("<g ") {
@@ -208,7 +232,7 @@ pub fn open(svg: Str) -> Picture {
         }
       } else {
         match parent {
-          :word => word.animate(line)
+          :word => word.animate(line, width)
           :stroke => word.strokes[word.strokes.size - 1].animate(line)
           :strike => word.strikes[word.strikes.size - 1].animate(line)
         }
@@ -223,12 +247,18 @@ pub fn open(svg: Str) -> Picture {
 
   for word in words { word.check() }
 
-  // The chalk and the eraser move too.
+  // The chalk and the eraser move too, and each trip starts and ends below the picture.
   for line in svg.lines() {
-    if line.contains(" values=") { motions.push(span(line)) }
+    if not line.contains(" values=") { continue }
+    motions.push(span(line))
+    stops = attribute(line, "values").split(';').map(stop => pair(stop))
+    expect stops[0].1 > height and stops[stops.size - 1].1 > height
   }
 
-  Picture { words, motions }
+  slides = svg.lines().filter(line => line.contains("\"transform\"") and line.contains(" from="))
+  expect Set.of(slides.map(tag => attribute(tag, "keySplines"))).size <= 1
+
+  Picture { width, height, slate: inside_frame(svg, width, height), words, motions }
 }
 
 // All slides have one easing, so a steady speed passes through the same arrangements.
