@@ -112,8 +112,19 @@ fn check_no_overlap(picture: Picture) {
   }
 }
 
+// How often a word was written, crossed out, uncrossed or brought in from the side during a change.
+fn words_to_read(picture: Picture, scene: timing.Scene) -> Int {
+  picture.words.sum(word => {
+    drawn = ([word.strokes[0]] + word.strikes).flat_map(line => line.dash_offset.ramps)
+    uncrossed = word.strikes.flat_map(strike => strike.opacity.ramps)
+    brought_in = word.slides.filter(slide => slide.from.0 >= picture.width)
+    spans = (drawn + uncrossed).map(ramp => ramp.span) + brought_in.map(slide => slide.span)
+    spans.count(span => scene.start.ms() <= span.start < scene.end.ms())
+  })
+}
+
 fn check_pause(picture: Picture, scene: timing.Scene) {
-  expect scene.end - scene.still_from >= 2s
+  expect scene.end - scene.still_from == 2s + 300ms * words_to_read(picture, scene)
   expect picture.motions.all(
     span => span.end <= scene.still_from.ms() or span.start >= scene.end.ms()
   )

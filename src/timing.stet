@@ -35,6 +35,17 @@ fn news_in(step: Step) -> Int {
   }
 }
 
+// The words that were written, crossed out, uncrossed or brought back in from the side.
+spec fn words_to_read(steps: [Step]) -> Int {
+  steps.sum(step => match step {
+    :write(marks) => marks.size
+    :cross(marks) => marks.size
+    :uncross(marks) => marks.size
+    :slide_on(moves) => moves.size
+    else => 0
+  })
+}
+
 // Plays the steps one at a time, and then pauses for `least_pause` and the time to read what
 // changed.
 pub fn schedule(steps: [Step], start: Duration, least_pause: Duration) -> Scene {
@@ -42,6 +53,7 @@ pub fn schedule(steps: [Step], start: Duration, least_pause: Duration) -> Scene 
   claim every i in 1..result.cues.size { result.cues[i - 1].end() <= result.cues[i].start }
   claim every cue in result.cues { start <= cue.start and cue.end() <= result.still_from }
   claim result.end >= result.still_from + least_pause
+  claim result.end == result.still_from + (least_pause + 300ms * words_to_read(steps))
 
   var cues = List<Cue>(), now = start
   for step in steps {
