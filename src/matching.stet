@@ -3,7 +3,7 @@ import ./menu { Line }
 import ./row { Row, word_key }
 import ./sequences
 
-// For each line, the position of its row, or none if the line is new. No row is used twice.
+// For each line, the position of its row, or none if the line is new.
 pub type Origins = List<Size?>
 
 // What a row says, if it isn't crossed out.
@@ -20,14 +20,25 @@ pub spec fn is_unchanged(rows: [Row], lines: [Line], origins: [Size?], to: Int) 
     and on_sale(rows[from]) == lines[to]
 }
 
+pub spec fn uses_rows_once(origins: [Size?]) -> Bool {
+  every j in 0..origins.size {
+    every i in 0..j { origins[i] is none or origins[i] != origins[j] }
+  }
+}
+
 // Comparing the lists as a whole tells identical lines apart by their neighbors.
 fn match_in_order(rows: [Row], lines: [Line]) -> Origins {
-  claim result.size == lines.size
+  claim result.size == lines.size and uses_rows_once(result)
   claim every to in 0..lines.size { result[to] is none or is_unchanged(rows, lines, result, to) }
 
   var origins = List<Size?>.filled(lines.size, none)
   wanted: List<Line?> = lines.map(line => some(line))
-  for (from, to) in sequences.in_common(rows.map(row => on_sale(row)), wanted) {
+  pairs = sequences.in_common(rows.map(row => on_sale(row)), wanted)
+  for (from, to) in pairs {
+    invariant every at, origin in origins {
+      if origin is some(used) { pairs.has((used, at)) }
+    }
+
     origins[to] = from
   }
 
@@ -35,12 +46,12 @@ fn match_in_order(rows: [Row], lines: [Line]) -> Origins {
 }
 
 fn match_moved(rows: [Row], lines: [Line], edit origins: Origins) {
-  proved require origins.size == lines.size
+  proved require origins.size == lines.size and uses_rows_once(origins)
   proved require every to in 0..lines.size {
     origins[to] is none or is_unchanged(rows, lines, origins, to)
   }
 
-  claim origins.size == lines.size
+  claim origins.size == lines.size and uses_rows_once(origins)
   claim every to in 0..lines.size {
     origins[to] is none or is_unchanged(rows, lines, origins, to)
   }
@@ -104,7 +115,8 @@ data Candidate { from: Size, to: Size, likeness: Int, is_sold_out: Bool, may_be_
 // Finds the dishes that have a new price, were reworded or are back on sale. The likeliest go
 // first.
 fn match_changed(rows: [Row], lines: [Line], edit origins: Origins) {
-  claim origins.size == (old origins).size
+  proved require uses_rows_once(origins)
+  claim origins.size == (old origins).size and uses_rows_once(origins)
   claim every to, origin in old origins { origin is none or origins[to] == origin }
 
   var taken = Set.of(origins.filter_map(origin => origin)), free_rows = List<Unmatched>()
@@ -142,6 +154,8 @@ fn match_changed(rows: [Row], lines: [Line], edit origins: Origins) {
 }
 
 pub fn match_lines(rows: [Row], lines: [Line]) -> Origins {
+  claim result.size == lines.size and uses_rows_once(result)
+
   // An unchanged line is always recognized. If it's listed twice, at least one of them is.
   claim every line in lines {
     if rows.any(row => on_sale(row) == line) {
