@@ -1,5 +1,5 @@
 // What's on the board between changes, and how each version of the menu changes it.
-import ./matching { Origins, is_unchanged }
+import ./matching { Origins, is_alike, is_unchanged }
 import ./menu { Line }
 import ./row { Row, Source }
 import ./sequences
@@ -19,6 +19,23 @@ spec fn says(row: Row, line: Line) -> Bool { row.sold_out_in is none and row.lin
 
 spec fn is_crossed_out(row: Row, dish: Row) -> Bool {
   row.sold_out_in is not none and row.name == dish.name and row.price == dish.price
+}
+
+spec fn is_listed_once(lines: [Line], line: Line) -> Bool {
+  every j in 0..lines.size {
+    every i in 0..j { lines[i] != line or lines[j] != line }
+  }
+}
+
+// No line could be the dish at `from`: any that's like it is plainly another dish, left unchanged.
+spec fn is_left_out(rows: [Row], lines: [Line], from: Int) -> Bool {
+  every to, line in lines {
+    if is_alike(rows, lines, from, to) {
+      not says(rows[from], line)
+        and rows.any(row => says(row, line))
+        and is_listed_once(lines, line)
+    }
+  }
 }
 
 // A sold-out dish, and how many of the new version's lines go above it.
@@ -141,6 +158,14 @@ pub fn Board.changed_to(self, lines: [Line], version: Int, space: Space) -> Boar
   claim result.rows.size <= space.rows
   claim every from, dish in @rows {
     if dish.kind == :dish and not matching.match_lines(@rows, lines).has(from) {
+      result.rows.any(row => is_crossed_out(row, dish)) or result.rows.size == space.rows
+    }
+  }
+
+  // That includes each dish that has plainly been left out, whatever the matching makes of the
+  // rest.
+  claim every from, dish in @rows {
+    if dish.kind == :dish and is_left_out(@rows, lines, from) {
       result.rows.any(row => is_crossed_out(row, dish)) or result.rows.size == space.rows
     }
   }

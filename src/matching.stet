@@ -26,6 +26,29 @@ pub spec fn uses_rows_once(origins: [Size?]) -> Bool {
   }
 }
 
+// The words of a line's name, without their case and punctuation.
+pub fn name_keys(line: Line) -> List<Text> { line.name.map(word => word_key(word)) }
+
+// A dish needs more than half of the longer name's words to be in both. A heading needs just one.
+spec fn share_enough(kind: menu.Kind, had: [Text], has: [Text]) -> Bool {
+  needed = if kind == :heading { 1 } else { max(had.size, has.size) / 2 + 1 }
+  had.count(key => has.has(key)) >= needed and has.count(key => had.has(key)) >= needed
+}
+
+// Whether a row that said `said` could be `line` now. A sold-out one only comes back under its
+// name.
+pub spec fn may_become(said: Line, is_sold_out: Bool, line: Line) -> Bool {
+  had = name_keys(said)
+  has = name_keys(line)
+  said.kind == line.kind and (had == has or (not is_sold_out and share_enough(line.kind, had, has)))
+}
+
+pub spec fn is_alike(rows: [Row], lines: [Line], from: Int, to: Int) -> Bool {
+  0 <= from < rows.size
+    and 0 <= to < lines.size
+    and may_become(rows[from].line(), rows[from].is_sold_out(), lines[to])
+}
+
 // Comparing the lists as a whole tells identical lines apart by their neighbors.
 fn match_in_order(rows: [Row], lines: [Line]) -> Origins {
   claim result.size == lines.size and uses_rows_once(result)
@@ -77,19 +100,28 @@ fn match_moved(rows: [Row], lines: [Line], edit origins: Origins) {
 // A line that has no identical row, or a row that has no identical line.
 data Unmatched { position: Size, line: Line, heading: Line?, keys: List<Text>, is_sold_out: Bool }
 
+spec fn Unmatched.is_from(self, lines: [Line]) -> Bool {
+  @position < lines.size and @line == lines[@position] and @keys == name_keys(@line)
+}
+
 fn Unmatched.new(lines: [Line], position: Size, is_sold_out: Bool) -> Unmatched {
+  claim result.is_from(lines) and result.position == position and result.is_sold_out == is_sold_out
+
   line = lines[position]
   Unmatched {
     position,
     line,
     heading: lines[..position].last_where(above => above.kind == :heading),
-    keys: line.name.map(word => word_key(word)),
+    keys: name_keys(line),
     is_sold_out,
   }
 }
 
 // How surely a line is a changed row, from 0 to 104, or none if it's a different one.
 fn likeness(row: Unmatched, line: Unmatched) -> Int? {
+  proved require row.keys == name_keys(row.line) and line.keys == name_keys(line.line)
+  claim if result is not none { may_become(row.line, row.is_sold_out, line.line) }
+
   if row.line.kind != line.line.kind or line.line.kind == :blank { return none }
   if row.keys == line.keys {
     // A dish whose prices alone change comes first, or it would be crossed out for a lookalike.
@@ -112,19 +144,27 @@ fn likeness(row: Unmatched, line: Unmatched) -> Int? {
 // `may_be_back` says that the line is exactly some sold-out row, so other rows should take it last.
 data Candidate { from: Size, to: Size, likeness: Int, is_sold_out: Bool, may_be_back: Bool }
 
-// Finds the dishes that have a new price, were reworded or are back on sale. The likeliest go
-// first.
-fn match_changed(rows: [Row], lines: [Line], edit origins: Origins) {
-  proved require uses_rows_once(origins)
-  claim origins.size == (old origins).size and uses_rows_once(origins)
-  claim every to, origin in old origins { origin is none or origins[to] == origin }
+fn unmatched_rows(rows: [Row], origins: Origins) -> List<Unmatched> {
+  claim every free in result {
+    free.is_from(rows.map(row => row.line()))
+      and free.is_sold_out == rows[free.position].is_sold_out()
+  }
 
-  var taken = Set.of(origins.filter_map(origin => origin)), free_rows = List<Unmatched>()
+  taken = Set.of(origins.filter_map(origin => origin))
   said = rows.map(row => row.line())
+  var free_rows = List<Unmatched>()
   for from, row in rows {
     if not taken.has(from) { free_rows.push(Unmatched(said, from, row.is_sold_out())) }
   }
 
+  free_rows
+}
+
+// Each row and line that could be the same dish, of those that have no match yet.
+fn find_candidates(rows: [Row], lines: [Line], origins: Origins) -> List<Candidate> {
+  claim every candidate in result { is_alike(rows, lines, candidate.from, candidate.to) }
+
+  free_rows = unmatched_rows(rows, origins)
   var candidates = List<Candidate>()
   for to, line in lines {
     if origins[to] is not none { continue }
@@ -142,6 +182,21 @@ fn match_changed(rows: [Row], lines: [Line], edit origins: Origins) {
     }
   }
 
+  candidates
+}
+
+// Finds the dishes that have a new price, were reworded or are back on sale. The likeliest go
+// first.
+fn match_changed(rows: [Row], lines: [Line], edit origins: Origins) {
+  proved require uses_rows_once(origins)
+  claim origins.size == (old origins).size and uses_rows_once(origins)
+  claim every to, origin in old origins { origin is none or origins[to] == origin }
+  claim every to, origin in origins {
+    if origin is some(from) { (old origins)[to] == from or is_alike(rows, lines, from, to) }
+  }
+
+  var taken = Set.of(origins.filter_map(origin => origin))
+  var candidates = find_candidates(rows, lines, origins)
   candidates.sort_by(
     each => (-each.likeness, each.is_sold_out, each.may_be_back, (each.from - each.to).abs())
   )
@@ -155,6 +210,9 @@ fn match_changed(rows: [Row], lines: [Line], edit origins: Origins) {
 
 pub fn match_lines(rows: [Row], lines: [Line]) -> Origins {
   claim result.size == lines.size and uses_rows_once(result)
+  claim every to, origin in result {
+    if origin is some(from) { is_alike(rows, lines, from, to) }
+  }
 
   // An unchanged line is always recognized. If it's listed twice, at least one of them is.
   claim every line in lines {
