@@ -17,8 +17,19 @@ pub fn Board.reading(self) -> List<Line> { rows_on_sale(@rows).map(row => row.li
 
 spec fn says(row: Row, line: Line) -> Bool { row.sold_out_in is none and row.line() == line }
 
-spec fn is_crossed_out(row: Row, dish: Row) -> Bool {
-  row.sold_out_in is not none and row.name == dish.name and row.price == dish.price
+// The version in which a dish sold out, if it isn't in `version`.
+spec fn sold_out_since(dish: Row, version: Int) -> Int { dish.sold_out_in else version }
+
+spec fn is_crossed_out(row: Row, dish: Row, version: Int) -> Bool {
+  row.sold_out_in == sold_out_since(dish, version)
+    and row.kind == dish.kind
+    and row.name == dish.name
+    and row.price == dish.price
+}
+
+// Whether the row at `from` is a dish that no line is matched with.
+spec fn is_dropped(rows: [Row], origins: [Size?], from: Int) -> Bool {
+  0 <= from < rows.size and rows[from].kind == :dish and not origins.has(from)
 }
 
 spec fn is_listed_once(lines: [Line], line: Line) -> Bool {
@@ -38,8 +49,8 @@ spec fn is_left_out(rows: [Row], lines: [Line], from: Int) -> Bool {
   }
 }
 
-// A sold-out dish, and how many of the new version's lines go above it.
-data SoldOut { row: Row, lines_above: Size }
+// A sold-out dish, its old position, and how many of the new version's lines go above it.
+data SoldOut { row: Row, from: Size, lines_above: Size }
 
 // For lining up the old rows with the new lines. A new heading stands in for one that's gone.
 type Landmark = row(Size) | replaced_heading | new_line
@@ -79,11 +90,12 @@ fn places_among(rows: [Row], lines: [Line], origins: Origins) -> List<Size> {
 
 // The dishes that none of the lines is, including those that sold out earlier.
 fn sold_out_dishes(rows: [Row], lines: [Line], origins: Origins, version: Int) -> List<SoldOut> {
-  claim every dish in result { dish.row.is_sold_out() }
-  claim every from, row in rows {
-    if row.kind == :dish and not origins.has(from) {
-      result.any(dish => is_crossed_out(dish.row, row))
-    }
+  claim every dish in result {
+    is_dropped(rows, origins, dish.from) and is_crossed_out(dish.row, rows[dish.from], version)
+  }
+
+  claim every from in 0..rows.size {
+    if is_dropped(rows, origins, from) { result.any(dish => dish.from == from) }
   }
 
   places = places_among(rows, lines, origins)
@@ -91,21 +103,30 @@ fn sold_out_dishes(rows: [Row], lines: [Line], origins: Origins, version: Int) -
   for from, row in rows {
     if row.kind == :dish and not origins.has(from) {
       crossed = Row { ..row, sold_out_in: row.sold_out_in else version }
-      dishes.push(SoldOut { row: crossed, lines_above: places[from] })
+      dishes.push(SoldOut { row: crossed, from, lines_above: places[from] })
     }
   }
 
   dishes
 }
 
-// Wipes the dishes that have been crossed out longest, from the bottom up, until the rest fit.
+// The dishes that have been crossed out longest go first, from the bottom up.
+fn wiping_order(dish: SoldOut) -> (Int, Int) {
+  (dish.row.sold_out_in else panic("the dish is sold out"), -dish.from)
+}
+
+// Wipes dishes until the rest fit.
 fn make_room(edit dishes: List<SoldOut>, free_rows: Size) {
   claim every dish in dishes { (old dishes).has(dish) }
   claim if (old dishes).size <= free_rows { dishes == old dishes } else { dishes.size == free_rows }
+  claim every wiped in old dishes {
+    if not dishes.has(wiped) {
+      every kept in dishes { wiping_order(wiped) <= wiping_order(kept) }
+    }
+  }
 
   while dishes.size > free_rows {
-    oldest = dishes.filter_map(dish => dish.row.sold_out_in).min()
-    at = dishes.find_last_where(dish => dish.row.sold_out_in == oldest) else panic("one is oldest")
+    at = dishes.find_min_by(dish => wiping_order(dish)) else panic("there's a dish left")
     _ = dishes.remove(at)
   }
 }
@@ -134,6 +155,9 @@ fn interleave(written: [Row], take sold_out: List<SoldOut>) -> List<Row> {
   claim rows_on_sale(result) == written
   claim result.size == written.size + (old sold_out).size
   claim every dish in old sold_out { result.has(dish.row) }
+  claim every row in result {
+    written.has(row) or (old sold_out).any(dish => dish.row == row)
+  }
 
   var rows = copy written
   sold_out.sort_by(dish => dish.lines_above)
@@ -155,10 +179,11 @@ pub fn Board.changed_to(self, lines: [Line], version: Int, space: Space) -> Boar
   }
 
   // A dish that isn't in this version stays, crossed out, unless the board is exactly full.
+  spec matched = matching.match_lines(@rows, lines)
   claim result.rows.size <= space.rows
   claim every from, dish in @rows {
-    if dish.kind == :dish and not matching.match_lines(@rows, lines).has(from) {
-      result.rows.any(row => is_crossed_out(row, dish)) or result.rows.size == space.rows
+    if is_dropped(@rows, matched, from) {
+      result.rows.any(row => is_crossed_out(row, dish, version)) or result.rows.size == space.rows
     }
   }
 
@@ -166,7 +191,22 @@ pub fn Board.changed_to(self, lines: [Line], version: Int, space: Space) -> Boar
   // rest.
   claim every from, dish in @rows {
     if dish.kind == :dish and is_left_out(@rows, lines, from) {
-      result.rows.any(row => is_crossed_out(row, dish)) or result.rows.size == space.rows
+      result.rows.any(row => is_crossed_out(row, dish, version)) or result.rows.size == space.rows
+    }
+  }
+
+  // A full board wipes the dish that sold out first, or the lowest of those.
+  claim every from, dish in @rows {
+    if is_dropped(@rows, matched, from)
+        and not result.rows.any(row => is_crossed_out(row, dish, version)) {
+      every row in result.rows {
+        if row.is_sold_out() {
+          any at, other in @rows {
+            is_crossed_out(row, other, version)
+              and (sold_out_since(dish, version), -from) < (sold_out_since(other, version), -at)
+          }
+        }
+      }
     }
   }
 
