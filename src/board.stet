@@ -1,6 +1,7 @@
 // What's on the board between changes, and how each version of the menu changes it.
-import ./matching { Origins, is_alike, is_unchanged }
+import ./matching { Origins, is_unchanged }
 import ./menu { Line }
+import ./resemblance { is_alike }
 import ./row { Row, Source }
 import ./sequences
 

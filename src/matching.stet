@@ -1,6 +1,7 @@
 // Decides which row of the board each line of a new version is.
 import ./menu { Line }
-import ./row { Row, word_key }
+import ./resemblance { closeness, heading_above, is_alike, may_become, name_keys, rank }
+import ./row { Row }
 import ./sequences
 
 // For each line, the position of its row, or none if the line is new.
@@ -26,27 +27,13 @@ pub spec fn uses_rows_once(origins: [Size?]) -> Bool {
   }
 }
 
-// The words of a line's name, without their case and punctuation.
-pub fn name_keys(line: Line) -> List<Text> { line.name.map(word => word_key(word)) }
-
-// A dish needs more than half of the longer name's words to be in both. A heading needs just one.
-spec fn share_enough(kind: menu.Kind, had: [Text], has: [Text]) -> Bool {
-  needed = if kind == :heading { 1 } else { max(had.size, has.size) / 2 + 1 }
-  had.count(key => has.has(key)) >= needed and has.count(key => had.has(key)) >= needed
-}
-
-// Whether a row that said `said` could be `line` now. A sold-out one only comes back under its
-// name.
-pub spec fn may_become(said: Line, is_sold_out: Bool, line: Line) -> Bool {
-  had = name_keys(said)
-  has = name_keys(line)
-  said.kind == line.kind and (had == has or (not is_sold_out and share_enough(line.kind, had, has)))
-}
-
-pub spec fn is_alike(rows: [Row], lines: [Line], from: Int, to: Int) -> Bool {
-  0 <= from < rows.size
-    and 0 <= to < lines.size
-    and may_become(rows[from].line(), rows[from].is_sold_out(), lines[to])
+// Whether the row at `from` or the line at `to` has a match that's as close as the two of them are.
+pub spec fn is_settled(rows: [Row], lines: [Line], origins: [Size?], from: Int, to: Int) -> Bool {
+  any at, origin in origins {
+    origin is some(used)
+      and (used == from or at == to)
+      and closeness(rows, lines, used, at) >= closeness(rows, lines, from, to)
+  }
 }
 
 // Comparing the lists as a whole tells identical lines apart by their neighbors.
@@ -68,6 +55,17 @@ fn match_in_order(rows: [Row], lines: [Line]) -> Origins {
   origins
 }
 
+spec fn are_free(origins: [Size?], from: Int, to: Int) -> Bool {
+  0 <= to < origins.size and origins[to] is none and not origins.has(from)
+}
+
+// No line that's left says exactly what a row that's left does.
+spec fn has_all_unchanged(rows: [Row], lines: [Line], origins: [Size?]) -> Bool {
+  every to, line in lines {
+    every from, row in rows { not (on_sale(row) == line and are_free(origins, from, to)) }
+  }
+}
+
 fn match_moved(rows: [Row], lines: [Line], edit origins: Origins) {
   proved require origins.size == lines.size and uses_rows_once(origins)
   proved require every to in 0..lines.size {
@@ -79,11 +77,7 @@ fn match_moved(rows: [Row], lines: [Line], edit origins: Origins) {
     origins[to] is none or is_unchanged(rows, lines, origins, to)
   }
 
-  claim every to, line in lines {
-    every from, row in rows {
-      if origins[to] is none and on_sale(row) == line { origins.has(from) }
-    }
-  }
+  claim has_all_unchanged(rows, lines, origins)
 
   offered = rows.map(row => on_sale(row))
   for to, line in lines {
@@ -101,7 +95,15 @@ fn match_moved(rows: [Row], lines: [Line], edit origins: Origins) {
 data Unmatched { position: Size, line: Line, heading: Line?, keys: List<Text>, is_sold_out: Bool }
 
 spec fn Unmatched.is_from(self, lines: [Line]) -> Bool {
-  @position < lines.size and @line == lines[@position] and @keys == name_keys(@line)
+  @position < lines.size
+    and @line == lines[@position]
+    and @heading == heading_above(lines, @position)
+    and @keys == name_keys(@line)
+}
+
+spec fn Unmatched.rank(self, lines: [Line], to: Size) -> Int {
+  if to >= lines.size { return 0 }
+  rank(@line, @is_sold_out, lines[to], @heading == heading_above(lines, to))
 }
 
 fn Unmatched.new(lines: [Line], position: Size, is_sold_out: Bool) -> Unmatched {
@@ -117,10 +119,17 @@ fn Unmatched.new(lines: [Line], position: Size, is_sold_out: Bool) -> Unmatched 
   }
 }
 
+// Every likeness up to 100 is a rewording.
+spec fn rank_of(likeness: Int) -> Int { max(likeness - 99, 1) }
+
 // How surely a line is a changed row, from 0 to 104, or none if it's a different one.
 fn likeness(row: Unmatched, line: Unmatched) -> Int? {
   proved require row.keys == name_keys(row.line) and line.keys == name_keys(line.line)
   claim if result is not none { may_become(row.line, row.is_sold_out, line.line) }
+  claim if row.is_sold_out or row.line != line.line {
+    rank(row.line, row.is_sold_out, line.line, row.heading == line.heading)
+      == if result is some(score) { rank_of(score) } else { 0 }
+  }
 
   if row.line.kind != line.line.kind or line.line.kind == :blank { return none }
   if row.keys == line.keys {
@@ -150,6 +159,11 @@ fn unmatched_rows(rows: [Row], origins: Origins) -> List<Unmatched> {
       and free.is_sold_out == rows[free.position].is_sold_out()
   }
 
+  claim every free in result { not origins.has(free.position) }
+  claim every from in 0..rows.size {
+    origins.has(from) or result.any(free => free.position == from)
+  }
+
   taken = Set.of(origins.filter_map(origin => origin))
   said = rows.map(row => row.line())
   var free_rows = List<Unmatched>()
@@ -160,47 +174,120 @@ fn unmatched_rows(rows: [Row], origins: Origins) -> List<Unmatched> {
   free_rows
 }
 
-// Each row and line that could be the same dish, of those that have no match yet.
-fn find_candidates(rows: [Row], lines: [Line], origins: Origins) -> List<Candidate> {
-  claim every candidate in result { is_alike(rows, lines, candidate.from, candidate.to) }
+// The rows that the line at `to` could be.
+fn candidates_for(lines: [Line], to: Size, free_rows: [Unmatched]) -> List<Candidate> {
+  proved require to < lines.size
+  proved require every free in free_rows {
+    free.keys == name_keys(free.line) and (free.is_sold_out or free.line != lines[to])
+  }
 
-  free_rows = unmatched_rows(rows, origins)
-  var candidates = List<Candidate>()
-  for to, line in lines {
-    if origins[to] is not none { continue }
-    wanted = Unmatched(lines, to, is_sold_out: false)
-    may_be_back = free_rows.any(free => free.line == line)
-    for free in free_rows {
-      score = likeness(free, wanted) else continue
-      candidates.push(Candidate {
-        from: free.position,
-        to,
-        likeness: score,
-        is_sold_out: free.is_sold_out,
-        may_be_back,
-      })
+  claim every candidate in result {
+    candidate.to == to and any free in free_rows {
+      candidate.from == free.position
+        and may_become(free.line, free.is_sold_out, lines[to])
+        and rank_of(candidate.likeness) == free.rank(lines, to)
     }
+  }
+
+  claim every free in free_rows {
+    if free.rank(lines, to) > 0 { result.any(candidate => candidate.from == free.position) }
+  }
+
+  wanted = Unmatched(lines, to, is_sold_out: false)
+  may_be_back = free_rows.any(free => free.line == wanted.line)
+  var candidates = List<Candidate>()
+  for free in free_rows {
+    score = likeness(free, wanted) else continue
+    candidates.push(Candidate {
+      from: free.position,
+      to,
+      likeness: score,
+      is_sold_out: free.is_sold_out,
+      may_be_back,
+    })
   }
 
   candidates
 }
 
-// Finds the dishes that have a new price, were reworded or are back on sale. The likeliest go
-// first.
-fn match_changed(rows: [Row], lines: [Line], edit origins: Origins) {
+// Each row and line that could be the same dish, of those that have no match yet.
+fn find_candidates(rows: [Row], lines: [Line], origins: Origins) -> List<Candidate> {
+  proved require origins.size == lines.size and has_all_unchanged(rows, lines, origins)
+  claim every candidate in result {
+    is_alike(rows, lines, candidate.from, candidate.to)
+      and are_free(origins, candidate.from, candidate.to)
+      and closeness(rows, lines, candidate.from, candidate.to) == rank_of(candidate.likeness)
+  }
+
+  claim every to in 0..lines.size {
+    every from in 0..rows.size {
+      if are_free(origins, from, to) and closeness(rows, lines, from, to) > 0 {
+        result.any(candidate => candidate.from == from and candidate.to == to)
+      }
+    }
+  }
+
+  free_rows = unmatched_rows(rows, origins)
+  var candidates = List<Candidate>()
+  for to, origin in origins {
+    invariant every done in 0..to {
+      every from in 0..rows.size {
+        if are_free(origins, from, done) and closeness(rows, lines, from, done) > 0 {
+          candidates.any(candidate => candidate.from == from and candidate.to == done)
+        }
+      }
+    }
+
+    prove every free in free_rows {
+      free.rank(lines, to) == closeness(rows, lines, free.position, to)
+    }
+
+    if origin is none { candidates.append(candidates_for(lines, to, free_rows)) }
+  }
+
+  candidates
+}
+
+// Whether `winner` was accepted, and has the row or the line that `candidate` wanted.
+spec fn beats(winner: Candidate, candidate: Candidate, origins: [Size?]) -> Bool {
+  winner.to < origins.size
+    and origins[winner.to] == winner.from
+    and (winner.from == candidate.from or winner.to == candidate.to)
+    and winner.likeness >= candidate.likeness
+}
+
+// Accepts the likeliest candidates first, for as long as their rows and lines are free.
+fn accept(take candidates: List<Candidate>, edit origins: Origins) {
   proved require uses_rows_once(origins)
+  proved require every candidate in candidates { are_free(origins, candidate.from, candidate.to) }
   claim origins.size == (old origins).size and uses_rows_once(origins)
   claim every to, origin in old origins { origin is none or origins[to] == origin }
   claim every to, origin in origins {
-    if origin is some(from) { (old origins)[to] == from or is_alike(rows, lines, from, to) }
+    origin == (old origins)[to]
+      or (old candidates).any(each => each.to == to and origin == each.from)
+  }
+
+  claim every candidate in old candidates {
+    any winner in old candidates { beats(winner, candidate, origins) }
   }
 
   var taken = Set.of(origins.filter_map(origin => origin))
-  var candidates = find_candidates(rows, lines, origins)
   candidates.sort_by(
     each => (-each.likeness, each.is_sold_out, each.may_be_back, (each.from - each.to).abs())
   )
-  for candidate in candidates {
+  for done, candidate in candidates {
+    invariant origins.size == (old origins).size and uses_rows_once(origins)
+    invariant every from: Size { taken.has(from) == origins.has(from) }
+    invariant every to, origin in old origins { origin is none or origins[to] == origin }
+    invariant every to, origin in origins {
+      origin == (old origins)[to]
+        or any i in 0..done { candidates[i].to == to and origin == candidates[i].from }
+    }
+
+    invariant every i in 0..done {
+      any j in 0..done { beats(candidates[j], candidates[i], origins) }
+    }
+
     if origins[candidate.to] is none and not taken.has(candidate.from) {
       origins[candidate.to] = candidate.from
       _ = taken.add(candidate.from)
@@ -208,10 +295,38 @@ fn match_changed(rows: [Row], lines: [Line], edit origins: Origins) {
   }
 }
 
+// Finds the dishes that have a new price, were reworded or are back on sale.
+fn match_changed(rows: [Row], lines: [Line], edit origins: Origins) {
+  proved require origins.size == lines.size and uses_rows_once(origins)
+  proved require has_all_unchanged(rows, lines, origins)
+  claim origins.size == (old origins).size and uses_rows_once(origins)
+  claim every to, origin in old origins { origin is none or origins[to] == origin }
+  claim every to, origin in origins {
+    if origin is some(from) { (old origins)[to] == from or is_alike(rows, lines, from, to) }
+  }
+
+  claim every to in 0..lines.size {
+    every from in 0..rows.size {
+      if are_free(old origins, from, to) and closeness(rows, lines, from, to) > 0 {
+        is_settled(rows, lines, origins, from, to)
+      }
+    }
+  }
+
+  accept(find_candidates(rows, lines, origins), edit origins)
+}
+
 pub fn match_lines(rows: [Row], lines: [Line]) -> Origins {
   claim result.size == lines.size and uses_rows_once(result)
   claim every to, origin in result {
     if origin is some(from) { is_alike(rows, lines, from, to) }
+  }
+
+  // A row and a line that are alike are only kept apart if one of them has a match that's as close.
+  claim every to in 0..lines.size {
+    every from in 0..rows.size {
+      if closeness(rows, lines, from, to) > 0 { is_settled(rows, lines, result, from, to) }
+    }
   }
 
   // An unchanged line is always recognized. If it's listed twice, at least one of them is.

@@ -1,0 +1,54 @@
+// What makes a line of a new version the same dish as a row, as the claims about matching put it.
+import ./menu { Kind, Line }
+import ./row { Row, word_key }
+
+// The words of a line's name, without their case and punctuation.
+pub fn name_keys(line: Line) -> List<Text> { line.name.map(word => word_key(word)) }
+
+// A dish needs more than half of the longer name's words to be in both. A heading needs just one.
+spec fn share_enough(kind: Kind, had: [Text], has: [Text]) -> Bool {
+  needed = if kind == :heading { 1 } else { max(had.size, has.size) / 2 + 1 }
+  had.count(key => has.has(key)) >= needed and has.count(key => had.has(key)) >= needed
+}
+
+// Whether a row that said `said` could be `line` now. A sold-out one only comes back under its
+// name.
+pub spec fn may_become(said: Line, is_sold_out: Bool, line: Line) -> Bool {
+  had = name_keys(said)
+  has = name_keys(line)
+  said.kind == line.kind and (had == has or (not is_sold_out and share_enough(line.kind, had, has)))
+}
+
+pub spec fn is_alike(rows: [Row], lines: [Line], from: Int, to: Int) -> Bool {
+  0 <= from < rows.size
+    and 0 <= to < lines.size
+    and may_become(rows[from].line(), rows[from].is_sold_out(), lines[to])
+}
+
+pub spec fn heading_above(lines: [Line], at: Int) -> Line? {
+  if 0 <= at <= lines.size { lines[..at].last_where(line => line.kind == :heading) } else { none }
+}
+
+// The order in which a row and a line are taken to be the same dish, from 6 for an unchanged one
+// down to 1 for a reworded one. 0 is never.
+pub spec fn rank(said: Line, is_sold_out: Bool, line: Line, is_same_heading: Bool) -> Int {
+  if said == line and not is_sold_out { return 6 }
+  if line.kind == :blank or not may_become(said, is_sold_out, line) { return 0 }
+
+  is_repriced = not is_sold_out and said.name == line.name
+  if is_repriced and is_same_heading { return 5 }
+  if said == line { return 4 }
+  if is_repriced { return 3 }
+  if name_keys(said) == name_keys(line) { 2 } else { 1 }
+}
+
+pub spec fn has_same_heading(rows: [Row], lines: [Line], from: Int, to: Int) -> Bool {
+  heading_above(rows.map(row => row.line()), from) == heading_above(lines, to)
+}
+
+pub spec fn closeness(rows: [Row], lines: [Line], from: Int, to: Int) -> Int {
+  opaque
+  if not (0 <= from < rows.size and 0 <= to < lines.size) { return 0 }
+  row = rows[from]
+  rank(row.line(), row.is_sold_out(), lines[to], has_same_heading(rows, lines, from, to))
+}
