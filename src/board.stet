@@ -1,8 +1,8 @@
 // What's on the board between changes, and how each version of the menu changes it.
 import ./matching { Origins, is_unchanged }
 import ./menu { Line }
-import ./resemblance { is_alike }
-import ./row { Row, Source }
+import ./resemblance { is_alike, is_repriced }
+import ./row { Row, Source, current_words }
 import ./sequences
 
 // The room that there is to write in.
@@ -139,6 +139,12 @@ fn rows_for(rows: [Row], lines: [Line], origins: Origins, version: Int, width: S
     if is_unchanged(rows, lines, origins, to) { rows.has(row) }
   }
 
+  claim every to, row in result {
+    if origins[to] is some(from) and from < rows.size and rows[from].line().name == lines[to].name {
+      current_words(row.name) == current_words(rows[from].name)
+    }
+  }
+
   var written = List<Row>()
   for to, line in lines {
     source = Source { version, line: to }
@@ -176,6 +182,20 @@ pub fn Board.changed_to(self, lines: [Line], version: Int, space: Space) -> Boar
   claim every line in lines {
     if @rows.any(row => says(row, line)) {
       result.rows.any(row => says(row, line) and @rows.has(row))
+    }
+  }
+
+  // A dish whose prices alone change keeps the very words of its name, and isn't shown as sold out.
+  claim every from, dish in @rows {
+    every to in 0..lines.size {
+      if is_repriced(@rows, lines, from, to) {
+        current_words(rows_on_sale(result.rows)[to].name) == current_words(dish.name)
+          and every row in result.rows {
+            if row.is_sold_out() {
+              any at, other in @rows { at != from and is_crossed_out(row, other, version) }
+            }
+          }
+      }
     }
   }
 

@@ -329,6 +329,13 @@ pub fn match_lines(rows: [Row], lines: [Line]) -> Origins {
     }
   }
 
+  // A repriced dish is never mistaken for another, or for one that has sold out.
+  claim every to in 0..lines.size {
+    every from in 0..rows.size {
+      if resemblance.is_repriced(rows, lines, from, to) { result[to] == from }
+    }
+  }
+
   // An unchanged line is always recognized. If it's listed twice, at least one of them is.
   claim every line in lines {
     if rows.any(row => on_sale(row) == line) {
@@ -339,5 +346,14 @@ pub fn match_lines(rows: [Row], lines: [Line]) -> Origins {
   var origins = match_in_order(rows, lines)
   match_moved(rows, lines, edit origins)
   match_changed(rows, lines, edit origins)
+  prove every to in 0..lines.size {
+    every from in 0..rows.size {
+      if resemblance.is_repriced(rows, lines, from, to) { origins[to] == from }
+    }
+  } by {
+    resemblance.repriced_is_closest(rows, lines, from, to)
+    prove is_settled(rows, lines, origins, from, to)
+  }
+
   origins
 }

@@ -35,10 +35,10 @@ pub spec fn rank(said: Line, is_sold_out: Bool, line: Line, is_same_heading: Boo
   if said == line and not is_sold_out { return 6 }
   if line.kind == :blank or not may_become(said, is_sold_out, line) { return 0 }
 
-  is_repriced = not is_sold_out and said.name == line.name
-  if is_repriced and is_same_heading { return 5 }
+  keeps_name = not is_sold_out and said.name == line.name
+  if keeps_name and is_same_heading { return 5 }
   if said == line { return 4 }
-  if is_repriced { return 3 }
+  if keeps_name { return 3 }
   if name_keys(said) == name_keys(line) { 2 } else { 1 }
 }
 
@@ -51,4 +51,59 @@ pub spec fn closeness(rows: [Row], lines: [Line], from: Int, to: Int) -> Int {
   if not (0 <= from < rows.size and 0 <= to < lines.size) { return 0 }
   row = rows[from]
   rank(row.line(), row.is_sold_out(), lines[to], has_same_heading(rows, lines, from, to))
+}
+
+spec fn sells(row: Row, name: [Text]) -> Bool {
+  row.kind == :dish and not row.is_sold_out() and row.line().name == name
+}
+
+spec fn lists(line: Line, name: [Text]) -> Bool { line.kind == :dish and line.name == name }
+
+// No other dish on sale has this name, before or after, and the line isn't a sold-out dish's.
+spec fn is_alone_on_menu(rows: [Row], lines: [Line], from: Int, to: Int, line: Line) -> Bool {
+  (every at, row in rows {
+    at == from or not (sells(row, line.name) or row.line() == line)
+  }) and (every at, other in lines { at == to or not lists(other, line.name) })
+}
+
+// The dish keeps its heading, and has no namesake under it, before or after. Neither of its lines
+// is word for word in the other version, where it would be an unchanged dish.
+spec fn is_alone_under_heading(
+  rows: [Row],
+  lines: [Line],
+  from: Int,
+  to: Int,
+  dish: Row,
+  line: Line,
+) -> Bool {
+  has_same_heading(rows, lines, from, to)
+    and (every at, row in rows {
+      if at != from and sells(row, line.name) {
+        row.line() != line and not has_same_heading(rows, lines, at, to)
+      }
+    })
+    and (every at, other in lines {
+      if at != to and lists(other, line.name) {
+        other != dish.line() and not has_same_heading(rows, lines, from, at)
+      }
+    })
+}
+
+// Whether the line at `to` is plainly the dish at `from`, with nothing but its prices changed.
+pub spec fn is_repriced(rows: [Row], lines: [Line], from: Int, to: Int) -> Bool {
+  dish = rows.get(from) else return false
+  line = lines.get(to) else return false
+  line.kind == :dish
+    and sells(dish, line.name)
+    and (is_alone_on_menu(rows, lines, from, to, line)
+      or is_alone_under_heading(rows, lines, from, to, dish, line))
+}
+
+pub proof fn repriced_is_closest(rows: [Row], lines: [Line], from: Int, to: Int) {
+  require is_repriced(rows, lines, from, to)
+
+  spec best = closeness(rows, lines, from, to)
+  claim best > 0
+  claim every at in 0..rows.size { at == from or closeness(rows, lines, at, to) < best }
+  claim every at in 0..lines.size { at == to or closeness(rows, lines, from, at) < best }
 }

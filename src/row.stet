@@ -20,6 +20,8 @@ pub data Row {
   sold_out_in: Int? = none,  // the version that dropped this dish
 }
 
+pub spec fn current_words(words: [Word]) -> [Word] { words.filter(word => not word.is_replaced) }
+
 fn current_texts(words: [Word]) -> List<Text> {
   words.filter(word => not word.is_replaced).map(word => word.text)
 }
@@ -90,6 +92,7 @@ fn reusable_words(written: [Word], wanted: [Word]) -> List<(Size, Size)> {
 fn revise_words(written: [Word], wanted: [Word]) -> List<Word> {
   require wanted.all(word => not word.is_replaced)
   claim current_texts(result) == current_texts(wanted)
+  claim if current_texts(written) == current_texts(wanted) { result == written }
 
   if current_texts(written) == current_texts(wanted) { return written }
 
@@ -125,6 +128,7 @@ fn revise_words(written: [Word], wanted: [Word]) -> List<Word> {
 pub fn Row.revised(self, line: Line, source: Source, max_width: Int) -> Row {
   claim result.line() == line and not result.is_sold_out()
   claim if @line() == line { result.name == @name and result.price == @price }
+  claim if @line().name == line.name { current_words(result.name) == current_words(@name) }
 
   if @line() == line { return Row { ..self, sold_out_in: none } }
 
