@@ -2,7 +2,7 @@
 import ./matching { Origins, is_unchanged }
 import ./menu { Line }
 import ./resemblance { is_alike, is_repriced }
-import ./row { Row, Source, current_words }
+import ./row { Row, Source, are_distinct, current_words, is_among }
 import ./sequences
 
 // The room that there is to write in.
@@ -17,6 +17,39 @@ fn rows_on_sale(rows: [Row]) -> List<Row> { rows.filter(row => not row.is_sold_o
 pub fn Board.reading(self) -> List<Line> { rows_on_sale(@rows).map(row => row.line()) }
 
 spec fn says(row: Row, line: Line) -> Bool { row.sold_out_in is none and row.line() == line }
+
+spec fn share_no_word(row: Row, other: Row) -> Bool {
+  every word in row.words() { other.words().all(each => each.id != word.id) }
+}
+
+// No two words have the same id, so each step is about just one word.
+pub spec fn has_distinct_words(rows: [Row]) -> Bool {
+  every j in 0..rows.size {
+    are_distinct(rows[j].words()) and every i in 0..j { share_no_word(rows[i], rows[j]) }
+  }
+}
+
+proof fn reordering_keeps_distinct(rows: [Row], reordered: [Row]) {
+  require has_distinct_words(rows), is_permutation(reordered, rows)
+  claim has_distinct_words(reordered)
+
+  permutation_all_pairs(reordered, rows, (row, other) => share_no_word(row, other))
+}
+
+pub spec fn is_written_before(rows: [Row], version: Int) -> Bool {
+  every row in rows { row.words().all(word => word.id.source.version < version) }
+}
+
+// Each word of `rows` is either written in `version`, or was on the board before and looks the
+// same.
+pub spec fn is_new_or_kept(rows: [Row], before: [Row], version: Int) -> Bool {
+  every row in rows {
+    every word in row.words() {
+      word.id.source.version == version
+        or before.any(earlier => earlier.kind == row.kind and is_among(word, earlier.words()))
+    }
+  }
+}
 
 // The version in which a dish sold out, if it isn't in `version`.
 spec fn sold_out_since(dish: Row, version: Int) -> Int { dish.sold_out_in else version }
@@ -99,9 +132,13 @@ fn sold_out_dishes(rows: [Row], lines: [Line], origins: Origins, version: Int) -
     if is_dropped(rows, origins, from) { result.any(dish => dish.from == from) }
   }
 
+  claim result.all_distinct(dish => dish.from)
+
   places = places_among(rows, lines, origins)
   var dishes = List<SoldOut>()
   for from, row in rows {
+    invariant dishes.all_distinct(dish => dish.from) and dishes.all(dish => dish.from < from)
+
     if row.kind == :dish and not origins.has(from) {
       crossed = Row { ..row, sold_out_in: row.sold_out_in else version }
       dishes.push(SoldOut { row: crossed, from, lines_above: places[from] })
@@ -120,6 +157,7 @@ fn wiping_order(dish: SoldOut) -> (Int, Int) {
 fn make_room(edit dishes: List<SoldOut>, free_rows: Size) {
   claim every dish in dishes { (old dishes).has(dish) }
   claim if (old dishes).size <= free_rows { dishes == old dishes } else { dishes.size == free_rows }
+  claim if (old dishes).all_distinct(dish => dish.from) { dishes.all_distinct(dish => dish.from) }
   claim every wiped in old dishes {
     if not dishes.has(wiped) {
       every kept in dishes { wiping_order(wiped) <= wiping_order(kept) }
@@ -132,7 +170,17 @@ fn make_room(edit dishes: List<SoldOut>, free_rows: Size) {
   }
 }
 
+// Each of the row's words is new at `source`, or is one of the words of the row at `origin`.
+spec fn is_made_from(row: Row, rows: [Row], origin: Size?, source: Source) -> Bool {
+  every word in row.words() {
+    word.id.source == source
+      or (origin is some(from) and from < rows.size and is_among(word, rows[from].words()))
+  }
+}
+
 fn rows_for(rows: [Row], lines: [Line], origins: Origins, version: Int, width: Size) -> List<Row> {
+  proved require origins.size == lines.size
+  proved require has_distinct_words(rows) and is_written_before(rows, version)
   claim result.size == lines.size
   claim every to, row in result { row.line() == lines[to] and not row.is_sold_out() }
   claim every to, row in result {
@@ -143,6 +191,10 @@ fn rows_for(rows: [Row], lines: [Line], origins: Origins, version: Int, width: S
     if origins[to] is some(from) and from < rows.size and rows[from].line().name == lines[to].name {
       current_words(row.name) == current_words(rows[from].name)
     }
+  }
+
+  claim every to, row in result {
+    are_distinct(row.words()) and is_made_from(row, rows, origins[to], Source { version, line: to })
   }
 
   var written = List<Row>()
@@ -166,9 +218,17 @@ fn interleave(written: [Row], take sold_out: List<SoldOut>) -> List<Row> {
     written.has(row) or (old sold_out).any(dish => dish.row == row)
   }
 
+  claim is_permutation(result, written + (old sold_out).map(dish => dish.row))
+
   var rows = copy written
   sold_out.sort_by(dish => dish.lines_above)
-  for dish in reverse sold_out { rows.insert(dish.lines_above, dish.row) }
+  for at, dish in reverse sold_out {
+    invariant is_permutation(rows, written + sold_out[at..].map(each => each.row))
+
+    rows.insert(dish.lines_above, dish.row)
+  }
+
+  proof permutation_map(sold_out, old sold_out, dish => dish.row)
   rows
 }
 
@@ -176,7 +236,10 @@ fn interleave(written: [Row], take sold_out: List<SoldOut>) -> List<Row> {
 // one before.
 pub fn Board.changed_to(self, lines: [Line], version: Int, space: Space) -> Board {
   require lines.size <= space.rows
+  proved require has_distinct_words(@rows) and is_written_before(@rows, version)
   claim result.reading() == lines
+  claim has_distinct_words(result.rows)
+  claim is_new_or_kept(result.rows, @rows, version)
 
   // An unchanged line keeps the very words that it had.
   claim every line in lines {
@@ -236,5 +299,16 @@ pub fn Board.changed_to(self, lines: [Line], version: Int, space: Space) -> Boar
   make_room(edit sold_out, space.rows - lines.size)
 
   rows = rows_for(@rows, lines, origins, version, space.width)
-  Board { rows: interleave(rows, sold_out) }
+  prove has_distinct_words(rows)
+  prove has_distinct_words(sold_out.map(dish => dish.row))
+  prove every row in rows {
+    every dish in sold_out { share_no_word(row, dish.row) }
+  }
+
+  prove has_distinct_words(rows + sold_out.map(dish => dish.row))
+  prove is_new_or_kept(rows, @rows, version)
+  spec unordered = rows + sold_out.map(dish => dish.row)
+  changed = Board { rows: interleave(rows, sold_out) }
+  proof reordering_keeps_distinct(unordered, changed.rows)
+  changed
 }

@@ -1,5 +1,5 @@
 // Takes the board through every version of the menu.
-import ./board { Board }
+import ./board { Board, has_distinct_words, is_written_before }
 import ./clock { ClockTime }
 import ./layout { Layout, Mark, Shape }
 import ./menu { Version }
@@ -34,6 +34,8 @@ pub fn make(versions: [Version], settings: Settings) -> Film {
   var film = Film { layout: sizes, opening: [], changes: [], is_preview: settings.opens_at is none }
   var board = Board {}, marks = List<Mark>(), free_at = 0s
   for number, version in versions {
+    invariant has_distinct_words(board.rows) and is_written_before(board.rows, number)
+
     board = board.changed_to(version.lines, number, sizes.space)
     next_marks = layout.place(board, sizes.space.width)
     due = settings.opens_at.map(time => due_after(time, version.time, versions[0].time)) else 0s

@@ -20,6 +20,15 @@ pub data Row {
   sold_out_in: Int? = none,  // the version that dropped this dish
 }
 
+pub spec fn Row.words(self) -> [Word] { @name + @price }
+
+pub spec fn are_distinct(words: [Word]) -> Bool { words.all_distinct(word => word.id) }
+
+// Whether the word is one of these, crossed out or not.
+pub spec fn is_among(word: Word, words: [Word]) -> Bool {
+  words.any(each => each.id == word.id and each.text == word.text and each.width == word.width)
+}
+
 pub spec fn current_words(words: [Word]) -> [Word] { words.filter(word => not word.is_replaced) }
 
 fn current_texts(words: [Word]) -> List<Text> {
@@ -48,6 +57,7 @@ pub fn word_key(word: Str) -> Text {
 
 fn fresh_words(texts: [Text], kind: Kind, source: Source, is_price: Bool) -> List<Word> {
   claim result.all(word => not word.is_replaced) and current_texts(result) == texts
+  claim every position, word in result { word.id == WordId { source, is_price, position } }
 
   var words = List<Word>()
   for position, text in texts {
@@ -61,6 +71,7 @@ fn fresh_words(texts: [Text], kind: Kind, source: Source, is_price: Bool) -> Lis
 // A row in which every word is newly written.
 pub fn Row.fresh(line: Line, source: Source) -> Row {
   claim result.line() == line and not result.is_sold_out()
+  claim are_distinct(result.words()) and result.words().all(word => word.id.source == source)
 
   Row {
     kind: line.kind,
@@ -75,6 +86,8 @@ fn reusable_words(written: [Word], wanted: [Word]) -> List<(Size, Size)> {
   claim every pair in result {
     pair.0 < written.size and pair.1 < wanted.size and written[pair.0].text == wanted[pair.1].text
   }
+
+  claim result.all_distinct(pair => pair.0)
 
   texts: List<Text?> = wanted.map(word => some(word.text))
   most = sequences.in_common(written.map(word => some(word.text)), texts)
@@ -93,6 +106,8 @@ fn revise_words(written: [Word], wanted: [Word]) -> List<Word> {
   require wanted.all(word => not word.is_replaced)
   claim current_texts(result) == current_texts(wanted)
   claim if current_texts(written) == current_texts(wanted) { result == written }
+  claim every word in result { is_among(word, written) or is_among(word, wanted) }
+  claim if are_distinct(written + wanted) { are_distinct(result) }
 
   if current_texts(written) == current_texts(wanted) { return written }
 
@@ -102,6 +117,11 @@ fn revise_words(written: [Word], wanted: [Word]) -> List<Word> {
     invariant words.size == wanted.size
     invariant every i in 0..words.size {
       words[i].text == wanted[i].text and not words[i].is_replaced
+    }
+
+    invariant every i, word in words {
+      word == wanted[i]
+        or kept.any(pair => pair.1 == i and word == Word { ..written[pair.0], is_replaced: false })
     }
 
     words[to] = Word { ..written[from], is_replaced: false }
@@ -114,6 +134,15 @@ fn revise_words(written: [Word], wanted: [Word]) -> List<Word> {
   keys = Set.of(wanted.map(word => word_key(word.text)))
   for from, word in reverse written {
     invariant current_texts(words) == current_texts(wanted)
+    invariant every each in words { is_among(each, written) or is_among(each, wanted) }
+    invariant if are_distinct(written + wanted) { are_distinct(words) }
+    invariant if are_distinct(written + wanted) {
+      every i in 0..from {
+        if words.any(each => each.id == written[i].id) {
+          wanted.any(each => each.text == written[i].text)
+        }
+      }
+    }
 
     if word.is_replaced or keys.has(word_key(word.text)) { continue }
     place = kept.last_where(pair => pair.0 < from).map(pair => pair.1 + 1) else 0
@@ -129,6 +158,10 @@ pub fn Row.revised(self, line: Line, source: Source, max_width: Int) -> Row {
   claim result.line() == line and not result.is_sold_out()
   claim if @line() == line { result.name == @name and result.price == @price }
   claim if @line().name == line.name { current_words(result.name) == current_words(@name) }
+  claim every word in result.words() { word.id.source == source or is_among(word, @words()) }
+  claim if are_distinct(@words()) and @words().all(word => word.id.source != source) {
+    are_distinct(result.words())
+  }
 
   if @line() == line { return Row { ..self, sold_out_in: none } }
 
