@@ -2,7 +2,7 @@
 import ./matching { Origins, is_unchanged }
 import ./menu { Line }
 import ./resemblance { is_alike, is_repriced }
-import ./row { Row, Source, are_distinct, current_words, is_among }
+import ./row { Row, Source, are_distinct, current_words, is_among, is_new, share_no_id }
 import ./sequences
 
 // The room that there is to write in.
@@ -18,9 +18,7 @@ pub fn Board.reading(self) -> List<Line> { rows_on_sale(@rows).map(row => row.li
 
 spec fn says(row: Row, line: Line) -> Bool { row.sold_out_in is none and row.line() == line }
 
-spec fn share_no_word(row: Row, other: Row) -> Bool {
-  every word in row.words() { other.words().all(each => each.id != word.id) }
-}
+spec fn share_no_word(row: Row, other: Row) -> Bool { share_no_id(row.words(), other.words()) }
 
 // No two words have the same id, so each step is about just one word.
 pub spec fn has_distinct_words(rows: [Row]) -> Bool {
@@ -40,12 +38,12 @@ pub spec fn is_written_before(rows: [Row], version: Int) -> Bool {
   every row in rows { row.words().all(word => word.id.source.version < version) }
 }
 
-// Each word of `rows` is either written in `version`, or was on the board before and looks the
-// same.
+// Each word of `rows` is either written in `version` and uncrossed, or was on the board before and
+// looks the same.
 pub spec fn is_new_or_kept(rows: [Row], before: [Row], version: Int) -> Bool {
   every row in rows {
     every word in row.words() {
-      word.id.source.version == version
+      (word.id.source.version == version and not word.is_replaced and not row.is_sold_out())
         or before.any(earlier => earlier.kind == row.kind and is_among(word, earlier.words()))
     }
   }
@@ -173,7 +171,7 @@ fn make_room(edit dishes: List<SoldOut>, free_rows: Size) {
 // Each of the row's words is new at `source`, or is one of the words of the row at `origin`.
 spec fn is_made_from(row: Row, rows: [Row], origin: Size?, source: Source) -> Bool {
   every word in row.words() {
-    word.id.source == source
+    is_new(word, source)
       or (origin is some(from) and from < rows.size and is_among(word, rows[from].words()))
   }
 }

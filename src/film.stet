@@ -1,8 +1,9 @@
 // Takes the board through every version of the menu.
-import ./board { Board, has_distinct_words, is_written_before }
+import ./board { Board, has_distinct_words, is_new_or_kept, is_written_before }
 import ./clock { ClockTime }
-import ./layout { Layout, Mark, Shape }
+import ./layout { Layout, Mark, Shape, are_marks_of }
 import ./menu { Version }
+import ./row { Row }
 import ./steps
 import ./timing { Scene }
 
@@ -29,15 +30,32 @@ fn due_after(opens_at: ClockTime, version: ClockTime, first_version: ClockTime) 
   version.since(opened) else panic("either every version has a date, or none has")
 }
 
+proof fn marks_can_follow(
+  marks: [Mark],
+  rows: [Row],
+  next_marks: [Mark],
+  next_rows: [Row],
+  version: Int,
+) {
+  require are_marks_of(marks, rows), are_marks_of(next_marks, next_rows)
+  require has_distinct_words(rows),
+    is_written_before(rows, version),
+    is_new_or_kept(next_rows, rows, version)
+  claim steps.can_follow(marks, next_marks)
+}
+
 pub fn make(versions: [Version], settings: Settings) -> Film {
   sizes = layout.fit(versions, settings.shape, settings.spare_rows)
   var film = Film { layout: sizes, opening: [], changes: [], is_preview: settings.opens_at is none }
   var board = Board {}, marks = List<Mark>(), free_at = 0s
   for number, version in versions {
     invariant has_distinct_words(board.rows) and is_written_before(board.rows, number)
+    invariant are_marks_of(marks, board.rows)
 
+    spec rows_before = board.rows
     board = board.changed_to(version.lines, number, sizes.space)
     next_marks = layout.place(board, sizes.space.width)
+    proof marks_can_follow(marks, rows_before, next_marks, board.rows, number)
     due = settings.opens_at.map(time => due_after(time, version.time, versions[0].time)) else 0s
     if due < 0s {
       film.opening = next_marks

@@ -1,5 +1,5 @@
 // Sizes the board to suit the menu, and gives each word its place.
-import ./board { Board, Space }
+import ./board { Board, Space, has_distinct_words }
 import ./lettering { row_height }
 import ./menu { Line, Version }
 import ./row { Row, Source, Word, WordId, total_width }
@@ -104,11 +104,28 @@ spec fn looks(marks: [Mark]) -> [(WordId, Text, Size, Bool)] {
   marks.map(mark => (mark.id, mark.text, mark.width, mark.is_crossed))
 }
 
+pub spec fn is_mark_of(mark: Mark, row: Row) -> Bool {
+  mark.kind == row.kind and any word in row.words() {
+    (mark.id, mark.text, mark.width) == (word.id, word.text, word.width)
+      and mark.is_crossed == (word.is_replaced or row.sold_out_in is not none)
+  }
+}
+
+// Each word on the board has just one mark, which is in that word's row.
+pub spec fn are_marks_of(marks: [Mark], rows: [Row]) -> Bool {
+  marks.all_distinct(mark => mark.id)
+    and marks.all(mark => mark.row < rows.size and is_mark_of(mark, rows[mark.row]))
+    and every row in rows {
+      row.words().all(word => marks.any(mark => mark.id == word.id))
+    }
+}
+
 fn place_words(words: [Word], row: Row, row_number: Size, start: Int) -> List<Mark> {
   claim looks(result) == looks_of(words, row)
   claim are_apart(result)
   claim every mark in result {
     mark.row == row_number
+      and mark.kind == row.kind
       and start <= mark.x
       and mark.x + mark.width <= start + words.sum(word => word.width)
   }
@@ -138,6 +155,8 @@ fn place_row(row: Row, row_number: Size, width: Size) -> List<Mark> {
   claim looks(result) == looks_of(row.name + row.price, row)
   claim are_apart(result)
   claim every mark in result { mark.row == row_number and 0 <= mark.x <= width - mark.width }
+  claim result.all(mark => is_mark_of(mark, row))
+  claim result.map(mark => mark.id) == row.words().map(word => word.id)
 
   indent = if row.kind == :heading { (width - row.width()) / 2 } else { 0 }
   place_words(row.name, row, row_number, indent)
@@ -146,13 +165,21 @@ fn place_row(row: Row, row_number: Size, width: Size) -> List<Mark> {
 
 // All the words on the board, in reading order. Every row has to fit in `width`.
 pub fn place(board: Board, width: Size) -> List<Mark> {
+  proved require has_distinct_words(board.rows)
   claim looks(result) == board.rows.flat_map(row => looks_of(row.name + row.price, row))
   claim are_apart(result)
   claim every mark in result {
     mark.row < board.rows.size and 0 <= mark.x <= width - mark.width
   }
 
+  claim are_marks_of(result, board.rows)
+
   var marks = List<Mark>()
-  for row_number, row in board.rows { marks.append(place_row(row, row_number, width)) }
+  for row_number, row in board.rows {
+    invariant are_marks_of(marks, board.rows[..row_number])
+
+    marks.append(place_row(row, row_number, width))
+  }
+
   marks
 }

@@ -24,6 +24,14 @@ pub spec fn Row.words(self) -> [Word] { @name + @price }
 
 pub spec fn are_distinct(words: [Word]) -> Bool { words.all_distinct(word => word.id) }
 
+pub spec fn share_no_id(words: [Word], others: [Word]) -> Bool {
+  every word in words { others.all(other => other.id != word.id) }
+}
+
+pub spec fn is_new(word: Word, source: Source) -> Bool {
+  word.id.source == source and not word.is_replaced
+}
+
 // Whether the word is one of these, crossed out or not.
 pub spec fn is_among(word: Word, words: [Word]) -> Bool {
   words.any(each => each.id == word.id and each.text == word.text and each.width == word.width)
@@ -71,7 +79,7 @@ fn fresh_words(texts: [Text], kind: Kind, source: Source, is_price: Bool) -> Lis
 // A row in which every word is newly written.
 pub fn Row.fresh(line: Line, source: Source) -> Row {
   claim result.line() == line and not result.is_sold_out()
-  claim are_distinct(result.words()) and result.words().all(word => word.id.source == source)
+  claim are_distinct(result.words()) and result.words().all(word => is_new(word, source))
 
   Row {
     kind: line.kind,
@@ -106,7 +114,7 @@ fn revise_words(written: [Word], wanted: [Word]) -> List<Word> {
   require wanted.all(word => not word.is_replaced)
   claim current_texts(result) == current_texts(wanted)
   claim if current_texts(written) == current_texts(wanted) { result == written }
-  claim every word in result { is_among(word, written) or is_among(word, wanted) }
+  claim every word in result { is_among(word, written) or wanted.has(word) }
   claim if are_distinct(written + wanted) { are_distinct(result) }
 
   if current_texts(written) == current_texts(wanted) { return written }
@@ -134,7 +142,7 @@ fn revise_words(written: [Word], wanted: [Word]) -> List<Word> {
   keys = Set.of(wanted.map(word => word_key(word.text)))
   for from, word in reverse written {
     invariant current_texts(words) == current_texts(wanted)
-    invariant every each in words { is_among(each, written) or is_among(each, wanted) }
+    invariant every each in words { is_among(each, written) or wanted.has(each) }
     invariant if are_distinct(written + wanted) { are_distinct(words) }
     invariant if are_distinct(written + wanted) {
       every i in 0..from {
@@ -158,7 +166,7 @@ pub fn Row.revised(self, line: Line, source: Source, max_width: Int) -> Row {
   claim result.line() == line and not result.is_sold_out()
   claim if @line() == line { result.name == @name and result.price == @price }
   claim if @line().name == line.name { current_words(result.name) == current_words(@name) }
-  claim every word in result.words() { word.id.source == source or is_among(word, @words()) }
+  claim every word in result.words() { is_new(word, source) or is_among(word, @words()) }
   claim if are_distinct(@words()) and @words().all(word => word.id.source != source) {
     are_distinct(result.words())
   }
@@ -172,9 +180,23 @@ pub fn Row.revised(self, line: Line, source: Source, max_width: Int) -> Row {
     price: revise_words(@price, fresh.price),
   }
 
+  spec was_distinct = are_distinct(@words()) and @words().all(word => word.id.source != source)
+  prove if was_distinct {
+    are_distinct(@name + fresh.name) and are_distinct(@price + fresh.price)
+  }
+
+  prove if was_distinct { share_no_id(@name + fresh.name, @price + fresh.price) }
+  prove if was_distinct {
+    are_distinct(row.name) and are_distinct(row.price) and share_no_id(row.name, row.price)
+  }
+
   if row.width() > max_width { row.price.retain(word => not word.is_replaced) }
   if row.width() > max_width or row.kind == :heading {
     row.name.retain(word => not word.is_replaced)
+  }
+
+  prove if was_distinct {
+    are_distinct(row.name) and are_distinct(row.price) and share_no_id(row.name, row.price)
   }
 
   row

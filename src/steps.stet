@@ -1,5 +1,9 @@
 // Works out the erasing, sliding and writing that turn one board into the next, and their order.
+part proofs/steps
+
 import ./layout { Mark }
+import ./playing { Action, State, actions_of, actions_of_rows, leads_to, play, play_next, state_on }
+import ./row { WordId }
 
 pub data Move { from: Mark, to: Mark }
 
@@ -26,16 +30,50 @@ spec fn has_word(marks: [Mark], word: Mark) -> Bool {
   any mark in marks { mark.id == word.id }
 }
 
+pub spec fn are_distinct(marks: [Mark]) -> Bool { marks.all_distinct(mark => mark.id) }
+
+// Only a word's place and its crossing can change.
+spec fn is_same_word(move: Move) -> Bool {
+  Mark { ..move.from, row: move.to.row, x: move.to.x, is_crossed: move.to.is_crossed } == move.to
+}
+
+// Whether steps could turn one board into the other. No word is written with a line through it.
+pub spec fn can_follow(before: [Mark], after: [Mark]) -> Bool {
+  are_distinct(before) and are_distinct(after) and every to in after {
+    (has_word(before, to) or not to.is_crossed)
+      and every from in before { from.id != to.id or is_same_word(Move { from, to }) }
+  }
+}
+
+spec fn are_missing(missing: [Mark], others: [Mark], marks: [Mark]) -> Bool {
+  missing.all(mark => marks.has(mark) and not has_word(others, mark))
+    and marks.all(mark => has_word(others, mark) or missing.has(mark))
+    and (are_distinct(missing) or not are_distinct(marks))
+}
+
 // The marks whose words aren't among `others`.
 fn missing_from(others: [Mark], marks: [Mark]) -> List<Mark> {
-  claim every mark in result { not has_word(others, mark) }
+  claim are_missing(result, others, marks)
 
   ids = Set.of(others.map(mark => mark.id))
   marks.filter(mark => not ids.has(mark.id))
 }
 
+spec fn are_kept(kept: [Move], before: [Mark], after: [Mark]) -> Bool {
+  kept.all_distinct(move => move.from.id)
+    and kept.all(
+      move => before.has(move.from) and after.has(move.to) and move.from.id == move.to.id
+    )
+    and every from in before {
+      every to in after { from.id != to.id or kept.has(Move { from, to }) }
+    }
+}
+
 // The words that are on both boards, whether or not they move.
 fn kept_words(before: [Mark], after: [Mark]) -> List<Move> {
+  proved require are_distinct(before) and are_distinct(after)
+  claim are_kept(result, before, after)
+
   places = Map.of(after, mark => (mark.id, mark))
   before.filter_map(from => places.get(from.id).map(to => Move { from, to }))
 }
@@ -75,13 +113,18 @@ fn by_row(marks: [Mark]) -> List<List<Mark>> {
     every mark in row { marks.has(mark) }
   }
 
+  claim result.flat_map(row => row) == marks
+
   marks.chunks_by(mark => mark.row).map(row => copy row)
 }
 
 // Words that slide together keep their order, so they can't meet. A row that has to pass others
 // leaves the board while they slide.
 fn slides(kept: [Move]) -> List<Step> {
+  proved require kept.all_distinct(move => move.from.id) and kept.all(move => is_same_word(move))
   claim every step in result { stage(step) == 1 }
+  claim every action in actions_of(result) { kept.any(move => move.from.id == action.id()) }
+  claim every move in kept { arrives(move, actions_of(result)) }
 
   in_order = rows_in_order(kept)
   passing = kept.filter(move => not in_order.has(move.from.row))
@@ -89,14 +132,22 @@ fn slides(kept: [Move]) -> List<Step> {
     in_order.has(move.from.row) and (move.from.row, move.from.x) != (move.to.row, move.to.x)
   })
 
+  spec actions = slide_actions(passing, sliding)
+  prove passing.all_distinct(move => move.from.id) and sliding.all_distinct(move => move.from.id)
+  prove every move in kept { arrives(move, actions) } by { slides_arrive(move, passing, sliding) }
+
   var steps = List<Step>()
   if not passing.is_empty() { steps.push(:slide_off(passing)) }
   if not sliding.is_empty() { steps.push(:slide(sliding)) }
   if not passing.is_empty() { steps.push(:slide_on(passing)) }
+  prove actions_of(steps) == actions
   steps
 }
 
 pub fn between(before: [Mark], after: [Mark]) -> List<Step> {
+  proved require can_follow(before, after)
+  claim leads_to(before, result, after)
+
   // Space is cleared first: all the wiping comes before any sliding, and the writing comes last.
   claim every j in 0..result.size {
     every i in 0..j { stage(result[i]) <= stage(result[j]) }
@@ -112,14 +163,32 @@ pub fn between(before: [Mark], after: [Mark]) -> List<Step> {
   }
 
   kept = kept_words(before, after)
-  uncrossed = kept.filter(move => move.from.is_crossed and not move.to.is_crossed)
-  crossed = kept.filter(move => move.to.is_crossed and not move.from.is_crossed)
+  wiped = missing_from(after, before)
+  uncrossed =
+    kept.filter(move => move.from.is_crossed and not move.to.is_crossed).map(move => move.from)
+  crossed =
+    kept.filter(move => move.to.is_crossed and not move.from.is_crossed).map(move => move.from)
+  written = missing_from(before, after)
 
-  wiping = by_row(missing_from(after, before)).map(row => Step.wipe(row))
-  uncrossing = by_row(uncrossed.map(move => move.from)).map(row => Step.uncross(row))
-  crossing = by_row(crossed.map(move => move.from)).map(row => Step.cross(row))
-  writing = by_row(missing_from(before, after)).map(row => Step.write(row))
-  wiping + uncrossing + crossing + slides(kept) + writing
+  wiping = by_row(wiped).map(row => Step.wipe(row))
+  uncrossing = by_row(uncrossed).map(row => Step.uncross(row))
+  crossing = by_row(crossed).map(row => Step.cross(row))
+  sliding = slides(kept)
+  writing = by_row(written).map(row => Step.write(row))
+
+  proof actions_of_rows(wiping, by_row(wiped), mark => Action.wipe(mark))
+  proof actions_of_rows(uncrossing, by_row(uncrossed), mark => Action.uncross(mark))
+  proof actions_of_rows(crossing, by_row(crossed), mark => Action.cross(mark))
+  proof actions_of_rows(writing, by_row(written), mark => Action.write(mark))
+  spec plan = Plan { wiped, uncrossed, crossed, sliding: actions_of(sliding), written }
+  prove actions_of(wiping + uncrossing + crossing + sliding + writing) == plan.actions()
+  prove every id: WordId {
+    play(state_on(before, id), id, plan.actions()) == state_on(after, id)
+  } by {
+    word_arrives(id, before, after, kept, plan)
+  }
+
+  wiping + uncrossing + crossing + sliding + writing
 }
 
 fn quoted(marks: [Mark]) -> Text { "\"{marks.map(mark => mark.text).join(" ")}\"" }
