@@ -39,8 +39,23 @@ pub fn ClockTime.on_day_of(self, other: ClockTime) -> ClockTime {
   ClockTime { ..self, date: @date else other.date }
 }
 
+// Counts from midnight, or from 1970 if there's a date.
+pub spec fn ClockTime.minutes(self) -> Int {
+  days = if @date is some(date) { time.epoch_day(date) } else { 0 }
+  (days * 24 + @hour) * 60 + @minute
+}
+
+pub spec fn ClockTime.is_after(self, earlier: ClockTime) -> Bool {
+  (@date is none) == (earlier.date is none) and @minutes() > earlier.minutes()
+}
+
 // How long after `earlier` this is. Returns none if only one of them has a date.
 pub fn ClockTime.since(self, earlier: ClockTime) -> Duration? {
+  claim (result is not none) == ((@date is none) == (earlier.date is none))
+  claim if result is some(gap) {
+    gap.micros() == 60_000_000 * (@minutes() - earlier.minutes())
+  }
+
   days = match (earlier.date, @date) {
     (some(first), some(last)) => time.days_between(first, last)
     (none, none) => 0

@@ -10,6 +10,12 @@ pub data Line { kind: Kind, name: List<Text>, price: List<Text> }
 
 pub data Version { time: ClockTime, lines: List<Line> }
 
+pub spec fn are_in_order(versions: [Version]) -> Bool {
+  every j in 0..versions.size {
+    every i in 0..j { versions[j].time.is_after(versions[i].time) }
+  }
+}
+
 pub type Problem =
   | no_time_yet
   | bad_time
@@ -95,6 +101,8 @@ pub fn parse_line(text: Str) -> Line {
 }
 
 fn parse_time(text: Str, previous: ClockTime?) -> ClockTime {
+  claim if succeeds and previous is some(before) { result.is_after(before) }
+
   given = clock.parse(text) else fail Problem.bad_time
   before = previous else return given
   time = given.on_day_of(before)
@@ -104,6 +112,8 @@ fn parse_time(text: Str, previous: ClockTime?) -> ClockTime {
 }
 
 fn add_line(edit versions: List<Version>, text: Str) {
+  claim if are_in_order(old versions) { are_in_order(versions) }
+
   if unicode.trim(text).strip_prefix("@") is some(time) {
     versions.push(Version { time: parse_time(time, versions.last()?.time), lines: [] })
     return
@@ -119,8 +129,10 @@ fn add_line(edit versions: List<Version>, text: Str) {
   if line.kind != :blank or not lines.is_empty() { lines.push(line) }
 }
 
-// Returns at least one version, in order of time. Blank lines at either end of one are dropped.
+// Blank lines at either end of a version are dropped.
 pub fn parse(text: Str) -> List<Version> {
+  claim if succeeds { result.size > 0 and are_in_order(result) }
+
   var versions = List<Version>()
   for index, line in text.lines() {
     add_line(edit versions, line) catch problem { fail Error.on_line(index + 1, problem) }
