@@ -1,8 +1,11 @@
 // Takes the board through every version of the menu.
-import ./board { Board, has_distinct_words, is_new_or_kept, is_written_before }
+part proofs/film
+
+import ./board { Board, Space, has_distinct_words, is_new_or_kept, is_written_before }
 import ./clock { ClockTime }
 import ./layout { Layout, Mark, Shape, are_marks_of }
-import ./menu { Version }
+import ./menu { Line, Version }
+import ./playing { leads_to }
 import ./row { Row }
 import ./steps
 import ./timing { Scene }
@@ -16,8 +19,52 @@ pub data Settings {
 
 pub data Change { time: ClockTime, scene: Scene }
 
-// `opening` is what's on the board already when the picture is opened.
-pub data Film { layout: Layout, opening: List<Mark>, changes: List<Change>, is_preview: Bool }
+// The board as it stands between two changes.
+pub spec data Still { board: Board, marks: List<Mark> }
+
+pub data Film {
+  layout: Layout,
+  opening: List<Mark>,  // what's on the board already when the picture is opened
+  changes: List<Change>,
+  is_preview: Bool,
+  // The empty board, and then one for each version.
+  stills: ProofOnly<List<Still>> = proof_only([Still { board: Board {}, marks: [] }]),
+}
+
+// Whether `after` is `before` changed to say `lines`, so that all that `changed_to` and `place`
+// claim is true of it.
+spec fn follows(before: Still, after: Still, lines: [Line], number: Size, space: Space) -> Bool {
+  opaque
+  has_distinct_words(before.board.rows)
+    and is_written_before(before.board.rows, number)
+    and lines.size <= space.rows
+    and before.board.changed_to(lines, number, space) returns _
+    and after.board == before.board.changed_to(lines, number, space)
+    and layout.place(after.board, space.width) returns _
+    and after.marks == layout.place(after.board, space.width)
+}
+
+// Whether the scene is the steps from one still to the other, as `between` and `schedule` have
+// them.
+spec fn is_scene_of(scene: Scene, before: Still, after: Still, least_pause: Duration) -> Bool {
+  opaque
+  steps.can_follow(before.marks, after.marks)
+    and steps.between(before.marks, after.marks) returns _
+    and timing.schedule(
+      steps.between(before.marks, after.marks),
+      scene.start,
+      least_pause,
+    ) returns _
+    and scene == timing.schedule(steps.between(before.marks, after.marks), scene.start, least_pause)
+}
+
+// How many minutes after the picture is opened a version is due. In a preview, they all are at
+// once.
+spec fn minutes_until(version: Version, first: Version, settings: Settings) -> Int {
+  opens_at = settings.opens_at else return 0
+  date = if first.time.date is none { none } else { opens_at.date else first.time.date }
+  version.time.minutes() - ClockTime { ..opens_at, date }.minutes()
+}
 
 // How long after the picture is opened a version is due. It's negative if that time has passed.
 fn due_after(opens_at: ClockTime, version: ClockTime, first_version: ClockTime) -> Duration {
@@ -30,38 +77,78 @@ fn due_after(opens_at: ClockTime, version: ClockTime, first_version: ClockTime) 
   version.since(opened) else panic("either every version has a date, or none has")
 }
 
-proof fn marks_can_follow(
-  marks: [Mark],
-  rows: [Row],
-  next_marks: [Mark],
-  next_rows: [Row],
-  version: Int,
-) {
-  require are_marks_of(marks, rows), are_marks_of(next_marks, next_rows)
-  require has_distinct_words(rows),
-    is_written_before(rows, version),
-    is_new_or_kept(next_rows, rows, version)
-  claim steps.can_follow(marks, next_marks)
+// The board starts empty, and goes through every version in turn.
+spec fn Film.goes_through(self, versions: [Version]) -> Bool {
+  @stills.size == versions.size + 1
+    and @stills[0].board.rows.is_empty()
+    and @stills[0].marks.is_empty()
+    and every number, version in versions {
+      follows(@stills[number], @stills[number + 1], version.lines, number, @layout.space)
+        and @stills[number + 1].board.reading() == version.lines
+    }
+}
+
+// The picture opens on one of the stills, and each change leads on to the next, up to the last.
+spec fn Film.plays_stills(self, least_pause: Duration) -> Bool {
+  first = @stills.size - 1 - @changes.size
+  first >= 0 and @opening == @stills[first].marks and every at, change in @changes {
+    before = @stills[first + at]
+    after = @stills[first + at + 1]
+    is_scene_of(change.scene, before, after, least_pause)
+      and leads_to(before.marks, change.scene.cues.map(cue => cue.step), after.marks)
+  }
+}
+
+spec fn end_of(changes: [Change]) -> Duration { changes.last()?.scene.end else 0s }
+
+// Each version whose time hasn't passed has a change, which starts at that time, or when the pause
+// before it ends.
+spec fn Film.is_on_time(self, versions: [Version], settings: Settings) -> Bool {
+  past = versions.size - @changes.size
+  past >= 0
+    and (every number, version in versions {
+      (number < past) == (minutes_until(version, versions[0], settings) < 0)
+    })
+    and every at, change in @changes {
+      due = 60_000_000 * minutes_until(versions[past + at], versions[0], settings)
+      change.time == versions[past + at].time
+        and change.scene.start.micros() == max(due, end_of(@changes[..at]).micros())
+    }
 }
 
 pub fn make(versions: [Version], settings: Settings) -> Film {
+  proved require menu.are_in_order(versions)
+  claim result.goes_through(versions)
+  claim result.plays_stills(settings.least_pause)
+  claim result.is_on_time(versions, settings)
+
   sizes = layout.fit(versions, settings.shape, settings.spare_rows)
   var film = Film { layout: sizes, opening: [], changes: [], is_preview: settings.opens_at is none }
   var board = Board {}, marks = List<Mark>(), free_at = 0s
   for number, version in versions {
     invariant has_distinct_words(board.rows) and is_written_before(board.rows, number)
     invariant are_marks_of(marks, board.rows)
+    invariant film.layout == sizes and free_at == end_of(film.changes)
+    invariant film.stills.size == number + 1 and film.stills[number] == Still { board, marks }
+    invariant film.goes_through(versions[..number])
+    invariant film.plays_stills(settings.least_pause)
+    invariant film.is_on_time(versions[..number], settings)
 
     spec rows_before = board.rows
     board = board.changed_to(version.lines, number, sizes.space)
     next_marks = layout.place(board, sizes.space.width)
     proof marks_can_follow(marks, rows_before, next_marks, board.rows, number)
+    film.stills = proof_only(film.stills + [Still { board, marks: next_marks }])
+    prove follows(film.stills[number], film.stills[number + 1], version.lines, number, sizes.space)
     due = settings.opens_at.map(time => due_after(time, version.time, versions[0].time)) else 0s
+    prove due.micros() == 60_000_000 * minutes_until(version, versions[0], settings)
     if due < 0s {
+      prove film.changes.is_empty()
       film.opening = next_marks
     } else {
       scene =
         timing.schedule(steps.between(marks, next_marks), max(due, free_at), settings.least_pause)
+      prove is_scene_of(scene, film.stills[number], film.stills[number + 1], settings.least_pause)
       free_at = scene.end
       film.changes.push(Change { time: version.time, scene })
     }

@@ -49,7 +49,7 @@ spec fn words_to_read(steps: [Step]) -> Int {
 // Plays the steps one at a time, and then pauses for `least_pause` and the time to read what
 // changed.
 pub fn schedule(steps: [Step], start: Duration, least_pause: Duration) -> Scene {
-  claim result.cues.map(cue => cue.step) == steps
+  claim result.start == start and result.cues.map(cue => cue.step) == steps
   claim every i in 1..result.cues.size { result.cues[i - 1].end() <= result.cues[i].start }
   claim every cue in result.cues { start <= cue.start and cue.end() <= result.still_from }
   claim result.end >= result.still_from + least_pause
