@@ -3,6 +3,7 @@ import ./clock { ClockTime }
 import ./film
 import ./font
 import ./layout { Shape }
+import ./lettering
 import ./menu
 import ./viewer { Picture, Seen }
 
@@ -115,7 +116,7 @@ fn check_no_overlap(picture: Picture) {
 // How often a word was written, crossed out, uncrossed or brought in from the side during a change.
 fn words_to_read(picture: Picture, scene: timing.Scene) -> Int {
   picture.words.sum(word => {
-    drawn = ([word.strokes[0]] + word.strikes).flat_map(line => line.dash_offset.ramps)
+    drawn = ([word.letters[0]] + word.strikes).flat_map(line => line.dash_offset.ramps)
     uncrossed = word.strikes.flat_map(strike => strike.opacity.ramps)
     brought_in = word.slides.filter(slide => slide.from.0 >= picture.width)
     spans = (drawn + uncrossed).map(ramp => ramp.span) + brought_in.map(slide => slide.span)
@@ -270,6 +271,39 @@ test "every letter is drawn in full, alone or in a long word" {
     seen = viewer.open(draw(made)).at(made.changes[0].scene.still_from.ms())
     expect seen.size == 1 + 2 * batch.size and seen.all(word => word.is_finished)
   }
+}
+
+// The viewer reads a word from its description, which a customer can't see.
+test "a word's strokes are its letters, whether it's written or is there from the start" {
+  made = film_of([["# Café", "Fig & lime 4.50"]], 0, past: each(0, 1))
+  picture = viewer.open(draw(made))
+  expect picture.words.map(word => word.text) == ["Café", "Fig", "&", "lime", "4.50"]
+  for word in picture.words {
+    kind: menu.Kind = if word.color == "heading" { :heading } else { :dish }
+    strokes = word.letters.flat_map(line => line.strokes)
+    letters = font.draw_word(word.text).strokes
+    expect strokes.map(stroke => stroke.size) == letters.map(stroke => stroke.size)
+
+    // In the font's units, the slant moves a point by under 2 and the hand's waver by under 1.
+    scale = lettering.scale(kind)
+    points = letters.flat_map(stroke => stroke)
+    for i, (x, y) in strokes.flat_map(stroke => stroke) {
+      across = F64(x) / scale / lettering.stretch(kind) - lettering.side_room
+      down = F64(y - row_height / 2) / scale + (font.top + font.bottom) / 2.0
+      expect (across - points[i].x).abs() < 3.0 and (down - points[i].y).abs() < 1.0
+    }
+  }
+}
+
+test "a preview's plate shows each version's time during its change, and stays on the last" {
+  made = film_of([["Tea 2"], ["Tea 2"], ["Jam 3"]], 0)
+  svg = draw(made)
+  for minute, change in made.changes {
+    expect viewer.plate_at(svg, change.scene.start.ms()) == ["09:0{minute}"]
+    expect viewer.plate_at(svg, change.scene.end.ms() - 1) == ["09:0{minute}"]
+  }
+
+  expect viewer.plate_at(svg, 24h.ms()) == ["09:02"]
 }
 
 const example: Str = embed "../examples/cafe.txt"

@@ -25,7 +25,8 @@ pub data Ramp { span: Span, from: F64, to: F64 }
 // A number that's animated, such as an opacity.
 pub data Level { initial: F64, ramps: List<Ramp> = [] }
 
-pub data Line { ink: Box, dash_offset: Level, opacity: Level }
+// One path, which may have several strokes.
+pub data Line { strokes: List<List<(Int, Int)>>, ink: Box, dash_offset: Level, opacity: Level }
 
 pub data Word {
   text: Text = "",
@@ -37,7 +38,7 @@ pub data Word {
   shown_at: Int? = none,
   hidden_at: Int? = none,
   slides: List<Slide> = [],
-  strokes: List<Line> = [],
+  letters: List<Line> = [],
   strikes: List<Line> = [],
 }
 
@@ -101,9 +102,14 @@ fn Level.animate(edit self, tag: Str) {
   @ramps.push(ramp)
 }
 
-fn ink_of(path: Str) -> Box {
+fn strokes_in(path: Str) -> List<List<(Int, Int)>> {
+  path.split('M')
+    .list()[1..]
+    .map(stroke => numbers(stroke).chunks(2).map(point => (point[0], point[1])))
+}
+
+fn ink_of(points: [(Int, Int)]) -> Box {
   half_a_line = 14
-  points = numbers(path.replace("M", "")).chunks(2).map(point => (point[0], point[1]))
   var ink = Box { left: points[0].0, top: points[0].1, right: points[0].0, bottom: points[0].1 }
   for (x, y) in points {
     ink = ink.joined(Box {
@@ -123,8 +129,10 @@ fn Line.new(tag: Str) -> Line {
     expect attribute(tag, "pathLength") == "1" and attribute(tag, "stroke-dasharray") == "1 2"
   }
 
+  strokes = strokes_in(attribute(tag, "d"))
   Line {
-    ink: ink_of(attribute(tag, "d")),
+    strokes,
+    ink: ink_of(strokes.flat_map(stroke => stroke)),
     dash_offset: level(tag, "stroke-dashoffset", 0.0),
     opacity: level(tag, "opacity", 1.0),
   }
@@ -151,7 +159,7 @@ fn Line.is_unseen(self, now: Int) -> Bool {
 fn Word.add_line(edit self, tag: Str, is_strike: Bool) {
   line = Line(tag)
   @ink = line.ink.joined(@ink else line.ink)
-  if is_strike { @strikes.push(line) } else { @strokes.push(line) }
+  if is_strike { @strikes.push(line) } else { @letters.push(line) }
 }
 
 // A word never jumps, except while it's out of sight at the side.
@@ -184,13 +192,13 @@ fn Word.animate(edit self, tag: Str, picture_width: Int) {
 // strike goes right through it.
 fn Word.check(self) {
   shown_at = @shown_at else panic("a word is never shown")
-  expect shown_at == 0 or (@strokes + @strikes).all(line => line.is_unseen(shown_at))
+  expect shown_at == 0 or (@letters + @strikes).all(line => line.is_unseen(shown_at))
   if @hidden_at is some(hidden_at) { expect @opacity.at(hidden_at) == 0.0 }
 
-  var letters = @strokes[0].ink
-  for stroke in @strokes { letters = letters.joined(stroke.ink) }
+  var ink = @letters[0].ink
+  for line in @letters { ink = ink.joined(line.ink) }
   for strike in @strikes {
-    expect strike.ink.left <= letters.left + 14 and letters.right - 14 <= strike.ink.right
+    expect strike.ink.left <= ink.left + 14 and ink.right - 14 <= strike.ink.right
   }
 }
 
@@ -207,6 +215,9 @@ fn inside_frame(svg: Str, width: Int, height: Int) -> Box {
 pub fn open(svg: Str) -> Picture {
   [0, 0, width, height] = numbers(attribute(svg, "viewBox")) else panic("not a viewBox")
   expect svg.contains("<svg width=\"{width}\" height=\"{height}\">")  // This hides the side.
+
+  // Each animation plays once, in full.
+  expect not svg.contains(" repeat") and not svg.contains(" end=")
 
   var words = List<Word>(), motions = List<Span>(), parent = Parent.word
   for line in between(svg, "<g id=\"words\"", "<rect").lines()[1..] {
@@ -233,7 +244,7 @@ pub fn open(svg: Str) -> Picture {
       } else {
         match parent {
           :word => word.animate(line, width)
-          :stroke => word.strokes[word.strokes.size - 1].animate(line)
+          :stroke => word.letters[word.letters.size - 1].animate(line)
           :strike => word.strikes[word.strikes.size - 1].animate(line)
         }
 
@@ -294,7 +305,7 @@ pub fn Picture.at(self, now: Int) -> List<Seen> {
         bottom: y + ink.bottom,
       },
       is_finished: word.opacity.at(now) == 1.0
-        and word.strokes.all(stroke => stroke.is_whole(now))
+        and word.letters.all(stroke => stroke.is_whole(now))
         and word.strikes.all(strike => strike.is_whole(now) or strike.is_unseen(now)),
       is_crossed: word.strikes.any(strike => strike.is_whole(now)),
       brightness: word.stroke_opacity.at(now),
@@ -317,4 +328,16 @@ pub fn Picture.risky_moments(self) -> List<Int> {
   }
 
   moments.keys()
+}
+
+// What the plate on the frame says, with one text for each label that's shown.
+pub fn plate_at(svg: Str, now: Int) -> List<Text> {
+  labels = between(svg, "<g id=\"plate\"", "<g id=").split_text("<g display=\"none\">").list()[1..]
+  labels
+    .filter(label => {
+      latest =
+        label.lines().last_where(tag => tag.starts_with("<set ") and time(tag, "begin") <= now)
+      latest is some(tag) and attribute(tag, "to") == "inline"
+    })
+    .map(label => between(label, "<desc>", "</desc>"))
 }
