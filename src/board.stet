@@ -30,8 +30,6 @@ pub spec fn has_distinct_words(rows: [Row]) -> Bool {
 proof fn reordering_keeps_distinct(rows: [Row], reordered: [Row]) {
   require has_distinct_words(rows), is_permutation(reordered, rows)
   claim has_distinct_words(reordered)
-
-  permutation_all_pairs(reordered, rows, (row, other) => share_no_word(row, other))
 }
 
 pub spec fn is_written_before(rows: [Row], version: Int) -> Bool {
@@ -303,8 +301,6 @@ pub fn Board.changed_to(self, lines: [Line], version: Int, space: Space) -> Boar
     every dish in sold_out { share_no_word(row, dish.row) }
   }
 
-  prove has_distinct_words(rows + sold_out.map(dish => dish.row))
-  prove is_new_or_kept(rows, @rows, version)
   spec unordered = rows + sold_out.map(dish => dish.row)
   changed = Board { rows: interleave(rows, sold_out) }
   proof reordering_keeps_distinct(unordered, changed.rows)

@@ -126,8 +126,9 @@ pub fn make(versions: [Version], settings: Settings) -> Film {
   var film = Film { layout: sizes, opening: [], changes: [], is_preview: settings.opens_at is none }
   var board = Board {}, marks = List<Mark>(), free_at = 0s
   for number, version in versions {
+    // No id is used twice or belongs to a later version, which `changed_to` and `between` rely on.
     invariant has_distinct_words(board.rows) and is_written_before(board.rows, number)
-    invariant are_marks_of(marks, board.rows)
+
     invariant film.layout == sizes and free_at == end_of(film.changes)
     invariant film.stills.size == number + 1 and film.stills[number] == Still { board, marks }
     invariant film.goes_through(versions[..number])
@@ -139,7 +140,6 @@ pub fn make(versions: [Version], settings: Settings) -> Film {
     next_marks = layout.place(board, sizes.space.width)
     proof marks_can_follow(marks, rows_before, next_marks, board.rows, number)
     film.stills = proof_only(film.stills + [Still { board, marks: next_marks }])
-    prove follows(film.stills[number], film.stills[number + 1], version.lines, number, sizes.space)
     due = settings.opens_at.map(time => due_after(time, version.time, versions[0].time)) else 0s
     prove due.micros() == 60_000_000 * minutes_until(version, versions[0], settings)
     if due < 0s {

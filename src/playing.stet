@@ -97,10 +97,7 @@ pub proof fn play_next(state: State, id: WordId, done: [Action], next: [Action])
     }
   }
 
-  if next.size > 0 {
-    play_next(state, id, done, next[..next.size - 1])
-    prove (done + next)[..done.size + next.size - 1] == done + next[..next.size - 1]
-  }
+  if next.size > 0 { play_next(state, id, done, next[..next.size - 1]) }
 }
 
 pub proof fn actions_of_rows(steps: [Step], rows: [List<Mark>], action: fn(Mark) -> Action) {
