@@ -14,7 +14,11 @@ pub data Board { rows: List<Row> = [] }
 fn rows_on_sale(rows: [Row]) -> List<Row> { rows.filter(row => not row.is_sold_out()) }
 
 // What the board says, leaving out all that's crossed out.
-pub fn Board.reading(self) -> List<Line> { rows_on_sale(@rows).map(row => row.line()) }
+pub fn Board.reading(self) -> List<Line> {
+  claim result == @rows.filter(row => row.sold_out_in is none).map(row => row.line())
+
+  rows_on_sale(@rows).map(row => row.line())
+}
 
 spec fn says(row: Row, line: Line) -> Bool { row.sold_out_in is none and row.line() == line }
 

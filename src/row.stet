@@ -45,6 +45,10 @@ fn current_texts(words: [Word]) -> List<Text> {
 
 // What the row says, or what it said before it sold out.
 pub fn Row.line(self) -> Line {
+  claim result.kind == @kind
+  claim result.name == current_words(@name).map(word => word.text)
+  claim result.price == current_words(@price).map(word => word.text)
+
   Line { kind: @kind, name: current_texts(@name), price: current_texts(@price) }
 }
 
