@@ -42,23 +42,45 @@ Times have to rise. For several days, date the first version and each that start
 Any other character is refused, with its line's number.
 
 ## What's proved
-These are about the board and the steps that the program plans, for every menu.
-- After each change, the board's uncrossed words are that version's lines, in order.
+These are about the boards, steps and times that the program plans, for every menu that it has read.
+The proofs stop there, before the plan is drawn as SVG or printed. They cover runs that finish, and
+don't rule out a crash.
+- The board starts empty and goes through every version, in order of time. After each change, its
+  uncrossed words are that version's lines, in order.
+- The steps of a change lead from one board to exactly the next. Each step finds its words where it
+  expects them, and none is left out at the side.
 - A line that's the same in two versions running keeps the words that it had, wherever it moves. (If
   it's listed twice, this is proved for one of them.) No word that's on both boards is wiped or
   written.
-- A dish that isn't matched with a line of the new version stays, crossed out, unless the board is
-  full. Matching a repriced or reworded dish is only tested.
-- Between changes, every word has a place on the board, and no two overlap. That a row is narrow
-  enough, and a version short enough, is checked on every run.
+- A line only takes over a row that has its name, or a row on sale that shares more than half of the
+  longer name's words. (A heading needs one word.) No row is taken twice. Alike rows and lines are
+  paired in the order that NOTES.md gives, but the choice among equals or among rewordings is only
+  tested.
+- A dish that no line takes over stays, crossed out, unless the board is full. A full board wipes
+  the dish that sold out first, or the lowest of those.
+- A dish whose prices alone change keeps the words of its name, and isn't shown as sold out. That's
+  proved in two cases:
+  - No other dish on sale has its name, in either version, and no sold-out one has its name and its
+    new price.
+  - Its heading is the same, no other dish on sale there has its name, and neither its old line nor
+    its new one is word for word elsewhere in the other version.
+- Between changes, every word has a place in its row, and no two places overlap.
 - All wiping comes before any sliding, and writing comes last. The steps happen one at a time, and
-  the pause follows them.
+  the pause follows them. It lasts `--pause`, and 0.3s more for each word that was written, crossed
+  out, uncrossed or brought back in from the side.
+- A change starts when the pause before it ends, or with `--from` at its own time if that's later.
+  The picture opens on the last version whose time has passed.
+
+That a row is narrow enough for the board, and a version short enough, is checked on every run.
 
 ## What's only tested
-Reading the menu, the letters, real time, and everything about the SVG itself, including that its
-steps lead to the planned board and that sliding words never touch. For those, the tests play the
-finished SVG of generated menus in a small viewer of their own, and check each rule in NOTES.md
-against what it shows. The pictures have been looked at in Chromium only.
-
-That a repriced dish keeps its name and the amounts that stay, and isn't shown as sold out, is also
-only tested: on generated runs of prices, and on generated menus of dishes that look alike.
+- Reading the menu, including its times and which words are a price.
+- Which spellings count as one word, such as "Soup," and "soup". The proofs take that as given.
+- The board's size, and so when it's full, and where a sold-out dish stands among the others.
+- Which words a reworded name keeps, that a price keeps the amounts that stay, and that a dish that
+  comes back is uncrossed and not rewritten.
+- The letters, that they stay inside their words' places, and that sliding words never touch.
+- Everything about the SVG. The tests play the finished SVG of generated menus, on screens of any
+  shape, in a small viewer of their own. It follows each word's place, strokes, fading and crossing,
+  and they check the six rules in NOTES.md against what it shows. It doesn't paint colors, and the
+  pictures have been looked at in Chromium only.
