@@ -151,6 +151,14 @@ test "the picture never replaces the menu, and a bad menu leaves the old picture
   })
 }
 
+test "the picture doesn't replace a menu that was read from standard input" with scenarios {
+  with_tool(() => {
+    expect run_command("-o menu", input: two_versions)
+      == refusal(3, "saving to menu would replace the menu")
+    expect read_file("menu") == two_versions
+  })
+}
+
 test "a mistake gets a message and an exit code" with scenarios {
   with_tool(() => {
     expect run_command("", input: "@ 9:00\n#") == refusal(1, "line 2: the heading has no words")

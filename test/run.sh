@@ -22,6 +22,11 @@ printf '@ 9:00\nTea 2\nPie 4\n@ 12:00\nTea 3\n' > menu
 expect_exit 0 "$PROGRAM" menu --plan
 expect_text out 'cross out "Pie 4"'
 
+# The menu is safe from -o when it comes in on standard input too.
+expect_exit 3 "$PROGRAM" -o menu < menu
+cat menu | expect_exit 3 "$PROGRAM" -o menu
+expect_text menu 'Pie 4'
+
 printf '@ 9:00\nCaf\351\n' > latin1
 expect_exit 1 "$PROGRAM" latin1
 expect_text err "isn't UTF-8"
