@@ -1,5 +1,5 @@
 // These tests run the real main on a simulated machine.
-import server/scenarios { CommandResult, read_file, run_command, start_command }
+import server/scenarios { CommandResult, read_file, run_command, start_command, write_file }
 
 const two_versions = "@ 9:00\nTea 2\nPie 4\n@ 12:00\nTea 3\n"
 
@@ -156,6 +156,29 @@ test "the picture doesn't replace a menu that was read from standard input" with
     expect run_command("-o menu", input: two_versions)
       == refusal(3, "saving to menu would replace the menu")
     expect read_file("menu") == two_versions
+  })
+}
+
+test "-o saves over any file but the menu, however that's given" (
+  price: u8,
+  is_piped: Bool,
+  is_plan: Bool,
+  is_from_windows: Bool,
+) with scenarios {
+  start = if is_from_windows { "\u{feff}@ 9:00\r\n" } else { "@ 9:00\n" }
+  text = "{start}Tea {price}"
+  options = "{if is_piped { "" } else { "today" }} {if is_plan { "--plan" } else { "" }}"
+  with_tool(() => {
+    write_file("today", text)
+    expect run_command("{options} -o ./today", input: text).exit_code == 3
+    expect read_file("today") == text
+
+    // The first run replaces a file that's as long as the menu, and the second its own result.
+    write_file("result", text.replace("Tea", "Pie"))
+    for _ in 0..2 {
+      expect run_command("{options} -o result", input: text) == CommandResult {}
+      expect read_file("result") == run_command(options, input: text).stdout
+    }
   })
 }
 
