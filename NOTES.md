@@ -46,4 +46,5 @@
   the pause before it ends. A `--from` with no date is on the first version's day, and its date is
   ignored if the menu has none. Clock changes for summer time aren't allowed for.
 - `--shape` has to be between 1:10 and 10:1.
-- The same menu and options always give the same picture, and `-o` never replaces the menu's file.
+- The same menu and options always give the same picture.
+- `-o` never replaces the menu's file or an exact copy of it, even if the menu is piped in.

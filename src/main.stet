@@ -33,23 +33,37 @@ Options is cli.Cli {
 // The ways that a run can fail. Each one holds the message for the user.
 type Failure = bad_menu(Text) | read_failed(Text) | write_failed(Text)
 
-fn read_menu(file: cli.File?) -> List<menu.Version> {
-  bytes = io.reader_or_stdin(file?.path()).read_all() catch e { fail Failure.read_failed("{e}") }
+fn read_menu(file: cli.File?) -> List<u8> {
+  io.reader_or_stdin(file?.path()).read_all() catch e { fail Failure.read_failed("{e}") }
+}
+
+fn parse_menu(bytes: [u8]) -> List<menu.Version> {
   text = bytes.utf8() else fail Failure.bad_menu("the menu isn't UTF-8 text")
   menu.parse(text) catch e { fail Failure.bad_menu(e.message()) }
 }
 
-fn check_output_is_not_input(options: Options) {
-  (some(file), some(out)) = (options.file, options.out) else return
-  is_same = io.is_same_file(file.path(), out.path()) catch e { fail Failure.read_failed("{e}") }
-  if is_same {
+fn cannot_write(error: io.Error) -> Failure {
+  :write_failed("couldn't write the output: {error.text()}")
+}
+
+fn file_holds(path: Path, bytes: [u8]) -> Bool {
+  stat = io.stat(path) else return false
+  stat.kind == :file and stat.size == bytes.size and io.read(path) == bytes
+}
+
+// This goes by the file's contents, since a menu that's piped in has no name to compare.
+fn check_output_is_not_input(out: cli.File, input: [u8]) {
+  is_input = file_holds(out.path(), input) catch e { fail cannot_write(e) }
+  if is_input {
     fail Failure.write_failed("saving to {out.text()} would replace the menu")
   }
 }
 
 fn run(options: Options) {
-  check_output_is_not_input(options)
-  versions = read_menu(options.file)
+  input = read_menu(options.file)
+  versions = parse_menu(input)
+  if options.out is some(out) { check_output_is_not_input(out, input) }
+
   settings = film.Settings {
     shape: options.shape,
     spare_rows: options.spare,
@@ -59,9 +73,7 @@ fn run(options: Options) {
 
   made = film.make(versions, settings)
   output = if options.plan { made.plan() } else { svg.draw(made) }
-  io.save_or_print(options.out?.path(), add => add(output)) catch e {
-    fail Failure.write_failed("couldn't write the output: {e.text()}")
-  }
+  io.save_or_print(options.out?.path(), add => add(output)) catch e { fail cannot_write(e) }
 }
 
 fn report_error(exit_code: u8, message: Str) -> u8 {

@@ -27,6 +27,9 @@ expect_exit 3 "$PROGRAM" -o menu < menu
 cat menu | expect_exit 3 "$PROGRAM" -o menu
 expect_text menu 'Pie 4'
 
+ln -s loop loop
+expect_exit 3 "$PROGRAM" menu -o loop
+
 printf '@ 9:00\nCaf\351\n' > latin1
 expect_exit 1 "$PROGRAM" latin1
 expect_text err "isn't UTF-8"
