@@ -76,4 +76,12 @@ test "each mistake is reported with its line" {
   expect complaint("@ 9:00\nTea\n茶 2") == "line 3: there's no chalk letter for 茶 (U+8336)"
 }
 
+test "an unusual line break is refused, unless it's at the end of a line" {
+  expect complaint("@ 9:00\nTea 2\u{2028}Pie 3")
+    == "line 2: there's an unusual line break (U+2028), so retype it"
+  expect complaint("@ 9:00\nTea 2\r@ 10:00\rTea 3")
+    == "line 2: there's an unusual line break (U+000d), so retype it"
+  expect complaint("@ 9:00\r\r\nTea 2\r\r\nPie 3\u{2028}") == "accepted"
+}
+
 test "any text is either read or refused" (text: Text) { _ = complaint("@ 9:00\n{text}") }
