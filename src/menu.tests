@@ -84,4 +84,17 @@ test "an unusual line break is refused, unless it's at the end of a line" {
   expect complaint("@ 9:00\r\r\nTea 2\r\r\nPie 3\u{2028}") == "accepted"
 }
 
+test "a character inside a line is written, or is a gap between words, or is refused" {
+  for code in 0..=0x3000 {
+    letter = Char.of(u32(code)) else continue
+    if letter == '\n' { continue }
+    text = "Tea {letter} pot"
+    if letter == '\t' or unicode.category(letter) == :space_separator {
+      expect split(text) == "Tea pot|"
+    } else if complaint("@ 9:00\n{text}") == "accepted" {
+      expect split(text) == "{unicode.nfc(text)}|"
+    }
+  }
+}
+
 test "any text is either read or refused" (text: Text) { _ = complaint("@ 9:00\n{text}") }
