@@ -23,6 +23,7 @@ pub type Problem =
   | first_has_no_date
   | empty_heading
   | missing_letter(Char)
+  | odd_line_break(Char)
 
 pub type Error = no_versions | on_line(number: Int, problem: Problem)
 
@@ -35,6 +36,7 @@ pub fn Error.message(self) -> Text {
     :first_has_no_date => "this version has a date, so the first one needs a date too"
     :empty_heading => "the heading has no words"
     :missing_letter(letter) => "there's no chalk letter for {letter} (U+{Int(letter).hex(4)})"
+    :odd_line_break(mark) => "there's an unusual line break (U+{Int(mark).hex(4)}), so retype it"
   }
 
   "line {number}: {reason}"
@@ -78,7 +80,16 @@ fn price_start(words: [Text]) -> Size {
   if words[start..].any(word => has_digit(word)) { start } else { words.size }
 }
 
+// These count as white space, but an editor may start a new line at them.
+fn is_line_break(letter: Char) -> Bool {
+  letter is '\r' | '\u{b}' | '\u{c}' | '\u{85}' | '\u{2028}' | '\u{2029}'
+}
+
 fn split_words(text: Str) -> List<Text> {
+  if unicode.trim(text).char_list().first_where(letter => is_line_break(letter)) is some(mark) {
+    fail Problem.odd_line_break(mark)
+  }
+
   var words = List<Text>()
   for word in unicode.words(unicode.nfc(text)) {
     if font.first_missing_letter(word) is some(letter) { fail Problem.missing_letter(letter) }
