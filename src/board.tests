@@ -45,6 +45,11 @@ test "a sold-out dish keeps to its section" {
   expect after(["# X,A,B,# Y,C,D", "# X,# Y,C,D,A"]) == "# X,~B,# Y,C,D,A"
 }
 
+test "a sold-out dish doesn't follow its neighbors to another section" {
+  expect after(["# X,A,B,C,# Y,D", "# X,# Y,A,B,D"]) == "# X,~C,# Y,A,B,D"
+  expect after(["# X,A,# Y,B,C,D", "# X,A,B,C,# Y"]) == "# X,A,B,C,# Y,~D"
+}
+
 // The matching treats all of these as one word.
 table Spelling | text: Str {
   plain        | "Latte"
