@@ -50,6 +50,45 @@ test "a sold-out dish doesn't follow its neighbors to another section" {
   expect after(["# X,A,# Y,B,C,D", "# X,A,B,C,# Y"]) == "# X,A,B,C,# Y,~D"
 }
 
+// No two of these are alike.
+table Entry | text: Str {
+  food      | "# Food"
+  drink     | "# Drink"
+  deals     | "# Deals"
+  blank     | ""
+  soup      | "Soup 4"
+  pie       | "Pie 5"
+  bun       | "Bun 1"
+  tea       | "Tea 2"
+  cola      | "Cola 3"
+}
+
+test "a sold-out dish stays under its heading for as long as that's there" (
+  versions: List<List<Entry>>,
+) {
+  var board = Board {}
+  for version, entries in versions {
+    lines = Set.of(entries).keys().map(entry => menu.parse_line(entry.text))
+    before = board.rows.map(row => row.line())
+    board = board.changed_to(lines, version, Space { rows: 9, width: 100_000 })
+    now = board.rows.map(row => row.line())
+    for at, row in board.rows {
+      if not row.is_sold_out() { continue }
+      from = before.find(row.line()) else panic("a sold-out dish was on the board")
+      heading = before[..from].last_where(line => line.kind == :heading)
+      is_there = if heading is some(line) {
+        lines.has(line)
+      } else {
+        lines.first()?.kind != :heading
+      }
+
+      if is_there {
+        expect now[..at].last_where(line => line.kind == :heading) == heading
+      }
+    }
+  }
+}
+
 // The matching treats all of these as one word.
 table Spelling | text: Str {
   plain        | "Latte"
