@@ -24,6 +24,7 @@
 - The board is one column. Its writing is sized so that every version fits, and lines never wrap.
 - A full board wipes the dish that sold out first, or the lowest of those. A dish that's dropped when
   there's no room for it is wiped without being crossed out.
+- A sold-out dish stays under its heading. If that goes, the dish stays beside its old neighbors.
 - A sold-out dish that returns under the same name is uncrossed, and not rewritten.
 - Among dishes with nearly or exactly the same name, a changed line is the one on sale with its exact
   name and heading, or else a sold-out one with its exact name and price, or else one on sale with

@@ -89,8 +89,14 @@ data SoldOut { row: Row, from: Size, lines_above: Size }
 // For lining up the old rows with the new lines. A new heading stands in for one that's gone.
 type Landmark = row(Size) | replaced_heading | new_line
 
-// For each row, how many of the new lines would be above it if it stayed among its neighbors. So a
-// sold-out dish keeps to its own section, and doesn't follow a single dish that moves away.
+// The positions of the lines from `start` up to the next heading, as a start and an end.
+fn section_from(lines: [Line], start: Size) -> (Size, Size) {
+  size = lines[start..].find_where(line => line.kind == :heading) else return (start, lines.size)
+  (start, start + size)
+}
+
+// For each row, how many of the new lines would be above it if it stayed among its neighbors. A
+// sold-out dish only follows them out of its section if its heading has gone.
 fn places_among(rows: [Row], lines: [Line], origins: Origins) -> List<Size> {
   var destinations = List<Size?>.filled(rows.size, none), after = List<Landmark>()
   for to, origin in origins {
@@ -109,12 +115,18 @@ fn places_among(rows: [Row], lines: [Line], origins: Origins) -> List<Size> {
 
   in_order = Map.of_pairs(sequences.in_common(before, after))
 
+  anywhere = (0, lines.size)
+  var section = if lines.first()?.kind == :heading { anywhere } else { section_from(lines, 0) }
   var places = List<Size>(), place: Size = 0
   for from, row in rows {
     places.push(place)
-    if in_order.get(from) is some(to) {
+    if row.kind == :heading {
+      section = if destinations[from] is some(to) { section_from(lines, to + 1) } else { anywhere }
+    }
+
+    if destinations[from] is some(to) and (row.kind == :heading or to == place) {
       place = to + 1
-    } else if destinations[from] is some(to) and (row.kind == :heading or to == place) {
+    } else if in_order.get(from) is some(to) and section.0 <= to < section.1 {
       place = to + 1
     }
   }
