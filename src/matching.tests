@@ -47,6 +47,25 @@ test "a sold-out namesake that really is back takes its own row" {
   expect matched("~Tea 2,Tea 3", "Jam 1,Tea 2,Tea 4") == "+ 0 1"
 }
 
+test "repriced namesakes keep their own rows when the lines above them change" {
+  expect matched("Latte 3,Latte 5", "Bun 1,Latte 4,Latte 6") == "+ 0 1"
+  expect matched(
+    "Bun 1,Pie 2,# Early tea,Small 2,# Early coffee,Small 4",
+    "# Late tea,Small 1,# Late coffee,Small 3",
+  ) == "2 3 4 5"
+}
+
+test "if one of two namesakes sells out or comes back, their neighbors tell which" {
+  version = "Bun,Pie,Latte,Small 4,Mocha"
+  expect matched("Latte,Small 3,Mocha,Small 5", version) == "+ + 0 1 2"
+  expect matched("Latte,~Small 3,Mocha,~Small 5", version) == "+ + 0 1 2"
+}
+
+test "a reworded dish isn't mistaken for its namesake under another heading" {
+  expect matched("Tea,Pie,# Hot,Oat latte 3,# Iced,Oat latte 4", "# Hot,# Iced,Big oat latte 4")
+    == "2 4 5"
+}
+
 test "a dish is reworded only if most of its words stay" {
   expect matched("Leek soup 4", "Pea soup 4") == "+"
   expect matched("Tomato soup 4", "Roast tomato soup 5") == "0"
