@@ -55,6 +55,42 @@ test "repriced namesakes keep their own rows when the lines above them change" {
   ) == "2 3 4 5"
 }
 
+type Portion = small | large
+type Other = bun | pie | soup
+
+// A dish that's repriced, and the other dish above it in each version, if any.
+data Repriced { portion: Portion, was_below: Other?, is_below: Other? }
+
+test "when all prices change, each namesake keeps its own row" (
+  tea: List<Repriced>,
+  coffee: List<Repriced>,
+  are_headings_reworded: Bool,
+  are_sections_swapped: Bool,
+) {
+  var board = List<Text>(), sections = List<List<(Text, Text)>>()
+  for number, dishes in [tea, coffee] {
+    drink = if number == 0 { "tea" } else { "coffee" }
+    board.push("# Early {drink}")
+
+    // Each new line, with the row that it should take if that's certain.
+    var section = List<(Text, Text)>()
+    section.push(("# {if are_headings_reworded { "Late" } else { "Early" }} {drink}", ""))
+    for dish in dishes {
+      if dish.was_below is some(other) { board.push(other.name) }
+      if dish.is_below is some(other) { section.push((other.name, "")) }
+      section.push(("{dish.portion.name} {board.size}.50", "{board.size}"))
+      board.push("{dish.portion.name} {board.size}")
+    }
+
+    sections.push(section)
+  }
+
+  if are_sections_swapped { sections.reverse() }
+  version = sections.flat_map(section => section)
+  origins = matched(board.join(","), version.map(line => line.0).join(","))
+  for to, origin in origins.words().list() { expect version[to].1 is "" or origin == version[to].1 }
+}
+
 test "if one of two namesakes sells out or comes back, their neighbors tell which" {
   version = "Bun,Pie,Latte,Small 4,Mocha"
   expect matched("Latte,Small 3,Mocha,Small 5", version) == "+ + 0 1 2"
