@@ -29,6 +29,9 @@
 - Among dishes with nearly or exactly the same name, a changed line is the one on sale with its exact
   name and heading, or else a sold-out one with its exact name and price, or else one on sale with
   its exact name.
+- Of dishes that are equally like a line, the one in its section comes first, even if the heading
+  was reworded. Within a section, repriced dishes of one name keep their order. If there are more or
+  fewer of them than before, the lines around them tell which is which.
 - An old price stays, crossed out, until the price changes again or the line needs the room. The
   same goes for words dropped from a name. A word that only changes its case, its punctuation or its
   order in the name is wiped and rewritten.

@@ -1,5 +1,6 @@
 // Decides which row of the board each line of a new version is.
 import ./menu { Line }
+import ./namesakes { Hints }
 import ./resemblance { closeness, heading_above, is_alike, may_become, name_keys, rank }
 import ./row { Row }
 import ./sequences
@@ -150,8 +151,7 @@ fn likeness(row: Unmatched, line: Unmatched) -> Int? {
   if is_enough { 100 * shared / longest } else { none }
 }
 
-// `may_be_back` says that the line is exactly some sold-out row, so other rows should take it last.
-data Candidate { from: Size, to: Size, likeness: Int, is_sold_out: Bool, may_be_back: Bool }
+data Candidate { from: Size, to: Size, likeness: Int, is_sold_out: Bool }
 
 fn unmatched_rows(rows: [Row], origins: Origins) -> List<Unmatched> {
   claim every free in result {
@@ -194,7 +194,6 @@ fn candidates_for(lines: [Line], to: Size, free_rows: [Unmatched]) -> List<Candi
   }
 
   wanted = Unmatched(lines, to, is_sold_out: false)
-  may_be_back = free_rows.any(free => free.line == wanted.line)
   var candidates = List<Candidate>()
   for free in free_rows {
     score = likeness(free, wanted) else continue
@@ -203,7 +202,6 @@ fn candidates_for(lines: [Line], to: Size, free_rows: [Unmatched]) -> List<Candi
       to,
       likeness: score,
       is_sold_out: free.is_sold_out,
-      may_be_back,
     })
   }
 
@@ -257,7 +255,7 @@ spec fn beats(winner: Candidate, candidate: Candidate, origins: [Size?]) -> Bool
 }
 
 // Accepts the likeliest candidates first, for as long as their rows and lines are free.
-fn accept(take candidates: List<Candidate>, edit origins: Origins) {
+fn accept(take candidates: List<Candidate>, hints: Hints, edit origins: Origins) {
   proved require uses_rows_once(origins)
   proved require every candidate in candidates { are_free(origins, candidate.from, candidate.to) }
   claim origins.size == (old origins).size and uses_rows_once(origins)
@@ -272,9 +270,7 @@ fn accept(take candidates: List<Candidate>, edit origins: Origins) {
   }
 
   var taken = Set.of(origins.filter_map(origin => origin))
-  candidates.sort_by(
-    each => (-each.likeness, each.is_sold_out, each.may_be_back, (each.from - each.to).abs())
-  )
+  candidates.sort_by(each => (-each.likeness, each.is_sold_out, hints.doubts(each.from, each.to)))
   for done, candidate in candidates {
     invariant origins.size == (old origins).size and uses_rows_once(origins)
     invariant every from: Size { taken.has(from) == origins.has(from) }
@@ -313,7 +309,13 @@ fn match_changed(rows: [Row], lines: [Line], edit origins: Origins) {
     }
   }
 
-  accept(find_candidates(rows, lines, origins), edit origins)
+  candidates = find_candidates(rows, lines, origins)
+
+  // Which section a dish is in depends on how the headings match, so those are tried first.
+  var with_headings = copy origins
+  headings = candidates.filter(each => lines[each.to].kind == :heading)
+  accept(headings, Hints(rows, lines, origins), edit with_headings)
+  accept(candidates, Hints(rows, lines, with_headings), edit origins)
 }
 
 pub fn match_lines(rows: [Row], lines: [Line]) -> Origins {

@@ -1,0 +1,108 @@
+// Tells dishes apart by where they stand, when their words alone can't.
+import ./menu { Kind, Line }
+import ./row { Row }
+import ./sequences
+
+// A section is known by the row of its heading, so it's the same one if that's reworded. It's none
+// if there's no heading, or if the heading is in only one of the versions.
+type Section = Size?
+
+// What a row and a line have in common if they're namesakes. One heading can stand in for any
+// other.
+data Label { section: Section, kind: Kind, name: List<Text> }
+
+// `section_at` gives the section that the heading at a position starts.
+fn labels_of(lines: [Line], section_at: fn(Size) -> Section) -> List<Label> {
+  var labels = List<Label>(), section: Section = none
+  for at, line in lines {
+    if line.kind == :heading { section = section_at(at) }
+    name: List<Text> = if line.kind == :heading { [] } else { line.name }
+    labels.push(Label { section, kind: line.kind, name })
+  }
+
+  labels
+}
+
+// Pairs namesakes from the top down, wherever there are as many lines as rows. Sold-out rows only
+// count if none is on sale.
+fn pair_in_turn(rows: [Row], had: [Label], has: [Label], origins: [Size?]) -> List<Size?> {
+  taken = Set.of(origins.filter_map(origin => origin))
+  var free_rows = Map<Label, List<Size>>(), free_lines = Map<Label, List<Size>>()
+  for from, label in had {
+    if not taken.has(from) { free_rows.get_or_insert(label, []).push(from) }
+  }
+
+  for to, label in has {
+    if origins[to] is none { free_lines.get_or_insert(label, []).push(to) }
+  }
+
+  var paired = copy origins
+  for label, wanted in free_lines {
+    named = free_rows.get(label) else continue
+    on_sale = named.filter(from => not rows[from].is_sold_out())
+    offered = if on_sale.is_empty() { named } else { on_sale }
+    if offered.size != wanted.size { continue }
+    for turn, to in wanted { paired[to] = offered[turn] }
+  }
+
+  paired
+}
+
+type Landmark = paired(Size) | unpaired(Label)
+
+// Lines up the namesakes that are left with the rows around them.
+fn pair_by_neighbors(had: [Label], has: [Label], origins: [Size?]) -> List<Size?> {
+  taken = Set.of(origins.filter_map(origin => origin))
+  before: List<Landmark> = List.filled_by(had.size, from => {
+    if taken.has(from) { :paired(from) } else { :unpaired(had[from]) }
+  })
+
+  after: List<Landmark> = List.filled_by(has.size, to => {
+    if origins[to] is some(from) { :paired(from) } else { :unpaired(has[to]) }
+  })
+
+  var paired = copy origins
+  for (from, to) in sequences.in_common(before, after) { paired[to] = from }
+  paired
+}
+
+// What the layout of the two versions suggests. It only settles ties, and makes no match itself.
+pub type Hints {
+  had: List<Label>,
+  has: List<Label>,
+  in_turn: List<Size?>,
+  by_neighbors: List<Size?>,
+  may_be_back: List<Bool>,  // The line is exactly some free row, so other rows should take it last.
+}
+
+// `origins` has the matches so far.
+pub fn Hints.new(rows: [Row], lines: [Line], origins: [Size?]) -> Hints {
+  said = rows.map(row => row.line())
+  had = labels_of(said, from => if origins.has(from) { from } else { none })
+  has = labels_of(lines, to => origins[to])
+  in_turn = pair_in_turn(rows, had, has, origins)
+
+  var free_rows = Set<Line>()
+  for from, line in said {
+    if not origins.has(from) { _ = free_rows.add(line) }
+  }
+
+  Hints {
+    had,
+    has,
+    in_turn,
+    by_neighbors: pair_by_neighbors(had, has, in_turn),
+    may_be_back: lines.map(line => free_rows.has(line)),
+  }
+}
+
+// What speaks against the line at `to` being the row at `from`, with the weightiest reason first.
+pub fn Hints.doubts(self, from: Size, to: Size) -> (Bool, Bool, Bool, Bool, Int) {
+  (
+    @had[from].section != @has[to].section,
+    @in_turn[to] != from,
+    @may_be_back[to],
+    @by_neighbors[to] != from,
+    (from - to).abs(),
+  )
+}
