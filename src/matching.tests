@@ -47,6 +47,21 @@ test "a sold-out namesake that really is back takes its own row" {
   expect matched("~Tea 2,Tea 3", "Jam 1,Tea 2,Tea 4") == "+ 0 1"
 }
 
+test "a dish that takes its namesake's old price is still the dish under its own heading" {
+  board = "# Hot,Latte 3,# Iced,Latte 4"
+  expect matched(board, "# Hot,# Iced,Latte 3") == "0 2 3"
+  expect matched(board, "# Hot,Latte 4,# Iced,Latte 5") == "0 1 2 3"
+}
+
+test "an unchanged dish isn't crossed out when its twin under another heading sells out" {
+  expect matched("# Hot,Latte 3,# Iced,Latte 3,Tea 2", "# Hot,# Iced,Tea 2,Latte 3") == "0 2 4 3"
+}
+
+test "a sold-out dish comes back to its own row, even as its namesake sells out" {
+  expect matched("# Hot,Latte 3,# Iced,~Latte {each(3, 4)}", "# Hot,# Iced,Latte {each(3, 5)}")
+    == "0 2 3"
+}
+
 test "repriced namesakes keep their own rows when the lines above them change" {
   expect matched("Latte 3,Latte 5", "Bun 1,Latte 4,Latte 6") == "+ 0 1"
   expect matched(
