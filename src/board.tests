@@ -118,17 +118,46 @@ test "a repriced dish keeps its name, whatever lookalikes it has" (versions: Lis
   var board = Board {}, before = Map<(Text, Text), Line>()
   for version, sections in versions {
     now = listed(sections)
-    old_lines = before.values()
     old_rows = rows_on_sale(board.rows)
     board = board.changed_to(now.values(), version, Space { rows: 12, width: 100_000 })
     for to, dish in now.keys() {
       from = before.keys().find(dish) else continue
-
-      // A line that's in both versions is an unchanged dish, even under another heading.
-      if now.values().has(old_lines[from]) or old_lines.has(now.values()[to]) { continue }
       expect rows_on_sale(board.rows)[to].name == old_rows[from].name
     }
 
     before = now
+  }
+}
+
+// Each dish that's on the board, on sale or not, by its heading and its name.
+fn dishes_on(board: Board) -> Map<(Text, Text), Row> {
+  var dishes = Map<(Text, Text), Row>(), heading = ""
+  for row in board.rows {
+    name = row.line().name.join(" ")
+    if row.kind == :heading { heading = "# {name}" } else { dishes[(heading, name)] = row }
+  }
+
+  dishes
+}
+
+// The price of the hot Latte and of the iced one, if they're on sale.
+type Lattes = [Pounds?; 2]
+
+test "a dish keeps its row and its heading, whatever its namesake does" (versions: List<Lattes>) {
+  var board = Board {}, first = Map<(Text, Text), Row>()
+  for version, prices in [[some(Pounds(1)), some(Pounds(2))]] + versions {
+    var sections: Sections = [[], []]
+    for number, price in prices {
+      if price is some(pounds) { sections[number].push((:plain, pounds)) }
+    }
+
+    now = listed(sections)
+    board = board.changed_to(now.values(), version, Space { rows: 12, width: 100_000 })
+    dishes = dishes_on(board)
+    if version == 0 { first = dishes }
+    expect board.rows.size == 4 and dishes.size == 2
+    for dish, row in dishes {
+      expect row.name == first.get(dish)?.name and row.is_sold_out() == not now.has(dish)
+    }
   }
 }

@@ -66,26 +66,14 @@ spec fn is_alone_on_menu(rows: [Row], lines: [Line], from: Int, to: Int, line: L
   }) and (every at, other in lines { at == to or not lists(other, line.name) })
 }
 
-// The dish keeps its heading, and has no namesake under it, before or after. Neither of its lines
-// is word for word in the other version, where it would be an unchanged dish.
-spec fn is_alone_under_heading(
-  rows: [Row],
-  lines: [Line],
-  from: Int,
-  to: Int,
-  dish: Row,
-  line: Line,
-) -> Bool {
+// The dish keeps its heading, and has no namesake on sale under it, before or after.
+spec fn is_alone_under_heading(rows: [Row], lines: [Line], from: Int, to: Int, line: Line) -> Bool {
   has_same_heading(rows, lines, from, to)
     and (every at, row in rows {
-      if at != from and sells(row, line.name) {
-        row.line() != line and not has_same_heading(rows, lines, at, to)
-      }
+      at == from or not (sells(row, line.name) and has_same_heading(rows, lines, at, to))
     })
     and (every at, other in lines {
-      if at != to and lists(other, line.name) {
-        other != dish.line() and not has_same_heading(rows, lines, from, at)
-      }
+      at == to or not (lists(other, line.name) and has_same_heading(rows, lines, from, at))
     })
 }
 
@@ -96,7 +84,7 @@ pub spec fn is_repriced(rows: [Row], lines: [Line], from: Int, to: Int) -> Bool 
   line.kind == :dish
     and sells(dish, line.name)
     and (is_alone_on_menu(rows, lines, from, to, line)
-      or is_alone_under_heading(rows, lines, from, to, dish, line))
+      or is_alone_under_heading(rows, lines, from, to, line))
 }
 
 pub proof fn repriced_is_closest(rows: [Row], lines: [Line], from: Int, to: Int) {
