@@ -1,9 +1,7 @@
 # Notes
 
 ## Open questions about the spec
-- **Is a line that turns up word for word under another heading the same dish?** Here it is, by rule
-  2. So if the hot "Latte £3" sells out just as the iced Latte drops from £4 to £3, the hot one's row
-  moves down, and the iced one's is crossed out, despite rule 6.
+None.
 
 ## Rules that must always hold
 1. After each change, the words that aren't crossed out read exactly as that version does.
@@ -26,9 +24,11 @@
   there's no room for it is wiped without being crossed out.
 - A sold-out dish stays under its heading. If that goes, the dish stays beside its old neighbors.
 - A sold-out dish that returns under the same name is uncrossed, and not rewritten.
-- Among dishes with nearly or exactly the same name, a changed line is the one on sale with its exact
-  name and heading, or else a sold-out one with its exact name and price, or else one on sale with
-  its exact name.
+- A line is first taken for a dish with its exact name under its own heading: one on sale before a
+  sold-out one, and one at its price before another. So a hot Latte and an iced one stay apart.
+- Failing that, it's a dish that has moved: one on sale with its exact name and price, or else a
+  sold-out one with both, or else one on sale with its exact name. Other spellings come next, and
+  rewordings last.
 - Of dishes that are equally like a line, the one in its section comes first, even if the heading
   was reworded. Within a section, repriced dishes of one name keep their order. If there are more or
   fewer of them than before, the lines around them tell which is which.

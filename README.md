@@ -49,9 +49,10 @@ don't rule out a crash.
   uncrossed words are that version's lines, in order.
 - The steps of a change lead from one board to exactly the next. Each step finds its words where it
   expects them, and none is left out at the side.
-- A line that's the same in two versions running keeps the words that it had, wherever it moves. (If
-  it's listed twice, this is proved for one of them.) No word that's on both boards is wiped or
-  written.
+- A line that's the same in two versions running keeps the words that it had, wherever it moves
+  under its heading. That's proved for a move to another heading too, if its name is new there and
+  gone from the old one. (If it's listed twice, this is proved for one of them.) No word that's on
+  both boards is wiped or written.
 - A line only takes over a row that has its name, or a row on sale that shares more than half of the
   longer name's words. (A heading needs one word.) No row is taken twice. Alike rows and lines are
   paired in the order that NOTES.md gives, but the choice among equals or among rewordings is only
@@ -60,10 +61,9 @@ don't rule out a crash.
   the dish that sold out first, or the lowest of those.
 - A dish whose prices alone change keeps the words of its name, and isn't shown as sold out. That's
   proved in two cases:
-  - No other dish on sale has its name, in either version, and no sold-out one has its name and its
-    new price.
-  - Its heading is the same, no other dish on sale there has its name, and neither its old line nor
-    its new one is word for word elsewhere in the other version.
+  - Its heading is the same, and no other dish on sale there has its name, in either version.
+  - No other dish on sale has its name, in either version, and no sold-out one has its name along
+    with its new price or its new heading.
 - Between changes, every word has a place in its row, and no two places overlap.
 - All wiping comes before any sliding, and writing comes last. The steps happen one at a time, and
   the pause follows them. It lasts `--pause`, and 0.3s more for each word that was written, crossed

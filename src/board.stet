@@ -1,7 +1,7 @@
 // What's on the board between changes, and how each version of the menu changes it.
 import ./matching { Origins, is_unchanged }
 import ./menu { Line }
-import ./resemblance { is_alike, is_repriced }
+import ./resemblance { is_alike, is_repriced, is_same_dish }
 import ./row { Row, Source, are_distinct, current_words, is_among, is_new, share_no_id }
 import ./sequences
 
@@ -77,7 +77,7 @@ spec fn is_left_out(rows: [Row], lines: [Line], from: Int) -> Bool {
   every to, line in lines {
     if is_alike(rows, lines, from, to) {
       not says(rows[from], line)
-        and rows.any(row => says(row, line))
+        and (any at in 0..rows.size { is_same_dish(rows, lines, at, to) })
         and is_listed_once(lines, line)
     }
   }
@@ -254,9 +254,11 @@ pub fn Board.changed_to(self, lines: [Line], version: Int, space: Space) -> Boar
   claim is_new_or_kept(result.rows, @rows, version)
 
   // An unchanged line keeps the very words that it had.
-  claim every line in lines {
-    if @rows.any(row => says(row, line)) {
-      result.rows.any(row => says(row, line) and @rows.has(row))
+  claim every to, line in lines {
+    every from in 0..@rows.size {
+      if is_same_dish(@rows, lines, from, to) {
+        result.rows.any(row => says(row, line) and @rows.has(row))
+      }
     }
   }
 

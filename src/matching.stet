@@ -1,7 +1,9 @@
 // Decides which row of the board each line of a new version is.
 import ./menu { Line }
 import ./namesakes { Hints }
-import ./resemblance { closeness, heading_above, is_alike, may_become, name_keys, rank }
+import ./resemblance {
+  closeness, heading_above, is_alike, is_same_dish, may_become, name_keys, rank,
+}
 import ./row { Row }
 import ./sequences
 
@@ -37,14 +39,45 @@ pub spec fn is_settled(rows: [Row], lines: [Line], origins: [Size?], from: Int, 
   }
 }
 
-// Comparing the lists as a whole tells identical lines apart by their neighbors.
+// The heading that each line is under.
+fn headings_of(lines: [Line]) -> List<Line?> {
+  claim result.size == lines.size
+  claim every at, heading in result { heading == heading_above(lines, at) }
+
+  var headings = List<Line?>(), latest: Line? = none
+  for at, line in lines {
+    invariant latest == lines[..at].last_where(above => above.kind == :heading)
+
+    headings.push(if line.kind == :dish { latest } else { none })
+    if line.kind == :heading { latest = line }
+  }
+
+  headings
+}
+
+// Each match is of a line that keeps its words and its heading, so none could be closer.
+spec fn are_all_in_place(rows: [Row], lines: [Line], origins: [Size?]) -> Bool {
+  opaque
+  every to, origin in origins {
+    if origin is some(from) {
+      is_alike(rows, lines, from, to) and closeness(rows, lines, from, to) == 9
+    }
+  }
+}
+
+// Finds the lines that keep their words, their heading and their order. Comparing the lists as a
+// whole tells identical lines apart by their neighbors.
 fn match_in_order(rows: [Row], lines: [Line]) -> Origins {
   claim result.size == lines.size and uses_rows_once(result)
-  claim every to in 0..lines.size { result[to] is none or is_unchanged(rows, lines, result, to) }
+  claim are_all_in_place(rows, lines, result)
+
+  old_headings = headings_of(rows.map(row => row.line()))
+  new_headings = headings_of(lines)
+  offered = List.filled_by(rows.size, from => (old_headings[from], on_sale(rows[from])))
+  wanted = List.filled_by(lines.size, to => (new_headings[to], some(lines[to])))
 
   var origins = List<Size?>.filled(lines.size, none)
-  wanted: List<Line?> = lines.map(line => some(line))
-  pairs = sequences.in_common(rows.map(row => on_sale(row)), wanted)
+  pairs = sequences.in_common(offered, wanted)
   for (from, to) in pairs {
     invariant every at, origin in origins {
       if origin is some(used) { pairs.has((used, at)) }
@@ -60,39 +93,7 @@ spec fn are_free(origins: [Size?], from: Int, to: Int) -> Bool {
   0 <= to < origins.size and origins[to] is none and not origins.has(from)
 }
 
-// No line that's left says exactly what a row that's left does.
-spec fn has_all_unchanged(rows: [Row], lines: [Line], origins: [Size?]) -> Bool {
-  every to, line in lines {
-    every from, row in rows { not (on_sale(row) == line and are_free(origins, from, to)) }
-  }
-}
-
-fn match_moved(rows: [Row], lines: [Line], edit origins: Origins) {
-  proved require origins.size == lines.size and uses_rows_once(origins)
-  proved require every to in 0..lines.size {
-    origins[to] is none or is_unchanged(rows, lines, origins, to)
-  }
-
-  claim origins.size == lines.size and uses_rows_once(origins)
-  claim every to in 0..lines.size {
-    origins[to] is none or is_unchanged(rows, lines, origins, to)
-  }
-
-  claim has_all_unchanged(rows, lines, origins)
-
-  offered = rows.map(row => on_sale(row))
-  for to, line in lines {
-    if origins[to] is not none { continue }
-    for from, said in offered {
-      if said == line and not origins.has(from) {
-        origins[to] = from
-        break
-      }
-    }
-  }
-}
-
-// A line that has no identical row, or a row that has no identical line.
+// A row or a line that has no match yet.
 data Unmatched { position: Size, line: Line, heading: Line?, keys: List<Text>, is_sold_out: Bool }
 
 spec fn Unmatched.is_from(self, lines: [Line]) -> Bool {
@@ -114,7 +115,11 @@ fn Unmatched.new(lines: [Line], position: Size, is_sold_out: Bool) -> Unmatched 
   Unmatched {
     position,
     line,
-    heading: lines[..position].last_where(above => above.kind == :heading),
+    heading: if line.kind == :dish {
+      lines[..position].last_where(above => above.kind == :heading)
+    } else {
+      none
+    },
     keys: name_keys(line),
     is_sold_out,
   }
@@ -123,24 +128,33 @@ fn Unmatched.new(lines: [Line], position: Size, is_sold_out: Bool) -> Unmatched 
 // Every likeness up to 100 is a rewording.
 spec fn rank_of(likeness: Int) -> Int { max(likeness - 99, 1) }
 
-// How surely a line is a changed row, from 0 to 104, or none if it's a different one.
+// For a row and a line with exactly the same name. A dish under the line's own heading comes first,
+// whatever its price, or it would be crossed out for its namesake under another.
+table namesake_likeness(is_same_heading: Bool, is_sold_out: Bool, is_same_price: Bool) -> Int {
+  true  | false | true  => 108
+  true  | false | false => 107
+  true  | true  | true  => 106
+  true  | true  | false => 105
+  false | false | true  => 104
+  false | true  | true  => 103
+  false | false | false => 102
+  false | true  | false => 101
+}
+
+// How surely a line is a row, from 0 to 108, or none if it's a different one.
 fn likeness(row: Unmatched, line: Unmatched) -> Int? {
   proved require row.keys == name_keys(row.line) and line.keys == name_keys(line.line)
   claim if result is not none { may_become(row.line, row.is_sold_out, line.line) }
-  claim if row.is_sold_out or row.line != line.line {
-    rank(row.line, row.is_sold_out, line.line, row.heading == line.heading)
-      == if result is some(score) { rank_of(score) } else { 0 }
+  claim rank(row.line, row.is_sold_out, line.line, row.heading == line.heading)
+    == if result is some(score) { rank_of(score) } else { 0 }
+
+  if row.line.kind != line.line.kind { return none }
+  if row.line.name == line.line.name {
+    is_same_price = row.line.price == line.line.price
+    return namesake_likeness(row.heading == line.heading, row.is_sold_out, is_same_price)
   }
 
-  if row.line.kind != line.line.kind or line.line.kind == :blank { return none }
-  if row.keys == line.keys {
-    // A dish whose prices alone change comes first, or it would be crossed out for a lookalike.
-    is_repriced = not row.is_sold_out and row.line.name == line.line.name
-    if is_repriced and row.heading == line.heading { return 104 }
-    if row.line == line.line { return 103 }
-    return if is_repriced { 102 } else { 101 }
-  }
-
+  if row.keys == line.keys { return 101 }
   if row.is_sold_out { return none }
 
   shared = min(row.keys.count(key => line.keys.has(key)), line.keys.count(key => row.keys.has(key)))
@@ -177,10 +191,7 @@ fn unmatched_rows(rows: [Row], origins: Origins) -> List<Unmatched> {
 // The rows that the line at `to` could be.
 fn candidates_for(lines: [Line], to: Size, free_rows: [Unmatched]) -> List<Candidate> {
   proved require to < lines.size
-  proved require every free in free_rows {
-    free.keys == name_keys(free.line) and (free.is_sold_out or free.line != lines[to])
-  }
-
+  proved require every free in free_rows { free.keys == name_keys(free.line) }
   claim every candidate in result {
     candidate.to == to and any free in free_rows {
       candidate.from == free.position
@@ -210,7 +221,7 @@ fn candidates_for(lines: [Line], to: Size, free_rows: [Unmatched]) -> List<Candi
 
 // Each row and line that could be the same dish, of those that have no match yet.
 fn find_candidates(rows: [Row], lines: [Line], origins: Origins) -> List<Candidate> {
-  proved require origins.size == lines.size and has_all_unchanged(rows, lines, origins)
+  proved require origins.size == lines.size
   claim every candidate in result {
     is_alike(rows, lines, candidate.from, candidate.to)
       and are_free(origins, candidate.from, candidate.to)
@@ -291,21 +302,18 @@ fn accept(take candidates: List<Candidate>, hints: Hints, edit origins: Origins)
   }
 }
 
-// Finds the dishes that have a new price, were reworded or are back on sale.
+// Finds the dishes that moved, have a new price, were reworded or are back on sale.
 fn match_changed(rows: [Row], lines: [Line], edit origins: Origins) {
   proved require origins.size == lines.size and uses_rows_once(origins)
-  proved require has_all_unchanged(rows, lines, origins)
+  proved require are_all_in_place(rows, lines, origins)
   claim origins.size == (old origins).size and uses_rows_once(origins)
-  claim every to, origin in old origins { origin is none or origins[to] == origin }
   claim every to, origin in origins {
-    if origin is some(from) { (old origins)[to] == from or is_alike(rows, lines, from, to) }
+    if origin is some(from) { is_alike(rows, lines, from, to) }
   }
 
   claim every to in 0..lines.size {
     every from in 0..rows.size {
-      if are_free(old origins, from, to) and closeness(rows, lines, from, to) > 0 {
-        is_settled(rows, lines, origins, from, to)
-      }
+      if closeness(rows, lines, from, to) > 0 { is_settled(rows, lines, origins, from, to) }
     }
   }
 
@@ -316,6 +324,19 @@ fn match_changed(rows: [Row], lines: [Line], edit origins: Origins) {
   headings = candidates.filter(each => lines[each.to].kind == :heading)
   accept(headings, Hints(rows, lines, origins), edit with_headings)
   accept(candidates, Hints(rows, lines, with_headings), edit origins)
+  prove every to in 0..lines.size {
+    every from in 0..rows.size {
+      if are_free(old origins, from, to) and closeness(rows, lines, from, to) > 0 {
+        is_settled(rows, lines, origins, from, to)
+      }
+    }
+  }
+
+  prove every to, origin in old origins {
+    if origin is some(from) {
+      origins[to] == from and closeness(rows, lines, from, to) == 9
+    }
+  }
 }
 
 pub fn match_lines(rows: [Row], lines: [Line]) -> Origins {
@@ -339,15 +360,27 @@ pub fn match_lines(rows: [Row], lines: [Line]) -> Origins {
   }
 
   // An unchanged line is always recognized. If it's listed twice, at least one of them is.
-  claim every line in lines {
-    if rows.any(row => on_sale(row) == line) {
-      any to in 0..lines.size { lines[to] == line and is_unchanged(rows, lines, result, to) }
+  claim every to, line in lines {
+    every from in 0..rows.size {
+      if is_same_dish(rows, lines, from, to) {
+        any at in 0..lines.size { lines[at] == line and is_unchanged(rows, lines, result, at) }
+      }
     }
   }
 
   var origins = match_in_order(rows, lines)
-  match_moved(rows, lines, edit origins)
   match_changed(rows, lines, edit origins)
+  prove every to, line in lines {
+    every from in 0..rows.size {
+      if is_same_dish(rows, lines, from, to) {
+        any at in 0..lines.size { lines[at] == line and is_unchanged(rows, lines, origins, at) }
+      }
+    }
+  } by {
+    resemblance.same_dish_is_closest(rows, lines, from, to)
+    prove is_settled(rows, lines, origins, from, to)
+  }
+
   prove every to in 0..lines.size {
     every from in 0..rows.size {
       if resemblance.is_repriced(rows, lines, from, to) { origins[to] == from }

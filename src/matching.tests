@@ -62,6 +62,15 @@ test "a sold-out dish comes back to its own row, even as its namesake sells out"
     == "0 2 3"
 }
 
+test "an unchanged dish can move to another heading, and leave a namesake behind" {
+  expect matched("# Hot,Latte 3,# Deals", "# Hot,# Deals,Latte 3") == "0 2 1"
+  expect matched("# Hot,Latte 3,Latte 4,# Deals", "# Hot,Latte 5,# Deals,Latte 3") == "0 2 3 1"
+}
+
+test "identical lines are told apart by their neighbors when their heading changes" {
+  expect matched("# Early,Tea,Large 1,Coffee,Large 1", "# Late,Tea,Coffee,Large 1") == "+ 1 3 4"
+}
+
 test "repriced namesakes keep their own rows when the lines above them change" {
   expect matched("Latte 3,Latte 5", "Bun 1,Latte 4,Latte 6") == "+ 0 1"
   expect matched(

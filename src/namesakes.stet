@@ -72,7 +72,10 @@ pub type Hints {
   has: List<Label>,
   in_turn: List<Size?>,
   by_neighbors: List<Size?>,
-  may_be_back: List<Bool>,  // The line is exactly some free row, so other rows should take it last.
+  // Whether each row is exactly some free line, and each line some free row. If so, others should
+  // take it last.
+  row_has_twin: List<Bool>,
+  line_has_twin: List<Bool>,
 }
 
 // `origins` has the matches so far.
@@ -82,9 +85,13 @@ pub fn Hints.new(rows: [Row], lines: [Line], origins: [Size?]) -> Hints {
   has = labels_of(lines, to => origins[to])
   in_turn = pair_in_turn(rows, had, has, origins)
 
-  var free_rows = Set<Line>()
+  var free_rows = Set<Line>(), free_lines = Set<Line>()
   for from, line in said {
     if not origins.has(from) { _ = free_rows.add(line) }
+  }
+
+  for to, line in lines {
+    if origins[to] is none { _ = free_lines.add(line) }
   }
 
   Hints {
@@ -92,7 +99,8 @@ pub fn Hints.new(rows: [Row], lines: [Line], origins: [Size?]) -> Hints {
     has,
     in_turn,
     by_neighbors: pair_by_neighbors(had, has, in_turn),
-    may_be_back: lines.map(line => free_rows.has(line)),
+    row_has_twin: said.map(line => free_lines.has(line)),
+    line_has_twin: lines.map(line => free_rows.has(line)),
   }
 }
 
@@ -101,7 +109,7 @@ pub fn Hints.doubts(self, from: Size, to: Size) -> (Bool, Bool, Bool, Bool, Int)
   (
     @had[from].section != @has[to].section,
     @in_turn[to] != from,
-    @may_be_back[to],
+    @row_has_twin[from] or @line_has_twin[to],
     @by_neighbors[to] != from,
     (from - to).abs(),
   )

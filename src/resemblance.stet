@@ -25,20 +25,29 @@ pub spec fn is_alike(rows: [Row], lines: [Line], from: Int, to: Int) -> Bool {
     and may_become(rows[from].line(), rows[from].is_sold_out(), lines[to])
 }
 
+// The heading that a dish is under. Other lines are the same wherever they are, so they have none.
 pub spec fn heading_above(lines: [Line], at: Int) -> Line? {
-  if 0 <= at <= lines.size { lines[..at].last_where(line => line.kind == :heading) } else { none }
+  if lines.get(at)?.kind != :dish { return none }
+  lines[..at].last_where(line => line.kind == :heading)
 }
 
-// The order in which a row and a line are taken to be the same dish, from 6 for an unchanged one
+// The order in which a row and a line are taken to be the same dish, from 9 for an unchanged one
 // down to 1 for a reworded one. 0 is never.
 pub spec fn rank(said: Line, is_sold_out: Bool, line: Line, is_same_heading: Bool) -> Int {
-  if said == line and not is_sold_out { return 6 }
-  if line.kind == :blank or not may_become(said, is_sold_out, line) { return 0 }
+  if not may_become(said, is_sold_out, line) { return 0 }
+  if said.name == line.name and is_same_heading {
+    if not is_sold_out {
+      return if said == line { 9 } else { 8 }
+    }
 
-  keeps_name = not is_sold_out and said.name == line.name
-  if keeps_name and is_same_heading { return 5 }
-  if said == line { return 4 }
-  if keeps_name { return 3 }
+    return if said == line { 7 } else { 6 }
+  }
+
+  if said == line {
+    return if is_sold_out { 4 } else { 5 }
+  }
+
+  if said.name == line.name and not is_sold_out { return 3 }
   if name_keys(said) == name_keys(line) { 2 } else { 1 }
 }
 
@@ -48,6 +57,9 @@ pub spec fn has_same_heading(rows: [Row], lines: [Line], from: Int, to: Int) -> 
 
 pub spec fn closeness(rows: [Row], lines: [Line], from: Int, to: Int) -> Int {
   opaque
+
+  claim result <= 9
+
   if not (0 <= from < rows.size and 0 <= to < lines.size) { return 0 }
   row = rows[from]
   rank(row.line(), row.is_sold_out(), lines[to], has_same_heading(rows, lines, from, to))
@@ -59,10 +71,13 @@ spec fn sells(row: Row, name: [Text]) -> Bool {
 
 spec fn lists(line: Line, name: [Text]) -> Bool { line.kind == :dish and line.name == name }
 
-// No other dish on sale has this name, before or after, and the line isn't a sold-out dish's.
+// No other dish on sale has this name, before or after, and no sold-out one has it along with the
+// line's price or its heading.
 spec fn is_alone_on_menu(rows: [Row], lines: [Line], from: Int, to: Int, line: Line) -> Bool {
   (every at, row in rows {
-    at == from or not (sells(row, line.name) or row.line() == line)
+    if at != from and lists(row.line(), line.name) {
+      row.is_sold_out() and row.line() != line and not has_same_heading(rows, lines, at, to)
+    }
   }) and (every at, other in lines { at == to or not lists(other, line.name) })
 }
 
@@ -94,4 +109,37 @@ pub proof fn repriced_is_closest(rows: [Row], lines: [Line], from: Int, to: Int)
   claim best > 0
   claim every at in 0..rows.size { at == from or closeness(rows, lines, at, to) < best }
   claim every at in 0..lines.size { at == to or closeness(rows, lines, from, at) < best }
+}
+
+// The line's heading had no dish of this name, and the row's heading now has none.
+spec fn has_only_moved(rows: [Row], lines: [Line], from: Int, to: Int, line: Line) -> Bool {
+  (every at, row in rows {
+    not (row.line().name == line.name and has_same_heading(rows, lines, at, to))
+  })
+    and (every at, other in lines {
+      not (other.name == line.name and has_same_heading(rows, lines, from, at))
+    })
+}
+
+// Whether the line at `to` is word for word the row at `from`, and neither could be a namesake.
+pub spec fn is_same_dish(rows: [Row], lines: [Line], from: Int, to: Int) -> Bool {
+  dish = rows.get(from) else return false
+  line = lines.get(to) else return false
+  not dish.is_sold_out()
+    and dish.line() == line
+    and (has_same_heading(rows, lines, from, to) or has_only_moved(rows, lines, from, to, line))
+}
+
+pub proof fn same_dish_is_closest(rows: [Row], lines: [Line], from: Int, to: Int) {
+  require is_same_dish(rows, lines, from, to)
+
+  spec least = closeness(rows, lines, from, to)
+  claim least > 0
+  claim every at, row in rows {
+    if closeness(rows, lines, at, to) >= least { not row.is_sold_out() and row.line() == lines[to] }
+  }
+
+  claim every at, line in lines {
+    if closeness(rows, lines, from, at) >= least { line == lines[to] }
+  }
 }

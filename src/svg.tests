@@ -74,13 +74,43 @@ fn check_reading(rows: [List<Seen>], lines: [Text]) {
 
 fn numbers_in(row: [Seen]) -> List<Int> { row.map(word => word.number) }
 
+// The rows that read as `text`, each as its heading and the numbers of its words.
+fn copies_of(text: Str, rows: [List<Seen>]) -> List<(Text, List<Int>)> {
+  var copies = List<(Text, List<Int>)>(), heading = ""
+  for row in rows {
+    is_heading = row.any(word => word.color == "heading")
+    if is_heading { heading = uncrossed_text(row) }
+    if uncrossed_text(row) == text { copies.push((heading, numbers_in(row))) }
+  }
+
+  copies
+}
+
+// Whether `other` has the dish's name, but another price or none that's on sale.
+fn is_namesake(other: [Seen], dish: [Seen]) -> Bool {
+  name = dish.filter(word => word.color == "dish" and not word.is_crossed)
+  other_name = other.filter(word => word.color == "dish")
+  if name.is_empty() or uncrossed_text(other) == uncrossed_text(dish) { return false }
+  if not is_all_crossed(other) { return uncrossed_text(other_name) == uncrossed_text(name) }
+  name.all(word => other_name.any(each => each.text == word.text))
+}
+
 fn check_unchanged_lines(before: [List<Seen>], after: [List<Seen>]) {
   for row in before {
     text = uncrossed_text(row)
     if text.is_empty() { continue }
-    were = before.filter(each => uncrossed_text(each) == text).map(each => numbers_in(each))
-    are = after.filter(each => uncrossed_text(each) == text).map(each => numbers_in(each))
-    expect are.count(numbers => were.has(numbers)) == min(were.size, are.size)
+    were = copies_of(text, before)
+    are = copies_of(text, after)
+    for (heading, _) in were {
+      were_here = were.filter(each => each.0 == heading)
+      are_here = are.filter(each => each.0 == heading)
+      expect are_here.count(each => were.has(each)) == min(were_here.size, are_here.size)
+    }
+
+    // Under another heading, the line may be a namesake that has taken this price.
+    if (before + after).any(other => is_namesake(other, row)) { continue }
+    kept = are.count(each => were.any(earlier => earlier.1 == each.1))
+    expect kept == min(were.size, are.size)
   }
 }
 
