@@ -53,6 +53,16 @@ test "a dish that takes its namesake's old price is still the dish under its own
   expect matched(board, "# Hot,Latte 4,# Iced,Latte 5") == "0 1 2 3"
 }
 
+test "a heading that's reworded is still the dish's own" {
+  expect matched("# Hot,Latte 3,# Iced,Latte 4", "# Hot,# Iced (happy hour),Latte 3") == "0 2 3"
+  expect matched("# Hot drinks,Latte 3,# Iced drinks,Latte 4", "# Cheap iced drinks,Latte 3")
+    == "2 3"
+  expect matched(
+    "# Early hot drinks,Latte 3,# Early iced drinks,Latte 4",
+    "# Late hot drinks,Latte 4,# Late iced drinks,Latte 5",
+  ) == "0 1 2 3"
+}
+
 test "an unchanged dish isn't crossed out when its twin under another heading sells out" {
   expect matched("# Hot,Latte 3,# Iced,Latte 3,Tea 2", "# Hot,# Iced,Tea 2,Latte 3") == "0 2 4 3"
 }
