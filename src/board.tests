@@ -129,35 +129,37 @@ test "a repriced dish keeps its name, whatever lookalikes it has" (versions: Lis
   }
 }
 
-// Each dish that's on the board, on sale or not, by its heading and its name.
-fn dishes_on(board: Board) -> Map<(Text, Text), Row> {
-  var dishes = Map<(Text, Text), Row>(), heading = ""
-  for row in board.rows {
-    name = row.line().name.join(" ")
-    if row.kind == :heading { heading = "# {name}" } else { dishes[(heading, name)] = row }
-  }
-
-  dishes
+// What the two headings say.
+table Wording | hot: Str            | iced: Str {
+  short       | "# Hot"             | "# Iced"
+  long        | "# Hot drinks"      | "# Iced drinks"
+  late        | "# Late hot drinks" | "# Late iced drinks"
+  cheap       | "# Hot"             | "# Iced (happy hour)"
 }
 
 // The price of the hot Latte and of the iced one, if they're on sale.
-type Lattes = [Pounds?; 2]
+data Lattes { wording: Wording, prices: [Pounds?; 2] }
+
+fn Lattes.lines(self) -> List<Line> {
+  var lines = List<Line>()
+  for number, heading in [@wording.hot, @wording.iced] {
+    lines.push(menu.parse_line(heading))
+    if @prices[number] is some(pounds) { lines.push(menu.parse_line("Latte £{pounds}")) }
+  }
+
+  lines
+}
 
 test "a dish keeps its row and its heading, whatever its namesake does" (versions: List<Lattes>) {
-  var board = Board {}, first = Map<(Text, Text), Row>()
-  for version, prices in [[some(Pounds(1)), some(Pounds(2))]] + versions {
-    var sections: Sections = [[], []]
-    for number, price in prices {
-      if price is some(pounds) { sections[number].push((:plain, pounds)) }
-    }
-
-    now = listed(sections)
-    board = board.changed_to(now.values(), version, Space { rows: 12, width: 100_000 })
-    dishes = dishes_on(board)
-    if version == 0 { first = dishes }
-    expect board.rows.size == 4 and dishes.size == 2
-    for dish, row in dishes {
-      expect row.name == first.get(dish)?.name and row.is_sold_out() == not now.has(dish)
+  space = Space { rows: 12, width: 100_000 }
+  first = Board {}.changed_to(Lattes { wording: :short, prices: [1, 2] }.lines(), -1, space)
+  var board = first
+  for version, lattes in versions {
+    board = board.changed_to(lattes.lines(), version, space)
+    expect board.rows.size == 4
+    for number, price in lattes.prices {
+      row = board.rows[2 * number + 1]
+      expect row.name == first.rows[2 * number + 1].name and row.is_sold_out() == (price is none)
     }
   }
 }
