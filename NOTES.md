@@ -29,9 +29,11 @@ None.
 - Failing that, it's a dish that has moved: one on sale with its exact name and price, or else a
   sold-out one with both, or else one on sale with its exact name. Other spellings come next, and
   rewordings last.
-- Of dishes that are equally like a line, the one in its section comes first, even if the heading
-  was reworded. Within a section, repriced dishes of one name keep their order. If there are more or
-  fewer of them than before, the lines around them tell which is which.
+- A heading that's reworded is still its dishes' own, if the old wording and the new one share more
+  words with each other than with any other heading that goes or comes.
+- Of dishes that are equally like a line, the one under its heading comes first. There, repriced
+  dishes of one name keep their order. If there are more or fewer of them than before, the lines
+  around them tell which is which.
 - An old price stays, crossed out, until the price changes again or the line needs the room. The
   same goes for words dropped from a name. A word that only changes its case, its punctuation or its
   order in the name is wiped and rewritten.

@@ -1,10 +1,9 @@
 // Decides which row of the board each line of a new version is.
 import ./menu { Line }
 import ./namesakes { Hints }
-import ./resemblance {
-  closeness, heading_above, is_alike, is_same_dish, may_become, name_keys, rank,
-}
+import ./resemblance { closeness, is_alike, is_same_dish, may_become, name_keys, rank }
 import ./row { Row }
+import ./sections { heading_above, headings_of, with_new_headings }
 import ./sequences
 
 // For each line, the position of its row, or none if the line is new.
@@ -39,22 +38,6 @@ pub spec fn is_settled(rows: [Row], lines: [Line], origins: [Size?], from: Int, 
   }
 }
 
-// The heading that each line is under.
-fn headings_of(lines: [Line]) -> List<Line?> {
-  claim result.size == lines.size
-  claim every at, heading in result { heading == heading_above(lines, at) }
-
-  var headings = List<Line?>(), latest: Line? = none
-  for at, line in lines {
-    invariant latest == lines[..at].last_where(above => above.kind == :heading)
-
-    headings.push(if line.kind == :dish { latest } else { none })
-    if line.kind == :heading { latest = line }
-  }
-
-  headings
-}
-
 // Each match is of a line that keeps its words and its heading, so none could be closer.
 spec fn are_all_in_place(rows: [Row], lines: [Line], origins: [Size?]) -> Bool {
   opaque
@@ -71,7 +54,7 @@ fn match_in_order(rows: [Row], lines: [Line]) -> Origins {
   claim result.size == lines.size and uses_rows_once(result)
   claim are_all_in_place(rows, lines, result)
 
-  old_headings = headings_of(rows.map(row => row.line()))
+  old_headings = headings_of(with_new_headings(rows, lines))
   new_headings = headings_of(lines)
   offered = List.filled_by(rows.size, from => (old_headings[from], on_sale(rows[from])))
   wanted = List.filled_by(lines.size, to => (new_headings[to], some(lines[to])))
@@ -96,11 +79,12 @@ spec fn are_free(origins: [Size?], from: Int, to: Int) -> Bool {
 // A row or a line that has no match yet.
 data Unmatched { position: Size, line: Line, heading: Line?, keys: List<Text>, is_sold_out: Bool }
 
-spec fn Unmatched.is_from(self, lines: [Line]) -> Bool {
-  @position < lines.size
-    and @line == lines[@position]
-    and @heading == heading_above(lines, @position)
+spec fn Unmatched.is_row(self, rows: [Row], lines: [Line]) -> Bool {
+  @position < rows.size
+    and @line == rows[@position].line()
+    and @heading == heading_above(with_new_headings(rows, lines), @position)
     and @keys == name_keys(@line)
+    and @is_sold_out == rows[@position].is_sold_out()
 }
 
 spec fn Unmatched.rank(self, lines: [Line], to: Size) -> Int {
@@ -108,21 +92,8 @@ spec fn Unmatched.rank(self, lines: [Line], to: Size) -> Int {
   rank(@line, @is_sold_out, lines[to], @heading == heading_above(lines, to))
 }
 
-fn Unmatched.new(lines: [Line], position: Size, is_sold_out: Bool) -> Unmatched {
-  claim result.is_from(lines) and result.position == position and result.is_sold_out == is_sold_out
-
-  line = lines[position]
-  Unmatched {
-    position,
-    line,
-    heading: if line.kind == :dish {
-      lines[..position].last_where(above => above.kind == :heading)
-    } else {
-      none
-    },
-    keys: name_keys(line),
-    is_sold_out,
-  }
+fn Unmatched.new(position: Size, line: Line, heading: Line?, is_sold_out: Bool) -> Unmatched {
+  Unmatched { position, line, heading, keys: name_keys(line), is_sold_out }
 }
 
 // Every likeness up to 100 is a rewording.
@@ -167,30 +138,33 @@ fn likeness(row: Unmatched, line: Unmatched) -> Int? {
 
 data Candidate { from: Size, to: Size, likeness: Int, is_sold_out: Bool }
 
-fn unmatched_rows(rows: [Row], origins: Origins) -> List<Unmatched> {
-  claim every free in result {
-    free.is_from(rows.map(row => row.line()))
-      and free.is_sold_out == rows[free.position].is_sold_out()
-  }
-
+fn unmatched_rows(rows: [Row], lines: [Line], origins: Origins) -> List<Unmatched> {
+  claim every free in result { free.is_row(rows, lines) }
   claim every free in result { not origins.has(free.position) }
   claim every from in 0..rows.size {
     origins.has(from) or result.any(free => free.position == from)
   }
 
   taken = Set.of(origins.filter_map(origin => origin))
-  said = rows.map(row => row.line())
+  headings = headings_of(with_new_headings(rows, lines))
   var free_rows = List<Unmatched>()
   for from, row in rows {
-    if not taken.has(from) { free_rows.push(Unmatched(said, from, row.is_sold_out())) }
+    if not taken.has(from) {
+      free_rows.push(Unmatched(from, row.line(), headings[from], row.is_sold_out()))
+    }
   }
 
   free_rows
 }
 
 // The rows that the line at `to` could be.
-fn candidates_for(lines: [Line], to: Size, free_rows: [Unmatched]) -> List<Candidate> {
-  proved require to < lines.size
+fn candidates_for(
+  lines: [Line],
+  to: Size,
+  heading: Line?,
+  free_rows: [Unmatched],
+) -> List<Candidate> {
+  proved require to < lines.size and heading == heading_above(lines, to)
   proved require every free in free_rows { free.keys == name_keys(free.line) }
   claim every candidate in result {
     candidate.to == to and any free in free_rows {
@@ -204,7 +178,7 @@ fn candidates_for(lines: [Line], to: Size, free_rows: [Unmatched]) -> List<Candi
     if free.rank(lines, to) > 0 { result.any(candidate => candidate.from == free.position) }
   }
 
-  wanted = Unmatched(lines, to, is_sold_out: false)
+  wanted = Unmatched(to, lines[to], heading, is_sold_out: false)
   var candidates = List<Candidate>()
   for free in free_rows {
     score = likeness(free, wanted) else continue
@@ -236,7 +210,8 @@ fn find_candidates(rows: [Row], lines: [Line], origins: Origins) -> List<Candida
     }
   }
 
-  free_rows = unmatched_rows(rows, origins)
+  free_rows = unmatched_rows(rows, lines, origins)
+  headings = headings_of(lines)
   var candidates = List<Candidate>()
   for to, origin in origins {
     invariant every done in 0..to {
@@ -251,7 +226,9 @@ fn find_candidates(rows: [Row], lines: [Line], origins: Origins) -> List<Candida
       free.rank(lines, to) == closeness(rows, lines, free.position, to)
     }
 
-    if origin is none { candidates.append(candidates_for(lines, to, free_rows)) }
+    if origin is none {
+      candidates.append(candidates_for(lines, to, headings[to], free_rows))
+    }
   }
 
   candidates
@@ -317,13 +294,7 @@ fn match_changed(rows: [Row], lines: [Line], edit origins: Origins) {
     }
   }
 
-  candidates = find_candidates(rows, lines, origins)
-
-  // Which section a dish is in depends on how the headings match, so those are tried first.
-  var with_headings = copy origins
-  headings = candidates.filter(each => lines[each.to].kind == :heading)
-  accept(headings, Hints(rows, lines, origins), edit with_headings)
-  accept(candidates, Hints(rows, lines, with_headings), edit origins)
+  accept(find_candidates(rows, lines, origins), Hints(rows, lines, origins), edit origins)
   prove every to in 0..lines.size {
     every from in 0..rows.size {
       if are_free(old origins, from, to) and closeness(rows, lines, from, to) > 0 {

@@ -1,26 +1,22 @@
 // Tells dishes apart by where they stand, when their words alone can't.
 import ./menu { Kind, Line }
 import ./row { Row }
+import ./sections { headings_of, with_new_headings }
 import ./sequences
 
-// A section is known by the row of its heading, so it's the same one if that's reworded. It's none
-// if there's no heading, or if the heading is in only one of the versions.
-type Section = Size?
+// What a row and a line have in common if they're namesakes. A heading that's in only one version
+// counts as none, so that it can stand in for the one that it replaces.
+data Label { heading: Line?, kind: Kind, name: List<Text> }
 
-// What a row and a line have in common if they're namesakes. One heading can stand in for any
-// other.
-data Label { section: Section, kind: Kind, name: List<Text> }
-
-// `section_at` gives the section that the heading at a position starts.
-fn labels_of(lines: [Line], section_at: fn(Size) -> Section) -> List<Label> {
-  var labels = List<Label>(), section: Section = none
-  for at, line in lines {
-    if line.kind == :heading { section = section_at(at) }
-    name: List<Text> = if line.kind == :heading { [] } else { line.name }
-    labels.push(Label { section, kind: line.kind, name })
-  }
-
-  labels
+fn labels_of(lines: [Line], other_version: [Line]) -> List<Label> {
+  lasting = Set.of(other_version.filter(line => line.kind == :heading))
+  headings = headings_of(lines)
+  List.filled_by(lines.size, at => {
+    line = lines[at]
+    heading: Line? = if headings[at] is some(above) and lasting.has(above) { above } else { none }
+    name: List<Text> = if line.kind == :heading and not lasting.has(line) { [] } else { line.name }
+    Label { heading, kind: line.kind, name }
+  })
 }
 
 // Pairs namesakes from the top down, wherever there are as many lines as rows. Sold-out rows only
@@ -81,8 +77,9 @@ pub type Hints {
 // `origins` has the matches so far.
 pub fn Hints.new(rows: [Row], lines: [Line], origins: [Size?]) -> Hints {
   said = rows.map(row => row.line())
-  had = labels_of(said, from => if origins.has(from) { from } else { none })
-  has = labels_of(lines, to => origins[to])
+  reworded = with_new_headings(rows, lines)
+  had = labels_of(reworded, lines)
+  has = labels_of(lines, reworded)
   in_turn = pair_in_turn(rows, had, has, origins)
 
   var free_rows = Set<Line>(), free_lines = Set<Line>()
@@ -107,7 +104,7 @@ pub fn Hints.new(rows: [Row], lines: [Line], origins: [Size?]) -> Hints {
 // What speaks against the line at `to` being the row at `from`, with the weightiest reason first.
 pub fn Hints.doubts(self, from: Size, to: Size) -> (Bool, Bool, Bool, Bool, Int) {
   (
-    @had[from].section != @has[to].section,
+    @had[from].heading != @has[to].heading,
     @in_turn[to] != from,
     @row_has_twin[from] or @line_has_twin[to],
     @by_neighbors[to] != from,

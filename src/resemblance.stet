@@ -1,6 +1,7 @@
 // What makes a line of a new version the same dish as a row, as the claims about matching put it.
 import ./menu { Kind, Line }
 import ./row { Row, word_key }
+import ./sections { heading_above, with_new_headings }
 
 // The words of a line's name, without their case and punctuation.
 pub fn name_keys(line: Line) -> List<Text> { line.name.map(word => word_key(word)) }
@@ -25,12 +26,6 @@ pub spec fn is_alike(rows: [Row], lines: [Line], from: Int, to: Int) -> Bool {
     and may_become(rows[from].line(), rows[from].is_sold_out(), lines[to])
 }
 
-// The heading that a dish is under. Other lines are the same wherever they are, so they have none.
-pub spec fn heading_above(lines: [Line], at: Int) -> Line? {
-  if lines.get(at)?.kind != :dish { return none }
-  lines[..at].last_where(line => line.kind == :heading)
-}
-
 // The order in which a row and a line are taken to be the same dish, from 9 for an unchanged one
 // down to 1 for a reworded one. 0 is never.
 pub spec fn rank(said: Line, is_sold_out: Bool, line: Line, is_same_heading: Bool) -> Int {
@@ -52,7 +47,7 @@ pub spec fn rank(said: Line, is_sold_out: Bool, line: Line, is_same_heading: Boo
 }
 
 pub spec fn has_same_heading(rows: [Row], lines: [Line], from: Int, to: Int) -> Bool {
-  heading_above(rows.map(row => row.line()), from) == heading_above(lines, to)
+  heading_above(with_new_headings(rows, lines), from) == heading_above(lines, to)
 }
 
 pub spec fn closeness(rows: [Row], lines: [Line], from: Int, to: Int) -> Int {

@@ -1,0 +1,69 @@
+// Says which heading a dish is under, and follows a heading that's reworded in the next version.
+import ./menu { Line }
+import ./row { Row, word_key }
+
+// The heading that a dish is under. Other lines are the same wherever they are, so they have none.
+pub spec fn heading_above(lines: [Line], at: Int) -> Line? {
+  if lines.get(at)?.kind != :dish { return none }
+  lines[..at].last_where(line => line.kind == :heading)
+}
+
+pub fn headings_of(lines: [Line]) -> List<Line?> {
+  claim result.size == lines.size
+  claim every at, heading in result { heading == heading_above(lines, at) }
+
+  var headings = List<Line?>(), latest: Line? = none
+  for at, line in lines {
+    invariant latest == lines[..at].last_where(above => above.kind == :heading)
+
+    headings.push(if line.kind == :dish { latest } else { none })
+    if line.kind == :heading { latest = line }
+  }
+
+  headings
+}
+
+fn words_shared(heading: Line, other: Line) -> Int {
+  keys = other.name.map(word => word_key(word))
+  heading.name.count(word => keys.has(word_key(word)))
+}
+
+// The one that shares more words with `heading` than any other does.
+fn closest(heading: Line, others: [Line]) -> Line? {
+  claim if result is some(chosen) { others.has(chosen) }
+
+  best = try others.max_by(other => words_shared(heading, other))
+  most = words_shared(heading, best)
+  is_clear = others.all(other => other == best or words_shared(heading, other) < most)
+  if most > 0 and is_clear { best } else { none }
+}
+
+fn headings_not_in(others: [Line], lines: [Line]) -> List<Line> {
+  lines.filter(line => line.kind == :heading and not others.has(line))
+}
+
+// What the rows say, with each heading as `lines` words it. One that has gone becomes a new one if
+// each is the other's closest.
+pub fn with_new_headings(rows: [Row], lines: [Line]) -> List<Line> {
+  claim result.size == rows.size
+
+  // A heading that's in both versions is never taken for another.
+  claim every at, row in rows {
+    result[at] == row.line()
+      or (row.kind == :heading
+        and result[at].kind == :heading
+        and not lines.has(row.line())
+        and not rows.any(other => other.line() == result[at]))
+  }
+
+  said = rows.map(row => row.line())
+  gone = headings_not_in(lines, said)
+  added = headings_not_in(said, lines)
+  said.map(line => {
+    if gone.has(line) and closest(line, added) is some(new) and closest(new, gone) == line {
+      new
+    } else {
+      line
+    }
+  })
+}
