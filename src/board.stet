@@ -309,6 +309,16 @@ pub fn Board.changed_to(self, lines: [Line], version: Int, space: Space) -> Boar
   }
 
   origins = matching.match_lines(@rows, lines)
+
+  // Each line that's like a left-out dish is matched with its own row, so none takes the dish's.
+  prove every to, origin in origins {
+    if origin is some(from) { not is_left_out(@rows, lines, from) }
+  } by {
+    prove if origin is some(from) and is_left_out(@rows, lines, from) {
+      is_unchanged(@rows, lines, origins, to)
+    }
+  }
+
   var sold_out = sold_out_dishes(@rows, lines, origins, version)
   make_room(edit sold_out, space.rows - lines.size)
 

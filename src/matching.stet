@@ -358,7 +358,6 @@ pub fn match_lines(rows: [Row], lines: [Line]) -> Origins {
     }
   } by {
     resemblance.repriced_is_closest(rows, lines, from, to)
-    prove is_settled(rows, lines, origins, from, to)
   }
 
   origins
