@@ -1,7 +1,21 @@
 # Notes
 
 ## Open questions about the spec
-None.
+- **Should a price that isn't read as one still keep its dish on sale?** Here it's part of the name.
+  So `Soup £4*` to `Soup £5*` crosses out the whole dish and writes it again, despite rule 6. So do
+  `£3-£4`, `(£4)`, `50c`, `3.5 4.5`, `35kr` and `£4/cup` after a name of one word. The alternative
+  is to leave words with digits out when names are compared, but then "Combo 3" would be a reworded
+  "Combo 2".
+- **Which namesake is which, when no heading tells them apart?** Here a line that's word for word in
+  both versions is unchanged, by rule 2. So if `Small £3` and `Small £4` under one heading become
+  `Small £4` and `Small £5`, the board shows £3 crossed out beside £5. The same goes for two
+  headings that are both replaced by unrelated ones. The alternative is to go by their order.
+- **Where does a sold-out dish go when its heading is dropped?** Here it stays by its old neighbors,
+  so a crossed-out hot Latte can end up under "Iced", beside the one that's on sale. The alternative
+  is to keep the heading, crossed out too.
+- **Should `--from` know the day and the time zone?** Here `--from 09:00` on a menu of several days
+  plays the first day's, whatever day it is, and every change after the clocks go forward or back is
+  an hour off. The alternative is to require a date there, and take a time zone.
 
 ## Rules that must always hold
 1. After each change, the words that aren't crossed out read exactly as that version does.
@@ -53,4 +67,5 @@ None.
   ignored if the menu has none. Clock changes for summer time aren't allowed for.
 - `--shape` has to be between 1:10 and 10:1.
 - The same menu and options always give the same picture.
-- `-o` never replaces the menu's file or an exact copy of it, even if the menu is piped in.
+- `-o` never replaces the menu's file or an exact copy of it, even if the menu is piped in. It can't
+  tell if the pipe has changed the text.

@@ -29,6 +29,8 @@ the end of a dish is its price. To mark a dish as sold out, leave it out.
     # Specials
     Porridge with honey  £3.90
 
+Dishes of the same name, such as a hot Latte and an iced one, are told apart by their headings.
+
 A dish can have several prices side by side, as in `Latte £3.00 £3.50`. Each one before the last
 needs a currency sign, a final `p`, or an ending of `.` or `,` and exactly two digits. Any other
 number there stays in the name, with all before it, so `Combo 2 6.50 7.50` is named "Combo 2". A
@@ -75,10 +77,12 @@ That a row is narrow enough for the board, and a version short enough, is checke
 
 ## What's only tested
 - Reading the menu, including its times and which words are a price.
-- Which spellings count as one word, such as "Soup," and "soup". The proofs take that as given.
-- The board's size, and so when it's full, and where a sold-out dish stands among the others.
-- Which words a reworded name keeps, that a price keeps the amounts that stay, and that a dish that
-  comes back is uncrossed and not rewritten.
+- Which spellings count as one word, such as "Soup," and "soup", and which new heading is a
+  rewording of an old one, and so counts as the same heading. The proofs take both as given.
+- The board's size, and so when it's full, and that a sold-out dish stays under its heading.
+- Which words a reworded name keeps, that an old price stays crossed out, that a price keeps the
+  amounts that stay, and that a dish that comes back is uncrossed and not rewritten.
+- That `-o` leaves the menu's file alone.
 - The letters, that they stay inside their words' places, and that sliding words never touch.
 - Everything about the SVG. The tests play the finished SVG of generated menus, on screens of any
   shape, in a small viewer of their own. It follows each word's place, strokes, fading and crossing,
