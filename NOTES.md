@@ -1,21 +1,11 @@
 # Notes
 
 ## Open questions about the spec
-- **Should a price that isn't read as one still keep its dish on sale?** Here it's part of the name.
-  So `Soup £4*` to `Soup £5*` crosses out the whole dish and writes it again, despite rule 6. So do
-  `£3-£4`, `(£4)`, `50c`, `3.5 4.5`, `35kr` and `£4/cup` after a name of one word. The alternative
-  is to leave words with digits out when names are compared, but then "Combo 3" would be a reworded
-  "Combo 2".
-- **Which namesake is which, when no heading tells them apart?** Here a line that's word for word in
-  both versions is unchanged, by rule 2. So if `Small £3` and `Small £4` under one heading become
-  `Small £4` and `Small £5`, the board shows £3 crossed out beside £5. The same goes for two
-  headings that are both replaced by unrelated ones. The alternative is to go by their order.
 - **Where does a sold-out dish go when its heading is dropped?** Here it stays by its old neighbors,
   so a crossed-out hot Latte can end up under "Iced", beside the one that's on sale. The alternative
   is to keep the heading, crossed out too.
-- **Should `--from` know the day and the time zone?** Here `--from 09:00` on a menu of several days
-  plays the first day's, whatever day it is, and every change after the clocks go forward or back is
-  an hour off. The alternative is to require a date there, and take a time zone.
+- **Should `--from` know the day?** Here `--from 09:00` on a menu of several days plays the first
+  day's, whatever day it is. The alternative is to require a date there.
 
 ## Rules that must always hold
 1. After each change, the words that aren't crossed out read exactly as that version does.
@@ -43,6 +33,7 @@
 - Failing that, it's a dish that has moved: one on sale with its exact name and price, or else a
   sold-out one with both, or else one on sale with its exact name. Other spellings come next, and
   rewordings last.
+- Where no heading tells namesakes apart, a line that's word for word the same is unchanged.
 - A heading that's reworded is still its dishes' own, if the old wording and the new one share more
   words with each other than with any other heading that goes or comes.
 - Of dishes that are equally like a line, the one under its heading comes first. There, repriced
@@ -54,7 +45,8 @@
 - Headings are never crossed out. They're wiped, apart from words that a new heading shares.
 - A dish that has to pass others slides out at the right, and back in at its new row.
 - A price is digits with `. , / +`, a currency sign or a final `p`, as in `3.00 / 3.50` or `80p`.
-  Prices side by side count as one price of several words.
+  Prices side by side count as one price of several words. Any other form is part of the name, so
+  rule 6 doesn't cover it.
 - When a price changes, an amount that stays is kept, unless it has to pass another word of the
   price. Old amounts that come back are written afresh if that saves one that stays.
 - A blank line inside a version takes a row. Runs of spaces count as one.

@@ -16,6 +16,8 @@ Build it with `stet build`, and open the pictures in a web browser.
 It exits with 1 for a mistake in the menu, 2 for a wrong option or a file that can't be read, and 3
 if it can't write the result.
 
+Summer time isn't allowed for, so make the picture again after the clocks change.
+
 ## The menu
 Give each version in full, under `@` and its time. `#` and a space start a heading, and a number at
 the end of a dish is its price. To mark a dish as sold out, leave it out.
@@ -29,7 +31,11 @@ the end of a dish is its price. To mark a dish as sold out, leave it out.
     # Specials
     Porridge with honey  £3.90
 
-Dishes of the same name, such as a hot Latte and an iced one, are told apart by their headings.
+Dishes of the same name, such as a hot Latte and an iced one, are told apart by their headings: a
+dish is looked for under its own heading first. Where no heading tells them apart, a line that's
+word for word the same is unchanged. So if `Small £3` and `Small £4` under one heading become
+`Small £4` and `Small £5`, the board shows £3 crossed out beside £5. To avoid that, give each its
+own name or heading.
 
 A dish can have several prices side by side, as in `Latte £3.00 £3.50`. Each one before the last
 needs a currency sign, a final `p`, or an ending of `.` or `,` and exactly two digits. Any other
@@ -37,7 +43,18 @@ number there stays in the name, with all before it, so `Combo 2 6.50 7.50` is na
 line's first word is never a price, and headings have none. There are some limits:
 - `Latte 3 4` needs a slash, as in `Latte 3 / 4`, or the 3 is part of the name.
 - A volume needs its unit, as in `Cola 0.33l 2.50`, or the 0.33 is a price.
-- `35kr` or `£4/cup` isn't read as a price.
+- Any other form is part of the name, so changing it can show the dish as sold out.
+
+  | In place of | Write |
+  |-|-|
+  | `Soup £4*` | `Soup* £4` |
+  | `Soup £3-£4` | `Soup £3 / £4` |
+  | `Cocoa £4/cup` | `Cocoa (cup) £4` |
+  | `Soup 35kr` | `Soup 35 kr` |
+
+  `35 kr` is still part of the name, but most of the name's words now stay when the amount changes,
+  so only the amount is crossed out. By the same rule, `Pie 35 kr` would be a rewording of
+  `Soup 35 kr`, and only "Soup" would be crossed out.
 
 Times have to rise. For several days, date the first version and each that starts a new day, as in
 `@ 2027-01-07 07:30`. The letters cover ASCII, most European accents, and signs such as £ € ¥ ½ ♥.

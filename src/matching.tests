@@ -143,6 +143,21 @@ test "a dish is reworded only if most of its words stay" {
   expect matched("# Morning specials", "Morning specials,# Evening specials") == "+ 0"
 }
 
+test "a price that README.md advises against loses its dish, and the form that it gives doesn't" {
+  (before, after, advised_before, advised_after) = each(
+    ("Soup £4*", "Soup £5*", "Soup* £4", "Soup* £5"),
+    ("Soup £3-£4", "Soup £5-£6", "Soup £3 / £4", "Soup £5 / £6"),
+    ("Cocoa £4/cup", "Cocoa £5/cup", "Cocoa (cup) £4", "Cocoa (cup) £5"),
+    ("Soup 35kr", "Soup 40kr", "Soup 35 kr", "Soup 40 kr"),
+  )
+
+  expect matched(before, after) == "+" and matched(advised_before, advised_after) == "0"
+}
+
+test "where no heading tells namesakes apart, a line that's the same is unchanged" {
+  expect matched("# Tea,Small £3,Small £4", "# Tea,Small £4,Small £5") == "0 2 1"
+}
+
 test "a sold-out dish comes back only under its own name" {
   expect matched("~Ham and egg pie 4", "Ham and egg pie 5") == "0"
   expect matched("~Ham and egg pie 4", "Ham and leek pie 4") == "+"
