@@ -192,6 +192,39 @@ test "a mistake gets a message and an exit code" with scenarios {
   })
 }
 
+const two_days = "@ 2027-01-07 8:00\nSoup £4\n@ 2027-01-08 8:00\nPie £5\n"
+
+test "--from needs a date if the menu has several, and nothing is saved" with scenarios {
+  message = "the menu has several days, so --from needs a date, as in --from '2027-01-07 09:00'"
+  with_tool(() => {
+    write_file("board.svg", "the old picture")
+    expect run_command("--from 09:00 {each("", "--plan", "-o board.svg")}", input: two_days)
+      == refusal(2, message)
+    expect read_file("board.svg") == "the old picture"
+  })
+}
+
+test "a mistake in the menu is reported before a --from that has no date" with scenarios {
+  with_tool(() => {
+    expect run_command("--from 09:00", input: "{two_days}#")
+      == refusal(1, "line 5: the heading has no words")
+  })
+}
+
+test "--from needs no date if the menu has just one" with scenarios {
+  plan = """
+    @ 2027-01-07 15:00
+        0.2s  cross out "Soup £4"
+        0.8s  write "Pie £5"
+        1.5s  pause for 4.2s
+
+    """
+  input = "@ 2027-01-07 8:00\nSoup £4\n@ {each("", "2027-01-07")} 15:00\nPie £5\n"
+  with_tool(() => {
+    expect run_command("--plan --from 15:00", input) == CommandResult { stdout: plan }
+  })
+}
+
 test "a reader that goes away ends the tool with 141" with scenarios {
   with_tool(() => {
     process = start_command("menu")
