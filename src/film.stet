@@ -116,8 +116,16 @@ spec fn Film.is_on_time(self, versions: [Version], settings: Settings) -> Bool {
     }
 }
 
+// Either the picture is told the day on which it's opened, or there's only one day that it could
+// be.
+spec fn is_day_known(opens_at: ClockTime, versions: [Version]) -> Bool {
+  opens_at.date is not none
+    or every version in versions { versions.all(other => other.time.date == version.time.date) }
+}
+
 pub fn make(versions: [Version], settings: Settings) -> Film {
   proved require menu.are_in_order(versions)
+  proved require if settings.opens_at is some(opens_at) { is_day_known(opens_at, versions) }
   claim result.goes_through(versions)
   claim result.plays_stills(settings.least_pause)
   claim result.is_on_time(versions, settings)
