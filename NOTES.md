@@ -4,8 +4,6 @@
 - **Where does a sold-out dish go when its heading is dropped?** Here it stays by its old neighbors,
   so a crossed-out hot Latte can end up under "Iced", beside the one that's on sale. The alternative
   is to keep the heading, crossed out too.
-- **Should `--from` know the day?** Here `--from 09:00` on a menu of several days plays the first
-  day's, whatever day it is. The alternative is to require a date there.
 
 ## Rules that must always hold
 1. After each change, the words that aren't crossed out read exactly as that version does.
@@ -55,8 +53,9 @@
 - The picture plays once, and stays on the last version. A preview shows each version's time on the
   frame.
 - With `--from`, earlier versions are already on the board. A change starts at its time, or when
-  the pause before it ends. A `--from` with no date is on the first version's day, and its date is
-  ignored if the menu has none. Clock changes for summer time aren't allowed for.
+  the pause before it ends. A `--from` with no date is on the menu's day, and is refused if the menu
+  has several. Its date is ignored if the menu has none. Clock changes for summer time aren't
+  allowed for.
 - `--shape` has to be between 1:10 and 10:1.
 - The same menu and options always give the same picture.
 - `-o` never replaces the menu's file or an exact copy of it, even if the menu is piped in. It can't

@@ -16,7 +16,8 @@ Build it with `stet build`, and open the pictures in a web browser.
 It exits with 1 for a mistake in the menu, 2 for a wrong option or a file that can't be read, and 3
 if it can't write the result.
 
-Summer time isn't allowed for, so make the picture again after the clocks change.
+If the menu has several days, `--from` needs a date too, as in `--from '2027-01-08 09:00'`. Summer
+time isn't allowed for, so make the picture again after the clocks change.
 
 ## The menu
 Give each version in full, under `@` and its time. `#` and a space start a heading, and a number at
@@ -88,7 +89,8 @@ don't rule out a crash.
   the pause follows them. It lasts `--pause`, and 0.3s more for each word that was written, crossed
   out, uncrossed or brought back in from the side.
 - A change starts when the pause before it ends, or with `--from` at its own time if that's later.
-  The picture opens on the last version whose time has passed.
+  The picture opens on the last version whose time has passed. No picture or plan is made from a
+  `--from` with no date and a menu of several days.
 
 That a row is narrow enough for the board, and a version short enough, is checked on every run.
 

@@ -28,6 +28,6 @@ test "a change that's due during a reading pause waits for it to end" {
 
 test "the opening time's date only counts if the menu has dates" {
   expect starts(one_day, "2027-01-07 11:00") == ([3600], 4)
-  expect starts(two_days, "8:00") == ([3600, 90_000], 0)
+  expect starts(two_days, "2027-01-07 8:00") == ([3600, 90_000], 0)
   expect starts(two_days, "2027-01-08 8:00") == ([3600], 2)
 }

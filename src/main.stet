@@ -31,7 +31,7 @@ Options is cli.Cli {
 }
 
 // The ways that a run can fail. Each one holds the message for the user.
-type Failure = bad_menu(Text) | read_failed(Text) | write_failed(Text)
+type Failure = bad_menu(Text) | bad_option(Text) | read_failed(Text) | write_failed(Text)
 
 fn read_menu(file: cli.File?) -> List<u8> {
   io.reader_or_stdin(file?.path()).read_all() catch e { fail Failure.read_failed("{e}") }
@@ -40,6 +40,16 @@ fn read_menu(file: cli.File?) -> List<u8> {
 fn parse_menu(bytes: [u8]) -> List<menu.Version> {
   text = bytes.utf8() else fail Failure.bad_menu("the menu isn't UTF-8 text")
   menu.parse(text) catch e { fail Failure.bad_menu(e.message()) }
+}
+
+// The picture can't tell on which day it's opened, so it has to be told if there's a choice.
+fn check_day_is_known(from: ClockTime, versions: [menu.Version]) {
+  first = versions[0].time
+  if from.date is none and versions.any(version => version.time.date != first.date) {
+    fail Failure.bad_option(
+      "the menu has several days, so --from needs a date, as in --from '{from.on_day_of(first)}'"
+    )
+  }
 }
 
 fn cannot_write(error: io.Error) -> Failure {
@@ -62,6 +72,7 @@ fn check_output_is_not_input(out: cli.File, input: [u8]) {
 fn run(options: Options) {
   input = read_menu(options.file)
   versions = parse_menu(input)
+  if options.from is some(from) { check_day_is_known(from, versions) }
   if options.out is some(out) { check_output_is_not_input(out, input) }
 
   settings = film.Settings {
@@ -85,7 +96,7 @@ fn main() -> u8 {
   run(options) catch failure {
     return match failure {
       :bad_menu(message) => report_error(1, message)
-      :read_failed(message) => report_error(2, message)
+      :bad_option(message) | :read_failed(message) => report_error(2, message)
       :write_failed(message) => report_error(3, message)
     }
   }

@@ -204,6 +204,13 @@ test "--from needs a date if the menu has several, and nothing is saved" with sc
   })
 }
 
+test "--from with a date plays that day" with scenarios {
+  with_tool(() => {
+    ran = run_command("--plan --from '2027-01-08 07:00'", input: two_days)
+    expect ran.stdout.starts_with("@ 2027-01-08 08:00\n 3600.2s  cross out \"Soup £4\"\n")
+  })
+}
+
 test "a mistake in the menu is reported before a --from that has no date" with scenarios {
   with_tool(() => {
     expect run_command("--from 09:00", input: "{two_days}#")
