@@ -69,10 +69,10 @@ don't rule out a crash.
   uncrossed words are that version's lines, in order.
 - The steps of a change lead from one board to exactly the next. Each step finds its words where it
   expects them, and none is left out at the side.
-- A line that's the same in two versions running keeps the words that it had, wherever it moves
-  under its heading. That's proved for a move to another heading too, if its name is new there and
-  gone from the old one. (If it's listed twice, this is proved for one of them.) No word that's on
-  both boards is wiped or written.
+- A line that's the same in two versions running keeps the words that it had, wherever it moves.
+  The one exception is a move to another heading, where its old row or the line itself is taken by
+  a namesake under that one's own heading. (If it's listed twice, this is proved for one of them.)
+  No word that's on both boards is wiped or written.
 - A line only takes over a row that has its name, or a row on sale that shares more than half of the
   longer name's words. (A heading needs one word.) No row is taken twice. Alike rows and lines are
   paired in the order that NOTES.md gives, but the choice among equals or among rewordings is only

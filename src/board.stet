@@ -73,11 +73,11 @@ spec fn is_listed_once(lines: [Line], line: Line) -> Bool {
 }
 
 // No line could be the dish at `from`: any that's like it is plainly another dish, left unchanged.
-spec fn is_left_out(rows: [Row], lines: [Line], from: Int) -> Bool {
+spec fn is_left_out(rows: [Row], lines: [Line], origins: [Size?], from: Int) -> Bool {
   every to, line in lines {
     if is_alike(rows, lines, from, to) {
       not says(rows[from], line)
-        and (any at in 0..rows.size { is_same_dish(rows, lines, at, to) })
+        and (any at in 0..rows.size { is_same_dish(rows, lines, origins, at, to) })
         and is_listed_once(lines, line)
     }
   }
@@ -254,9 +254,10 @@ pub fn Board.changed_to(self, lines: [Line], version: Int, space: Space) -> Boar
   claim is_new_or_kept(result.rows, @rows, version)
 
   // An unchanged line keeps the very words that it had.
+  spec matched = matching.match_lines(@rows, lines)
   claim every to, line in lines {
     every from in 0..@rows.size {
-      if is_same_dish(@rows, lines, from, to) {
+      if is_same_dish(@rows, lines, matched, from, to) {
         result.rows.any(row => says(row, line) and @rows.has(row))
       }
     }
@@ -277,7 +278,6 @@ pub fn Board.changed_to(self, lines: [Line], version: Int, space: Space) -> Boar
   }
 
   // A dish that isn't in this version stays, crossed out, unless the board is exactly full.
-  spec matched = matching.match_lines(@rows, lines)
   claim result.rows.size <= space.rows
   claim every from, dish in @rows {
     if is_dropped(@rows, matched, from) {
@@ -285,10 +285,9 @@ pub fn Board.changed_to(self, lines: [Line], version: Int, space: Space) -> Boar
     }
   }
 
-  // That includes each dish that has plainly been left out, whatever the matching makes of the
-  // rest.
+  // That includes each dish that has plainly been left out.
   claim every from, dish in @rows {
-    if dish.kind == :dish and is_left_out(@rows, lines, from) {
+    if dish.kind == :dish and is_left_out(@rows, lines, matched, from) {
       result.rows.any(row => is_crossed_out(row, dish, version)) or result.rows.size == space.rows
     }
   }
@@ -312,9 +311,9 @@ pub fn Board.changed_to(self, lines: [Line], version: Int, space: Space) -> Boar
 
   // Each line that's like a left-out dish is matched with its own row, so none takes the dish's.
   prove every to, origin in origins {
-    if origin is some(from) { not is_left_out(@rows, lines, from) }
+    if origin is some(from) { not is_left_out(@rows, lines, origins, from) }
   } by {
-    prove if origin is some(from) and is_left_out(@rows, lines, from) {
+    prove if origin is some(from) and is_left_out(@rows, lines, origins, from) {
       is_unchanged(@rows, lines, origins, to)
     }
   }

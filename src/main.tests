@@ -126,6 +126,23 @@ test "a bare number before the price is part of the name" with scenarios {
   with_tool(() => { expect last_change(["Combo 2 6.50", "Combo 3 6.50"]) == plan })
 }
 
+// The steps of the change at 15:00.
+fn afternoon_steps(input: Str, options: Str = "") -> Text {
+  ran = run_command("--plan --from 15:00 {options}", input)
+  expect ran.exit_code == 0 and ran.stderr == "" and ran.stdout.starts_with("@ 15:00\n")
+  ran.stdout.lines()[1..].map(line => line.trim()).join("\n")
+}
+
+test "a dish slides under a new heading, and leaves its namesake behind" with scenarios {
+  input = "@ 8:00\n# Coffee\nLatte £3\nLatte £4\n@ 15:00\n# Coffee\nLatte £3\n# Iced\nLatte £4\n"
+  plan = """
+    0.2s  slide "Latte £4"
+    1.3s  write "Iced"
+    2.0s  pause for 3.3s
+    """
+  with_tool(() => { expect afternoon_steps(input) == plan })
+}
+
 test "the picture is the same whether it's printed or saved" with scenarios {
   with_tool(() => {
     printed = run_command("menu").stdout

@@ -333,7 +333,7 @@ pub fn match_lines(rows: [Row], lines: [Line]) -> Origins {
   // An unchanged line is always recognized. If it's listed twice, at least one of them is.
   claim every to, line in lines {
     every from in 0..rows.size {
-      if is_same_dish(rows, lines, from, to) {
+      if is_same_dish(rows, lines, result, from, to) {
         any at in 0..lines.size { lines[at] == line and is_unchanged(rows, lines, result, at) }
       }
     }
@@ -343,12 +343,12 @@ pub fn match_lines(rows: [Row], lines: [Line]) -> Origins {
   match_changed(rows, lines, edit origins)
   prove every to, line in lines {
     every from in 0..rows.size {
-      if is_same_dish(rows, lines, from, to) {
+      if is_same_dish(rows, lines, origins, from, to) {
         any at in 0..lines.size { lines[at] == line and is_unchanged(rows, lines, origins, at) }
       }
     }
   } by {
-    resemblance.same_dish_is_closest(rows, lines, from, to)
+    resemblance.same_dish_is_closest(rows, lines, origins, from, to)
     prove is_settled(rows, lines, origins, from, to)
   }
 

@@ -106,35 +106,46 @@ pub proof fn repriced_is_closest(rows: [Row], lines: [Line], from: Int, to: Int)
   claim every at in 0..lines.size { at == to or closeness(rows, lines, from, at) < best }
 }
 
-// The line's heading had no dish of this name, and the row's heading now has none.
-spec fn has_only_moved(rows: [Row], lines: [Line], from: Int, to: Int, line: Line) -> Bool {
-  (every at, row in rows {
-    not (row.line().name == line.name and has_same_heading(rows, lines, at, to))
-  })
-    and (every at, other in lines {
-      not (other.name == line.name and has_same_heading(rows, lines, from, at))
-    })
+// Whether the row at `from` or the line at `to` is matched with a namesake under its own heading:
+// a dish of the same name that has another price, or had sold out.
+spec fn goes_to_namesake(rows: [Row], lines: [Line], origins: [Size?], from: Int, to: Int) -> Bool {
+  any at, line in lines {
+    origins.get(at) is some(some(used))
+      and (used == from or at == to)
+      and rows.get(used) is some(row)
+      and has_same_heading(rows, lines, used, at)
+      and row.line().name == line.name
+      and (row.line().price != line.price or row.is_sold_out())
+  }
 }
 
-// Whether the line at `to` is word for word the row at `from`, and neither could be a namesake.
-pub spec fn is_same_dish(rows: [Row], lines: [Line], from: Int, to: Int) -> Bool {
+// Whether the line at `to` is word for word the row at `from`, and if it has changed heading, the
+// own-heading rule has given neither of them to a namesake.
+pub spec fn is_same_dish(rows: [Row], lines: [Line], origins: [Size?], from: Int, to: Int) -> Bool {
   dish = rows.get(from) else return false
   line = lines.get(to) else return false
   not dish.is_sold_out()
     and dish.line() == line
-    and (has_same_heading(rows, lines, from, to) or has_only_moved(rows, lines, from, to, line))
+    and (has_same_heading(rows, lines, from, to)
+      or not goes_to_namesake(rows, lines, origins, from, to))
 }
 
-pub proof fn same_dish_is_closest(rows: [Row], lines: [Line], from: Int, to: Int) {
-  require is_same_dish(rows, lines, from, to)
+pub proof fn same_dish_is_closest(
+  rows: [Row],
+  lines: [Line],
+  origins: [Size?],
+  from: Int,
+  to: Int,
+) {
+  require is_same_dish(rows, lines, origins, from, to)
 
   spec least = closeness(rows, lines, from, to)
   claim least > 0
-  claim every at, row in rows {
-    if closeness(rows, lines, at, to) >= least { not row.is_sold_out() and row.line() == lines[to] }
-  }
-
-  claim every at, line in lines {
-    if closeness(rows, lines, from, at) >= least { line == lines[to] }
+  claim every at, origin in origins {
+    if origin is some(used)
+        and (used == from or at == to)
+        and closeness(rows, lines, used, at) >= least {
+      lines[at] == lines[to] and not rows[used].is_sold_out() and rows[used].line() == lines[to]
+    }
   }
 }

@@ -74,28 +74,67 @@ fn check_reading(rows: [List<Seen>], lines: [Text]) {
 
 fn numbers_in(row: [Seen]) -> List<Int> { row.map(word => word.number) }
 
-// The rows that read as `text`, each as its heading and the numbers of its words.
-fn copies_of(text: Str, rows: [List<Seen>]) -> List<(Text, List<Int>)> {
-  var copies = List<(Text, List<Int>)>(), heading = ""
+fn text_in(row: [Seen]) -> Text { row.map(word => word.text).join(" ") }
+fn is_heading(row: [Seen]) -> Bool { row.any(word => word.color == "heading") }
+
+// A row, and the heading that it's under or that it is. That's empty if there's none.
+data Listed { row: List<Seen>, heading: List<Seen> }
+
+fn with_headings(rows: [List<Seen>]) -> List<Listed> {
+  var listed = List<Listed>(), heading = List<Seen>()
   for row in rows {
-    is_heading = row.any(word => word.color == "heading")
-    if is_heading { heading = uncrossed_text(row) }
-    if uncrossed_text(row) == text { copies.push((heading, numbers_in(row))) }
+    if is_heading(row) { heading = row }
+    listed.push(Listed { row, heading })
   }
 
-  copies
+  listed
 }
 
-// Whether `other` has the dish's name, but another price or none that's on sale.
-fn is_namesake(other: [Seen], dish: [Seen]) -> Bool {
-  name = dish.filter(word => word.color == "dish" and not word.is_crossed)
-  other_name = other.filter(word => word.color == "dish")
-  if name.is_empty() or uncrossed_text(other) == uncrossed_text(dish) { return false }
-  if not is_all_crossed(other) { return uncrossed_text(other_name) == uncrossed_text(name) }
-  name.all(word => other_name.any(each => each.text == word.text))
+fn share_a_word(row: [Seen], other: [Seen]) -> Bool {
+  row.any(word => other.any(each => each.number == word.number))
+}
+
+// Whether the heading `now` reads as `was` did, or keeps a word of it in a new wording.
+fn is_own_heading(was: [Seen], now: [Seen], before: [List<Seen>], after: [List<Seen>]) -> Bool {
+  if text_in(was) == text_in(now) { return true }
+  was.any(word => not word.is_crossed and now.any(each => each.text == word.text))
+    and not after.any(row => uncrossed_text(row) == text_in(was))
+    and not before.any(row => text_in(row) == text_in(now))
+}
+
+fn name_in(row: [Seen]) -> List<Seen> { row.filter(word => word.color == "dish") }
+
+// Whether a row has a new price or is back on sale, under the name that it had.
+fn is_now_namesake(was: [Seen], now: [Seen]) -> Bool {
+  name = uncrossed_text(name_in(now))
+  not name.is_empty()
+    and uncrossed_text(was) != uncrossed_text(now)
+    and (is_all_crossed(was) or uncrossed_text(name_in(was)) == name)
+}
+
+// What each row that a namesake has taken under its own heading read before, and what it reads now.
+fn namesakes_in_place(before: [List<Seen>], after: [List<Seen>]) -> List<(Text, Text)> {
+  var changes = List<(Text, Text)>()
+  for now in with_headings(after) {
+    was = with_headings(before).first_where(each => share_a_word(each.row, now.row)) else continue
+    if is_now_namesake(was.row, now.row)
+        and is_own_heading(was.heading, now.heading, before, after) {
+      changes.push((uncrossed_text(was.row), uncrossed_text(now.row)))
+    }
+  }
+
+  changes
+}
+
+// The rows that read as `text`, each as its heading and the numbers of its words.
+fn copies_of(text: Str, rows: [List<Seen>]) -> List<(Text, List<Int>)> {
+  with_headings(rows)
+    .filter(each => uncrossed_text(each.row) == text)
+    .map(each => (text_in(each.heading), numbers_in(each.row)))
 }
 
 fn check_unchanged_lines(before: [List<Seen>], after: [List<Seen>]) {
+  namesakes = namesakes_in_place(before, after)
   for row in before {
     text = uncrossed_text(row)
     if text.is_empty() { continue }
@@ -107,10 +146,11 @@ fn check_unchanged_lines(before: [List<Seen>], after: [List<Seen>]) {
       expect are_here.count(each => were.has(each)) == min(were_here.size, are_here.size)
     }
 
-    // Under another heading, the line may be a namesake that has taken this price.
-    if (before + after).any(other => is_namesake(other, row)) { continue }
+    // A copy that changes heading is kept too, unless a namesake has taken its row or its line.
+    free_rows = were.size - namesakes.count(change => change.0 == text)
+    free_lines = are.size - namesakes.count(change => change.1 == text)
     kept = are.count(each => were.any(earlier => earlier.1 == each.1))
-    expect kept == min(were.size, are.size)
+    expect kept == min(free_rows, free_lines)
   }
 }
 
@@ -233,6 +273,29 @@ test "the rules hold on a screen of any shape" (versions: Versions, shape: Shape
 test "the rules hold in real time, whenever the picture is opened" (versions: Versions, past: u8) {
   set_time_limit(120s)
   check_rules(versions.map(lines => text_of(lines)), 1, past: Int(past) % (versions.size + 1))
+}
+
+// Every dish here is a namesake of the others.
+table Namesake | text: Str {
+  coffee       | "# Coffee"
+  iced         | "# Iced"
+  cheap_iced   | "# Iced deals"
+  small        | "Latte £3"
+  medium       | "Latte £4"
+  large        | "Latte £5"
+}
+
+type Namesakes = List<Namesake> where it.size <= 6
+type NamesakeVersions = List<Namesakes> where 2 <= it.size <= 4
+
+test "the rules hold for namesakes that move between headings" (versions: NamesakeVersions) {
+  set_time_limit(120s)
+  check_rules(versions.map(lines => lines.map(line => "{line.text}")), 2)
+}
+
+test "a dish that leaves its namesake for a new heading is unchanged" {
+  before: List<Text> = ["# Coffee", "Latte £3", "Latte £4"]
+  check_rules([before, ["# Coffee", "Latte £3", "# Iced", "Latte £4"], before], 2)
 }
 
 test "the rules hold for every reordering of four lines, with one of them changed" {
