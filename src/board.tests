@@ -63,27 +63,44 @@ table Entry | text: Str {
   cola      | "Cola 3"
 }
 
-test "a sold-out dish stays under its heading for as long as that's there" (
-  versions: List<List<Entry>>,
+fn lines_of(entries: [Entry]) -> List<Line> {
+  Set.of(entries).keys().map(entry => menu.parse_line(entry.text))
+}
+
+// Each dish, with the heading that it's under.
+fn dishes_on(board: Board) -> List<(Row, Row?)> {
+  var dishes = List<(Row, Row?)>(), heading: Row? = none
+  for row in board.rows {
+    if row.kind == :heading { heading = row }
+    if row.kind == :dish { dishes.push((row, heading)) }
+  }
+
+  dishes
+}
+
+type Spare = Int where 0 <= it <= 5
+
+test "a sold-out dish stays under its heading, whether or not that goes" (
+  versions: List<(List<Entry>, Spare)>,
 ) {
   var board = Board {}
-  for version, entries in versions {
-    lines = Set.of(entries).keys().map(entry => menu.parse_line(entry.text))
-    before = board.rows.map(row => row.line())
-    board = board.changed_to(lines, version, Space { rows: 9, width: 100_000 })
-    now = board.rows.map(row => row.line())
-    for at, row in board.rows {
-      if not row.is_sold_out() { continue }
-      from = before.find(row.line()) else panic("a sold-out dish was on the board")
-      heading = before[..from].last_where(line => line.kind == :heading)
-      is_there = if heading is some(line) {
-        lines.has(line)
-      } else {
-        lines.first()?.kind != :heading
+  for version, (entries, spare) in versions {
+    lines = lines_of(entries)
+    before = dishes_on(board)
+    board = board.changed_to(lines, version, Space { rows: lines.size + spare, width: 100_000 })
+    for (dish, heading) in dishes_on(board) {
+      if not dish.is_sold_out() {
+        expect heading?.sold_out_in is none
+        continue
       }
 
-      if is_there {
-        expect now[..at].last_where(line => line.kind == :heading) == heading
+      (_, had) = before.first_where(each => each.0.name == dish.name) else panic("it was there")
+      if had is not none or lines.first()?.kind != :heading { expect heading?.name == had?.name }
+    }
+
+    for row in board.rows {
+      if row.is_sold_out() and row.kind == :heading {
+        expect not lines.has(row.line()) and dishes_on(board).any(each => each.1 == row)
       }
     }
   }

@@ -174,6 +174,19 @@ fn check_sold_out_dishes(
   }
 }
 
+fn check_headings(before: [List<Seen>], after: [List<Seen>]) {
+  for at, now in with_headings(after) {
+    if not is_all_crossed(now.row) {
+      expect now.row.is_empty() or not is_all_crossed(now.heading)
+    } else if is_heading(now.row) {
+      expect after.get(at + 1) is some(dish) and is_all_crossed(dish) and not is_heading(dish)
+    } else if with_headings(before).first_where(each => share_a_word(each.row, now.row))
+        is some(was) {
+      expect was.heading.is_empty() or share_a_word(was.heading, now.heading)
+    }
+  }
+}
+
 fn check_no_overlap(picture: Picture) {
   for now in picture.risky_moments() {
     words = picture.at(now)
@@ -250,6 +263,7 @@ fn check_rules(
     after = rows_at(picture, read_at, made.layout)
     check_reading(after, lines)
     check_unchanged_lines(before, after)
+    check_headings(before, after)
     if number >= skipped {
       check_sold_out_dishes(before, after, headings, is_full: after.size == made.layout.space.rows)
     }
