@@ -1,9 +1,10 @@
 # Notes
 
 ## Open questions about the spec
-- **Where does a sold-out dish go when its heading is dropped?** Here it stays by its old neighbors,
-  so a crossed-out hot Latte can end up under "Iced", beside the one that's on sale. The alternative
-  is to keep the heading, crossed out too.
+- **Does a sold-out dish that had no heading take on one that's later written above it?** Here it
+  keeps its place by its neighbors, which can be under a new heading. From then on it's that
+  heading's dish, so if that goes, it stays crossed out above the dish. The alternative is to wipe
+  the heading, and let the dish move under the next.
 
 ## Rules that must always hold
 1. After each change, the words that aren't crossed out read exactly as that version does.
@@ -12,11 +13,14 @@
 4. A sold-out dish stays on the board, crossed out, until its space is needed.
 5. After each change, the board holds still for long enough to read it.
 6. A dish whose prices alone change keeps its name as written, and is never shown as sold out.
+7. A sold-out dish that had a heading is only ever shown under that heading, or its rewording.
+8. No dish on sale is under a crossed-out heading, and no crossed-out heading is left without a
+   dish. Like rule 7, this is about the board between changes, and not while rows are on the move.
 
 ## Other rules
 - Any dish that a version leaves out counts as sold out.
 - A crossed-out dish's space is needed only when the board has no free row left. Until then the
-  other lines slide to make room.
+  other lines slide to make room. A crossed-out heading takes a row too.
 - A similar line is the same dish when more than half of the words in the longer name are in both.
   So "Ham and egg pie" to "Leek and egg pie" crosses out only "Ham", while "Leek soup" to "Pea soup"
   crosses out the whole dish.
@@ -24,8 +28,14 @@
 - The board is one column. Its writing is sized so that every version fits, and lines never wrap.
 - A full board wipes the dish that sold out first, or the lowest of those. A dish that's dropped when
   there's no room for it is wiped without being crossed out.
-- A sold-out dish stays under its heading. If that goes, the dish stays beside its old neighbors.
-- A sold-out dish that returns under the same name is uncrossed, and not rewritten.
+- A heading that goes stays, crossed out, for as long as a sold-out dish is under it. It's wiped
+  with its last dish, which may leave a row free, or when that dish goes back on sale elsewhere.
+- A crossed-out heading and its dishes stay together, in order, where they stood, above any new
+  heading that takes their place. If other dishes would then be under it, it goes below the last of
+  those. Neighboring sections that go together stay together, unless a line between them stays.
+- A sold-out dish that has no heading stays beside its old neighbors.
+- A sold-out dish or a crossed-out heading that returns under the same name is uncrossed, and not
+  rewritten. The heading's sold-out dishes are its own again. A name that only resembles it is new.
 - A line is first taken for a dish with its exact name under its own heading: one on sale before a
   sold-out one, and one at its price before another. So a hot Latte and an iced one stay apart.
 - Failing that, it's a dish that has moved: one on sale with its exact name and price, or else a
@@ -40,7 +50,8 @@
 - An old price stays, crossed out, until the price changes again or the line needs the room. The
   same goes for words dropped from a name. A word that only changes its case, its punctuation or its
   order in the name is wiped and rewritten.
-- Headings are never crossed out. They're wiped, apart from words that a new heading shares.
+- A heading that's reworded and keeps a word is the same heading, and isn't crossed out. The words
+  that it loses are wiped.
 - A dish that has to pass others slides out at the right, and back in at its new row.
 - A price is digits with `. , / +`, a currency sign or a final `p`, as in `3.00 / 3.50` or `80p`.
   Prices side by side count as one price of several words. Any other form is part of the name, so

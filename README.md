@@ -32,6 +32,10 @@ the end of a dish is its price. To mark a dish as sold out, leave it out.
     # Specials
     Porridge with honey  £3.90
 
+A heading that you leave out stays, crossed out, for as long as a sold-out dish is under it, and it
+takes a row. A new heading that keeps a word of it counts as the same one, so if "Hot drinks" gives
+way to "Soft drinks", the sold-out hot ones are shown under that.
+
 Dishes of the same name, such as a hot Latte and an iced one, are told apart by their headings: a
 dish is looked for under its own heading first. Where no heading tells them apart, a line that's
 word for word the same is unchanged. So if `Small £3` and `Small £4` under one heading become
@@ -105,5 +109,5 @@ That a row is narrow enough for the board, and a version short enough, is checke
 - The letters, that they stay inside their words' places, and that sliding words never touch.
 - Everything about the SVG. The tests play the finished SVG of generated menus, on screens of any
   shape, in a small viewer of their own. It follows each word's place, strokes, fading and crossing,
-  and they check the six rules in NOTES.md against what it shows. It doesn't paint colors, and the
+  and they check the eight rules in NOTES.md against what it shows. It doesn't paint colors, and the
   pictures have been looked at in Chromium only.

@@ -83,8 +83,13 @@ spec fn is_left_out(rows: [Row], lines: [Line], origins: [Size?], from: Int) -> 
   }
 }
 
-// A sold-out dish, its old position, and how many of the new version's lines go above it.
-data SoldOut { row: Row, from: Size, lines_above: Size }
+// A sold-out dish, or a heading that has gone and stays for such a dish.
+data SoldOut {
+  row: Row,
+  from: Size,         // its old position
+  lines_above: Size,  // how many of the new version's lines are above where it stood
+  section: Size?,     // the old position of the heading that it is or is under, if that has gone
+}
 
 // For lining up the old rows with the new lines. A new heading stands in for one that's gone.
 type Landmark = row(Size) | replaced_heading | new_line
@@ -95,22 +100,28 @@ fn section_from(lines: [Line], start: Size) -> (Size, Size) {
   (start, start + size)
 }
 
-// For each row, how many of the new lines would be above it if it stayed among its neighbors. A
-// sold-out dish only follows them out of its section if its heading has gone.
-fn places_among(rows: [Row], lines: [Line], origins: Origins) -> List<Size> {
-  var destinations = List<Size?>.filled(rows.size, none), after = List<Landmark>()
+// For each row, the position of its line, if it has one.
+fn destinations_of(rows: [Row], origins: Origins) -> List<Size?> {
+  var destinations = List<Size?>.filled(rows.size, none)
   for to, origin in origins {
-    if origin is some(from) {
-      destinations[from] = to
-      after.push(:row(from))
-    } else {
-      after.push(if lines[to].kind == :heading { :replaced_heading } else { :new_line })
-    }
+    if origin is some(from) { destinations[from] = to }
   }
+
+  destinations
+}
+
+// For each row, how many of the new lines would be above it if it stayed among its neighbors. A
+// sold-out dish never follows them out of its section, unless it has no heading.
+fn places_among(rows: [Row], lines: [Line], origins: Origins) -> List<Size> {
+  destinations = destinations_of(rows, origins)
+  after: List<Landmark> = List.filled_by(lines.size, to => {
+    if origins[to] is some(from) { return :row(from) }
+    if lines[to].kind == :heading { :replaced_heading } else { :new_line }
+  })
 
   before: List<Landmark> = List.filled_by(rows.size, from => {
     is_replaced = rows[from].kind == :heading and destinations[from] is none
-    if is_replaced { :replaced_heading } else { :row(from) }
+    if is_replaced and not rows[from].is_sold_out() { :replaced_heading } else { :row(from) }
   })
 
   in_order = Map.of_pairs(sequences.in_common(before, after))
@@ -134,51 +145,79 @@ fn places_among(rows: [Row], lines: [Line], origins: Origins) -> List<Size> {
   places
 }
 
-// The dishes that none of the lines is, including those that sold out earlier.
-fn sold_out_dishes(rows: [Row], lines: [Line], origins: Origins, version: Int) -> List<SoldOut> {
-  claim every dish in result {
-    is_dropped(rows, origins, dish.from) and is_crossed_out(dish.row, rows[dish.from], version)
+// The headings that don't move past others, as their old and new positions.
+fn headings_in_order(lines: [Line], origins: Origins) -> List<(Size, Size)> {
+  var kept = List<(Size, Size)>()
+  for to, origin in origins {
+    if origin is some(from) and lines[to].kind == :heading { kept.push((from, to)) }
   }
 
-  claim every from in 0..rows.size {
-    if is_dropped(rows, origins, from) { result.any(dish => dish.from == from) }
-  }
+  sequences.in_common(kept.sorted(), kept).map(pair => kept[pair.1])
+}
 
-  claim result.all_distinct(dish => dish.from)
-
-  places = places_among(rows, lines, origins)
-  var dishes = List<SoldOut>()
+// For each row, how many of the new lines would be above a section that stayed there. That's above
+// any new heading, unless it has taken over lines that were higher up.
+fn places_of_sections(rows: [Row], lines: [Line], origins: Origins) -> List<Size> {
+  destinations = destinations_of(rows, origins)
+  in_order = headings_in_order(lines, origins)
+  var places = List<Size>(), place: Size = 0, passed: Size = 0
+  var is_replaced = lines.first()?.kind == :heading
   for from, row in rows {
-    invariant dishes.all_distinct(dish => dish.from) and dishes.all(dish => dish.from < from)
-
-    if row.kind == :dish and not origins.has(from) {
-      crossed = Row { ..row, sold_out_in: row.sold_out_in else version }
-      dishes.push(SoldOut { row: crossed, from, lines_above: places[from] })
-    }
+    places.push(place)
+    if row.kind == :heading { is_replaced = destinations[from] is none }
+    to = destinations[from] else continue
+    next = in_order.get(passed) else (rows.size, lines.size)
+    end = if is_replaced { next.1 } else { section_from(lines, place).1 }
+    if next.0 == from { passed += 1 }
+    if next.0 == from or place <= to < end { place = to + 1 }
   }
 
-  dishes
+  places
 }
 
-// The dishes that have been crossed out longest go first, from the bottom up.
-fn wiping_order(dish: SoldOut) -> (Int, Int) {
-  (dish.row.sold_out_in else panic("the dish is sold out"), -dish.from)
+fn crossed_out(row: Row, version: Int) -> Row {
+  Row { ..row, sold_out_in: row.sold_out_in else version }
 }
 
-// Wipes dishes until the rest fit.
-fn make_room(edit dishes: List<SoldOut>, free_rows: Size) {
-  claim every dish in dishes { (old dishes).has(dish) }
-  claim if (old dishes).size <= free_rows { dishes == old dishes } else { dishes.size == free_rows }
-  claim if (old dishes).all_distinct(dish => dish.from) { dishes.all_distinct(dish => dish.from) }
-  claim every wiped in old dishes {
-    if not dishes.has(wiped) {
-      every kept in dishes { wiping_order(wiped) <= wiping_order(kept) }
+// The dishes that none of the lines is, including those that sold out earlier, in their old order.
+// A heading that has gone comes before its first.
+fn sold_out_rows(rows: [Row], lines: [Line], origins: Origins, version: Int) -> List<SoldOut> {
+  dish_places = places_among(rows, lines, origins)
+  section_places = places_of_sections(rows, lines, origins)
+  var sold_out = List<SoldOut>(), section: Size? = none
+  for from, row in rows {
+    if row.kind == :heading {
+      section = if origins.has(from) { none } else { from }
     }
+
+    if row.kind != :dish or origins.has(from) { continue }
+    if section is some(at) and sold_out.last()?.section != at {
+      heading = crossed_out(rows[at], version)
+      sold_out.push(SoldOut { row: heading, from: at, lines_above: section_places[at], section })
+    }
+
+    dish = crossed_out(row, version)
+    sold_out.push(SoldOut { row: dish, from, lines_above: dish_places[from], section })
   }
 
-  while dishes.size > free_rows {
-    at = dishes.find_min_by(dish => wiping_order(dish)) else panic("there's a dish left")
-    _ = dishes.remove(at)
+  sold_out
+}
+
+// The dishes that have been crossed out longest go first, from the bottom up. A heading is never
+// chosen, since it has a dish.
+fn wiping_order(each: SoldOut) -> (Bool, Int, Int) {
+  since = each.row.sold_out_in else panic("the row is crossed out")
+  (each.row.kind == :heading, since, -each.from)
+}
+
+// Wipes dishes until the rest fit, and a heading along with its last dish.
+fn make_room(edit sold_out: List<SoldOut>, free_rows: Size) {
+  while sold_out.size > free_rows {
+    at = sold_out.find_min_by(each => wiping_order(each)) else panic("there's a dish left")
+    section = sold_out.remove(at).section else continue
+    if sold_out[at - 1].row.kind == :heading and sold_out.get(at)?.section != section {
+      _ = sold_out.remove(at - 1)
+    }
   }
 }
 
@@ -242,6 +281,34 @@ fn interleave(written: [Row], take sold_out: List<SoldOut>) -> List<Row> {
 
   proof permutation_map(sold_out, old sold_out, dish => dish.row)
   rows
+}
+
+// The first position from `start` on at which a heading would have no dish under it.
+fn below_dishes(rows: [Row], start: Size) -> Size {
+  var place = start
+  for at in start..rows.size {
+    if rows[at].kind == :heading { break }
+    if rows[at].kind == :dish { place = at + 1 }
+  }
+
+  place
+}
+
+// Adds each crossed-out heading with its dishes, to rows that have all the other dishes already.
+fn add_sections(edit rows: List<Row>, sold_out: [SoldOut]) {
+  var place: Size = 0, added: Size = 0
+  for each in sold_out {
+    if each.section is none { continue }
+    if each.row.kind == :heading {
+      dishes_above =
+        sold_out.count(dish => dish.section is none and dish.lines_above < each.lines_above)
+      place = below_dishes(rows, max(place, each.lines_above + dishes_above + added))
+    }
+
+    rows.insert(place, each.row)
+    place += 1
+    added += 1
+  }
 }
 
 // The board after it has been changed to say `lines`. Each version needs a higher number than the
@@ -318,7 +385,7 @@ pub fn Board.changed_to(self, lines: [Line], version: Int, space: Space) -> Boar
     }
   }
 
-  var sold_out = sold_out_dishes(@rows, lines, origins, version)
+  var sold_out = sold_out_rows(@rows, lines, origins, version)
   make_room(edit sold_out, space.rows - lines.size)
 
   rows = rows_for(@rows, lines, origins, version, space.width)
@@ -329,7 +396,8 @@ pub fn Board.changed_to(self, lines: [Line], version: Int, space: Space) -> Boar
   }
 
   spec unordered = rows + sold_out.map(dish => dish.row)
-  changed = Board { rows: interleave(rows, sold_out) }
+  var changed = Board { rows: interleave(rows, sold_out.filter(dish => dish.section is none)) }
+  add_sections(edit changed.rows, sold_out)
   proof reordering_keeps_distinct(unordered, changed.rows)
   changed
 }

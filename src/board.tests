@@ -1,7 +1,7 @@
 import ./menu
 
-// The board after each of the versions in turn. Lines are separated by commas, and a sold-out dish
-// starts with ~.
+// The board after each of the versions in turn. Lines are separated by commas, and one that's
+// crossed out starts with ~.
 fn after(versions: [Str], rows: Size = 9) -> Text {
   var board = Board {}
   for version, text in versions {
@@ -12,8 +12,8 @@ fn after(versions: [Str], rows: Size = 9) -> Text {
 
   board.rows
     .map(row => {
-      prefix = if row.is_sold_out() { "~" } else if row.kind == :heading { "# " } else { "" }
-      "{prefix}{row.line().name.join(" ")}"
+      mark = if row.is_sold_out() { "~" } else { "" }
+      "{mark}{if row.kind == :heading { "# " } else { "" }}{row.line().name.join(" ")}"
     })
     .join(",")
 }
@@ -35,12 +35,13 @@ test "a dish that's back on sale takes its crossed-out row" {
   expect after(["A,B,C", "A,C", "A,C,B"]) == "A,C,B"
 }
 
-test "a heading or a blank line that's dropped isn't kept" {
+test "a blank line that's dropped isn't kept, nor is a heading with no sold-out dish" {
   expect after(["# Hot,A,,# Cold,B", "A,B"]) == "A,B"
 }
 
 test "a sold-out dish keeps to its section" {
-  expect after(["# Breakfast,A,,# Drinks,T", "# Lunch,B,,# Drinks,T"]) == "# Lunch,~A,B,,# Drinks,T"
+  expect after(["# Breakfast,A,,# Drinks,T", "# Lunch,B,,# Drinks,T"])
+    == "~# Breakfast,~A,# Lunch,B,,# Drinks,T"
   expect after(["# X,A,B,# Y,C,D,E", "# Y,C,D,E,# X,A"]) == "# Y,C,D,E,# X,A,~B"
   expect after(["# X,A,B,# Y,C,D", "# X,# Y,C,D,A"]) == "# X,~B,# Y,C,D,A"
 }
@@ -48,6 +49,47 @@ test "a sold-out dish keeps to its section" {
 test "a sold-out dish doesn't follow its neighbors to another section" {
   expect after(["# X,A,B,C,# Y,D", "# X,# Y,A,B,D"]) == "# X,~C,# Y,A,B,D"
   expect after(["# X,A,# Y,B,C,D", "# X,A,B,C,# Y"]) == "# X,A,B,C,# Y,~D"
+}
+
+test "a heading that's reworded isn't crossed out" {
+  expect after(["# Early menu,A,B", "# Late menu,B"]) == "# Late menu,~A,B"
+}
+
+test "a crossed-out section stays where it stood, above any heading that takes its place" {
+  expect after(["# X,A,,# Y,B", "# X,A,,# Z,C"]) == "# X,A,,~# Y,~B,# Z,C"
+  expect after(["# X,A,# Y,B", "# Z,C,# W,D"]) == "~# X,~A,~# Y,~B,# Z,C,# W,D"
+  expect after(["# X,A", "# Y,B", "# Z,C"]) == "~# X,~A,~# Y,~B,# Z,C"
+  expect after(["# X,A,B,# Y,C", "# X,A,# Z,B"]) == "# X,A,~# Y,~C,# Z,B"
+  expect after(["# X,A,B,# Y,C,D", "# Z,A,# W,C"]) == "~# X,~B,# Z,A,~# Y,~D,# W,C"
+}
+
+test "a crossed-out section doesn't follow the one above it down the board" {
+  expect after(["# X,A,# Y,B,# Z,C,# W,D", "# Z,C,# W,D,# X,A"]) == "~# Y,~B,# Z,C,# W,D,# X,A"
+}
+
+test "a crossed-out section goes below any other dish that would be under it" {
+  expect after(["# X,A,B,C", "B,D"]) == "B,D,~# X,~A,~C"
+  expect after(["# X,A,# Y,B,C,,# Z", "# X,A,C,,# Z"]) == "# X,A,C,~# Y,~B,,# Z"
+  expect after(["# X,A,,B,# Y,C", "# X,A,,D"]) == "# X,A,,~B,D,~# Y,~C"
+}
+
+test "a dish that had no heading keeps its place" {
+  expect after(["A,B,# X,C", "B"]) == "~A,B,~# X,~C"
+  expect after(["A,# X,B", "# Y,C"]) == "~A,~# X,~B,# Y,C"
+}
+
+test "a heading that comes back has its sold-out dishes, wherever it goes" {
+  expect after(["# X,A,B,# Y,C", "# Y,C", "# Y,C,# X,B"]) == "# Y,C,# X,~A,B"
+  expect after(["# Hot,A", "# Y", "# HOT,# Y"]) == "# HOT,~A,# Y"
+  expect after(["# Hot tea,A", "# Y", "# Iced tea,# Y"]) == "~# Hot tea,~A,# Iced tea,# Y"
+}
+
+test "a crossed-out heading takes a row, and is wiped with its last dish" {
+  versions = ["# X,A,B,# Y,C", "# Y,C"]
+  expect after(versions, rows: 5) == "~# X,~A,~B,# Y,C"
+  expect after([versions[0], "# Y,C,D"], rows: 5) == "~# X,~A,# Y,C,D"
+  expect after([versions[0], "# Y,C,D,E"], rows: 5) == "# Y,C,D,E"
+  expect after([versions[0], versions[1], "# Y,C,B,A"]) == "# Y,C,B,A"
 }
 
 // No two of these are alike.
@@ -103,6 +145,42 @@ test "a sold-out dish stays under its heading, whether or not that goes" (
         expect not lines.has(row.line()) and dishes_on(board).any(each => each.1 == row)
       }
     }
+  }
+}
+
+// Wipes dishes in turn until the rest fit, with a row for each of their headings that has gone.
+fn survivors(board: Board, lines: [Line], version: Int, spare: Int) -> Set<Line> {
+  var dishes = dishes_on(board).filter(each => not lines.has(each.0.line())).reversed()
+  dishes.sort_by(each => each.0.sold_out_in else version)
+  loop {
+    headings = dishes.filter_map(each => each.1?.line()).filter(line => not lines.has(line))
+    kept = Set.of(dishes.map(each => each.0.line()) + headings)
+    if kept.size <= spare { return kept }
+    _ = dishes.remove(0)
+  }
+}
+
+test "a full board wipes no more than it has to, and nothing else is rewritten or disturbed" (
+  versions: List<(List<Entry>, Spare)>,
+) {
+  var board = Board {}
+  for number, (entries, spare) in versions {
+    lines = lines_of(entries)
+    space = Space { rows: lines.size + spare, width: 100_000 }
+    changed = board.changed_to(lines, 2 * number, space)
+    crossed = changed.rows.filter(row => row.is_sold_out())
+    expect Set.of(crossed.map(row => row.line())) == survivors(board, lines, 2 * number, spare)
+    for row in changed.rows {
+      expect board.rows.all(was => was.line() != row.line() or was.name == row.name)
+    }
+
+    for heading in crossed {
+      under = dishes_on(changed).filter(each => each.1 == heading).map(each => each.0.name)
+      expect dishes_on(board).map(each => each.0.name).filter(name => under.has(name)) == under
+    }
+
+    expect changed.changed_to(lines, 2 * number + 1, space) == changed
+    board = changed
   }
 }
 

@@ -1,8 +1,8 @@
 // Decides which row of the board each line of a new version is.
 import ./menu { Line }
 import ./namesakes { Hints }
-import ./resemblance { closeness, is_alike, is_same_dish, may_become, name_keys, rank }
-import ./row { Row }
+import ./resemblance { closeness, is_alike, is_same_dish, may_become, rank }
+import ./row { Row, name_keys }
 import ./sections { heading_above, headings_of, with_new_headings }
 import ./sequences
 

@@ -72,6 +72,12 @@ test "a sold-out dish comes back to its own row, even as its namesake sells out"
     == "0 2 3"
 }
 
+test "a heading that comes back is its sold-out dishes' own, and a new one like it isn't" {
+  board = "~# Hot drinks,~Latte 3,# Deals,Latte 3"
+  expect matched(board, "{each("# Hot drinks", "# HOT DRINKS")},Latte 3,# Deals") == "0 1 2"
+  expect matched(board, "# Cold drinks,Latte 3,# Deals") == "+ 3 2"
+}
+
 test "an unchanged dish can move to another heading, and leave a namesake behind" {
   expect matched("# Hot,Latte 3,# Deals", "# Hot,# Deals,Latte 3") == "0 2 1"
   expect matched("# Hot,Latte 3,Latte 4,# Deals", "# Hot,Latte 5,# Deals,Latte 3") == "0 2 3 1"

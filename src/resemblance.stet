@@ -1,10 +1,7 @@
 // What makes a line of a new version the same dish as a row, as the claims about matching put it.
 import ./menu { Kind, Line }
-import ./row { Row, word_key }
+import ./row { Row, name_keys }
 import ./sections { heading_above, with_new_headings }
-
-// The words of a line's name, without their case and punctuation.
-pub fn name_keys(line: Line) -> List<Text> { line.name.map(word => word_key(word)) }
 
 // A dish needs more than half of the longer name's words to be in both. A heading needs just one.
 spec fn share_enough(kind: Kind, had: [Text], has: [Text]) -> Bool {

@@ -17,7 +17,7 @@ pub data Row {
   kind: Kind,
   name: List<Word> = [],
   price: List<Word> = [],
-  sold_out_in: Int? = none,  // the version that dropped this dish
+  sold_out_in: Int? = none,  // the version that dropped this dish or heading
 }
 
 pub spec fn Row.words(self) -> [Word] { @name + @price }
@@ -66,6 +66,9 @@ pub fn word_key(word: Str) -> Text {
   core = unicode.trim_where(word, letter => unicode.is_punctuation_or_symbol(letter))
   unicode.name_key(if core.is_empty() { word } else { core })
 }
+
+// The words of a line's name, without their case and punctuation.
+pub fn name_keys(line: Line) -> List<Text> { line.name.map(word => word_key(word)) }
 
 fn fresh_words(texts: [Text], kind: Kind, source: Source, is_price: Bool) -> List<Word> {
   claim result.all(word => not word.is_replaced) and current_texts(result) == texts

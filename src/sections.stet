@@ -1,6 +1,6 @@
 // Says which heading a dish is under, and follows a heading that's reworded in the next version.
 import ./menu { Line }
-import ./row { Row, word_key }
+import ./row { Row, name_keys, word_key }
 
 // The heading that a dish is under. Other lines are the same wherever they are, so they have none.
 pub spec fn heading_above(lines: [Line], at: Int) -> Line? {
@@ -24,7 +24,7 @@ pub fn headings_of(lines: [Line]) -> List<Line?> {
 }
 
 fn words_shared(heading: Line, other: Line) -> Int {
-  keys = other.name.map(word => word_key(word))
+  keys = name_keys(other)
   heading.name.count(word => keys.has(word_key(word)))
 }
 
@@ -43,7 +43,7 @@ fn headings_not_in(others: [Line], lines: [Line]) -> List<Line> {
 }
 
 // What the rows say, with each heading as `lines` words it. One that has gone becomes a new one if
-// each is the other's closest.
+// each is the other's closest. One that's crossed out can only be spelled differently.
 pub fn with_new_headings(rows: [Row], lines: [Line]) -> List<Line> {
   claim result.size == rows.size
 
@@ -57,8 +57,12 @@ pub fn with_new_headings(rows: [Row], lines: [Line]) -> List<Line> {
   }
 
   said = rows.map(row => row.line())
-  gone = headings_not_in(lines, said)
   added = headings_not_in(said, lines)
+  may_change = rows.filter(row => {
+    not row.is_sold_out() or added.any(new => name_keys(new) == name_keys(row.line()))
+  })
+
+  gone = headings_not_in(lines, may_change.map(row => row.line()))
   said.map(line => {
     if gone.has(line) and closest(line, added) is some(new) and closest(new, gone) == line {
       new

@@ -154,18 +154,17 @@ fn check_unchanged_lines(before: [List<Seen>], after: [List<Seen>]) {
   }
 }
 
+fn is_on(row: [Seen], rows: [List<Seen>]) -> Bool { rows.any(other => share_a_word(row, other)) }
+
 // No two dishes' names differ only in case, so a dish that's still there keeps some of its words.
-fn check_sold_out_dishes(
-  before: [List<Seen>],
-  after: [List<Seen>],
-  headings: [Text],
-  is_full: Bool,
-) {
-  remaining = after.flat_map(row => numbers_in(row))
-  for row in before {
-    if row.is_empty() or headings.has("# {uncrossed_text(row)}") { continue }
-    expect is_full or row.any(word => remaining.has(word.number))
-  }
+fn check_sold_out_dishes(before: [List<Seen>], after: [List<Seen>], free_rows: Int) {
+  wiped = with_headings(before).filter(each => {
+    not name_in(each.row).is_empty() and not is_on(each.row, after)
+  })
+
+  // A dish that would need a row for its heading too can leave one free.
+  took_heading = wiped.any(dish => not dish.heading.is_empty() and not is_on(dish.heading, after))
+  expect wiped.is_empty() or free_rows == 0 or (free_rows == 1 and took_heading)
 
   for row in after {
     if is_all_crossed(row) {
@@ -247,7 +246,7 @@ fn check_rules(
     < max(shape.across, shape.down)
   check_no_overlap(picture)
 
-  var before = List<List<Seen>>(), headings = List<Text>()
+  var before = List<List<Seen>>()
   for number, lines in versions {
     skipped = past else 0
     if number + 1 < skipped { continue }
@@ -265,11 +264,10 @@ fn check_rules(
     check_unchanged_lines(before, after)
     check_headings(before, after)
     if number >= skipped {
-      check_sold_out_dishes(before, after, headings, is_full: after.size == made.layout.space.rows)
+      check_sold_out_dishes(before, after, free_rows: made.layout.space.rows - after.size)
     }
 
     before = after
-    headings = lines.filter(line => line.starts_with("#"))
   }
 }
 
