@@ -55,6 +55,11 @@ test "a heading that's reworded isn't crossed out" {
   expect after(["# Early menu,A,B", "# Late menu,B"]) == "# Late menu,~A,B"
 }
 
+test "a heading that goes isn't taken for the rewording of another" {
+  expect after(["# Iced drinks,A,# Hot drinks to take away,B", "# Hot drinks,B"])
+    == "~# Iced drinks,~A,# Hot drinks,B"
+}
+
 test "a crossed-out section stays where it stood, above any heading that takes its place" {
   expect after(["# X,A,,# Y,B", "# X,A,,# Z,C"]) == "# X,A,,~# Y,~B,# Z,C"
   expect after(["# X,A,# Y,B", "# Z,C,# W,D"]) == "~# X,~A,~# Y,~B,# Z,C,# W,D"
