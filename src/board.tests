@@ -263,3 +263,20 @@ test "a dish keeps its row and its heading, whatever its namesake does" (version
     }
   }
 }
+
+type Extra = fresh | cheap | large | today
+type Extras = List<Extra>
+
+test "a sold-out dish stays under its own heading, however the other is reworded" (
+  iced: Extras,
+  hot: Extras,
+  is_iced_first: Bool,
+) {
+  iced_heading = "# Iced drinks {iced.map(extra => extra.name).join(" ")}".trim()
+  hot_heading = "# Hot drinks {hot.map(extra => extra.name).join(" ")}".trim()
+  var sections: List<Text> = ["{hot_heading},A", "{iced_heading},B"]
+  if is_iced_first { sections.reverse() }
+
+  board = after([sections.join(","), "# Late hot drinks,A"])
+  expect board.contains("~{iced_heading},~B") and board.contains("# Late hot drinks,A")
+}
