@@ -43,7 +43,8 @@
   rewordings last.
 - Where no heading tells namesakes apart, a line that's word for word the same is unchanged.
 - A heading that's reworded is still its dishes' own, if the old wording and the new one share more
-  words with each other than with any other heading that goes or comes.
+  words with each other than with any other heading that goes or comes. Its sold-out dishes follow
+  it. Failing that, they follow the new heading that's most like it, if one keeps a word.
 - Of dishes that are equally like a line, the one under its heading comes first. There, repriced
   dishes of one name keep their order. If there are more or fewer of them than before, the lines
   around them tell which is which.

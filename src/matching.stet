@@ -77,7 +77,14 @@ spec fn are_free(origins: [Size?], from: Int, to: Int) -> Bool {
 }
 
 // A row or a line that has no match yet.
-data Unmatched { position: Size, line: Line, heading: Line?, keys: List<Text>, is_sold_out: Bool }
+data Unmatched {
+  position: Size,
+  line: Line,
+  reworded: Line,  // as the new version words it, if it's a heading
+  heading: Line?,
+  keys: List<Text>,
+  is_sold_out: Bool,
+}
 
 spec fn Unmatched.is_row(self, rows: [Row], lines: [Line]) -> Bool {
   @position < rows.size
@@ -93,7 +100,7 @@ spec fn Unmatched.rank(self, lines: [Line], to: Size) -> Int {
 }
 
 fn Unmatched.new(position: Size, line: Line, heading: Line?, is_sold_out: Bool) -> Unmatched {
-  Unmatched { position, line, heading, keys: name_keys(line), is_sold_out }
+  Unmatched { position, line, reworded: line, heading, keys: name_keys(line), is_sold_out }
 }
 
 // Every likeness up to 100 is a rewording.
@@ -133,7 +140,10 @@ fn likeness(row: Unmatched, line: Unmatched) -> Int? {
 
   // Half isn't enough for a dish, since "Pea soup" isn't a new name for "Leek soup".
   is_enough = if line.line.kind == :heading { shared > 0 } else { 2 * shared > longest }
-  if is_enough { 100 * shared / longest } else { none }
+  if not is_enough { return none }
+
+  // A heading's row has to go where its dishes are looked for, since the sold-out ones follow it.
+  if row.reworded == line.line { 100 } else { 100 * shared / longest }
 }
 
 data Candidate { from: Size, to: Size, likeness: Int, is_sold_out: Bool }
@@ -146,11 +156,13 @@ fn unmatched_rows(rows: [Row], lines: [Line], origins: Origins) -> List<Unmatche
   }
 
   taken = Set.of(origins.filter_map(origin => origin))
-  headings = headings_of(with_new_headings(rows, lines))
+  reworded = with_new_headings(rows, lines)
+  headings = headings_of(reworded)
   var free_rows = List<Unmatched>()
   for from, row in rows {
     if not taken.has(from) {
-      free_rows.push(Unmatched(from, row.line(), headings[from], row.is_sold_out()))
+      free = Unmatched(from, row.line(), headings[from], row.is_sold_out())
+      free_rows.push(Unmatched { ..free, reworded: reworded[from] })
     }
   }
 
