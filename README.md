@@ -81,8 +81,9 @@ don't rule out a crash.
   longer name's words. (A heading needs one word.) No row is taken twice. Alike rows and lines are
   paired in the order that NOTES.md gives, but the choice among equals or among rewordings is only
   tested.
-- A dish that no line takes over stays, crossed out, unless the board is full. A full board wipes
-  the dish that sold out first, or the lowest of those.
+- A dish that no line takes over stays, crossed out, unless the board is full, or is one row short
+  of that and such a dish's heading has gone. A full board wipes the dish that sold out first, or
+  the lowest of those.
 - A dish whose prices alone change keeps the words of its name, and isn't shown as sold out. That's
   proved in two cases:
   - Its heading is the same, and no other dish on sale there has its name, in either version.

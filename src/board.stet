@@ -66,6 +66,25 @@ spec fn is_dropped(rows: [Row], origins: [Size?], from: Int) -> Bool {
   0 <= from < rows.size and rows[from].kind == :dish and not origins.has(from)
 }
 
+// The position of the last of these rows that's a heading.
+spec fn last_heading(rows: [Row]) -> Int? { rows.find_last_where(row => row.kind == :heading) }
+
+// The position of the heading above the row at `from`, if no line is matched with that.
+spec fn gone_heading(rows: [Row], origins: [Size?], from: Int) -> Int? {
+  if not 0 <= from <= rows.size { return none }
+  at = try last_heading(rows[..from])
+  if origins.has(at) { none } else { at }
+}
+
+// Whether so many rows fill the space. One may be left, if a dish would need another for its
+// heading.
+spec fn fills(space: Space, size: Int, rows: [Row], origins: [Size?]) -> Bool {
+  size == space.rows
+    or (size == space.rows - 1 and any from in 0..rows.size {
+      is_dropped(rows, origins, from) and gone_heading(rows, origins, from) is not none
+    })
+}
+
 spec fn is_listed_once(lines: [Line], line: Line) -> Bool {
   every j in 0..lines.size {
     every i in 0..j { lines[i] != line or lines[j] != line }
@@ -89,6 +108,30 @@ data SoldOut {
   from: Size,         // its old position
   lines_above: Size,  // how many of the new version's lines are above where it stood
   section: Size?,     // the old position of the heading that it is or is under, if that has gone
+}
+
+// No row is there twice, and each heading is followed by its dishes, of which it has at least one.
+spec fn are_grouped(sold_out: [SoldOut]) -> Bool {
+  sold_out.all_distinct(each => each.from) and every at, each in sold_out {
+    if each.row.kind == :heading {
+      each.section == each.from
+        and at + 1 < sold_out.size
+        and sold_out[at + 1].row.kind == :dish
+        and sold_out[at + 1].section == each.section
+    } else {
+      each.row.kind == :dish
+        and (each.section is none or (at > 0 and sold_out[at - 1].section == each.section))
+    }
+  }
+}
+
+proof fn crossing_keeps_distinct(rows: [Row], sold_out: [SoldOut], version: Int) {
+  require has_distinct_words(rows), sold_out.all_distinct(each => each.from)
+  require every each in sold_out {
+    each.from < rows.size and is_crossed_out(each.row, rows[each.from], version)
+  }
+
+  claim has_distinct_words(sold_out.map(each => each.row))
 }
 
 // For lining up the old rows with the new lines. A new heading stands in for one that's gone.
@@ -182,10 +225,29 @@ fn crossed_out(row: Row, version: Int) -> Row {
 // The dishes that none of the lines is, including those that sold out earlier, in their old order.
 // A heading that has gone comes before its first.
 fn sold_out_rows(rows: [Row], lines: [Line], origins: Origins, version: Int) -> List<SoldOut> {
+  claim every each in result {
+    each.from < rows.size
+      and not origins.has(each.from)
+      and is_crossed_out(each.row, rows[each.from], version)
+      and (each.row.kind == :heading or each.section == gone_heading(rows, origins, each.from))
+  }
+
+  claim every from in 0..rows.size {
+    if is_dropped(rows, origins, from) { result.any(dish => dish.from == from) }
+  }
+
+  claim are_grouped(result)
+
   dish_places = places_among(rows, lines, origins)
   section_places = places_of_sections(rows, lines, origins)
   var sold_out = List<SoldOut>(), section: Size? = none
   for from, row in rows {
+    invariant section == gone_heading(rows, origins, from)
+    invariant are_grouped(sold_out) and sold_out.all(each => each.from < from)
+    invariant if section is some(at) and sold_out.last()?.section != at {
+      sold_out.all(each => each.from < at)
+    }
+
     if row.kind == :heading {
       section = if origins.has(from) { none } else { from }
     }
@@ -212,7 +274,26 @@ fn wiping_order(each: SoldOut) -> (Bool, Int, Int) {
 
 // Wipes dishes until the rest fit, and a heading along with its last dish.
 fn make_room(edit sold_out: List<SoldOut>, free_rows: Size) {
+  proved require are_grouped(sold_out)
+  claim are_grouped(sold_out)
+  claim every each in sold_out { (old sold_out).has(each) }
+  claim if (old sold_out).size <= free_rows {
+    sold_out == old sold_out
+  } else {
+    sold_out.size == free_rows
+      or (sold_out.size == free_rows - 1
+        and (old sold_out).any(dish => dish.row.kind == :dish and dish.section is not none))
+  }
+
+  claim every wiped in old sold_out {
+    if wiped.row.kind == :dish and not sold_out.has(wiped) {
+      every kept in sold_out { wiping_order(wiped) <= wiping_order(kept) }
+    }
+  }
+
   while sold_out.size > free_rows {
+    invariant are_grouped(sold_out)
+
     at = sold_out.find_min_by(each => wiping_order(each)) else panic("there's a dish left")
     section = sold_out.remove(at).section else continue
     if sold_out[at - 1].row.kind == :heading and sold_out.get(at)?.section != section {
@@ -294,21 +375,58 @@ fn below_dishes(rows: [Row], start: Size) -> Size {
   place
 }
 
+spec fn rows_in_sections(sold_out: [SoldOut]) -> [Row] {
+  sold_out.filter(each => each.section is not none).map(each => each.row)
+}
+
 // Adds each crossed-out heading with its dishes, to rows that have all the other dishes already.
 fn add_sections(edit rows: List<Row>, sold_out: [SoldOut]) {
+  proved require sold_out.all(each => each.row.is_sold_out())
+  claim rows_on_sale(rows) == rows_on_sale(old rows)
+  claim is_permutation(rows, old rows + rows_in_sections(sold_out))
+
   var place: Size = 0, added: Size = 0
-  for each in sold_out {
+  for done, each in sold_out {
+    invariant rows_on_sale(rows) == rows_on_sale(old rows)
+    invariant is_permutation(rows, old rows + rows_in_sections(sold_out[..done]))
+
     if each.section is none { continue }
     if each.row.kind == :heading {
-      dishes_above =
-        sold_out.count(dish => dish.section is none and dish.lines_above < each.lines_above)
-      place = below_dishes(rows, max(place, each.lines_above + dishes_above + added))
+      loose = sold_out.count(dish => dish.section is none and dish.lines_above < each.lines_above)
+      place = below_dishes(rows, max(place, each.lines_above + loose + added))
     }
 
+    spec all_added = old rows + rows_in_sections(sold_out[..done])
+    prove old rows + rows_in_sections(sold_out[..done + 1]) == all_added + [each.row]
     rows.insert(place, each.row)
+    prove is_permutation(rows, all_added + [each.row])
     place += 1
     added += 1
   }
+}
+
+// Puts all that's crossed out among the rows that are on sale.
+fn arrange(written: [Row], sold_out: [SoldOut]) -> List<Row> {
+  proved require written.all(row => not row.is_sold_out())
+    and sold_out.all(each => each.row.is_sold_out())
+  claim rows_on_sale(result) == written
+  claim result.size == written.size + sold_out.size
+  claim every each in sold_out { result.has(each.row) }
+  claim every row in result { written.has(row) or sold_out.any(each => each.row == row) }
+  claim is_permutation(result, written + sold_out.map(each => each.row))
+
+  var rows = interleave(written, sold_out.filter(dish => dish.section is none))
+  add_sections(edit rows, sold_out)
+
+  spec loose = sold_out.filter(dish => dish.section is none)
+  spec sections = sold_out.filter(each => each.section is not none)
+  proof permutation_partition(
+    sold_out,
+    dish => dish.section is none,
+    each => each.section is not none,
+  )
+  proof permutation_map(loose + sections, sold_out, each => each.row)
+  rows
 }
 
 // The board after it has been changed to say `lines`. Each version needs a higher number than the
@@ -344,18 +462,19 @@ pub fn Board.changed_to(self, lines: [Line], version: Int, space: Space) -> Boar
     }
   }
 
-  // A dish that isn't in this version stays, crossed out, unless the board is exactly full.
+  // A dish that isn't in this version stays, crossed out, unless the board is full.
+  spec is_full = fills(space, result.rows.size, @rows, matched)
   claim result.rows.size <= space.rows
   claim every from, dish in @rows {
     if is_dropped(@rows, matched, from) {
-      result.rows.any(row => is_crossed_out(row, dish, version)) or result.rows.size == space.rows
+      result.rows.any(row => is_crossed_out(row, dish, version)) or is_full
     }
   }
 
   // That includes each dish that has plainly been left out.
   claim every from, dish in @rows {
     if dish.kind == :dish and is_left_out(@rows, lines, matched, from) {
-      result.rows.any(row => is_crossed_out(row, dish, version)) or result.rows.size == space.rows
+      result.rows.any(row => is_crossed_out(row, dish, version)) or is_full
     }
   }
 
@@ -364,7 +483,7 @@ pub fn Board.changed_to(self, lines: [Line], version: Int, space: Space) -> Boar
     if is_dropped(@rows, matched, from)
         and not result.rows.any(row => is_crossed_out(row, dish, version)) {
       every row in result.rows {
-        if row.is_sold_out() {
+        if row.is_sold_out() and row.kind == :dish {
           any at, other in @rows {
             is_crossed_out(row, other, version)
               and (sold_out_since(dish, version), -from) < (sold_out_since(other, version), -at)
@@ -390,14 +509,15 @@ pub fn Board.changed_to(self, lines: [Line], version: Int, space: Space) -> Boar
 
   rows = rows_for(@rows, lines, origins, version, space.width)
   prove has_distinct_words(rows)
-  prove has_distinct_words(sold_out.map(dish => dish.row))
+  prove has_distinct_words(sold_out.map(dish => dish.row)) by {
+    crossing_keeps_distinct(@rows, sold_out, version)
+  }
+
   prove every row in rows {
     every dish in sold_out { share_no_word(row, dish.row) }
   }
 
-  spec unordered = rows + sold_out.map(dish => dish.row)
-  var changed = Board { rows: interleave(rows, sold_out.filter(dish => dish.section is none)) }
-  add_sections(edit changed.rows, sold_out)
-  proof reordering_keeps_distinct(unordered, changed.rows)
+  changed = Board { rows: arrange(rows, sold_out) }
+  proof reordering_keeps_distinct(rows + sold_out.map(dish => dish.row), changed.rows)
   changed
 }
