@@ -84,6 +84,10 @@ don't rule out a crash.
 - A dish that no line takes over stays, crossed out, unless the board is full, or is one row short
   of that and such a dish's heading has gone. A full board wipes the dish that sold out first, or
   the lowest of those.
+- On each board, a sold-out dish is under the heading that it had on the board before, if any. That
+  heading is crossed out, unless a line has taken over its row.
+- On each board, no dish on sale is under a crossed-out heading, and a sold-out dish comes straight
+  after every crossed-out heading.
 - A dish whose prices alone change keeps the words of its name, and isn't shown as sold out. That's
   proved in two cases:
   - Its heading is the same, and no other dish on sale there has its name, in either version.
@@ -103,9 +107,13 @@ That a row is narrow enough for the board, and a version short enough, is checke
 - Reading the menu, including its times and which words are a price.
 - Which spellings count as one word, such as "Soup," and "soup", and which new heading is a
   rewording of an old one, and so counts as the same heading. The proofs take both as given.
-- The board's size, and so when it's full, and that a sold-out dish stays under its heading.
+- The board's size, and so when it's full, and that a row is only left free when a heading is wiped
+  with its last dish.
+- Where a crossed-out section stands, that its dishes keep their order, and the place of a sold-out
+  dish that has no heading.
+- That a `--from` with no date is accepted for a menu of one day.
 - Which words a reworded name keeps, that an old price stays crossed out, that a price keeps the
-  amounts that stay, and that a dish that comes back is uncrossed and not rewritten.
+  amounts that stay, and that a dish or a heading that comes back is uncrossed and not rewritten.
 - That `-o` leaves the menu's file alone.
 - The letters, that they stay inside their words' places, and that sliding words never touch.
 - Everything about the SVG. The tests play the finished SVG of generated menus, on screens of any

@@ -1,5 +1,7 @@
 // What's on the board between changes, and how each version of the menu changes it.
-import ./matching { Origins, is_unchanged }
+part proofs/board
+
+import ./matching { Origins, is_unchanged, uses_rows_once }
 import ./menu { Line }
 import ./resemblance { is_alike, is_repriced, is_same_dish }
 import ./row { Row, Source, are_distinct, current_words, is_among, is_new, share_no_id }
@@ -69,6 +71,21 @@ spec fn is_dropped(rows: [Row], origins: [Size?], from: Int) -> Bool {
 // The position of the last of these rows that's a heading.
 spec fn last_heading(rows: [Row]) -> Int? { rows.find_last_where(row => row.kind == :heading) }
 
+// The heading that a row at this position is under.
+spec fn heading_over(rows: [Row], at: Int) -> Row? {
+  if not 0 < at <= rows.size { return none }
+  if rows[at - 1].kind == :heading { rows[at - 1] } else { heading_over(rows, at - 1) }
+}
+
+// A sold-out dish comes straight after each crossed-out heading.
+spec fn has_no_bare_heading(rows: [Row]) -> Bool {
+  every at, row in rows {
+    if row.kind == :heading and row.is_sold_out() {
+      at + 1 < rows.size and rows[at + 1].kind == :dish and rows[at + 1].is_sold_out()
+    }
+  }
+}
+
 // The position of the heading above the row at `from`, if no line is matched with that.
 spec fn gone_heading(rows: [Row], origins: [Size?], from: Int) -> Int? {
   if not 0 <= from <= rows.size { return none }
@@ -125,26 +142,30 @@ spec fn are_grouped(sold_out: [SoldOut]) -> Bool {
   }
 }
 
-proof fn crossing_keeps_distinct(rows: [Row], sold_out: [SoldOut], version: Int) {
-  require has_distinct_words(rows), sold_out.all_distinct(each => each.from)
-  require every each in sold_out {
-    each.from < rows.size and is_crossed_out(each.row, rows[each.from], version)
-  }
-
-  claim has_distinct_words(sold_out.map(each => each.row))
-}
-
 // For lining up the old rows with the new lines. A new heading stands in for one that's gone.
 type Landmark = row(Size) | replaced_heading | new_line
 
 // The positions of the lines from `start` up to the next heading, as a start and an end.
 fn section_from(lines: [Line], start: Size) -> (Size, Size) {
+  claim result.0 == start and start <= result.1 <= lines.size
+  claim every at in start..result.1 { lines[at].kind != :heading }
+  claim result.1 == lines.size or lines[result.1].kind == :heading
+
   size = lines[start..].find_where(line => line.kind == :heading) else return (start, lines.size)
   (start, start + size)
 }
 
 // For each row, the position of its line, if it has one.
 fn destinations_of(rows: [Row], origins: Origins) -> List<Size?> {
+  claim result.size == rows.size
+  claim every from, destination in result {
+    if destination is some(to) {
+      to < origins.size and origins[to] == from
+    } else {
+      not origins.has(from)
+    }
+  }
+
   var destinations = List<Size?>.filled(rows.size, none)
   for to, origin in origins {
     if origin is some(from) { destinations[from] = to }
@@ -153,9 +174,30 @@ fn destinations_of(rows: [Row], origins: Origins) -> List<Size?> {
   destinations
 }
 
+// Each line is matched with a row of its own kind, if any.
+spec fn are_origins(origins: [Size?], rows: [Row], lines: [Line]) -> Bool {
+  origins.size == lines.size and uses_rows_once(origins) and every to, origin in origins {
+    if origin is some(from) { from < rows.size and rows[from].kind == lines[to].kind }
+  }
+}
+
+// If the heading above the row at `from` is still there, a row with `place` lines above it is under
+// that heading.
+spec fn is_in_section(rows: [Row], lines: [Line], origins: [Size?], from: Int, place: Int) -> Bool {
+  0 <= from <= rows.size and 0 <= place <= lines.size and every to, origin in origins {
+    if origin is some(heading) and last_heading(rows[..from]) == heading {
+      to < place and every at in to + 1..place { lines[at].kind != :heading }
+    }
+  }
+}
+
 // For each row, how many of the new lines would be above it if it stayed among its neighbors. A
 // sold-out dish never follows them out of its section, unless it has no heading.
 fn places_among(rows: [Row], lines: [Line], origins: Origins) -> List<Size> {
+  proved require are_origins(origins, rows, lines)
+  claim result.size == rows.size
+  claim every from, place in result { is_in_section(rows, lines, origins, from, place) }
+
   destinations = destinations_of(rows, origins)
   after: List<Landmark> = List.filled_by(lines.size, to => {
     if origins[to] is some(from) { return :row(from) }
@@ -173,6 +215,16 @@ fn places_among(rows: [Row], lines: [Line], origins: Origins) -> List<Size> {
   var section = if lines.first()?.kind == :heading { anywhere } else { section_from(lines, 0) }
   var places = List<Size>(), place: Size = 0
   for from, row in rows {
+    invariant places.size == from and place <= lines.size and section.1 <= lines.size
+    invariant every at, each in places { is_in_section(rows, lines, origins, at, each) }
+    invariant if last_heading(rows[..from]) is some(heading) and destinations[heading] is some(to) {
+      section.0 == to + 1
+        and section.0 <= place <= section.1
+        and (every at in section.0..section.1 { lines[at].kind != :heading })
+        and (section.1 == lines.size or lines[section.1].kind == :heading)
+    }
+
+    prove is_in_section(rows, lines, origins, from, place)
     places.push(place)
     if row.kind == :heading {
       section = if destinations[from] is some(to) { section_from(lines, to + 1) } else { anywhere }
@@ -225,6 +277,11 @@ fn crossed_out(row: Row, version: Int) -> Row {
 // The dishes that none of the lines is, including those that sold out earlier, in their old order.
 // A heading that has gone comes before its first.
 fn sold_out_rows(rows: [Row], lines: [Line], origins: Origins, version: Int) -> List<SoldOut> {
+  proved require are_origins(origins, rows, lines)
+  claim every each in result {
+    each.row.kind == :heading or is_in_section(rows, lines, origins, each.from, each.lines_above)
+  }
+
   claim every each in result {
     each.from < rows.size
       and not origins.has(each.from)
@@ -341,8 +398,31 @@ fn rows_for(rows: [Row], lines: [Line], origins: Origins, version: Int, width: S
   written
 }
 
+// Whether a dish belongs under this heading. One on sale needs a heading that isn't crossed out.
+spec fn is_placed(dish: Row, heading: Row?, written: [Row], sold_out: [SoldOut]) -> Bool {
+  if not dish.is_sold_out() { return heading?.sold_out_in is none }
+  any each in sold_out {
+    each.row == dish
+      and if each.section is some(from) {
+        sold_out.any(above => above.from == from and heading == above.row)
+      } else {
+        heading == heading_over(written, each.lines_above)
+      }
+  }
+}
+
+spec fn are_placed(rows: [Row], written: [Row], sold_out: [SoldOut]) -> Bool {
+  every at, row in rows {
+    row.kind != :dish or is_placed(row, heading_over(rows, at), written, sold_out)
+  }
+}
+
 fn interleave(written: [Row], take sold_out: List<SoldOut>) -> List<Row> {
   require written.all(row => not row.is_sold_out()), sold_out.all(dish => dish.row.is_sold_out())
+  proved require sold_out.all(
+    dish => dish.row.kind == :dish and dish.section is none and dish.lines_above <= written.size
+  )
+  claim are_placed(result, written, old sold_out)
   claim rows_on_sale(result) == written
   claim result.size == written.size + (old sold_out).size
   claim every dish in old sold_out { result.has(dish.row) }
@@ -352,11 +432,19 @@ fn interleave(written: [Row], take sold_out: List<SoldOut>) -> List<Row> {
 
   claim is_permutation(result, written + (old sold_out).map(dish => dish.row))
 
+  proof on_sale_is_placed(written, sold_out)
   var rows = copy written
   sold_out.sort_by(dish => dish.lines_above)
   for at, dish in reverse sold_out {
     invariant is_permutation(rows, written + sold_out[at..].map(each => each.row))
+    invariant are_placed(rows, written, old sold_out) and written.size <= rows.size
+    invariant every each in sold_out[..at] {
+      every i in 0..each.lines_above { rows[i] == written[i] }
+    }
 
+    proof same_start_same_heading(rows, written, dish.lines_above)
+    prove (old sold_out).has(dish)
+    proof insertion_keeps_placed(rows, dish.lines_above, dish.row, written, old sold_out)
     rows.insert(dish.lines_above, dish.row)
   }
 
@@ -364,10 +452,21 @@ fn interleave(written: [Row], take sold_out: List<SoldOut>) -> List<Row> {
   rows
 }
 
+// Any dish from `place` on has a heading between there and it.
+spec fn is_below_dishes(rows: [Row], place: Size) -> Bool {
+  every at in place..rows.size {
+    rows[at].kind != :dish or any above in place..at { rows[above].kind == :heading }
+  }
+}
+
 // The first position from `start` on at which a heading would have no dish under it.
 fn below_dishes(rows: [Row], start: Size) -> Size {
+  claim is_below_dishes(rows, result)
+
   var place = start
   for at in start..rows.size {
+    invariant start <= place and every i in place..at { rows[i].kind == :blank }
+
     if rows[at].kind == :heading { break }
     if rows[at].kind == :dish { place = at + 1 }
   }
@@ -380,17 +479,25 @@ spec fn rows_in_sections(sold_out: [SoldOut]) -> [Row] {
 }
 
 // Adds each crossed-out heading with its dishes, to rows that have all the other dishes already.
-fn add_sections(edit rows: List<Row>, sold_out: [SoldOut]) {
-  proved require sold_out.all(each => each.row.is_sold_out())
+fn add_sections(edit rows: List<Row>, sold_out: [SoldOut], written: ProofOnly<[Row]>) {
+  proved require sold_out.all(each => each.row.is_sold_out()) and are_grouped(sold_out)
+  proved require are_placed(rows, written, sold_out) and has_no_bare_heading(rows)
   claim rows_on_sale(rows) == rows_on_sale(old rows)
   claim is_permutation(rows, old rows + rows_in_sections(sold_out))
+  claim are_placed(rows, written, sold_out) and has_no_bare_heading(rows)
 
   var place: Size = 0, added: Size = 0
   for done, each in sold_out {
     invariant rows_on_sale(rows) == rows_on_sale(old rows)
     invariant is_permutation(rows, old rows + rows_in_sections(sold_out[..done]))
+    invariant has_added(rows, place, written, sold_out, done)
 
-    if each.section is none { continue }
+    if each.section is none {
+      proof skipping_keeps_added(rows, place, written, sold_out, done)
+      continue
+    }
+
+    spec last_place = place
     if each.row.kind == :heading {
       loose = sold_out.count(dish => dish.section is none and dish.lines_above < each.lines_above)
       place = below_dishes(rows, max(place, each.lines_above + loose + added))
@@ -398,7 +505,9 @@ fn add_sections(edit rows: List<Row>, sold_out: [SoldOut]) {
 
     spec all_added = old rows + rows_in_sections(sold_out[..done])
     prove old rows + rows_in_sections(sold_out[..done + 1]) == all_added + [each.row]
+    spec before = rows
     rows.insert(place, each.row)
+    proof insertion_keeps_added(before, last_place, place, written, sold_out, done)
     prove is_permutation(rows, all_added + [each.row])
     place += 1
     added += 1
@@ -407,18 +516,23 @@ fn add_sections(edit rows: List<Row>, sold_out: [SoldOut]) {
 
 // Puts all that's crossed out among the rows that are on sale.
 fn arrange(written: [Row], sold_out: [SoldOut]) -> List<Row> {
-  proved require written.all(row => not row.is_sold_out())
-    and sold_out.all(each => each.row.is_sold_out())
+  proved require written.all(row => not row.is_sold_out()) and are_grouped(sold_out)
+  proved require every each in sold_out {
+    each.row.is_sold_out() and (each.section is not none or each.lines_above <= written.size)
+  }
+
   claim rows_on_sale(result) == written
   claim result.size == written.size + sold_out.size
   claim every each in sold_out { result.has(each.row) }
   claim every row in result { written.has(row) or sold_out.any(each => each.row == row) }
   claim is_permutation(result, written + sold_out.map(each => each.row))
-
-  var rows = interleave(written, sold_out.filter(dish => dish.section is none))
-  add_sections(edit rows, sold_out)
+  claim are_placed(result, written, sold_out) and has_no_bare_heading(result)
 
   spec loose = sold_out.filter(dish => dish.section is none)
+  var rows = interleave(written, sold_out.filter(dish => dish.section is none))
+  proof placed_among_more(rows, written, loose, sold_out)
+  add_sections(edit rows, sold_out, proof_only(written))
+
   spec sections = sold_out.filter(each => each.section is not none)
   proof permutation_partition(
     sold_out,
@@ -427,6 +541,25 @@ fn arrange(written: [Row], sold_out: [SoldOut]) -> List<Row> {
   )
   proof permutation_map(loose + sections, sold_out, each => each.row)
   rows
+}
+
+// Whether `heading` is the one that the dish at `from` had: crossed out if no line has taken over
+// its row, and otherwise as that line words it.
+spec fn is_own_heading(
+  heading: Row?,
+  rows: [Row],
+  lines: [Line],
+  origins: [Size?],
+  from: Int,
+  version: Int,
+) -> Bool {
+  if not 0 <= from <= rows.size { return false }
+  had = last_heading(rows[..from]) else return true
+  now = heading else return false
+  if not origins.has(had) { return is_crossed_out(now, rows[had], version) }
+  any to, line in lines {
+    origins.get(to) is some(some(used)) and used == had and says(now, line)
+  }
 }
 
 // The board after it has been changed to say `lines`. Each version needs a higher number than the
@@ -493,7 +626,27 @@ pub fn Board.changed_to(self, lines: [Line], version: Int, space: Space) -> Boar
     }
   }
 
+  // A sold-out dish that had a heading is under that heading, or its rewording.
+  claim every at, row in result.rows {
+    if row.kind == :dish and row.is_sold_out() {
+      any from, dish in @rows {
+        is_crossed_out(row, dish, version)
+          and is_own_heading(heading_over(result.rows, at), @rows, lines, matched, from, version)
+      }
+    }
+  }
+
+  // No dish on sale is under a crossed-out heading, and no such heading is left without a dish.
+  claim every at, row in result.rows {
+    if row.kind == :dish and not row.is_sold_out() {
+      heading_over(result.rows, at)?.sold_out_in is none
+    }
+  }
+
+  claim has_no_bare_heading(result.rows)
+
   origins = matching.match_lines(@rows, lines)
+  prove are_origins(origins, @rows, lines)
 
   // Each line that's like a left-out dish is matched with its own row, so none takes the dish's.
   prove every to, origin in origins {
@@ -519,5 +672,6 @@ pub fn Board.changed_to(self, lines: [Line], version: Int, space: Space) -> Boar
 
   changed = Board { rows: arrange(rows, sold_out) }
   proof reordering_keeps_distinct(rows + sold_out.map(dish => dish.row), changed.rows)
+  proof placed_is_under_own_heading(changed.rows, rows, sold_out, @rows, lines, origins, version)
   changed
 }
