@@ -216,7 +216,6 @@ fn places_among(rows: [Row], lines: [Line], origins: Origins) -> List<Size> {
   var places = List<Size>(), place: Size = 0
   for from, row in rows {
     invariant places.size == from and place <= lines.size and section.1 <= lines.size
-    invariant every at, each in places { is_in_section(rows, lines, origins, at, each) }
     invariant if last_heading(rows[..from]) is some(heading) and destinations[heading] is some(to) {
       section.0 == to + 1
         and section.0 <= place <= section.1
@@ -224,7 +223,6 @@ fn places_among(rows: [Row], lines: [Line], origins: Origins) -> List<Size> {
         and (section.1 == lines.size or lines[section.1].kind == :heading)
     }
 
-    prove is_in_section(rows, lines, origins, from, place)
     places.push(place)
     if row.kind == :heading {
       section = if destinations[from] is some(to) { section_from(lines, to + 1) } else { anywhere }
@@ -349,8 +347,6 @@ fn make_room(edit sold_out: List<SoldOut>, free_rows: Size) {
   }
 
   while sold_out.size > free_rows {
-    invariant are_grouped(sold_out)
-
     at = sold_out.find_min_by(each => wiping_order(each)) else panic("there's a dish left")
     section = sold_out.remove(at).section else continue
     if sold_out[at - 1].row.kind == :heading and sold_out.get(at)?.section != section {
@@ -437,6 +433,7 @@ fn interleave(written: [Row], take sold_out: List<SoldOut>) -> List<Row> {
   sold_out.sort_by(dish => dish.lines_above)
   for at, dish in reverse sold_out {
     invariant is_permutation(rows, written + sold_out[at..].map(each => each.row))
+    invariant rows_on_sale(rows) == written
     invariant are_placed(rows, written, old sold_out) and written.size <= rows.size
     invariant every each in sold_out[..at] {
       every i in 0..each.lines_above { rows[i] == written[i] }
@@ -445,6 +442,7 @@ fn interleave(written: [Row], take sold_out: List<SoldOut>) -> List<Row> {
     proof same_start_same_heading(rows, written, dish.lines_above)
     prove (old sold_out).has(dish)
     proof insertion_keeps_placed(rows, dish.lines_above, dish.row, written, old sold_out)
+    proof insertion_adds_row(rows, dish.lines_above, written, sold_out, at)
     rows.insert(dish.lines_above, dish.row)
   }
 
@@ -465,8 +463,6 @@ fn below_dishes(rows: [Row], start: Size) -> Size {
 
   var place = start
   for at in start..rows.size {
-    invariant start <= place and every i in place..at { rows[i].kind == :blank }
-
     if rows[at].kind == :heading { break }
     if rows[at].kind == :dish { place = at + 1 }
   }
@@ -490,12 +486,11 @@ fn add_sections(edit rows: List<Row>, sold_out: [SoldOut], written: ProofOnly<[R
   for done, each in sold_out {
     invariant rows_on_sale(rows) == rows_on_sale(old rows)
     invariant is_permutation(rows, old rows + rows_in_sections(sold_out[..done]))
+
+    // Every dish so far is under the right heading, and `place` is under the latest one.
     invariant has_added(rows, place, written, sold_out, done)
 
-    if each.section is none {
-      proof skipping_keeps_added(rows, place, written, sold_out, done)
-      continue
-    }
+    if each.section is none { continue }
 
     spec last_place = place
     if each.row.kind == :heading {
@@ -659,6 +654,17 @@ pub fn Board.changed_to(self, lines: [Line], version: Int, space: Space) -> Boar
 
   var sold_out = sold_out_rows(@rows, lines, origins, version)
   make_room(edit sold_out, space.rows - lines.size)
+
+  // Each dish that stays is later in the order of wiping than any that went.
+  prove every from, dish in @rows {
+    if is_dropped(@rows, origins, from) and not sold_out.any(kept => kept.from == from) {
+      every kept in sold_out {
+        kept.row.kind != :dish
+          or (sold_out_since(dish, version), -from)
+            < (sold_out_since(@rows[kept.from], version), -kept.from)
+      }
+    }
+  }
 
   rows = rows_for(@rows, lines, origins, version, space.width)
   prove has_distinct_words(rows)

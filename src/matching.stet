@@ -353,6 +353,8 @@ pub fn match_lines(rows: [Row], lines: [Line]) -> Origins {
 
   var origins = match_in_order(rows, lines)
   match_changed(rows, lines, edit origins)
+
+  // Only a twin or a namesake under its own heading could be as close as an unchanged line.
   prove every to, line in lines {
     every from in 0..rows.size {
       if is_same_dish(rows, lines, origins, from, to) {
@@ -361,7 +363,6 @@ pub fn match_lines(rows: [Row], lines: [Line]) -> Origins {
     }
   } by {
     resemblance.same_dish_is_closest(rows, lines, origins, from, to)
-    prove is_settled(rows, lines, origins, from, to)
   }
 
   prove every to in 0..lines.size {

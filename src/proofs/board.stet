@@ -14,6 +14,24 @@ spec fn inserted(rows: [Row], place: Int, row: Row) -> [Row] {
   if 0 <= place <= rows.size { rows[..place] + [row] + rows[place..] } else { rows }
 }
 
+proof fn insertion_adds_row(
+  rows: [Row],
+  place: Size,
+  written: [Row],
+  sold_out: [SoldOut],
+  at: Size,
+) {
+  require place <= rows.size, at < sold_out.size
+  require is_permutation(rows, written + sold_out[at + 1..].map(each => each.row))
+  claim is_permutation(
+    inserted(rows, place, sold_out[at].row),
+    written + sold_out[at..].map(each => each.row),
+  )
+
+  prove sold_out[at..].map(each => each.row)
+    == [sold_out[at].row] + sold_out[at + 1..].map(each => each.row)
+}
+
 proof fn same_start_same_heading(rows: [Row], others: [Row], at: Int) {
   require 0 <= at <= rows.size, at <= others.size, every i in 0..at { rows[i] == others[i] }
   claim heading_over(rows, at) == heading_over(others, at)
@@ -29,19 +47,9 @@ proof fn nearest_heading(rows: [Row], heading: Int, at: Int) {
   if at > heading + 1 { nearest_heading(rows, heading, at - 1) }
 }
 
-proof fn heading_is_a_row(rows: [Row], at: Int) {
-  claim if heading_over(rows, at) is some(heading) { rows.has(heading) }
-
-  if at > 0 { heading_is_a_row(rows, at - 1) }
-}
-
 proof fn on_sale_is_placed(written: [Row], sold_out: [SoldOut]) {
   require written.all(row => not row.is_sold_out())
   claim are_placed(written, written, sold_out)
-
-  prove every at in 0..written.size { heading_over(written, at)?.sold_out_in is none } by {
-    heading_is_a_row(written, at)
-  }
 }
 
 proof fn placed_among_more(rows: [Row], written: [Row], some_of: [SoldOut], sold_out: [SoldOut]) {
@@ -55,9 +63,7 @@ proof fn heading_below_insertion(rows: [Row], place: Int, row: Row, at: Int) {
   require row.kind != :heading or any above in place..at { rows[above].kind == :heading }
   claim heading_over(inserted(rows, place, row), at + 1) == heading_over(rows, at)
 
-  if at == place {
-    same_start_same_heading(inserted(rows, place, row), rows, place)
-  } else if rows[at - 1].kind != :heading {
+  if at == place {} else if rows[at - 1].kind != :heading {
     heading_below_insertion(rows, place, row, at - 1)
   }
 }
@@ -75,9 +81,6 @@ proof fn insertion_keeps_placed(
   claim are_placed(inserted(rows, place, row), written, sold_out)
 
   after = inserted(rows, place, row)
-  prove every at in 0..=place { heading_over(after, at) == heading_over(rows, at) } by {
-    same_start_same_heading(after, rows, at)
-  }
 
   prove every at in place + 1..after.size {
     if after[at].kind == :dish { heading_over(after, at) == heading_over(rows, at - 1) }
@@ -109,18 +112,6 @@ spec fn has_added(
     }
 }
 
-proof fn skipping_keeps_added(
-  rows: [Row],
-  place: Size,
-  written: [Row],
-  sold_out: [SoldOut],
-  done: Size,
-) {
-  require done < sold_out.size, are_grouped(sold_out), sold_out[done].section is none
-  require has_added(rows, place, written, sold_out, done)
-  claim has_added(rows, place, written, sold_out, done + 1)
-}
-
 proof fn insertion_keeps_added(
   rows: [Row],
   last_place: Size,
@@ -142,7 +133,6 @@ proof fn insertion_keeps_added(
 
   row = sold_out[done].row
   insertion_keeps_placed(rows, place, row, written, sold_out)
-  if row.kind != :heading { heading_below_insertion(rows, place, row, place) }
 }
 
 proof fn placed_is_under_own_heading(
