@@ -1,5 +1,5 @@
 // What's on the board between changes, and how each version of the menu changes it.
-part proofs/board
+part places, arranging, proofs/board
 
 import ./matching { Origins, is_unchanged, uses_rows_once }
 import ./menu { Line }
@@ -93,6 +93,25 @@ spec fn gone_heading(rows: [Row], origins: [Size?], from: Int) -> Int? {
   if origins.has(at) { none } else { at }
 }
 
+// Whether `heading` is the one that the dish at `from` had: crossed out if no line has taken over
+// its row, and otherwise as that line words it.
+spec fn is_own_heading(
+  heading: Row?,
+  rows: [Row],
+  lines: [Line],
+  origins: [Size?],
+  from: Int,
+  version: Int,
+) -> Bool {
+  if not 0 <= from <= rows.size { return false }
+  had = last_heading(rows[..from]) else return true
+  now = heading else return false
+  if not origins.has(had) { return is_crossed_out(now, rows[had], version) }
+  any to, line in lines {
+    origins.get(to) is some(some(used)) and used == had and says(now, line)
+  }
+}
+
 // Whether so many rows fill the space. One may be left, if a dish would need another for its
 // heading.
 spec fn fills(space: Space, size: Int, rows: [Row], origins: [Size?]) -> Bool {
@@ -140,132 +159,6 @@ spec fn are_grouped(sold_out: [SoldOut]) -> Bool {
         and (each.section is none or (at > 0 and sold_out[at - 1].section == each.section))
     }
   }
-}
-
-// For lining up the old rows with the new lines. A new heading stands in for one that's gone.
-type Landmark = row(Size) | replaced_heading | new_line
-
-// The positions of the lines from `start` up to the next heading, as a start and an end.
-fn section_from(lines: [Line], start: Size) -> (Size, Size) {
-  claim result.0 == start and start <= result.1 <= lines.size
-  claim every at in start..result.1 { lines[at].kind != :heading }
-  claim result.1 == lines.size or lines[result.1].kind == :heading
-
-  size = lines[start..].find_where(line => line.kind == :heading) else return (start, lines.size)
-  (start, start + size)
-}
-
-// For each row, the position of its line, if it has one.
-fn destinations_of(rows: [Row], origins: Origins) -> List<Size?> {
-  claim result.size == rows.size
-  claim every from, destination in result {
-    if destination is some(to) {
-      to < origins.size and origins[to] == from
-    } else {
-      not origins.has(from)
-    }
-  }
-
-  var destinations = List<Size?>.filled(rows.size, none)
-  for to, origin in origins {
-    if origin is some(from) { destinations[from] = to }
-  }
-
-  destinations
-}
-
-// Each line is matched with a row of its own kind, if any.
-spec fn are_origins(origins: [Size?], rows: [Row], lines: [Line]) -> Bool {
-  origins.size == lines.size and uses_rows_once(origins) and every to, origin in origins {
-    if origin is some(from) { from < rows.size and rows[from].kind == lines[to].kind }
-  }
-}
-
-// If the heading above the row at `from` is still there, a row with `place` lines above it is under
-// that heading.
-spec fn is_in_section(rows: [Row], lines: [Line], origins: [Size?], from: Int, place: Int) -> Bool {
-  0 <= from <= rows.size and 0 <= place <= lines.size and every to, origin in origins {
-    if origin is some(heading) and last_heading(rows[..from]) == heading {
-      to < place and every at in to + 1..place { lines[at].kind != :heading }
-    }
-  }
-}
-
-// For each row, how many of the new lines would be above it if it stayed among its neighbors. A
-// sold-out dish never follows them out of its section, unless it has no heading.
-fn places_among(rows: [Row], lines: [Line], origins: Origins) -> List<Size> {
-  proved require are_origins(origins, rows, lines)
-  claim result.size == rows.size
-  claim every from, place in result { is_in_section(rows, lines, origins, from, place) }
-
-  destinations = destinations_of(rows, origins)
-  after: List<Landmark> = List.filled_by(lines.size, to => {
-    if origins[to] is some(from) { return :row(from) }
-    if lines[to].kind == :heading { :replaced_heading } else { :new_line }
-  })
-
-  before: List<Landmark> = List.filled_by(rows.size, from => {
-    is_replaced = rows[from].kind == :heading and destinations[from] is none
-    if is_replaced and not rows[from].is_sold_out() { :replaced_heading } else { :row(from) }
-  })
-
-  in_order = Map.of_pairs(sequences.in_common(before, after))
-
-  anywhere = (0, lines.size)
-  var section = if lines.first()?.kind == :heading { anywhere } else { section_from(lines, 0) }
-  var places = List<Size>(), place: Size = 0
-  for from, row in rows {
-    invariant places.size == from and place <= lines.size and section.1 <= lines.size
-    invariant if last_heading(rows[..from]) is some(heading) and destinations[heading] is some(to) {
-      section.0 == to + 1
-        and section.0 <= place <= section.1
-        and (every at in section.0..section.1 { lines[at].kind != :heading })
-        and (section.1 == lines.size or lines[section.1].kind == :heading)
-    }
-
-    places.push(place)
-    if row.kind == :heading {
-      section = if destinations[from] is some(to) { section_from(lines, to + 1) } else { anywhere }
-    }
-
-    if destinations[from] is some(to) and (row.kind == :heading or to == place) {
-      place = to + 1
-    } else if in_order.get(from) is some(to) and section.0 <= to < section.1 {
-      place = to + 1
-    }
-  }
-
-  places
-}
-
-// The headings that don't move past others, as their old and new positions.
-fn headings_in_order(lines: [Line], origins: Origins) -> List<(Size, Size)> {
-  var kept = List<(Size, Size)>()
-  for to, origin in origins {
-    if origin is some(from) and lines[to].kind == :heading { kept.push((from, to)) }
-  }
-
-  sequences.in_common(kept.sorted(), kept).map(pair => kept[pair.1])
-}
-
-// For each row, how many of the new lines would be above a section that stayed there. That's above
-// any new heading, unless it has taken over lines that were higher up.
-fn places_of_sections(rows: [Row], lines: [Line], origins: Origins) -> List<Size> {
-  destinations = destinations_of(rows, origins)
-  in_order = headings_in_order(lines, origins)
-  var places = List<Size>(), place: Size = 0, passed: Size = 0
-  var is_replaced = lines.first()?.kind == :heading
-  for from, row in rows {
-    places.push(place)
-    if row.kind == :heading { is_replaced = destinations[from] is none }
-    to = destinations[from] else continue
-    next = in_order.get(passed) else (rows.size, lines.size)
-    end = if is_replaced { next.1 } else { section_from(lines, place).1 }
-    if next.0 == from { passed += 1 }
-    if next.0 == from or place <= to < end { place = to + 1 }
-  }
-
-  places
 }
 
 fn crossed_out(row: Row, version: Int) -> Row {
@@ -392,169 +285,6 @@ fn rows_for(rows: [Row], lines: [Line], origins: Origins, version: Int, width: S
   }
 
   written
-}
-
-// Whether a dish belongs under this heading. One on sale needs a heading that isn't crossed out.
-spec fn is_placed(dish: Row, heading: Row?, written: [Row], sold_out: [SoldOut]) -> Bool {
-  if not dish.is_sold_out() { return heading?.sold_out_in is none }
-  any each in sold_out {
-    each.row == dish
-      and if each.section is some(from) {
-        sold_out.any(above => above.from == from and heading == above.row)
-      } else {
-        heading == heading_over(written, each.lines_above)
-      }
-  }
-}
-
-spec fn are_placed(rows: [Row], written: [Row], sold_out: [SoldOut]) -> Bool {
-  every at, row in rows {
-    row.kind != :dish or is_placed(row, heading_over(rows, at), written, sold_out)
-  }
-}
-
-fn interleave(written: [Row], take sold_out: List<SoldOut>) -> List<Row> {
-  require written.all(row => not row.is_sold_out()), sold_out.all(dish => dish.row.is_sold_out())
-  proved require sold_out.all(
-    dish => dish.row.kind == :dish and dish.section is none and dish.lines_above <= written.size
-  )
-  claim are_placed(result, written, old sold_out)
-  claim rows_on_sale(result) == written
-  claim result.size == written.size + (old sold_out).size
-  claim every dish in old sold_out { result.has(dish.row) }
-  claim every row in result {
-    written.has(row) or (old sold_out).any(dish => dish.row == row)
-  }
-
-  claim is_permutation(result, written + (old sold_out).map(dish => dish.row))
-
-  proof on_sale_is_placed(written, sold_out)
-  var rows = copy written
-  sold_out.sort_by(dish => dish.lines_above)
-  for at, dish in reverse sold_out {
-    invariant is_permutation(rows, written + sold_out[at..].map(each => each.row))
-    invariant rows_on_sale(rows) == written
-    invariant are_placed(rows, written, old sold_out) and written.size <= rows.size
-    invariant every each in sold_out[..at] {
-      every i in 0..each.lines_above { rows[i] == written[i] }
-    }
-
-    proof same_start_same_heading(rows, written, dish.lines_above)
-    prove (old sold_out).has(dish)
-    proof insertion_keeps_placed(rows, dish.lines_above, dish.row, written, old sold_out)
-    proof insertion_adds_row(rows, dish.lines_above, written, sold_out, at)
-    rows.insert(dish.lines_above, dish.row)
-  }
-
-  proof permutation_map(sold_out, old sold_out, dish => dish.row)
-  rows
-}
-
-// Any dish from `place` on has a heading between there and it.
-spec fn is_below_dishes(rows: [Row], place: Size) -> Bool {
-  every at in place..rows.size {
-    rows[at].kind != :dish or any above in place..at { rows[above].kind == :heading }
-  }
-}
-
-// The first position from `start` on at which a heading would have no dish under it.
-fn below_dishes(rows: [Row], start: Size) -> Size {
-  claim is_below_dishes(rows, result)
-
-  var place = start
-  for at in start..rows.size {
-    if rows[at].kind == :heading { break }
-    if rows[at].kind == :dish { place = at + 1 }
-  }
-
-  place
-}
-
-spec fn rows_in_sections(sold_out: [SoldOut]) -> [Row] {
-  sold_out.filter(each => each.section is not none).map(each => each.row)
-}
-
-// Adds each crossed-out heading with its dishes, to rows that have all the other dishes already.
-fn add_sections(edit rows: List<Row>, sold_out: [SoldOut], written: ProofOnly<[Row]>) {
-  proved require sold_out.all(each => each.row.is_sold_out()) and are_grouped(sold_out)
-  proved require are_placed(rows, written, sold_out) and has_no_bare_heading(rows)
-  claim rows_on_sale(rows) == rows_on_sale(old rows)
-  claim is_permutation(rows, old rows + rows_in_sections(sold_out))
-  claim are_placed(rows, written, sold_out) and has_no_bare_heading(rows)
-
-  var place: Size = 0, added: Size = 0
-  for done, each in sold_out {
-    invariant rows_on_sale(rows) == rows_on_sale(old rows)
-    invariant is_permutation(rows, old rows + rows_in_sections(sold_out[..done]))
-
-    // Every dish so far is under the right heading, and `place` is under the latest one.
-    invariant has_added(rows, place, written, sold_out, done)
-
-    if each.section is none { continue }
-
-    spec last_place = place
-    if each.row.kind == :heading {
-      loose = sold_out.count(dish => dish.section is none and dish.lines_above < each.lines_above)
-      place = below_dishes(rows, max(place, each.lines_above + loose + added))
-    }
-
-    spec all_added = old rows + rows_in_sections(sold_out[..done])
-    prove old rows + rows_in_sections(sold_out[..done + 1]) == all_added + [each.row]
-    spec before = rows
-    rows.insert(place, each.row)
-    proof insertion_keeps_added(before, last_place, place, written, sold_out, done)
-    prove is_permutation(rows, all_added + [each.row])
-    place += 1
-    added += 1
-  }
-}
-
-// Puts all that's crossed out among the rows that are on sale.
-fn arrange(written: [Row], sold_out: [SoldOut]) -> List<Row> {
-  proved require written.all(row => not row.is_sold_out()) and are_grouped(sold_out)
-  proved require every each in sold_out {
-    each.row.is_sold_out() and (each.section is not none or each.lines_above <= written.size)
-  }
-
-  claim rows_on_sale(result) == written
-  claim result.size == written.size + sold_out.size
-  claim every each in sold_out { result.has(each.row) }
-  claim every row in result { written.has(row) or sold_out.any(each => each.row == row) }
-  claim is_permutation(result, written + sold_out.map(each => each.row))
-  claim are_placed(result, written, sold_out) and has_no_bare_heading(result)
-
-  spec loose = sold_out.filter(dish => dish.section is none)
-  var rows = interleave(written, sold_out.filter(dish => dish.section is none))
-  proof placed_among_more(rows, written, loose, sold_out)
-  add_sections(edit rows, sold_out, proof_only(written))
-
-  spec sections = sold_out.filter(each => each.section is not none)
-  proof permutation_partition(
-    sold_out,
-    dish => dish.section is none,
-    each => each.section is not none,
-  )
-  proof permutation_map(loose + sections, sold_out, each => each.row)
-  rows
-}
-
-// Whether `heading` is the one that the dish at `from` had: crossed out if no line has taken over
-// its row, and otherwise as that line words it.
-spec fn is_own_heading(
-  heading: Row?,
-  rows: [Row],
-  lines: [Line],
-  origins: [Size?],
-  from: Int,
-  version: Int,
-) -> Bool {
-  if not 0 <= from <= rows.size { return false }
-  had = last_heading(rows[..from]) else return true
-  now = heading else return false
-  if not origins.has(had) { return is_crossed_out(now, rows[had], version) }
-  any to, line in lines {
-    origins.get(to) is some(some(used)) and used == had and says(now, line)
-  }
 }
 
 // The board after it has been changed to say `lines`. Each version needs a higher number than the

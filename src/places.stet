@@ -1,0 +1,128 @@
+// Finds where each old row stood, among the lines of the new version.
+part of board
+
+// For lining up the old rows with the new lines. A new heading stands in for one that's gone.
+type Landmark = row(Size) | replaced_heading | new_line
+
+// The positions of the lines from `start` up to the next heading, as a start and an end.
+fn section_from(lines: [Line], start: Size) -> (Size, Size) {
+  claim result.0 == start and start <= result.1 <= lines.size
+  claim every at in start..result.1 { lines[at].kind != :heading }
+  claim result.1 == lines.size or lines[result.1].kind == :heading
+
+  size = lines[start..].find_where(line => line.kind == :heading) else return (start, lines.size)
+  (start, start + size)
+}
+
+// For each row, the position of its line, if it has one.
+fn destinations_of(rows: [Row], origins: Origins) -> List<Size?> {
+  claim result.size == rows.size
+  claim every from, destination in result {
+    if destination is some(to) {
+      to < origins.size and origins[to] == from
+    } else {
+      not origins.has(from)
+    }
+  }
+
+  var destinations = List<Size?>.filled(rows.size, none)
+  for to, origin in origins {
+    if origin is some(from) { destinations[from] = to }
+  }
+
+  destinations
+}
+
+// Each line is matched with a row of its own kind, if any.
+spec fn are_origins(origins: [Size?], rows: [Row], lines: [Line]) -> Bool {
+  origins.size == lines.size and uses_rows_once(origins) and every to, origin in origins {
+    if origin is some(from) { from < rows.size and rows[from].kind == lines[to].kind }
+  }
+}
+
+// If the heading above the row at `from` is still there, a row with `place` lines above it is under
+// that heading.
+spec fn is_in_section(rows: [Row], lines: [Line], origins: [Size?], from: Int, place: Int) -> Bool {
+  0 <= from <= rows.size and 0 <= place <= lines.size and every to, origin in origins {
+    if origin is some(heading) and last_heading(rows[..from]) == heading {
+      to < place and every at in to + 1..place { lines[at].kind != :heading }
+    }
+  }
+}
+
+// For each row, how many of the new lines would be above it if it stayed among its neighbors. A
+// sold-out dish never follows them out of its section, unless it has no heading.
+fn places_among(rows: [Row], lines: [Line], origins: Origins) -> List<Size> {
+  proved require are_origins(origins, rows, lines)
+  claim result.size == rows.size
+  claim every from, place in result { is_in_section(rows, lines, origins, from, place) }
+
+  destinations = destinations_of(rows, origins)
+  after: List<Landmark> = List.filled_by(lines.size, to => {
+    if origins[to] is some(from) { return :row(from) }
+    if lines[to].kind == :heading { :replaced_heading } else { :new_line }
+  })
+
+  before: List<Landmark> = List.filled_by(rows.size, from => {
+    is_replaced = rows[from].kind == :heading and destinations[from] is none
+    if is_replaced and not rows[from].is_sold_out() { :replaced_heading } else { :row(from) }
+  })
+
+  in_order = Map.of_pairs(sequences.in_common(before, after))
+
+  anywhere = (0, lines.size)
+  var section = if lines.first()?.kind == :heading { anywhere } else { section_from(lines, 0) }
+  var places = List<Size>(), place: Size = 0
+  for from, row in rows {
+    invariant places.size == from and place <= lines.size and section.1 <= lines.size
+    invariant if last_heading(rows[..from]) is some(heading) and destinations[heading] is some(to) {
+      section.0 == to + 1
+        and section.0 <= place <= section.1
+        and (every at in section.0..section.1 { lines[at].kind != :heading })
+        and (section.1 == lines.size or lines[section.1].kind == :heading)
+    }
+
+    places.push(place)
+    if row.kind == :heading {
+      section = if destinations[from] is some(to) { section_from(lines, to + 1) } else { anywhere }
+    }
+
+    if destinations[from] is some(to) and (row.kind == :heading or to == place) {
+      place = to + 1
+    } else if in_order.get(from) is some(to) and section.0 <= to < section.1 {
+      place = to + 1
+    }
+  }
+
+  places
+}
+
+// The headings that don't move past others, as their old and new positions.
+fn headings_in_order(lines: [Line], origins: Origins) -> List<(Size, Size)> {
+  var kept = List<(Size, Size)>()
+  for to, origin in origins {
+    if origin is some(from) and lines[to].kind == :heading { kept.push((from, to)) }
+  }
+
+  sequences.in_common(kept.sorted(), kept).map(pair => kept[pair.1])
+}
+
+// For each row, how many of the new lines would be above a section that stayed there. It only goes
+// below a new heading to stay below a line whose own heading has gone.
+fn places_of_sections(rows: [Row], lines: [Line], origins: Origins) -> List<Size> {
+  destinations = destinations_of(rows, origins)
+  in_order = headings_in_order(lines, origins)
+  var places = List<Size>(), place: Size = 0, passed: Size = 0
+  var is_replaced = lines.first()?.kind == :heading
+  for from, row in rows {
+    places.push(place)
+    if row.kind == :heading { is_replaced = destinations[from] is none }
+    to = destinations[from] else continue
+    next = in_order.get(passed) else (rows.size, lines.size)
+    end = if is_replaced { next.1 } else { section_from(lines, place).1 }
+    if next.0 == from { passed += 1 }
+    if next.0 == from or place <= to < end { place = to + 1 }
+  }
+
+  places
+}
