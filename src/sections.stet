@@ -58,8 +58,9 @@ pub fn with_new_headings(rows: [Row], lines: [Line]) -> List<Line> {
 
   said = rows.map(row => row.line())
   added = headings_not_in(said, lines)
+  new_names = Set.of(added.map(line => name_keys(line)))
   may_change = rows.filter(row => {
-    not row.is_sold_out() or added.any(new => name_keys(new) == name_keys(row.line()))
+    row.kind == :heading and (not row.is_sold_out() or new_names.has(name_keys(row.line())))
   })
 
   gone = headings_not_in(lines, may_change.map(row => row.line()))

@@ -38,3 +38,12 @@ awk 'BEGIN {
   }
 }' | "$PROGRAM" -o board.svg
 expect_words $((1 + 3 * 2000))
+
+# 1,000 sections, of which every other one goes and comes back twice. Nothing is written again.
+awk 'BEGIN {
+  for (v = 0; v < 5; v++) {
+    printf "@ %d:00\n", v
+    for (s = 0; s < 1000; s += 1 + v % 2) printf "# Section%d\nLatte 3\n", s
+  }
+}' | "$PROGRAM" --shape 1:10 -o board.svg
+expect_words $((1000 * 3))
