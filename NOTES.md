@@ -1,39 +1,45 @@
 # Notes
 
 ## Open questions about the spec
-- **Does a sold-out dish that had no heading take on one that's later written above it?** Here it
-  keeps its place by its neighbors, which can be under a new heading. From then on it's that
-  heading's dish, so if that goes, it stays crossed out above the dish. The alternative is to wipe
-  the heading, and let the dish move under the next.
+- **Should `--boards` refuse a `--from` with no date, on a menu of several days?** Here it doesn't,
+  since `--from` isn't to change what it prints. The picture and `--plan` still refuse it.
 
 ## Rules that must always hold
-1. After each change, the words that aren't crossed out read exactly as that version does.
-2. A dish that hasn't changed is never erased and rewritten, even if it moves.
-3. Nothing is written over other words, slides through them or is left off the edge of the board.
+1. After each change, the words that aren't crossed out read exactly as that version does, left
+   column first.
+2. A dish that hasn't changed is never erased and rewritten, even if it moves or changes column.
+3. No word touches another, or the line between the columns, even while it slides. None is left off
+   the edge of the board.
 4. A sold-out dish stays on the board, crossed out, until its space is needed.
 5. After each change, the board holds still for long enough to read it.
 6. A dish whose prices alone change keeps its name as written, and is never shown as sold out.
 7. A sold-out dish that had a heading is only ever shown under that heading, or its rewording.
 8. No dish on sale is under a crossed-out heading, and no crossed-out heading is left without a
    dish. Like rule 7, this is about the board between changes, and not while rows are on the move.
+9. Between changes, a dish's rows are together, in order, in one column. It's never split up, or left
+   without one of its rows.
 
 ## Other rules
 - Any dish that a version leaves out counts as sold out.
-- A crossed-out dish's space is needed only when the board has no free row left. Until then the
+- A crossed-out dish's space is needed only when its column can't hold all its rows. Until then the
   other lines slide to make room. A crossed-out heading takes a row too.
 - A similar line is the same dish when more than half of the words in the longer name are in both.
   So "Ham and egg pie" to "Leek and egg pie" crosses out only "Ham", while "Leek soup" to "Pea soup"
   crosses out the whole dish.
 - The changes normally play one after another, and `--from` makes each wait for its time.
-- The board is one column. Its writing is sized so that every version fits, and lines never wrap.
-- A full board wipes the dish that sold out first, or the lowest of those. A dish that's dropped when
-  there's no room for it is wiped without being crossed out.
+- The writing is as large as will fit the longest row, with room for an old price, and the tallest
+  column of any version, with `--spare` rows more. Both columns have equally many rows, five at least.
+- A full column wipes its own sold-out dishes, whole, until the rest fit, which may leave rows free.
+  It takes the one that sold out first, or the lowest of those on the board before, where the right
+  column counts as below the left. A dish that's dropped when there's no room for it is wiped without
+  being crossed out.
 - A heading that goes stays, crossed out, for as long as a sold-out dish is under it. It's wiped
   with its last dish, which may leave a row free, or when that dish goes back on sale elsewhere.
 - A crossed-out heading and its dishes stay together, in order, where they stood, above any new
   heading that takes their place. If other dishes would then be under it, it goes below the last of
   those. Neighboring sections that go together stay together, unless a line between them stays.
-- A sold-out dish that has no heading stays beside its old neighbors.
+- A sold-out dish that has no heading stays beside its old neighbors. If a heading is later written
+  above it, it's that heading's dish from then on.
 - A sold-out dish or a crossed-out heading that returns under the same name is uncrossed, and not
   rewritten. The heading's sold-out dishes are its own again. A name that only resembles it is new.
 - A line is first taken for a dish with its exact name under its own heading: one on sale before a
@@ -53,7 +59,8 @@
   order in the name is wiped and rewritten.
 - A heading that's reworded and keeps a word is the same heading, and isn't crossed out. The words
   that it loses are wiped.
-- A dish that has to pass others slides out at the right, and back in at its new row.
+- A row that has to pass others, or changes column, slides out at the side, and back in at its new
+  place. That's at the right, except in the left of two columns.
 - A price is digits with `. , / +`, a currency sign or a final `p`, as in `3.00 / 3.50` or `80p`.
   Prices side by side count as one price of several words. Any other form is part of the name, so
   rule 6 doesn't cover it.
@@ -72,3 +79,30 @@
 - The same menu and options always give the same picture.
 - `-o` never replaces the menu's file or an exact copy of it, even if the menu is piped in. It can't
   tell if the pipe has changed the text.
+
+### Columns
+- A line with only `|` ends a version's left column. Blank lines beside it are dropped, either column
+  may be empty, and a second `|` in a version is a mistake.
+- If any version has a `|`, the board has two equally wide columns throughout, with a chalk line
+  between them. A version without one is all on the left.
+- A heading covers only its own column, and is centered in it. Prices end at their column's edge.
+- Dishes and headings are recognized across both columns. Among namesakes, the `|` counts as one of
+  the lines around them.
+- A sold-out dish goes wherever its heading goes. If that's crossed out, or it has none, it stays in
+  its column, and lines that come from the other column count as new ones when it's placed.
+
+### Wrapping
+- `--wrap N`, from 10 to 200, breaks a dish's name at spaces. Each row takes as many words as fit in
+  N characters, counting the spaces between them, and a longer word gets a row to itself. Later rows
+  are indented, which isn't counted. Headings never wrap.
+- The price goes on the last row, and isn't counted. A sold-out dish keeps its rows.
+- A word that's dropped from a name isn't counted. It stays crossed out on the row of the name's next
+  uncrossed word, or else the last. A row that's too wide loses its old price, and then all its
+  dropped words.
+- The words that a reworded name keeps are kept when they change row. The rows that part with words
+  or join others slide out at the side, and come back in their new arrangement.
+
+### Proofreading
+- `--boards` prints the board after every version, whatever `--from` says. It can't go with `--plan`.
+- `--plan` treats each row of a dish by itself. Within each kind of step the left column comes first,
+  and a row that slides on counts as in the column that it enters.
