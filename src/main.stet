@@ -6,6 +6,7 @@ import ./clock { ClockTime }
 import ./film
 import ./layout { Shape }
 import ./menu
+import ./proofreading
 import ./svg
 
 type Pause = Duration where 0s <= it <= 24h, "can be 24h at most"
@@ -16,11 +17,12 @@ data Options {
   file: cli.File?,  // the menu's versions, or else standard input
   out: cli.File?,  // where to save the result, or else standard output
   plan: Bool,  // list the steps in words, in place of the SVG
+  boards: Bool,  // print the board after each version, in place of the SVG
   from: ClockTime?,  // run in real time, on a screen that opens the picture at this time
   shape: Shape = Shape { across: 16, down: 9 },  // the screen's proportions
   spare: SpareRows = 2,  // the least extra rows, for sold-out dishes
   pause: Pause = 3s,  // the pause after each change, besides the time to read its words
-}
+} where not (plan and boards), "--plan and --boards can't be used together"
 
 Options is cli.Cli {
   file as "MENU",
@@ -72,7 +74,7 @@ fn check_output_is_not_input(out: cli.File, input: [u8]) {
 fn run(options: Options) {
   input = read_menu(options.file)
   versions = parse_menu(input)
-  if options.from is some(from) { check_day_is_known(from, versions) }
+  if options.from is some(from) and not options.boards { check_day_is_known(from, versions) }
   if options.out is some(out) { check_output_is_not_input(out, input) }
 
   settings = film.Settings {
@@ -82,8 +84,13 @@ fn run(options: Options) {
     opens_at: options.from,
   }
 
-  made = film.make(versions, settings)
-  output = if options.plan { made.plan() } else { svg.draw(made) }
+  output = if options.boards {
+    proofreading.boards(versions, settings)
+  } else {
+    made = film.make(versions, settings)
+    if options.plan { made.plan() } else { svg.draw(made) }
+  }
+
   io.save_or_print(options.out?.path(), add => add(output)) catch e { fail cannot_write(e) }
 }
 

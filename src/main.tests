@@ -206,6 +206,49 @@ test "a full board wipes a crossed-out heading with its last dish" with scenario
   with_tool(() => { expect afternoon_steps(input, "--spare 0") == plan })
 }
 
+// What --boards prints.
+fn boards_of(input: Str, options: Str = "") -> Text {
+  ran = run_command("--boards {options}", input)
+  expect ran.exit_code == 0 and ran.stderr == ""
+  ran.stdout
+}
+
+test "--boards prints every version's board, whatever --from says" with scenarios {
+  input = "@ 8:00\n# Hot\nTea  £2\n\n# Iced\nMocha £4\n@ 9:00\n# Hot\nTea £3\n\n@ 10:00"
+  boards = """
+    @ 08:00
+    # Hot
+    Tea £2
+
+    # Iced
+    Mocha £4
+    @ 09:00
+    # Hot
+    Tea ~£2~ £3
+    # ~Iced~
+    ~Mocha~ ~£4~
+    @ 10:00
+    # ~Hot~
+    ~Tea~ ~£2~ ~£3~
+    # ~Iced~
+    ~Mocha~ ~£4~
+
+    """
+  with_tool(() => {
+    expect boards_of(input, each("", "--from 9:30", "--from 23:00")) == boards
+    expect boards_of(two_days, "--from 9:00")
+      == "@ 2027-01-07 08:00\nSoup £4\n@ 2027-01-08 08:00\n~Soup~ ~£4~\nPie £5\n"
+  })
+}
+
+test "--boards can't go with --plan" with scenarios {
+  with_tool(() => {
+    ran = run_command("menu --boards --plan")
+    expect ran.exit_code == 2 and ran.stdout == ""
+    expect ran.stderr.contains("--plan and --boards can't be used together")
+  })
+}
+
 test "the picture is the same whether it's printed or saved" with scenarios {
   with_tool(() => {
     printed = run_command("menu").stdout

@@ -1,0 +1,26 @@
+// Prints the board after each version as text, so that the owner can check it.
+import ./board { Board }
+import ./film { Settings }
+import ./layout
+import ./menu { Version }
+import ./row { Row }
+
+fn row_text(row: Row) -> Text {
+  words = (row.name + row.price).map(word => {
+    if word.is_replaced or row.is_sold_out() { "~{word.text}~" } else { word.text }
+  })
+
+  "{if row.kind == :heading { "# " } else { "" }}{words.join(" ")}\n"
+}
+
+pub fn boards(versions: [Version], settings: Settings) -> Text {
+  space = layout.fit(versions, settings.shape, settings.spare_rows).space
+  var board = Board {}, text = ""
+  for number, version in versions {
+    board = board.changed_to(version.lines, number, space)
+    text.add("@ {version.time}\n")
+    for row in board.rows { text.add(row_text(row)) }
+  }
+
+  text
+}
