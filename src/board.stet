@@ -6,9 +6,10 @@ import ./menu { Line }
 import ./resemblance { is_alike, is_repriced, is_same_dish }
 import ./row { Row, Source, are_distinct, current_words, is_among, is_new, share_no_id }
 import ./sequences
+import ./wrapping { Wrap }
 
 // The room that there is to write in.
-pub data Space { rows: Size, width: Size }
+pub data Space { rows: Size, width: Size, wrap: Wrap? = none }
 
 // The rows run down from the top, with no free row between them.
 pub data Board { rows: List<Row> = [] }
@@ -61,6 +62,7 @@ spec fn is_crossed_out(row: Row, dish: Row, version: Int) -> Bool {
     and row.kind == dish.kind
     and row.name == dish.name
     and row.price == dish.price
+    and row.breaks == dish.breaks
 }
 
 // Whether the row at `from` is a dish that no line is matched with.
@@ -220,7 +222,7 @@ fn wiping_order(each: SoldOut) -> (Bool, Int, Int) {
   (each.row.kind == :heading, since, -each.from)
 }
 
-// Wipes dishes until the rest fit, and a heading along with its last dish.
+// Wipes whole dishes until the rest fit, and a heading along with its last dish.
 fn make_room(edit sold_out: List<SoldOut>, free_rows: Size) {
   proved require are_grouped(sold_out)
   claim are_grouped(sold_out)
@@ -239,7 +241,7 @@ fn make_room(edit sold_out: List<SoldOut>, free_rows: Size) {
     }
   }
 
-  while sold_out.size > free_rows {
+  while sold_out.sum(each => each.row.height()) > free_rows {
     at = sold_out.find_min_by(each => wiping_order(each)) else panic("there's a dish left")
     section = sold_out.remove(at).section else continue
     if sold_out[at - 1].row.kind == :heading and sold_out.get(at)?.section != section {
@@ -256,7 +258,7 @@ spec fn is_made_from(row: Row, rows: [Row], origin: Size?, source: Source) -> Bo
   }
 }
 
-fn rows_for(rows: [Row], lines: [Line], origins: Origins, version: Int, width: Size) -> List<Row> {
+fn rows_for(rows: [Row], lines: [Line], origins: Origins, version: Int, space: Space) -> List<Row> {
   proved require origins.size == lines.size
   proved require has_distinct_words(rows) and is_written_before(rows, version)
   claim result.size == lines.size
@@ -279,8 +281,8 @@ fn rows_for(rows: [Row], lines: [Line], origins: Origins, version: Int, width: S
   for to, line in lines {
     source = Source { version, line: to }
     written.push(match origins[to] {
-      some(from) => rows[from].revised(line, source, width)
-      none => Row.fresh(line, source)
+      some(from) => rows[from].revised(line, source, space.width, space.wrap)
+      none => Row.fresh(line, source, space.wrap)
     })
   }
 
@@ -288,9 +290,8 @@ fn rows_for(rows: [Row], lines: [Line], origins: Origins, version: Int, width: S
 }
 
 // The board after it has been changed to say `lines`. Each version needs a higher number than the
-// one before.
+// one before, and has to fit in the space.
 pub fn Board.changed_to(self, lines: [Line], version: Int, space: Space) -> Board {
-  require lines.size <= space.rows
   proved require has_distinct_words(@rows) and is_written_before(@rows, version)
   claim result.reading() == lines
   claim has_distinct_words(result.rows)
@@ -382,8 +383,9 @@ pub fn Board.changed_to(self, lines: [Line], version: Int, space: Space) -> Boar
     }
   }
 
+  rows = rows_for(@rows, lines, origins, version, space)
   var sold_out = sold_out_rows(@rows, lines, origins, version)
-  make_room(edit sold_out, space.rows - lines.size)
+  make_room(edit sold_out, space.rows - rows.sum(row => row.height()))
 
   // Each dish that stays is later in the order of wiping than any that went.
   prove every from, dish in @rows {
@@ -396,7 +398,6 @@ pub fn Board.changed_to(self, lines: [Line], version: Int, space: Space) -> Boar
     }
   }
 
-  rows = rows_for(@rows, lines, origins, version, space.width)
   prove has_distinct_words(rows)
   prove has_distinct_words(sold_out.map(dish => dish.row)) by {
     crossing_keeps_distinct(@rows, sold_out, version)

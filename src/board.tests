@@ -2,11 +2,11 @@ import ./menu
 
 // The board after each of the versions in turn. Lines are separated by commas, and one that's
 // crossed out starts with ~.
-fn after(versions: [Str], rows: Size = 9) -> Text {
+fn after(versions: [Str], rows: Size = 9, wrap: Wrap? = none) -> Text {
   var board = Board {}
   for version, text in versions {
     lines = text.split(',').map(line => menu.parse_line(line))
-    board = board.changed_to(lines, version, Space { rows, width: 100_000 })
+    board = board.changed_to(lines, version, Space { rows, width: 100_000, wrap })
     expect board.reading() == lines
   }
 
@@ -29,6 +29,14 @@ test "when the board is full, the dish that sold out first is wiped" {
   expect after(["A,B,C", "A,C", "C", "C,D"], rows: 3) == "~A,C,D"
   expect after(["A,B,C", "C,D"], rows: 3) == "~A,C,D"
   expect after(["A,B", "C,D"], rows: 2) == "C,D"
+}
+
+test "a full board wipes a wrapped dish whole, even if that leaves rows free" {
+  tall = "Roast tomato soup with rye"
+  expect after(["{tall},A", "A,B"], rows: 5, wrap: 12) == "~{tall},A,B"
+  expect after(["{tall},A", "A,B"], rows: 4, wrap: 12) == "A,B"
+  expect after(["{tall},A", "{tall}", "B,C"], rows: 4, wrap: 12) == "B,C"
+  expect after(["A,B", tall], rows: 4, wrap: 12) == "~A,{tall}"
 }
 
 test "a dish that's back on sale takes its crossed-out row" {

@@ -1,8 +1,9 @@
 // Sizes the board to suit the menu, and gives each word its place.
 import ./board { Board, Space, has_distinct_words }
 import ./lettering { row_height }
-import ./menu { Line, Version }
-import ./row { Row, Source, Word, WordId, total_width }
+import ./menu { Version }
+import ./row { Part, Row, Source, Word, WordId, total_width }
+import ./wrapping { Wrap }
 
 type Side = Int where 1 <= it <= 100_000
 
@@ -34,21 +35,20 @@ pub data Layout { width: Int, height: Int, left: Int, top: Int, space: Space }
 const least_rows = 5
 const least_width = 3000
 
-// The longest line gets this much more, which is enough for a crossed-out price.
+// The longest row gets this much more, which is enough for a crossed-out price.
 const spare_width = 1000
 
 // The margin on each side is one of this many parts of the picture's shorter side.
 const margin_parts = 10
 
-fn line_width(line: Line) -> Int { Row.fresh(line, Source { version: 0, line: 0 }).width() }
-
 // The smallest picture of this shape that holds every version, with rows to spare for sold-out
 // dishes.
-pub fn fit(versions: [Version], shape: Shape, spare_rows: Size) -> Layout {
+pub fn fit(versions: [Version], shape: Shape, spare_rows: Size, wrap: Wrap? = none) -> Layout {
   var rows = least_rows, widest = least_width
   for version in versions {
-    rows = max(rows, version.lines.size + spare_rows)
-    for line in version.lines { widest = max(widest, line_width(line) + spare_width) }
+    written = version.lines.map(line => Row.fresh(line, Source { version: 0, line: 0 }, wrap))
+    rows = max(rows, written.sum(row => row.height()) + spare_rows)
+    for row in written { widest = max(widest, row.width() + spare_width) }
   }
 
   // The margin sets the size of everything else, so find the least one that leaves enough inside.
@@ -66,6 +66,7 @@ pub fn fit(versions: [Version], shape: Shape, spare_rows: Size) -> Layout {
   space = Space {
     rows: (height - 2 * margin) / row_height,
     width: min(width - 2 * margin, widest * 9 / 8),
+    wrap,
   }
 
   left = (width - space.width) / 2
@@ -150,17 +151,30 @@ fn place_words(words: [Word], row: Row, row_number: Size, start: Int) -> List<Ma
 }
 
 // A heading is centered. A dish starts at the left, and its price ends at the right.
-fn place_row(row: Row, row_number: Size, width: Size) -> List<Mark> {
-  require row.width() <= width
-  claim looks(result) == looks_of(row.name + row.price, row)
+fn place_part(part: Part, row: Row, row_number: Size, width: Size) -> List<Mark> {
+  require part.width() <= width
+  claim looks(result) == looks_of(part.name + part.price, row)
   claim are_apart(result)
   claim every mark in result { mark.row == row_number and 0 <= mark.x <= width - mark.width }
+
+  indent = if row.kind == :heading { (width - part.width()) / 2 } else { part.indent }
+  place_words(part.name, row, row_number, indent)
+    + place_words(part.price, row, row_number, width - total_width(part.price))
+}
+
+fn place_row(row: Row, top: Size, width: Size) -> List<Mark> {
+  claim looks(result) == looks_of(row.name + row.price, row)
+  claim are_apart(result)
+  claim every mark in result {
+    top <= mark.row < top + row.height() and 0 <= mark.x <= width - mark.width
+  }
+
   claim result.all(mark => is_mark_of(mark, row))
   claim result.map(mark => mark.id) == row.words().map(word => word.id)
 
-  indent = if row.kind == :heading { (width - row.width()) / 2 } else { 0 }
-  place_words(row.name, row, row_number, indent)
-    + place_words(row.price, row, row_number, width - total_width(row.price))
+  var marks = List<Mark>()
+  for at, part in row.parts() { marks.append(place_part(part, row, top + at, width)) }
+  marks
 }
 
 // All the words on the board, in reading order. Every row has to fit in `width`.
@@ -174,11 +188,12 @@ pub fn place(board: Board, width: Size) -> List<Mark> {
 
   claim are_marks_of(result, board.rows)
 
-  var marks = List<Mark>()
+  var marks = List<Mark>(), top: Size = 0
   for row_number, row in board.rows {
     invariant are_marks_of(marks, board.rows[..row_number])
 
-    marks.append(place_row(row, row_number, width))
+    marks.append(place_row(row, top, width))
+    top += row.height()
   }
 
   marks

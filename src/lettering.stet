@@ -7,6 +7,9 @@ pub const row_height = 420
 // The least room between a dish and its price.
 pub const price_gap = 200
 
+// How far a dish's later rows are indented.
+pub const indent = 300
+
 // The picture's units in one of the font's.
 pub fn scale(kind: Kind) -> F64 {
   if kind == :heading { 11.5 } else { 10.5 }

@@ -3,6 +3,7 @@ import unicode
 import ./lettering
 import ./menu { Kind, Line, has_digit }
 import ./sequences
+import ./wrapping { Wrap, breaks_in }
 
 // A line's place in the owner's file.
 pub data Source { version: Int, line: Int }
@@ -13,10 +14,12 @@ pub data WordId { source: Source, is_price: Bool, position: Int }
 // A word that was replaced is still on the board, but crossed out.
 pub data Word { id: WordId, text: Text, width: Size, is_replaced: Bool = false }
 
+// A dish that wraps is still one Row, so nothing can come between its parts or take one away.
 pub data Row {
   kind: Kind,
   name: List<Word> = [],
   price: List<Word> = [],
+  breaks: List<Size> = [],   // how many uncrossed words of the name come before each later part
   sold_out_in: Int? = none,  // the version that dropped this dish or heading
 }
 
@@ -56,9 +59,41 @@ pub fn Row.is_sold_out(self) -> Bool { @sold_out_in is not none }
 
 pub fn total_width(words: [Word]) -> Int { words.sum(word => word.width) }
 
-pub fn Row.width(self) -> Int {
+// How many of the board's rows it takes.
+pub fn Row.height(self) -> Int { @breaks.size + 1 }
+
+// The words that share one of the board's rows.
+pub data Part { indent: Size, name: [Word], price: [Word] }
+
+pub fn Part.width(self) -> Int {
   gap = if @price.is_empty() { 0 } else { lettering.price_gap }
-  total_width(@name) + gap + total_width(@price)
+  @indent + total_width(@name) + gap + total_width(@price)
+}
+
+// From the top down. A word that was dropped from the name goes with the next one that wasn't.
+pub fn Row.parts(self) -> List<Part> {
+  claim result.size == @height()
+  claim result.flat_map(part => part.name + part.price) == @name + @price
+
+  var parts = List<Part>(), indent: Size = 0, start: Size = 0, end: Size = 0, uncrossed = 0
+  for wanted in @breaks {
+    while uncrossed < wanted {
+      if not @name[end].is_replaced { uncrossed += 1 }
+      end += 1
+    }
+
+    parts.push(Part { indent, name: @name[start..end], price: [] })
+    indent = lettering.indent
+    start = end
+  }
+
+  parts.push(Part { indent, name: @name[start..], price: @price })
+  parts
+}
+
+// The width of its widest part.
+pub fn Row.width(self) -> Int {
+  @parts().map(part => part.width()).max() else panic("a row has a part")
 }
 
 // What two spellings of one word have in common, such as "Soup," and "soup".
@@ -84,7 +119,7 @@ fn fresh_words(texts: [Text], kind: Kind, source: Source, is_price: Bool) -> Lis
 }
 
 // A row in which every word is newly written.
-pub fn Row.fresh(line: Line, source: Source) -> Row {
+pub fn Row.fresh(line: Line, source: Source, wrap: Wrap? = none) -> Row {
   claim result.line() == line and not result.is_sold_out()
   claim are_distinct(result.words()) and result.words().all(word => is_new(word, source))
 
@@ -92,6 +127,7 @@ pub fn Row.fresh(line: Line, source: Source) -> Row {
     kind: line.kind,
     name: fresh_words(line.name, line.kind, source, is_price: false),
     price: fresh_words(line.price, line.kind, source, is_price: true),
+    breaks: breaks_in(line, wrap),
   }
 }
 
@@ -167,9 +203,17 @@ fn revise_words(written: [Word], wanted: [Word]) -> List<Word> {
   words
 }
 
+// The words of the name that are in a part that's wider than `max_width`.
+fn Row.crowded_words(self, max_width: Int) -> Set<WordId> {
+  crowded = @parts().filter(part => part.width() > max_width)
+  Set.of(crowded.flat_map(part => part.name.map(word => word.id)))
+}
+
+fn Row.is_price_crowded(self, max_width: Int) -> Bool { @parts()[@breaks.size].width() > max_width }
+
 // Changes the row to say `line`, and puts it back on sale. Crossed-out words are wiped if they
-// would make it wider than `max_width`, or if they're in a heading.
-pub fn Row.revised(self, line: Line, source: Source, max_width: Int) -> Row {
+// would make their part wider than `max_width`, or if they're in a heading.
+pub fn Row.revised(self, line: Line, source: Source, max_width: Int, wrap: Wrap? = none) -> Row {
   claim result.line() == line and not result.is_sold_out()
   claim if @line() == line { result.name == @name and result.price == @price }
   claim if @line().name == line.name { current_words(result.name) == current_words(@name) }
@@ -180,11 +224,12 @@ pub fn Row.revised(self, line: Line, source: Source, max_width: Int) -> Row {
 
   if @line() == line { return Row { ..self, sold_out_in: none } }
 
-  fresh = Row.fresh(line, source)
+  fresh = Row.fresh(line, source, wrap)
   var row = Row {
     kind: line.kind,
     name: revise_words(@name, fresh.name),
     price: revise_words(@price, fresh.price),
+    breaks: breaks_in(line, wrap),
   }
 
   spec was_distinct = are_distinct(@words()) and @words().all(word => word.id.source != source)
@@ -197,10 +242,11 @@ pub fn Row.revised(self, line: Line, source: Source, max_width: Int) -> Row {
     are_distinct(row.name) and are_distinct(row.price) and share_no_id(row.name, row.price)
   }
 
-  if row.width() > max_width { row.price.retain(word => not word.is_replaced) }
-  if row.width() > max_width or row.kind == :heading {
-    row.name.retain(word => not word.is_replaced)
-  }
+  if row.is_price_crowded(max_width) { row.price.retain(word => not word.is_replaced) }
+  crowded = row.crowded_words(max_width)
+  row.name.retain(
+    word => not word.is_replaced or not (line.kind == :heading or crowded.has(word.id))
+  )
 
   prove if was_distinct {
     are_distinct(row.name) and are_distinct(row.price) and share_no_id(row.name, row.price)

@@ -71,3 +71,38 @@ test "crossed-out words give way when the row is too wide, the price first" {
   expect history(texts, width_of("Leek Pea pie 5")) == "[Leek:0] Pea:1 pie:0 5:1"
   expect history(texts, width_of("Leek Pea pie 5") - 1) == "Pea:1 pie:0 5:1"
 }
+
+// Rewords a dish that wraps at 16 characters. Its parts are separated by slashes.
+fn wrapped(texts: [Str], max_width: Int = 100_000) -> Text {
+  var row = Row.fresh(menu.parse_line(texts[0]), Source { version: 0, line: 0 }, 16)
+  for version in 1..texts.size {
+    row = row.revised(menu.parse_line(texts[version]), Source { version, line: 0 }, max_width, 16)
+  }
+
+  row.parts()
+    .map(part => {
+      words = part.name + part.price
+      words.map(word => if word.is_replaced { "[{word.text}]" } else { word.text }).join(" ")
+    })
+    .join(" / ")
+}
+
+test "a dropped word isn't counted, and goes with the next word of the name, or else the last" {
+  first = "Leek and bean soup with rye 5"
+  expect wrapped([first]) == "Leek and bean / soup with rye 5"
+  expect wrapped([first, "Leek and bean stew with rye 6"])
+    == "Leek and bean / [soup] stew with rye [5] 6"
+  expect wrapped([first, "Leek and soup with rye 5"]) == "Leek and [bean] soup / with rye 5"
+  expect wrapped([first, "Leek and bean soup 5"]) == "Leek and bean / soup [with] [rye] 5"
+}
+
+test "crossed-out words only give way in a part that's too wide, the price first" {
+  texts = ["Leek and bean soup with rye 5", "Kale and bean stew with rye 6"]
+  last = lettering.indent + width_of("soup stew with rye 6")
+  expect wrapped(texts, last) == "[Leek] Kale and bean / [soup] stew with rye 6"
+  expect wrapped(texts, last - 1) == "[Leek] Kale and bean / stew with rye 6"
+
+  long_first = ["Watercress and pea soup 5", "Cauliflower and pea soup 6"]
+  expect wrapped(long_first, width_of("Watercress Cauliflower and") - 1)
+    == "Cauliflower and / pea soup [5] 6"
+}
