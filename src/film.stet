@@ -9,10 +9,12 @@ import ./playing { leads_to }
 import ./row { Row }
 import ./steps
 import ./timing { Scene }
+import ./wrapping { Wrap }
 
 pub data Settings {
   shape: Shape,
   spare_rows: Size,
+  wrap: Wrap? = none,
   least_pause: Duration,
   opens_at: ClockTime? = none,  // If this is given, each change waits for its own time.
 }
@@ -37,7 +39,6 @@ spec fn follows(before: Still, after: Still, lines: [Line], number: Size, space:
   opaque
   has_distinct_words(before.board.rows)
     and is_written_before(before.board.rows, number)
-    and lines.size <= space.rows
     and before.board.changed_to(lines, number, space) returns _
     and after.board == before.board.changed_to(lines, number, space)
     and layout.place(after.board, space.width) returns _
@@ -130,7 +131,7 @@ pub fn make(versions: [Version], settings: Settings) -> Film {
   claim result.plays_stills(settings.least_pause)
   claim result.is_on_time(versions, settings)
 
-  sizes = layout.fit(versions, settings.shape, settings.spare_rows)
+  sizes = layout.fit(versions, settings.shape, settings.spare_rows, settings.wrap)
   var film = Film { layout: sizes, opening: [], changes: [], is_preview: settings.opens_at is none }
   var board = Board {}, marks = List<Mark>(), free_at = 0s
   for number, version in versions {

@@ -8,6 +8,7 @@ import ./layout { Shape }
 import ./menu
 import ./proofreading
 import ./svg
+import ./wrapping { Wrap }
 
 type Pause = Duration where 0s <= it <= 24h, "can be 24h at most"
 type SpareRows = Int where 0 <= it <= 1000
@@ -21,6 +22,7 @@ data Options {
   from: ClockTime?,  // run in real time, on a screen that opens the picture at this time
   shape: Shape = Shape { across: 16, down: 9 },  // the screen's proportions
   spare: SpareRows = 2,  // the least extra rows, for sold-out dishes
+  wrap: Wrap?,  // break a dish's name into rows of at most this many characters
   pause: Pause = 3s,  // the pause after each change, besides the time to read its words
 } where not (plan and boards), "--plan and --boards can't be used together"
 
@@ -29,7 +31,8 @@ Options is cli.Cli {
   out as "-o --out",
   from as "--from TIME",
   shape as "--shape W:H",
-  spare as "--spare ROWS"
+  spare as "--spare ROWS",
+  wrap as "--wrap N"
 }
 
 // The ways that a run can fail. Each one holds the message for the user.
@@ -80,6 +83,7 @@ fn run(options: Options) {
   settings = film.Settings {
     shape: options.shape,
     spare_rows: options.spare,
+    wrap: options.wrap,
     least_pause: options.pause,
     opens_at: options.from,
   }

@@ -3,18 +3,21 @@ import ./board { Board }
 import ./film { Settings }
 import ./layout
 import ./menu { Version }
-import ./row { Row }
+import ./row { Part, Row }
 
-fn row_text(row: Row) -> Text {
-  words = (row.name + row.price).map(word => {
+fn part_text(part: Part, row: Row) -> Text {
+  start = if row.kind == :heading { "# " } else if part.indent > 0 { "  " } else { "" }
+  words = (part.name + part.price).map(word => {
     if word.is_replaced or row.is_sold_out() { "~{word.text}~" } else { word.text }
   })
 
-  "{if row.kind == :heading { "# " } else { "" }}{words.join(" ")}\n"
+  "{start}{words.join(" ")}\n"
 }
 
+fn row_text(row: Row) -> Text { row.parts().map(part => part_text(part, row)).join("") }
+
 pub fn boards(versions: [Version], settings: Settings) -> Text {
-  space = layout.fit(versions, settings.shape, settings.spare_rows).space
+  space = layout.fit(versions, settings.shape, settings.spare_rows, settings.wrap).space
   var board = Board {}, text = ""
   for number, version in versions {
     board = board.changed_to(version.lines, number, space)

@@ -78,6 +78,21 @@ fn kept_words(before: [Mark], after: [Mark]) -> List<Move> {
   before.filter_map(from => places.get(from.id).map(to => Move { from, to }))
 }
 
+// The moves of the rows that stay as they are: the words that are kept neither part nor join
+// others. A word that went to another row by itself would slide through its neighbors.
+fn in_whole_rows(kept: [Move]) -> List<Move> {
+  var rows = kept.map(move => (move.from.row, move.to.row))
+  rows.dedup()
+
+  var leaving = Map<Size, Int>(), arriving = Map<Size, Int>()
+  for (from, to) in rows {
+    leaving.increment(from)
+    arriving.increment(to)
+  }
+
+  kept.filter(move => leaving.get(move.from.row) == 1 and arriving.get(move.to.row) == 1)
+}
+
 // The most rows that can slide up or down without passing each other, by their old positions. Of
 // choices that are equally large, it takes the one in which most rows don't move at all.
 fn rows_in_order(kept: [Move]) -> Set<Size> {
@@ -118,15 +133,15 @@ fn by_row(marks: [Mark]) -> List<List<Mark>> {
   marks.chunks_by(mark => mark.row).map(row => copy row)
 }
 
-// Words that slide together keep their order, so they can't meet. A row that has to pass others
-// leaves the board while they slide.
+// Words that slide together keep their order, so they can't meet. A row that has to pass others,
+// or is wrapped anew, leaves the board while they slide.
 fn slides(kept: [Move]) -> List<Step> {
   proved require kept.all_distinct(move => move.from.id) and kept.all(move => is_same_word(move))
   claim every step in result { stage(step) == 1 }
   claim every action in actions_of(result) { kept.any(move => move.from.id == action.id()) }
   claim every move in kept { arrives(move, actions_of(result)) }
 
-  in_order = rows_in_order(kept)
+  in_order = rows_in_order(in_whole_rows(kept))
   passing = kept.filter(move => not in_order.has(move.from.row))
   sliding = kept.filter(move => {
     in_order.has(move.from.row) and (move.from.row, move.from.x) != (move.to.row, move.to.x)
@@ -193,18 +208,16 @@ pub fn between(before: [Mark], after: [Mark]) -> List<Step> {
 
 fn quoted(marks: [Mark]) -> Text { "\"{marks.map(mark => mark.text).join(" ")}\"" }
 
-fn quoted_rows(moves: [Move]) -> Text {
-  by_row(moves.map(move => move.from)).map(row => quoted(row)).join(", ")
-}
+fn quoted_rows(marks: [Mark]) -> Text { by_row(marks).map(row => quoted(row)).join(", ") }
 
 pub fn Step.description(self) -> Text {
   match self {
     :wipe(marks) => "wipe {quoted(marks)}"
     :uncross(marks) => "uncross {quoted(marks)}"
     :cross(marks) => "cross out {quoted(marks)}"
-    :slide_off(moves) => "slide off {quoted_rows(moves)}"
-    :slide(moves) => "slide {quoted_rows(moves)}"
-    :slide_on(moves) => "slide on {quoted_rows(moves)}"
+    :slide_off(moves) => "slide off {quoted_rows(moves.map(move => move.from))}"
+    :slide(moves) => "slide {quoted_rows(moves.map(move => move.from))}"
+    :slide_on(moves) => "slide on {quoted_rows(moves.map(move => move.to))}"
     :write(marks) => "write {quoted(marks)}"
   }
 }

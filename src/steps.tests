@@ -3,7 +3,7 @@ import ./menu
 
 // The steps of the change to the last of the versions, whose lines are separated by commas.
 fn last_change(versions: [Str], rows: Size = 9) -> Text {
-  space = Space { rows, width: 9000 }
+  space = Space { rows, width: 9000, wrap: 16 }
   var before = Board {}, after = Board {}
   for version, text in versions {
     before = after
@@ -36,4 +36,17 @@ test "space is cleared before it's written in" {
 test "a moved dish goes around the others" {
   expect last_change(["A,B,C", "C,A,B"]) == `slide off "C"; slide "A", "B"; slide on "C"`
   expect last_change(["A,B,C", "C,B,A"]) == `slide off "A", "C"; slide on "A", "C"`
+}
+
+test "a wrapped dish is written, crossed out and slid a row at a time" {
+  pie = "Ham and egg pie with peas 7"
+  expect last_change([pie]) == `write "Ham and egg pie"; write "with peas 7"`
+  expect last_change([pie, "Tea,{pie}"]) == `slide "Ham and egg pie", "with peas 7"; write "Tea"`
+  expect last_change(["Tea,{pie}", "Tea"]) == `cross out "Ham and egg pie"; cross out "with peas 7"`
+}
+
+test "rows that part with words or gain them go around by the side" {
+  expect last_change(["Ham and egg pie with peas 7", "Big ham and egg pie with peas 7"])
+    == `wipe "Ham"; slide off "and egg pie", "with peas 7"; slide on "and egg", "pie with peas 7"; `
+      + `write "Big ham"`
 }

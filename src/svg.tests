@@ -6,6 +6,7 @@ import ./layout { Shape }
 import ./lettering
 import ./menu
 import ./viewer { Picture, Seen }
+import ./wrapping { Wrap }
 
 // A few lines that resemble each other in every way that the matching looks for.
 table Name   | text: Str {
@@ -44,7 +45,7 @@ fn text_of(lines: Lines) -> List<Text> {
   texts.join("\n").trim().lines().map(line => "{line.trim()}")
 }
 
-// The words in each row of the board, down to its last.
+// The words in each row of the board, down to its last. An indented row is joined to the one above.
 fn rows_at(picture: Picture, now: Duration, layout: Layout) -> List<List<Seen>> {
   var rows = List<List<Seen>>()
   for word in picture.at(now.ms()) {
@@ -58,7 +59,45 @@ fn rows_at(picture: Picture, now: Duration, layout: Layout) -> List<List<Seen>> 
   }
 
   expect rows.size <= layout.space.rows
-  rows
+  joined(rows, layout.left)
+}
+
+fn joined(rows: [List<Seen>], left: Int) -> List<List<Seen>> {
+  var dishes = List<List<Seen>>()
+  for row in rows {
+    if row.is_empty() or is_heading(row) or row[0].x == left {
+      dishes.push(row)
+      continue
+    }
+
+    edit dish = dishes[dishes.size - 1]
+    expect row[0].x == left + lettering.indent and row[0].color == "dish"
+    expect not dish.is_empty() and dish.all(word => word.color == "dish")
+    dish.extend(row)
+  }
+
+  dishes
+}
+
+// A joined row, as it's seen.
+fn parts_of(row: [Seen]) -> List<List<Seen>> {
+  row.chunks_by(word => word.y).map(part => copy part)
+}
+
+fn height_of(row: [Seen]) -> Int { max(parts_of(row).size, 1) }
+
+fn check_wrapping(row: [Seen], wrap: Wrap?) {
+  if is_all_crossed(row) { return }
+  parts = parts_of(row)
+  most = wrap else 1000
+  for at, part in parts {
+    name = uncrossed_text(name_in(part))
+    expect name.char_count() <= most or not name.contains(" ")
+    below = parts.get(at + 1) else continue
+    next = below.first_where(word => not word.is_crossed) else panic("a row is all crossed out")
+    expect next.color == "dish" and "{name} {next.text}".char_count() > most
+    expect not part[part.size - 1].is_crossed
+  }
 }
 
 fn is_all_crossed(row: [Seen]) -> Bool { not row.is_empty() and row.all(word => word.is_crossed) }
@@ -73,6 +112,8 @@ fn check_reading(rows: [List<Seen>], lines: [Text]) {
 }
 
 fn numbers_in(row: [Seen]) -> List<Int> { row.map(word => word.number) }
+
+fn numbers_by_part(row: [Seen]) -> List<List<Int>> { parts_of(row).map(part => numbers_in(part)) }
 
 fn text_in(row: [Seen]) -> Text { row.map(word => word.text).join(" ") }
 fn is_heading(row: [Seen]) -> Bool { row.any(word => word.color == "heading") }
@@ -162,13 +203,15 @@ fn check_sold_out_dishes(before: [List<Seen>], after: [List<Seen>], free_rows: I
     not name_in(each.row).is_empty() and not is_on(each.row, after)
   })
 
-  // A dish that would need a row for its heading too can leave one free.
-  took_heading = wiped.any(dish => not dish.heading.is_empty() and not is_on(dish.heading, after))
-  expect wiped.is_empty() or free_rows == 0 or (free_rows == 1 and took_heading)
+  // One of them is too tall for the free rows, with its heading if that has gone too.
+  expect wiped.is_empty() or wiped.any(dish => {
+    took_heading = not dish.heading.is_empty() and not is_on(dish.heading, after)
+    height_of(dish.row) + Int(took_heading) > free_rows
+  })
 
   for row in after {
     if is_all_crossed(row) {
-      expect before.any(each => numbers_in(each) == numbers_in(row))
+      expect before.any(each => numbers_by_part(each) == numbers_by_part(row))
     }
   }
 }
@@ -221,12 +264,14 @@ fn film_of(
   spare_rows: Size,
   past: Size? = none,
   shape: Shape = wide_screen,
+  wrap: Wrap? = none,
 ) -> Film {
   var text = ""
   for minute, lines in versions { text.add("@ 9:{minute.zero_pad(2)}\n{lines.join("\n")}\n") }
   settings = film.Settings {
     shape,
     spare_rows,
+    wrap,
     least_pause: 2s,
     opens_at: past.map(minute => ClockTime { date: none, hour: 9, minute }),
   }
@@ -239,8 +284,9 @@ fn check_rules(
   spare_rows: Size,
   past: Size? = none,
   shape: Shape = wide_screen,
+  wrap: Wrap? = none,
 ) {
-  made = film_of(versions, spare_rows, past, shape)
+  made = film_of(versions, spare_rows, past, shape, wrap)
   picture = viewer.open(draw(made))
   expect (picture.width * shape.down - picture.height * shape.across).abs()
     < max(shape.across, shape.down)
@@ -261,10 +307,12 @@ fn check_rules(
 
     after = rows_at(picture, read_at, made.layout)
     check_reading(after, lines)
+    for row in after { check_wrapping(row, wrap) }
     check_unchanged_lines(before, after)
     check_headings(before, after)
     if number >= skipped {
-      check_sold_out_dishes(before, after, free_rows: made.layout.space.rows - after.size)
+      free_rows = made.layout.space.rows - after.sum(row => height_of(row))
+      check_sold_out_dishes(before, after, free_rows)
     }
 
     before = after
@@ -285,6 +333,35 @@ test "the rules hold on a screen of any shape" (versions: Versions, shape: Shape
 test "the rules hold in real time, whenever the picture is opened" (versions: Versions, past: u8) {
   set_time_limit(120s)
   check_rules(versions.map(lines => text_of(lines)), 1, past: Int(past) % (versions.size + 1))
+}
+
+type NarrowWrap = Int where 10 <= it <= 18
+
+test "the rules hold for dishes that wrap" (versions: Versions, wrap: NarrowWrap, spare: Spare) {
+  set_time_limit(120s)
+  check_rules(versions.map(lines => text_of(lines)), spare, wrap: wrap)
+}
+
+// Every other word of this dish comes and goes, so that the rest move from row to row.
+const rewording_words = ["Big", "warm", "Wensleydale", "and", "leek", "pie", "with", "peas"]
+
+type Rewordings = List<([Bool; 4], Price)> where 2 <= it.size <= 4
+
+test "the rules hold as a rewording moves words between rows" (
+  rewordings: Rewordings,
+  wrap: NarrowWrap,
+) {
+  set_time_limit(120s)
+  versions: List<List<Text>> = rewordings.map(((is_left_out, price)) => {
+    var words = List<Str>()
+    for at, word in rewording_words {
+      if at % 2 == 1 or not is_left_out[at / 2] { words.push(word) }
+    }
+
+    ["Tea 2", "{"{words.join(" ")} {price.text}".trim()}", "Jam 1"]
+  })
+
+  check_rules(versions, 0, wrap: wrap)
 }
 
 // Every dish here is a namesake of the others.
