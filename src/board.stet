@@ -1,6 +1,7 @@
 // What's on the board between changes, and how each version of the menu changes it.
 part places, arranging, proofs/board
 
+import ./columns { Column, Split }
 import ./matching { Origins, is_unchanged, uses_rows_once }
 import ./menu { Line }
 import ./resemblance { is_alike, is_repriced, is_same_dish }
@@ -8,11 +9,13 @@ import ./row { Row, Source, are_distinct, current_words, is_among, is_new, share
 import ./sequences
 import ./wrapping { Wrap }
 
-// The room that there is to write in.
+// The room that there is to write in, in each column.
 pub data Space { rows: Size, width: Size, wrap: Wrap? = none }
 
-// The rows run down from the top, with no free row between them.
+// The rows run down from the top of each column, with no free row between them.
 pub data Board { rows: List<Row> = [] }
+
+pub fn Board.column(self, column: Column) -> [Row] { columns.of_rows(@rows).column(@rows, column) }
 
 fn rows_on_sale(rows: [Row]) -> List<Row> { rows.filter(row => not row.is_sold_out()) }
 
@@ -144,7 +147,7 @@ spec fn is_left_out(rows: [Row], lines: [Line], origins: [Size?], from: Int) -> 
 data SoldOut {
   row: Row,
   from: Size,         // its old position
-  lines_above: Size,  // how many of the new version's lines are above where it stood
+  lines_above: Size,  // how many of its column's new lines are above where it stood
   section: Size?,     // the old position of the heading that it is or is under, if that has gone
 }
 
@@ -167,9 +170,15 @@ fn crossed_out(row: Row, version: Int) -> Row {
   Row { ..row, sold_out_in: row.sold_out_in else version }
 }
 
-// The dishes that none of the lines is, including those that sold out earlier, in their old order.
-// A heading that has gone comes before its first.
-fn sold_out_rows(rows: [Row], lines: [Line], origins: Origins, version: Int) -> List<SoldOut> {
+// The column's dishes that none of the lines is, including those that sold out earlier, in their
+// old order. A heading that has gone comes before its first.
+fn sold_out_rows(
+  rows: [Row],
+  lines: [Line],
+  origins: Origins,
+  version: Int,
+  column: Column,
+) -> List<SoldOut> {
   proved require are_origins(origins, rows, lines)
   claim every each in result {
     each.row.kind == :heading or is_in_section(rows, lines, origins, each.from, each.lines_above)
@@ -188,8 +197,11 @@ fn sold_out_rows(rows: [Row], lines: [Line], origins: Origins, version: Int) -> 
 
   claim are_grouped(result)
 
-  dish_places = places_among(rows, lines, origins)
-  section_places = places_of_sections(rows, lines, origins)
+  split = columns.of_lines(lines)
+  (own_lines, own_origins) = (split.column(lines, column), split.column(origins, column))
+  dish_places = places_among(rows, own_lines, own_origins)
+  section_places = places_of_sections(rows, own_lines, own_origins, column)
+  homes = homes_of(rows, lines, origins)
   var sold_out = List<SoldOut>(), section: Size? = none
   for from, row in rows {
     invariant section == gone_heading(rows, origins, from)
@@ -202,7 +214,8 @@ fn sold_out_rows(rows: [Row], lines: [Line], origins: Origins, version: Int) -> 
       section = if origins.has(from) { none } else { from }
     }
 
-    if row.kind != :dish or origins.has(from) { continue }
+    if row.kind == :divider { section = none }
+    if row.kind != :dish or homes[from] != column or origins.has(from) { continue }
     if section is some(at) and sold_out.last()?.section != at {
       heading = crossed_out(rows[at], version)
       sold_out.push(SoldOut { row: heading, from: at, lines_above: section_places[at], section })
@@ -289,9 +302,50 @@ fn rows_for(rows: [Row], lines: [Line], origins: Origins, version: Int, space: S
   written
 }
 
+// One column of the next board. `written` has a row for each of the lines, in both columns.
+fn next_column(
+  rows: [Row],
+  lines: [Line],
+  origins: Origins,
+  written: [Row],
+  version: Int,
+  space: Space,
+  column: Column,
+) -> List<Row> {
+  on_sale = columns.of_lines(lines).column(written, column)
+  var sold_out = sold_out_rows(rows, lines, origins, version, column)
+  make_room(edit sold_out, space.rows - on_sale.sum(row => row.height()))
+
+  // Each dish that stays is later in the order of wiping than any that went.
+  prove every from, dish in rows {
+    if is_dropped(rows, origins, from) and not sold_out.any(kept => kept.from == from) {
+      every kept in sold_out {
+        kept.row.kind != :dish
+          or (sold_out_since(dish, version), -from)
+            < (sold_out_since(rows[kept.from], version), -kept.from)
+      }
+    }
+  }
+
+  prove has_distinct_words(on_sale)
+  prove has_distinct_words(sold_out.map(dish => dish.row)) by {
+    crossing_keeps_distinct(rows, sold_out, version)
+  }
+
+  prove every row in on_sale {
+    every dish in sold_out { share_no_word(row, dish.row) }
+  }
+
+  arranged = arrange(on_sale, sold_out)
+  proof reordering_keeps_distinct(on_sale + sold_out.map(dish => dish.row), arranged)
+  proof placed_is_under_own_heading(arranged, on_sale, sold_out, rows, lines, origins, version)
+  arranged
+}
+
 // The board after it has been changed to say `lines`. Each version needs a higher number than the
-// one before, and has to fit in the space.
+// one before, and has to fit in the space. Once one has had a divider, the rest need one too.
 pub fn Board.changed_to(self, lines: [Line], version: Int, space: Space) -> Board {
+  require columns.of_rows(@rows).at is none or columns.of_lines(lines).at is not none
   proved require has_distinct_words(@rows) and is_written_before(@rows, version)
   claim result.reading() == lines
   claim has_distinct_words(result.rows)
@@ -383,32 +437,9 @@ pub fn Board.changed_to(self, lines: [Line], version: Int, space: Space) -> Boar
     }
   }
 
-  rows = rows_for(@rows, lines, origins, version, space)
-  var sold_out = sold_out_rows(@rows, lines, origins, version)
-  make_room(edit sold_out, space.rows - rows.sum(row => row.height()))
-
-  // Each dish that stays is later in the order of wiping than any that went.
-  prove every from, dish in @rows {
-    if is_dropped(@rows, origins, from) and not sold_out.any(kept => kept.from == from) {
-      every kept in sold_out {
-        kept.row.kind != :dish
-          or (sold_out_since(dish, version), -from)
-            < (sold_out_since(@rows[kept.from], version), -kept.from)
-      }
-    }
-  }
-
-  prove has_distinct_words(rows)
-  prove has_distinct_words(sold_out.map(dish => dish.row)) by {
-    crossing_keeps_distinct(@rows, sold_out, version)
-  }
-
-  prove every row in rows {
-    every dish in sold_out { share_no_word(row, dish.row) }
-  }
-
-  changed = Board { rows: arrange(rows, sold_out) }
-  proof reordering_keeps_distinct(rows + sold_out.map(dish => dish.row), changed.rows)
-  proof placed_is_under_own_heading(changed.rows, rows, sold_out, @rows, lines, origins, version)
-  changed
+  written = rows_for(@rows, lines, origins, version, space)
+  left = next_column(@rows, lines, origins, written, version, space, :left)
+  divider = columns.of_lines(lines).at else return Board { rows: left }
+  right = next_column(@rows, lines, origins, written, version, space, :right)
+  Board { rows: left + [written[divider]] + right }
 }

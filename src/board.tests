@@ -1,17 +1,22 @@
 import ./menu
 
+fn line_of(text: Str) -> Line {
+  if text == "|" { menu.divider } else { menu.parse_line(text) }
+}
+
 // The board after each of the versions in turn. Lines are separated by commas, and one that's
 // crossed out starts with ~.
 fn after(versions: [Str], rows: Size = 9, wrap: Wrap? = none) -> Text {
   var board = Board {}
   for version, text in versions {
-    lines = text.split(',').map(line => menu.parse_line(line))
+    lines = text.split(',').map(line => line_of(line))
     board = board.changed_to(lines, version, Space { rows, width: 100_000, wrap })
     expect board.reading() == lines
   }
 
   board.rows
     .map(row => {
+      if row.kind == :divider { return "|" }
       mark = if row.is_sold_out() { "~" } else { "" }
       "{mark}{if row.kind == :heading { "# " } else { "" }}{row.line().name.join(" ")}"
     })
@@ -105,6 +110,37 @@ test "a crossed-out heading takes a row, and is wiped with its last dish" {
   expect after([versions[0], versions[1], "# Y,C,B,A"]) == "# Y,C,B,A"
 }
 
+test "a sold-out dish goes to the other column with its heading, and stays by its neighbors" {
+  expect after(["# X,A,B,C,|,# Y,D", "|,# Y,D,# X,E,A,C"]) == "|,# Y,D,# X,E,A,~B,C"
+  expect after(["# X,A,|,# Y,B,C", "# Y,C,|,# X"]) == "# Y,~B,C,|,# X,~A"
+  expect after(["# X,A,B,|", "|", "|,# X,B"]) == "|,# X,~A,B"
+  expect after(["# Early menu,A,|", "|,# Late menu"]) == "|,# Late menu,~A"
+}
+
+test "a sold-out dish stays in its column if its heading is crossed out, or it has none" {
+  expect after(["# X,A,B,|,C", "|,C,B"]) == "~# X,~A,|,C,B"
+  expect after(["# X,A,|,B,C", "|,C,# X,A"]) == "|,~B,C,# X,A"
+  expect after(["# X,A,|,B,C", "|,C"]) == "~# X,~A,|,~B,C"
+  expect after(["A,B,C,|,D,E,F", "|,G,D,F,A,B,C"]) == "|,G,D,~E,F,A,B,C"
+  expect after(["# X,A,|,# Y,B", "|,# X,A"]) == "|,~# Y,~B,# X,A"
+}
+
+test "a sold-out dish with no heading takes on one that's later written above it" {
+  expect after(["A,B,|", "# X,A,|", "|,# X,A"]) == "|,# X,A,~B"
+  expect after(["|,A,B", "|,# X,A", "|,A"]) == "|,A,~# X,~B"
+}
+
+test "a heading doesn't cover its dish's namesake at the top of the other column" {
+  expect after(["# X,A 1,|,A 2", "# X,|,A 1"]) == "# X,~A,|,A"
+  expect after(["A,|,A", "|,A"]) == "~A,|,A"
+  expect after(["A,|,A", "A,|"]) == "A,|,~A"
+}
+
+test "a full column wipes only its own sold-out dishes" {
+  expect after(["A,B,|,C,D", "A,B,|,D", "B,E,|,D"], rows: 2) == "B,E,|,~C,D"
+  expect after(["# X,A,B,|,C", "|,C,# X"], rows: 3) == "|,C,# X,~A"
+}
+
 // No two of these are alike.
 table Entry | text: Str {
   food      | "# Food"
@@ -194,6 +230,29 @@ test "a full board wipes no more than it has to, and nothing else is rewritten o
 
     expect changed.changed_to(lines, 2 * number + 1, space) == changed
     board = changed
+  }
+}
+
+// A right column's lines, none of which is like a line on the left.
+fn in_right_column(entries: [Entry]) -> List<Line> {
+  lines_of(entries.filter(entry => entry != :blank))
+    .map(line => Line { ..line, name: line.name.map(word => "{word}s") })
+}
+
+fn said(rows: [Row]) -> List<(Line, Int?)> { rows.map(row => (row.line(), row.sold_out_in)) }
+
+test "columns that share no dish each change as a board of their own would" (
+  versions: List<(List<Entry>, List<Entry>, Spare)>,
+) {
+  var both = Board {}, left = Board {}, right = Board {}
+  for version, (on_left, on_right, spare) in versions {
+    (left_lines, right_lines) = (lines_of(on_left), in_right_column(on_right))
+    space = Space { rows: max(left_lines.size, right_lines.size) + spare, width: 100_000 }
+    both = both.changed_to(left_lines + [menu.divider] + right_lines, version, space)
+    left = left.changed_to(left_lines, version, space)
+    right = right.changed_to(right_lines, version, space)
+    expect said(both.column(:left)) == said(left.rows)
+    expect said(both.column(:right)) == said(right.rows)
   }
 }
 

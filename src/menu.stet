@@ -3,7 +3,8 @@ import unicode
 import ./clock { ClockTime }
 import ./font
 
-pub type Kind = dish | heading | blank
+// A divider ends the left column and starts the right.
+pub type Kind = dish | heading | blank | divider
 
 // `name` and `price` are lists of words. Only a dish can have a price.
 pub data Line { kind: Kind, name: List<Text>, price: List<Text> }
@@ -43,6 +44,7 @@ pub fn Error.message(self) -> Text {
 }
 
 const blank_line = Line { kind: :blank, name: [], price: [] }
+pub const divider = Line { kind: :divider, name: [], price: [] }
 
 pub fn has_digit(word: Str) -> Bool { word.bytes.any(byte => byte.is_digit()) }
 

@@ -1,4 +1,5 @@
-// Finds where each old row stood, among the lines of the new version.
+// Finds where each old row stood, among the lines of the new version. Places are found for one
+// column at a time, from that column's lines and origins, and all the old rows.
 part of board
 
 // For lining up the old rows with the new lines. A new heading stands in for one that's gone.
@@ -15,7 +16,7 @@ fn section_from(lines: [Line], start: Size) -> (Size, Size) {
 }
 
 // For each row, the position of its line, if it has one.
-fn destinations_of(rows: [Row], origins: Origins) -> List<Size?> {
+fn destinations_of(rows: [Row], origins: [Size?]) -> List<Size?> {
   claim result.size == rows.size
   claim every from, destination in result {
     if destination is some(to) {
@@ -50,9 +51,36 @@ spec fn is_in_section(rows: [Row], lines: [Line], origins: [Size?], from: Int, p
   }
 }
 
+// For each row, the column that it's in if it stays as sold out. That's wherever its heading goes.
+fn homes_of(rows: [Row], lines: [Line], origins: [Size?]) -> List<Column> {
+  destinations = destinations_of(rows, origins)
+  before = columns.of_rows(rows)
+  after = columns.of_lines(lines)
+  var homes = List<Column>(), heading_line: Size? = none
+  for from, row in rows {
+    homes.push(if heading_line is some(to) { after.column_at(to) } else { before.column_at(from) })
+    if row.kind == :heading { heading_line = destinations[from] }
+    if row.kind == :divider { heading_line = none }
+  }
+
+  homes
+}
+
+// The rows that keep their order, with their lines. Each old column is lined up by itself, so that
+// rows that come from the other don't make the ones that stay seem to have moved.
+fn lined_up(before: [Landmark], split: Split, after: [Landmark]) -> Map<Size, Size> {
+  var in_order = Map<Size, Size>()
+  for column in Column.all {
+    (start, end) = split.span(column, before.size)
+    for (at, to) in sequences.in_common(before[start..end], after) { in_order[start + at] = to }
+  }
+
+  in_order
+}
+
 // For each row, how many of the new lines would be above it if it stayed among its neighbors. A
 // sold-out dish never follows them out of its section, unless it has no heading.
-fn places_among(rows: [Row], lines: [Line], origins: Origins) -> List<Size> {
+fn places_among(rows: [Row], lines: [Line], origins: [Size?]) -> List<Size> {
   proved require are_origins(origins, rows, lines)
   claim result.size == rows.size
   claim every from, place in result { is_in_section(rows, lines, origins, from, place) }
@@ -68,11 +96,11 @@ fn places_among(rows: [Row], lines: [Line], origins: Origins) -> List<Size> {
     if is_replaced and not rows[from].is_sold_out() { :replaced_heading } else { :row(from) }
   })
 
-  in_order = Map.of_pairs(sequences.in_common(before, after))
+  in_order = lined_up(before, columns.of_rows(rows), after)
 
   anywhere = (0, lines.size)
-  var section = if lines.first()?.kind == :heading { anywhere } else { section_from(lines, 0) }
-  var places = List<Size>(), place: Size = 0
+  top = if lines.first()?.kind == :heading { anywhere } else { section_from(lines, 0) }
+  var places = List<Size>(), place: Size = 0, section = top
   for from, row in rows {
     invariant places.size == from and place <= lines.size and section.1 <= lines.size
     invariant if last_heading(rows[..from]) is some(heading) and destinations[heading] is some(to) {
@@ -83,6 +111,7 @@ fn places_among(rows: [Row], lines: [Line], origins: Origins) -> List<Size> {
     }
 
     places.push(place)
+    if row.kind == :divider { (place, section) = (0, top) }
     if row.kind == :heading {
       section = if destinations[from] is some(to) { section_from(lines, to + 1) } else { anywhere }
     }
@@ -98,7 +127,7 @@ fn places_among(rows: [Row], lines: [Line], origins: Origins) -> List<Size> {
 }
 
 // The headings that don't move past others, as their old and new positions.
-fn headings_in_order(lines: [Line], origins: Origins) -> List<(Size, Size)> {
+fn headings_in_order(lines: [Line], origins: [Size?]) -> List<(Size, Size)> {
   var kept = List<(Size, Size)>()
   for to, origin in origins {
     if origin is some(from) and lines[to].kind == :heading { kept.push((from, to)) }
@@ -108,14 +137,21 @@ fn headings_in_order(lines: [Line], origins: Origins) -> List<(Size, Size)> {
 }
 
 // For each row, how many of the new lines would be above a section that stayed there. It only goes
-// below a new heading to stay below a line whose own heading has gone.
-fn places_of_sections(rows: [Row], lines: [Line], origins: Origins) -> List<Size> {
-  destinations = destinations_of(rows, origins)
-  in_order = headings_in_order(lines, origins)
+// below a new heading to stay below a line whose own heading has gone. Lines that come from the
+// other column count as new.
+fn places_of_sections(rows: [Row], lines: [Line], origins: [Size?], column: Column) -> List<Size> {
+  split = columns.of_rows(rows)
+  staying: Origins = origins.map(origin => {
+    if origin is some(from) and split.column_at(from) == column { from } else { none }
+  })
+
+  destinations = destinations_of(rows, staying)
+  in_order = headings_in_order(lines, staying)
   var places = List<Size>(), place: Size = 0, passed: Size = 0
   var is_replaced = lines.first()?.kind == :heading
   for from, row in rows {
     places.push(place)
+    if row.kind == :divider { is_replaced = lines.first()?.kind == :heading }
     if row.kind == :heading { is_replaced = destinations[from] is none }
     to = destinations[from] else continue
     next = in_order.get(passed) else (rows.size, lines.size)

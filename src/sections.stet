@@ -2,10 +2,16 @@
 import ./menu { Line }
 import ./row { Row, name_keys, word_key }
 
-// The heading that a dish is under. Other lines are the same wherever they are, so they have none.
+spec fn last_heading(lines: [Line]) -> Line? {
+  last = try lines.last_where(line => line.kind is :heading | :divider)
+  if last.kind == :heading { last } else { none }
+}
+
+// The heading that a dish is under in its column. Other lines are the same wherever they are, so
+// they have none.
 pub spec fn heading_above(lines: [Line], at: Int) -> Line? {
   if lines.get(at)?.kind != :dish { return none }
-  lines[..at].last_where(line => line.kind == :heading)
+  last_heading(lines[..at])
 }
 
 pub fn headings_of(lines: [Line]) -> List<Line?> {
@@ -14,10 +20,11 @@ pub fn headings_of(lines: [Line]) -> List<Line?> {
 
   var headings = List<Line?>(), latest: Line? = none
   for at, line in lines {
-    invariant latest == lines[..at].last_where(above => above.kind == :heading)
+    invariant latest == last_heading(lines[..at])
 
     headings.push(if line.kind == :dish { latest } else { none })
     if line.kind == :heading { latest = line }
+    if line.kind == :divider { latest = none }
   }
 
   headings

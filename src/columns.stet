@@ -1,0 +1,31 @@
+// A version's lines and a board's rows are each one list, with the left column first. On a board of
+// two columns, a divider stands between them.
+import ./menu { Line }
+import ./row { Row }
+
+pub type Column = left | right
+
+// Where a list's divider is, if it has one.
+pub data Split { at: Size? }
+
+pub fn of_lines(lines: [Line]) -> Split {
+  Split { at: lines.find_where(line => line.kind == :divider) }
+}
+
+pub fn of_rows(rows: [Row]) -> Split { Split { at: rows.find_where(row => row.kind == :divider) } }
+
+pub fn Split.column_at(self, position: Size) -> Column {
+  if @at is some(at) and at < position { :right } else { :left }
+}
+
+// The positions that a column has in a list of this size, as a start and an end.
+pub fn Split.span(self, column: Column, size: Size) -> (Size, Size) {
+  at = @at else return (if column == :left { 0 } else { size }, size)
+  if column == :left { (0, at) } else { (at + 1, size) }
+}
+
+// One column of the list, or of another that has an item for each of its items.
+pub fn Split.column<T>(self, items: [T], column: Column) -> [T] {
+  (start, end) = @span(column, items.size)
+  items[start..end]
+}
