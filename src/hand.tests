@@ -4,7 +4,16 @@ import ./row { Source, WordId }
 fn mark_of(text: Str, is_heading: Bool, line: Int = 0) -> Mark {
   kind: menu.Kind = if is_heading { :heading } else { :dish }
   id = WordId { source: Source { version: 0, line }, is_price: false, position: 0 }
-  Mark { id, text, kind, row: 0, x: 0, width: lettering.word_width(text, kind), is_crossed: false }
+  Mark {
+    id,
+    text,
+    kind,
+    column: :left,
+    row: 0,
+    x: 0,
+    width: lettering.word_width(text, kind),
+    is_crossed: false,
+  }
 }
 
 test "the chalk stays inside its word's place" (line: u16, is_heading: Bool) {

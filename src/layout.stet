@@ -1,5 +1,6 @@
 // Sizes the board to suit the menu, and gives each word its place.
 import ./board { Board, Space, has_distinct_words }
+import ./columns { Column }
 import ./lettering { row_height }
 import ./menu { Version }
 import ./row { Part, Row, Source, Word, WordId, total_width }
@@ -28,8 +29,15 @@ pub Shape is FromText {
   }
 }
 
-// The whole picture, and the corner at which its space for writing starts.
-pub data Layout { width: Int, height: Int, left: Int, top: Int, space: Space }
+// The whole picture, and the corner at which its first column starts.
+pub data Layout { width: Int, height: Int, left: Int, top: Int, space: Space, is_divided: Bool }
+
+// The room between two columns, which has the chalk line down its middle.
+pub const column_gap = 500
+
+pub fn Layout.left_of(self, column: Column) -> Int {
+  if column == :left { @left } else { @left + @space.width + column_gap }
+}
 
 // Even a tiny menu gets a board of this size, so that its letters aren't huge.
 const least_rows = 5
@@ -44,12 +52,18 @@ const margin_parts = 10
 // The smallest picture of this shape that holds every version, with rows to spare for sold-out
 // dishes.
 pub fn fit(versions: [Version], shape: Shape, spare_rows: Size, wrap: Wrap? = none) -> Layout {
-  var rows = least_rows, widest = least_width
+  var rows = least_rows, widest = 0
   for version in versions {
     written = version.lines.map(line => Row.fresh(line, Source { version: 0, line: 0 }, wrap))
-    rows = max(rows, written.sum(row => row.height()) + spare_rows)
     for row in written { widest = max(widest, row.width() + spare_width) }
+    for column in Column.all {
+      height = columns.of_rows(written).column(written, column).sum(row => row.height())
+      rows = max(rows, height + spare_rows)
+    }
   }
+
+  is_divided = versions.any(version => version.lines.has(menu.divider))
+  (count, gap) = if is_divided { (2, column_gap) } else { (1, 0) }
 
   // The margin sets the size of everything else, so find the least one that leaves enough inside.
   shorter = min(shape.across, shape.down)
@@ -57,7 +71,7 @@ pub fn fit(versions: [Version], shape: Shape, spare_rows: Size, wrap: Wrap? = no
   parts_down = margin_parts * shape.down
   margin = max(
     (rows * row_height * shorter).ceil_div(parts_down - 2 * shorter),
-    (widest * shorter).ceil_div(parts_across - 2 * shorter),
+    (max(count * widest + gap, least_width) * shorter).ceil_div(parts_across - 2 * shorter),
   )
   width = margin * parts_across / shorter
   height = margin * parts_down / shorter
@@ -65,31 +79,39 @@ pub fn fit(versions: [Version], shape: Shape, spare_rows: Size, wrap: Wrap? = no
   // On a wide screen, prices stay near enough to their dishes to be read with them.
   space = Space {
     rows: (height - 2 * margin) / row_height,
-    width: min(width - 2 * margin, widest * 9 / 8),
+    width: min((width - 2 * margin - gap) / count, max(widest, least_width) * 9 / 8),
     wrap,
   }
 
-  left = (width - space.width) / 2
-  Layout { width, height, left, top: (height - space.rows * row_height) / 2, space }
+  left = (width - count * space.width - gap) / 2
+  Layout { width, height, left, top: (height - space.rows * row_height) / 2, space, is_divided }
 }
 
-// A word as it's seen on the board. It takes up `width` from `x`, measured from the space's left.
+// A word as it's seen on the board. It takes up `width` from `x`, measured from its column's left.
 pub data Mark {
   id: WordId,
   text: Text,
   kind: menu.Kind,
+  column: Column,
   row: Size,
   x: Int,
   width: Size,
   is_crossed: Bool,
 }
 
-// Each word ends before the later ones start, or is in a row above them.
+// Tells a row from the others, in both columns.
+pub fn Mark.slot(self) -> (Column, Size) { (@column, @row) }
+
+// Each word ends before the later ones start, or is in a row above them, or in the column before.
 spec fn are_apart(marks: [Mark]) -> Bool {
   every j in 0..marks.size {
     every i in 0..j {
-      marks[i].row < marks[j].row
-        or (marks[i].row == marks[j].row and marks[i].x + marks[i].width <= marks[j].x)
+      if marks[i].column != marks[j].column {
+        marks[i].column == :left
+      } else {
+        marks[i].row < marks[j].row
+          or (marks[i].row == marks[j].row and marks[i].x + marks[i].width <= marks[j].x)
+      }
     }
   }
 }
@@ -121,11 +143,17 @@ pub spec fn are_marks_of(marks: [Mark], rows: [Row]) -> Bool {
     }
 }
 
-fn place_words(words: [Word], row: Row, row_number: Size, start: Int) -> List<Mark> {
+fn place_words(
+  words: [Word],
+  row: Row,
+  column: Column,
+  row_number: Size,
+  start: Int,
+) -> List<Mark> {
   claim looks(result) == looks_of(words, row)
   claim are_apart(result)
   claim every mark in result {
-    mark.row == row_number
+    mark.slot() == (column, row_number)
       and mark.kind == row.kind
       and start <= mark.x
       and mark.x + mark.width <= start + words.sum(word => word.width)
@@ -138,6 +166,7 @@ fn place_words(words: [Word], row: Row, row_number: Size, start: Int) -> List<Ma
       id: word.id,
       text: word.text,
       kind: row.kind,
+      column,
       row: row_number,
       x,
       width: word.width,
@@ -151,29 +180,45 @@ fn place_words(words: [Word], row: Row, row_number: Size, start: Int) -> List<Ma
 }
 
 // A heading is centered. A dish starts at the left, and its price ends at the right.
-fn place_part(part: Part, row: Row, row_number: Size, width: Size) -> List<Mark> {
+fn place_part(part: Part, row: Row, column: Column, row_number: Size, width: Size) -> List<Mark> {
   require part.width() <= width
   claim looks(result) == looks_of(part.name + part.price, row)
   claim are_apart(result)
-  claim every mark in result { mark.row == row_number and 0 <= mark.x <= width - mark.width }
+  claim every mark in result {
+    mark.slot() == (column, row_number) and 0 <= mark.x <= width - mark.width
+  }
 
   indent = if row.kind == :heading { (width - part.width()) / 2 } else { part.indent }
-  place_words(part.name, row, row_number, indent)
-    + place_words(part.price, row, row_number, width - total_width(part.price))
+  place_words(part.name, row, column, row_number, indent)
+    + place_words(part.price, row, column, row_number, width - total_width(part.price))
 }
 
-fn place_row(row: Row, top: Size, width: Size) -> List<Mark> {
+fn place_row(row: Row, column: Column, top: Size, width: Size) -> List<Mark> {
   claim looks(result) == looks_of(row.name + row.price, row)
   claim are_apart(result)
   claim every mark in result {
-    top <= mark.row < top + row.height() and 0 <= mark.x <= width - mark.width
+    mark.column == column
+      and top <= mark.row < top + row.height()
+      and 0 <= mark.x <= width - mark.width
   }
 
   claim result.all(mark => is_mark_of(mark, row))
   claim result.map(mark => mark.id) == row.words().map(word => word.id)
 
   var marks = List<Mark>()
-  for at, part in row.parts() { marks.append(place_part(part, row, top + at, width)) }
+  for at, part in row.parts() { marks.append(place_part(part, row, column, top + at, width)) }
+  marks
+}
+
+fn place_column(rows: [Row], column: Column, width: Size) -> List<Mark> {
+  var marks = List<Mark>(), top: Size = 0
+  for at, row in rows {
+    invariant are_marks_of(marks, rows[..at])
+
+    marks.append(place_row(row, column, top, width))
+    top += row.height()
+  }
+
   marks
 }
 
@@ -188,13 +233,6 @@ pub fn place(board: Board, width: Size) -> List<Mark> {
 
   claim are_marks_of(result, board.rows)
 
-  var marks = List<Mark>(), top: Size = 0
-  for row_number, row in board.rows {
-    invariant are_marks_of(marks, board.rows[..row_number])
-
-    marks.append(place_row(row, top, width))
-    top += row.height()
-  }
-
-  marks
+  place_column(board.column(:left), :left, width)
+    + place_column(board.column(:right), :right, width)
 }

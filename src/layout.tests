@@ -38,5 +38,26 @@ test "a dish's later rows are indented, and its price is on the last" {
     == [(0, 0), (1, lettering.indent), (1, 5000 - marks[2].width), (2, 0)]
 }
 
+test "two columns fit on a screen of any shape, and a smaller board wouldn't hold them" (
+  shape: Shape,
+  spare_rows: u8,
+  dishes: (u8, u8),
+) {
+  (on_left, on_right) = (Int(dishes.0) % 20, 1 + Int(dishes.1) % 20)
+  long = menu.parse_line("Wensleydale and Worcestershire toastie")
+  lines =
+    List.filled(on_left, menu.parse_line("Tea")) + [menu.divider] + List.filled(on_right, long)
+  version = Version { ..menu.parse("@ 9:00")[0], lines }
+  layout = fit([version], shape, spare_rows, wrap: 22)
+
+  rows = max(max(on_left, 2 * on_right) + spare_rows, 5)
+  width = lettering.indent + line_width(menu.parse_line("Worcestershire toastie")) + spare_width
+  expect layout.space.rows >= rows and layout.space.width >= width
+  expect layout.space.rows <= rows + rows / 100 or layout.space.width <= width + width / 100
+
+  right_margin = layout.width - layout.left_of(:right) - layout.space.width
+  expect layout.left > 0 and 0 <= right_margin - layout.left <= 1
+}
+
 expect Shape.read("16:9") == Shape { across: 16, down: 9 }
 expect Shape.read(each("16", "0:9", "16:-9", "a:b", "1:100000", "11:1")) is none

@@ -34,12 +34,17 @@ pub spec fn actions_in(step: Step) -> [Action] {
 
 pub spec fn actions_of(steps: [Step]) -> [Action] { steps.flat_map(step => actions_in(step)) }
 
-// A word is spoiled for good by an action that doesn't find it as it expects.
+// A word is spoiled for good by an action that doesn't find it as it expects, or that takes it
+// across the line between the columns.
 pub spec type State = absent | shown(Mark) | aside(Mark) | spoiled
 
-spec fn is_at(word: Mark, place: Mark) -> Bool { word.row == place.row and word.x == place.x }
+spec fn is_at(word: Mark, place: Mark) -> Bool {
+  word.column == place.column and word.row == place.row and word.x == place.x
+}
 
-spec fn moved(word: Mark, place: Mark) -> Mark { Mark { ..word, row: place.row, x: place.x } }
+spec fn moved(word: Mark, place: Mark) -> Mark {
+  Mark { ..word, column: place.column, row: place.row, x: place.x }
+}
 
 pub spec fn State.after(self, action: Action) -> State {
   match (self, action) {
@@ -49,7 +54,8 @@ pub spec fn State.after(self, action: Action) -> State {
     (:shown(word), :cross(mark)) if word == mark and not word.is_crossed =>
       :shown(Mark { ..word, is_crossed: true })
     (:shown(word), :slide_off(move)) if is_at(word, move.from) => :aside(word)
-    (:shown(word), :slide(move)) if is_at(word, move.from) => :shown(moved(word, move.to))
+    (:shown(word), :slide(move)) if is_at(word, move.from) and move.to.column == word.column =>
+      :shown(moved(word, move.to))
     (:aside(word), :slide_on(move)) => :shown(moved(word, move.to))
     (:absent, :write(mark)) => :shown(Mark { ..mark, is_crossed: false })
     else => :spoiled

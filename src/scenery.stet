@@ -1,6 +1,7 @@
-// The parts of the picture that don't move: the slate, its frame and the grain of the chalk.
+// The parts of the picture that don't move: the slate, its frame, the divider and the grain of the
+// chalk.
 import random
-import ./layout { Layout }
+import ./layout { Layout, column_gap }
 import ./lettering { row_height }
 
 const slate_color = "#25332e"
@@ -61,11 +62,21 @@ pub fn slate(layout: Layout) -> Text {
 
   var rules = ""
   for row in 0..layout.space.rows {
-    rules.add("M{layout.left} {layout.top + row * row_height + 345}h{layout.space.width}")
+    line = "{layout.top + row * row_height + 345}h{layout.space.width}"
+    rules.add("M{layout.left} {line}")
+    if layout.is_divided { rules.add("M{layout.left_of(:right)} {line}") }
   }
 
   svg
     + "<path d=\"{rules}\" stroke=\"#fff\" stroke-opacity=\".16\" stroke-width=\"8\" stroke-dasharray=\"14 46\"/>\n"
+}
+
+// The chalk line between two columns.
+pub fn divider(layout: Layout) -> Text {
+  if not layout.is_divided { return "" }
+  x = layout.left_of(:right) - column_gap / 2
+  line = "M{x} {layout.top} {x} {layout.top + layout.space.rows * row_height}"
+  "<path id=\"divider\" class=\"{Ink.dish.name}\" d=\"{line}\" stroke-linecap=\"round\"/>\n"
 }
 
 pub fn frame_thickness(layout: Layout) -> Int { min(layout.width, layout.height) / 22 }

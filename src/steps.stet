@@ -1,6 +1,7 @@
 // Works out the erasing, sliding and writing that turn one board into the next, and their order.
 part proofs/steps
 
+import ./columns { Column }
 import ./layout { Mark }
 import ./playing { Action, State, actions_of, actions_of_rows, leads_to, play, play_next, state_on }
 import ./row { WordId }
@@ -12,7 +13,7 @@ pub type Step =
   | wipe(List<Mark>)
   | uncross(List<Mark>)
   | cross(List<Mark>)
-  | slide_off(List<Move>)  // out at the side of the board, to get past other rows
+  | slide_off(List<Move>)  // out at the side of the board, to get past other rows or the divider
   | slide(List<Move>)
   | slide_on(List<Move>)  // back from the side, into its new row
   | write(List<Mark>)
@@ -34,7 +35,13 @@ pub spec fn are_distinct(marks: [Mark]) -> Bool { marks.all_distinct(mark => mar
 
 // Only a word's place and its crossing can change.
 spec fn is_same_word(move: Move) -> Bool {
-  Mark { ..move.from, row: move.to.row, x: move.to.x, is_crossed: move.to.is_crossed } == move.to
+  Mark {
+    ..move.from,
+    column: move.to.column,
+    row: move.to.row,
+    x: move.to.x,
+    is_crossed: move.to.is_crossed,
+  } == move.to
 }
 
 // Whether steps could turn one board into the other. No word is written with a line through it.
@@ -78,19 +85,19 @@ fn kept_words(before: [Mark], after: [Mark]) -> List<Move> {
   before.filter_map(from => places.get(from.id).map(to => Move { from, to }))
 }
 
-// The moves of the rows that stay as they are: the words that are kept neither part nor join
-// others. A word that went to another row by itself would slide through its neighbors.
+// The moves of the rows that stay whole: the words that are kept neither part nor join others. A
+// word that went to another row by itself would slide through its neighbors.
 fn in_whole_rows(kept: [Move]) -> List<Move> {
-  var rows = kept.map(move => (move.from.row, move.to.row))
+  var rows = kept.map(move => (move.from.slot(), move.to.slot()))
   rows.dedup()
 
-  var leaving = Map<Size, Int>(), arriving = Map<Size, Int>()
+  var leaving = Map<(Column, Size), Int>(), arriving = Map<(Column, Size), Int>()
   for (from, to) in rows {
     leaving.increment(from)
     arriving.increment(to)
   }
 
-  kept.filter(move => leaving.get(move.from.row) == 1 and arriving.get(move.to.row) == 1)
+  kept.filter(move => leaving.get(move.from.slot()) == 1 and arriving.get(move.to.slot()) == 1)
 }
 
 // The most rows that can slide up or down without passing each other, by their old positions. Of
@@ -123,6 +130,18 @@ fn rows_in_order(kept: [Move]) -> Set<Size> {
   chosen
 }
 
+// The rows that can get to their new places without leaving the board, by their old places.
+fn rows_that_stay_on(kept: [Move]) -> Set<(Column, Size)> {
+  whole = in_whole_rows(kept)
+  var slots = Set<(Column, Size)>()
+  for column in Column.all {
+    within = whole.filter(move => move.from.column == column and move.to.column == column)
+    for row in rows_in_order(within) { _ = slots.add((column, row)) }
+  }
+
+  slots
+}
+
 fn by_row(marks: [Mark]) -> List<List<Mark>> {
   claim every row in result {
     every mark in row { marks.has(mark) }
@@ -130,21 +149,22 @@ fn by_row(marks: [Mark]) -> List<List<Mark>> {
 
   claim result.flat_map(row => row) == marks
 
-  marks.chunks_by(mark => mark.row).map(row => copy row)
+  marks.chunks_by(mark => mark.slot()).map(row => copy row)
 }
 
 // Words that slide together keep their order, so they can't meet. A row that has to pass others,
-// or is wrapped anew, leaves the board while they slide.
+// changes column or is wrapped anew leaves the board while they slide.
 fn slides(kept: [Move]) -> List<Step> {
   proved require kept.all_distinct(move => move.from.id) and kept.all(move => is_same_word(move))
   claim every step in result { stage(step) == 1 }
   claim every action in actions_of(result) { kept.any(move => move.from.id == action.id()) }
   claim every move in kept { arrives(move, actions_of(result)) }
 
-  in_order = rows_in_order(in_whole_rows(kept))
-  passing = kept.filter(move => not in_order.has(move.from.row))
+  staying_on = rows_that_stay_on(kept)
+  passing = kept.filter(move => not staying_on.has(move.from.slot()))
+  entering = passing.sorted_by(move => move.to.column == :right)
   sliding = kept.filter(move => {
-    in_order.has(move.from.row) and (move.from.row, move.from.x) != (move.to.row, move.to.x)
+    staying_on.has(move.from.slot()) and (move.from.row, move.from.x) != (move.to.row, move.to.x)
   })
 
   spec actions = slide_actions(passing, sliding)
@@ -154,7 +174,7 @@ fn slides(kept: [Move]) -> List<Step> {
   var steps = List<Step>()
   if not passing.is_empty() { steps.push(:slide_off(passing)) }
   if not sliding.is_empty() { steps.push(:slide(sliding)) }
-  if not passing.is_empty() { steps.push(:slide_on(passing)) }
+  if not passing.is_empty() { steps.push(:slide_on(entering)) }
   prove actions_of(steps) == actions
   steps
 }

@@ -7,7 +7,9 @@ fn last_change(versions: [Str], rows: Size = 9) -> Text {
   var before = Board {}, after = Board {}
   for version, text in versions {
     before = after
-    after = before.changed_to(text.split(',').map(line => menu.parse_line(line)), version, space)
+    lines =
+      text.split(',').map(line => if line == "|" { menu.divider } else { menu.parse_line(line) })
+    after = before.changed_to(lines, version, space)
   }
 
   steps = between(layout.place(before, space.width), layout.place(after, space.width))
@@ -49,4 +51,15 @@ test "rows that part with words or gain them go around by the side" {
   expect last_change(["Ham and egg pie with peas 7", "Big ham and egg pie with peas 7"])
     == `wipe "Ham"; slide off "and egg pie", "with peas 7"; slide on "and egg", "pie with peas 7"; `
       + `write "Big ham"`
+}
+
+test "a dish that changes column slides off and on, even to the same row" {
+  expect last_change(["A,|", "|,A"]) == `slide off "A"; slide on "A"`
+  expect last_change(["A,B,|,C", "B,|,A,C"]) == `slide off "A"; slide "B", "C"; slide on "A"`
+}
+
+test "within each kind of step, the left column comes first" {
+  expect last_change(["A,|,B"]) == `write "A"; write "B"`
+  expect last_change(["A,B,|,C", "A,|"]) == `cross out "B"; cross out "C"`
+  expect last_change(["A,|,B", "B,|,A"]) == `slide off "A", "B"; slide on "B", "A"`
 }

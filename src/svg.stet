@@ -25,12 +25,14 @@ data Group { content: Text, strike: Text? = none }
 type Canvas { layout: Layout, groups: Map<WordId, Group> = Map(), chalk: Track, eraser: Track }
 
 fn Canvas.corner_of(self, mark: Mark) -> Point {
-  vec2(F64(@layout.left + mark.x), F64(@layout.top + mark.row * row_height))
+  vec2(F64(@layout.left_of(mark.column) + mark.x), F64(@layout.top + mark.row * row_height))
 }
 
-// Where a word waits, out of sight, while its row goes around others.
+// Where a word waits, out of sight, while its row goes around others. It never crosses the divider.
 fn Canvas.beside(self, mark: Mark) -> Point {
-  @corner_of(mark) + vec2(F64(@layout.width - @layout.left), 0.0)
+  distance = F64(@layout.width - @layout.left)
+  is_on_left = @layout.is_divided and mark.column == :left
+  @corner_of(mark) + vec2(if is_on_left { -distance } else { distance }, 0.0)
 }
 
 fn Canvas.group(self, mark: Mark) -> edit Group {
@@ -164,7 +166,7 @@ pub fn draw(film: Film) -> Text {
   """
     <svg xmlns="http://www.w3.org/2000/svg" viewBox="0 0 {layout.width} {layout.height}" style="background: #1a130d">
     {scenery.definitions()}<svg width="{layout.width}" height="{layout.height}">
-    {scenery.slate(layout)}{canvas.words()}{scenery.frame(layout)}{clock}{in_hand}</svg>
+    {scenery.slate(layout)}{scenery.divider(layout)}{canvas.words()}{scenery.frame(layout)}{clock}{in_hand}</svg>
     </svg>
 
     """
