@@ -1,15 +1,11 @@
 import ./menu
 
-fn line_of(text: Str) -> Line {
-  if text == "|" { menu.divider } else { menu.parse_line(text) }
-}
-
 // The board after each of the versions in turn. Lines are separated by commas, and one that's
 // crossed out starts with ~.
 fn after(versions: [Str], rows: Size = 9, wrap: Wrap? = none) -> Text {
   var board = Board {}
   for version, text in versions {
-    lines = text.split(',').map(line => line_of(line))
+    lines = text.split(',').map(line => menu.parse_line(line))
     board = board.changed_to(lines, version, Space { rows, width: 100_000, wrap })
     expect board.reading() == lines
   }

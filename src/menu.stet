@@ -23,6 +23,7 @@ pub type Problem =
   | not_later(ClockTime)
   | first_has_no_date
   | empty_heading
+  | second_divider
   | missing_letter(Char)
   | odd_line_break(Char)
 
@@ -36,6 +37,7 @@ pub fn Error.message(self) -> Text {
     :not_later(previous) => "this time has to be later than the one before it, {previous}"
     :first_has_no_date => "this version has a date, so the first one needs a date too"
     :empty_heading => "the heading has no words"
+    :second_divider => "a version can only have one |, since the board has two columns at most"
     :missing_letter(letter) => "there's no chalk letter for {letter} (U+{Int(letter).hex(4)})"
     :odd_line_break(mark) => "there's an unusual line break (U+{Int(mark).hex(4)}), so retype it"
   }
@@ -104,6 +106,7 @@ fn split_words(text: Str) -> List<Text> {
 pub fn parse_line(text: Str) -> Line {
   words = split_words(text)
   if words.is_empty() { return blank_line }
+  if words.size == 1 and words[0] == "|" { return divider }
   if words[0] == "#" {
     if words.size == 1 { fail Problem.empty_heading }
     return Line { kind: :heading, name: words[1..], price: [] }
@@ -124,6 +127,10 @@ fn parse_time(text: Str, previous: ClockTime?) -> ClockTime {
   time
 }
 
+fn drop_last_blanks(edit lines: List<Line>) {
+  while lines.last()?.kind == :blank { _ = lines.pop() }
+}
+
 fn add_line(edit versions: List<Version>, text: Str) {
   claim if are_in_order(old versions) { are_in_order(versions) }
 
@@ -139,10 +146,17 @@ fn add_line(edit versions: List<Version>, text: Str) {
   }
 
   edit lines = versions[versions.size - 1].lines
-  if line.kind != :blank or not lines.is_empty() { lines.push(line) }
+  if line.kind == :divider {
+    if lines.has(divider) { fail Problem.second_divider }
+    drop_last_blanks(edit lines)
+  }
+
+  is_at_top = lines.is_empty() or lines.last()?.kind == :divider
+  if line.kind != :blank or not is_at_top { lines.push(line) }
 }
 
-// Blank lines at either end of a version are dropped.
+// Blank lines at either end of a column are dropped. If any version has a divider, each is given
+// one.
 pub fn parse(text: Str) -> List<Version> {
   claim if succeeds { result.size > 0 and are_in_order(result) }
 
@@ -152,8 +166,10 @@ pub fn parse(text: Str) -> List<Version> {
   }
 
   if versions.is_empty() { fail Error.no_versions }
+  is_divided = versions.any(version => version.lines.has(divider))
   for edit version in versions {
-    while version.lines.last()?.kind == :blank { _ = version.lines.pop() }
+    drop_last_blanks(edit version.lines)
+    if is_divided and not version.lines.has(divider) { version.lines.push(divider) }
   }
 
   versions

@@ -64,6 +64,21 @@ test "versions keep their inner blank lines, and take the date of the one before
   expect versions[1].lines.is_empty()
 }
 
+fn kinds(text: Str) -> List<Text> {
+  parse(text).map(version => version.lines.map(line => line.kind.name).join(" "))
+}
+
+test "a | ends the left column, and blank lines beside it are dropped" {
+  expect kinds("@ 9:00\nTea\n\n\n \t| \n\n\nPie\n\nBun\n\n") == ["dish divider dish blank dish"]
+  expect kinds("@ 9:00\n\n|\n\n@ 9:01\n|\nTea") == ["divider", "divider dish"]
+  expect kinds("@ 9:00\n||\n| |\nTea | 2\n# |") == ["dish dish dish heading"]
+}
+
+test "if one version has two columns, the others are all on the left" {
+  expect kinds("@ 9:00\nTea\n\n@ 9:01\n|\nTea\n@ 9:02")
+    == ["dish divider", "divider dish", "divider"]
+}
+
 test "each mistake is reported with its line" {
   expect complaint("\n") == "there's no version, so begin with a time: @ 07:30"
   expect complaint("Tea") == "line 1: a version has to begin with its time, as in @ 07:30"
@@ -72,6 +87,9 @@ test "each mistake is reported with its line" {
     == "line 2: this time has to be later than the one before it, 09:00"
   expect complaint("@ 9:00\n@ 2027-01-07 10:00")
     == "line 2: this version has a date, so the first one needs a date too"
+  expect complaint("|\n@ 9:00") == "line 1: a version has to begin with its time, as in @ 07:30"
+  expect complaint("@ 9:00\n|\n\n|")
+    == "line 4: a version can only have one |, since the board has two columns at most"
   expect complaint("@ 9:00\n#") == "line 2: the heading has no words"
   expect complaint("@ 9:00\nTea\n茶 2") == "line 3: there's no chalk letter for 茶 (U+8336)"
 }

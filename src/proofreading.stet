@@ -14,7 +14,10 @@ fn part_text(part: Part, row: Row) -> Text {
   "{start}{words.join(" ")}\n"
 }
 
-fn row_text(row: Row) -> Text { row.parts().map(part => part_text(part, row)).join("") }
+fn row_text(row: Row) -> Text {
+  if row.kind == :divider { return "|\n" }
+  row.parts().map(part => part_text(part, row)).join("")
+}
 
 pub fn boards(versions: [Version], settings: Settings) -> Text {
   space = layout.fit(versions, settings.shape, settings.spare_rows, settings.wrap).space

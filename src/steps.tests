@@ -7,9 +7,7 @@ fn last_change(versions: [Str], rows: Size = 9) -> Text {
   var before = Board {}, after = Board {}
   for version, text in versions {
     before = after
-    lines =
-      text.split(',').map(line => if line == "|" { menu.divider } else { menu.parse_line(line) })
-    after = before.changed_to(lines, version, space)
+    after = before.changed_to(text.split(',').map(line => menu.parse_line(line)), version, space)
   }
 
   steps = between(layout.place(before, space.width), layout.place(after, space.width))
