@@ -5,6 +5,7 @@ import ./font
 import ./layout { Shape }
 import ./lettering
 import ./menu
+import ./proofreading
 import ./viewer { Picture, Seen }
 import ./wrapping { Wrap }
 
@@ -45,21 +46,50 @@ fn text_of(lines: Lines) -> List<Text> {
   texts.join("\n").trim().lines().map(line => "{line.trim()}")
 }
 
-// The words in each row of the board, down to its last. An indented row is joined to the one above.
+// Stands for the line between the columns, among the rows.
+fn divider_row(ink: viewer.Box) -> List<Seen> {
+  [
+    Seen {
+      number: -1,
+      text: "|",
+      color: "divider",
+      x: 0,
+      y: 0,
+      ink,
+      is_finished: true,
+      is_crossed: false,
+      brightness: 1.0,
+    },
+  ]
+}
+
+fn is_divider(row: [Seen]) -> Bool { row.first()?.color == "divider" }
+
+// The words in each row of the board, with the left column first.
 fn rows_at(picture: Picture, now: Duration, layout: Layout) -> List<List<Seen>> {
+  words = picture.at(now.ms())
+  expect words.all(word => picture.slate.holds(word.ink))
+  line = picture.divider else return rows_of(words, layout.left, layout)
+  expect picture.slate.holds(line) and (line.left + line.right - picture.width).abs() <= 1
+  rows_of(words.filter(word => word.x < line.left), layout.left, layout)
+    + [divider_row(line)]
+    + rows_of(words.filter(word => word.x >= line.left), layout.left_of(:right), layout)
+}
+
+// The rows of one column, down to its last. An indented row is joined to the one above.
+fn rows_of(words: [Seen], left: Int, layout: Layout) -> List<List<Seen>> {
   var rows = List<List<Seen>>()
-  for word in picture.at(now.ms()) {
+  for word in words {
     expect word.is_finished and (word.y - layout.top) % row_height == 0
     expect if word.is_crossed { 0.5 <= word.brightness < 1.0 } else { word.brightness == 1.0 }
-    expect picture.slate.holds(word.ink)
-    expect word.ink.left > layout.left and word.ink.right < layout.left + layout.space.width
+    expect word.ink.left > left and word.ink.right < left + layout.space.width
     row = (word.y - layout.top) / row_height
     rows.grow_to(row + 1, [])
     rows[row].push(word)
   }
 
   expect rows.size <= layout.space.rows
-  joined(rows, layout.left)
+  joined(rows, left)
 }
 
 fn joined(rows: [List<Seen>], left: Int) -> List<List<Seen>> {
@@ -119,13 +149,14 @@ fn text_in(row: [Seen]) -> Text { row.map(word => word.text).join(" ") }
 fn is_heading(row: [Seen]) -> Bool { row.any(word => word.color == "heading") }
 
 // A row, and the heading that it's under or that it is. That's empty if there's none.
-data Listed { row: List<Seen>, heading: List<Seen> }
+data Listed { row: List<Seen>, heading: List<Seen>, is_on_right: Bool }
 
 fn with_headings(rows: [List<Seen>]) -> List<Listed> {
-  var listed = List<Listed>(), heading = List<Seen>()
+  var listed = List<Listed>(), heading = List<Seen>(), is_on_right = false
   for row in rows {
     if is_heading(row) { heading = row }
-    listed.push(Listed { row, heading })
+    if is_divider(row) { (heading, is_on_right) = ([], true) }
+    listed.push(Listed { row, heading, is_on_right })
   }
 
   listed
@@ -197,17 +228,34 @@ fn check_unchanged_lines(before: [List<Seen>], after: [List<Seen>]) {
 
 fn is_on(row: [Seen], rows: [List<Seen>]) -> Bool { rows.any(other => share_a_word(row, other)) }
 
+// Whether a dish belongs on the right once it has sold out: with its heading if that's uncrossed,
+// and otherwise where it was.
+fn ends_on_right(dish: Listed, after: [List<Seen>]) -> Bool {
+  heading = with_headings(after).first_where(each => {
+    share_a_word(each.row, dish.heading) and not is_all_crossed(each.row)
+  })
+
+  heading?.is_on_right else dish.is_on_right
+}
+
 // No two dishes' names differ only in case, so a dish that's still there keeps some of its words.
-fn check_sold_out_dishes(before: [List<Seen>], after: [List<Seen>], free_rows: Int) {
+fn check_sold_out_dishes(before: [List<Seen>], after: [List<Seen>], rows: Int) {
   wiped = with_headings(before).filter(each => {
     not name_in(each.row).is_empty() and not is_on(each.row, after)
   })
 
-  // One of them is too tall for the free rows, with its heading if that has gone too.
-  expect wiped.is_empty() or wiped.any(dish => {
-    took_heading = not dish.heading.is_empty() and not is_on(dish.heading, after)
-    height_of(dish.row) + Int(took_heading) > free_rows
-  })
+  for is_on_right in [false, true] {
+    column = with_headings(after)
+      .filter(each => each.is_on_right == is_on_right and not is_divider(each.row))
+    free_rows = rows - column.sum(each => height_of(each.row))
+    own = wiped.filter(dish => ends_on_right(dish, after) == is_on_right)
+
+    // One of them is too tall for the free rows, with its heading if that has gone too.
+    expect own.is_empty() or own.any(dish => {
+      took_heading = not dish.heading.is_empty() and not is_on(dish.heading, after)
+      height_of(dish.row) + Int(took_heading) > free_rows
+    })
+  }
 
   for row in after {
     if is_all_crossed(row) {
@@ -225,6 +273,7 @@ fn check_headings(before: [List<Seen>], after: [List<Seen>]) {
     } else if with_headings(before).first_where(each => share_a_word(each.row, now.row))
         is some(was) {
       expect was.heading.is_empty() or share_a_word(was.heading, now.heading)
+      expect now.is_on_right == ends_on_right(was, after)
     }
   }
 }
@@ -236,6 +285,30 @@ fn check_no_overlap(picture: Picture) {
       expect not words[..i].any(other => other.ink.touches(word.ink))
     }
   }
+
+  // A slide is straight, so a word that's clear of the line at both ends, on one side, never meets
+  // it.
+  line = picture.divider else return
+  for word in picture.words {
+    ink = word.ink else panic("a word has no strokes")
+    for (from, to) in [(word.place, word.place)]
+        + word.slides.map(slide => (slide.from, slide.to)) {
+      expect max(from.0, to.0) + ink.right < line.left or min(from.0, to.0) + ink.left > line.right
+    }
+  }
+}
+
+// Each row as --boards prints it.
+fn printed(rows: [List<Seen>]) -> Text {
+  lines = rows.map(row => {
+    parts = parts_of(row).map(part => {
+      part.map(word => if word.is_crossed { "~{word.text}~" } else { word.text }).join(" ")
+    })
+
+    "{if is_heading(row) { "# " } else { "" }}{parts.join("\n  ")}\n"
+  })
+
+  lines.join("")
 }
 
 // How often a word was written, crossed out, uncrossed or brought in from the side during a change.
@@ -243,7 +316,7 @@ fn words_to_read(picture: Picture, scene: timing.Scene) -> Int {
   picture.words.sum(word => {
     drawn = ([word.letters[0]] + word.strikes).flat_map(line => line.dash_offset.ramps)
     uncrossed = word.strikes.flat_map(strike => strike.opacity.ramps)
-    brought_in = word.slides.filter(slide => slide.from.0 >= picture.width)
+    brought_in = word.slides.filter(slide => word.is_aside(slide.from.0, picture.width))
     spans = (drawn + uncrossed).map(ramp => ramp.span) + brought_in.map(slide => slide.span)
     spans.count(span => scene.start.ms() <= span.start < scene.end.ms())
   })
@@ -258,25 +331,21 @@ fn check_pause(picture: Picture, scene: timing.Scene) {
 
 const wide_screen = Shape { across: 16, down: 9 }
 
-// The versions are a minute apart. If `past` is given, the picture opens after that many of them.
-fn film_of(
-  versions: [List<Text>],
-  spare_rows: Size,
-  past: Size? = none,
-  shape: Shape = wide_screen,
-  wrap: Wrap? = none,
-) -> Film {
+// The versions are a minute apart.
+fn menu_of(versions: [List<Text>]) -> List<menu.Version> {
   var text = ""
   for minute, lines in versions { text.add("@ 9:{minute.zero_pad(2)}\n{lines.join("\n")}\n") }
-  settings = film.Settings {
-    shape,
-    spare_rows,
-    wrap,
-    least_pause: 2s,
-    opens_at: past.map(minute => ClockTime { date: none, hour: 9, minute }),
-  }
+  menu.parse(text)
+}
 
-  film.make(menu.parse(text), settings)
+// If `past` is given, the picture opens after that many versions.
+fn settings_of(spare_rows: Size, past: Size?, shape: Shape, wrap: Wrap?) -> film.Settings {
+  opens_at = past.map(minute => ClockTime { date: none, hour: 9, minute })
+  film.Settings { shape, spare_rows, wrap, least_pause: 2s, opens_at }
+}
+
+fn film_of(versions: [List<Text>], spare_rows: Size, past: Size? = none) -> Film {
+  film.make(menu_of(versions), settings_of(spare_rows, past, wide_screen, none))
 }
 
 fn check_rules(
@@ -286,10 +355,15 @@ fn check_rules(
   shape: Shape = wide_screen,
   wrap: Wrap? = none,
 ) {
-  made = film_of(versions, spare_rows, past, shape, wrap)
+  settings = settings_of(spare_rows, past, shape, wrap)
+  made = film.make(menu_of(versions), settings)
+  boards =
+    proofreading.boards(menu_of(versions), settings).split('@').list()[1..].map(board => "@{board}")
   picture = viewer.open(draw(made))
   expect (picture.width * shape.down - picture.height * shape.across).abs()
     < max(shape.across, shape.down)
+  is_divided = versions.any(lines => lines.has("|"))
+  expect (picture.divider is not none) == is_divided
   check_no_overlap(picture)
 
   var before = List<List<Seen>>()
@@ -306,14 +380,12 @@ fn check_rules(
     }
 
     after = rows_at(picture, read_at, made.layout)
-    check_reading(after, lines)
+    check_reading(after, if is_divided and not lines.has("|") { lines + ["|"] } else { lines })
+    expect boards[number] == "@ 09:{number.zero_pad(2)}\n{printed(after)}"
     for row in after { check_wrapping(row, wrap) }
     check_unchanged_lines(before, after)
     check_headings(before, after)
-    if number >= skipped {
-      free_rows = made.layout.space.rows - after.sum(row => height_of(row))
-      check_sold_out_dishes(before, after, free_rows)
-    }
+    if number >= skipped { check_sold_out_dishes(before, after, made.layout.space.rows) }
 
     before = after
   }
@@ -342,6 +414,44 @@ test "the rules hold for dishes that wrap" (versions: Versions, wrap: NarrowWrap
   check_rules(versions.map(lines => text_of(lines)), spare, wrap: wrap)
 }
 
+type ColumnLines = List<(Name, Price)> where it.size <= 4
+type TwoColumns = List<(ColumnLines, ColumnLines?)> where 1 <= it.size <= 5
+
+fn in_columns(left: [Text], right: List<Text>?) -> List<Text> {
+  if right is some(lines) { left + ["|"] + lines } else { left }
+}
+
+test "the rules hold for two columns" (versions: TwoColumns, wrap: NarrowWrap?, spare: Spare) {
+  set_time_limit(120s)
+  texts =
+    versions.map(((left, right)) => in_columns(text_of(left), right.map(lines => text_of(lines))))
+  check_rules(texts, spare, wrap: wrap)
+}
+
+test "the rules hold for two columns on a screen of any shape, in real time" (
+  versions: TwoColumns,
+  shape: Shape,
+  past: u8,
+) {
+  set_time_limit(120s)
+  texts =
+    versions.map(((left, right)) => in_columns(text_of(left), right.map(lines => text_of(lines))))
+  check_rules(texts, 0, Int(past) % (versions.size + 1), shape, wrap: 10)
+}
+
+test "the rules hold wherever the divider moves to, as a line goes" {
+  set_time_limit(120s)
+  lines: List<Text> = ["# Hot", "Big warm ham pie 4", "Tea 2", "# Cold", "Jam"]
+  gone = each("Tea 2", "Big warm ham pie 4", "# Hot")
+  later = lines.filter(line => line != gone)
+  (first, second) = (each(0..=5), each(0..=4))
+  versions = [
+    in_columns(lines[..first], copy lines[first..]),
+    in_columns(later[..second], copy later[second..]),
+  ]
+  check_rules(versions, 0, shape: Shape { across: 10, down: 1 }, wrap: 10)
+}
+
 // Every other word of this dish comes and goes, so that the rest move from row to row.
 const rewording_words = ["Big", "warm", "Wensleydale", "and", "leek", "pie", "with", "peas"]
 
@@ -349,6 +459,7 @@ type Rewordings = List<([Bool; 4], Price)> where 2 <= it.size <= 4
 
 test "the rules hold as a rewording moves words between rows" (
   rewordings: Rewordings,
+  divider_at: u8?,
   wrap: NarrowWrap,
 ) {
   set_time_limit(120s)
@@ -358,7 +469,9 @@ test "the rules hold as a rewording moves words between rows" (
       if at % 2 == 1 or not is_left_out[at / 2] { words.push(word) }
     }
 
-    ["Tea 2", "{"{words.join(" ")} {price.text}".trim()}", "Jam 1"]
+    var lines: List<Text> = ["Tea 2", "{"{words.join(" ")} {price.text}".trim()}", "Jam 1"]
+    if divider_at is some(at) { lines.insert(at % 4, "|") }
+    lines
   })
 
   check_rules(versions, 0, wrap: wrap)
@@ -380,6 +493,16 @@ type NamesakeVersions = List<Namesakes> where 2 <= it.size <= 4
 test "the rules hold for namesakes that move between headings" (versions: NamesakeVersions) {
   set_time_limit(120s)
   check_rules(versions.map(lines => lines.map(line => "{line.text}")), 2)
+}
+
+test "the rules hold for namesakes in two columns" (
+  versions: NamesakeVersions,
+  divider_at: [u8; 4],
+) {
+  set_time_limit(120s)
+  var texts = versions.map(lines => lines.map(line => "{line.text}"))
+  for number, edit lines in texts { lines.insert(divider_at[number] % (lines.size + 1), "|") }
+  check_rules(texts, 2)
 }
 
 test "a dish that leaves its namesake for a new heading is unchanged" {

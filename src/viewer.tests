@@ -42,8 +42,15 @@ pub data Word {
   strikes: List<Line> = [],
 }
 
-// `slate` is the part that the frame leaves clear.
-pub data Picture { width: Int, height: Int, slate: Box, words: List<Word>, motions: List<Span> }
+// `slate` is the part that the frame leaves clear, and `divider` is the line between two columns.
+pub data Picture {
+  width: Int,
+  height: Int,
+  slate: Box,
+  divider: Box?,
+  words: List<Word>,
+  motions: List<Span>,
+}
 
 // A word at one moment. `number` tells it from other words that have the same text. It's finished
 // if it's all drawn, isn't fading and has no strike that's only partly there.
@@ -162,6 +169,11 @@ fn Word.add_line(edit self, tag: Str, is_strike: Bool) {
   if is_strike { @strikes.push(line) } else { @letters.push(line) }
 }
 
+pub fn Word.is_aside(self, x: Int, picture_width: Int) -> Bool {
+  ink = @ink else panic("a word has no strokes")
+  x >= picture_width or x + ink.right < 0
+}
+
 // A word never jumps, except while it's out of sight at the side.
 fn Word.slide(edit self, tag: Str, picture_width: Int) {
   slide = Slide {
@@ -173,7 +185,7 @@ fn Word.slide(edit self, tag: Str, picture_width: Int) {
   expect attribute(tag, "type") == "translate"
   expect @slides.all(earlier => earlier.span.end <= slide.span.start)
   place = @place_at(slide.span.start)
-  expect slide.from == place or min(slide.from.0, place.0) >= picture_width
+  expect slide.from == place or [slide.from.0, place.0].all(x => @is_aside(x, picture_width))
   @slides.push(slide)
 }
 
@@ -269,7 +281,10 @@ pub fn open(svg: Str) -> Picture {
   slides = svg.lines().filter(line => line.contains("\"transform\"") and line.contains(" from="))
   expect Set.of(slides.map(tag => attribute(tag, "keySplines"))).size <= 1
 
-  Picture { width, height, slate: inside_frame(svg, width, height), words, motions }
+  divider = svg.lines()
+    .first_where(line => line.starts_with("<path id=\"divider\""))
+    .map(tag => Line(tag).ink)
+  Picture { width, height, slate: inside_frame(svg, width, height), divider, words, motions }
 }
 
 // All slides have one easing, so a steady speed passes through the same arrangements.
