@@ -612,9 +612,10 @@ test "a preview's plate shows each version's time during its change, and stays o
 }
 
 const example: Str = embed "../examples/cafe.txt"
+const columns_example: Str = embed "../examples/columns.txt"
 
-fn example_versions() -> List<List<Text>> {
-  example.split('@').list()[1..].map(version => {
+fn example_versions(text: Str = example) -> List<List<Text>> {
+  text.split('@').list()[1..].map(version => {
     version.trim().lines()[1..].map(line => line.words().list().join(" "))
   })
 }
@@ -626,6 +627,12 @@ test "the rules hold for the example" {
 test "the rules hold for the example on common screens, and on the thinnest" {
   shape = Shape.read(each("4:3", "1:1", "9:16", "32:9", "1:10", "10:1")) else panic("a valid shape")
   check_rules(example_versions(), 0, shape: shape)
+}
+
+test "the rules hold for the examples with --wrap" {
+  set_time_limit(120s)
+  check_rules(example_versions(columns_example), each(0, 2), wrap: each(none, 18))
+  check_rules(example_versions(), 2, shape: Shape { across: 9, down: 16 }, wrap: 14)
 }
 
 test "a tool makes one trip to the board for each run of steps that needs it" {

@@ -47,3 +47,21 @@ awk 'BEGIN {
   }
 }' | "$PROGRAM" --shape 1:10 -o board.svg
 expect_words $((1000 * 3))
+
+# 1,000 wrapped dishes in each column, which swap sides twice as their first words change.
+awk 'BEGIN {
+  for (v = 0; v < 3; v++) {
+    printf "@ %d:00\n", v
+    for (d = 0; d < 2000; d++) {
+      if (d == 1000) print "|"
+      n = (d + 1000 * v) % 2000
+      printf "%s a%d b%d c%d 3\n", v == 1 ? "Wensleydale" : "Ham", n, n, n
+    }
+  }
+}' > columns
+"$PROGRAM" columns --wrap 12 --shape 1:10 -o board.svg
+[ "$(grep -c '<desc>b[0-9]' board.svg)" = 2000 ]
+[ "$("$PROGRAM" columns --wrap 12 --boards | grep -c '^|$')" = 3 ]
+
+"$PROGRAM" wide --wrap 10 -o board.svg
+expect_words 5000
