@@ -1,13 +1,13 @@
 // What's on the board between changes, and how each version of the menu changes it.
 part places, arranging, proofs/board
 
-import ./columns { Column, Split }
+import ./columns { Column, Split, column_of_line, column_of_row }
 import ./matching { Origins, is_unchanged, uses_rows_once }
 import ./menu { Line }
 import ./resemblance { is_alike, is_repriced, is_same_dish }
-import ./row { Row, Source, are_distinct, current_words, is_among, is_new, share_no_id }
+import ./row { Row, Source, are_distinct, current_words, height_of, is_among, is_new, share_no_id }
 import ./sequences
-import ./wrapping { Wrap }
+import ./wrapping { Wrap, are_breaks }
 
 // The room that there is to write in, in each column.
 pub data Space { rows: Size, width: Size, wrap: Wrap? = none }
@@ -57,6 +57,10 @@ pub spec fn is_new_or_kept(rows: [Row], before: [Row], version: Int) -> Bool {
   }
 }
 
+pub spec fn are_wrapped(rows: [Row], wrap: Wrap?) -> Bool {
+  every row in rows { are_breaks(row.breaks, row.line(), wrap) }
+}
+
 // The version in which a dish sold out, if it isn't in `version`.
 spec fn sold_out_since(dish: Row, version: Int) -> Int { dish.sold_out_in else version }
 
@@ -73,10 +77,25 @@ spec fn is_dropped(rows: [Row], origins: [Size?], from: Int) -> Bool {
   0 <= from < rows.size and rows[from].kind == :dish and not origins.has(from)
 }
 
-// The position of the last of these rows that's a heading.
-spec fn last_heading(rows: [Row]) -> Int? { rows.find_last_where(row => row.kind == :heading) }
+// The position of the last of these rows that's a heading, unless the divider comes after it.
+spec fn last_heading(rows: [Row]) -> Int? {
+  at = try rows.find_last_where(row => row.kind is :heading | :divider)
+  if rows[at].kind == :heading { at } else { none }
+}
 
-// The heading that a row at this position is under.
+// The column in which the row at `from` belongs if it's crossed out. That's the one to which its
+// heading goes, or else the one that it's in.
+spec fn home_of(rows: [Row], lines: [Line], origins: [Size?], from: Int) -> Column {
+  if 0 <= from < rows.size
+      and last_heading(rows[..from + 1]) is some(heading)
+      and origins.find_where(origin => origin is some(used) and used == heading) is some(to) {
+    return column_of_line(lines, to)
+  }
+
+  column_of_row(rows, from)
+}
+
+// The heading that a row at this position in a column is under.
 spec fn heading_over(rows: [Row], at: Int) -> Row? {
   if not 0 < at <= rows.size { return none }
   if rows[at - 1].kind == :heading { rows[at - 1] } else { heading_over(rows, at - 1) }
@@ -117,13 +136,78 @@ spec fn is_own_heading(
   }
 }
 
-// Whether so many rows fill the space. One may be left, if a dish would need another for its
-// heading.
-spec fn fills(space: Space, size: Int, rows: [Row], origins: [Size?]) -> Bool {
-  size == space.rows
-    or (size == space.rows - 1 and any from in 0..rows.size {
-      is_dropped(rows, origins, from) and gone_heading(rows, origins, from) is not none
-    })
+// Whether each sold-out dish in a column sold out after the one at `from`, or with it and above it.
+spec fn is_outlasted(shown: [Row], rows: [Row], from: Int, version: Int) -> Bool {
+  0 <= from < rows.size and every row in shown {
+    if row.is_sold_out() and row.kind == :dish {
+      any at, other in rows {
+        is_crossed_out(row, other, version)
+          and (sold_out_since(rows[from], version), -from) < (sold_out_since(other, version), -at)
+      }
+    }
+  }
+}
+
+// The rows that the dish at `from` needs to stay, with its heading's if that has gone.
+spec fn rows_needed(rows: [Row], origins: [Size?], from: Int) -> Int {
+  dish = rows.get(from) else return 0
+  heading = gone_heading(rows, origins, from) else return dish.breaks.size + 1
+  dish.breaks.size + 1 + rows[heading].breaks.size + 1
+}
+
+// Each of the column's sold-out dishes is shown, unless the column is full, and it was ahead of all
+// that are in the order of wiping. The column is full if one that was wiped wouldn't fit in the
+// free rows, with a row for its heading if that has gone.
+spec fn wipes_only_for_room(
+  shown: [Row],
+  column: Column,
+  rows: [Row],
+  lines: [Line],
+  origins: [Size?],
+  version: Int,
+  space: Space,
+) -> Bool {
+  opaque
+  is_full = any from in 0..rows.size {
+    is_dropped(rows, origins, from)
+      and home_of(rows, lines, origins, from) == column
+      and is_outlasted(shown, rows, from, version)
+      and height_of(shown) + rows_needed(rows, origins, from) > space.rows
+  }
+
+  every from, dish in rows {
+    if is_dropped(rows, origins, from) and home_of(rows, lines, origins, from) == column {
+      shown.any(row => is_crossed_out(row, dish, version))
+        or (is_full and is_outlasted(shown, rows, from, version))
+    }
+  }
+}
+
+// Each sold-out dish that's shown belongs in this column, and is under the heading that it had.
+spec fn are_under_own_headings(
+  shown: [Row],
+  column: Column,
+  rows: [Row],
+  lines: [Line],
+  origins: [Size?],
+  version: Int,
+) -> Bool {
+  opaque
+  every at, row in shown {
+    if row.kind == :dish and row.is_sold_out() {
+      any from, dish in rows {
+        is_crossed_out(row, dish, version)
+          and home_of(rows, lines, origins, from) == column
+          and is_own_heading(heading_over(shown, at), rows, lines, origins, from, version)
+      }
+    }
+  }
+}
+
+spec fn sells_nothing_under_crossed_heading(shown: [Row]) -> Bool {
+  every at, row in shown {
+    if row.kind == :dish and not row.is_sold_out() { heading_over(shown, at)?.sold_out_in is none }
+  }
 }
 
 spec fn is_listed_once(lines: [Line], line: Line) -> Bool {
@@ -181,18 +265,28 @@ fn sold_out_rows(
 ) -> List<SoldOut> {
   proved require are_origins(origins, rows, lines)
   claim every each in result {
-    each.row.kind == :heading or is_in_section(rows, lines, origins, each.from, each.lines_above)
+    each.row.kind == :heading
+      or is_in_section(
+        rows,
+        columns.of_lines(lines).column(lines, column),
+        columns.of_lines(lines).column(origins, column),
+        each.from,
+        each.lines_above,
+      )
   }
 
   claim every each in result {
     each.from < rows.size
       and not origins.has(each.from)
+      and home_of(rows, lines, origins, each.from) == column
       and is_crossed_out(each.row, rows[each.from], version)
       and (each.row.kind == :heading or each.section == gone_heading(rows, origins, each.from))
   }
 
   claim every from in 0..rows.size {
-    if is_dropped(rows, origins, from) { result.any(dish => dish.from == from) }
+    if is_dropped(rows, origins, from) and home_of(rows, lines, origins, from) == column {
+      result.any(dish => dish.from == from)
+    }
   }
 
   claim are_grouped(result)
@@ -235,18 +329,28 @@ fn wiping_order(each: SoldOut) -> (Bool, Int, Int) {
   (each.row.kind == :heading, since, -each.from)
 }
 
+spec fn rows_taken(sold_out: [SoldOut]) -> Int { sold_out.sum(each => each.row.breaks.size + 1) }
+
+// Whether `wiped` is a dish that isn't kept, and wouldn't fit beside those that are, or not with
+// its heading.
+spec fn was_in_the_way(wiped: SoldOut, kept: [SoldOut], all: [SoldOut], free_rows: Size) -> Bool {
+  left_over = free_rows - rows_taken(kept) - (wiped.row.breaks.size + 1)
+  wiped.row.kind == :dish
+    and kept.all(each => each.from != wiped.from)
+    and (left_over < 0
+      or all.any(
+        heading => wiped.section == heading.from and left_over < heading.row.breaks.size + 1
+      ))
+}
+
 // Wipes whole dishes until the rest fit, and a heading along with its last dish.
 fn make_room(edit sold_out: List<SoldOut>, free_rows: Size) {
   proved require are_grouped(sold_out)
   claim are_grouped(sold_out)
   claim every each in sold_out { (old sold_out).has(each) }
-  claim if (old sold_out).size <= free_rows {
-    sold_out == old sold_out
-  } else {
-    sold_out.size == free_rows
-      or (sold_out.size == free_rows - 1
-        and (old sold_out).any(dish => dish.row.kind == :dish and dish.section is not none))
-  }
+  claim rows_taken(sold_out) <= free_rows
+  claim sold_out == old sold_out
+    or any last in old sold_out { was_in_the_way(last, sold_out, old sold_out, free_rows) }
 
   claim every wiped in old sold_out {
     if wiped.row.kind == :dish and not sold_out.has(wiped) {
@@ -276,6 +380,7 @@ fn rows_for(rows: [Row], lines: [Line], origins: Origins, version: Int, space: S
   proved require has_distinct_words(rows) and is_written_before(rows, version)
   claim result.size == lines.size
   claim every to, row in result { row.line() == lines[to] and not row.is_sold_out() }
+  claim if are_wrapped(rows, space.wrap) { are_wrapped(result, space.wrap) }
   claim every to, row in result {
     if is_unchanged(rows, lines, origins, to) { rows.has(row) }
   }
@@ -302,6 +407,52 @@ fn rows_for(rows: [Row], lines: [Line], origins: Origins, version: Int, space: S
   written
 }
 
+// Whether `row` is one that no line has taken over and that belongs in the column, crossed out.
+spec fn is_left_over(
+  row: Row,
+  column: Column,
+  rows: [Row],
+  lines: [Line],
+  origins: [Size?],
+  version: Int,
+) -> Bool {
+  row.kind != :divider and any from, had in rows {
+    not origins.has(from)
+      and home_of(rows, lines, origins, from) == column
+      and is_crossed_out(row, had, version)
+  }
+}
+
+// Whether `written` says the lines, with no word of a row that none of them has taken over.
+spec fn are_written_for(written: [Row], rows: [Row], lines: [Line], origins: [Size?]) -> Bool {
+  are_origins(origins, rows, lines)
+    and has_distinct_words(rows)
+    and has_distinct_words(written)
+    and written.size == lines.size
+    and (every to, row in written { says(row, lines[to]) })
+    and every from, row in rows {
+      origins.has(from) or written.all(other => share_no_word(other, row))
+    }
+}
+
+// The rules about a column's room and its headings.
+spec fn is_arranged(
+  shown: [Row],
+  column: Column,
+  rows: [Row],
+  lines: [Line],
+  origins: [Size?],
+  version: Int,
+  space: Space,
+) -> Bool {
+  opaque
+  height_of(shown) <= space.rows
+    and wipes_only_for_room(shown, column, rows, lines, origins, version, space)
+    and are_under_own_headings(shown, column, rows, lines, origins, version)
+    and sells_nothing_under_crossed_heading(shown)
+    and has_no_bare_heading(shown)
+}
+
 // One column of the next board. `written` has a row for each of the lines, in both columns.
 fn next_column(
   rows: [Row],
@@ -312,20 +463,20 @@ fn next_column(
   space: Space,
   column: Column,
 ) -> List<Row> {
+  proved require are_written_for(written, rows, lines, origins)
+  claim rows_on_sale(result) == columns.of_lines(lines).column(written, column)
+  claim every row in result {
+    if row.is_sold_out() { is_left_over(row, column, rows, lines, origins, version) }
+  }
+
+  claim has_distinct_words(result)
+  claim is_arranged(result, column, rows, lines, origins, version, space)
+
   on_sale = columns.of_lines(lines).column(written, column)
   var sold_out = sold_out_rows(rows, lines, origins, version, column)
-  make_room(edit sold_out, space.rows - on_sale.sum(row => row.height()))
-
-  // Each dish that stays is later in the order of wiping than any that went.
-  prove every from, dish in rows {
-    if is_dropped(rows, origins, from) and not sold_out.any(kept => kept.from == from) {
-      every kept in sold_out {
-        kept.row.kind != :dish
-          or (sold_out_since(dish, version), -from)
-            < (sold_out_since(rows[kept.from], version), -kept.from)
-      }
-    }
-  }
+  spec all_sold_out = sold_out
+  free_rows: Size = space.rows - on_sale.sum(row => row.height())
+  make_room(edit sold_out, free_rows)
 
   prove has_distinct_words(on_sale)
   prove has_distinct_words(sold_out.map(dish => dish.row)) by {
@@ -337,19 +488,75 @@ fn next_column(
   }
 
   arranged = arrange(on_sale, sold_out)
+  proof heights_add_up(arranged, on_sale, sold_out)
+  prove free_rows == space.rows - height_of(on_sale)
+  proof wiped_only_for_room(
+    arranged, sold_out, all_sold_out, free_rows, column, rows, lines, origins, version, space,
+  )
   proof reordering_keeps_distinct(on_sale + sold_out.map(dish => dish.row), arranged)
-  proof placed_is_under_own_heading(arranged, on_sale, sold_out, rows, lines, origins, version)
+  proof placed_is_under_own_heading(
+    arranged,
+    on_sale,
+    sold_out,
+    column,
+    rows,
+    lines,
+    origins,
+    version,
+    columns.of_lines(lines).span(column, lines.size).0,
+  )
   arranged
+}
+
+// Puts the rows that are on sale and those that stay as sold out in their columns.
+fn next_board(
+  rows: [Row],
+  lines: [Line],
+  origins: Origins,
+  written: [Row],
+  version: Int,
+  space: Space,
+) -> Board {
+  require columns.of_rows(rows).at is none or columns.of_lines(lines).at is not none
+  proved require are_written_for(written, rows, lines, origins)
+  claim rows_on_sale(result.rows) == written and has_distinct_words(result.rows)
+  claim every row in written { result.rows.has(row) }
+  claim every row in result.rows {
+    written.has(row)
+      or any from, had in rows { not origins.has(from) and is_crossed_out(row, had, version) }
+  }
+
+  claim is_arranged(result.column(:left), :left, rows, lines, origins, version, space)
+  claim is_arranged(result.column(:right), :right, rows, lines, origins, version, space)
+
+  left = next_column(rows, lines, origins, written, version, space, :left)
+  prove left.all(row => row.kind != :divider)
+  divider = columns.of_lines(lines).at else {
+    board = Board { rows: left }
+    proof nothing_goes_right(rows, lines, origins, version, space)
+    prove board.column(:left) == board.rows and board.column(:right) == []
+    return board
+  }
+
+  right = next_column(rows, lines, origins, written, version, space, :right)
+  proof columns_share_no_word(left, right, divider, written, rows, lines, origins, version)
+  spec left_rows = left
+  spec right_rows = right
+  board = Board { rows: left + [written[divider]] + right }
+  prove columns.of_rows(board.rows).at == left_rows.size
+  prove board.column(:left) == left_rows and board.column(:right) == right_rows
+  prove rows_on_sale(board.rows) == written[..divider] + [written[divider]] + written[divider + 1..]
+  board
 }
 
 // The board after it has been changed to say `lines`. Each version needs a higher number than the
 // one before, and has to fit in the space. Once one has had a divider, the rest need one too.
 pub fn Board.changed_to(self, lines: [Line], version: Int, space: Space) -> Board {
-  require columns.of_rows(@rows).at is none or columns.of_lines(lines).at is not none
   proved require has_distinct_words(@rows) and is_written_before(@rows, version)
   claim result.reading() == lines
   claim has_distinct_words(result.rows)
   claim is_new_or_kept(result.rows, @rows, version)
+  claim if are_wrapped(@rows, space.wrap) { are_wrapped(result.rows, space.wrap) }
 
   // An unchanged line keeps the very words that it had.
   spec matched = matching.match_lines(@rows, lines)
@@ -375,55 +582,31 @@ pub fn Board.changed_to(self, lines: [Line], version: Int, space: Space) -> Boar
     }
   }
 
-  // A dish that isn't in this version stays, crossed out, unless the board is full.
-  spec is_full = fills(space, result.rows.size, @rows, matched)
-  claim result.rows.size <= space.rows
-  claim every from, dish in @rows {
-    if is_dropped(@rows, matched, from) {
-      result.rows.any(row => is_crossed_out(row, dish, version)) or is_full
-    }
+  // A dish that isn't in this version stays, crossed out, unless its column is full. A full column
+  // wipes the dish that sold out first, or the lowest of those.
+  claim every column: Column {
+    height_of(result.column(column)) <= space.rows
+      and wipes_only_for_room(result.column(column), column, @rows, lines, matched, version, space)
   }
 
   // That includes each dish that has plainly been left out.
   claim every from, dish in @rows {
     if dish.kind == :dish and is_left_out(@rows, lines, matched, from) {
-      result.rows.any(row => is_crossed_out(row, dish, version)) or is_full
+      is_dropped(@rows, matched, from)
     }
   }
 
-  // A full board wipes the dish that sold out first, or the lowest of those.
-  claim every from, dish in @rows {
-    if is_dropped(@rows, matched, from)
-        and not result.rows.any(row => is_crossed_out(row, dish, version)) {
-      every row in result.rows {
-        if row.is_sold_out() and row.kind == :dish {
-          any at, other in @rows {
-            is_crossed_out(row, other, version)
-              and (sold_out_since(dish, version), -from) < (sold_out_since(other, version), -at)
-          }
-        }
-      }
-    }
-  }
-
-  // A sold-out dish that had a heading is under that heading, or its rewording.
-  claim every at, row in result.rows {
-    if row.kind == :dish and row.is_sold_out() {
-      any from, dish in @rows {
-        is_crossed_out(row, dish, version)
-          and is_own_heading(heading_over(result.rows, at), @rows, lines, matched, from, version)
-      }
-    }
+  // A sold-out dish that had a heading is under that heading, or its rewording. It only changes
+  // column along with that.
+  claim every column: Column {
+    are_under_own_headings(result.column(column), column, @rows, lines, matched, version)
   }
 
   // No dish on sale is under a crossed-out heading, and no such heading is left without a dish.
-  claim every at, row in result.rows {
-    if row.kind == :dish and not row.is_sold_out() {
-      heading_over(result.rows, at)?.sold_out_in is none
-    }
+  claim every column: Column {
+    sells_nothing_under_crossed_heading(result.column(column))
+      and has_no_bare_heading(result.column(column))
   }
-
-  claim has_no_bare_heading(result.rows)
 
   origins = matching.match_lines(@rows, lines)
   prove are_origins(origins, @rows, lines)
@@ -438,8 +621,10 @@ pub fn Board.changed_to(self, lines: [Line], version: Int, space: Space) -> Boar
   }
 
   written = rows_for(@rows, lines, origins, version, space)
-  left = next_column(@rows, lines, origins, written, version, space, :left)
-  divider = columns.of_lines(lines).at else return Board { rows: left }
-  right = next_column(@rows, lines, origins, written, version, space, :right)
-  Board { rows: left + [written[divider]] + right }
+  prove has_distinct_words(written)
+  prove every from, row in @rows {
+    origins.has(from) or written.all(other => share_no_word(other, row))
+  }
+
+  next_board(@rows, lines, origins, written, version, space)
 }

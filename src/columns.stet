@@ -29,3 +29,20 @@ pub fn Split.column<T>(self, items: [T], column: Column) -> [T] {
   (start, end) = @span(column, items.size)
   items[start..end]
 }
+
+// The column of the row or the line at this position.
+pub spec fn column_of_row(rows: [Row], at: Int) -> Column {
+  if rows.find_where(row => row.kind == :divider) is some(divider) and divider < at {
+    :right
+  } else {
+    :left
+  }
+}
+
+pub spec fn column_of_line(lines: [Line], at: Int) -> Column {
+  if lines.find_where(line => line.kind == :divider) is some(divider) and divider < at {
+    :right
+  } else {
+    :left
+  }
+}

@@ -1,7 +1,7 @@
 // Takes the board through every version of the menu.
 part proofs/film
 
-import ./board { Board, Space, has_distinct_words, is_new_or_kept, is_written_before }
+import ./board { Board, Space, are_wrapped, has_distinct_words, is_new_or_kept, is_written_before }
 import ./clock { ClockTime }
 import ./layout { Layout, Mark, Shape, are_marks_of }
 import ./menu { Line, Version }
@@ -41,6 +41,7 @@ spec fn follows(before: Still, after: Still, lines: [Line], number: Size, space:
     and is_written_before(before.board.rows, number)
     and before.board.changed_to(lines, number, space) returns _
     and after.board == before.board.changed_to(lines, number, space)
+    and after.board.rows.all(row => row.kind != :divider or row.words().is_empty())
     and layout.place(after.board, space.width) returns _
     and after.marks == layout.place(after.board, space.width)
 }
@@ -86,6 +87,7 @@ spec fn Film.goes_through(self, versions: [Version]) -> Bool {
     and every number, version in versions {
       follows(@stills[number], @stills[number + 1], version.lines, number, @layout.space)
         and @stills[number + 1].board.reading() == version.lines
+        and are_wrapped(@stills[number + 1].board.rows, @layout.space.wrap)
     }
 }
 
@@ -127,7 +129,7 @@ spec fn is_day_known(opens_at: ClockTime, versions: [Version]) -> Bool {
 pub fn make(versions: [Version], settings: Settings) -> Film {
   proved require menu.are_in_order(versions)
   proved require if settings.opens_at is some(opens_at) { is_day_known(opens_at, versions) }
-  claim result.goes_through(versions)
+  claim result.goes_through(versions) and result.layout.space.wrap == settings.wrap
   claim result.plays_stills(settings.least_pause)
   claim result.is_on_time(versions, settings)
 
@@ -138,6 +140,7 @@ pub fn make(versions: [Version], settings: Settings) -> Film {
     // No id is used twice or belongs to a later version, which `changed_to` and `between` rely on.
     invariant has_distinct_words(board.rows) and is_written_before(board.rows, number)
 
+    invariant are_wrapped(board.rows, sizes.space.wrap)
     invariant film.layout == sizes and free_at == end_of(film.changes)
     invariant film.stills.size == number + 1 and film.stills[number] == Still { board, marks }
     invariant film.goes_through(versions[..number])

@@ -1,9 +1,11 @@
 // Sizes the board to suit the menu, and gives each word its place.
+part proofs/layout
+
 import ./board { Board, Space, has_distinct_words }
 import ./columns { Column }
 import ./lettering { row_height }
 import ./menu { Version }
-import ./row { Part, Row, Source, Word, WordId, total_width }
+import ./row { Part, Row, Source, Word, WordId, height_of, share_no_id, total_width }
 import ./wrapping { Wrap }
 
 type Side = Int where 1 <= it <= 100_000
@@ -134,13 +136,21 @@ pub spec fn is_mark_of(mark: Mark, row: Row) -> Bool {
   }
 }
 
-// Each word on the board has just one mark, which is in that word's row.
+// Each word on the board has just one mark.
 pub spec fn are_marks_of(marks: [Mark], rows: [Row]) -> Bool {
   marks.all_distinct(mark => mark.id)
-    and marks.all(mark => mark.row < rows.size and is_mark_of(mark, rows[mark.row]))
+    and marks.all(mark => rows.any(row => is_mark_of(mark, row)))
     and every row in rows {
       row.words().all(word => marks.any(mark => mark.id == word.id))
     }
+}
+
+// Whether the mark is in one of the rows that its own line has in this column. Those come straight
+// after the rows of the line above.
+spec fn is_in_own_rows(mark: Mark, column: [Row]) -> Bool {
+  any at, row in column {
+    is_mark_of(mark, row) and height_of(column[..at]) <= mark.row < height_of(column[..at + 1])
+  }
 }
 
 fn place_words(
@@ -185,7 +195,9 @@ fn place_part(part: Part, row: Row, column: Column, row_number: Size, width: Siz
   claim looks(result) == looks_of(part.name + part.price, row)
   claim are_apart(result)
   claim every mark in result {
-    mark.slot() == (column, row_number) and 0 <= mark.x <= width - mark.width
+    mark.slot() == (column, row_number)
+      and mark.kind == row.kind
+      and 0 <= mark.x <= width - mark.width
   }
 
   indent = if row.kind == :heading { (width - part.width()) / 2 } else { part.indent }
@@ -205,15 +217,40 @@ fn place_row(row: Row, column: Column, top: Size, width: Size) -> List<Mark> {
   claim result.all(mark => is_mark_of(mark, row))
   claim result.map(mark => mark.id) == row.words().map(word => word.id)
 
+  parts = row.parts()
   var marks = List<Mark>()
-  for at, part in row.parts() { marks.append(place_part(part, row, column, top + at, width)) }
+  for at, part in parts {
+    invariant looks(marks) == looks_of(parts[..at].flat_map(each => each.name + each.price), row)
+    invariant are_apart(marks)
+    invariant every mark in marks {
+      mark.column == column
+        and mark.kind == row.kind
+        and top <= mark.row < top + at
+        and 0 <= mark.x <= width - mark.width
+    }
+
+    marks.append(place_part(part, row, column, top + at, width))
+  }
+
   marks
 }
 
 fn place_column(rows: [Row], column: Column, width: Size) -> List<Mark> {
+  proved require has_distinct_words(rows)
+  claim looks(result) == rows.flat_map(row => looks_of(row.name + row.price, row))
+  claim are_apart(result) and are_marks_of(result, rows)
+  claim every mark in result {
+    mark.column == column and mark.row < height_of(rows) and 0 <= mark.x <= width - mark.width
+  }
+
+  claim every mark in result { is_in_own_rows(mark, rows) }
+
   var marks = List<Mark>(), top: Size = 0
   for at, row in rows {
-    invariant are_marks_of(marks, rows[..at])
+    invariant are_marks_of(marks, rows[..at]) and top == height_of(rows[..at])
+    invariant every mark in marks {
+      mark.column == column and mark.row < top and is_in_own_rows(mark, rows)
+    }
 
     marks.append(place_row(row, column, top, width))
     top += row.height()
@@ -224,15 +261,23 @@ fn place_column(rows: [Row], column: Column, width: Size) -> List<Mark> {
 
 // All the words on the board, in reading order. Every row has to fit in `width`.
 pub fn place(board: Board, width: Size) -> List<Mark> {
+  require board.rows.all(
+    row => row.kind != :divider or (row.name.is_empty() and row.price.is_empty())
+  )
   proved require has_distinct_words(board.rows)
   claim looks(result) == board.rows.flat_map(row => looks_of(row.name + row.price, row))
   claim are_apart(result)
   claim every mark in result {
-    mark.row < board.rows.size and 0 <= mark.x <= width - mark.width
+    mark.row < height_of(board.column(mark.column)) and 0 <= mark.x <= width - mark.width
   }
 
   claim are_marks_of(result, board.rows)
 
-  place_column(board.column(:left), :left, width)
-    + place_column(board.column(:right), :right, width)
+  // A dish's words are all in one column, in rows that are together and are its alone.
+  claim every mark in result { is_in_own_rows(mark, board.column(mark.column)) }
+
+  left = place_column(board.column(:left), :left, width)
+  right = place_column(board.column(:right), :right, width)
+  proof both_columns_are_marked(left, right, board.rows, board.column(:left), board.column(:right))
+  left + right
 }

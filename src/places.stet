@@ -51,16 +51,23 @@ spec fn is_in_section(rows: [Row], lines: [Line], origins: [Size?], from: Int, p
   }
 }
 
-// For each row, the column that it's in if it stays as sold out. That's wherever its heading goes.
+// For each row, the column that it's in if it stays as sold out.
 fn homes_of(rows: [Row], lines: [Line], origins: [Size?]) -> List<Column> {
+  proved require uses_rows_once(origins)
+  claim result.size == rows.size
+  claim every from, home in result { home == home_of(rows, lines, origins, from) }
+
   destinations = destinations_of(rows, origins)
   before = columns.of_rows(rows)
   after = columns.of_lines(lines)
   var homes = List<Column>(), heading_line: Size? = none
   for from, row in rows {
-    homes.push(if heading_line is some(to) { after.column_at(to) } else { before.column_at(from) })
+    invariant heading_line
+      == if last_heading(rows[..from]) is some(at) { destinations[at] } else { none }
+
     if row.kind == :heading { heading_line = destinations[from] }
     if row.kind == :divider { heading_line = none }
+    homes.push(if heading_line is some(to) { after.column_at(to) } else { before.column_at(from) })
   }
 
   homes

@@ -3,7 +3,7 @@ import unicode
 import ./lettering
 import ./menu { Kind, Line, has_digit }
 import ./sequences
-import ./wrapping { Wrap, breaks_in }
+import ./wrapping { Wrap, are_breaks, breaks_in }
 
 // A line's place in the owner's file.
 pub data Source { version: Int, line: Int }
@@ -62,6 +62,8 @@ pub fn total_width(words: [Word]) -> Int { words.sum(word => word.width) }
 // How many of the board's rows it takes.
 pub fn Row.height(self) -> Int { @breaks.size + 1 }
 
+pub spec fn height_of(rows: [Row]) -> Int { rows.sum(row => row.breaks.size + 1) }
+
 // The words that share one of the board's rows.
 pub data Part { indent: Size, name: [Word], price: [Word] }
 
@@ -76,7 +78,10 @@ pub fn Row.parts(self) -> List<Part> {
   claim result.flat_map(part => part.name + part.price) == @name + @price
 
   var parts = List<Part>(), indent: Size = 0, start: Size = 0, end: Size = 0, uncrossed = 0
-  for wanted in @breaks {
+  for done, wanted in @breaks {
+    invariant parts.size == done and start == end and end <= @name.size
+    invariant parts.flat_map(part => part.name + part.price) == @name[..start]
+
     while uncrossed < wanted {
       if not @name[end].is_replaced { uncrossed += 1 }
       end += 1
@@ -121,6 +126,7 @@ fn fresh_words(texts: [Text], kind: Kind, source: Source, is_price: Bool) -> Lis
 // A row in which every word is newly written.
 pub fn Row.fresh(line: Line, source: Source, wrap: Wrap? = none) -> Row {
   claim result.line() == line and not result.is_sold_out()
+  claim are_breaks(result.breaks, line, wrap)
   claim are_distinct(result.words()) and result.words().all(word => is_new(word, source))
 
   Row {
@@ -203,18 +209,43 @@ fn revise_words(written: [Word], wanted: [Word]) -> List<Word> {
   words
 }
 
-// The words of the name that are in a part that's wider than `max_width`.
-fn Row.crowded_words(self, max_width: Int) -> Set<WordId> {
-  crowded = @parts().filter(part => part.width() > max_width)
-  Set.of(crowded.flat_map(part => part.name.map(word => word.id)))
+// The words that are left once the crossed-out ones among `crowded` are wiped.
+fn without_crossed(words: [Word], crowded: Set<WordId>) -> List<Word> {
+  claim current_words(result) == current_words(words)
+  claim every word in result { words.has(word) }
+  claim if are_distinct(words) { are_distinct(result) }
+
+  var left = List<Word>()
+  for word in words {
+    if not word.is_replaced or not crowded.has(word.id) { left.push(word) }
+  }
+
+  left
 }
 
-fn Row.is_price_crowded(self, max_width: Int) -> Bool { @parts()[@breaks.size].width() > max_width }
+// The words in the parts that have no room for crossed-out ones. A heading never has.
+fn Row.crowded_words(self, max_width: Int) -> Set<WordId> {
+  crowded = @parts().filter(part => part.width() > max_width or @kind == :heading)
+  Set.of(crowded.flat_map(part => (part.name + part.price).map(word => word.id)))
+}
+
+// Wipes the crossed-out words of each part that has no room for them, the price first.
+fn Row.make_fit(edit self, max_width: Int) {
+  claim @kind == old @kind and @breaks == old @breaks and @sold_out_in == old @sold_out_in
+  claim current_words(@name) == current_words(old @name)
+  claim current_words(@price) == current_words(old @price)
+  claim every word in @words() { (old self).words().has(word) }
+  claim if are_distinct((old self).words()) { are_distinct(@words()) }
+
+  @price = without_crossed(@price, @crowded_words(max_width))
+  @name = without_crossed(@name, @crowded_words(max_width))
+}
 
 // Changes the row to say `line`, and puts it back on sale. Crossed-out words are wiped if they
 // would make their part wider than `max_width`, or if they're in a heading.
 pub fn Row.revised(self, line: Line, source: Source, max_width: Int, wrap: Wrap? = none) -> Row {
   claim result.line() == line and not result.is_sold_out()
+  claim if are_breaks(@breaks, @line(), wrap) { are_breaks(result.breaks, line, wrap) }
   claim if @line() == line { result.name == @name and result.price == @price }
   claim if @line().name == line.name { current_words(result.name) == current_words(@name) }
   claim every word in result.words() { is_new(word, source) or is_among(word, @words()) }
@@ -242,15 +273,7 @@ pub fn Row.revised(self, line: Line, source: Source, max_width: Int, wrap: Wrap?
     are_distinct(row.name) and are_distinct(row.price) and share_no_id(row.name, row.price)
   }
 
-  if row.is_price_crowded(max_width) { row.price.retain(word => not word.is_replaced) }
-  crowded = row.crowded_words(max_width)
-  row.name.retain(
-    word => not word.is_replaced or not (line.kind == :heading or crowded.has(word.id))
-  )
-
-  prove if was_distinct {
-    are_distinct(row.name) and are_distinct(row.price) and share_no_id(row.name, row.price)
-  }
-
+  prove row.line() == line
+  row.make_fit(max_width)
   row
 }

@@ -142,6 +142,10 @@ fn rows_that_stay_on(kept: [Move]) -> Set<(Column, Size)> {
   slots
 }
 
+fn goes_around(move: Move, staying_on: Set<(Column, Size)>) -> Bool {
+  move.from.column != move.to.column or not staying_on.has(move.from.slot())
+}
+
 fn by_row(marks: [Mark]) -> List<List<Mark>> {
   claim every row in result {
     every mark in row { marks.has(mark) }
@@ -161,15 +165,18 @@ fn slides(kept: [Move]) -> List<Step> {
   claim every move in kept { arrives(move, actions_of(result)) }
 
   staying_on = rows_that_stay_on(kept)
-  passing = kept.filter(move => not staying_on.has(move.from.slot()))
+  passing = kept.filter(move => goes_around(move, staying_on))
   entering = passing.sorted_by(move => move.to.column == :right)
   sliding = kept.filter(move => {
-    staying_on.has(move.from.slot()) and (move.from.row, move.from.x) != (move.to.row, move.to.x)
+    not goes_around(move, staying_on) and (move.from.row, move.from.x) != (move.to.row, move.to.x)
   })
 
-  spec actions = slide_actions(passing, sliding)
+  spec actions = slide_actions(passing, sliding, entering)
   prove passing.all_distinct(move => move.from.id) and sliding.all_distinct(move => move.from.id)
-  prove every move in kept { arrives(move, actions) } by { slides_arrive(move, passing, sliding) }
+  prove entering.all_distinct(move => move.from.id)
+  prove every move in kept { arrives(move, actions) } by {
+    slides_arrive(move, passing, sliding, entering)
+  }
 
   var steps = List<Step>()
   if not passing.is_empty() { steps.push(:slide_off(passing)) }

@@ -135,41 +135,166 @@ proof fn insertion_keeps_added(
   insertion_keeps_placed(rows, place, row, written, sold_out)
 }
 
+// `written` is the column's rows on sale, which say the lines from `start` on.
 proof fn placed_is_under_own_heading(
   changed: [Row],
   written: [Row],
   sold_out: [SoldOut],
+  column: Column,
+  rows: [Row],
+  lines: [Line],
+  origins: [Size?],
+  version: Int,
+  start: Size,
+) {
+  spec end = start + written.size
+
+  require are_placed(changed, written, sold_out), are_origins(origins, rows, lines)
+  require end <= lines.size, every to, row in written { says(row, lines[start + to]) }
+  require every to, line in lines {
+    if line.kind == :heading and column_of_line(lines, to) == column { start <= to < end }
+  }
+
+  require every each in sold_out {
+    each.from < rows.size
+      and is_crossed_out(each.row, rows[each.from], version)
+      and home_of(rows, lines, origins, each.from) == column
+      and (each.row.kind == :heading
+        or (each.section == gone_heading(rows, origins, each.from)
+          and is_in_section(
+            rows,
+            lines[start..end],
+            origins[start..end],
+            each.from,
+            each.lines_above,
+          )))
+  }
+
+  claim are_under_own_headings(changed, column, rows, lines, origins, version)
+
+  prove every each in sold_out {
+    every to, origin in origins {
+      if each.row.kind == :dish and origin is some(had) and last_heading(rows[..each.from]) == had {
+        start <= to < end and heading_over(written, each.lines_above) == written[to - start]
+      }
+    }
+  } by {
+    if each.row.kind == :dish and origin is some(had) and last_heading(rows[..each.from]) == had {
+      prove last_heading(rows[..each.from + 1]) == had
+      prove column_of_line(lines, to) == column
+      prove origins[start..end][to - start] == origin
+      nearest_heading(written, to - start, each.lines_above)
+    }
+  }
+}
+
+proof fn heights_add_up(arranged: [Row], written: [Row], sold_out: [SoldOut]) {
+  require is_permutation(arranged, written + sold_out.map(each => each.row))
+  claim height_of(arranged) == height_of(written) + rows_taken(sold_out)
+}
+
+proof fn wiped_only_for_room(
+  shown: [Row],
+  kept: [SoldOut],
+  all: [SoldOut],
+  free_rows: Size,
+  column: Column,
+  rows: [Row],
+  lines: [Line],
+  origins: [Size?],
+  version: Int,
+  space: Space,
+) {
+  require height_of(shown) == space.rows - free_rows + rows_taken(kept)
+  require every each in kept { all.has(each) and shown.has(each.row) }
+  require every row in shown { not row.is_sold_out() or kept.any(each => each.row == row) }
+  require every each in all {
+    each.from < rows.size
+      and not origins.has(each.from)
+      and home_of(rows, lines, origins, each.from) == column
+      and is_crossed_out(each.row, rows[each.from], version)
+      and (each.row.kind == :heading or each.section == gone_heading(rows, origins, each.from))
+  }
+
+  require every from in 0..rows.size {
+    if is_dropped(rows, origins, from) and home_of(rows, lines, origins, from) == column {
+      all.any(dish => dish.from == from)
+    }
+  }
+
+  require kept == all or any last in all { was_in_the_way(last, kept, all, free_rows) }
+  require every wiped in all {
+    if wiped.row.kind == :dish and not kept.has(wiped) {
+      every each in kept { wiping_order(wiped) <= wiping_order(each) }
+    }
+  }
+
+  claim wipes_only_for_room(shown, column, rows, lines, origins, version, space)
+
+  // Each dish that stays is later in the order of wiping than any that went.
+  prove every wiped in all {
+    if wiped.row.kind == :dish and kept.all(each => each.from != wiped.from) {
+      every each in kept {
+        each.row.kind != :dish
+          or (sold_out_since(rows[wiped.from], version), -wiped.from)
+            < (sold_out_since(rows[each.from], version), -each.from)
+      }
+    }
+  }
+
+  prove every wiped in all {
+    if wiped.row.kind == :dish and kept.all(each => each.from != wiped.from) {
+      is_outlasted(shown, rows, wiped.from, version)
+    }
+  }
+
+  prove every last in all {
+    if was_in_the_way(last, kept, all, free_rows) {
+      is_dropped(rows, origins, last.from)
+        and is_outlasted(shown, rows, last.from, version)
+        and height_of(shown) + rows_needed(rows, origins, last.from) > space.rows
+    }
+  }
+}
+
+proof fn nothing_goes_right(
+  rows: [Row],
+  lines: [Line],
+  origins: [Size?],
+  version: Int,
+  space: Space,
+) {
+  require rows.all(row => row.kind != :divider), lines.all(line => line.kind != :divider)
+  claim is_arranged([], :right, rows, lines, origins, version, space)
+
+  prove every from in 0..rows.size { home_of(rows, lines, origins, from) == :left }
+}
+
+proof fn columns_share_no_word(
+  left: [Row],
+  right: [Row],
+  divider: Size,
+  written: [Row],
   rows: [Row],
   lines: [Line],
   origins: [Size?],
   version: Int,
 ) {
-  require are_placed(changed, written, sold_out), are_origins(origins, rows, lines)
-  require written.size == lines.size, every to, row in written { says(row, lines[to]) }
-  require every each in sold_out {
-    each.from < rows.size
-      and is_crossed_out(each.row, rows[each.from], version)
-      and (each.row.kind == :heading
-        or (each.section == gone_heading(rows, origins, each.from)
-          and is_in_section(rows, lines, origins, each.from, each.lines_above)))
+  require are_written_for(written, rows, lines, origins), divider < written.size
+  require has_distinct_words(left), has_distinct_words(right)
+  require every row in left {
+    written[..divider].has(row) or is_left_over(row, :left, rows, lines, origins, version)
   }
 
-  claim every at, row in changed {
-    if row.kind == :dish and row.is_sold_out() {
-      any from, dish in rows {
-        is_crossed_out(row, dish, version)
-          and is_own_heading(heading_over(changed, at), rows, lines, origins, from, version)
-      }
-    }
+  require every row in right {
+    written[divider + 1..].has(row) or is_left_over(row, :right, rows, lines, origins, version)
   }
 
-  prove every each in sold_out {
-    every to, origin in origins {
-      if each.row.kind == :dish and origin is some(had) and last_heading(rows[..each.from]) == had {
-        heading_over(written, each.lines_above) == written[to]
-      }
-    }
-  } by {
-    nearest_heading(written, to, each.lines_above)
+  claim has_distinct_words(left + [written[divider]] + right)
+
+  prove every row in left { share_no_word(row, written[divider]) }
+  prove every row in right { share_no_word(written[divider], row) }
+  prove every row in left {
+    every other in right { share_no_word(row, other) }
   }
 }

@@ -10,28 +10,31 @@ spec fn ready_to_slide(move: Move) -> State {
   :shown(Mark { ..move.from, is_crossed: move.to.is_crossed })
 }
 
-spec fn slide_actions(passing: [Move], sliding: [Move]) -> [Action] {
+spec fn slide_actions(passing: [Move], sliding: [Move], entering: [Move]) -> [Action] {
   passing.map(move => Action.slide_off(move))
     + sliding.map(move => Action.slide(move))
-    + passing.map(move => Action.slide_on(move))
+    + entering.map(move => Action.slide_on(move))
 }
 
-proof fn slides_arrive(move: Move, passing: [Move], sliding: [Move]) {
+proof fn slides_arrive(move: Move, passing: [Move], sliding: [Move], entering: [Move]) {
   require is_same_word(move)
   require passing.all_distinct(each => each.from.id), sliding.all_distinct(each => each.from.id)
   require every each in passing + sliding { each.from.id != move.from.id or each == move }
+  require entering.all_distinct(each => each.from.id)
+  require entering.all(each => passing.has(each)), passing.all(each => entering.has(each))
+  require passing.has(move) or move.from.column == move.to.column
   require not (passing.has(move) and sliding.has(move))
   require passing.has(move)
     or sliding.has(move)
     or (move.from.row, move.from.x) == (move.to.row, move.to.x)
-  claim arrives(move, slide_actions(passing, sliding))
+  claim arrives(move, slide_actions(passing, sliding, entering))
 
   state = ready_to_slide(move)
   leaving = passing.map(each => Action.slide_off(each))
   moving = sliding.map(each => Action.slide(each))
   play_next(state, move.from.id, [], leaving)
   play_next(state, move.from.id, leaving, moving)
-  play_next(state, move.from.id, leaving + moving, passing.map(each => Action.slide_on(each)))
+  play_next(state, move.from.id, leaving + moving, entering.map(each => Action.slide_on(each)))
 }
 
 // All that one change does, before it's divided into rows.
