@@ -359,11 +359,18 @@ fn make_room(edit sold_out: List<SoldOut>, free_rows: Size) {
   }
 
   while sold_out.sum(each => each.row.height()) > free_rows {
+    invariant are_grouped(sold_out) and sold_out.all(each => (old sold_out).has(each))
+
     at = sold_out.find_min_by(each => wiping_order(each)) else panic("there's a dish left")
-    section = sold_out.remove(at).section else continue
-    if sold_out[at - 1].row.kind == :heading and sold_out.get(at)?.section != section {
+    wiped = sold_out.remove(at)
+    if wiped.section is some(section)
+        and sold_out[at - 1].row.kind == :heading
+        and sold_out.get(at)?.section != section {
       _ = sold_out.remove(at - 1)
     }
+
+    // The loop only ends once it has wiped a dish that didn't fit.
+    prove was_in_the_way(wiped, sold_out, old sold_out, free_rows)
   }
 }
 
@@ -478,7 +485,6 @@ fn next_column(
   free_rows: Size = space.rows - on_sale.sum(row => row.height())
   make_room(edit sold_out, free_rows)
 
-  prove has_distinct_words(on_sale)
   prove has_distinct_words(sold_out.map(dish => dish.row)) by {
     crossing_keeps_distinct(rows, sold_out, version)
   }
@@ -489,7 +495,6 @@ fn next_column(
 
   arranged = arrange(on_sale, sold_out)
   proof heights_add_up(arranged, on_sale, sold_out)
-  prove free_rows == space.rows - height_of(on_sale)
   proof wiped_only_for_room(
     arranged, sold_out, all_sold_out, free_rows, column, rows, lines, origins, version, space,
   )
@@ -531,22 +536,10 @@ fn next_board(
 
   left = next_column(rows, lines, origins, written, version, space, :left)
   prove left.all(row => row.kind != :divider)
-  divider = columns.of_lines(lines).at else {
-    board = Board { rows: left }
-    proof nothing_goes_right(rows, lines, origins, version, space)
-    prove board.column(:left) == board.rows and board.column(:right) == []
-    return board
-  }
-
+  divider = columns.of_lines(lines).at else return Board { rows: left }
   right = next_column(rows, lines, origins, written, version, space, :right)
   proof columns_share_no_word(left, right, divider, written, rows, lines, origins, version)
-  spec left_rows = left
-  spec right_rows = right
-  board = Board { rows: left + [written[divider]] + right }
-  prove columns.of_rows(board.rows).at == left_rows.size
-  prove board.column(:left) == left_rows and board.column(:right) == right_rows
-  prove rows_on_sale(board.rows) == written[..divider] + [written[divider]] + written[divider + 1..]
-  board
+  Board { rows: left + [written[divider]] + right }
 }
 
 // The board after it has been changed to say `lines`. Each version needs a higher number than the

@@ -5,7 +5,7 @@ import ./board { Board, Space, has_distinct_words }
 import ./columns { Column }
 import ./lettering { row_height }
 import ./menu { Version }
-import ./row { Part, Row, Source, Word, WordId, height_of, share_no_id, total_width }
+import ./row { Part, Row, Source, Word, WordId, height_of, total_width }
 import ./wrapping { Wrap }
 
 type Side = Int where 1 <= it <= 100_000

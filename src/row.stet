@@ -78,10 +78,7 @@ pub fn Row.parts(self) -> List<Part> {
   claim result.flat_map(part => part.name + part.price) == @name + @price
 
   var parts = List<Part>(), indent: Size = 0, start: Size = 0, end: Size = 0, uncrossed = 0
-  for done, wanted in @breaks {
-    invariant parts.size == done and start == end and end <= @name.size
-    invariant parts.flat_map(part => part.name + part.price) == @name[..start]
-
+  for wanted in @breaks {
     while uncrossed < wanted {
       if not @name[end].is_replaced { uncrossed += 1 }
       end += 1

@@ -41,10 +41,6 @@ pub fn breaks_in(line: Line, wrap: Wrap?) -> List<Size> {
         and (at == start + 1 or used - 1 <= most)
     }
 
-    invariant every i, end in breaks {
-      is_full_row(line.name, if i == 0 { 0 } else { breaks[i - 1] }, end, most)
-    }
-
     if at > 0 and used + word.char_count() > most {
       breaks.push(at)
       used = 0

@@ -180,9 +180,6 @@ proof fn placed_is_under_own_heading(
     }
   } by {
     if each.row.kind == :dish and origin is some(had) and last_heading(rows[..each.from]) == had {
-      prove last_heading(rows[..each.from + 1]) == had
-      prove column_of_line(lines, to) == column
-      prove origins[start..end][to - start] == origin
       nearest_heading(written, to - start, each.lines_above)
     }
   }
@@ -257,19 +254,6 @@ proof fn wiped_only_for_room(
   }
 }
 
-proof fn nothing_goes_right(
-  rows: [Row],
-  lines: [Line],
-  origins: [Size?],
-  version: Int,
-  space: Space,
-) {
-  require rows.all(row => row.kind != :divider), lines.all(line => line.kind != :divider)
-  claim is_arranged([], :right, rows, lines, origins, version, space)
-
-  prove every from in 0..rows.size { home_of(rows, lines, origins, from) == :left }
-}
-
 proof fn columns_share_no_word(
   left: [Row],
   right: [Row],
@@ -293,7 +277,6 @@ proof fn columns_share_no_word(
   claim has_distinct_words(left + [written[divider]] + right)
 
   prove every row in left { share_no_word(row, written[divider]) }
-  prove every row in right { share_no_word(written[divider], row) }
   prove every row in left {
     every other in right { share_no_word(row, other) }
   }

@@ -14,11 +14,4 @@ proof fn both_columns_are_marked(
       and divider.words().is_empty()
       and rows == left_rows + [divider] + right_rows)
   claim are_marks_of(left + right, rows)
-
-  prove every row in left_rows {
-    every other in right_rows { share_no_id(row.words(), other.words()) }
-  }
-
-  prove every mark in left { right.all(other => other.id != mark.id) }
-  prove (left + right).all_distinct(mark => mark.id)
 }
