@@ -1,0 +1,101 @@
+// Chooses which sold-out dishes a full column wipes.
+part of board
+
+// Whether each sold-out dish in a column sold out after the one at `from`, or with it and above it.
+spec fn is_outlasted(shown: [Row], rows: [Row], from: Int, version: Int) -> Bool {
+  0 <= from < rows.size and every row in shown {
+    if row.is_sold_out() and row.kind == :dish {
+      any at, other in rows {
+        is_crossed_out(row, other, version)
+          and (sold_out_since(rows[from], version), -from) < (sold_out_since(other, version), -at)
+      }
+    }
+  }
+}
+
+// The rows that the dish at `from` needs to stay, with its heading's if that has gone.
+spec fn rows_needed(rows: [Row], origins: [Size?], from: Int) -> Int {
+  dish = rows.get(from) else return 0
+  heading = gone_heading(rows, origins, from) else return dish.breaks.size + 1
+  dish.breaks.size + 1 + rows[heading].breaks.size + 1
+}
+
+// Each of the column's sold-out dishes is shown, unless the column is full, and it was ahead of all
+// that are in the order of wiping. The column is full if one that was wiped wouldn't fit in the
+// free rows, with a row for its heading if that has gone.
+spec fn wipes_only_for_room(
+  shown: [Row],
+  column: Column,
+  rows: [Row],
+  lines: [Line],
+  origins: [Size?],
+  version: Int,
+  space: Space,
+) -> Bool {
+  opaque
+  is_full = any from in 0..rows.size {
+    is_dropped(rows, origins, from)
+      and home_of(rows, lines, origins, from) == column
+      and is_outlasted(shown, rows, from, version)
+      and height_of(shown) + rows_needed(rows, origins, from) > space.rows
+  }
+
+  every from, dish in rows {
+    if is_dropped(rows, origins, from) and home_of(rows, lines, origins, from) == column {
+      shown.any(row => is_crossed_out(row, dish, version))
+        or (is_full and is_outlasted(shown, rows, from, version))
+    }
+  }
+}
+
+// The dishes that have been crossed out longest go first, from the bottom up. A heading is never
+// chosen, since it has a dish.
+fn wiping_order(each: SoldOut) -> (Bool, Int, Int) {
+  since = each.row.sold_out_in else panic("the row is crossed out")
+  (each.row.kind == :heading, since, -each.from)
+}
+
+spec fn rows_taken(sold_out: [SoldOut]) -> Int { sold_out.sum(each => each.row.breaks.size + 1) }
+
+// Whether `wiped` is a dish that isn't kept, and wouldn't fit beside those that are, or not with
+// its heading.
+spec fn was_in_the_way(wiped: SoldOut, kept: [SoldOut], all: [SoldOut], free_rows: Size) -> Bool {
+  left_over = free_rows - rows_taken(kept) - (wiped.row.breaks.size + 1)
+  wiped.row.kind == :dish
+    and kept.all(each => each.from != wiped.from)
+    and (left_over < 0
+      or all.any(
+        heading => wiped.section == heading.from and left_over < heading.row.breaks.size + 1
+      ))
+}
+
+// Wipes whole dishes until the rest fit, and a heading along with its last dish.
+fn make_room(edit sold_out: List<SoldOut>, free_rows: Size) {
+  proved require are_grouped(sold_out)
+  claim are_grouped(sold_out)
+  claim every each in sold_out { (old sold_out).has(each) }
+  claim rows_taken(sold_out) <= free_rows
+  claim sold_out == old sold_out
+    or any last in old sold_out { was_in_the_way(last, sold_out, old sold_out, free_rows) }
+
+  claim every wiped in old sold_out {
+    if wiped.row.kind == :dish and not sold_out.has(wiped) {
+      every kept in sold_out { wiping_order(wiped) <= wiping_order(kept) }
+    }
+  }
+
+  while sold_out.sum(each => each.row.height()) > free_rows {
+    invariant are_grouped(sold_out) and sold_out.all(each => (old sold_out).has(each))
+
+    at = sold_out.find_min_by(each => wiping_order(each)) else panic("there's a dish left")
+    wiped = sold_out.remove(at)
+    if wiped.section is some(section)
+        and sold_out[at - 1].row.kind == :heading
+        and sold_out.get(at)?.section != section {
+      _ = sold_out.remove(at - 1)
+    }
+
+    // The loop only ends once it has wiped a dish that didn't fit.
+    prove was_in_the_way(wiped, sold_out, old sold_out, free_rows)
+  }
+}
