@@ -16,8 +16,8 @@
 7. A sold-out dish that had a heading is only ever shown under that heading, or its rewording.
 8. No dish on sale is under a crossed-out heading, and no crossed-out heading is left without a
    dish. Like rule 7, this is about the board between changes, and not while rows are on the move.
-9. Between changes, a dish's rows are together, in order, in one column. It's never split up, or left
-   without one of its rows.
+9. Between changes, a dish's rows are together, in order, in one column. It's never split up, or
+   left without one of its rows.
 
 ## Other rules
 - Any dish that a version leaves out counts as sold out.
@@ -28,11 +28,12 @@
   crosses out the whole dish.
 - The changes normally play one after another, and `--from` makes each wait for its time.
 - The writing is as large as will fit the longest row, with room for an old price, and the tallest
-  column of any version, with `--spare` rows more. Both columns have equally many rows, five at least.
+  column of any version, with `--spare` rows more. Both columns have equally many rows, five at
+  least.
 - A full column wipes its own sold-out dishes, whole, until the rest fit, which may leave rows free.
   It takes the one that sold out first, or the lowest of those on the board before, where the right
-  column counts as below the left. A dish that's dropped when there's no room for it is wiped without
-  being crossed out.
+  column counts as below the left. A dish that's dropped when there's no room for it is wiped
+  without being crossed out.
 - A heading that goes stays, crossed out, for as long as a sold-out dish is under it. It's wiped
   with its last dish, which may leave a row free, or when that dish goes back on sale elsewhere.
 - A crossed-out heading and its dishes stay together, in order, where they stood, above any new
@@ -81,8 +82,8 @@
   tell if the pipe has changed the text.
 
 ### Columns
-- A line with only `|` ends a version's left column. Blank lines beside it are dropped, either column
-  may be empty, and a second `|` in a version is a mistake.
+- A line with only `|` ends a version's left column. Blank lines beside it are dropped, either
+  column may be empty, and a second `|` in a version is a mistake.
 - If any version has a `|`, the board has two equally wide columns throughout, with a chalk line
   between them. A version without one is all on the left.
 - A heading covers only its own column, and is centered in it. Prices end at their column's edge.
@@ -96,13 +97,14 @@
   N characters, counting the spaces between them, and a longer word gets a row to itself. Later rows
   are indented, which isn't counted. Headings never wrap.
 - The price goes on the last row, and isn't counted. A sold-out dish keeps its rows.
-- A word that's dropped from a name isn't counted. It stays crossed out on the row of the name's next
-  uncrossed word, or else the last. A row that's too wide loses its old price, and then all its
-  dropped words.
+- A word that's dropped from a name isn't counted. It stays crossed out on the row of the name's
+  next uncrossed word, or else the last. A row that's too wide loses its old price, and if that
+  isn't enough, all its dropped words.
 - The words that a reworded name keeps are kept when they change row. The rows that part with words
   or join others slide out at the side, and come back in their new arrangement.
 
 ### Proofreading
-- `--boards` prints the board after every version, whatever `--from` says. It can't go with `--plan`.
-- `--plan` treats each row of a dish by itself. Within each kind of step the left column comes first,
-  and a row that slides on counts as in the column that it enters.
+- `--boards` prints the board after every version, whatever `--from` says. It can't go with
+  `--plan`.
+- `--plan` treats each row of a dish by itself. Within each kind of step the left column comes
+  first, and a row that slides on counts as in the column that it enters.

@@ -10,11 +10,12 @@ Build it with `stet build`, and open the pictures in a web browser.
     tmp/main examples/cafe.txt -o tmp/preview.svg             # every change, one after another
     tmp/main examples/cafe.txt --from 09:00 -o tmp/today.svg  # real time, if opened at 09:00
     tmp/main examples/cafe.txt --plan                         # the steps, in words
+    tmp/main examples/cafe.txt --boards                       # each version's board, as text
 
 `--shape 4:3` fits another screen, `--spare 4` leaves at least four rows for sold-out dishes, and
-`--pause 10s` lengthens the pauses. With no file it reads standard input, and with no `-o` it prints.
-It exits with 1 for a mistake in the menu, 2 for a wrong option or a file that can't be read, and 3
-if it can't write the result.
+`--pause 10s` lengthens the pauses. With no file it reads standard input, and with no `-o` it
+prints. It exits with 1 for a mistake in the menu, 2 for a wrong option or a file that can't be
+read, and 3 if it can't write the result.
 
 If the menu has several days, `--from` needs a date too, as in `--from '2027-01-08 09:00'`. Summer
 time isn't allowed for, so make the picture again after the clocks change.
@@ -65,14 +66,82 @@ Times have to rise. For several days, date the first version and each that start
 `@ 2027-01-07 07:30`. The letters cover ASCII, most European accents, and signs such as £ € ¥ ½ ♥.
 Any other character is refused, with its line's number.
 
+## Larger writing
+The writing is as large as will fit the longest row, with room for an old price, and the tallest
+column of any version, with `--spare` rows more. So give a long menu two columns, and wrap long
+dishes.
+
+    tmp/main examples/columns.txt --wrap 18 -o tmp/wide.svg             # both, on a wide screen
+    tmp/main examples/cafe.txt --shape 9:16 --wrap 14 -o tmp/tall.svg   # one column, upright
+
+### Two columns
+A line with only `|` ends a version's left column and starts its right. A version can have one, and
+either column may be empty. If any version has one, the board has two equally wide columns
+throughout, and a version without one is all on the left.
+
+    @ 08:00
+    # Lunch
+    Roast tomato soup with sourdough bread  £6.20
+    Bacon bap  £4.80
+    |
+    # Coffee
+    Latte  £3.20
+
+A heading covers only its own column. A dish or a heading that changes column slides off, and on
+again, and a heading takes its sold-out dishes with it. A full column wipes only its own sold-out
+dishes, each one whole, which may leave rows free.
+
+### Wrapping
+`--wrap N`, from 10 to 200, breaks a dish's name at spaces, into rows of at most N characters. A
+longer word gets a row to itself. The price goes on the last row and isn't counted, and headings
+never wrap.
+
+Check the result with `--boards`, which prints the board after every version. If the soup above
+sells out at 12:00, and the Latte gets cheaper, `--boards --wrap 17` ends with this:
+
+    @ 12:00
+    # Lunch
+    ~Roast~ ~tomato~ ~soup~
+      ~with~ ~sourdough~
+      ~bread~ ~£6.20~
+    Bacon bap £4.80
+    |
+    # Coffee
+    Latte ~£3.20~ £2.50
+
+Crossed-out words are between `~` signs, and the right column follows the `|`. Give it the same
+`--shape` and `--spare` as the picture, since they decide what there's room for. `--from` makes no
+difference to it, and it can't go with `--plan`.
+
+### Choosing N
+Start with 18 for two columns on a wide screen, or 14 for one column on an upright one. A smaller N
+makes the rows shorter but the columns taller, so it only helps up to a point. This is how much of
+the screen's height a row takes in the two examples:
+
+| `--wrap` | none | 24 | 18 | 14 | 10 |
+|-|-|-|-|-|-|
+| columns.txt at 16:9 | 1/29 | 1/17 | 1/16 | 1/18 | 1/20 |
+| cafe.txt at 9:16 | 1/38 | 1/31 | 1/26 | 1/25 | 1/27 |
+
+- If much of the board is empty below the menu, lower N. A long heading sets a limit, so shorten
+  that.
+- If the menu reaches the bottom with room to spare at the sides, raise N, or move the `|` so that
+  the columns are about equally tall.
+- To compare exactly, run this with your own menu and `--shape`. The smallest numbers give the
+  largest writing, and of those that tie, the largest N breaks the fewest names.
+
+      for n in 12 14 16 18 20 24 28; do
+        echo $n $(tmp/main examples/columns.txt --wrap $n | grep -o 'viewBox="[^"]*"')
+      done
+
 ## What's proved
 These are about the boards, steps and times that the program plans, for every menu that it has read.
 The proofs stop there, before the plan is drawn as SVG or printed. They cover runs that finish, and
 don't rule out a crash.
 - The board starts empty and goes through every version, in order of time. After each change, its
-  uncrossed words are that version's lines, in order.
+  uncrossed words are that version's lines, in order, and each in its own column.
 - The steps of a change lead from one board to exactly the next. Each step finds its words where it
-  expects them, and none is left out at the side.
+  expects them, and none is left out at the side. A word only changes column by sliding off and on.
 - A line that's the same in two versions running keeps the words that it had, wherever it moves.
   The one exception is a move to another heading, where its old row or the line itself is taken by
   a namesake under that one's own heading. (If it's listed twice, this is proved for one of them.)
@@ -81,11 +150,13 @@ don't rule out a crash.
   longer name's words. (A heading needs one word.) No row is taken twice. Alike rows and lines are
   paired in the order that NOTES.md gives, but the choice among equals or among rewordings is only
   tested.
-- A dish that no line takes over stays, crossed out, unless the board is full, or is one row short
-  of that and such a dish's heading has gone. A full board wipes the dish that sold out first, or
-  the lowest of those.
+- A dish that no line takes over stays, crossed out, with the rows that it had, unless its column is
+  full. That means that a dish wiped from that column wouldn't fit in the rows left free, with one
+  more if its heading has gone. A full column wipes the dish that sold out first, or the lowest of
+  those, and no column has more rows than the board.
 - On each board, a sold-out dish is under the heading that it had on the board before, if any. That
-  heading is crossed out, unless a line has taken over its row.
+  heading is crossed out, unless a line has taken over its row. The dish only changes column if its
+  heading does.
 - On each board, no dish on sale is under a crossed-out heading, and a sold-out dish comes straight
   after every crossed-out heading.
 - A dish whose prices alone change keeps the words of its name, and isn't shown as sold out. That's
@@ -93,7 +164,11 @@ don't rule out a crash.
   - Its heading is the same, and no other dish on sale there has its name, in either version.
   - No other dish on sale has its name, in either version, and no sold-out one has its name along
     with its new price or its new heading.
-- Between changes, every word has a place in its row, and no two places overlap.
+- With `--wrap`, each name's breaks give a row as many words as fit, or one longer word. A heading
+  has no breaks, and nor has anything without `--wrap`. Sharing the words out at those breaks is
+  only tested.
+- Between changes, every word has a place within its column's width, and no two places overlap. A
+  dish's words are in order, in one column, in rows that are together and hold no other dish.
 - All wiping comes before any sliding, and writing comes last. The steps happen one at a time, and
   the pause follows them. It lasts `--pause`, and 0.3s more for each word that was written, crossed
   out, uncrossed or brought back in from the side.
@@ -104,19 +179,23 @@ don't rule out a crash.
 That a row is narrow enough for the board, and a version short enough, is checked on every run.
 
 ## What's only tested
-- Reading the menu, including its times and which words are a price.
+- Reading the menu, including its times, its `|` lines and which words are a price.
 - Which spellings count as one word, such as "Soup," and "soup", and which new heading is a
   rewording of an old one, and so counts as the same heading. The proofs take both as given.
-- The board's size, and so when it's full, and that a row is only left free when a heading is wiped
-  with its last dish.
+- The board's size, and so when a column is full, and that a dish isn't wiped for want of a row for
+  a heading that stays anyway.
 - Where a crossed-out section stands, that its dishes keep their order, and the place of a sold-out
   dish that has no heading.
 - That a `--from` with no date is accepted for a menu of one day.
 - Which words a reworded name keeps, that an old price stays crossed out, that a price keeps the
   amounts that stay, and that a dish or a heading that comes back is uncrossed and not rewritten.
+- Which row of a wrapped dish a dropped word or the price is on, and when there's room for it.
+- What `--boards` prints, which is compared with what the SVG shows, and the order of `--plan`'s
+  rows.
 - That `-o` leaves the menu's file alone.
-- The letters, that they stay inside their words' places, and that sliding words never touch.
+- The letters, that they stay inside their words' places, and that sliding words never touch each
+  other or the line between the columns.
 - Everything about the SVG. The tests play the finished SVG of generated menus, on screens of any
   shape, in a small viewer of their own. It follows each word's place, strokes, fading and crossing,
-  and they check the eight rules in NOTES.md against what it shows. It doesn't paint colors, and the
+  and they check the nine rules in NOTES.md against what it shows. It doesn't paint colors, and the
   pictures have been looked at in Chromium only.
