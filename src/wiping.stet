@@ -69,7 +69,27 @@ spec fn was_in_the_way(wiped: SoldOut, kept: [SoldOut], all: [SoldOut], free_row
       ))
 }
 
-// Wipes whole dishes until the rest fit, and a heading along with its last dish.
+// Wipes the dish at `at`, and its heading if that has gone and has no other dish.
+fn wipe_dish(edit sold_out: List<SoldOut>, at: Size) {
+  proved require are_grouped(sold_out) and at < sold_out.size and sold_out[at].row.kind == :dish
+  spec before = old sold_out
+  claim are_grouped(sold_out)
+  claim every each in sold_out { before.has(each) and each.from != before[at].from }
+  claim every i, each in before { i == at or each.row.kind == :heading or sold_out.has(each) }
+
+  spec without_dish = rows_taken(before) - (before[at].row.breaks.size + 1)
+  claim rows_taken(sold_out) == without_dish or any heading in before {
+    before[at].section == heading.from
+      and rows_taken(sold_out) == without_dish - (heading.row.breaks.size + 1)
+  }
+
+  section = sold_out.remove(at).section else return
+  if sold_out[at - 1].row.kind == :heading and sold_out.get(at)?.section != section {
+    _ = sold_out.remove(at - 1)
+  }
+}
+
+// Wipes whole dishes until the rest fit.
 fn make_room(edit sold_out: List<SoldOut>, free_rows: Size) {
   proved require are_grouped(sold_out)
   claim are_grouped(sold_out)
@@ -85,15 +105,10 @@ fn make_room(edit sold_out: List<SoldOut>, free_rows: Size) {
   }
 
   while sold_out.sum(each => each.row.height()) > free_rows {
-    invariant are_grouped(sold_out) and sold_out.all(each => (old sold_out).has(each))
-
     at = sold_out.find_min_by(each => wiping_order(each)) else panic("there's a dish left")
-    wiped = sold_out.remove(at)
-    if wiped.section is some(section)
-        and sold_out[at - 1].row.kind == :heading
-        and sold_out.get(at)?.section != section {
-      _ = sold_out.remove(at - 1)
-    }
+    spec wiped = sold_out[at]
+    prove wiped.row.kind == :dish
+    wipe_dish(edit sold_out, at)
 
     // The loop only ends once it has wiped a dish that didn't fit.
     prove was_in_the_way(wiped, sold_out, old sold_out, free_rows)
