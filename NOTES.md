@@ -1,8 +1,10 @@
 # Notes
 
 ## Open questions about the spec
-- **Should `--boards` refuse a `--from` with no date, on a menu of several days?** Here it doesn't,
-  since `--from` isn't to change what it prints. The picture and `--plan` still refuse it.
+- **Should `clean` also wipe and rewrite a dish that's on sale both before and after it?** The ticket
+  has the old menu wiped off, but doesn't lift rules 2 and 6, and SPEC.md has rule 2 as well. So here
+  an unchanged dish stays, and a repriced one keeps its name. No such rule covers headings, so even
+  an unchanged one is wiped and rewritten. The finished board looks the same either way.
 
 ## Rules that must always hold
 1. After each change, the words that aren't crossed out read exactly as that version does, left
@@ -10,7 +12,7 @@
 2. A dish that hasn't changed is never erased and rewritten, even if it moves or changes column.
 3. No word touches another, or the line between the columns, even while it slides. None is left off
    the edge of the board.
-4. A sold-out dish stays on the board, crossed out, until its space is needed.
+4. A sold-out dish stays on the board, crossed out, until its space is needed or a version is clean.
 5. After each change, the board holds still for long enough to read it.
 6. A dish whose prices alone change keeps its name as written, and is never shown as sold out.
 7. A sold-out dish that had a heading is only ever shown under that heading, or its rewording.
@@ -18,9 +20,11 @@
    dish. Like rule 7, this is about the board between changes, and not while rows are on the move.
 9. Between changes, a dish's rows are together, in order, in one column. It's never split up, or
    left without one of its rows.
+10. After a clean version, the board shows that version and nothing else, with no word crossed out.
+11. A menu that never says `clean` gives exactly the picture that it did before there was the word.
 
 ## Other rules
-- Any dish that a version leaves out counts as sold out.
+- Any dish that a version leaves out counts as sold out, unless the version is clean.
 - A crossed-out dish's space is needed only when its column can't hold all its rows. Until then the
   other lines slide to make room. A crossed-out heading takes a row too.
 - A similar line is the same dish when more than half of the words in the longer name are in both.
@@ -103,8 +107,20 @@
 - The words that a reworded name keeps are kept when they change row. The rows that part with words
   or join others slide out at the side, and come back in their new arrangement.
 
+### Clean versions
+- `clean`, in lower case, may follow a version's time. Anything else there is a mistake, and `--from`
+  doesn't take the word. `--plan`, `--boards` and the time on the frame don't show it.
+- A clean version crosses nothing out and uncrosses nothing, whatever the rules above say. It wipes
+  both columns and writes its lines, in the usual order and with the usual timing.
+- All that it spares is a dish on sale that it lists under exactly the same name, which slides to
+  its place. That keeps its name, and its price if the whole of that is the same. A reworded dish,
+  or a sold-out one that returns, is written afresh.
+- Namesakes are told apart as usual, except that what's crossed out has no say.
+- Later versions go on from the clean board, so a dish that was wiped comes back as a new one.
+- The word changes neither the size of the writing nor the line between the columns.
+
 ### Proofreading
-- `--boards` prints the board after every version, whatever `--from` says. It can't go with
-  `--plan`.
+- `--boards` prints the board after every version, whatever `--from` says, so it accepts one with no
+  date on a menu of several days. It can't go with `--plan`.
 - `--plan` treats each row of a dish by itself. Within each kind of step the left column comes
   first, and a row that slides on counts as in the column that it enters.
