@@ -1,5 +1,5 @@
 // What's on the board between changes, and how each version of the menu changes it.
-part places, wiping, arranging, proofs/board
+part places, wiping, arranging, cleaning, proofs/board
 
 import ./columns { Column, Split, column_of_line, column_of_row }
 import ./matching { Origins, is_unchanged, uses_rows_once }

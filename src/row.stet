@@ -42,6 +42,8 @@ pub spec fn is_among(word: Word, words: [Word]) -> Bool {
 
 pub spec fn current_words(words: [Word]) -> [Word] { words.filter(word => not word.is_replaced) }
 
+fn uncrossed_words(words: [Word]) -> List<Word> { words.filter(word => not word.is_replaced) }
+
 fn current_texts(words: [Word]) -> List<Text> {
   words.filter(word => not word.is_replaced).map(word => word.text)
 }
@@ -273,4 +275,15 @@ pub fn Row.revised(self, line: Line, source: Source, max_width: Int, wrap: Wrap?
   prove row.line() == line
   row.make_fit(max_width)
   row
+}
+
+// Writes `line` afresh in place of the row, and leaves nothing crossed out. A dish of the same name
+// keeps that, and its price too if it's the same.
+pub fn Row.renewed(self, line: Line, source: Source, wrap: Wrap?) -> Row {
+  fresh = Row.fresh(line, source, wrap)
+  said = @line()
+  if said.kind != :dish or said.name != line.name { return fresh }
+
+  price = if said.price == line.price { uncrossed_words(@price) } else { fresh.price }
+  Row { ..fresh, name: uncrossed_words(@name), price }
 }

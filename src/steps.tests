@@ -1,13 +1,19 @@
 import ./board { Board, Space }
 import ./menu
 
-// The steps of the change to the last of the versions, whose lines are separated by commas.
+// The steps of the change to the last of the versions, whose lines are separated by commas. One
+// that starts with "clean:" is clean.
 fn last_change(versions: [Str], rows: Size = 9) -> Text {
   space = Space { rows, width: 9000, wrap: 16 }
   var before = Board {}, after = Board {}
   for version, text in versions {
     before = after
-    after = before.changed_to(text.split(',').map(line => menu.parse_line(line)), version, space)
+    lines = text.trim_prefix("clean:").split(',').map(line => menu.parse_line(line))
+    after = if text.starts_with("clean:") {
+      before.cleaned_to(lines, version, space.wrap)
+    } else {
+      before.changed_to(lines, version, space)
+    }
   }
 
   steps = between(layout.place(before, space.width), layout.place(after, space.width))
@@ -60,4 +66,46 @@ test "within each kind of step, the left column comes first" {
   expect last_change(["A,|,B"]) == `write "A"; write "B"`
   expect last_change(["A,B,|,C", "A,|"]) == `cross out "B"; cross out "C"`
   expect last_change(["A,|,B", "B,|,A"]) == `slide off "A", "B"; slide on "B", "A"`
+}
+
+test "a clean version wipes what has gone, in both columns, and crosses nothing out" {
+  expect last_change(["# X,A,B,|,C", "|,C", "clean:D,|"])
+    == `wipe "X"; wipe "A"; wipe "B"; wipe "C"; write "D"`
+}
+
+test "a clean version leaves an unchanged dish, wherever that goes" {
+  expect last_change(["Tea 2", "clean:Tea 2"]) == ""
+  expect last_change(["Pie 4,Tea 2", "clean:Tea 2,Bun"])
+    == `wipe "Pie 4"; slide "Tea 2"; write "Bun"`
+  expect last_change(["Tea 2,|", "clean:|,Tea 2"]) == `slide off "Tea 2"; slide on "Tea 2"`
+}
+
+test "a clean version wipes the old price and the dropped words of a dish that stays" {
+  expect last_change(["Big ham pie 4", "ham pie 5", "clean:ham pie 5"])
+    == `wipe "Big 4"; slide "ham pie"`
+}
+
+test "a clean version leaves a repriced dish its name, and writes its whole price" {
+  expect last_change(["Tea 2", "clean:Tea 3"]) == `wipe "2"; write "3"`
+  expect last_change(["Tea 2", "Tea 3", "clean:Tea 2"]) == `wipe "2 3"; write "2"`
+  expect last_change(["Tea £2 £3", "clean:Tea £1 £3"]) == `wipe "£2 £3"; write "£1 £3"`
+}
+
+test "a clean version writes afresh a heading, a reworded dish and one that had sold out" {
+  expect last_change(["# Hot,Tea 2", "clean:# Hot,Tea 2"]) == `wipe "Hot"; write "Hot"`
+  expect last_change(["Ham egg pie", "clean:Big egg pie"])
+    == `wipe "Ham egg pie"; write "Big egg pie"`
+  expect last_change(["Tea 2,Pie 4", "Tea 2", "clean:Tea 2,Pie 4"]) == `wipe "Pie 4"; write "Pie 4"`
+}
+
+test "a clean version tells namesakes apart by their headings, and ignores sold-out ones" {
+  expect last_change(["# X,Tea 3,# Y,Tea 4", "clean:# X,Tea 4,# Y,Tea 5"])
+    == `wipe "X"; wipe "3"; wipe "Y"; wipe "4"; write "X"; write "4"; write "Y"; write "5"`
+  expect last_change(["# X,Tea 3,# Y,Tea 4", "# X,Tea 3", "clean:# Y,Tea 3"])
+    == `wipe "X"; wipe "Y"; wipe "Tea 4"; write "Y"`
+}
+
+test "later versions go on from the clean board" {
+  expect last_change(["A,B", "A", "clean:A", "A,B"]) == `write "B"`
+  expect last_change(["A", "clean:A,B", "B"]) == `cross out "A"`
 }
