@@ -3,7 +3,7 @@ part places, wiping, arranging, cleaning, proofs/board
 
 import ./columns { Column, Split, column_of_line, column_of_row }
 import ./matching { Origins, is_unchanged, uses_rows_once }
-import ./menu { Line }
+import ./menu { Line, Version }
 import ./resemblance { is_alike, is_repriced, is_same_dish }
 import ./row { Row, Source, are_distinct, current_words, height_of, is_among, is_new, share_no_id }
 import ./sequences
@@ -521,4 +521,10 @@ pub fn Board.changed_to(self, lines: [Line], version: Int, space: Space) -> Boar
   }
 
   next_board(@rows, lines, origins, written, version, space)
+}
+
+// The board once the version with this number has taken effect.
+pub fn Board.after(self, version: Version, number: Int, space: Space) -> Board {
+  if version.is_clean { return @cleaned_to(version.lines, number, space.wrap) }
+  @changed_to(version.lines, number, space)
 }

@@ -148,7 +148,7 @@ pub fn make(versions: [Version], settings: Settings) -> Film {
     invariant film.is_on_time(versions[..number], settings)
 
     spec rows_before = board.rows
-    board = board.changed_to(version.lines, number, sizes.space)
+    board = board.after(version, number, sizes.space)
     next_marks = layout.place(board, sizes.space.width)
     proof marks_can_follow(marks, rows_before, next_marks, board.rows, number)
     film.stills = proof_only(film.stills + [Still { board, marks: next_marks }])

@@ -9,7 +9,8 @@ pub type Kind = dish | heading | blank | divider
 // `name` and `price` are lists of words. Only a dish can have a price.
 pub data Line { kind: Kind, name: List<Text>, price: List<Text> }
 
-pub data Version { time: ClockTime, lines: List<Line> }
+// A clean version starts the board afresh, so what it leaves out is wiped and isn't sold out.
+pub data Version { time: ClockTime, is_clean: Bool, lines: List<Line> }
 
 pub spec fn are_in_order(versions: [Version]) -> Bool {
   every j in 0..versions.size {
@@ -134,8 +135,10 @@ fn drop_last_blanks(edit lines: List<Line>) {
 fn add_line(edit versions: List<Version>, text: Str) {
   claim if are_in_order(old versions) { are_in_order(versions) }
 
-  if unicode.trim(text).strip_prefix("@") is some(time) {
-    versions.push(Version { time: parse_time(time, versions.last()?.time), lines: [] })
+  if unicode.trim(text).strip_prefix("@") is some(header) {
+    is_clean = header.words().last() == "clean"
+    time = if is_clean { header.trim_suffix("clean") } else { header }
+    versions.push(Version { time: parse_time(time, versions.last()?.time), is_clean, lines: [] })
     return
   }
 

@@ -64,6 +64,31 @@ test "versions keep their inner blank lines, and take the date of the one before
   expect versions[1].lines.is_empty()
 }
 
+test "the word clean may follow a version's time" {
+  (gap, end) = (each(" ", " \t "), each("", " ", "\r"))
+  versions = parse("@ 2027-01-07 7:30{gap}clean{end}\n@ 9:00\nclean\n@11:30{gap}clean{end}\n")
+  expect versions.map(version => ("{version.time}", version.is_clean, version.lines.size)) == [
+    ("2027-01-07 07:30", true, 0),
+    ("2027-01-07 09:00", false, 1),
+    ("2027-01-07 11:30", true, 0),
+  ]
+}
+
+test "anything else beside the time is a mistake" {
+  header = each(
+    "9:00 Clean",
+    "9:00 clean now",
+    "9:00 clean clean",
+    "9:00clean",
+    "9:00 unclean",
+    "clean 9:00",
+    "clean",
+    "2027-01-07 clean",
+  )
+  expect complaint("@ 8:00\n@ {header}")
+    == "line 2: expected a time, as in @ 07:30 or @ 2027-01-07 07:30"
+}
+
 fn kinds(text: Str) -> List<Text> {
   parse(text).map(version => version.lines.map(line => line.kind.name).join(" "))
 }

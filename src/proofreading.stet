@@ -23,7 +23,7 @@ pub fn boards(versions: [Version], settings: Settings) -> Text {
   space = layout.fit(versions, settings.shape, settings.spare_rows, settings.wrap).space
   var board = Board {}, text = ""
   for number, version in versions {
-    board = board.changed_to(version.lines, number, space)
+    board = board.after(version, number, space)
     text.add("@ {version.time}\n")
     for row in board.rows { text.add(row_text(row)) }
   }
