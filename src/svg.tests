@@ -205,11 +205,11 @@ fn copies_of(text: Str, rows: [List<Seen>]) -> List<(Text, List<Int>)> {
     .map(each => (text_in(each.heading), numbers_in(each.row)))
 }
 
-fn check_unchanged_lines(before: [List<Seen>], after: [List<Seen>]) {
+fn check_unchanged_lines(before: [List<Seen>], after: [List<Seen>], is_clean: Bool = false) {
   namesakes = namesakes_in_place(before, after)
   for row in before {
     text = uncrossed_text(row)
-    if text.is_empty() { continue }
+    if text.is_empty() or (is_clean and is_heading(row)) { continue }
     were = copies_of(text, before)
     are = copies_of(text, after)
     for (heading, _) in were {
@@ -278,6 +278,40 @@ fn check_headings(before: [List<Seen>], after: [List<Seen>]) {
   }
 }
 
+// The dishes of this name, without their prices.
+fn named(name: Str, rows: [List<Seen>]) -> List<List<Seen>> {
+  rows.map(row => name_in(row)).filter(words => text_in(words) == name)
+}
+
+// Nothing is crossed out, and all that's left of the old board is what rules 2 and 6 protect.
+fn check_clean(before: [List<Seen>], after: [List<Seen>]) {
+  expect after.all(row => row.all(word => not word.is_crossed))
+
+  on_sale = before
+    .filter(row => not is_all_crossed(row))
+    .map(row => row.filter(word => not word.is_crossed))
+  check_unchanged_lines(on_sale, after, is_clean: true)
+  for row in after {
+    name = name_in(row)
+    if name.is_empty() {
+      expect is_divider(row) or not is_on(row, before)
+      continue
+    }
+
+    were = named(text_in(name), on_sale).map(words => numbers_in(words))
+    are = named(text_in(name), after).map(words => numbers_in(words))
+    expect are.count(numbers => were.has(numbers)) == min(were.size, are.size)
+    expect were.has(numbers_in(name)) or not is_on(row, before)
+  }
+}
+
+fn check_no_crossing(picture: Picture, scene: timing.Scene) {
+  strikes = picture.words.flat_map(word => word.strikes)
+  for ramp in strikes.flat_map(strike => strike.dash_offset.ramps + strike.opacity.ramps) {
+    expect ramp.span.end <= scene.start.ms() or ramp.span.start >= scene.end.ms()
+  }
+}
+
 fn check_no_overlap(picture: Picture) {
   for now in picture.risky_moments() {
     words = picture.at(now)
@@ -331,10 +365,14 @@ fn check_pause(picture: Picture, scene: timing.Scene) {
 
 const wide_screen = Shape { across: 16, down: 9 }
 
-// The versions are a minute apart.
-fn menu_of(versions: [List<Text>]) -> List<menu.Version> {
+// The versions are a minute apart. `clean` has the numbers of those that are clean.
+fn menu_of(versions: [List<Text>], clean: [Int] = []) -> List<menu.Version> {
   var text = ""
-  for minute, lines in versions { text.add("@ 9:{minute.zero_pad(2)}\n{lines.join("\n")}\n") }
+  for minute, lines in versions {
+    word = if clean.has(minute) { " clean" } else { "" }
+    text.add("@ 9:{minute.zero_pad(2)}{word}\n{lines.join("\n")}\n")
+  }
+
   menu.parse(text)
 }
 
@@ -354,11 +392,13 @@ fn check_rules(
   past: Size? = none,
   shape: Shape = wide_screen,
   wrap: Wrap? = none,
+  clean: [Int] = [],
 ) {
   settings = settings_of(spare_rows, past, shape, wrap)
-  made = film.make(menu_of(versions), settings)
-  boards =
-    proofreading.boards(menu_of(versions), settings).split('@').list()[1..].map(board => "@{board}")
+  parsed = menu_of(versions, clean)
+  made = film.make(parsed, settings)
+  expect clean.is_empty() or made.layout == film.make(menu_of(versions), settings).layout
+  boards = proofreading.boards(parsed, settings).split('@').list()[1..].map(board => "@{board}")
   picture = viewer.open(draw(made))
   expect (picture.width * shape.down - picture.height * shape.across).abs()
     < max(shape.across, shape.down)
@@ -375,6 +415,7 @@ fn check_rules(
     if number >= skipped {
       scene = made.changes[number - skipped].scene
       check_pause(picture, scene)
+      if clean.has(number) { check_no_crossing(picture, scene) }
       if past is not none { expect scene.start >= 1m * (number - skipped) }
       read_at = scene.still_from
     }
@@ -383,9 +424,13 @@ fn check_rules(
     check_reading(after, if is_divided and not lines.has("|") { lines + ["|"] } else { lines })
     expect boards[number] == "@ 09:{number.zero_pad(2)}\n{printed(after)}"
     for row in after { check_wrapping(row, wrap) }
-    check_unchanged_lines(before, after)
-    check_headings(before, after)
-    if number >= skipped { check_sold_out_dishes(before, after, made.layout.space.rows) }
+    if clean.has(number) {
+      check_clean(before, after)
+    } else {
+      check_unchanged_lines(before, after)
+      check_headings(before, after)
+      if number >= skipped { check_sold_out_dishes(before, after, made.layout.space.rows) }
+    }
 
     before = after
   }
@@ -505,6 +550,42 @@ test "the rules hold for namesakes in two columns" (
   check_rules(texts, 2)
 }
 
+// The numbers of the versions that are clean.
+fn numbers_of(is_clean: [Bool]) -> List<Int> {
+  List.filled_by(is_clean.size, number => Int(number)).filter(number => is_clean[number])
+}
+
+test "the rules hold whichever versions are clean" (
+  versions: Versions,
+  is_clean: [Bool; 5],
+  wrap: NarrowWrap?,
+  spare: Spare,
+) {
+  set_time_limit(120s)
+  check_rules(versions.map(lines => text_of(lines)), spare, wrap: wrap, clean: numbers_of(is_clean))
+}
+
+test "the rules hold for clean versions in two columns, in real time" (
+  versions: TwoColumns,
+  is_clean: [Bool; 5],
+  wrap: NarrowWrap?,
+  past: u8,
+) {
+  set_time_limit(120s)
+  texts =
+    versions.map(((left, right)) => in_columns(text_of(left), right.map(lines => text_of(lines))))
+  check_rules(texts, 2, Int(past) % (versions.size + 1), wrap: wrap, clean: numbers_of(is_clean))
+}
+
+test "the rules hold for namesakes in clean versions" (
+  versions: NamesakeVersions,
+  is_clean: [Bool; 4],
+) {
+  set_time_limit(120s)
+  texts = versions.map(lines => lines.map(line => "{line.text}"))
+  check_rules(texts, 2, clean: numbers_of(is_clean))
+}
+
 test "a dish that leaves its namesake for a new heading is unchanged" {
   before: List<Text> = ["# Coffee", "Latte £3", "Latte £4"]
   check_rules([before, ["# Coffee", "Latte £3", "# Iced", "Latte £4"], before], 2)
@@ -622,6 +703,11 @@ fn example_versions(text: Str = example) -> List<List<Text>> {
 
 test "the rules hold for the example" {
   check_rules(example_versions(), each(0, 2), past: each(none, 0, 2, 3))
+}
+
+test "the rules hold for the example with any one version clean" {
+  set_time_limit(120s)
+  check_rules(example_versions(), 2, clean: [each(1..4)])
 }
 
 test "the rules hold for the example on common screens, and on the thinnest" {

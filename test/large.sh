@@ -63,5 +63,13 @@ awk 'BEGIN {
 [ "$(grep -c '<desc>b[0-9]' board.svg)" = 2000 ]
 [ "$("$PROGRAM" columns --wrap 12 --boards | grep -c '^|$')" = 3 ]
 
+# Every version is clean, so only the names of the dishes that carry on aren't written again.
+menu 1000 20 | sed 's/^@.*/& clean/' | "$PROGRAM" -o board.svg
+expect_words $((20 * 3 + 999 * (4 * 3 + 16)))
+[ "$(grep -c '<path class="strike"' board.svg)" = 0 ]
+
+sed 's/^@.*/& clean/' columns | "$PROGRAM" --wrap 12 --shape 1:10 -o board.svg
+expect_words $((3 * 2000 * 5))
+
 "$PROGRAM" wide --wrap 10 -o board.svg
 expect_words 5000
