@@ -525,6 +525,18 @@ pub fn Board.changed_to(self, lines: [Line], version: Int, space: Space) -> Boar
 
 // The board once the version with this number has taken effect.
 pub fn Board.after(self, version: Version, number: Int, space: Space) -> Board {
+  proved require has_distinct_words(@rows) and is_written_before(@rows, number)
+  claim if version.is_clean {
+    result == @cleaned_to(version.lines, number, space.wrap)
+      and show_only(result.rows, version.lines)
+  } else {
+    result == @changed_to(version.lines, number, space)
+  }
+
+  claim result.reading() == version.lines
+  claim has_distinct_words(result.rows) and is_new_or_kept(result.rows, @rows, number)
+  claim if are_wrapped(@rows, space.wrap) { are_wrapped(result.rows, space.wrap) }
+
   if version.is_clean { return @cleaned_to(version.lines, number, space.wrap) }
   @changed_to(version.lines, number, space)
 }

@@ -1,19 +1,99 @@
 // Starts the board afresh, for a version that says `clean`.
 part of board
 
-// The board with `lines` on it and nothing else. It isn't simply written on an empty one, since an
-// unchanged dish must never be erased and rewritten, and nor must a repriced one's name.
-pub fn Board.cleaned_to(self, lines: [Line], version: Int, wrap: Wrap?) -> Board {
-  on_sale = rows_on_sale(@rows)
-  origins = matching.match_lines(on_sale, lines)
-  var rows = List<Row>()
+// The rows are these lines and nothing else, with no word crossed out.
+pub spec fn show_only(rows: [Row], lines: [Line]) -> Bool {
+  rows.size == lines.size and every to, row in rows {
+    says(row, lines[to]) and row.words().all(word => not word.is_replaced)
+  }
+}
+
+spec fn has_words_of(row: Row, dish: Row) -> Bool {
+  row.name == current_words(dish.name) and row.price == current_words(dish.price)
+}
+
+// Whether `dish` is a dish with the name that `line` has.
+spec fn is_named(dish: Row, line: Line) -> Bool {
+  dish.kind == :dish and dish.line().name == line.name
+}
+
+fn renewed_rows(
+  rows: [Row],
+  lines: [Line],
+  origins: Origins,
+  version: Int,
+  wrap: Wrap?,
+) -> List<Row> {
+  proved require are_origins(origins, rows, lines)
+  proved require has_distinct_words(rows) and is_written_before(rows, version)
+  claim show_only(result, lines) and are_wrapped(result, wrap)
+  claim every to, row in result {
+    if origins[to] is some(from) and is_named(rows[from], lines[to]) {
+      row.name == current_words(rows[from].name)
+        and (rows[from].line() != lines[to] or row.price == current_words(rows[from].price))
+    }
+  }
+
+  claim every to, row in result {
+    are_distinct(row.words()) and every word in row.words() {
+      is_new(word, Source { version, line: to })
+        or (origins[to] is some(from)
+          and is_named(rows[from], lines[to])
+          and rows[from].words().has(word))
+    }
+  }
+
+  var written = List<Row>()
   for to, line in lines {
     source = Source { version, line: to }
-    rows.push(match origins[to] {
-      some(from) => on_sale[from].renewed(line, source, wrap)
+    written.push(match origins[to] {
+      some(from) => rows[from].renewed(line, source, wrap)
       none => Row.fresh(line, source, wrap)
     })
   }
 
+  written
+}
+
+// The board with `lines` on it and nothing else. It isn't simply written on an empty one, since an
+// unchanged dish must never be erased and rewritten, and nor must a repriced one's name.
+pub fn Board.cleaned_to(self, lines: [Line], version: Int, wrap: Wrap?) -> Board {
+  proved require has_distinct_words(@rows) and is_written_before(@rows, version)
+  claim show_only(result.rows, lines) and result.reading() == lines
+  claim has_distinct_words(result.rows) and is_new_or_kept(result.rows, @rows, version)
+  claim are_wrapped(result.rows, wrap)
+
+  // An unchanged dish keeps the very words that it had, apart from any that were crossed out.
+  spec before = rows_on_sale(@rows)
+  spec matched = matching.match_lines(before, lines)
+  claim every to, line in lines {
+    every from in 0..before.size {
+      if line.kind == :dish and is_same_dish(before, lines, matched, from, to) {
+        result.rows.any(row => says(row, line) and before.any(dish => has_words_of(row, dish)))
+      }
+    }
+  }
+
+  // A dish whose prices alone change keeps the very words of its name.
+  claim every from, dish in before {
+    every to in 0..lines.size {
+      if is_repriced(before, lines, from, to) { result.rows[to].name == current_words(dish.name) }
+    }
+  }
+
+  // Nothing is left of the old board but dishes that were on sale under the same name.
+  claim every row in result.rows {
+    every word in row.words() {
+      word.id.source.version == version
+        or before.any(dish => is_named(dish, row.line()) and dish.words().has(word))
+    }
+  }
+
+  on_sale = rows_on_sale(@rows)
+  prove has_distinct_words(on_sale) and is_written_before(on_sale, version)
+  origins = matching.match_lines(on_sale, lines)
+  prove are_origins(origins, on_sale, lines)
+  rows = renewed_rows(on_sale, lines, origins, version, wrap)
+  prove has_distinct_words(rows)
   Board { rows }
 }

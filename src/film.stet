@@ -4,7 +4,7 @@ part proofs/film
 import ./board { Board, Space, are_wrapped, has_distinct_words, is_new_or_kept, is_written_before }
 import ./clock { ClockTime }
 import ./layout { Layout, Mark, Shape, are_marks_of }
-import ./menu { Line, Version }
+import ./menu { Version }
 import ./playing { leads_to }
 import ./row { Row }
 import ./steps
@@ -33,14 +33,14 @@ pub data Film {
   stills: ProofOnly<List<Still>> = proof_only([Still { board: Board {}, marks: [] }]),
 }
 
-// Whether `after` is `before` changed to say `lines`, so that all that `changed_to` and `place`
-// claim is true of it.
-spec fn follows(before: Still, after: Still, lines: [Line], number: Size, space: Space) -> Bool {
+// Whether `after` is `before` changed to this version, so that all that `place` claims is true of
+// it, and all that `changed_to` does, or `cleaned_to` if the version is clean.
+spec fn follows(before: Still, after: Still, version: Version, number: Size, space: Space) -> Bool {
   opaque
   has_distinct_words(before.board.rows)
     and is_written_before(before.board.rows, number)
-    and before.board.changed_to(lines, number, space) returns _
-    and after.board == before.board.changed_to(lines, number, space)
+    and before.board.after(version, number, space) returns _
+    and after.board == before.board.after(version, number, space)
     and after.board.rows.all(row => row.kind != :divider or row.words().is_empty())
     and layout.place(after.board, space.width) returns _
     and after.marks == layout.place(after.board, space.width)
@@ -79,15 +79,22 @@ fn due_after(opens_at: ClockTime, version: ClockTime, first_version: ClockTime) 
   version.since(opened) else panic("either every version has a date, or none has")
 }
 
+// The version is all that there is on the board, and no word is crossed out.
+spec fn Still.shows_only(self, version: Version) -> Bool {
+  opaque
+  board.show_only(@board.rows, version.lines) and @marks.all(mark => not mark.is_crossed)
+}
+
 // The board starts empty, and goes through every version in turn.
 spec fn Film.goes_through(self, versions: [Version]) -> Bool {
   @stills.size == versions.size + 1
     and @stills[0].board.rows.is_empty()
     and @stills[0].marks.is_empty()
     and every number, version in versions {
-      follows(@stills[number], @stills[number + 1], version.lines, number, @layout.space)
+      follows(@stills[number], @stills[number + 1], version, number, @layout.space)
         and @stills[number + 1].board.reading() == version.lines
         and are_wrapped(@stills[number + 1].board.rows, @layout.space.wrap)
+        and (not version.is_clean or @stills[number + 1].shows_only(version))
     }
 }
 
@@ -137,7 +144,7 @@ pub fn make(versions: [Version], settings: Settings) -> Film {
   var film = Film { layout: sizes, opening: [], changes: [], is_preview: settings.opens_at is none }
   var board = Board {}, marks = List<Mark>(), free_at = 0s
   for number, version in versions {
-    // No id is used twice or belongs to a later version, which `changed_to` and `between` rely on.
+    // No id is used twice or belongs to a later version, which `after` and `between` rely on.
     invariant has_distinct_words(board.rows) and is_written_before(board.rows, number)
 
     invariant are_wrapped(board.rows, sizes.space.wrap)

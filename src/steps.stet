@@ -204,6 +204,9 @@ pub fn between(before: [Mark], after: [Mark]) -> List<Step> {
     }
   }
 
+  // Nothing is crossed out on the way to a board that has no crossed-out word.
+  claim if after.all(mark => not mark.is_crossed) { result.all(step => step is not :cross(_)) }
+
   kept = kept_words(before, after)
   wiped = missing_from(after, before)
   uncrossed =
@@ -212,12 +215,15 @@ pub fn between(before: [Mark], after: [Mark]) -> List<Step> {
     kept.filter(move => move.to.is_crossed and not move.from.is_crossed).map(move => move.from)
   written = missing_from(before, after)
 
+  prove if after.all(mark => not mark.is_crossed) { crossed.is_empty() }
+
   wiping = by_row(wiped).map(row => Step.wipe(row))
   uncrossing = by_row(uncrossed).map(row => Step.uncross(row))
   crossing = by_row(crossed).map(row => Step.cross(row))
   sliding = slides(kept)
   writing = by_row(written).map(row => Step.write(row))
 
+  prove if crossed.is_empty() { crossing.is_empty() }
   proof actions_of_rows(wiping, by_row(wiped), mark => Action.wipe(mark))
   proof actions_of_rows(uncrossing, by_row(uncrossed), mark => Action.uncross(mark))
   proof actions_of_rows(crossing, by_row(crossed), mark => Action.cross(mark))
