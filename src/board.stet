@@ -527,8 +527,7 @@ pub fn Board.changed_to(self, lines: [Line], version: Int, space: Space) -> Boar
 pub fn Board.after(self, version: Version, number: Int, space: Space) -> Board {
   proved require has_distinct_words(@rows) and is_written_before(@rows, number)
   claim if version.is_clean {
-    result == @cleaned_to(version.lines, number, space.wrap)
-      and show_only(result.rows, version.lines)
+    result == @cleaned_to(version.lines, number, space) and show_only(result.rows, version.lines)
   } else {
     result == @changed_to(version.lines, number, space)
   }
@@ -537,6 +536,6 @@ pub fn Board.after(self, version: Version, number: Int, space: Space) -> Board {
   claim has_distinct_words(result.rows) and is_new_or_kept(result.rows, @rows, number)
   claim if are_wrapped(@rows, space.wrap) { are_wrapped(result.rows, space.wrap) }
 
-  if version.is_clean { return @cleaned_to(version.lines, number, space.wrap) }
+  if version.is_clean { return @cleaned_to(version.lines, number, space) }
   @changed_to(version.lines, number, space)
 }

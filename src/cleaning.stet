@@ -55,13 +55,16 @@ fn renewed_rows(
   written
 }
 
+fn Board.height(self, column: Column) -> Int { @column(column).sum(row => row.height()) }
+
 // The board with `lines` on it and nothing else. It isn't simply written on an empty one, since an
 // unchanged dish must never be erased and rewritten, and nor must a repriced one's name.
-pub fn Board.cleaned_to(self, lines: [Line], version: Int, wrap: Wrap?) -> Board {
+pub fn Board.cleaned_to(self, lines: [Line], version: Int, space: Space) -> Board {
   proved require has_distinct_words(@rows) and is_written_before(@rows, version)
   claim show_only(result.rows, lines) and result.reading() == lines
   claim has_distinct_words(result.rows) and is_new_or_kept(result.rows, @rows, version)
-  claim are_wrapped(result.rows, wrap)
+  claim are_wrapped(result.rows, space.wrap)
+  claim every column: Column { height_of(result.column(column)) <= space.rows }
 
   // An unchanged dish keeps the very words that it had, apart from any that were crossed out.
   spec before = rows_on_sale(@rows)
@@ -93,7 +96,10 @@ pub fn Board.cleaned_to(self, lines: [Line], version: Int, wrap: Wrap?) -> Board
   prove has_distinct_words(on_sale) and is_written_before(on_sale, version)
   origins = matching.match_lines(on_sale, lines)
   prove are_origins(origins, on_sale, lines)
-  rows = renewed_rows(on_sale, lines, origins, version, wrap)
+  rows = renewed_rows(on_sale, lines, origins, version, space.wrap)
   prove has_distinct_words(rows)
-  Board { rows }
+  cleaned = Board { rows }
+  tallest = max(cleaned.height(:left), cleaned.height(:right))
+  if tallest > space.rows { panic("the board is sized to hold every version") }
+  cleaned
 }

@@ -54,6 +54,8 @@ const margin_parts = 10
 // The smallest picture of this shape that holds every version, with rows to spare for sold-out
 // dishes.
 pub fn fit(versions: [Version], shape: Shape, spare_rows: Size, wrap: Wrap? = none) -> Layout {
+  claim result.space.wrap == wrap
+
   var rows = least_rows, widest = 0
   for version in versions {
     written = version.lines.map(line => Row.fresh(line, Source { version: 0, line: 0 }, wrap))

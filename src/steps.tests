@@ -10,7 +10,7 @@ fn last_change(versions: [Str], rows: Size = 9) -> Text {
     before = after
     lines = text.trim_prefix("clean:").split(',').map(line => menu.parse_line(line))
     after = if text.starts_with("clean:") {
-      before.cleaned_to(lines, version, space.wrap)
+      before.cleaned_to(lines, version, space)
     } else {
       before.changed_to(lines, version, space)
     }
