@@ -66,6 +66,41 @@ Times have to rise. For several days, date the first version and each that start
 `@ 2027-01-07 07:30`. The letters cover ASCII, most European accents, and signs such as £ € ¥ ½ ♥.
 Any other character is refused, with its line's number.
 
+## Starting afresh
+Breakfast doesn't sell out, it just ends. Put `clean` after a version's time, and what that version
+leaves out is wiped, and not crossed out. So are sold-out dishes, crossed-out headings, old prices
+and dropped words, in both columns.
+
+    @ 07:30
+    # Breakfast
+    Porridge  £4.50
+    Tea  £2
+
+    @ 11:30 clean
+    # Lunch
+    Leek soup  £6
+    Tea  £2
+
+    @ 17:00 clean
+
+The last version has no lines, so it leaves an empty board for closing time. For lunch,
+`--plan --from 11:30` begins with this:
+
+    @ 11:30
+        0.2s  wipe "Breakfast"
+        1.0s  wipe "Porridge £4.50"
+        1.8s  write "Lunch"
+        2.6s  write "Leek soup £6"
+        3.7s  pause for 4.2s
+
+The Tea stays, since an unchanged dish is never erased and rewritten. With a new price, it would
+keep just its name. Everything else is written afresh, including a heading that's the same as
+before. To have every dish rewritten, put an empty clean version a minute earlier.
+
+Later versions go on from the clean board, where a dish that was wiped comes back as a new one. To
+open each day without yesterday's crossings-out, write `@ 2027-01-08 07:30 clean`. The word has to
+be in lower case, and `--from` doesn't take it.
+
 ## Larger writing
 The writing is as large as will fit the longest row, with room for an old price, and the tallest
 column of any version, with `--spare` rows more. So give a long menu two columns, and wrap long
@@ -140,20 +175,24 @@ The proofs stop there, before the plan is drawn as SVG or printed. They cover ru
 don't rule out a crash.
 - The board starts empty and goes through every version, in order of time. After each change, its
   uncrossed words are that version's lines, in order, and each in its own column.
+- After a clean version, the board has that version's lines and nothing else. No word is crossed out
+  on it, or on the way to it. All that's left of the board before is words of dishes that were on
+  sale, in dishes of the same name.
 - The steps of a change lead from one board to exactly the next. Each step finds its words where it
   expects them, and none is left out at the side. A word only changes column by sliding off and on.
 - A line that's the same in two versions running keeps the words that it had, wherever it moves.
   The one exception is a move to another heading, where its old row or the line itself is taken by
   a namesake under that one's own heading. (If it's listed twice, this is proved for one of them.)
-  No word that's on both boards is wiped or written.
+  A clean version only does this for dishes, and for their uncrossed words. No word that's on both
+  boards is wiped or written.
 - A line only takes over a row that has its name, or a row on sale that shares more than half of the
   longer name's words. (A heading needs one word.) No row is taken twice. Alike rows and lines are
   paired in the order that NOTES.md gives, but the choice among equals or among rewordings is only
   tested.
-- A dish that no line takes over stays, crossed out, with the rows that it had, unless its column is
-  full. That means that a dish wiped from that column wouldn't fit in the rows left free, with one
-  more if its heading has gone. A full column wipes the dish that sold out first, or the lowest of
-  those, and no column has more rows than the board.
+- A dish that no line takes over stays, crossed out, with the rows that it had, unless the version
+  is clean or its column is full. Full means that a dish wiped from that column wouldn't fit in the
+  rows left free, with one more if its heading has gone. A full column wipes the dish that sold out
+  first, or the lowest of those, and no column has more rows than the board.
 - On each board, a sold-out dish is under the heading that it had on the board before, if any. That
   heading is crossed out, unless a line has taken over its row. The dish only changes column if its
   heading does.
@@ -179,13 +218,15 @@ don't rule out a crash.
 That a row is narrow enough for the board, and a version short enough, is checked on every run.
 
 ## What's only tested
-- Reading the menu, including its times, its `|` lines and which words are a price.
+- Reading the menu, including its times, `clean`, its `|` lines and which words are a price.
 - Which spellings count as one word, such as "Soup," and "soup", and which new heading is a
   rewording of an old one, and so counts as the same heading. The proofs take both as given.
 - The board's size, and so when a column is full, and that a dish isn't wiped for want of a row for
   a heading that stays anyway.
 - Where a crossed-out section stands, that its dishes keep their order, and the place of a sold-out
   dish that has no heading.
+- That a clean version writes the whole of a changed price, and that the word leaves the board's
+  size alone and makes no difference on the first version.
 - That a `--from` with no date is accepted for a menu of one day.
 - Which words a reworded name keeps, that an old price stays crossed out, that a price keeps the
   amounts that stay, and that a dish or a heading that comes back is uncrossed and not rewritten.
@@ -197,5 +238,5 @@ That a row is narrow enough for the board, and a version short enough, is checke
   other or the line between the columns.
 - Everything about the SVG. The tests play the finished SVG of generated menus, on screens of any
   shape, in a small viewer of their own. It follows each word's place, strokes, fading and crossing,
-  and they check the nine rules in NOTES.md against what it shows. It doesn't paint colors, and the
+  and they check rules 1 to 10 in NOTES.md against what it shows. It doesn't paint colors, and the
   pictures have been looked at in Chromium only.
