@@ -151,7 +151,7 @@ pub fn make(versions: [Version], settings: Settings) -> Film {
     invariant film.layout == sizes and free_at == end_of(film.changes)
     invariant film.stills.size == number + 1 and film.stills[number] == Still { board, marks }
     invariant film.goes_through(versions[..number])
-    invariant film.plays_stills(settings.least_pause)
+    invariant film.plays_stills(settings.least_pause)  // The changes so far lead to this board.
     invariant film.is_on_time(versions[..number], settings)
 
     spec rows_before = board.rows
