@@ -170,44 +170,59 @@ the screen's height a row takes in the two examples:
       done
 
 ## What's proved
-These are about the boards, steps and times that the program plans, for every menu that it has read.
-The proofs stop there, before the plan is drawn as SVG or printed. They cover runs that finish, and
-don't rule out a crash.
+These are about the boards, steps and times that the program plans, once it has read the menu and
+the options. The proofs stop there, before the plan is drawn as SVG or printed. They cover runs that
+finish, and don't rule out a crash.
+
+What the board says:
 - The board starts empty and goes through every version, in order of time. After each change, its
-  uncrossed words are that version's lines, in order, and each in its own column.
+  uncrossed words are that version's lines, in order, and in the columns that it gives them.
 - After a clean version, the board has that version's lines and nothing else. No word is crossed out
-  on it, or on the way to it. All that's left of the board before is words of dishes that were on
-  sale, in dishes of the same name.
-- The steps of a change lead from one board to exactly the next. Each step finds its words where it
-  expects them, and none is left out at the side. A word only changes column by sliding off and on.
-- A line that's the same in two versions running keeps the words that it had, wherever it moves.
-  The one exception is a move to another heading, where its old row or the line itself is taken by
-  a namesake under that one's own heading. (If it's listed twice, this is proved for one of them.)
-  A clean version only does this for dishes, and for their uncrossed words. No word that's on both
-  boards is wiped or written.
-- A line only takes over a row that has its name, or a row on sale that shares more than half of the
-  longer name's words. (A heading needs one word.) No row is taken twice. Alike rows and lines are
-  paired in the order that NOTES.md gives, but the choice among equals or among rewordings is only
-  tested.
-- A dish that no line takes over stays, crossed out, with the rows that it had, unless the version
-  is clean or its column is full. Full means that a dish wiped from that column wouldn't fit in the
-  rows left free, with one more if its heading has gone. A full column wipes the dish that sold out
-  first, or the lowest of those, and no column has more rows than the board.
-- On each board, a sold-out dish is under the heading that it had on the board before, if any. That
-  heading is crossed out, unless a line has taken over its row. The dish only changes column if its
-  heading does.
-- On each board, no dish on sale is under a crossed-out heading, and a sold-out dish comes straight
-  after every crossed-out heading.
+  on it, or gets crossed out on the way. Only a dish that was on sale, and still has the same name,
+  keeps any of its old words.
+
+Which dish is which:
+- An unchanged line is never wiped and rewritten, wherever it moves. There are three limits:
+  - If it moves to another heading, it may give way to a dish of the same name under the old heading
+    or the new one.
+  - If it's listed twice, this is proved for one of the two.
+  - A clean version still rewrites its headings, and wipes a dish's crossed-out words.
 - A dish whose prices alone change keeps the words of its name, and isn't shown as sold out. That's
   proved in two cases:
   - Its heading is the same, and no other dish on sale there has its name, in either version.
   - No other dish on sale has its name, in either version, and no sold-out one has its name along
     with its new price or its new heading.
-- With `--wrap`, each name's breaks give a row as many words as fit, or one longer word. A heading
-  has no breaks, and nor has anything without `--wrap`. Sharing the words out at those breaks is
-  only tested.
-- Between changes, every word has a place within its column's width, and no two places overlap. A
-  dish's words are in order, in one column, in rows that are together and hold no other dish.
+- A line only counts as an old dish if it has that dish's name, or if the dish is on sale and they
+  share more than half of the longer name's words. Two headings need share just one word. A sign by
+  itself, such as `&` or `-`, counts as a word. No two lines count as the same old one.
+- Closer matches come first, in the order that NOTES.md gives. The choice among rewordings, or among
+  equally close matches, isn't proved. So if a heading is used twice, the wrong one may be kept,
+  along with its sold-out dishes (see REVIEWS.md).
+
+Sold-out dishes, which are the old ones that no line counts as:
+- A sold-out dish stays, crossed out, with all its rows, unless the version is clean or its column
+  is full.
+- A full column wipes dishes in the order that they sold out, and the lowest first if they tie. At
+  least one that it wipes wouldn't fit in the rows left free, counting a row for its heading if that
+  has gone. Others that it wipes may have fitted.
+- Between changes, a sold-out dish that had a heading is still under it, though the heading may now
+  be reworded or crossed out. The dish only changes column if its heading does.
+- Between changes, no dish on sale is under a crossed-out heading, and a sold-out dish comes
+  straight after every crossed-out heading.
+
+Where the words go:
+- `--wrap` chooses breaks that give each row as many of a name's words as fit, or one longer word.
+  That the rows then follow those breaks is only tested. Headings never wrap, and nothing does
+  without `--wrap`.
+- Between changes, no two words' places overlap. A dish's words are in order, in one column, in rows
+  that are together and hold no other dish.
+- Between changes, every word's place is within its column's width, and no column has more rows than
+  the board. This relies on the board being large enough for each row and version, which is checked
+  on every run.
+
+Steps and times:
+- The steps of a change lead from one board to exactly the next, and leave no word out at the side.
+  A word only changes column by sliding off and on.
 - All wiping comes before any sliding, and writing comes last. The steps happen one at a time, and
   the pause follows them. It lasts `--pause`, and 0.3s more for each word that was written, crossed
   out, uncrossed or brought back in from the side.
@@ -215,10 +230,9 @@ don't rule out a crash.
   The picture opens on the last version whose time has passed. No picture or plan is made from a
   `--from` with no date and a menu of several days.
 
-That a row is narrow enough for the board, and a version short enough, is checked on every run.
-
 ## What's only tested
 - Reading the menu, including its times, `clean`, its `|` lines and which words are a price.
+- Reading the options, and passing them on to the proved code.
 - Which spellings count as one word, such as "Soup," and "soup", and which new heading is a
   rewording of an old one, and so counts as the same heading. The proofs take both as given.
 - The board's size, and so when a column is full, and that a dish isn't wiped for want of a row for
