@@ -91,3 +91,79 @@ Each of these follows README.md or NOTES.md, but could hurt.
   shows `Small ~£3~ £5`.
 - **`-o` replaces the menu if a pipe has changed the text.**
   `sed s/Flat/Tall/ menu.txt | tmp/main -o menu.txt` exits with 0, and the menu is lost.
+
+## 2027-01-07, again, at b519a5f
+Four more bugs, three of them about prices. In each, the uncrossed words still read as the version
+does. The code hasn't changed since the review above, so bugs 1 to 3 are still open.
+
+### What was tried
+This review looked where the last one didn't.
+- Numbers in names, currency signs that stand apart, equal and wide prices, and namesakes that are
+  spelled differently. These found the bugs.
+- 20,000 menus whose dishes and sections go and return, and 40,000 with lines moved, added and
+  dropped at random, all with room to spare and no name used twice. Repeating a version never
+  changed the board, and sold-out dishes kept their order under a heading. In the first set, no
+  line was lost.
+- 5,000 repricings of one to three different amounts, on a row with room. The right ones were
+  crossed out.
+- The drawing of ASCII and of a sample of the accents and signs, by eye in Chromium.
+- `--from` pictures of a day, a week, a month and a year, started in Chromium and then wound on to
+  the last day. Each showed the words and crossings that `--boards` prints.
+- The limits of `--pause`, `--shape`, `--from`, `--wrap` and `--spare`.
+- examples/cafe.txt cut short at every byte, a save that fails halfway, and eight saves to one file
+  at once. Nothing crashed, and no picture was left half written.
+- 1,000 namesakes that are all repriced, and 300 headings that are all reworded. Each takes under 1s.
+
+### Bugs, worst first
+**4. A number that ends a name is read as a price, if the currency sign stands apart.**
+`Menu 1 € 9,50; Menu 2 € 12,50` → `Menu 2 € 11,50`. Menu 1 has sold out, and Menu 2 is cheaper.
+README.md says that a bare number before the last price stays in the name, so the board should be
+`~Menu~ ~1~ ~€~ ~9,50~; Menu 2 € ~12,50~ 11,50`, as it is if the prices are typed like `€9,50`. The
+program shows Menu 2 both as dearer and as sold out, against rules 4 and 6 in NOTES.md:
+
+    Menu ~1~ 2 € ~9,50~ 11,50
+    ~Menu~ ~2~ ~€~ ~12,50~
+
+- Dots before the price do the same: `Combo 1 ... £6; Combo 2 ... £7` → `Combo 2 ... £5`.
+- It breaks rule 2 as well, in
+  `# Lunch; Menu 1 € 9,50` → `# Lunch; Menu 2 € 12,50; # Offers; Menu 1 € 9,50`. The unchanged Menu 1
+  should slide, but `--plan` has `cross out "1 9,50"` and then `write "Menu 1 € 9,50"`.
+
+**5. The longest row can lack room for an old price of £10 or more, or for two side by side.**
+`Steak and chips £14.50` → `Steak and chips £12.50`. README.md and NOTES.md both say that the writing
+fits the longest row "with room for an old price", so the board should be
+`Steak and chips ~£14.50~ £12.50`. The program wipes the old price without crossing it out, and shows
+`Steak and chips £12.50`, so the reduction can't be seen. From £9.50 to £8.50, it's right.
+
+`Latte £3.00 £3.50` → `Latte £2.40 £2.90` loses both old prices, even with `--spare 20`, when the row
+takes a quarter of the screen's width.
+
+**6. A dish that returns in another case takes its namesake from another heading.**
+`# Hot; Latte £3; # Iced; Latte £4` → `# Iced; Latte £4` → `# Hot; LATTE £3`. The spelling is equally
+like both old dishes, so by NOTES.md "the one under its heading comes first". The board should be
+`# Hot; LATTE £3; # ~Iced~; ~Latte~ ~£4~`, as it is without the middle version. The program shows
+`# Hot; ~Latte~ ~£3~; LATTE ~£4~ £3`. The hot latte is both sold out and reduced from a price that it
+never had, and the iced one is gone though there's room.
+
+**7. If a dish has two equal prices and one changes, the old one isn't crossed out.**
+`Latte £3 £3; Eggs on sourdough toast £6` → `Latte £2 £3; Eggs on sourdough toast £6`. NOTES.md says
+that an old price stays, crossed out, so the row should be `Latte ~£3~ £2 £3`. There's room, since
+`£3 £4` → `£2 £4` gives `Latte ~£3~ £2 £4`. The program wipes it, and shows `Latte £2 £3`.
+
+### For the owner to decide
+None of these goes against README.md or NOTES.md, but each could hurt.
+- **Reloading a `--from` picture turns the menu back.** It counts from when it's opened. One made
+  with `--from 9:00` and reloaded at 13:00 shows breakfast again, at the morning's prices, and runs
+  four hours late. So a screen that restarts needs a new picture, and README.md doesn't warn of that.
+- **A sold-out dish with no heading can follow its neighbor into a section.**
+  `Porridge £4; Bacon bap £5; # Drinks; Tea £2; # Vegan; Dal £6` →
+  `# Vegan; Dal £6; Porridge £4; # Drinks; Tea £2` shows the sold-out bacon bap under "Vegan".
+- **Changing a heading's case can part it from its dishes, if another that goes has its words.**
+  `# Coffee; Latte £3; # Iced coffee; Latte £4` → `# COFFEE; Latte £4` shows
+  `# COFFEE; ~Latte~ ~£3~; Latte £4`. With `# Coffee`, the latte is repriced and the iced one sells out.
+- **A mark added to a name of one word shows the dish as sold out.** `Soup £4` → `Soup (v) £4` shows
+  `~Soup~ ~£4~; Soup (v) £4`.
+- **An old price isn't always on the left.** `Bun £3.60` → `Bun £2.50` → `Bun £3.60` ends with
+  `Bun £3.60 ~£2.50~`, so the crossed-out price is the one that lines up with the other dishes'.
+- **A year's picture is heavy to play.** examples/cafe.txt repeated for a year makes 54 MB, which
+  Chromium played at 10 frames a second with no GPU. A month makes 5 MB, and played at 60.
