@@ -579,6 +579,41 @@ test "clean makes no difference on the first version" with scenarios {
   })
 }
 
+test "a dish's number stays in its name before a lone currency sign or dots" with scenarios {
+  input = "@ 9:00\nMenu 1 € 9,50\nMenu 2 € 12,50\nCombo 1 ... £6\nCombo 2 ... £7\nLatte 3 € 4 €\nMocha € 3 € 4\n"
+    + "@ 10:00\nMenu 2 € 11,50\nCombo 2 ... £5\nLatte 2 € 5 €\nMocha € 2 € 5\n"
+  boards = """
+    @ 09:00
+    Menu 1 € 9,50
+    Menu 2 € 12,50
+    Combo 1 ... £6
+    Combo 2 ... £7
+    Latte 3 € 4 €
+    Mocha € 3 € 4
+    @ 10:00
+    ~Menu~ ~1~ ~€~ ~9,50~
+    Menu 2 € ~12,50~ 11,50
+    ~Combo~ ~1~ ~...~ ~£6~
+    Combo 2 ... ~£7~ £5
+    Latte ~3~ 2 € ~4~ 5 €
+    Mocha € ~3~ 2 € ~4~ 5
+
+    """
+  with_tool(() => { expect boards_of(input) == boards })
+}
+
+test "a numbered dish with a lone currency sign slides to another heading" with scenarios {
+  input = "@ 9:00\n# Lunch\nMenu 1 € 9,50\n"
+    + "@ 15:00\n# Lunch\nMenu 2 € 12,50\n# Offers\nMenu 1 € 9,50\n"
+  plan = """
+    0.2s  slide "Menu 1 € 9,50"
+    1.3s  write "Menu 2 € 12,50"
+    2.5s  write "Offers"
+    3.4s  pause for 4.5s
+    """
+  with_tool(() => { expect afternoon_steps(input) == plan })
+}
+
 test "a second | in a version is refused" with scenarios {
   input = "@ 8:00\nPie £5\n|\nTea £2\n@ 9:00\nPie £5\n|\nTea £2\n|\nScone £2\n"
   message = "line 9: a version can only have one |, since the board has two columns at most"
