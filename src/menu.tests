@@ -31,6 +31,48 @@ test "any other number there stays in the name, with all before it" {
   expect split("Latte £2 {other} 6.50 7.50") == "Latte £2 {other}|6.50 7.50"
 }
 
+test "a dish keeps its number, however its prices are set out" {
+  name = each("Latte", "Menu 1", "Wine 12.5", "Cola 0.33l", "1664")
+  for leader in ["", "... ", ". . ", ", "] {
+    for amount in ["€4", "€ 4", "4€", "4 €", "£ 9.50", "9,50 €", "9,50", "80p"] {
+      for second in ["", " {amount}", " / {amount}", " + {amount}", " , {amount}"] {
+        price = "{leader}{amount}{second}"
+        expect split("{name} {price}") == "{name}|{price}"
+      }
+    }
+  }
+}
+
+test "a slash or a plus brings a bare number into the price, even beside dots" {
+  link = each("/", "+", "... /", "+ ...", "/ €", "€ /")
+  expect split("Latte 3 {link} 4") == "Latte|3 {link} 4"
+}
+
+// Every line of up to `size` of these words.
+fn lines_from(words: [Str], size: Int) -> List<Text> {
+  if size == 0 { return [] }
+  shorter = lines_from(words, size - 1)
+  words.flat_map(word => ["{word}"] + shorter.map(rest => "{word} {rest}"))
+}
+
+test "joining lone currency signs to their numbers never changes the name" {
+  set_time_limit(120s)
+  numbers = ["1", "9,50", "80p"]
+  for apart in lines_from(["Menu", "€", ",", "/", "1", "9,50", "80p"], 5) {
+    var joined = copy apart
+    while joined.contains("€ €") { joined = joined.replace("€ €", "€€") }
+    for number in numbers {
+      joined = if apart.ends_with("€") {
+        joined.replace("{number} €", "{number}€")
+      } else {
+        joined.replace("€ {number}", "€{number}")
+      }
+    }
+
+    expect (apart, parse_line(apart).name.join("")) == (apart, parse_line(joined).name.join(""))
+  }
+}
+
 test "the limits that README.md gives" {
   expect split("Combo 2 6.50 7.50") == "Combo 2|6.50 7.50"
   expect split("Latte 3 4") == "Latte 3|4"
