@@ -21,7 +21,7 @@
 9. Between changes, a dish's rows are together, in order, in one column. It's never split up, or
    left without one of its rows.
 10. After a clean version, the board shows that version and nothing else, with no word crossed out.
-11. A menu that never says `clean` gives exactly the picture that it did before there was the word.
+11. Joining a price's lone currency signs to their numbers never changes the dish's name.
 
 ## Other rules
 - Any dish that a version leaves out counts as sold out, unless the version is clean.
@@ -69,6 +69,9 @@
 - A price is digits with `. , / +`, a currency sign or a final `p`, as in `3.00 / 3.50` or `80p`.
   Prices side by side count as one price of several words. Any other form is part of the name, so
   rule 6 doesn't cover it.
+- A lone currency sign only belongs to a number that's next to it. If the line ends in such a sign,
+  one with no number before it goes with the number after it. A line's first word takes its sign
+  along, so `€ 3` is a name with no price, as `€3` is.
 - When a price changes, an amount that stays is kept, unless it has to pass another word of the
   price. Old amounts that come back are written afresh if that saves one that stays.
 - A blank line inside a version takes a row. Runs of spaces count as one.

@@ -46,7 +46,15 @@ own name or heading.
 A dish can have several prices side by side, as in `Latte £3.00 £3.50`. Each one before the last
 needs a currency sign, a final `p`, or an ending of `.` or `,` and exactly two digits. Any other
 number there stays in the name, with all before it, so `Combo 2 6.50 7.50` is named "Combo 2". A
-line's first word is never a price, and headings have none. There are some limits:
+line's first word is never a price, and headings have none.
+
+A currency sign that stands apart belongs to the number before it if the line ends in such a sign,
+and otherwise to the number after it. The name ends where it would if they were joined. So
+`Latte 3 € 4 €` and `Latte € 3 € 4` are named "Latte", and `Menu 1 € 9,50` is named "Menu 1". A `/`
+or `+` brings the bare number before it into the price, but dots or commas that stand apart don't,
+so `Combo 1 ... £6` is named "Combo 1".
+
+There are some limits:
 - `Latte 3 4` needs a slash, as in `Latte 3 / 4`, or the 3 is part of the name.
 - A volume needs its unit, as in `Cola 0.33l 2.50`, or the 0.33 is a price.
 - Any other form is part of the name, so changing it can show the dish as sold out.

@@ -68,18 +68,53 @@ fn is_written_as_money(number: Str) -> Bool {
     or letters.last_items(3) is ['.' | ',', '0'..='9', '0'..='9']
 }
 
+fn is_lone_sign(word: Str) -> Bool { word.char_list().all(letter => is_currency_sign(letter)) }
+
+fn is_dots_or_commas(word: Str) -> Bool { word.bytes.all(byte => byte is '.' | ',') }
+
+// A word, with any lone currency signs that belong to it, and the position of the first of those.
+data Term { start: Size, text: Text }
+
+// A lone currency sign goes with the number just before it if the line ends in such a sign. Failing
+// that, it goes with the number just after it.
+fn with_signs_joined(words: [Text]) -> List<Term> {
+  claim every term in result { term.start < words.size }
+
+  do_signs_follow = words.last() is some(last) and is_lone_sign(last)
+  var terms = List<Term>()
+  for at, word in words {
+    joins = terms.last() is some(before)
+      and if is_lone_sign(before.text) {
+        has_digit(word) or is_lone_sign(word)
+      } else {
+        do_signs_follow and has_digit(before.text) and is_lone_sign(word)
+      }
+
+    if not joins { terms.push(Term { start: at, text: "" }) }
+    terms[terms.size - 1].text.add(word)
+  }
+
+  terms
+}
+
 // The position of the price's first word, or the number of words if there's no price. A number
-// directly before another has to be written as money, so "Combo 2 6.50 7.50" keeps its 2. The first
-// word is never a price.
+// before another has to be written as money, or linked to it as by a slash, so "Combo 2 ... 6.50"
+// keeps its 2. The first term is never a price.
 fn price_start(words: [Text]) -> Size {
   claim result <= words.size
 
-  var start = words.size
-  while start > 1 and may_be_in_price(words[start - 1]) {
-    word = words[start - 1]
-    is_before_number = start < words.size and has_digit(words[start])
-    if is_before_number and has_digit(word) and not is_written_as_money(word) { break }
-    start -= 1
+  terms = with_signs_joined(words)
+  var start = words.size, is_before_number = false
+  for term in reverse terms {
+    if term.start == 0 or not may_be_in_price(term.text) { break }
+    if has_digit(term.text) {
+      if is_before_number and not is_written_as_money(term.text) { break }
+      is_before_number = true
+    } else if not is_dots_or_commas(term.text) and not is_lone_sign(term.text) {
+      is_before_number = false
+    }
+
+    start = term.start
   }
 
   if words[start..].any(word => has_digit(word)) { start } else { words.size }
