@@ -614,6 +614,37 @@ test "a numbered dish with a lone currency sign slides to another heading" with 
   with_tool(() => { expect afternoon_steps(input) == plan })
 }
 
+test "the longest row has room for a wide old price" with scenarios {
+  input = "@ 9:00\nSteak and chips £14.50\n@ 10:00\nSteak and chips £12.50\n"
+  boards = """
+    @ 09:00
+    Steak and chips £14.50
+    @ 10:00
+    Steak and chips ~£14.50~ £12.50
+
+    """
+  with_tool(() => { expect boards_of(input) == boards })
+}
+
+test "a wrapped dish's last row has room for two old prices" with scenarios {
+  input = "@ 9:00\nBap £4\n|\nIced vanilla oat milk latte £3.00 £3.50\n"
+    + "@ 10:00\nBap £4\n|\nIced vanilla oat milk latte £2.40 £2.90\n"
+  boards = """
+    @ 09:00
+    Bap £4
+    |
+    Iced vanilla
+      oat milk latte £3.00 £3.50
+    @ 10:00
+    Bap £4
+    |
+    Iced vanilla
+      oat milk latte ~£3.00~ ~£3.50~ £2.40 £2.90
+
+    """
+  with_tool(() => { expect boards_of(input, "--wrap 14") == boards })
+}
+
 test "a second | in a version is refused" with scenarios {
   input = "@ 8:00\nPie £5\n|\nTea £2\n@ 9:00\nPie £5\n|\nTea £2\n|\nScone £2\n"
   message = "line 9: a version can only have one |, since the board has two columns at most"
