@@ -22,6 +22,8 @@
    left without one of its rows.
 10. After a clean version, the board shows that version and nothing else, with no word crossed out.
 11. Joining a price's lone currency signs to their numbers never changes the dish's name.
+12. When only a dish's prices change, its old price is never wiped for want of room, unless dropped
+    words share its row.
 
 ## Other rules
 - Any dish that a version leaves out counts as sold out, unless the version is clean.
@@ -31,9 +33,9 @@
   So "Ham and egg pie" to "Leek and egg pie" crosses out only "Ham", while "Leek soup" to "Pea soup"
   crosses out the whole dish.
 - The changes normally play one after another, and `--from` makes each wait for its time.
-- The writing is as large as will fit the longest row, with room for an old price, and the tallest
-  column of any version, with `--spare` rows more. Both columns have equally many rows, five at
-  least.
+- Both columns have equally many rows, five at least.
+- The room for a dish's other prices covers every dish of its name, under any heading, in any case
+  or punctuation, and on either side of a clean version.
 - A full column wipes its own sold-out dishes, whole, until the rest fit, which may leave rows free.
   It takes the one that sold out first, or the lowest of those on the board before, where the right
   column counts as below the left. A dish that's dropped when there's no room for it is wiped

@@ -111,8 +111,11 @@ be in lower case, and `--from` doesn't take it.
 
 ## Larger writing
 The writing is as large as will fit the longest row, with room for an old price, and the tallest
-column of any version, with `--spare` rows more. So give a long menu two columns, and wrap long
-dishes.
+column of any version, with `--spare` rows more. Every row has room for a price like £9.50, and a
+dish's last row has room for the widest other price that its name has in any version. So when only
+its prices change, the old one has room to stay, unless words dropped from the name share its row.
+
+For larger writing, give a long menu two columns, and wrap long dishes.
 
     tmp/main examples/columns.txt --wrap 18 -o tmp/wide.svg             # both, on a wide screen
     tmp/main examples/cafe.txt --shape 9:16 --wrap 14 -o tmp/tall.svg   # one column, upright
@@ -243,8 +246,8 @@ Steps and times:
 - Reading the options, and passing them on to the proved code.
 - Which spellings count as one word, such as "Soup," and "soup", and which new heading is a
   rewording of an old one, and so counts as the same heading. The proofs take both as given.
-- The board's size, and so when a column is full, and that a dish isn't wiped for want of a row for
-  a heading that stays anyway.
+- The board's size, and so when a column is full and that an old price has room, and that a dish
+  isn't wiped for want of a row for a heading that stays anyway.
 - Where a crossed-out section stands, that its dishes keep their order, and the place of a sold-out
   dish that has no heading.
 - That a clean version writes the whole of a changed price, and that the word leaves the board's

@@ -5,7 +5,7 @@ import ./board { Board, Space, has_distinct_words }
 import ./columns { Column }
 import ./lettering { row_height }
 import ./menu { Version }
-import ./row { Part, Row, Source, Word, WordId, height_of, total_width }
+import ./row { Part, Row, Source, Word, WordId, height_of, name_keys, total_width }
 import ./wrapping { Wrap }
 
 type Side = Int where 1 <= it <= 100_000
@@ -45,27 +45,46 @@ pub fn Layout.left_of(self, column: Column) -> Int {
 const least_rows = 5
 const least_width = 3000
 
-// The longest row gets this much more, which is enough for a crossed-out price.
+// Every row gets at least this much more, for words that are crossed out.
 const spare_width = 1000
 
 // The margin on each side is one of this many parts of the picture's shorter side.
 const margin_parts = 10
+
+// The width in which each row has room to spare, and a dish's last has room for any other price
+// that its name has. The rows are all written from one source, so equal prices have equal words.
+fn width_needed(rows: [Row]) -> Int {
+  var widest = 0
+  for _, namesakes in rows.group_by(row => (row.kind, name_keys(row.line()))) {
+    var prices = namesakes.map(row => row.price).sorted_by(price => -total_width(price))
+    prices.dedup()
+    for row in namesakes {
+      widest = max(widest, row.width() + spare_width)
+      other = prices.first_where(price => price != row.price) else continue
+      widest = max(widest, Row { ..row, price: other + row.price }.width())
+    }
+  }
+
+  widest
+}
 
 // The smallest picture of this shape that holds every version, with rows to spare for sold-out
 // dishes.
 pub fn fit(versions: [Version], shape: Shape, spare_rows: Size, wrap: Wrap? = none) -> Layout {
   claim result.space.wrap == wrap
 
-  var rows = least_rows, widest = 0
+  var rows = least_rows, all_written = List<Row>()
   for version in versions {
     written = version.lines.map(line => Row.fresh(line, Source { version: 0, line: 0 }, wrap))
-    for row in written { widest = max(widest, row.width() + spare_width) }
     for column in Column.all {
       height = columns.of_rows(written).column(written, column).sum(row => row.height())
       rows = max(rows, height + spare_rows)
     }
+
+    all_written.append(written)
   }
 
+  widest = width_needed(all_written)
   is_divided = versions.any(version => version.lines.has(menu.divider))
   (count, gap) = if is_divided { (2, column_gap) } else { (1, 0) }
 
