@@ -645,6 +645,32 @@ test "a wrapped dish's last row has room for two old prices" with scenarios {
   with_tool(() => { expect boards_of(input, "--wrap 14") == boards })
 }
 
+test "signs don't join unrelated headings or dishes" with scenarios {
+  input = "@ 9:00\n# * Soups & salads *\nGreek salad £6\n# * Specials *\nLeek soup - £5\nHam & egg pie - £7\n* * *\n"
+    + "@ 10:00\n# * Specials *\nPea soup - £5\nTuna & egg pie - £7\n* * *\n# * Cakes & pastries *\nBrownie £3\n"
+  boards = """
+    @ 09:00
+    # * Soups & salads *
+    Greek salad £6
+    # * Specials *
+    Leek soup - £5
+    Ham & egg pie - £7
+    * * *
+    @ 10:00
+    # ~*~ ~Soups~ ~&~ ~salads~ ~*~
+    ~Greek~ ~salad~ ~£6~
+    # * Specials *
+    ~Leek~ ~soup~ ~-~ ~£5~
+    Pea soup - £5
+    ~Ham~ Tuna & egg pie - £7
+    * * *
+    # * Cakes & pastries *
+    Brownie £3
+
+    """
+  with_tool(() => { expect boards_of(input, "--spare 4") == boards })
+}
+
 test "a second | in a version is refused" with scenarios {
   input = "@ 8:00\nPie £5\n|\nTea £2\n@ 9:00\nPie £5\n|\nTea £2\n|\nScone £2\n"
   message = "line 9: a version can only have one |, since the board has two columns at most"
