@@ -169,3 +169,65 @@ test "a sold-out dish comes back only under its own name" {
   expect matched("~Ham and egg pie 4", "Ham and leek pie 4") == "+"
   expect matched("~Tea 2,Tea 2", "Tea {each(2, 3)}") == "1"
 }
+
+table Piece | text: Str | is_sign: Bool {
+  leek      | "leek"    | false
+  pea       | "pea"     | false
+  soup      | "soup"    | false
+  half      | "½"       | false
+  ampersand | "&"       | true
+  dashes    | "--"      | true
+  heart     | "♥"       | true
+}
+
+// Every name of up to three different pieces, in the table's order.
+fn short_names() -> List<List<Piece>> {
+  var names: List<List<Piece>> = [[]]
+  for piece in Piece.all {
+    names.append(names.filter(name => name.size < 3).map(name => name + [piece]))
+  }
+
+  names[1..]
+}
+
+fn text_of(name: [Piece], is_heading: Bool) -> Text {
+  "{if is_heading { "# " } else { "" }}{name.map(piece => piece.text).join(" ")}"
+}
+
+test "two names are compared without their signs, unless both have nothing else" {
+  set_time_limit(120s)
+  is_heading = each(false, true)
+  for was in short_names() {
+    for now in short_names() {
+      are_all_signs = (was + now).all(piece => piece.is_sign)
+      had = was.filter(piece => are_all_signs or not piece.is_sign)
+      has = now.filter(piece => are_all_signs or not piece.is_sign)
+      shared = had.count(piece => has.has(piece))
+      is_same = if is_heading { shared > 0 } else { 2 * shared > max(had.size, has.size) }
+      (row, line) = (text_of(was, is_heading), text_of(now, is_heading))
+      expect "{row} → {line}: {matched(row, line) == "0"}" == "{row} → {line}: {is_same}"
+    }
+  }
+}
+
+type Pieces = List<Piece> where it.size <= 4
+type Lines = List<(Pieces, Bool)> where it.size <= 6
+
+// The lines with `sign` before and after each word, and no other sign.
+fn decorated(lines: Lines, sign: Str) -> Text {
+  texts = lines.map(((name, is_heading)) => {
+    words = name.filter(piece => not piece.is_sign).map(piece => "{sign} {piece.text} {sign}")
+    "{if is_heading and not words.is_empty() { "# " } else { "" }}{words.join(" ")}"
+  })
+
+  texts.join(",")
+}
+
+test "decorating a menu changes none of its matches" (board: Lines, version: Lines) {
+  expect matched(decorated(board, "*"), decorated(version, "*"))
+    == matched(decorated(board, ""), decorated(version, ""))
+}
+
+test "a sign has no say in which heading is a rewording" {
+  expect matched("# * Hot *,Latte 3,# * Iced *,Latte 4", "# Hot deals,Latte 4,# * * *") == "0 1 +"
+}
