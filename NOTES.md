@@ -32,10 +32,11 @@
 - A similar line is the same dish when more than half of the words in the longer name are in both.
   So "Ham and egg pie" to "Leek and egg pie" crosses out only "Ham", while "Leek soup" to "Pea soup"
   crosses out the whole dish.
+- Names that differ only in case, punctuation or signs such as `&` are spellings of one name.
 - The changes normally play one after another, and `--from` makes each wait for its time.
 - Both columns have equally many rows, five at least.
-- The room for a dish's other prices covers every dish of its name, under any heading, in any case
-  or punctuation, and on either side of a clean version.
+- The room for a dish's other prices covers every dish of its name, under any heading, in any
+  spelling, and on either side of a clean version.
 - A full column wipes its own sold-out dishes, whole, until the rest fit, which may leave rows free.
   It takes the one that sold out first, or the lowest of those on the board before, where the right
   column counts as below the left. A dish that's dropped when there's no room for it is wiped

@@ -37,6 +37,11 @@ A heading that you leave out stays, crossed out, for as long as a sold-out dish 
 takes a row. A new heading that keeps a word of it counts as the same one, so if "Hot drinks" gives
 way to "Soft drinks", the sold-out hot ones are shown under that.
 
+When names are compared, a word of only punctuation or symbols, such as `&`, `-` or `♥` but not `½`,
+counts neither as shared nor in a name's length, unless both names have nothing else. It's still
+written, kept and crossed out like any other. So "Cakes & pastries" isn't "Soups & salads" reworded.
+But "and" is a word, and still joins "Cakes and pastries" to "Soups and salads".
+
 Dishes of the same name, such as a hot Latte and an iced one, are told apart by their headings: a
 dish is looked for under its own heading first. Where no heading tells them apart, a line that's
 word for word the same is unchanged. So if `Small £3` and `Small £4` under one heading become
@@ -204,8 +209,8 @@ Which dish is which:
   - No other dish on sale has its name, in either version, and no sold-out one has its name along
     with its new price or its new heading.
 - A line only counts as an old dish if it has that dish's name, or if the dish is on sale and they
-  share more than half of the longer name's words. Two headings need share just one word. A sign by
-  itself, such as `&` or `-`, counts as a word. No two lines count as the same old one.
+  share more than half of the longer name's words. Two headings need share just one word. No two
+  lines count as the same old one.
 - Closer matches come first, in the order that NOTES.md gives. The choice among rewordings, or among
   equally close matches, isn't proved. So if a heading is used twice, the wrong one may be kept,
   along with its sold-out dishes (see REVIEWS.md).
@@ -244,8 +249,9 @@ Steps and times:
 ## What's only tested
 - Reading the menu, including its times, `clean`, its `|` lines and which words are a price.
 - Reading the options, and passing them on to the proved code.
-- Which spellings count as one word, such as "Soup," and "soup", and which new heading is a
-  rewording of an old one, and so counts as the same heading. The proofs take both as given.
+- Which spellings count as one word, such as "Soup," and "soup", that a sign such as `&` doesn't
+  count, and which new heading is a rewording of an old one, and so counts as the same heading. The
+  proofs take all three as given.
 - The board's size, and so when a column is full and that an old price has room, and that a dish
   isn't wiped for want of a row for a heading that stays anyway.
 - Where a crossed-out section stands, that its dishes keep their order, and the place of a sold-out

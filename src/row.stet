@@ -106,8 +106,20 @@ pub fn word_key(word: Str) -> Text {
   unicode.name_key(if core.is_empty() { word } else { core })
 }
 
-// The words of a line's name, without their case and punctuation.
-pub fn name_keys(line: Line) -> List<Text> { line.name.map(word => word_key(word)) }
+fn is_sign(word: Str) -> Bool {
+  unicode.trim_where(word, letter => unicode.is_punctuation_or_symbol(letter)).is_empty()
+}
+
+// The words by which a line's name is compared, without their case and punctuation. Signs such as &
+// only count if there's nothing else.
+pub fn name_keys(line: Line) -> List<Text> {
+  is_all_signs = line.name.all(word => is_sign(word))
+  line.name.filter_map(word => if is_all_signs or not is_sign(word) {
+    word_key(word)
+  } else {
+    none
+  })
+}
 
 fn fresh_words(texts: [Text], kind: Kind, source: Source, is_price: Bool) -> List<Word> {
   claim result.all(word => not word.is_replaced) and current_texts(result) == texts

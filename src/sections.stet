@@ -1,6 +1,6 @@
 // Says which heading a dish is under, and follows a heading that's reworded in the next version.
 import ./menu { Line }
-import ./row { Row, name_keys, word_key }
+import ./row { Row, name_keys }
 
 spec fn last_heading(lines: [Line]) -> Line? {
   last = try lines.last_where(line => line.kind is :heading | :divider)
@@ -32,7 +32,7 @@ pub fn headings_of(lines: [Line]) -> List<Line?> {
 
 fn words_shared(heading: Line, other: Line) -> Int {
   keys = name_keys(other)
-  heading.name.count(word => keys.has(word_key(word)))
+  name_keys(heading).count(key => keys.has(key))
 }
 
 // The one that shares more words with `heading` than any other does.
