@@ -671,6 +671,30 @@ test "signs don't join unrelated headings or dishes" with scenarios {
   with_tool(() => { expect boards_of(input, "--spare 4") == boards })
 }
 
+test "mending a word's punctuation doesn't show its dish as sold out" with scenarios {
+  input = "@ 9:00\nShepherds pie £5\nB.L.T. £6\nCola 1.5l £3\n"
+    + "@ 10:00\nShepherd's pie £5\nBLT £6\nCola 15l £3\n"
+    + "@ 11:00\nShepherd’s pie £5\nBLT £6\nCola 15l £3\n"
+  boards = """
+    @ 09:00
+    Shepherds pie £5
+    B.L.T. £6
+    Cola 1.5l £3
+    @ 10:00
+    Shepherd's pie £5
+    BLT £6
+    ~Cola~ ~1.5l~ ~£3~
+    Cola 15l £3
+    @ 11:00
+    Shepherd’s pie £5
+    BLT £6
+    ~Cola~ ~1.5l~ ~£3~
+    Cola 15l £3
+
+    """
+  with_tool(() => { expect boards_of(input) == boards })
+}
+
 test "a second | in a version is refused" with scenarios {
   input = "@ 8:00\nPie £5\n|\nTea £2\n@ 9:00\nPie £5\n|\nTea £2\n|\nScone £2\n"
   message = "line 9: a version can only have one |, since the board has two columns at most"
