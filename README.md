@@ -42,6 +42,11 @@ counts neither as shared nor in a name's length, unless both names have nothing 
 written, kept and crossed out like any other. So "Cakes & pastries" isn't "Soups & salads" reworded.
 But "and" is a word, and still joins "Cakes and pastries" to "Soups and salads".
 
+Case and punctuation make no difference to which word it is, in a dish or a heading. So mending
+`Shepherds pie` to `Shepherd's pie`, or `B.L.T.` to `BLT`, wipes and rewrites just that word. But
+punctuation between two digits counts, so `1.5l` isn't `15l`. A changed accent still makes a
+different word, and so does `Ice cream` for `Ice-cream`, so either can show the dish as sold out.
+
 Dishes of the same name, such as a hot Latte and an iced one, are told apart by their headings: a
 dish is looked for under its own heading first. Where no heading tells them apart, a line that's
 word for word the same is unchanged. So if `Small £3` and `Small £4` under one heading become

@@ -100,14 +100,36 @@ pub fn Row.width(self) -> Int {
   @parts().map(part => part.width()).max() else panic("a row has a part")
 }
 
-// What two spellings of one word have in common, such as "Soup," and "soup".
-pub fn word_key(word: Str) -> Text {
-  core = unicode.trim_where(word, letter => unicode.is_punctuation_or_symbol(letter))
-  unicode.name_key(if core.is_empty() { word } else { core })
+fn core_of(word: Str) -> Str {
+  unicode.trim_where(word, letter => unicode.is_punctuation_or_symbol(letter))
 }
 
-fn is_sign(word: Str) -> Bool {
-  unicode.trim_where(word, letter => unicode.is_punctuation_or_symbol(letter)).is_empty()
+fn is_sign(word: Str) -> Bool { core_of(word).is_empty() }
+
+// To Unicode a backtick is a symbol, but on the board it's a quotation mark.
+fn is_punctuation(letter: Char) -> Bool {
+  letter == '`' or unicode.category(letter).label.starts_with("P")
+}
+
+// What two spellings of one word have in common, such as "Soup," and "soup", or "B.L.T." and "BLT".
+// Punctuation between two digits is kept, since 1.5l isn't 15l.
+fn word_key(word: Str) -> Text {
+  if is_sign(word) { return word }
+
+  var key = "", marks = "", is_after_digit = false
+  for letter in core_of(word).chars {
+    if is_punctuation(letter) {
+      marks.push_char(letter)
+      continue
+    }
+
+    if is_after_digit and letter.is_digit() { key.add(marks) }
+    key.push_char(letter)
+    marks.clear()
+    is_after_digit = letter.is_digit()
+  }
+
+  unicode.name_key(key)
 }
 
 // The words by which a line's name is compared, without their case and punctuation. Signs such as &

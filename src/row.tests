@@ -85,6 +85,7 @@ test "punctuation inside a word makes no difference, except between two digits" 
 test "a word whose punctuation is mended is wiped and rewritten, and the rest stay" {
   expect history(["Shepherds pie 5", "Shepherd's pie 5"]) == "Shepherd's:1 pie:0 5:0"
   expect history(["Shepherd's pie 5", "Shepherd’s pie 5"]) == "Shepherd’s:1 pie:0 5:0"
+  expect history(["Shepherd`s pie 5", "Shepherd's pie 5"]) == "Shepherd's:1 pie:0 5:0"
   expect history(["B.L.T. 6", "BLT 6"]) == "BLT:1 6:0"
 }
 
