@@ -695,6 +695,31 @@ test "mending a word's punctuation doesn't show its dish as sold out" with scena
   with_tool(() => { expect boards_of(input) == boards })
 }
 
+test "a heading that's used twice keeps its own section's dishes" with scenarios {
+  input = "@ 9:00\n# Vegan\nPorridge £4\n# Meat\nBacon bap £5\n# Vegan\nFalafel £6\nDal £7\n"
+    + "@ 10:00\n# Vegan\nDal £7\n"
+  boards = """
+    @ 09:00
+    # Vegan
+    Porridge £4
+    # Meat
+    Bacon bap £5
+    # Vegan
+    Falafel £6
+    Dal £7
+    @ 10:00
+    # ~Vegan~
+    ~Porridge~ ~£4~
+    # ~Meat~
+    ~Bacon~ ~bap~ ~£5~
+    # Vegan
+    ~Falafel~ ~£6~
+    Dal £7
+
+    """
+  with_tool(() => { expect boards_of(input) == boards })
+}
+
 test "a second | in a version is refused" with scenarios {
   input = "@ 8:00\nPie £5\n|\nTea £2\n@ 9:00\nPie £5\n|\nTea £2\n|\nScone £2\n"
   message = "line 9: a version can only have one |, since the board has two columns at most"
