@@ -231,3 +231,55 @@ test "decorating a menu changes none of its matches" (board: Lines, version: Lin
 test "a sign has no say in which heading is a rewording" {
   expect matched("# * Hot *,Latte 3,# * Iced *,Latte 4", "# Hot deals,Latte 4,# * * *") == "0 1 +"
 }
+
+table Title | text: Str {
+  vegan     | "# Vegan"
+  extras    | "# Extras"
+}
+
+// Each section has a dish of its own, and may have a Tea that's just like the others'.
+data Section { title: Title, has_tea: Bool, is_sold_out: Bool, new_place: u8? }
+
+type Sections = List<Section> where 1 <= it.size <= 6
+
+test "sections keep their own rows, whichever go or move, and whatever their headings" (
+  sections: Sections,
+  is_respelled: Bool,
+  is_reworded: Bool,
+) {
+  // Each new line, with its section's place and the row that it should take.
+  var board = List<Text>(), version = List<(u8, Text, Int)>()
+  for number, section in sections {
+    var texts: List<Text> = [section.title.text, "Dish{number} 4"]
+    if section.has_tea { texts.insert(1, "Tea 2") }
+    for text in texts {
+      if section.new_place is some(place) {
+        worded: Text = if is_reworded { text.replace("#", "# Late") } else { text }
+        version.push((place, if is_respelled { worded.upper_ascii() } else { worded }, board.size))
+      }
+
+      board.push(if section.is_sold_out and text.starts_with("Dish") { "~{text}" } else { text })
+    }
+  }
+
+  if version.is_empty() { return }
+  version.sort_by(line => line.0)
+  expect matched(board.join(","), version.map(line => line.1).join(","))
+    == version.map(line => "{line.2}").join(" ")
+}
+
+test "of equally good headings, the two that share the most dish names come first" {
+  expect matched("# V,A,B,C", "# V,A,# V,B,C") == "+ 1 0 2 3"
+  expect matched("# V,A 1,A 2,A 3,# V,B,C", "# V,A 1,A 2,A 3,B,C") == "4 1 2 3 5 6"
+  expect matched("~# V,~A,~# V,~B", "# V,B") == "2 3"
+  expect matched("# Hot drinks,A,# Cold drinks,B", "# Drinks,B") == "2 3"
+  expect matched("# V,A,|,B,C,# V,D", "# V,B,C,D,|") == "5 3 4 6 2"
+}
+
+test "shared dishes don't outweigh a closer heading" {
+  expect matched("# V,A,{each("# v", "# V deals", "~# V")},~B", "# V,B") == "0 3"
+}
+
+test "repriced namesakes keep their order under a heading that's used twice" {
+  expect matched("# V,Small 1,# V,Small 2,Small 3,Dal", "# V,Small 5,Small 6,Dal") == "2 3 4 5"
+}
