@@ -5,6 +5,10 @@
   has the old menu wiped off, but doesn't lift rules 2 and 6, and SPEC.md has rule 2 as well. So here
   an unchanged dish stays, and a repriced one keeps its name. No such rule covers headings, so even
   an unchanged one is wiped and rewritten. The finished board looks the same either way.
+- **Should identical dishes under a heading that's used twice always keep to their own sections?**
+  They do when shared dishes change a heading's match. Otherwise they go by their neighbors, since
+  the ticket keeps other menus' pictures. So two "Extras" that both list `Tea £2` can, rarely, have
+  their Teas mixed up when one section goes.
 
 ## Rules that must always hold
 1. After each change, the words that aren't crossed out read exactly as that version does, left
@@ -60,6 +64,9 @@
 - A heading that's reworded is still its dishes' own, if the old wording and the new one share more
   words with each other than with any other heading that goes or comes. Its sold-out dishes follow
   it. Failing that, they follow the new heading that's most like it, if one keeps a word.
+- The dish names that two sections share are counted once each, in any spelling, sold out or not.
+  They never outweigh a closer wording, or put a crossed-out heading before an unchanged one. If
+  they change which heading is which, ties among dishes follow their headings.
 - Of dishes that are equally like a line, the one under its heading comes first. There, repriced
   dishes of one name keep their order. If there are more or fewer of them than before, the lines
   around them tell which is which.

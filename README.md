@@ -37,6 +37,10 @@ A heading that you leave out stays, crossed out, for as long as a sold-out dish 
 takes a row. A new heading that keeps a word of it counts as the same one, so if "Hot drinks" gives
 way to "Soft drinks", the sold-out hot ones are shown under that.
 
+A heading can be used twice. Among equally good matches of headings, the old and new ones whose
+sections share the most dish names are taken first. So if one of two "Vegan" sections goes, the
+other stays as it is. If the dishes can't tell them apart, their places do.
+
 When names are compared, a word of only punctuation or symbols, such as `&`, `-` or `♥` but not `½`,
 counts neither as shared nor in a name's length, unless both names have nothing else. It's still
 written, kept and crossed out like any other. So "Cakes & pastries" isn't "Soups & salads" reworded.
@@ -217,8 +221,7 @@ Which dish is which:
   share more than half of the longer name's words. Two headings need share just one word. No two
   lines count as the same old one.
 - Closer matches come first, in the order that NOTES.md gives. The choice among rewordings, or among
-  equally close matches, isn't proved. So if a heading is used twice, the wrong one may be kept,
-  along with its sold-out dishes (see REVIEWS.md).
+  equally close matches, is only tested. That includes telling two headings apart by their dishes.
 
 Sold-out dishes, which are the old ones that no line counts as:
 - A sold-out dish stays, crossed out, with all its rows, unless the version is clean or its column

@@ -1,9 +1,11 @@
 // Decides which row of the board each line of a new version is.
+part rivals
+
 import ./menu { Line }
 import ./namesakes { Hints }
 import ./resemblance { closeness, is_alike, is_same_dish, may_become, rank }
 import ./row { Row, name_keys }
-import ./sections { heading_above, headings_of, with_new_headings }
+import ./sections { Pairing, heading_above, headings_of, with_new_headings }
 import ./sequences
 
 // For each line, the position of its row, or none if the line is new.
@@ -50,14 +52,18 @@ spec fn are_all_in_place(rows: [Row], lines: [Line], origins: [Size?]) -> Bool {
 
 // Finds the lines that keep their words, their heading and their order. Comparing the lists as a
 // whole tells identical lines apart by their neighbors.
-fn match_in_order(rows: [Row], lines: [Line]) -> Origins {
+fn match_in_order(rows: [Row], lines: [Line], pairing: Pairing) -> Origins {
   claim result.size == lines.size and uses_rows_once(result)
   claim are_all_in_place(rows, lines, result)
 
   old_headings = headings_of(with_new_headings(rows, lines))
   new_headings = headings_of(lines)
-  offered = List.filled_by(rows.size, from => (old_headings[from], on_sale(rows[from])))
-  wanted = List.filled_by(lines.size, to => (new_headings[to], some(lines[to])))
+  offered = List.filled_by(
+    rows.size,
+    from => (old_headings[from], on_sale(rows[from]), pairing.of_rows[from]),
+  )
+  wanted =
+    List.filled_by(lines.size, to => (new_headings[to], some(lines[to]), pairing.of_lines[to]))
 
   var origins = List<Size?>.filled(lines.size, none)
   pairs = sequences.in_common(offered, wanted)
@@ -270,7 +276,11 @@ fn accept(take candidates: List<Candidate>, hints: Hints, edit origins: Origins)
   }
 
   var taken = Set.of(origins.filter_map(origin => origin))
-  candidates.sort_by(each => (-each.likeness, each.is_sold_out, hints.doubts(each.from, each.to)))
+  candidates.sort_by(each => {
+    are_apart = hints.are_apart(each.from, each.to)
+    (-each.likeness, are_apart, each.is_sold_out, hints.doubts(each.from, each.to))
+  })
+
   for done, candidate in candidates {
     invariant origins.size == (old origins).size and uses_rows_once(origins)
     invariant every from: Size { taken.has(from) == origins.has(from) }
@@ -292,7 +302,7 @@ fn accept(take candidates: List<Candidate>, hints: Hints, edit origins: Origins)
 }
 
 // Finds the dishes that moved, have a new price, were reworded or are back on sale.
-fn match_changed(rows: [Row], lines: [Line], edit origins: Origins) {
+fn match_changed(rows: [Row], lines: [Line], pairing: Pairing, edit origins: Origins) {
   proved require origins.size == lines.size and uses_rows_once(origins)
   proved require are_all_in_place(rows, lines, origins)
   claim origins.size == (old origins).size and uses_rows_once(origins)
@@ -306,7 +316,7 @@ fn match_changed(rows: [Row], lines: [Line], edit origins: Origins) {
     }
   }
 
-  accept(find_candidates(rows, lines, origins), Hints(rows, lines, origins), edit origins)
+  accept(find_candidates(rows, lines, origins), Hints(rows, lines, origins, pairing), edit origins)
   prove every to in 0..lines.size {
     every from in 0..rows.size {
       if are_free(old origins, from, to) and closeness(rows, lines, from, to) > 0 {
@@ -320,6 +330,24 @@ fn match_changed(rows: [Row], lines: [Line], edit origins: Origins) {
       origins[to] == from and closeness(rows, lines, from, to) == 9
     }
   }
+}
+
+// The pairing only settles ties.
+fn match_with(rows: [Row], lines: [Line], pairing: Pairing) -> Origins {
+  claim result.size == lines.size and uses_rows_once(result)
+  claim every to, origin in result {
+    if origin is some(from) { is_alike(rows, lines, from, to) }
+  }
+
+  claim every to in 0..lines.size {
+    every from in 0..rows.size {
+      if closeness(rows, lines, from, to) > 0 { is_settled(rows, lines, result, from, to) }
+    }
+  }
+
+  var origins = match_in_order(rows, lines, pairing)
+  match_changed(rows, lines, pairing, edit origins)
+  origins
 }
 
 pub fn match_lines(rows: [Row], lines: [Line]) -> Origins {
@@ -351,8 +379,13 @@ pub fn match_lines(rows: [Row], lines: [Line]) -> Origins {
     }
   }
 
-  var origins = match_in_order(rows, lines)
-  match_changed(rows, lines, edit origins)
+  var origins = match_with(rows, lines, Pairing.unknown(rows, lines))
+
+  // If the dishes show that a heading is another one, the ties among them are settled again too.
+  better = with_headings_by_dishes(rows, lines, origins)
+  if better != origins {
+    origins = match_with(rows, lines, Pairing(rows, lines, better))
+  }
 
   // Only a twin or a namesake under its own heading could be as close as an unchanged line.
   prove every to, line in lines {

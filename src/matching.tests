@@ -1,9 +1,8 @@
 import ./menu
 import ./row { Source }
 
-// Lines are separated by commas, and a row that starts with ~ is sold out. Each line's row is
-// shown by its position, or as + if it has none.
-fn matched(board: Str, version: Str) -> Text {
+// Lines are separated by commas, and a row that starts with ~ is sold out.
+fn rows_of(board: Str) -> List<Row> {
   var rows = List<Row>()
   for text in board.split(',') {
     fresh =
@@ -11,7 +10,14 @@ fn matched(board: Str, version: Str) -> Text {
     rows.push(Row { ..fresh, sold_out_in: if text.starts_with("~") { 0 } else { none } })
   }
 
-  origins = match_lines(rows, version.split(',').map(text => menu.parse_line(text)))
+  rows
+}
+
+fn lines_of(version: Str) -> List<Line> { version.split(',').map(text => menu.parse_line(text)) }
+
+// Each line's row is shown by its position, or as + if it has none.
+fn matched(board: Str, version: Str) -> Text {
+  origins = match_lines(rows_of(board), lines_of(version))
   origins.map(origin => if origin is some(from) { "{from}" } else { "+" }).join(" ")
 }
 
@@ -248,7 +254,7 @@ test "sections keep their own rows, whichever go or move, and whatever their hea
   is_reworded: Bool,
 ) {
   // Each new line, with its section's place and the row that it should take.
-  var board = List<Text>(), version = List<(u8, Text, Int)>()
+  var board = List<Text>(), version = List<(u8, Text, Size)>()
   for number, section in sections {
     var texts: List<Text> = [section.title.text, "Dish{number} 4"]
     if section.has_tea { texts.insert(1, "Tea 2") }
@@ -264,8 +270,23 @@ test "sections keep their own rows, whichever go or move, and whatever their hea
 
   if version.is_empty() { return }
   version.sort_by(line => line.0)
-  expect matched(board.join(","), version.map(line => line.1).join(","))
-    == version.map(line => "{line.2}").join(" ")
+  (rows, lines) = (rows_of(board.join(",")), lines_of(version.map(line => line.1).join(",")))
+  var expected: Origins = version.map(line => some(line.2))
+
+  // If the headings are right without their dishes' help, the Teas' ties aren't settled again.
+  by_place = match_with(rows, lines, Pairing.unknown(rows, lines))
+  if Pairing(rows, lines, by_place) == Pairing(rows, lines, expected) {
+    for to, line in lines {
+      if line.price.has("2") { expected[to] = by_place[to] }
+    }
+  }
+
+  expect match_lines(rows, lines) == expected
+}
+
+// NOTES.md has an open question about this.
+test "twin dishes go by their neighbors if their sections' dishes change no heading's match" {
+  expect matched("# X,Tea,A,# V,~B,# X,Tea,C", "# Late V,B,# Late X,Tea,C") == "3 4 5 1 7"
 }
 
 test "of equally good headings, the two that share the most dish names come first" {

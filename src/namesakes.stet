@@ -1,21 +1,21 @@
 // Tells dishes apart by where they stand, when their words alone can't.
 import ./menu { Kind, Line }
 import ./row { Row }
-import ./sections { headings_of, with_new_headings }
+import ./sections { Pairing, headings_of, with_new_headings }
 import ./sequences
 
 // What a row and a line have in common if they're namesakes. A heading that's in only one version
 // counts as none, so that it can stand in for the one that it replaces.
-data Label { heading: Line?, kind: Kind, name: List<Text> }
+data Label { heading: Line?, section: Size?, kind: Kind, name: List<Text> }
 
-fn labels_of(lines: [Line], other_version: [Line]) -> List<Label> {
+fn labels_of(lines: [Line], paired_sections: [Size?], other_version: [Line]) -> List<Label> {
   lasting = Set.of(other_version.filter(line => line.kind == :heading))
   headings = headings_of(lines)
   List.filled_by(lines.size, at => {
     line = lines[at]
     heading: Line? = if headings[at] is some(above) and lasting.has(above) { above } else { none }
     name: List<Text> = if line.kind == :heading and not lasting.has(line) { [] } else { line.name }
-    Label { heading, kind: line.kind, name }
+    Label { heading, section: paired_sections[at], kind: line.kind, name }
   })
 }
 
@@ -75,11 +75,11 @@ pub type Hints {
 }
 
 // `origins` has the matches so far.
-pub fn Hints.new(rows: [Row], lines: [Line], origins: [Size?]) -> Hints {
+pub fn Hints.new(rows: [Row], lines: [Line], origins: [Size?], pairing: Pairing) -> Hints {
   said = rows.map(row => row.line())
   reworded = with_new_headings(rows, lines)
-  had = labels_of(reworded, lines)
-  has = labels_of(lines, reworded)
+  had = labels_of(reworded, pairing.of_rows, lines)
+  has = labels_of(lines, pairing.of_lines, reworded)
   in_turn = pair_in_turn(rows, had, has, origins)
 
   var free_rows = Set<Line>(), free_lines = Set<Line>()
@@ -99,6 +99,11 @@ pub fn Hints.new(rows: [Row], lines: [Line], origins: [Size?]) -> Hints {
     row_has_twin: said.map(line => free_lines.has(line)),
     line_has_twin: lines.map(line => free_rows.has(line)),
   }
+}
+
+// Whether the pairing puts the row at `from` and the line at `to` in different sections.
+pub fn Hints.are_apart(self, from: Size, to: Size) -> Bool {
+  @had[from].section != @has[to].section
 }
 
 // What speaks against the line at `to` being the row at `from`, with the weightiest reason first.

@@ -30,6 +30,46 @@ pub fn headings_of(lines: [Line]) -> List<Line?> {
   headings
 }
 
+// For each heading and each dish that's under one, the position of that heading.
+fn section_starts(lines: [Line]) -> List<Size?> {
+  var starts = List<Size?>(), latest: Size? = none
+  for at, line in lines {
+    if line.kind == :heading { latest = at }
+    if line.kind == :divider { latest = none }
+    starts.push(if line.kind == :blank { none } else { latest })
+  }
+
+  starts
+}
+
+// For each line, the names of the dishes that it's the heading of.
+pub fn dish_names(lines: [Line]) -> List<Set<List<Text>>> {
+  var names = List.filled(lines.size, Set<List<Text>>())
+  for at, start in section_starts(lines) {
+    if lines[at].kind == :dish and start is some(heading) {
+      _ = names[heading].add(name_keys(lines[at]))
+    }
+  }
+
+  names
+}
+
+// Which old section is which new one. Each row and line of a section that's known to be in both
+// versions has the old position of its heading.
+pub data Pairing { of_rows: List<Size?>, of_lines: List<Size?> }
+
+pub fn Pairing.unknown(rows: [Row], lines: [Line]) -> Pairing {
+  Pairing { of_rows: List.filled(rows.size, none), of_lines: List.filled(lines.size, none) }
+}
+
+// `origins` has the row of each line that's a heading, if it has one.
+pub fn Pairing.new(rows: [Row], lines: [Line], origins: [Size?]) -> Pairing {
+  of_lines: List<Size?> = section_starts(lines).map(start => origins[try start])
+  kept = Set.of(of_lines)
+  starts = section_starts(rows.map(row => row.line()))
+  Pairing { of_rows: starts.map(start => if kept.has(start) { start } else { none }), of_lines }
+}
+
 fn words_shared(heading: Line, other: Line) -> Int {
   keys = name_keys(other)
   name_keys(heading).count(key => keys.has(key))

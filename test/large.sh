@@ -48,6 +48,16 @@ awk 'BEGIN {
 }' | "$PROGRAM" --shape 1:10 -o board.svg
 expect_words $((1000 * 3))
 
+# The same with one heading for them all, so that only their dishes tell them apart. Nothing slides.
+awk 'BEGIN {
+  for (v = 0; v < 5; v++) {
+    printf "@ %d:00\n", v
+    for (s = 0; s < 1000; s += 1 + v % 2) printf "# Extras\nDish%d 3\n", s
+  }
+}' | "$PROGRAM" --plan > plan
+[ "$(grep -c ' write ' plan)" = 2000 ]
+[ "$(grep -c ' slide ' plan)" = 0 ]
+
 # 1,000 wrapped dishes in each column, which swap sides twice as their first words change.
 awk 'BEGIN {
   for (v = 0; v < 3; v++) {

@@ -1,0 +1,60 @@
+// Chooses among equally good matches of headings, by the dishes that are under them.
+part of matching
+
+// The positions of the lines that are headings, except those that are just once in each version,
+// which can only be each other.
+fn headings_in_doubt(said: [Line], lines: [Line]) -> List<Size> {
+  var had = Map<Line, Int>(), has = Map<Line, List<Size>>()
+  for line in said {
+    if line.kind == :heading { had.increment(line) }
+  }
+
+  for to, line in lines {
+    if line.kind == :heading { has.get_or_insert(line, []).push(to) }
+  }
+
+  var in_doubt = List<Size>()
+  for heading, positions in has {
+    if positions.size > 1 or had.get(heading) != 1 { in_doubt.extend(positions) }
+  }
+
+  in_doubt.sorted()
+}
+
+// A match that a heading could have, and how many dish names the two sections share.
+data Rival { candidate: Candidate, shared: Int }
+
+// Returns `matched` with its headings chosen again. Among equally good matches, those whose
+// sections share the most dish names come first, and then those that `matched` has.
+fn with_headings_by_dishes(rows: [Row], lines: [Line], matched: Origins) -> Origins {
+  said = rows.map(row => row.line())
+  in_doubt = headings_in_doubt(said, lines)
+  if in_doubt.is_empty() { return matched }
+
+  var origins = copy matched
+  for to in in_doubt { origins[to] = none }
+
+  free_rows = unmatched_rows(rows, lines, origins)
+  (had, has) = (sections.dish_names(said), sections.dish_names(lines))
+  var rivals = List<Rival>()
+  for to in in_doubt {
+    for candidate in candidates_for(lines, to, none, free_rows) {
+      shared = has[to].count(name => had[candidate.from].has(name))
+      rivals.push(Rival { candidate, shared })
+    }
+  }
+
+  hints = Hints(rows, lines, origins, Pairing.unknown(rows, lines))
+  rivals.sort_by(rival => {
+    Candidate { from, to, likeness: score, is_sold_out } = rival.candidate
+    (-score, -rival.shared, matched[to] != from, is_sold_out, hints.doubts(from, to))
+  })
+
+  var taken = Set<Size>()
+  for rival in rivals {
+    Candidate { from, to, .. } = rival.candidate
+    if origins[to] is none and taken.add(from) { origins[to] = from }
+  }
+
+  origins
+}
