@@ -720,6 +720,21 @@ test "a heading that's used twice keeps its own section's dishes" with scenarios
   with_tool(() => { expect boards_of(input) == boards })
 }
 
+test "an unchanged heading stays at a clean version, and slides to its place" with scenarios {
+  input = "@ 9:00\n# Morning specials\nPorridge £4\nBacon bap £5\n# Coffee\nLatte £3\n"
+    + "@ 15:00 clean\n# Lunch specials\nQuiche £7\n# Coffee\nLatte £3\n"
+  plan = """
+    0.2s  wipe "Morning specials"
+    1.1s  wipe "Porridge £4"
+    1.9s  wipe "Bacon bap £5"
+    2.7s  slide "Coffee", "Latte £3"
+    3.8s  write "Lunch specials"
+    5.2s  write "Quiche £7"
+    6.1s  pause for 4.2s
+    """
+  with_tool(() => { expect afternoon_steps(input) == plan })
+}
+
 test "a second | in a version is refused" with scenarios {
   input = "@ 8:00\nPie £5\n|\nTea £2\n@ 9:00\nPie £5\n|\nTea £2\n|\nScone £2\n"
   message = "line 9: a version can only have one |, since the board has two columns at most"
