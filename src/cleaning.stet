@@ -8,8 +8,8 @@ pub spec fn show_only(rows: [Row], lines: [Line]) -> Bool {
   }
 }
 
-spec fn has_words_of(row: Row, dish: Row) -> Bool {
-  row.name == current_words(dish.name) and row.price == current_words(dish.price)
+spec fn has_words_of(row: Row, had: Row) -> Bool {
+  row.name == current_words(had.name) and row.price == current_words(had.price)
 }
 
 // Whether `dish` is a dish with the name that `line` has.
@@ -66,13 +66,13 @@ pub fn Board.cleaned_to(self, lines: [Line], version: Int, space: Space) -> Boar
   claim are_wrapped(result.rows, space.wrap)
   claim every column: Column { height_of(result.column(column)) <= space.rows }
 
-  // An unchanged dish keeps the very words that it had, apart from any that were crossed out.
+  // An unchanged line keeps the very words that it had, apart from any that were crossed out.
   spec before = rows_on_sale(@rows)
   spec matched = matching.match_lines(before, lines)
   claim every to, line in lines {
     every from in 0..before.size {
-      if line.kind == :dish and is_same_dish(before, lines, matched, from, to) {
-        result.rows.any(row => says(row, line) and before.any(dish => has_words_of(row, dish)))
+      if is_same_dish(before, lines, matched, from, to) {
+        result.rows.any(row => says(row, line) and before.any(had => has_words_of(row, had)))
       }
     }
   }

@@ -205,11 +205,11 @@ fn copies_of(text: Str, rows: [List<Seen>]) -> List<(Text, List<Int>)> {
     .map(each => (text_in(each.heading), numbers_in(each.row)))
 }
 
-fn check_unchanged_lines(before: [List<Seen>], after: [List<Seen>], is_clean: Bool = false) {
+fn check_unchanged_lines(before: [List<Seen>], after: [List<Seen>]) {
   namesakes = namesakes_in_place(before, after)
   for row in before {
     text = uncrossed_text(row)
-    if text.is_empty() or (is_clean and is_heading(row)) { continue }
+    if text.is_empty() { continue }
     were = copies_of(text, before)
     are = copies_of(text, after)
     for (heading, _) in were {
@@ -290,11 +290,12 @@ fn check_clean(before: [List<Seen>], after: [List<Seen>]) {
   on_sale = before
     .filter(row => not is_all_crossed(row))
     .map(row => row.filter(word => not word.is_crossed))
-  check_unchanged_lines(on_sale, after, is_clean: true)
+  check_unchanged_lines(on_sale, after)
   for row in after {
     name = name_in(row)
     if name.is_empty() {
-      expect is_divider(row) or not is_on(row, before)
+      is_unchanged = on_sale.any(was => numbers_in(was) == numbers_in(row))
+      expect is_divider(row) or is_unchanged or not is_on(row, before)
       continue
     }
 
