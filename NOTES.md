@@ -1,10 +1,6 @@
 # Notes
 
 ## Open questions about the spec
-- **Should `clean` also wipe and rewrite a dish that's on sale both before and after it?** The ticket
-  has the old menu wiped off, but doesn't lift rules 2 and 6, and SPEC.md has rule 2 as well. So here
-  an unchanged dish stays, and a repriced one keeps its name. No such rule covers headings, so even
-  an unchanged one is wiped and rewritten. The finished board looks the same either way.
 - **Should identical dishes under a heading that's used twice always keep to their own sections?**
   They do when shared dishes change a heading's match. Otherwise they go by their neighbors, since
   the ticket keeps other menus' pictures. So two "Extras" that both list `Tea £2` can, rarely, have
@@ -13,7 +9,8 @@
 ## Rules that must always hold
 1. After each change, the words that aren't crossed out read exactly as that version does, left
    column first.
-2. A dish that hasn't changed is never erased and rewritten, even if it moves or changes column.
+2. A dish on sale or an uncrossed heading that hasn't changed is never erased and rewritten, even if
+   it moves or changes column, or the version is clean.
 3. No word touches another, or the line between the columns, even while it slides. None is left off
    the edge of the board.
 4. A sold-out dish stays on the board, crossed out, until its space is needed or a version is clean.
@@ -126,9 +123,9 @@
   doesn't take the word. `--plan`, `--boards` and the time on the frame don't show it.
 - A clean version crosses nothing out and uncrosses nothing, whatever the rules above say. It wipes
   both columns and writes its lines, in the usual order and with the usual timing.
-- All that it spares is a dish on sale that it lists under exactly the same name, which slides to
-  its place. That keeps its name, and its price if the whole of that is the same. A reworded dish,
-  or a sold-out one that returns, is written afresh.
+- All that it spares is a dish on sale or an uncrossed heading that it lists under exactly the same
+  name, which slides to its place. A dish keeps its price too, if the whole of that is the same. A
+  line that's reworded, or a crossed-out one that returns, is written afresh.
 - Namesakes are told apart as usual, except that what's crossed out has no say.
 - Later versions go on from the clean board, so a dish that was wiped comes back as a new one.
 - The word changes neither the size of the writing nor the line between the columns.

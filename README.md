@@ -116,8 +116,9 @@ The last version has no lines, so it leaves an empty board for closing time. For
         3.7s  pause for 4.2s
 
 The Tea stays, since an unchanged dish is never erased and rewritten. With a new price, it would
-keep just its name. Everything else is written afresh, including a heading that's the same as
-before. To have every dish rewritten, put an empty clean version a minute earlier.
+keep just its name. An unchanged heading stays too, and slides to its place. Everything else is
+written afresh, including a heading that's reworded or was crossed out. To have every line
+rewritten, put an empty clean version a minute earlier.
 
 Later versions go on from the clean board, where a dish that was wiped comes back as a new one. To
 open each day without yesterday's crossings-out, write `@ 2027-01-08 07:30 clean`. The word has to
@@ -203,15 +204,15 @@ What the board says:
 - The board starts empty and goes through every version, in order of time. After each change, its
   uncrossed words are that version's lines, in order, and in the columns that it gives them.
 - After a clean version, the board has that version's lines and nothing else. No word is crossed out
-  on it, or gets crossed out on the way. Only a dish that was on sale, and still has the same name,
-  keeps any of its old words.
+  on it, or gets crossed out on the way. Only a dish or a heading that wasn't crossed out, and still
+  has the same name, keeps any of its old words.
 
 Which dish is which:
 - An unchanged line is never wiped and rewritten, wherever it moves. There are three limits:
   - If it moves to another heading, it may give way to a dish of the same name under the old heading
     or the new one.
   - If it's listed twice, this is proved for one of the two.
-  - A clean version still rewrites its headings, and wipes a dish's crossed-out words.
+  - A clean version still wipes a dish's crossed-out words.
 - A dish whose prices alone change keeps the words of its name, and isn't shown as sold out. That's
   proved in two cases:
   - Its heading is the same, and no other dish on sale there has its name, in either version.

@@ -12,9 +12,9 @@ spec fn has_words_of(row: Row, had: Row) -> Bool {
   row.name == current_words(had.name) and row.price == current_words(had.price)
 }
 
-// Whether `dish` is a dish with the name that `line` has.
-spec fn is_named(dish: Row, line: Line) -> Bool {
-  dish.kind == :dish and dish.line().name == line.name
+// Whether the row is of the line's kind, and has its name.
+spec fn is_named(row: Row, line: Line) -> Bool {
+  row.kind == line.kind and row.line().name == line.name
 }
 
 fn renewed_rows(
@@ -58,7 +58,7 @@ fn renewed_rows(
 fn Board.height(self, column: Column) -> Int { @column(column).sum(row => row.height()) }
 
 // The board with `lines` on it and nothing else. It isn't simply written on an empty one, since an
-// unchanged dish must never be erased and rewritten, and nor must a repriced one's name.
+// unchanged line must never be erased and rewritten, and nor must a repriced dish's name.
 pub fn Board.cleaned_to(self, lines: [Line], version: Int, space: Space) -> Board {
   proved require has_distinct_words(@rows) and is_written_before(@rows, version)
   claim show_only(result.rows, lines) and result.reading() == lines
@@ -84,11 +84,11 @@ pub fn Board.cleaned_to(self, lines: [Line], version: Int, space: Space) -> Boar
     }
   }
 
-  // Nothing is left of the old board but dishes that were on sale under the same name.
+  // Nothing is left of the old board but uncrossed dishes and headings that keep their names.
   claim every row in result.rows {
     every word in row.words() {
       word.id.source.version == version
-        or before.any(dish => is_named(dish, row.line()) and dish.words().has(word))
+        or before.any(had => is_named(had, row.line()) and had.words().has(word))
     }
   }
 

@@ -311,13 +311,13 @@ pub fn Row.revised(self, line: Line, source: Source, max_width: Int, wrap: Wrap?
   row
 }
 
-// Writes `line` afresh in place of the row, and leaves nothing crossed out. A dish of the same name
-// keeps that, and its price too if it's the same.
+// Writes `line` afresh in place of the row, and leaves nothing crossed out. A dish or a heading of
+// the same name keeps that, and its price too if it's the same.
 pub fn Row.renewed(self, line: Line, source: Source, wrap: Wrap?) -> Row {
   claim result.line() == line and not result.is_sold_out() and are_breaks(result.breaks, line, wrap)
   claim result.words().all(word => not word.is_replaced)
 
-  spec keeps_name = @kind == :dish and @line().name == line.name
+  spec keeps_name = @kind == line.kind and @line().name == line.name
   claim if keeps_name { result.name == current_words(@name) }
   claim if keeps_name and @line().price == line.price { result.price == current_words(@price) }
   claim every word in result.words() { is_new(word, source) or (keeps_name and @words().has(word)) }
@@ -328,7 +328,7 @@ pub fn Row.renewed(self, line: Line, source: Source, wrap: Wrap?) -> Row {
 
   fresh = Row.fresh(line, source, wrap)
   said = @line()
-  if said.kind != :dish or said.name != line.name { return fresh }
+  if said.kind != line.kind or said.name != line.name { return fresh }
 
   price = if said.price == line.price { uncrossed_words(@price) } else { fresh.price }
   Row { ..fresh, name: uncrossed_words(@name), price }

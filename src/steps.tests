@@ -91,8 +91,14 @@ test "a clean version leaves a repriced dish its name, and writes its whole pric
   expect last_change(["Tea £2 £3", "clean:Tea £1 £3"]) == `wipe "£2 £3"; write "£1 £3"`
 }
 
-test "a clean version writes afresh a heading, a reworded dish and one that had sold out" {
-  expect last_change(["# Hot,Tea 2", "clean:# Hot,Tea 2"]) == `wipe "Hot"; write "Hot"`
+test "a clean version keeps an unchanged heading, even if all its dishes go" {
+  expect last_change(["# Hot,Tea 2", "clean:# Hot,Tea 2"]) == ""
+  expect last_change(["# Hot,Tea 2", "clean:# Hot,Pie 4"]) == `wipe "Tea 2"; write "Pie 4"`
+}
+
+test "a clean version writes afresh a line that's reworded or was crossed out" {
+  expect last_change(["# Hot,Tea 2", "clean:# Hot tea,Tea 2"]) == `wipe "Hot"; write "Hot tea"`
+  expect last_change(["# Hot,Tea 2", "", "clean:# Hot"]) == `wipe "Hot"; wipe "Tea 2"; write "Hot"`
   expect last_change(["Ham egg pie", "clean:Big egg pie"])
     == `wipe "Ham egg pie"; write "Big egg pie"`
   expect last_change(["Tea 2,Pie 4", "Tea 2", "clean:Tea 2,Pie 4"]) == `wipe "Pie 4"; write "Pie 4"`
@@ -100,7 +106,7 @@ test "a clean version writes afresh a heading, a reworded dish and one that had 
 
 test "a clean version tells namesakes apart by their headings, and ignores sold-out ones" {
   expect last_change(["# X,Tea 3,# Y,Tea 4", "clean:# X,Tea 4,# Y,Tea 5"])
-    == `wipe "X"; wipe "3"; wipe "Y"; wipe "4"; write "X"; write "4"; write "Y"; write "5"`
+    == `wipe "3"; wipe "4"; write "4"; write "5"`
   expect last_change(["# X,Tea 3,# Y,Tea 4", "# X,Tea 3", "clean:# Y,Tea 3"])
     == `wipe "X"; wipe "Y"; wipe "Tea 4"; write "Y"`
 }
