@@ -70,19 +70,22 @@ pub fn Pairing.new(rows: [Row], lines: [Line], origins: [Size?]) -> Pairing {
   Pairing { of_rows: starts.map(start => if kept.has(start) { start } else { none }), of_lines }
 }
 
-fn words_shared(heading: Line, other: Line) -> Int {
-  keys = name_keys(other)
-  name_keys(heading).count(key => keys.has(key))
-}
-
 // The one that shares more words with `heading` than any other does.
 fn closest(heading: Line, others: [Line]) -> Line? {
   claim if result is some(chosen) { others.has(chosen) }
 
-  best = try others.max_by(other => words_shared(heading, other))
-  most = words_shared(heading, best)
-  is_clear = others.all(other => other == best or words_shared(heading, other) < most)
-  if most > 0 and is_clear { best } else { none }
+  keys = name_keys(heading)
+  shared = others.map(other => {
+    other_keys = name_keys(other)
+    keys.count(key => other_keys.has(key))
+  })
+
+  best = try shared.find_max_by(count => count)
+  for at, other in others {
+    if other != others[best] and shared[at] == shared[best] { return none }
+  }
+
+  if shared[best] > 0 { others[best] } else { none }
 }
 
 fn headings_not_in(others: [Line], lines: [Line]) -> List<Line> {
