@@ -1,24 +1,27 @@
 // Chooses among equally good matches of headings, by the dishes that are under them.
 part of matching
 
-// The positions of the lines that are headings, except those that are just once in each version,
-// which can only be each other.
+fn heading_counts(lines: [Line]) -> Map<Line, Int> {
+  var counts = Map<Line, Int>()
+  for line in lines {
+    if line.kind == :heading { counts.increment(line) }
+  }
+
+  counts
+}
+
+// The positions of the new headings whose match could be another. One that appears just once in
+// each version can only be itself.
 fn headings_in_doubt(said: [Line], lines: [Line]) -> List<Size> {
-  var had = Map<Line, Int>(), has = Map<Line, List<Size>>()
-  for line in said {
-    if line.kind == :heading { had.increment(line) }
-  }
+  claim every to in result { to < lines.size and lines[to].kind == :heading }
 
-  for to, line in lines {
-    if line.kind == :heading { has.get_or_insert(line, []).push(to) }
-  }
-
+  (had, has) = (heading_counts(said), heading_counts(lines))
   var in_doubt = List<Size>()
-  for heading, positions in has {
-    if positions.size > 1 or had.get(heading) != 1 { in_doubt.extend(positions) }
+  for to, line in lines {
+    if line.kind == :heading and (had.get(line) != 1 or has.get(line) != 1) { in_doubt.push(to) }
   }
 
-  in_doubt.sorted()
+  in_doubt
 }
 
 // A match that a heading could have, and how many dish names the two sections share.
