@@ -34,7 +34,7 @@
   So "Ham and egg pie" to "Leek and egg pie" crosses out only "Ham", while "Leek soup" to "Pea soup"
   crosses out the whole dish.
 - Names that differ only in case, punctuation or signs such as `&` are spellings of one name. A
-  symbol inside a word, such as `+` or `£`, does make a difference. A backtick counts as punctuation.
+  symbol inside a word, such as `+` or `£`, does make a difference. A backtick is punctuation.
 - The changes normally play one after another, and `--from` makes each wait for its time.
 - Both columns have equally many rows, five at least.
 - The room for a dish's other prices covers every dish of its name, under any heading, in any

@@ -1,4 +1,6 @@
 # Reviews
+Bugs 1 to 5 below have since been fixed, and "&" no longer joins two headings. Bugs 6 and 7 are
+still open.
 
 ## 2027-01-07, at ad78374
 Three bugs, all in deciding which old dish or heading a line is. In each, the uncrossed words still
