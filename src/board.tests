@@ -10,11 +10,11 @@ fn after(versions: [Str], rows: Size = 9, wrap: Wrap? = none) -> Text {
     expect board.reading() == lines
   }
 
-  board.rows
-    .map(row => {
-      if row.kind == :divider { return "|" }
-      mark = if row.is_sold_out() { "~" } else { "" }
-      "{mark}{if row.kind == :heading { "# " } else { "" }}{row.line().name.join(" ")}"
+  board.entries
+    .map(entry => {
+      if entry.kind == :divider { return "|" }
+      mark = if entry.is_sold_out() { "~" } else { "" }
+      "{mark}{if entry.kind == :heading { "# " } else { "" }}{entry.line().name.join(" ")}"
     })
     .join(",")
 }
@@ -138,28 +138,28 @@ test "a full column wipes only its own sold-out dishes" {
 }
 
 // No two of these are alike.
-table Entry | text: Str {
-  food      | "# Food"
-  drink     | "# Drink"
-  deals     | "# Deals"
-  blank     | ""
-  soup      | "Soup 4"
-  pie       | "Pie 5"
-  bun       | "Bun 1"
-  tea       | "Tea 2"
-  cola      | "Cola 3"
+table Item | text: Str {
+  food     | "# Food"
+  drink    | "# Drink"
+  deals    | "# Deals"
+  blank    | ""
+  soup     | "Soup 4"
+  pie      | "Pie 5"
+  bun      | "Bun 1"
+  tea      | "Tea 2"
+  cola     | "Cola 3"
 }
 
-fn lines_of(entries: [Entry]) -> List<Line> {
-  Set.of(entries).keys().map(entry => menu.parse_line(entry.text))
+fn lines_of(items: [Item]) -> List<Line> {
+  Set.of(items).keys().map(item => menu.parse_line(item.text))
 }
 
 // Each dish, with the heading that it's under.
-fn dishes_on(board: Board) -> List<(Row, Row?)> {
-  var dishes = List<(Row, Row?)>(), heading: Row? = none
-  for row in board.rows {
-    if row.kind == :heading { heading = row }
-    if row.kind == :dish { dishes.push((row, heading)) }
+fn dishes_on(board: Board) -> List<(Entry, Entry?)> {
+  var dishes = List<(Entry, Entry?)>(), heading: Entry? = none
+  for entry in board.entries {
+    if entry.kind == :heading { heading = entry }
+    if entry.kind == :dish { dishes.push((entry, heading)) }
   }
 
   dishes
@@ -168,11 +168,11 @@ fn dishes_on(board: Board) -> List<(Row, Row?)> {
 type Spare = Int where 0 <= it <= 5
 
 test "a sold-out dish stays under its heading, whether or not that goes" (
-  versions: List<(List<Entry>, Spare)>,
+  versions: List<(List<Item>, Spare)>,
 ) {
   var board = Board {}
-  for version, (entries, spare) in versions {
-    lines = lines_of(entries)
+  for version, (items, spare) in versions {
+    lines = lines_of(items)
     before = dishes_on(board)
     board = board.changed_to(lines, version, Space { rows: lines.size + spare, width: 100_000 })
     for (dish, heading) in dishes_on(board) {
@@ -185,9 +185,9 @@ test "a sold-out dish stays under its heading, whether or not that goes" (
       if had is not none or lines.first()?.kind != :heading { expect heading?.name == had?.name }
     }
 
-    for row in board.rows {
-      if row.is_sold_out() and row.kind == :heading {
-        expect not lines.has(row.line()) and dishes_on(board).any(each => each.1 == row)
+    for entry in board.entries {
+      if entry.is_sold_out() and entry.kind == :heading {
+        expect not lines.has(entry.line()) and dishes_on(board).any(each => each.1 == entry)
       }
     }
   }
@@ -206,17 +206,17 @@ fn survivors(board: Board, lines: [Line], version: Int, spare: Int) -> Set<Line>
 }
 
 test "a full board wipes no more than it has to, and nothing else is rewritten or disturbed" (
-  versions: List<(List<Entry>, Spare)>,
+  versions: List<(List<Item>, Spare)>,
 ) {
   var board = Board {}
-  for number, (entries, spare) in versions {
-    lines = lines_of(entries)
+  for number, (items, spare) in versions {
+    lines = lines_of(items)
     space = Space { rows: lines.size + spare, width: 100_000 }
     changed = board.changed_to(lines, 2 * number, space)
-    crossed = changed.rows.filter(row => row.is_sold_out())
-    expect Set.of(crossed.map(row => row.line())) == survivors(board, lines, 2 * number, spare)
-    for row in changed.rows {
-      expect board.rows.all(was => was.line() != row.line() or was.name == row.name)
+    crossed = changed.entries.filter(entry => entry.is_sold_out())
+    expect Set.of(crossed.map(entry => entry.line())) == survivors(board, lines, 2 * number, spare)
+    for entry in changed.entries {
+      expect board.entries.all(was => was.line() != entry.line() or was.name == entry.name)
     }
 
     for heading in crossed {
@@ -230,15 +230,17 @@ test "a full board wipes no more than it has to, and nothing else is rewritten o
 }
 
 // A right column's lines, none of which is like a line on the left.
-fn in_right_column(entries: [Entry]) -> List<Line> {
-  lines_of(entries.filter(entry => entry != :blank))
+fn in_right_column(items: [Item]) -> List<Line> {
+  lines_of(items.filter(item => item != :blank))
     .map(line => Line { ..line, name: line.name.map(word => "{word}s") })
 }
 
-fn said(rows: [Row]) -> List<(Line, Int?)> { rows.map(row => (row.line(), row.sold_out_in)) }
+fn said(entries: [Entry]) -> List<(Line, Int?)> {
+  entries.map(entry => (entry.line(), entry.sold_out_in))
+}
 
 test "columns that share no dish each change as a board of their own would" (
-  versions: List<(List<Entry>, List<Entry>, Spare)>,
+  versions: List<(List<Item>, List<Item>, Spare)>,
 ) {
   var both = Board {}, left = Board {}, right = Board {}
   for version, (on_left, on_right, spare) in versions {
@@ -247,8 +249,8 @@ test "columns that share no dish each change as a board of their own would" (
     both = both.changed_to(left_lines + [menu.divider] + right_lines, version, space)
     left = left.changed_to(left_lines, version, space)
     right = right.changed_to(right_lines, version, space)
-    expect said(both.column(:left)) == said(left.rows)
-    expect said(both.column(:right)) == said(right.rows)
+    expect said(both.column(:left)) == said(left.entries)
+    expect said(both.column(:right)) == said(right.entries)
   }
 }
 
@@ -281,11 +283,11 @@ test "a repriced dish keeps its name, whatever lookalikes it has" (versions: Lis
   var board = Board {}, before = Map<(Text, Text), Line>()
   for version, sections in versions {
     now = listed(sections)
-    old_rows = rows_on_sale(board.rows)
+    old_entries = entries_on_sale(board.entries)
     board = board.changed_to(now.values(), version, Space { rows: 12, width: 100_000 })
     for to, dish in now.keys() {
       from = before.keys().find(dish) else continue
-      expect rows_on_sale(board.rows)[to].name == old_rows[from].name
+      expect entries_on_sale(board.entries)[to].name == old_entries[from].name
     }
 
     before = now
@@ -319,10 +321,11 @@ test "a dish keeps its row and its heading, whatever its namesake does" (version
   var board = first
   for version, lattes in versions {
     board = board.changed_to(lattes.lines(), version, space)
-    expect board.rows.size == 4
+    expect board.entries.size == 4
     for number, price in lattes.prices {
-      row = board.rows[2 * number + 1]
-      expect row.name == first.rows[2 * number + 1].name and row.is_sold_out() == (price is none)
+      entry = board.entries[2 * number + 1]
+      expect entry.name == first.entries[2 * number + 1].name
+        and entry.is_sold_out() == (price is none)
     }
   }
 }

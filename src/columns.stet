@@ -1,7 +1,7 @@
-// A version's lines and a board's rows are each one list, with the left column first. On a board of
-// two columns, a divider stands between them.
+// A version's lines and a board's entries are each one list, with the left column first. On a board
+// of two columns, a divider stands between them.
 import ./menu { Line }
-import ./row { Row }
+import ./entry { Entry }
 
 pub type Column = left | right
 
@@ -12,7 +12,9 @@ pub fn of_lines(lines: [Line]) -> Split {
   Split { at: lines.find_where(line => line.kind == :divider) }
 }
 
-pub fn of_rows(rows: [Row]) -> Split { Split { at: rows.find_where(row => row.kind == :divider) } }
+pub fn of_entries(entries: [Entry]) -> Split {
+  Split { at: entries.find_where(entry => entry.kind == :divider) }
+}
 
 pub fn Split.column_at(self, position: Size) -> Column {
   if @at is some(at) and at < position { :right } else { :left }
@@ -30,9 +32,9 @@ pub fn Split.column<T>(self, items: [T], column: Column) -> [T] {
   items[start..end]
 }
 
-// The column of the row or the line at this position.
-pub spec fn column_of_row(rows: [Row], at: Int) -> Column {
-  if rows.find_where(row => row.kind == :divider) is some(divider) and divider < at {
+// The column of the entry or the line at this position.
+pub spec fn column_of_entry(entries: [Entry], at: Int) -> Column {
+  if entries.find_where(entry => entry.kind == :divider) is some(divider) and divider < at {
     :right
   } else {
     :left

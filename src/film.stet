@@ -6,7 +6,7 @@ import ./clock { ClockTime }
 import ./layout { Layout, Mark, Shape, are_marks_of }
 import ./menu { Version }
 import ./playing { leads_to }
-import ./row { Row }
+import ./entry { Entry }
 import ./steps
 import ./timing { Scene }
 import ./wrapping { Wrap }
@@ -37,11 +37,11 @@ pub data Film {
 // it, and all that `changed_to` does, or `cleaned_to` if the version is clean.
 spec fn follows(before: Still, after: Still, version: Version, number: Size, space: Space) -> Bool {
   opaque
-  has_distinct_words(before.board.rows)
-    and is_written_before(before.board.rows, number)
+  has_distinct_words(before.board.entries)
+    and is_written_before(before.board.entries, number)
     and before.board.after(version, number, space) returns _
     and after.board == before.board.after(version, number, space)
-    and after.board.rows.all(row => row.kind != :divider or row.words().is_empty())
+    and after.board.entries.all(entry => entry.kind != :divider or entry.words().is_empty())
     and layout.place(after.board, space.width) returns _
     and after.marks == layout.place(after.board, space.width)
 }
@@ -82,18 +82,18 @@ fn due_after(opens_at: ClockTime, version: ClockTime, first_version: ClockTime) 
 // The version is all that there is on the board, and no word is crossed out.
 spec fn Still.shows_only(self, version: Version) -> Bool {
   opaque
-  board.show_only(@board.rows, version.lines) and @marks.all(mark => not mark.is_crossed)
+  board.show_only(@board.entries, version.lines) and @marks.all(mark => not mark.is_crossed)
 }
 
 // The board starts empty, and goes through every version in turn.
 spec fn Film.goes_through(self, versions: [Version]) -> Bool {
   @stills.size == versions.size + 1
-    and @stills[0].board.rows.is_empty()
+    and @stills[0].board.entries.is_empty()
     and @stills[0].marks.is_empty()
     and every number, version in versions {
       follows(@stills[number], @stills[number + 1], version, number, @layout.space)
         and @stills[number + 1].board.reading() == version.lines
-        and are_wrapped(@stills[number + 1].board.rows, @layout.space.wrap)
+        and are_wrapped(@stills[number + 1].board.entries, @layout.space.wrap)
         and (not version.is_clean or @stills[number + 1].shows_only(version))
     }
 }
@@ -145,19 +145,19 @@ pub fn make(versions: [Version], settings: Settings) -> Film {
   var board = Board {}, marks = List<Mark>(), free_at = 0s
   for number, version in versions {
     // No id is used twice or belongs to a later version, which `after` and `between` rely on.
-    invariant has_distinct_words(board.rows) and is_written_before(board.rows, number)
+    invariant has_distinct_words(board.entries) and is_written_before(board.entries, number)
 
-    invariant are_wrapped(board.rows, sizes.space.wrap)
+    invariant are_wrapped(board.entries, sizes.space.wrap)
     invariant film.layout == sizes and free_at == end_of(film.changes)
     invariant film.stills.size == number + 1 and film.stills[number] == Still { board, marks }
     invariant film.goes_through(versions[..number])
     invariant film.plays_stills(settings.least_pause)  // The changes so far lead to this board.
     invariant film.is_on_time(versions[..number], settings)
 
-    spec rows_before = board.rows
+    spec entries_before = board.entries
     board = board.after(version, number, sizes.space)
     next_marks = layout.place(board, sizes.space.width)
-    proof marks_can_follow(marks, rows_before, next_marks, board.rows, number)
+    proof marks_can_follow(marks, entries_before, next_marks, board.entries, number)
     film.stills = proof_only(film.stills + [Still { board, marks: next_marks }])
     due = settings.opens_at.map(time => due_after(time, version.time, versions[0].time)) else 0s
     prove due.micros() == 60_000_000 * minutes_until(version, versions[0], settings)

@@ -1,5 +1,5 @@
 import ./menu
-import ./row { Source, WordId }
+import ./entry { Source, WordId }
 
 fn mark_of(text: Str, is_heading: Bool, line: Int = 0) -> Mark {
   kind: menu.Kind = if is_heading { :heading } else { :dish }

@@ -5,7 +5,7 @@ import ./board { Board, Space, has_distinct_words }
 import ./columns { Column }
 import ./lettering { row_height }
 import ./menu { Version }
-import ./row { Part, Row, Source, Word, WordId, height_of, name_keys, total_width }
+import ./entry { Entry, Row, Source, Word, WordId, height_of, name_keys, total_width }
 import ./wrapping { Wrap }
 
 type Side = Int where 1 <= it <= 100_000
@@ -52,16 +52,16 @@ const spare_width = 1000
 const margin_parts = 10
 
 // The width in which each row has room to spare, and a dish's last has room for any other price
-// that its name has. The rows are all written from one source, so equal prices have equal words.
-fn width_needed(rows: [Row]) -> Int {
+// that its name has. The entries are all written from one source, so equal prices have equal words.
+fn width_needed(entries: [Entry]) -> Int {
   var widest = 0
-  for _, namesakes in rows.group_by(row => (row.kind, name_keys(row.line()))) {
-    var prices = namesakes.map(row => row.price).sorted_by(price => -total_width(price))
+  for _, namesakes in entries.group_by(entry => (entry.kind, name_keys(entry.line()))) {
+    var prices = namesakes.map(entry => entry.price).sorted_by(price => -total_width(price))
     prices.dedup()
-    for row in namesakes {
-      widest = max(widest, row.width() + spare_width)
-      other = prices.first_where(price => price != row.price) else continue
-      widest = max(widest, Row { ..row, price: other + row.price }.width())
+    for entry in namesakes {
+      widest = max(widest, entry.width() + spare_width)
+      other = prices.first_where(price => price != entry.price) else continue
+      widest = max(widest, Entry { ..entry, price: other + entry.price }.width())
     }
   }
 
@@ -73,11 +73,11 @@ fn width_needed(rows: [Row]) -> Int {
 pub fn fit(versions: [Version], shape: Shape, spare_rows: Size, wrap: Wrap? = none) -> Layout {
   claim result.space.wrap == wrap
 
-  var rows = least_rows, all_written = List<Row>()
+  var rows = least_rows, all_written = List<Entry>()
   for version in versions {
-    written = version.lines.map(line => Row.fresh(line, Source { version: 0, line: 0 }, wrap))
+    written = version.lines.map(line => Entry.fresh(line, Source { version: 0, line: 0 }, wrap))
     for column in Column.all {
-      height = columns.of_rows(written).column(written, column).sum(row => row.height())
+      height = columns.of_entries(written).column(written, column).sum(entry => entry.height())
       rows = max(rows, height + spare_rows)
     }
 
@@ -139,10 +139,10 @@ spec fn are_apart(marks: [Mark]) -> Bool {
   }
 }
 
-// What's seen of each word in a row, whatever its place.
-spec fn looks_of(words: [Word], row: Row) -> [(WordId, Text, Size, Bool)] {
+// What's seen of each word in an entry, whatever its place.
+spec fn looks_of(words: [Word], entry: Entry) -> [(WordId, Text, Size, Bool)] {
   words.map(
-    word => (word.id, word.text, word.width, word.is_replaced or row.sold_out_in is not none)
+    word => (word.id, word.text, word.width, word.is_replaced or entry.sold_out_in is not none)
   )
 }
 
@@ -150,53 +150,53 @@ spec fn looks(marks: [Mark]) -> [(WordId, Text, Size, Bool)] {
   marks.map(mark => (mark.id, mark.text, mark.width, mark.is_crossed))
 }
 
-pub spec fn is_mark_of(mark: Mark, row: Row) -> Bool {
-  mark.kind == row.kind and any word in row.words() {
+pub spec fn is_mark_of(mark: Mark, entry: Entry) -> Bool {
+  mark.kind == entry.kind and any word in entry.words() {
     (mark.id, mark.text, mark.width) == (word.id, word.text, word.width)
-      and mark.is_crossed == (word.is_replaced or row.sold_out_in is not none)
+      and mark.is_crossed == (word.is_replaced or entry.sold_out_in is not none)
   }
 }
 
 // Each word on the board has just one mark.
-pub spec fn are_marks_of(marks: [Mark], rows: [Row]) -> Bool {
+pub spec fn are_marks_of(marks: [Mark], entries: [Entry]) -> Bool {
   marks.all_distinct(mark => mark.id)
-    and marks.all(mark => rows.any(row => is_mark_of(mark, row)))
-    and every row in rows {
-      row.words().all(word => marks.any(mark => mark.id == word.id))
+    and marks.all(mark => entries.any(entry => is_mark_of(mark, entry)))
+    and every entry in entries {
+      entry.words().all(word => marks.any(mark => mark.id == word.id))
     }
 }
 
-// Whether the mark is in one of the rows that its own line has in this column. Those come straight
-// after the rows of the line above.
-spec fn is_in_own_rows(mark: Mark, column: [Row]) -> Bool {
-  any at, row in column {
-    is_mark_of(mark, row) and height_of(column[..at]) <= mark.row < height_of(column[..at + 1])
+// Whether the mark is in one of the rows that its own entry has in this column. Those come straight
+// after the rows of the entry above.
+spec fn is_in_own_rows(mark: Mark, column: [Entry]) -> Bool {
+  any at, entry in column {
+    is_mark_of(mark, entry) and height_of(column[..at]) <= mark.row < height_of(column[..at + 1])
   }
 }
 
 fn place_words(
   words: [Word],
-  row: Row,
+  entry: Entry,
   column: Column,
   row_number: Size,
   start: Int,
 ) -> List<Mark> {
-  claim looks(result) == looks_of(words, row)
+  claim looks(result) == looks_of(words, entry)
   claim are_apart(result)
   claim every mark in result {
     mark.slot() == (column, row_number)
-      and mark.kind == row.kind
+      and mark.kind == entry.kind
       and start <= mark.x
       and mark.x + mark.width <= start + words.sum(word => word.width)
   }
 
   var marks = List<Mark>(), x = start
   for word in words {
-    is_crossed = word.is_replaced or row.is_sold_out()
+    is_crossed = word.is_replaced or entry.is_sold_out()
     marks.push(Mark {
       id: word.id,
       text: word.text,
-      kind: row.kind,
+      kind: entry.kind,
       column,
       row: row_number,
       x,
@@ -211,70 +211,70 @@ fn place_words(
 }
 
 // A heading is centered. A dish starts at the left, and its price ends at the right.
-fn place_part(part: Part, row: Row, column: Column, row_number: Size, width: Size) -> List<Mark> {
-  require part.width() <= width
-  claim looks(result) == looks_of(part.name + part.price, row)
+fn place_row(row: Row, entry: Entry, column: Column, row_number: Size, width: Size) -> List<Mark> {
+  require row.width() <= width
+  claim looks(result) == looks_of(row.name + row.price, entry)
   claim are_apart(result)
   claim every mark in result {
     mark.slot() == (column, row_number)
-      and mark.kind == row.kind
+      and mark.kind == entry.kind
       and 0 <= mark.x <= width - mark.width
   }
 
-  indent = if row.kind == :heading { (width - part.width()) / 2 } else { part.indent }
-  place_words(part.name, row, column, row_number, indent)
-    + place_words(part.price, row, column, row_number, width - total_width(part.price))
+  indent = if entry.kind == :heading { (width - row.width()) / 2 } else { row.indent }
+  place_words(row.name, entry, column, row_number, indent)
+    + place_words(row.price, entry, column, row_number, width - total_width(row.price))
 }
 
-fn place_row(row: Row, column: Column, top: Size, width: Size) -> List<Mark> {
-  claim looks(result) == looks_of(row.name + row.price, row)
+fn place_entry(entry: Entry, column: Column, top: Size, width: Size) -> List<Mark> {
+  claim looks(result) == looks_of(entry.name + entry.price, entry)
   claim are_apart(result)
   claim every mark in result {
     mark.column == column
-      and top <= mark.row < top + row.height()
+      and top <= mark.row < top + entry.height()
       and 0 <= mark.x <= width - mark.width
   }
 
-  claim result.all(mark => is_mark_of(mark, row))
-  claim result.map(mark => mark.id) == row.words().map(word => word.id)
+  claim result.all(mark => is_mark_of(mark, entry))
+  claim result.map(mark => mark.id) == entry.words().map(word => word.id)
 
-  parts = row.parts()
+  rows = entry.rows()
   var marks = List<Mark>()
-  for at, part in parts {
-    invariant looks(marks) == looks_of(parts[..at].flat_map(each => each.name + each.price), row)
+  for at, row in rows {
+    invariant looks(marks) == looks_of(rows[..at].flat_map(each => each.name + each.price), entry)
     invariant are_apart(marks)
     invariant every mark in marks {
       mark.column == column
-        and mark.kind == row.kind
+        and mark.kind == entry.kind
         and top <= mark.row < top + at
         and 0 <= mark.x <= width - mark.width
     }
 
-    marks.append(place_part(part, row, column, top + at, width))
+    marks.append(place_row(row, entry, column, top + at, width))
   }
 
   marks
 }
 
-fn place_column(rows: [Row], column: Column, width: Size) -> List<Mark> {
-  proved require has_distinct_words(rows)
-  claim looks(result) == rows.flat_map(row => looks_of(row.name + row.price, row))
-  claim are_apart(result) and are_marks_of(result, rows)
+fn place_column(entries: [Entry], column: Column, width: Size) -> List<Mark> {
+  proved require has_distinct_words(entries)
+  claim looks(result) == entries.flat_map(entry => looks_of(entry.name + entry.price, entry))
+  claim are_apart(result) and are_marks_of(result, entries)
   claim every mark in result {
-    mark.column == column and mark.row < height_of(rows) and 0 <= mark.x <= width - mark.width
+    mark.column == column and mark.row < height_of(entries) and 0 <= mark.x <= width - mark.width
   }
 
-  claim every mark in result { is_in_own_rows(mark, rows) }
+  claim every mark in result { is_in_own_rows(mark, entries) }
 
   var marks = List<Mark>(), top: Size = 0
-  for at, row in rows {
-    invariant are_marks_of(marks, rows[..at]) and top == height_of(rows[..at])
+  for at, entry in entries {
+    invariant are_marks_of(marks, entries[..at]) and top == height_of(entries[..at])
     invariant every mark in marks {
-      mark.column == column and mark.row < top and is_in_own_rows(mark, rows)
+      mark.column == column and mark.row < top and is_in_own_rows(mark, entries)
     }
 
-    marks.append(place_row(row, column, top, width))
-    top += row.height()
+    marks.append(place_entry(entry, column, top, width))
+    top += entry.height()
   }
 
   marks
@@ -282,23 +282,29 @@ fn place_column(rows: [Row], column: Column, width: Size) -> List<Mark> {
 
 // All the words on the board, in reading order. Every row has to fit in `width`.
 pub fn place(board: Board, width: Size) -> List<Mark> {
-  require board.rows.all(
-    row => row.kind != :divider or (row.name.is_empty() and row.price.is_empty())
+  require board.entries.all(
+    entry => entry.kind != :divider or (entry.name.is_empty() and entry.price.is_empty())
   )
-  proved require has_distinct_words(board.rows)
-  claim looks(result) == board.rows.flat_map(row => looks_of(row.name + row.price, row))
+  proved require has_distinct_words(board.entries)
+  claim looks(result) == board.entries.flat_map(entry => looks_of(entry.name + entry.price, entry))
   claim are_apart(result)
   claim every mark in result {
     mark.row < height_of(board.column(mark.column)) and 0 <= mark.x <= width - mark.width
   }
 
-  claim are_marks_of(result, board.rows)
+  claim are_marks_of(result, board.entries)
 
   // A dish's words are all in one column, in rows that are together and are its alone.
   claim every mark in result { is_in_own_rows(mark, board.column(mark.column)) }
 
   left = place_column(board.column(:left), :left, width)
   right = place_column(board.column(:right), :right, width)
-  proof both_columns_are_marked(left, right, board.rows, board.column(:left), board.column(:right))
+  proof both_columns_are_marked(
+    left,
+    right,
+    board.entries,
+    board.column(:left),
+    board.column(:right),
+  )
   left + right
 }

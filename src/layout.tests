@@ -1,6 +1,6 @@
 import ./menu { Line }
 
-fn line_width(line: Line) -> Int { Row.fresh(line, Source { version: 0, line: 0 }).width() }
+fn line_width(line: Line) -> Int { Entry.fresh(line, Source { version: 0, line: 0 }).width() }
 
 test "the board holds every version, on a screen of any shape" (
   shape: Shape,
@@ -112,14 +112,14 @@ test "the board is just wide enough for each dish with any other price of its na
   source = Source { version: 0, line: 0 }
   listed = menus
     .flat_map(dishes => dishes)
-    .map(((dish, amounts)) => (dish.number, Row.fresh(line_of(dish, amounts), source, wrap)))
+    .map(((dish, amounts)) => (dish.number, Entry.fresh(line_of(dish, amounts), source, wrap)))
 
   var needed = 3000
   for (name, dish) in listed {
     needed = max(needed, dish.width() + 1000)
     for (other_name, other) in listed {
       if other_name == name and other.price != dish.price {
-        needed = max(needed, Row { ..dish, price: other.price + dish.price }.width())
+        needed = max(needed, Entry { ..dish, price: other.price + dish.price }.width())
       }
     }
   }

@@ -1,23 +1,23 @@
 import ./menu
-import ./row { Source }
+import ./entry { Source }
 
-// Lines are separated by commas, and a row that starts with ~ is sold out.
-fn rows_of(board: Str) -> List<Row> {
-  var rows = List<Row>()
+// Lines are separated by commas, and an entry that starts with ~ is sold out.
+fn entries_of(board: Str) -> List<Entry> {
+  var entries = List<Entry>()
   for text in board.split(',') {
     fresh =
-      Row.fresh(menu.parse_line(text.trim_prefix("~")), Source { version: 0, line: rows.size })
-    rows.push(Row { ..fresh, sold_out_in: if text.starts_with("~") { 0 } else { none } })
+      Entry.fresh(menu.parse_line(text.trim_prefix("~")), Source { version: 0, line: entries.size })
+    entries.push(Entry { ..fresh, sold_out_in: if text.starts_with("~") { 0 } else { none } })
   }
 
-  rows
+  entries
 }
 
 fn lines_of(version: Str) -> List<Line> { version.split(',').map(text => menu.parse_line(text)) }
 
-// Each line's row is shown by its position, or as + if it has none.
+// Each line's entry is shown by its position, or as + if it has none.
 fn matched(board: Str, version: Str) -> Text {
-  origins = match_lines(rows_of(board), lines_of(version))
+  origins = match_lines(entries_of(board), lines_of(version))
   origins.map(origin => if origin is some(from) { "{from}" } else { "+" }).join(" ")
 }
 
@@ -118,7 +118,7 @@ test "when all prices change, each namesake keeps its own row" (
     drink = if number == 0 { "tea" } else { "coffee" }
     board.push("# Early {drink}")
 
-    // Each new line, with the row that it should take if that's certain.
+    // Each new line, with the entry that it should take if that's certain.
     var section = List<(Text, Text)>()
     section.push(("# {if are_headings_reworded { "Late" } else { "Early" }} {drink}", ""))
     for dish in dishes {
@@ -210,8 +210,8 @@ test "two names are compared without their signs, unless both have nothing else"
       has = now.filter(piece => are_all_signs or not piece.is_sign)
       shared = had.count(piece => has.has(piece))
       is_same = if is_heading { shared > 0 } else { 2 * shared > max(had.size, has.size) }
-      (row, line) = (text_of(was, is_heading), text_of(now, is_heading))
-      expect "{row} → {line}: {matched(row, line) == "0"}" == "{row} → {line}: {is_same}"
+      (entry, line) = (text_of(was, is_heading), text_of(now, is_heading))
+      expect "{entry} → {line}: {matched(entry, line) == "0"}" == "{entry} → {line}: {is_same}"
     }
   }
 }
@@ -253,7 +253,7 @@ test "sections keep their own rows, whichever go or move, and whatever their hea
   is_respelled: Bool,
   is_reworded: Bool,
 ) {
-  // Each new line, with its section's place and the row that it should take.
+  // Each new line, with its section's place and the entry that it should take.
   var board = List<Text>(), version = List<(u8, Text, Size)>()
   for number, section in sections {
     var texts: List<Text> = [section.title.text, "Dish{number} 4"]
@@ -270,18 +270,18 @@ test "sections keep their own rows, whichever go or move, and whatever their hea
 
   if version.is_empty() { return }
   version.sort_by(line => line.0)
-  (rows, lines) = (rows_of(board.join(",")), lines_of(version.map(line => line.1).join(",")))
+  (entries, lines) = (entries_of(board.join(",")), lines_of(version.map(line => line.1).join(",")))
   var expected: Origins = version.map(line => some(line.2))
 
   // If the headings are right without their dishes' help, the Teas' ties aren't settled again.
-  by_place = match_with(rows, lines, Pairing.unknown(rows, lines))
-  if Pairing(rows, lines, by_place) == Pairing(rows, lines, expected) {
+  by_place = match_with(entries, lines, Pairing.unknown(entries, lines))
+  if Pairing(entries, lines, by_place) == Pairing(entries, lines, expected) {
     for to, line in lines {
       if line.price.has("2") { expected[to] = by_place[to] }
     }
   }
 
-  expect match_lines(rows, lines) == expected
+  expect match_lines(entries, lines) == expected
 }
 
 // NOTES.md has an open question about this.

@@ -1,11 +1,11 @@
 // Tells dishes apart by where they stand, when their words alone can't.
 import ./menu { Kind, Line }
-import ./row { Row }
+import ./entry { Entry }
 import ./sections { Pairing, headings_of, with_new_headings }
 import ./sequences
 
-// What a row and a line have in common if they're namesakes. A heading that's in only one version
-// counts as none, so that it can stand in for the one that it replaces.
+// What an entry and a line have in common if they're namesakes. A heading that's in only one
+// version counts as none, so that it can stand in for the one that it replaces.
 data Label { heading: Line?, section: Size?, kind: Kind, name: List<Text> }
 
 fn labels_of(lines: [Line], paired_sections: [Size?], other_version: [Line]) -> List<Label> {
@@ -19,13 +19,13 @@ fn labels_of(lines: [Line], paired_sections: [Size?], other_version: [Line]) -> 
   })
 }
 
-// Pairs namesakes from the top down, wherever there are as many lines as rows. Sold-out rows only
-// count if none is on sale.
-fn pair_in_turn(rows: [Row], had: [Label], has: [Label], origins: [Size?]) -> List<Size?> {
+// Pairs namesakes from the top down, wherever there are as many lines as entries. Sold-out entries
+// only count if none is on sale.
+fn pair_in_turn(entries: [Entry], had: [Label], has: [Label], origins: [Size?]) -> List<Size?> {
   taken = Set.of(origins.filter_map(origin => origin))
-  var free_rows = Map<Label, List<Size>>(), free_lines = Map<Label, List<Size>>()
+  var free_entries = Map<Label, List<Size>>(), free_lines = Map<Label, List<Size>>()
   for from, label in had {
-    if not taken.has(from) { free_rows.get_or_insert(label, []).push(from) }
+    if not taken.has(from) { free_entries.get_or_insert(label, []).push(from) }
   }
 
   for to, label in has {
@@ -34,8 +34,8 @@ fn pair_in_turn(rows: [Row], had: [Label], has: [Label], origins: [Size?]) -> Li
 
   var paired = copy origins
   for label, wanted in free_lines {
-    named = free_rows.get(label) else continue
-    on_sale = named.filter(from => not rows[from].is_sold_out())
+    named = free_entries.get(label) else continue
+    on_sale = named.filter(from => not entries[from].is_sold_out())
     offered = if on_sale.is_empty() { named } else { on_sale }
     if offered.size != wanted.size { continue }
     for turn, to in wanted { paired[to] = offered[turn] }
@@ -46,7 +46,7 @@ fn pair_in_turn(rows: [Row], had: [Label], has: [Label], origins: [Size?]) -> Li
 
 type Landmark = paired(Size) | unpaired(Label)
 
-// Lines up the namesakes that are left with the rows around them.
+// Lines up the namesakes that are left with the entries around them.
 fn pair_by_neighbors(had: [Label], has: [Label], origins: [Size?]) -> List<Size?> {
   taken = Set.of(origins.filter_map(origin => origin))
   before: List<Landmark> = List.filled_by(had.size, from => {
@@ -68,23 +68,23 @@ pub type Hints {
   has: List<Label>,
   in_turn: List<Size?>,
   by_neighbors: List<Size?>,
-  // Whether each row is exactly some free line, and each line some free row. If so, others should
-  // take it last.
-  row_has_twin: List<Bool>,
+  // Whether each entry is exactly some free line, and each line some free entry. If so, others
+  // should take it last.
+  entry_has_twin: List<Bool>,
   line_has_twin: List<Bool>,
 }
 
 // `origins` has the matches so far.
-pub fn Hints.new(rows: [Row], lines: [Line], origins: [Size?], pairing: Pairing) -> Hints {
-  said = rows.map(row => row.line())
-  reworded = with_new_headings(rows, lines)
-  had = labels_of(reworded, pairing.of_rows, lines)
+pub fn Hints.new(entries: [Entry], lines: [Line], origins: [Size?], pairing: Pairing) -> Hints {
+  said = entries.map(entry => entry.line())
+  reworded = with_new_headings(entries, lines)
+  had = labels_of(reworded, pairing.of_entries, lines)
   has = labels_of(lines, pairing.of_lines, reworded)
-  in_turn = pair_in_turn(rows, had, has, origins)
+  in_turn = pair_in_turn(entries, had, has, origins)
 
-  var free_rows = Set<Line>(), free_lines = Set<Line>()
+  var free_entries = Set<Line>(), free_lines = Set<Line>()
   for from, line in said {
-    if not origins.has(from) { _ = free_rows.add(line) }
+    if not origins.has(from) { _ = free_entries.add(line) }
   }
 
   for to, line in lines {
@@ -96,22 +96,22 @@ pub fn Hints.new(rows: [Row], lines: [Line], origins: [Size?], pairing: Pairing)
     has,
     in_turn,
     by_neighbors: pair_by_neighbors(had, has, in_turn),
-    row_has_twin: said.map(line => free_lines.has(line)),
-    line_has_twin: lines.map(line => free_rows.has(line)),
+    entry_has_twin: said.map(line => free_lines.has(line)),
+    line_has_twin: lines.map(line => free_entries.has(line)),
   }
 }
 
-// Whether the pairing puts the row at `from` and the line at `to` in different sections.
+// Whether the pairing puts the entry at `from` and the line at `to` in different sections.
 pub fn Hints.are_apart(self, from: Size, to: Size) -> Bool {
   @had[from].section != @has[to].section
 }
 
-// What speaks against the line at `to` being the row at `from`, with the weightiest reason first.
+// What speaks against the line at `to` being the entry at `from`, with the weightiest reason first.
 pub fn Hints.doubts(self, from: Size, to: Size) -> (Bool, Bool, Bool, Bool, Int) {
   (
     @had[from].heading != @has[to].heading,
     @in_turn[to] != from,
-    @row_has_twin[from] or @line_has_twin[to],
+    @entry_has_twin[from] or @line_has_twin[to],
     @by_neighbors[to] != from,
     (from - to).abs(),
   )

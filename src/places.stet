@@ -1,9 +1,9 @@
-// Finds where each old row stood, among the lines of the new version. Places are found for one
-// column at a time, from that column's lines and origins, and all the old rows.
+// Finds where each old entry stood, among the lines of the new version. Places are found for one
+// column at a time, from that column's lines and origins, and all the old entries.
 part of board
 
-// For lining up the old rows with the new lines. A new heading stands in for one that's gone.
-type Landmark = row(Size) | replaced_heading | new_line
+// For lining up the old entries with the new lines. A new heading stands in for one that's gone.
+type Landmark = entry(Size) | replaced_heading | new_line
 
 // The positions of the lines from `start` up to the next heading, as a start and an end.
 fn section_from(lines: [Line], start: Size) -> (Size, Size) {
@@ -15,9 +15,9 @@ fn section_from(lines: [Line], start: Size) -> (Size, Size) {
   (start, start + size)
 }
 
-// For each row, the position of its line, if it has one.
-fn destinations_of(rows: [Row], origins: [Size?]) -> List<Size?> {
-  claim result.size == rows.size
+// For each entry, the position of its line, if it has one.
+fn destinations_of(entries: [Entry], origins: [Size?]) -> List<Size?> {
+  claim result.size == entries.size
   claim every from, destination in result {
     if destination is some(to) {
       to < origins.size and origins[to] == from
@@ -26,7 +26,7 @@ fn destinations_of(rows: [Row], origins: [Size?]) -> List<Size?> {
     }
   }
 
-  var destinations = List<Size?>.filled(rows.size, none)
+  var destinations = List<Size?>.filled(entries.size, none)
   for to, origin in origins {
     if origin is some(from) { destinations[from] = to }
   }
@@ -34,47 +34,53 @@ fn destinations_of(rows: [Row], origins: [Size?]) -> List<Size?> {
   destinations
 }
 
-// Each line is matched with a row of its own kind, if any.
-spec fn are_origins(origins: [Size?], rows: [Row], lines: [Line]) -> Bool {
-  origins.size == lines.size and uses_rows_once(origins) and every to, origin in origins {
-    if origin is some(from) { from < rows.size and rows[from].kind == lines[to].kind }
+// Each line is matched with an entry of its own kind, if any.
+spec fn are_origins(origins: [Size?], entries: [Entry], lines: [Line]) -> Bool {
+  origins.size == lines.size and uses_entries_once(origins) and every to, origin in origins {
+    if origin is some(from) { from < entries.size and entries[from].kind == lines[to].kind }
   }
 }
 
-// If the heading above the row at `from` is still there, a row with `place` lines above it is under
-// that heading.
-spec fn is_in_section(rows: [Row], lines: [Line], origins: [Size?], from: Int, place: Int) -> Bool {
-  0 <= from <= rows.size and 0 <= place <= lines.size and every to, origin in origins {
-    if origin is some(heading) and last_heading(rows[..from]) == heading {
+// If the heading above the entry at `from` is still there, an entry with `place` lines above it is
+// under that heading.
+spec fn is_in_section(
+  entries: [Entry],
+  lines: [Line],
+  origins: [Size?],
+  from: Int,
+  place: Int,
+) -> Bool {
+  0 <= from <= entries.size and 0 <= place <= lines.size and every to, origin in origins {
+    if origin is some(heading) and last_heading(entries[..from]) == heading {
       to < place and every at in to + 1..place { lines[at].kind != :heading }
     }
   }
 }
 
-// For each row, the column that it's in if it stays as sold out.
-fn homes_of(rows: [Row], lines: [Line], origins: [Size?]) -> List<Column> {
-  proved require uses_rows_once(origins)
-  claim result.size == rows.size
-  claim every from, home in result { home == home_of(rows, lines, origins, from) }
+// For each entry, the column that it's in if it stays as sold out.
+fn homes_of(entries: [Entry], lines: [Line], origins: [Size?]) -> List<Column> {
+  proved require uses_entries_once(origins)
+  claim result.size == entries.size
+  claim every from, home in result { home == home_of(entries, lines, origins, from) }
 
-  destinations = destinations_of(rows, origins)
-  before = columns.of_rows(rows)
+  destinations = destinations_of(entries, origins)
+  before = columns.of_entries(entries)
   after = columns.of_lines(lines)
   var homes = List<Column>(), heading_line: Size? = none
-  for from, row in rows {
+  for from, entry in entries {
     invariant heading_line
-      == if last_heading(rows[..from]) is some(at) { destinations[at] } else { none }
+      == if last_heading(entries[..from]) is some(at) { destinations[at] } else { none }
 
-    if row.kind == :heading { heading_line = destinations[from] }
-    if row.kind == :divider { heading_line = none }
+    if entry.kind == :heading { heading_line = destinations[from] }
+    if entry.kind == :divider { heading_line = none }
     homes.push(if heading_line is some(to) { after.column_at(to) } else { before.column_at(from) })
   }
 
   homes
 }
 
-// The rows that keep their order, with their lines. Each old column is lined up by itself, so that
-// rows that come from the other don't make the ones that stay seem to have moved.
+// The entries that keep their order, with their lines. Each old column is lined up by itself, so
+// that entries that come from the other don't make the ones that stay seem to have moved.
 fn lined_up(before: [Landmark], split: Split, after: [Landmark]) -> Map<Size, Size> {
   var in_order = Map<Size, Size>()
   for column in Column.all {
@@ -85,32 +91,33 @@ fn lined_up(before: [Landmark], split: Split, after: [Landmark]) -> Map<Size, Si
   in_order
 }
 
-// For each row, how many of the new lines would be above it if it stayed among its neighbors. A
+// For each entry, how many of the new lines would be above it if it stayed among its neighbors. A
 // sold-out dish never follows them out of its section, unless it has no heading.
-fn places_among(rows: [Row], lines: [Line], origins: [Size?]) -> List<Size> {
-  proved require are_origins(origins, rows, lines)
-  claim result.size == rows.size
-  claim every from, place in result { is_in_section(rows, lines, origins, from, place) }
+fn places_among(entries: [Entry], lines: [Line], origins: [Size?]) -> List<Size> {
+  proved require are_origins(origins, entries, lines)
+  claim result.size == entries.size
+  claim every from, place in result { is_in_section(entries, lines, origins, from, place) }
 
-  destinations = destinations_of(rows, origins)
+  destinations = destinations_of(entries, origins)
   after: List<Landmark> = List.filled_by(lines.size, to => {
-    if origins[to] is some(from) { return :row(from) }
+    if origins[to] is some(from) { return :entry(from) }
     if lines[to].kind == :heading { :replaced_heading } else { :new_line }
   })
 
-  before: List<Landmark> = List.filled_by(rows.size, from => {
-    is_replaced = rows[from].kind == :heading and destinations[from] is none
-    if is_replaced and not rows[from].is_sold_out() { :replaced_heading } else { :row(from) }
+  before: List<Landmark> = List.filled_by(entries.size, from => {
+    is_replaced = entries[from].kind == :heading and destinations[from] is none
+    if is_replaced and not entries[from].is_sold_out() { :replaced_heading } else { :entry(from) }
   })
 
-  in_order = lined_up(before, columns.of_rows(rows), after)
+  in_order = lined_up(before, columns.of_entries(entries), after)
 
   anywhere = (0, lines.size)
   top = if lines.first()?.kind == :heading { anywhere } else { section_from(lines, 0) }
   var places = List<Size>(), place: Size = 0, section = top
-  for from, row in rows {
+  for from, entry in entries {
     invariant places.size == from and place <= lines.size and section.1 <= lines.size
-    invariant if last_heading(rows[..from]) is some(heading) and destinations[heading] is some(to) {
+    invariant if last_heading(entries[..from]) is some(heading)
+        and destinations[heading] is some(to) {
       section.0 == to + 1
         and section.0 <= place <= section.1
         and (every at in section.0..section.1 { lines[at].kind != :heading })
@@ -118,12 +125,12 @@ fn places_among(rows: [Row], lines: [Line], origins: [Size?]) -> List<Size> {
     }
 
     places.push(place)
-    if row.kind == :divider { (place, section) = (0, top) }
-    if row.kind == :heading {
+    if entry.kind == :divider { (place, section) = (0, top) }
+    if entry.kind == :heading {
       section = if destinations[from] is some(to) { section_from(lines, to + 1) } else { anywhere }
     }
 
-    if destinations[from] is some(to) and (row.kind == :heading or to == place) {
+    if destinations[from] is some(to) and (entry.kind == :heading or to == place) {
       place = to + 1
     } else if in_order.get(from) is some(to) and section.0 <= to < section.1 {
       place = to + 1
@@ -143,25 +150,30 @@ fn headings_in_order(lines: [Line], origins: [Size?]) -> List<(Size, Size)> {
   sequences.in_common(kept.sorted(), kept).map(pair => kept[pair.1])
 }
 
-// For each row, how many of the new lines would be above a section that stayed there. It only goes
-// below a new heading to stay below a line whose own heading has gone. Lines that come from the
-// other column count as new.
-fn places_of_sections(rows: [Row], lines: [Line], origins: [Size?], column: Column) -> List<Size> {
-  split = columns.of_rows(rows)
+// For each entry, how many of the new lines would be above a section that stayed there. It only
+// goes below a new heading to stay below a line whose own heading has gone. Lines that come from
+// the other column count as new.
+fn places_of_sections(
+  entries: [Entry],
+  lines: [Line],
+  origins: [Size?],
+  column: Column,
+) -> List<Size> {
+  split = columns.of_entries(entries)
   staying: Origins = origins.map(origin => {
     if origin is some(from) and split.column_at(from) == column { from } else { none }
   })
 
-  destinations = destinations_of(rows, staying)
+  destinations = destinations_of(entries, staying)
   in_order = headings_in_order(lines, staying)
   var places = List<Size>(), place: Size = 0, passed: Size = 0
   var is_replaced = lines.first()?.kind == :heading
-  for from, row in rows {
+  for from, entry in entries {
     places.push(place)
-    if row.kind == :divider { is_replaced = lines.first()?.kind == :heading }
-    if row.kind == :heading { is_replaced = destinations[from] is none }
+    if entry.kind == :divider { is_replaced = lines.first()?.kind == :heading }
+    if entry.kind == :heading { is_replaced = destinations[from] is none }
     to = destinations[from] else continue
-    next = in_order.get(passed) else (rows.size, lines.size)
+    next = in_order.get(passed) else (entries.size, lines.size)
     end = if is_replaced { next.1 } else { section_from(lines, place).1 }
     if next.0 == from { passed += 1 }
     if next.0 == from or place <= to < end { place = to + 1 }

@@ -3,20 +3,20 @@ import ./board { Board }
 import ./film { Settings }
 import ./layout
 import ./menu { Version }
-import ./row { Part, Row }
+import ./entry { Entry, Row }
 
-fn part_text(part: Part, row: Row) -> Text {
-  start = if row.kind == :heading { "# " } else if part.indent > 0 { "  " } else { "" }
-  words = (part.name + part.price).map(word => {
-    if word.is_replaced or row.is_sold_out() { "~{word.text}~" } else { word.text }
+fn row_text(row: Row, entry: Entry) -> Text {
+  start = if entry.kind == :heading { "# " } else if row.indent > 0 { "  " } else { "" }
+  words = (row.name + row.price).map(word => {
+    if word.is_replaced or entry.is_sold_out() { "~{word.text}~" } else { word.text }
   })
 
   "{start}{words.join(" ")}\n"
 }
 
-fn row_text(row: Row) -> Text {
-  if row.kind == :divider { return "|\n" }
-  row.parts().map(part => part_text(part, row)).join("")
+fn entry_text(entry: Entry) -> Text {
+  if entry.kind == :divider { return "|\n" }
+  entry.rows().map(row => row_text(row, entry)).join("")
 }
 
 pub fn boards(versions: [Version], settings: Settings) -> Text {
@@ -25,7 +25,7 @@ pub fn boards(versions: [Version], settings: Settings) -> Text {
   for number, version in versions {
     board = board.after(version, number, space)
     text.add("@ {version.time}\n")
-    for row in board.rows { text.add(row_text(row)) }
+    for entry in board.entries { text.add(entry_text(entry)) }
   }
 
   text

@@ -29,25 +29,25 @@ data Rival { candidate: Candidate, shared: Int }
 
 // Returns `matched` with its headings chosen again. Among equally good matches, those whose
 // sections share the most dish names come first, and then those that `matched` has.
-fn with_headings_by_dishes(rows: [Row], lines: [Line], matched: Origins) -> Origins {
-  said = rows.map(row => row.line())
+fn with_headings_by_dishes(entries: [Entry], lines: [Line], matched: Origins) -> Origins {
+  said = entries.map(entry => entry.line())
   in_doubt = headings_in_doubt(said, lines)
   if in_doubt.is_empty() { return matched }
 
   var origins = copy matched
   for to in in_doubt { origins[to] = none }
 
-  free_rows = unmatched_rows(rows, lines, origins)
+  free_entries = unmatched_entries(entries, lines, origins)
   (had, has) = (sections.dish_names(said), sections.dish_names(lines))
   var rivals = List<Rival>()
   for to in in_doubt {
-    for candidate in candidates_for(lines, to, none, free_rows) {
+    for candidate in candidates_for(lines, to, none, free_entries) {
       shared = has[to].count(name => had[candidate.from].has(name))
       rivals.push(Rival { candidate, shared })
     }
   }
 
-  hints = Hints(rows, lines, origins, Pairing.unknown(rows, lines))
+  hints = Hints(entries, lines, origins, Pairing.unknown(entries, lines))
   rivals.sort_by(rival => {
     Candidate { from, to, likeness: score, is_sold_out } = rival.candidate
     (-score, -rival.shared, matched[to] != from, is_sold_out, hints.doubts(from, to))

@@ -1,6 +1,6 @@
 // Says which heading a dish is under, and follows a heading that's reworded in the next version.
 import ./menu { Line }
-import ./row { Row, name_keys }
+import ./entry { Entry, name_keys }
 
 spec fn last_heading(lines: [Line]) -> Line? {
   last = try lines.last_where(line => line.kind is :heading | :divider)
@@ -54,20 +54,20 @@ pub fn dish_names(lines: [Line]) -> List<Set<List<Text>>> {
   names
 }
 
-// Which old section is which new one. Each row and line of a section that's known to be in both
+// Which old section is which new one. Each entry and line of a section that's known to be in both
 // versions has the old position of its heading.
-pub data Pairing { of_rows: List<Size?>, of_lines: List<Size?> }
+pub data Pairing { of_entries: List<Size?>, of_lines: List<Size?> }
 
-pub fn Pairing.unknown(rows: [Row], lines: [Line]) -> Pairing {
-  Pairing { of_rows: List.filled(rows.size, none), of_lines: List.filled(lines.size, none) }
+pub fn Pairing.unknown(entries: [Entry], lines: [Line]) -> Pairing {
+  Pairing { of_entries: List.filled(entries.size, none), of_lines: List.filled(lines.size, none) }
 }
 
-// `origins` has the row of each line that's a heading, if it has one.
-pub fn Pairing.new(rows: [Row], lines: [Line], origins: [Size?]) -> Pairing {
+// `origins` has the entry of each line that's a heading, if it has one.
+pub fn Pairing.new(entries: [Entry], lines: [Line], origins: [Size?]) -> Pairing {
   of_lines: List<Size?> = section_starts(lines).map(start => origins[try start])
   kept = Set.of(of_lines)
-  starts = section_starts(rows.map(row => row.line()))
-  Pairing { of_rows: starts.map(start => if kept.has(start) { start } else { none }), of_lines }
+  starts = section_starts(entries.map(entry => entry.line()))
+  Pairing { of_entries: starts.map(start => if kept.has(start) { start } else { none }), of_lines }
 }
 
 // The one that shares more words with `heading` than any other does.
@@ -92,28 +92,28 @@ fn headings_not_in(others: [Line], lines: [Line]) -> List<Line> {
   lines.filter(line => line.kind == :heading and not others.has(line))
 }
 
-// What the rows say, with each heading as `lines` words it. One that has gone becomes a new one if
-// each is the other's closest. One that's crossed out can only be spelled differently.
-pub fn with_new_headings(rows: [Row], lines: [Line]) -> List<Line> {
-  claim result.size == rows.size
+// What the entries say, with each heading as `lines` words it. One that has gone becomes a new one
+// if each is the other's closest. One that's crossed out can only be spelled differently.
+pub fn with_new_headings(entries: [Entry], lines: [Line]) -> List<Line> {
+  claim result.size == entries.size
 
   // A heading that's in both versions is never taken for another.
-  claim every at, row in rows {
-    result[at] == row.line()
-      or (row.kind == :heading
+  claim every at, entry in entries {
+    result[at] == entry.line()
+      or (entry.kind == :heading
         and result[at].kind == :heading
-        and not lines.has(row.line())
-        and not rows.any(other => other.line() == result[at]))
+        and not lines.has(entry.line())
+        and not entries.any(other => other.line() == result[at]))
   }
 
-  said = rows.map(row => row.line())
+  said = entries.map(entry => entry.line())
   added = headings_not_in(said, lines)
   new_names = Set.of(added.map(line => name_keys(line)))
-  may_change = rows.filter(row => {
-    row.kind == :heading and (not row.is_sold_out() or new_names.has(name_keys(row.line())))
+  may_change = entries.filter(entry => {
+    entry.kind == :heading and (not entry.is_sold_out() or new_names.has(name_keys(entry.line())))
   })
 
-  gone = headings_not_in(lines, may_change.map(row => row.line()))
+  gone = headings_not_in(lines, may_change.map(entry => entry.line()))
   said.map(line => {
     if gone.has(line) and closest(line, added) is some(new) and closest(new, gone) == line {
       new

@@ -4,7 +4,7 @@ part proofs/steps
 import ./columns { Column }
 import ./layout { Mark }
 import ./playing { Action, State, actions_of, actions_of_rows, leads_to, play, play_next, state_on }
-import ./row { WordId }
+import ./entry { WordId }
 
 pub data Move { from: Mark, to: Mark }
 

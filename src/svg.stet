@@ -6,7 +6,7 @@ import ./hand { Gesture, TimedStroke }
 import ./layout { Layout, Mark }
 import ./lettering { row_height }
 import ./plate
-import ./row { WordId }
+import ./entry { WordId }
 import ./scenery { Ink }
 import ./tags
 import ./timing { Cue }

@@ -2,48 +2,49 @@
 part of board
 
 // Whether each sold-out dish in a column sold out after the one at `from`, or with it and above it.
-spec fn is_outlasted(shown: [Row], rows: [Row], from: Int, version: Int) -> Bool {
-  0 <= from < rows.size and every row in shown {
-    if row.is_sold_out() and row.kind == :dish {
-      any at, other in rows {
-        is_crossed_out(row, other, version)
-          and (sold_out_since(rows[from], version), -from) < (sold_out_since(other, version), -at)
+spec fn is_outlasted(shown: [Entry], entries: [Entry], from: Int, version: Int) -> Bool {
+  0 <= from < entries.size and every entry in shown {
+    if entry.is_sold_out() and entry.kind == :dish {
+      any at, other in entries {
+        is_crossed_out(entry, other, version)
+          and (sold_out_since(entries[from], version), -from)
+            < (sold_out_since(other, version), -at)
       }
     }
   }
 }
 
 // The rows that the dish at `from` needs to stay, with its heading's if that has gone.
-spec fn rows_needed(rows: [Row], origins: [Size?], from: Int) -> Int {
-  dish = rows.get(from) else return 0
-  heading = gone_heading(rows, origins, from) else return dish.breaks.size + 1
-  dish.breaks.size + 1 + rows[heading].breaks.size + 1
+spec fn rows_needed(entries: [Entry], origins: [Size?], from: Int) -> Int {
+  dish = entries.get(from) else return 0
+  heading = gone_heading(entries, origins, from) else return dish.breaks.size + 1
+  dish.breaks.size + 1 + entries[heading].breaks.size + 1
 }
 
 // Each of the column's sold-out dishes is shown, unless the column is full, and it was ahead of all
 // that are in the order of wiping. The column is full if one that was wiped wouldn't fit in the
 // free rows, with a row for its heading if that has gone.
 spec fn wipes_only_for_room(
-  shown: [Row],
+  shown: [Entry],
   column: Column,
-  rows: [Row],
+  entries: [Entry],
   lines: [Line],
   origins: [Size?],
   version: Int,
   space: Space,
 ) -> Bool {
   opaque
-  is_full = any from in 0..rows.size {
-    is_dropped(rows, origins, from)
-      and home_of(rows, lines, origins, from) == column
-      and is_outlasted(shown, rows, from, version)
-      and height_of(shown) + rows_needed(rows, origins, from) > space.rows
+  is_full = any from in 0..entries.size {
+    is_dropped(entries, origins, from)
+      and home_of(entries, lines, origins, from) == column
+      and is_outlasted(shown, entries, from, version)
+      and height_of(shown) + rows_needed(entries, origins, from) > space.rows
   }
 
-  every from, dish in rows {
-    if is_dropped(rows, origins, from) and home_of(rows, lines, origins, from) == column {
-      shown.any(row => is_crossed_out(row, dish, version))
-        or (is_full and is_outlasted(shown, rows, from, version))
+  every from, dish in entries {
+    if is_dropped(entries, origins, from) and home_of(entries, lines, origins, from) == column {
+      shown.any(entry => is_crossed_out(entry, dish, version))
+        or (is_full and is_outlasted(shown, entries, from, version))
     }
   }
 }
@@ -51,40 +52,40 @@ spec fn wipes_only_for_room(
 // The dishes that have been crossed out longest go first, from the bottom up. A heading is never
 // chosen, since it has a dish.
 fn wiping_order(each: SoldOut) -> (Bool, Int, Int) {
-  since = each.row.sold_out_in else panic("the row is crossed out")
-  (each.row.kind == :heading, since, -each.from)
+  since = each.entry.sold_out_in else panic("the entry is crossed out")
+  (each.entry.kind == :heading, since, -each.from)
 }
 
-spec fn rows_taken(sold_out: [SoldOut]) -> Int { sold_out.sum(each => each.row.breaks.size + 1) }
+spec fn rows_taken(sold_out: [SoldOut]) -> Int { sold_out.sum(each => each.entry.breaks.size + 1) }
 
 // Whether `wiped` is a dish that isn't kept, and wouldn't fit beside those that are, or not with
 // its heading.
 spec fn was_in_the_way(wiped: SoldOut, kept: [SoldOut], all: [SoldOut], free_rows: Size) -> Bool {
-  left_over = free_rows - rows_taken(kept) - (wiped.row.breaks.size + 1)
-  wiped.row.kind == :dish
+  left_over = free_rows - rows_taken(kept) - (wiped.entry.breaks.size + 1)
+  wiped.entry.kind == :dish
     and kept.all(each => each.from != wiped.from)
     and (left_over < 0
       or all.any(
-        heading => wiped.section == heading.from and left_over < heading.row.breaks.size + 1
+        heading => wiped.section == heading.from and left_over < heading.entry.breaks.size + 1
       ))
 }
 
 // Wipes the dish at `at`, and its heading if that has gone and has no other dish.
 fn wipe_dish(edit sold_out: List<SoldOut>, at: Size) {
-  proved require are_grouped(sold_out) and at < sold_out.size and sold_out[at].row.kind == :dish
+  proved require are_grouped(sold_out) and at < sold_out.size and sold_out[at].entry.kind == :dish
   spec before = old sold_out
   claim are_grouped(sold_out)
   claim every each in sold_out { before.has(each) and each.from != before[at].from }
-  claim every i, each in before { i == at or each.row.kind == :heading or sold_out.has(each) }
+  claim every i, each in before { i == at or each.entry.kind == :heading or sold_out.has(each) }
 
-  spec without_dish = rows_taken(before) - (before[at].row.breaks.size + 1)
+  spec without_dish = rows_taken(before) - (before[at].entry.breaks.size + 1)
   claim rows_taken(sold_out) == without_dish or any heading in before {
     before[at].section == heading.from
-      and rows_taken(sold_out) == without_dish - (heading.row.breaks.size + 1)
+      and rows_taken(sold_out) == without_dish - (heading.entry.breaks.size + 1)
   }
 
   section = sold_out.remove(at).section else return
-  if sold_out[at - 1].row.kind == :heading and sold_out.get(at)?.section != section {
+  if sold_out[at - 1].entry.kind == :heading and sold_out.get(at)?.section != section {
     _ = sold_out.remove(at - 1)
   }
 }
@@ -99,15 +100,15 @@ fn make_room(edit sold_out: List<SoldOut>, free_rows: Size) {
     or any last in old sold_out { was_in_the_way(last, sold_out, old sold_out, free_rows) }
 
   claim every wiped in old sold_out {
-    if wiped.row.kind == :dish and not sold_out.has(wiped) {
+    if wiped.entry.kind == :dish and not sold_out.has(wiped) {
       every kept in sold_out { wiping_order(wiped) <= wiping_order(kept) }
     }
   }
 
-  while sold_out.sum(each => each.row.height()) > free_rows {
+  while sold_out.sum(each => each.entry.height()) > free_rows {
     at = sold_out.find_min_by(each => wiping_order(each)) else panic("there's a dish left")
     spec wiped = sold_out[at]
-    prove wiped.row.kind == :dish
+    prove wiped.entry.kind == :dish
     wipe_dish(edit sold_out, at)
 
     // The loop only ends once it has wiped a dish that didn't fit.

@@ -3,14 +3,14 @@ part of film
 
 proof fn marks_can_follow(
   marks: [Mark],
-  rows: [Row],
+  entries: [Entry],
   next_marks: [Mark],
-  next_rows: [Row],
+  next_entries: [Entry],
   version: Int,
 ) {
-  require are_marks_of(marks, rows), are_marks_of(next_marks, next_rows)
-  require has_distinct_words(rows),
-    is_written_before(rows, version),
-    is_new_or_kept(next_rows, rows, version)
+  require are_marks_of(marks, entries), are_marks_of(next_marks, next_entries)
+  require has_distinct_words(entries),
+    is_written_before(entries, version),
+    is_new_or_kept(next_entries, entries, version)
   claim steps.can_follow(marks, next_marks)
 }

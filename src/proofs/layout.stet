@@ -4,14 +4,16 @@ part of layout
 proof fn both_columns_are_marked(
   left: [Mark],
   right: [Mark],
-  rows: [Row],
-  left_rows: [Row],
-  right_rows: [Row],
+  entries: [Entry],
+  left_entries: [Entry],
+  right_entries: [Entry],
 ) {
-  require has_distinct_words(rows), are_marks_of(left, left_rows), are_marks_of(right, right_rows)
-  require (rows == left_rows and right_rows.is_empty())
-    or (rows.get(left_rows.size) is some(divider)
+  require has_distinct_words(entries),
+    are_marks_of(left, left_entries),
+    are_marks_of(right, right_entries)
+  require (entries == left_entries and right_entries.is_empty())
+    or (entries.get(left_entries.size) is some(divider)
       and divider.words().is_empty()
-      and rows == left_rows + [divider] + right_rows)
-  claim are_marks_of(left + right, rows)
+      and entries == left_entries + [divider] + right_entries)
+  claim are_marks_of(left + right, entries)
 }

@@ -1,4 +1,5 @@
-// One line of the board, and what happens to its words when the menu rewords it.
+// An entry is a line of the menu as it's written on the board. It takes one row, or several if it
+// wraps. This module says what happens to its words when the menu rewords it.
 import unicode
 import ./lettering
 import ./menu { Kind, Line, has_digit }
@@ -14,16 +15,16 @@ pub data WordId { source: Source, is_price: Bool, position: Int }
 // A word that was replaced is still on the board, but crossed out.
 pub data Word { id: WordId, text: Text, width: Size, is_replaced: Bool = false }
 
-// A dish that wraps is still one Row, so nothing can come between its parts or take one away.
-pub data Row {
+// A dish that wraps is still one Entry, so nothing can come between its rows or take one away.
+pub data Entry {
   kind: Kind,
   name: List<Word> = [],
   price: List<Word> = [],
-  breaks: List<Size> = [],   // how many uncrossed words of the name come before each later part
+  breaks: List<Size> = [],   // how many uncrossed words of the name come before each later row
   sold_out_in: Int? = none,  // the version that dropped this dish or heading
 }
 
-pub spec fn Row.words(self) -> [Word] { @name + @price }
+pub spec fn Entry.words(self) -> [Word] { @name + @price }
 
 pub spec fn are_distinct(words: [Word]) -> Bool { words.all_distinct(word => word.id) }
 
@@ -48,8 +49,8 @@ fn current_texts(words: [Word]) -> List<Text> {
   words.filter(word => not word.is_replaced).map(word => word.text)
 }
 
-// What the row says, or what it said before it sold out.
-pub fn Row.line(self) -> Line {
+// What the entry says, or what it said before it sold out.
+pub fn Entry.line(self) -> Line {
   claim result.kind == @kind
   claim result.name == current_words(@name).map(word => word.text)
   claim result.price == current_words(@price).map(word => word.text)
@@ -57,47 +58,47 @@ pub fn Row.line(self) -> Line {
   Line { kind: @kind, name: current_texts(@name), price: current_texts(@price) }
 }
 
-pub fn Row.is_sold_out(self) -> Bool { @sold_out_in is not none }
+pub fn Entry.is_sold_out(self) -> Bool { @sold_out_in is not none }
 
 pub fn total_width(words: [Word]) -> Int { words.sum(word => word.width) }
 
 // How many of the board's rows it takes.
-pub fn Row.height(self) -> Int { @breaks.size + 1 }
+pub fn Entry.height(self) -> Int { @breaks.size + 1 }
 
-pub spec fn height_of(rows: [Row]) -> Int { rows.sum(row => row.breaks.size + 1) }
+pub spec fn height_of(entries: [Entry]) -> Int { entries.sum(entry => entry.breaks.size + 1) }
 
 // The words that share one of the board's rows.
-pub data Part { indent: Size, name: [Word], price: [Word] }
+pub data Row { indent: Size, name: [Word], price: [Word] }
 
-pub fn Part.width(self) -> Int {
+pub fn Row.width(self) -> Int {
   gap = if @price.is_empty() { 0 } else { lettering.price_gap }
   @indent + total_width(@name) + gap + total_width(@price)
 }
 
 // From the top down. A word that was dropped from the name goes with the next one that wasn't.
-pub fn Row.parts(self) -> List<Part> {
+pub fn Entry.rows(self) -> List<Row> {
   claim result.size == @height()
-  claim result.flat_map(part => part.name + part.price) == @name + @price
+  claim result.flat_map(row => row.name + row.price) == @name + @price
 
-  var parts = List<Part>(), indent: Size = 0, start: Size = 0, end: Size = 0, uncrossed = 0
+  var rows = List<Row>(), indent: Size = 0, start: Size = 0, end: Size = 0, uncrossed = 0
   for wanted in @breaks {
     while uncrossed < wanted {
       if not @name[end].is_replaced { uncrossed += 1 }
       end += 1
     }
 
-    parts.push(Part { indent, name: @name[start..end], price: [] })
+    rows.push(Row { indent, name: @name[start..end], price: [] })
     indent = lettering.indent
     start = end
   }
 
-  parts.push(Part { indent, name: @name[start..], price: @price })
-  parts
+  rows.push(Row { indent, name: @name[start..], price: @price })
+  rows
 }
 
-// The width of its widest part.
-pub fn Row.width(self) -> Int {
-  @parts().map(part => part.width()).max() else panic("a row has a part")
+// The width of its widest row.
+pub fn Entry.width(self) -> Int {
+  @rows().map(row => row.width()).max() else panic("an entry has a row")
 }
 
 fn core_of(word: Str) -> Str {
@@ -156,13 +157,13 @@ fn fresh_words(texts: [Text], kind: Kind, source: Source, is_price: Bool) -> Lis
   words
 }
 
-// A row in which every word is newly written.
-pub fn Row.fresh(line: Line, source: Source, wrap: Wrap? = none) -> Row {
+// An entry in which every word is newly written.
+pub fn Entry.fresh(line: Line, source: Source, wrap: Wrap? = none) -> Entry {
   claim result.line() == line and not result.is_sold_out()
   claim are_breaks(result.breaks, line, wrap)
   claim are_distinct(result.words()) and result.words().all(word => is_new(word, source))
 
-  Row {
+  Entry {
     kind: line.kind,
     name: fresh_words(line.name, line.kind, source, is_price: false),
     price: fresh_words(line.price, line.kind, source, is_price: true),
@@ -256,14 +257,14 @@ fn without_crossed(words: [Word], crowded: Set<WordId>) -> List<Word> {
   left
 }
 
-// The words in the parts that have no room for crossed-out ones. A heading never has.
-fn Row.crowded_words(self, max_width: Int) -> Set<WordId> {
-  crowded = @parts().filter(part => part.width() > max_width or @kind == :heading)
-  Set.of(crowded.flat_map(part => (part.name + part.price).map(word => word.id)))
+// The words in the rows that have no room for crossed-out ones. A heading never has.
+fn Entry.crowded_words(self, max_width: Int) -> Set<WordId> {
+  crowded = @rows().filter(row => row.width() > max_width or @kind == :heading)
+  Set.of(crowded.flat_map(row => (row.name + row.price).map(word => word.id)))
 }
 
-// Wipes the crossed-out words of each part that has no room for them, the price first.
-fn Row.make_fit(edit self, max_width: Int) {
+// Wipes the crossed-out words of each row that has no room for them, the price first.
+fn Entry.make_fit(edit self, max_width: Int) {
   claim @kind == old @kind and @breaks == old @breaks and @sold_out_in == old @sold_out_in
   claim current_words(@name) == current_words(old @name)
   claim current_words(@price) == current_words(old @price)
@@ -274,9 +275,15 @@ fn Row.make_fit(edit self, max_width: Int) {
   @name = without_crossed(@name, @crowded_words(max_width))
 }
 
-// Changes the row to say `line`, and puts it back on sale. Crossed-out words are wiped if they
-// would make their part wider than `max_width`, or if they're in a heading.
-pub fn Row.revised(self, line: Line, source: Source, max_width: Int, wrap: Wrap? = none) -> Row {
+// Changes the entry to say `line`, and puts it back on sale. Crossed-out words are wiped if they
+// would make their row wider than `max_width`, or if they're in a heading.
+pub fn Entry.revised(
+  self,
+  line: Line,
+  source: Source,
+  max_width: Int,
+  wrap: Wrap? = none,
+) -> Entry {
   claim result.line() == line and not result.is_sold_out()
   claim if are_breaks(@breaks, @line(), wrap) { are_breaks(result.breaks, line, wrap) }
   claim if @line() == line { result.name == @name and result.price == @price }
@@ -286,10 +293,10 @@ pub fn Row.revised(self, line: Line, source: Source, max_width: Int, wrap: Wrap?
     are_distinct(result.words())
   }
 
-  if @line() == line { return Row { ..self, sold_out_in: none } }
+  if @line() == line { return Entry { ..self, sold_out_in: none } }
 
-  fresh = Row.fresh(line, source, wrap)
-  var row = Row {
+  fresh = Entry.fresh(line, source, wrap)
+  var entry = Entry {
     kind: line.kind,
     name: revise_words(@name, fresh.name),
     price: revise_words(@price, fresh.price),
@@ -303,17 +310,17 @@ pub fn Row.revised(self, line: Line, source: Source, max_width: Int, wrap: Wrap?
 
   prove if was_distinct { share_no_id(@name + fresh.name, @price + fresh.price) }
   prove if was_distinct {
-    are_distinct(row.name) and are_distinct(row.price) and share_no_id(row.name, row.price)
+    are_distinct(entry.name) and are_distinct(entry.price) and share_no_id(entry.name, entry.price)
   }
 
-  prove row.line() == line
-  row.make_fit(max_width)
-  row
+  prove entry.line() == line
+  entry.make_fit(max_width)
+  entry
 }
 
-// Writes `line` afresh in place of the row, and leaves nothing crossed out. A dish or a heading of
-// the same name keeps that, and its price too if it's the same.
-pub fn Row.renewed(self, line: Line, source: Source, wrap: Wrap?) -> Row {
+// Writes `line` afresh in place of the entry, and leaves nothing crossed out. A dish or a heading
+// of the same name keeps that, and its price too if it's the same.
+pub fn Entry.renewed(self, line: Line, source: Source, wrap: Wrap?) -> Entry {
   claim result.line() == line and not result.is_sold_out() and are_breaks(result.breaks, line, wrap)
   claim result.words().all(word => not word.is_replaced)
 
@@ -326,10 +333,10 @@ pub fn Row.renewed(self, line: Line, source: Source, wrap: Wrap?) -> Row {
     are_distinct(result.words())
   }
 
-  fresh = Row.fresh(line, source, wrap)
+  fresh = Entry.fresh(line, source, wrap)
   said = @line()
   if said.kind != line.kind or said.name != line.name { return fresh }
 
   price = if said.price == line.price { uncrossed_words(@price) } else { fresh.price }
-  Row { ..fresh, name: uncrossed_words(@name), price }
+  Entry { ..fresh, name: uncrossed_words(@name), price }
 }

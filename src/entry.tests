@@ -1,15 +1,15 @@
 import ./font
 import ./menu
 
-// Rewords a row through each of the texts. The result shows the version that wrote each word, and
-// has brackets around those that are crossed out.
+// Rewords an entry through each of the texts. The result shows the version that wrote each word,
+// and has brackets around those that are crossed out.
 fn history(texts: [Str], max_width: Int = 100_000) -> Text {
-  var row = Row.fresh(menu.parse_line(texts[0]), Source { version: 0, line: 0 })
+  var entry = Entry.fresh(menu.parse_line(texts[0]), Source { version: 0, line: 0 })
   for version in 1..texts.size {
-    row = row.revised(menu.parse_line(texts[version]), Source { version, line: 0 }, max_width)
+    entry = entry.revised(menu.parse_line(texts[version]), Source { version, line: 0 }, max_width)
   }
 
-  (row.name + row.price)
+  (entry.name + entry.price)
     .map(word => {
       shown = "{word.text}:{word.id.source.version}"
       if word.is_replaced { "[{shown}]" } else { shown }
@@ -18,7 +18,7 @@ fn history(texts: [Str], max_width: Int = 100_000) -> Text {
 }
 
 fn width_of(text: Str) -> Int {
-  Row.fresh(menu.parse_line(text), Source { version: 0, line: 0 }).width()
+  Entry.fresh(menu.parse_line(text), Source { version: 0, line: 0 }).width()
 }
 
 test "a new price is written beside the old one, and only the latest old one is kept" {
@@ -45,13 +45,13 @@ type Pounds = Int where 1 <= it <= 6
 
 // A price's amounts rise from left to right, so those that stay never have to pass each other.
 test "an amount that stays is kept, whatever came before" (prices: List<List<Pounds>>) {
-  var row = Row.fresh(menu.parse_line("Tea"), Source { version: -1, line: 0 })
+  var entry = Entry.fresh(menu.parse_line("Tea"), Source { version: -1, line: 0 })
   for version, pounds in prices {
     amounts = Set.of(pounds).keys().sorted().map(amount => "£{amount}")
     line = menu.parse_line("Tea {amounts.join(" ")}")
-    staying = row.price.filter(word => not word.is_replaced and amounts.has(word.text))
-    row = row.revised(line, Source { version, line: 0 }, 100_000)
-    expect staying.all(word => row.price.has(word))
+    staying = entry.price.filter(word => not word.is_replaced and amounts.has(word.text))
+    entry = entry.revised(line, Source { version, line: 0 }, 100_000)
+    expect staying.all(word => entry.price.has(word))
   }
 }
 
@@ -107,16 +107,17 @@ test "crossed-out words give way when the row is too wide, the price first" {
   expect history(texts, width_of("Leek Pea pie 5") - 1) == "Pea:1 pie:0 5:1"
 }
 
-// Rewords a dish that wraps at 16 characters. Its parts are separated by slashes.
+// Rewords a dish that wraps at 16 characters. Its rows are separated by slashes.
 fn wrapped(texts: [Str], max_width: Int = 100_000) -> Text {
-  var row = Row.fresh(menu.parse_line(texts[0]), Source { version: 0, line: 0 }, 16)
+  var entry = Entry.fresh(menu.parse_line(texts[0]), Source { version: 0, line: 0 }, 16)
   for version in 1..texts.size {
-    row = row.revised(menu.parse_line(texts[version]), Source { version, line: 0 }, max_width, 16)
+    entry =
+      entry.revised(menu.parse_line(texts[version]), Source { version, line: 0 }, max_width, 16)
   }
 
-  row.parts()
-    .map(part => {
-      words = part.name + part.price
+  entry.rows()
+    .map(row => {
+      words = row.name + row.price
       words.map(word => if word.is_replaced { "[{word.text}]" } else { word.text }).join(" ")
     })
     .join(" / ")
