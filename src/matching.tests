@@ -274,8 +274,9 @@ test "sections keep their own rows, whichever go or move, and whatever their hea
   var expected: Origins = version.map(line => some(line.2))
 
   // If the headings are right without their dishes' help, the Teas' ties aren't settled again.
-  by_place = match_with(entries, lines, Pairing.unknown(entries, lines))
-  if Pairing(entries, lines, by_place) == Pairing(entries, lines, expected) {
+  comparison = Comparison(entries, lines)
+  by_place = comparison.match_all(:places)
+  if Pairing(comparison.said, lines, by_place) == Pairing(comparison.said, lines, expected) {
     for to, line in lines {
       if line.price.has("2") { expected[to] = by_place[to] }
     }
@@ -284,7 +285,7 @@ test "sections keep their own rows, whichever go or move, and whatever their hea
   expect match_lines(entries, lines) == expected
 }
 
-// NOTES.md has an open question about this.
+// README.md gives this as a limit.
 test "twin dishes go by their neighbors if their sections' dishes change no heading's match" {
   expect matched("# X,Tea,A,# V,~B,# X,Tea,C", "# Late V,B,# Late X,Tea,C") == "3 4 5 1 7"
 }

@@ -43,7 +43,9 @@ fn section_starts(lines: [Line]) -> List<Size?> {
 }
 
 // For each line, the names of the dishes that it's the heading of.
-pub fn dish_names(lines: [Line]) -> List<Set<List<Text>>> {
+pub type DishNames = List<Set<List<Text>>>
+
+pub fn dish_names(lines: [Line]) -> DishNames {
   var names = List.filled(lines.size, Set<List<Text>>())
   for at, start in section_starts(lines) {
     if lines[at].kind == :dish and start is some(heading) {
@@ -58,15 +60,11 @@ pub fn dish_names(lines: [Line]) -> List<Set<List<Text>>> {
 // versions has the old position of its heading.
 pub data Pairing { of_entries: List<Size?>, of_lines: List<Size?> }
 
-pub fn Pairing.unknown(entries: [Entry], lines: [Line]) -> Pairing {
-  Pairing { of_entries: List.filled(entries.size, none), of_lines: List.filled(lines.size, none) }
-}
-
-// `origins` has the entry of each line that's a heading, if it has one.
-pub fn Pairing.new(entries: [Entry], lines: [Line], origins: [Size?]) -> Pairing {
+// `said` is what the entries say, and `origins` has the entry of each heading, if it has one.
+pub fn Pairing.new(said: [Line], lines: [Line], origins: [Size?]) -> Pairing {
   of_lines: List<Size?> = section_starts(lines).map(start => origins[try start])
   kept = Set.of(of_lines)
-  starts = section_starts(entries.map(entry => entry.line()))
+  starts = section_starts(said)
   Pairing { of_entries: starts.map(start => if kept.has(start) { start } else { none }), of_lines }
 }
 
