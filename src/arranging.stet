@@ -6,7 +6,7 @@ spec fn is_placed(dish: Entry, heading: Entry?, written: [Entry], sold_out: [Sol
   if not dish.is_sold_out() { return heading?.sold_out_in is none }
   any each in sold_out {
     each.entry == dish
-      and if each.section is some(from) {
+      and if each.gone_section is some(from) {
         sold_out.any(above => above.from == from and heading == above.entry)
       } else {
         heading == heading_over(written, each.lines_above)
@@ -24,7 +24,9 @@ fn interleave(written: [Entry], take sold_out: List<SoldOut>) -> List<Entry> {
   require written.all(entry => not entry.is_sold_out()),
     sold_out.all(dish => dish.entry.is_sold_out())
   proved require sold_out.all(
-    dish => dish.entry.kind == :dish and dish.section is none and dish.lines_above <= written.size
+    dish => dish.entry.kind == :dish
+      and dish.gone_section is none
+      and dish.lines_above <= written.size
   )
   claim are_placed(result, written, old sold_out)
   claim entries_on_sale(result) == written
@@ -79,7 +81,7 @@ fn below_dishes(entries: [Entry], start: Size) -> Size {
 }
 
 spec fn entries_in_sections(sold_out: [SoldOut]) -> [Entry] {
-  sold_out.filter(each => each.section is not none).map(each => each.entry)
+  sold_out.filter(each => each.gone_section is not none).map(each => each.entry)
 }
 
 // Adds each crossed-out heading with its dishes, to entries that have all the other dishes already.
@@ -98,11 +100,12 @@ fn add_sections(edit entries: List<Entry>, sold_out: [SoldOut], written: ProofOn
     // Every dish so far is under the right heading, and `place` is under the latest one.
     invariant has_added(entries, place, written, sold_out, done)
 
-    if each.section is none { continue }
+    if each.gone_section is none { continue }
 
     spec last_place = place
     if each.entry.kind == :heading {
-      loose = sold_out.count(dish => dish.section is none and dish.lines_above < each.lines_above)
+      loose =
+        sold_out.count(dish => dish.gone_section is none and dish.lines_above < each.lines_above)
       place = below_dishes(entries, max(place, each.lines_above + loose + added))
     }
 
@@ -121,7 +124,7 @@ fn add_sections(edit entries: List<Entry>, sold_out: [SoldOut], written: ProofOn
 fn arrange(written: [Entry], sold_out: [SoldOut]) -> List<Entry> {
   proved require written.all(entry => not entry.is_sold_out()) and are_grouped(sold_out)
   proved require every each in sold_out {
-    each.entry.is_sold_out() and (each.section is not none or each.lines_above <= written.size)
+    each.entry.is_sold_out() and (each.gone_section is not none or each.lines_above <= written.size)
   }
 
   claim entries_on_sale(result) == written
@@ -134,16 +137,16 @@ fn arrange(written: [Entry], sold_out: [SoldOut]) -> List<Entry> {
   claim is_permutation(result, written + sold_out.map(each => each.entry))
   claim are_placed(result, written, sold_out) and has_no_bare_heading(result)
 
-  spec loose = sold_out.filter(dish => dish.section is none)
-  var entries = interleave(written, sold_out.filter(dish => dish.section is none))
+  spec loose = sold_out.filter(dish => dish.gone_section is none)
+  var entries = interleave(written, sold_out.filter(dish => dish.gone_section is none))
   proof placed_among_more(entries, written, loose, sold_out)
   add_sections(edit entries, sold_out, proof_only(written))
 
-  spec sections = sold_out.filter(each => each.section is not none)
+  spec sections = sold_out.filter(each => each.gone_section is not none)
   proof permutation_partition(
     sold_out,
-    dish => dish.section is none,
-    each => each.section is not none,
+    dish => dish.gone_section is none,
+    each => each.gone_section is not none,
   )
   proof permutation_map(loose + sections, sold_out, each => each.entry)
   entries

@@ -8,6 +8,7 @@ import ./resemblance { is_alike, is_repriced, is_same_dish }
 import ./entry as entry {
   Entry, Source, are_distinct, current_words, height_of, is_among, is_new, share_no_id,
 }
+import ./sections { Section }
 import ./sequences
 import ./wrapping { Wrap, are_breaks }
 
@@ -195,9 +196,9 @@ spec fn is_left_out(entries: [Entry], lines: [Line], origins: [Size?], from: Int
 // A sold-out dish, or a heading that has gone and stays for such a dish.
 data SoldOut {
   entry: Entry,
-  from: Size,         // its old position
-  lines_above: Size,  // how many of its column's new lines are above where it stood
-  section: Size?,     // the old position of the heading that it is or is under, if that has gone
+  from: Size,              // its old position
+  lines_above: Size,       // how many of its column's new lines are above where it stood
+  gone_section: Section?,  // its old section, if no line has taken over that one's heading
 }
 
 // No entry is there twice, and each heading is followed by its dishes, of which it has at least
@@ -205,13 +206,14 @@ data SoldOut {
 spec fn are_grouped(sold_out: [SoldOut]) -> Bool {
   sold_out.all_distinct(each => each.from) and every at, each in sold_out {
     if each.entry.kind == :heading {
-      each.section == each.from
+      each.gone_section == each.from
         and at + 1 < sold_out.size
         and sold_out[at + 1].entry.kind == :dish
-        and sold_out[at + 1].section == each.section
+        and sold_out[at + 1].gone_section == each.gone_section
     } else {
       each.entry.kind == :dish
-        and (each.section is none or (at > 0 and sold_out[at - 1].section == each.section))
+        and (each.gone_section is none
+          or (at > 0 and sold_out[at - 1].gone_section == each.gone_section))
     }
   }
 }
@@ -246,7 +248,8 @@ fn sold_out_entries(
       and not origins.has(each.from)
       and home_of(entries, lines, origins, each.from) == column
       and is_crossed_out(each.entry, entries[each.from], version)
-      and (each.entry.kind == :heading or each.section == gone_heading(entries, origins, each.from))
+      and (each.entry.kind == :heading
+        or each.gone_section == gone_heading(entries, origins, each.from))
   }
 
   claim every from in 0..entries.size {
@@ -259,30 +262,38 @@ fn sold_out_entries(
 
   split = columns.of_lines(lines)
   (own_lines, own_origins) = (split.column(lines, column), split.column(origins, column))
-  dish_places = places_among(entries, own_lines, own_origins)
+  dish_places = places_of_dishes(entries, own_lines, own_origins)
   section_places = places_of_sections(entries, own_lines, own_origins, column)
   homes = homes_of(entries, lines, origins)
-  var sold_out = List<SoldOut>(), section: Size? = none
+  destinations = destinations_of(entries, origins)
+  old_sections = sections.of_entries(entries)
+  var sold_out = List<SoldOut>()
   for from, entry in entries {
-    invariant section == gone_heading(entries, origins, from)
     invariant are_grouped(sold_out) and sold_out.all(each => each.from < from)
-    invariant if section is some(at) and sold_out.last()?.section != at {
+    invariant if gone_heading(entries, origins, from) is some(at)
+        and sold_out.last()?.gone_section != at {
       sold_out.all(each => each.from < at)
     }
 
-    if entry.kind == :heading {
-      section = if origins.has(from) { none } else { from }
+    if entry.kind != :dish or homes[from] != column or destinations[from] is not none { continue }
+    gone_section: Section? = if old_sections[from] is some(at) and destinations[at] is none {
+      at
+    } else {
+      none
     }
 
-    if entry.kind == :divider { section = none }
-    if entry.kind != :dish or homes[from] != column or origins.has(from) { continue }
-    if section is some(at) and sold_out.last()?.section != at {
+    if gone_section is some(at) and sold_out.last()?.gone_section != at {
       heading = crossed_out(entries[at], version)
-      sold_out.push(SoldOut { entry: heading, from: at, lines_above: section_places[at], section })
+      sold_out.push(SoldOut {
+        entry: heading,
+        from: at,
+        lines_above: section_places[at],
+        gone_section,
+      })
     }
 
     dish = crossed_out(entry, version)
-    sold_out.push(SoldOut { entry: dish, from, lines_above: dish_places[from], section })
+    sold_out.push(SoldOut { entry: dish, from, lines_above: dish_places[from], gone_section })
   }
 
   sold_out

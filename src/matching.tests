@@ -244,9 +244,9 @@ table Title | text: Str {
 }
 
 // Each section has a dish of its own, and may have a Tea that's just like the others'.
-data Section { title: Title, has_tea: Bool, is_sold_out: Bool, new_place: u8? }
+data DrawnSection { title: Title, has_tea: Bool, is_sold_out: Bool, new_place: u8? }
 
-type Sections = List<Section> where 1 <= it.size <= 6
+type Sections = List<DrawnSection> where 1 <= it.size <= 6
 
 test "sections keep their own rows, whichever go or move, and whatever their headings" (
   sections: Sections,

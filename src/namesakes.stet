@@ -3,13 +3,13 @@ part of matching
 
 // What an entry and a line have in common if they're namesakes. A heading that's in only one
 // version counts as none, so that it can stand in for the one that it replaces.
-data Label { heading: Line?, section: Size?, kind: Kind, name: List<Text> }
+data Label { heading: Line?, section: Section?, kind: Kind, name: List<Text> }
 
 fn labels_of(
   lines: [Line],
   headings: [Line?],
   other_version: [Line],
-  section_at: fn(Size) -> Size?,
+  section_at: fn(Size) -> Section?,
 ) -> List<Label> {
   lasting = Set.of(other_version.filter(line => line.kind == :heading))
   List.filled_by(lines.size, at => {
@@ -45,16 +45,17 @@ fn pair_in_turn(entries: [Entry], had: [Label], has: [Label], origins: [Size?]) 
   paired
 }
 
-type Landmark = paired(Size) | unpaired(Label)
+// An entry or a line is known by its match if it has one, and otherwise by its label.
+type Neighbor = paired(Size) | unpaired(Label)
 
 // Lines up the namesakes that are left with the entries around them.
 fn pair_by_neighbors(had: [Label], has: [Label], origins: [Size?]) -> List<Size?> {
   taken = Set.of(origins.filter_map(origin => origin))
-  before: List<Landmark> = List.filled_by(had.size, from => {
+  before: List<Neighbor> = List.filled_by(had.size, from => {
     if taken.has(from) { :paired(from) } else { :unpaired(had[from]) }
   })
 
-  after: List<Landmark> = List.filled_by(has.size, to => {
+  after: List<Neighbor> = List.filled_by(has.size, to => {
     if origins[to] is some(from) { :paired(from) } else { :unpaired(has[to]) }
   })
 

@@ -1,18 +1,20 @@
-// Finds where each old entry stood, among the lines of the new version. Places are found for one
-// column at a time, from that column's lines and origins, and all the old entries.
+// Finds where each old entry stood, among the lines of the new version. An entry's place is the
+// number of those lines that are above it. Places are found for one column at a time, from that
+// column's lines and origins, and all the old entries.
 part of board
 
-// For lining up the old entries with the new lines. A new heading stands in for one that's gone.
-type Landmark = entry(Size) | replaced_heading | new_line
+// The positions of some lines, from `start` up to `end`.
+data Span { start: Size, end: Size }
 
-// The positions of the lines from `start` up to the next heading, as a start and an end.
-fn section_from(lines: [Line], start: Size) -> (Size, Size) {
-  claim result.0 == start and start <= result.1 <= lines.size
-  claim every at in start..result.1 { lines[at].kind != :heading }
-  claim result.1 == lines.size or lines[result.1].kind == :heading
+fn Span.has(self, at: Size) -> Bool { @start <= at < @end }
 
-  size = lines[start..].find_where(line => line.kind == :heading) else return (start, lines.size)
-  (start, start + size)
+fn until_next_heading(lines: [Line], start: Size) -> Span {
+  claim result.start == start and start <= result.end <= lines.size
+  claim every at in start..result.end { lines[at].kind != :heading }
+  claim result.end == lines.size or lines[result.end].kind == :heading
+
+  size = lines[start..].find_where(line => line.kind == :heading) else (lines.size - start)
+  Span { start, end: start + size }
 }
 
 // For each entry, the position of its line, if it has one.
@@ -66,73 +68,96 @@ fn homes_of(entries: [Entry], lines: [Line], origins: [Size?]) -> List<Column> {
   destinations = destinations_of(entries, origins)
   before = columns.of_entries(entries)
   after = columns.of_lines(lines)
-  var homes = List<Column>(), heading_line: Size? = none
-  for from, entry in entries {
-    invariant heading_line
-      == if last_heading(entries[..from]) is some(at) { destinations[at] } else { none }
-
-    if entry.kind == :heading { heading_line = destinations[from] }
-    if entry.kind == :divider { heading_line = none }
-    homes.push(if heading_line is some(to) { after.column_at(to) } else { before.column_at(from) })
+  var homes = List<Column>()
+  for from, section in sections.of_entries(entries) {
+    homes.push(
+      if section is some(heading) and destinations[heading] is some(to) {
+        after.column_at(to)
+      } else {
+        before.column_at(from)
+      }
+    )
   }
 
   homes
 }
 
+// Whether the new lines have nothing that corresponds to an old section. For what had no heading,
+// that's so if there's nothing above the first heading.
+fn has_gone(section: Section?, destinations: [Size?], lines: [Line]) -> Bool {
+  heading = section else return lines.first()?.kind == :heading
+  destinations[heading] is none
+}
+
+// For lining up the old entries with the new lines. A new heading stands in for one that goes now.
+type Landmark = entry(Size) | changed_heading | new_line
+
 // The entries that keep their order, with their lines. Each old column is lined up by itself, so
 // that entries that come from the other don't make the ones that stay seem to have moved.
-fn lined_up(before: [Landmark], split: Split, after: [Landmark]) -> Map<Size, Size> {
+fn lined_up(
+  entries: [Entry],
+  lines: [Line],
+  origins: [Size?],
+  destinations: [Size?],
+) -> Map<Size, Size> {
+  before: List<Landmark> = List.filled_by(entries.size, from => {
+    goes_now = destinations[from] is none and not entries[from].is_sold_out()
+    if entries[from].kind == :heading and goes_now { :changed_heading } else { :entry(from) }
+  })
+
+  after: List<Landmark> = List.filled_by(lines.size, to => {
+    if origins[to] is some(from) { return :entry(from) }
+    if lines[to].kind == :heading { :changed_heading } else { :new_line }
+  })
+
   var in_order = Map<Size, Size>()
   for column in Column.all {
-    (start, end) = split.span(column, before.size)
+    (start, end) = columns.of_entries(entries).span(column, entries.size)
     for (at, to) in sequences.in_common(before[start..end], after) { in_order[start + at] = to }
   }
 
   in_order
 }
 
-// For each entry, how many of the new lines would be above it if it stayed among its neighbors. A
-// sold-out dish never follows them out of its section, unless it has no heading.
-fn places_among(entries: [Entry], lines: [Line], origins: [Size?]) -> List<Size> {
+// The lines among which a sold-out dish of this section may stand. It never follows its neighbors
+// out of a section that's still there.
+fn reach_of(section: Section?, destinations: [Size?], lines: [Line]) -> Span {
+  if has_gone(section, destinations, lines) { return Span { start: 0, end: lines.size } }
+  start = if section is some(heading) and destinations[heading] is some(to) { to + 1 } else { 0 }
+  until_next_heading(lines, start)
+}
+
+// For each entry, its place if it stayed among its neighbors, as a sold-out dish does.
+fn places_of_dishes(entries: [Entry], lines: [Line], origins: [Size?]) -> List<Size> {
   proved require are_origins(origins, entries, lines)
   claim result.size == entries.size
   claim every from, place in result { is_in_section(entries, lines, origins, from, place) }
 
   destinations = destinations_of(entries, origins)
-  after: List<Landmark> = List.filled_by(lines.size, to => {
-    if origins[to] is some(from) { return :entry(from) }
-    if lines[to].kind == :heading { :replaced_heading } else { :new_line }
-  })
-
-  before: List<Landmark> = List.filled_by(entries.size, from => {
-    is_replaced = entries[from].kind == :heading and destinations[from] is none
-    if is_replaced and not entries[from].is_sold_out() { :replaced_heading } else { :entry(from) }
-  })
-
-  in_order = lined_up(before, columns.of_entries(entries), after)
-
-  anywhere = (0, lines.size)
-  top = if lines.first()?.kind == :heading { anywhere } else { section_from(lines, 0) }
-  var places = List<Size>(), place: Size = 0, section = top
+  in_order = lined_up(entries, lines, origins, destinations)
+  old_sections = sections.of_entries(entries)
+  var places = List<Size>(), place: Size = 0, reach = reach_of(none, destinations, lines)
   for from, entry in entries {
-    invariant places.size == from and place <= lines.size and section.1 <= lines.size
+    invariant places.size == from and place <= lines.size and reach.end <= lines.size
     invariant if last_heading(entries[..from]) is some(heading)
         and destinations[heading] is some(to) {
-      section.0 == to + 1
-        and section.0 <= place <= section.1
-        and (every at in section.0..section.1 { lines[at].kind != :heading })
-        and (section.1 == lines.size or lines[section.1].kind == :heading)
+      reach.start == to + 1
+        and reach.start <= place <= reach.end
+        and (every at in reach.start..reach.end { lines[at].kind != :heading })
+        and (reach.end == lines.size or lines[reach.end].kind == :heading)
     }
 
     places.push(place)
-    if entry.kind == :divider { (place, section) = (0, top) }
-    if entry.kind == :heading {
-      section = if destinations[from] is some(to) { section_from(lines, to + 1) } else { anywhere }
+    if entry.kind == :divider { place = 0 }  // The old right column starts at the top again.
+    if entry.kind is :heading | :divider {
+      reach = reach_of(old_sections[from], destinations, lines)
     }
 
     if destinations[from] is some(to) and (entry.kind == :heading or to == place) {
+      // Dishes follow their heading anywhere, and stay below a neighbor that's still in its place.
       place = to + 1
-    } else if in_order.get(from) is some(to) and section.0 <= to < section.1 {
+    } else if in_order.get(from) is some(to) and reach.has(to) {
+      // They only follow any other neighbor if it has kept its order, and is within their reach.
       place = to + 1
     }
   }
@@ -150,9 +175,8 @@ fn headings_in_order(lines: [Line], origins: [Size?]) -> List<(Size, Size)> {
   sequences.in_common(kept.sorted(), kept).map(pair => kept[pair.1])
 }
 
-// For each entry, how many of the new lines would be above a section that stayed there. It only
-// goes below a new heading to stay below a line whose own heading has gone. Lines that come from
-// the other column count as new.
+// For each entry, the place of a crossed-out section that starts there. That's below the lines that
+// were above it and haven't moved away. Lines that come from the other column count as new.
 fn places_of_sections(
   entries: [Entry],
   lines: [Line],
@@ -165,18 +189,29 @@ fn places_of_sections(
   })
 
   destinations = destinations_of(entries, staying)
-  in_order = headings_in_order(lines, staying)
-  var places = List<Size>(), place: Size = 0, passed: Size = 0
-  var is_replaced = lines.first()?.kind == :heading
-  for from, entry in entries {
+  steady_headings = headings_in_order(lines, staying)
+  var places = List<Size>(), place: Size = 0, headings_ahead = steady_headings[..]
+  for from, section in sections.of_entries(entries) {
     places.push(place)
-    if entry.kind == :divider { is_replaced = lines.first()?.kind == :heading }
-    if entry.kind == :heading { is_replaced = destinations[from] is none }
     to = destinations[from] else continue
-    next = in_order.get(passed) else (entries.size, lines.size)
-    end = if is_replaced { next.1 } else { section_from(lines, place).1 }
-    if next.0 == from { passed += 1 }
-    if next.0 == from or place <= to < end { place = to + 1 }
+
+    // A crossed-out section stays between the headings that keep their order.
+    (next_from, next_to) = headings_ahead.first() else (entries.size, lines.size)
+    if from == next_from {
+      headings_ahead = headings_ahead[1..]
+      place = to + 1
+      continue
+    }
+
+    // A line that's now beyond a heading has moved away, unless its own section has gone. Then that
+    // heading has only taken the old one's place.
+    end = if has_gone(section, destinations, lines) {
+      next_to
+    } else {
+      until_next_heading(lines, place).end
+    }
+
+    if place <= to < end { place = to + 1 }
   }
 
   places

@@ -1,6 +1,36 @@
-// Says which heading a dish is under, and follows a heading that's reworded in the next version.
-import ./menu { Line }
+// Says which section each line is in, and follows a heading that's reworded in the next version.
+import ./menu { Kind, Line }
 import ./entry { Entry, name_keys }
+
+// A section is a heading and the lines below it, up to the next heading or the end of the column.
+// It's always known by the position of its heading.
+pub type Section = Size
+
+// The section that each item is in, if it's in one.
+fn sections_of<T>(items: [T], kind_of: fn(T) -> Kind) -> List<Section?> {
+  claim result.size == items.size
+  claim every at, section in result {
+    last = items[..at + 1].find_last_where(item => kind_of(item) is :heading | :divider)
+    if last is some(start) and kind_of(items[start]) == :heading {
+      section == start
+    } else {
+      section is none
+    }
+  }
+
+  var sections = List<Section?>(), latest: Section? = none
+  for at, item in items {
+    if kind_of(item) == :heading { latest = at }
+    if kind_of(item) == :divider { latest = none }
+    sections.push(latest)
+  }
+
+  sections
+}
+
+pub fn of_lines(lines: [Line]) -> List<Section?> { sections_of(lines, line => line.kind) }
+
+pub fn of_entries(entries: [Entry]) -> List<Section?> { sections_of(entries, entry => entry.kind) }
 
 spec fn last_heading(lines: [Line]) -> Line? {
   last = try lines.last_where(line => line.kind is :heading | :divider)
@@ -18,28 +48,14 @@ pub fn headings_of(lines: [Line]) -> List<Line?> {
   claim result.size == lines.size
   claim every at, heading in result { heading == heading_above(lines, at) }
 
-  var headings = List<Line?>(), latest: Line? = none
-  for at, line in lines {
-    invariant latest == last_heading(lines[..at])
-
-    headings.push(if line.kind == :dish { latest } else { none })
-    if line.kind == :heading { latest = line }
-    if line.kind == :divider { latest = none }
+  var headings = List<Line?>()
+  for at, section in of_lines(lines) {
+    headings.push(
+      if lines[at].kind == :dish and section is some(start) { lines[start] } else { none }
+    )
   }
 
   headings
-}
-
-// For each heading and each dish that's under one, the position of that heading.
-fn section_starts(lines: [Line]) -> List<Size?> {
-  var starts = List<Size?>(), latest: Size? = none
-  for at, line in lines {
-    if line.kind == :heading { latest = at }
-    if line.kind == :divider { latest = none }
-    starts.push(if line.kind == :blank { none } else { latest })
-  }
-
-  starts
 }
 
 // For each line, the names of the dishes that it's the heading of.
@@ -47,8 +63,8 @@ pub type DishNames = List<Set<List<Text>>>
 
 pub fn dish_names(lines: [Line]) -> DishNames {
   var names = List.filled(lines.size, Set<List<Text>>())
-  for at, start in section_starts(lines) {
-    if lines[at].kind == :dish and start is some(heading) {
+  for at, section in of_lines(lines) {
+    if lines[at].kind == :dish and section is some(heading) {
       _ = names[heading].add(name_keys(lines[at]))
     }
   }
@@ -56,16 +72,24 @@ pub fn dish_names(lines: [Line]) -> DishNames {
   names
 }
 
-// Which old section is which new one. Each entry and line of a section that's known to be in both
-// versions has the old position of its heading.
-pub data Pairing { of_entries: List<Size?>, of_lines: List<Size?> }
+// Which old section is which new one. Each entry and line of a section that's in both versions has
+// the old one. A blank line has none, since it's the same wherever it is.
+pub data Pairing { of_entries: List<Section?>, of_lines: List<Section?> }
+
+fn of_nonblank_lines(lines: [Line]) -> List<Section?> {
+  sections = of_lines(lines)
+  List.filled_by(lines.size, at => if lines[at].kind == :blank { none } else { sections[at] })
+}
 
 // `said` is what the entries say, and `origins` has the entry of each heading, if it has one.
 pub fn Pairing.new(said: [Line], lines: [Line], origins: [Size?]) -> Pairing {
-  of_lines: List<Size?> = section_starts(lines).map(start => origins[try start])
-  kept = Set.of(of_lines)
-  starts = section_starts(said)
-  Pairing { of_entries: starts.map(start => if kept.has(start) { start } else { none }), of_lines }
+  paired: List<Section?> = of_nonblank_lines(lines).map(section => origins[try section])
+  kept = Set.of(paired)
+  Pairing {
+    of_entries: of_nonblank_lines(said)
+      .map(section => if kept.has(section) { section } else { none }),
+    of_lines: paired,
+  }
 }
 
 // The one that shares more words with `heading` than any other does.

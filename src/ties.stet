@@ -23,11 +23,11 @@ type Evidence =
   | dishes(had: DishNames, has: DishNames, by_places: Origins)
   | sections(Pairing)
 
-fn Evidence.section_of_entry(self, from: Size) -> Size? {
+fn Evidence.section_of_entry(self, from: Size) -> Section? {
   if self is :sections(pairing) { pairing.of_entries[from] } else { none }
 }
 
-fn Evidence.section_of_line(self, to: Size) -> Size? {
+fn Evidence.section_of_line(self, to: Size) -> Section? {
   if self is :sections(pairing) { pairing.of_lines[to] } else { none }
 }
 

@@ -66,7 +66,7 @@ spec fn was_in_the_way(wiped: SoldOut, kept: [SoldOut], all: [SoldOut], free_row
     and kept.all(each => each.from != wiped.from)
     and (left_over < 0
       or all.any(
-        heading => wiped.section == heading.from and left_over < heading.entry.breaks.size + 1
+        heading => wiped.gone_section == heading.from and left_over < heading.entry.breaks.size + 1
       ))
 }
 
@@ -80,12 +80,12 @@ fn wipe_dish(edit sold_out: List<SoldOut>, at: Size) {
 
   spec without_dish = rows_taken(before) - (before[at].entry.breaks.size + 1)
   claim rows_taken(sold_out) == without_dish or any heading in before {
-    before[at].section == heading.from
+    before[at].gone_section == heading.from
       and rows_taken(sold_out) == without_dish - (heading.entry.breaks.size + 1)
   }
 
-  section = sold_out.remove(at).section else return
-  if sold_out[at - 1].entry.kind == :heading and sold_out.get(at)?.section != section {
+  section = sold_out.remove(at).gone_section else return
+  if sold_out[at - 1].entry.kind == :heading and sold_out.get(at)?.gone_section != section {
     _ = sold_out.remove(at - 1)
   }
 }

@@ -113,7 +113,7 @@ spec fn has_added(
             and entries[at + 1].is_sold_out())
       }
     })
-    and if last?.section is some(from) {
+    and if last?.gone_section is some(from) {
       place <= entries.size
         and sold_out.any(
           above => above.from == from and heading_over(entries, place) == above.entry
@@ -130,7 +130,7 @@ proof fn insertion_keeps_added(
   done: Size,
 ) {
   require done < sold_out.size, are_grouped(sold_out), place <= entries.size
-  require sold_out[done].section is not none, sold_out[done].entry.is_sold_out()
+  require sold_out[done].gone_section is not none, sold_out[done].entry.is_sold_out()
   require has_added(entries, last_place, written, sold_out, done)
   require if sold_out[done].entry.kind == :heading {
     is_below_dishes(entries, place)
@@ -175,7 +175,7 @@ proof fn placed_is_under_own_heading(
       and is_crossed_out(each.entry, entries[each.from], version)
       and home_of(entries, lines, origins, each.from) == column
       and (each.entry.kind == :heading
-        or (each.section == gone_heading(entries, origins, each.from)
+        or (each.gone_section == gone_heading(entries, origins, each.from)
           and is_in_section(
             entries,
             lines[start..end],
@@ -232,7 +232,8 @@ proof fn wiped_only_for_room(
       and not origins.has(each.from)
       and home_of(entries, lines, origins, each.from) == column
       and is_crossed_out(each.entry, entries[each.from], version)
-      and (each.entry.kind == :heading or each.section == gone_heading(entries, origins, each.from))
+      and (each.entry.kind == :heading
+        or each.gone_section == gone_heading(entries, origins, each.from))
   }
 
   require every from in 0..entries.size {
