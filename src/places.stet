@@ -36,13 +36,6 @@ fn destinations_of(entries: [Entry], origins: [Size?]) -> List<Size?> {
   destinations
 }
 
-// Each line is matched with an entry of its own kind, if any.
-spec fn are_origins(origins: [Size?], entries: [Entry], lines: [Line]) -> Bool {
-  origins.size == lines.size and uses_entries_once(origins) and every to, origin in origins {
-    if origin is some(from) { from < entries.size and entries[from].kind == lines[to].kind }
-  }
-}
-
 // If the heading above the entry at `from` is still there, an entry with `place` lines above it is
 // under that heading.
 spec fn is_in_section(

@@ -1,6 +1,11 @@
 // Why each dish ends up under the right heading, and no word is on the board twice.
 part of board
 
+proof fn reordering_keeps_distinct(entries: [Entry], reordered: [Entry]) {
+  require has_distinct_words(entries), is_permutation(reordered, entries)
+  claim has_distinct_words(reordered)
+}
+
 proof fn crossing_keeps_distinct(entries: [Entry], sold_out: [SoldOut], version: Int) {
   require has_distinct_words(entries), sold_out.all_distinct(each => each.from)
   require every each in sold_out {
