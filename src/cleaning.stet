@@ -17,38 +17,33 @@ spec fn is_named(entry: Entry, line: Line) -> Bool {
   entry.kind == line.kind and entry.line().name == line.name
 }
 
-fn renewed_entries(
-  entries: [Entry],
-  lines: [Line],
-  origins: Origins,
-  version: Int,
-  wrap: Wrap?,
-) -> List<Entry> {
-  proved require are_origins(origins, entries, lines)
-  proved require has_distinct_words(entries) and is_written_before(entries, version)
-  claim show_only(result, lines) and are_wrapped(result, wrap)
+fn Revision.renewed_entries(self) -> List<Entry> {
+  proved require are_origins(@origins, @entries, @lines)
+  proved require has_distinct_words(@entries) and is_written_before(@entries, @version)
+  claim show_only(result, @lines) and are_wrapped(result, @space.wrap)
   claim every to, entry in result {
-    if origins[to] is some(from) and is_named(entries[from], lines[to]) {
-      entry.name == current_words(entries[from].name)
-        and (entries[from].line() != lines[to] or entry.price == current_words(entries[from].price))
+    if @origins[to] is some(from) and is_named(@entries[from], @lines[to]) {
+      entry.name == current_words(@entries[from].name)
+        and (@entries[from].line() != @lines[to]
+          or entry.price == current_words(@entries[from].price))
     }
   }
 
   claim every to, entry in result {
     are_distinct(entry.words()) and every word in entry.words() {
-      is_new(word, Source { version, line: to })
-        or (origins[to] is some(from)
-          and is_named(entries[from], lines[to])
-          and entries[from].words().has(word))
+      is_new(word, Source { version: @version, line: to })
+        or (@origins[to] is some(from)
+          and is_named(@entries[from], @lines[to])
+          and @entries[from].words().has(word))
     }
   }
 
   var written = List<Entry>()
-  for to, line in lines {
-    source = Source { version, line: to }
-    written.push(match origins[to] {
-      some(from) => entries[from].renewed(line, source, wrap)
-      none => Entry.fresh(line, source, wrap)
+  for to, line in @lines {
+    source = Source { version: @version, line: to }
+    written.push(match @origins[to] {
+      some(from) => @entries[from].renewed(line, source, @space.wrap)
+      none => Entry.fresh(line, source, @space.wrap)
     })
   }
 
@@ -100,7 +95,8 @@ pub fn Board.cleaned_to(self, lines: [Line], version: Int, space: Space) -> Boar
   prove has_distinct_words(on_sale) and is_written_before(on_sale, version)
   origins = matching.match_lines(on_sale, lines)
   prove are_origins(origins, on_sale, lines)
-  entries = renewed_entries(on_sale, lines, origins, version, space.wrap)
+  revision = Revision { entries: on_sale, lines, origins, version, space }
+  entries = revision.renewed_entries()
   prove has_distinct_words(entries)
   cleaned = Board { entries }
   tallest = max(cleaned.height(:left), cleaned.height(:right))

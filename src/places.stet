@@ -53,16 +53,16 @@ spec fn is_in_section(
 }
 
 // For each entry, the column that it's in if it stays as sold out.
-fn homes_of(entries: [Entry], lines: [Line], origins: [Size?]) -> List<Column> {
-  proved require uses_entries_once(origins)
-  claim result.size == entries.size
-  claim every from, home in result { home == home_of(entries, lines, origins, from) }
+fn Revision.homes(self) -> List<Column> {
+  proved require uses_entries_once(@origins)
+  claim result.size == @entries.size
+  claim every from, home in result { home == @home_of(from) }
 
-  destinations = destinations_of(entries, origins)
-  before = columns.of_entries(entries)
-  after = columns.of_lines(lines)
+  destinations = destinations_of(@entries, @origins)
+  before = columns.of_entries(@entries)
+  after = columns.of_lines(@lines)
   var homes = List<Column>()
-  for from, section in sections.of_entries(entries) {
+  for from, section in sections.of_entries(@entries) {
     homes.push(
       if section is some(heading) and destinations[heading] is some(to) {
         after.column_at(to)

@@ -32,54 +32,44 @@ fn crossed_out(entry: Entry, version: Int) -> Entry {
 
 // The column's dishes that none of the lines is, including those that sold out earlier, in their
 // old order. A heading that has gone comes before its first.
-fn sold_out_entries(
-  entries: [Entry],
-  lines: [Line],
-  origins: Origins,
-  version: Int,
-  column: Column,
-) -> List<SoldOut> {
-  proved require are_origins(origins, entries, lines)
+fn Revision.sold_out_entries(self, column: Column) -> List<SoldOut> {
+  proved require are_origins(@origins, @entries, @lines)
   claim every each in result {
     each.entry.kind == :heading
       or is_in_section(
-        entries,
-        columns.of_lines(lines).column(lines, column),
-        columns.of_lines(lines).column(origins, column),
+        @entries,
+        columns.of_lines(@lines).column(@lines, column),
+        columns.of_lines(@lines).column(@origins, column),
         each.from,
         each.lines_above,
       )
   }
 
   claim every each in result {
-    each.from < entries.size
-      and not origins.has(each.from)
-      and home_of(entries, lines, origins, each.from) == column
-      and is_crossed_out(each.entry, entries[each.from], version)
-      and (each.entry.kind == :heading
-        or each.gone_section == gone_heading(entries, origins, each.from))
+    each.from < @entries.size
+      and not @origins.has(each.from)
+      and @home_of(each.from) == column
+      and is_crossed_out(each.entry, @entries[each.from], @version)
+      and (each.entry.kind == :heading or each.gone_section == @gone_heading(each.from))
   }
 
-  claim every from in 0..entries.size {
-    if is_dropped(entries, origins, from) and home_of(entries, lines, origins, from) == column {
-      result.any(dish => dish.from == from)
-    }
+  claim every from in 0..@entries.size {
+    if @is_dropped(from) and @home_of(from) == column { result.any(dish => dish.from == from) }
   }
 
   claim are_grouped(result)
 
-  split = columns.of_lines(lines)
-  (own_lines, own_origins) = (split.column(lines, column), split.column(origins, column))
-  dish_places = places_of_dishes(entries, own_lines, own_origins)
-  section_places = places_of_sections(entries, own_lines, own_origins, column)
-  homes = homes_of(entries, lines, origins)
-  destinations = destinations_of(entries, origins)
-  old_sections = sections.of_entries(entries)
+  split = columns.of_lines(@lines)
+  (own_lines, own_origins) = (split.column(@lines, column), split.column(@origins, column))
+  dish_places = places_of_dishes(@entries, own_lines, own_origins)
+  section_places = places_of_sections(@entries, own_lines, own_origins, column)
+  homes = @homes()
+  destinations = destinations_of(@entries, @origins)
+  old_sections = sections.of_entries(@entries)
   var sold_out = List<SoldOut>()
-  for from, entry in entries {
+  for from, entry in @entries {
     invariant are_grouped(sold_out) and sold_out.all(each => each.from < from)
-    invariant if gone_heading(entries, origins, from) is some(at)
-        and sold_out.last()?.gone_section != at {
+    invariant if @gone_heading(from) is some(at) and sold_out.last()?.gone_section != at {
       sold_out.all(each => each.from < at)
     }
 
@@ -91,7 +81,7 @@ fn sold_out_entries(
     }
 
     if gone_section is some(at) and sold_out.last()?.gone_section != at {
-      heading = crossed_out(entries[at], version)
+      heading = crossed_out(@entries[at], @version)
       sold_out.push(SoldOut {
         entry: heading,
         from: at,
@@ -100,7 +90,7 @@ fn sold_out_entries(
       })
     }
 
-    dish = crossed_out(entry, version)
+    dish = crossed_out(entry, @version)
     sold_out.push(SoldOut { entry: dish, from, lines_above: dish_places[from], gone_section })
   }
 

@@ -2,49 +2,41 @@
 part of board
 
 // Whether each sold-out dish in a column sold out after the one at `from`, or with it and above it.
-spec fn is_outlasted(shown: [Entry], entries: [Entry], from: Int, version: Int) -> Bool {
-  0 <= from < entries.size and every entry in shown {
+spec fn Revision.is_outlasted(self, shown: [Entry], from: Int) -> Bool {
+  0 <= from < @entries.size and every entry in shown {
     if entry.is_sold_out() and entry.kind == :dish {
-      any at, other in entries {
-        is_crossed_out(entry, other, version)
-          and (sold_out_since(entries[from], version), -from)
-            < (sold_out_since(other, version), -at)
+      any at, other in @entries {
+        is_crossed_out(entry, other, @version)
+          and (sold_out_since(@entries[from], @version), -from)
+            < (sold_out_since(other, @version), -at)
       }
     }
   }
 }
 
 // The rows that the dish at `from` needs to stay, with its heading's if that has gone.
-spec fn rows_needed(entries: [Entry], origins: [Size?], from: Int) -> Int {
-  dish = entries.get(from) else return 0
-  heading = gone_heading(entries, origins, from) else return dish.breaks.size + 1
-  dish.breaks.size + 1 + entries[heading].breaks.size + 1
+spec fn Revision.rows_needed(self, from: Int) -> Int {
+  dish = @entries.get(from) else return 0
+  heading = @gone_heading(from) else return dish.breaks.size + 1
+  dish.breaks.size + 1 + @entries[heading].breaks.size + 1
 }
 
 // Each of the column's sold-out dishes is shown, unless the column is full, and it was ahead of all
 // that are in the order of wiping. The column is full if one that was wiped wouldn't fit in the
 // free rows, with a row for its heading if that has gone.
-spec fn wipes_only_for_room(
-  shown: [Entry],
-  column: Column,
-  entries: [Entry],
-  lines: [Line],
-  origins: [Size?],
-  version: Int,
-  space: Space,
-) -> Bool {
+spec fn Revision.wipes_only_for_room(self, shown: [Entry], column: Column) -> Bool {
   opaque
-  is_full = any from in 0..entries.size {
-    is_dropped(entries, origins, from)
-      and home_of(entries, lines, origins, from) == column
-      and is_outlasted(shown, entries, from, version)
-      and height_of(shown) + rows_needed(entries, origins, from) > space.rows
+  is_full = any from in 0..@entries.size {
+    @is_dropped(from)
+      and @home_of(from) == column
+      and @is_outlasted(shown, from)
+      and height_of(shown) + @rows_needed(from) > @space.rows
   }
 
-  every from, dish in entries {
-    if is_dropped(entries, origins, from) and home_of(entries, lines, origins, from) == column {
-      shown.any(entry => is_crossed_out(entry, dish, version))
-        or (is_full and is_outlasted(shown, entries, from, version))
+  every from, dish in @entries {
+    if @is_dropped(from) and @home_of(from) == column {
+      shown.any(entry => is_crossed_out(entry, dish, @version))
+        or (is_full and @is_outlasted(shown, from))
     }
   }
 }

@@ -156,54 +156,51 @@ proof fn insertion_keeps_added(
 }
 
 // `written` is the column's entries on sale, which say the lines from `start` on.
-proof fn placed_is_under_own_heading(
+proof fn Revision.placed_is_under_own_heading(
+  self,
   changed: [Entry],
   written: [Entry],
   sold_out: [SoldOut],
   column: Column,
-  entries: [Entry],
-  lines: [Line],
-  origins: [Size?],
-  version: Int,
   start: Size,
 ) {
   spec end = start + written.size
 
-  require are_placed(changed, written, sold_out), are_origins(origins, entries, lines)
-  require end <= lines.size, every to, entry in written { says(entry, lines[start + to]) }
-  require every to, line in lines {
-    if line.kind == :heading and column_of_line(lines, to) == column { start <= to < end }
+  require are_placed(changed, written, sold_out), are_origins(@origins, @entries, @lines)
+  require end <= @lines.size, every to, entry in written { says(entry, @lines[start + to]) }
+  require every to, line in @lines {
+    if line.kind == :heading and column_of_line(@lines, to) == column { start <= to < end }
   }
 
   require every each in sold_out {
-    each.from < entries.size
-      and is_crossed_out(each.entry, entries[each.from], version)
-      and home_of(entries, lines, origins, each.from) == column
+    each.from < @entries.size
+      and is_crossed_out(each.entry, @entries[each.from], @version)
+      and @home_of(each.from) == column
       and (each.entry.kind == :heading
-        or (each.gone_section == gone_heading(entries, origins, each.from)
+        or (each.gone_section == @gone_heading(each.from)
           and is_in_section(
-            entries,
-            lines[start..end],
-            origins[start..end],
+            @entries,
+            @lines[start..end],
+            @origins[start..end],
             each.from,
             each.lines_above,
           )))
   }
 
-  claim are_under_own_headings(changed, column, entries, lines, origins, version)
+  claim @are_under_own_headings(changed, column)
 
   prove every each in sold_out {
-    every to, origin in origins {
+    every to, origin in @origins {
       if each.entry.kind == :dish
           and origin is some(had)
-          and last_heading(entries[..each.from]) == had {
+          and last_heading(@entries[..each.from]) == had {
         start <= to < end and heading_over(written, each.lines_above) == written[to - start]
       }
     }
   } by {
     if each.entry.kind == :dish
         and origin is some(had)
-        and last_heading(entries[..each.from]) == had {
+        and last_heading(@entries[..each.from]) == had {
       nearest_heading(written, to - start, each.lines_above)
     }
   }
@@ -214,37 +211,30 @@ proof fn heights_add_up(arranged: [Entry], written: [Entry], sold_out: [SoldOut]
   claim height_of(arranged) == height_of(written) + rows_taken(sold_out)
 }
 
-proof fn wiped_only_for_room(
+proof fn Revision.wiped_only_for_room(
+  self,
   shown: [Entry],
   kept: [SoldOut],
   all: [SoldOut],
   free_rows: Size,
   column: Column,
-  entries: [Entry],
-  lines: [Line],
-  origins: [Size?],
-  version: Int,
-  space: Space,
 ) {
-  require height_of(shown) == space.rows - free_rows + rows_taken(kept)
+  require height_of(shown) == @space.rows - free_rows + rows_taken(kept)
   require every each in kept { all.has(each) and shown.has(each.entry) }
   require every entry in shown {
     not entry.is_sold_out() or kept.any(each => each.entry == entry)
   }
 
   require every each in all {
-    each.from < entries.size
-      and not origins.has(each.from)
-      and home_of(entries, lines, origins, each.from) == column
-      and is_crossed_out(each.entry, entries[each.from], version)
-      and (each.entry.kind == :heading
-        or each.gone_section == gone_heading(entries, origins, each.from))
+    each.from < @entries.size
+      and not @origins.has(each.from)
+      and @home_of(each.from) == column
+      and is_crossed_out(each.entry, @entries[each.from], @version)
+      and (each.entry.kind == :heading or each.gone_section == @gone_heading(each.from))
   }
 
-  require every from in 0..entries.size {
-    if is_dropped(entries, origins, from) and home_of(entries, lines, origins, from) == column {
-      all.any(dish => dish.from == from)
-    }
+  require every from in 0..@entries.size {
+    if @is_dropped(from) and @home_of(from) == column { all.any(dish => dish.from == from) }
   }
 
   require kept == all or any last in all { was_in_the_way(last, kept, all, free_rows) }
@@ -254,53 +244,47 @@ proof fn wiped_only_for_room(
     }
   }
 
-  claim wipes_only_for_room(shown, column, entries, lines, origins, version, space)
+  claim @wipes_only_for_room(shown, column)
 
   // Each dish that stays is later in the order of wiping than any that went.
   prove every wiped in all {
     if wiped.entry.kind == :dish and kept.all(each => each.from != wiped.from) {
       every each in kept {
         each.entry.kind != :dish
-          or (sold_out_since(entries[wiped.from], version), -wiped.from)
-            < (sold_out_since(entries[each.from], version), -each.from)
+          or (sold_out_since(@entries[wiped.from], @version), -wiped.from)
+            < (sold_out_since(@entries[each.from], @version), -each.from)
       }
     }
   }
 
   prove every wiped in all {
     if wiped.entry.kind == :dish and kept.all(each => each.from != wiped.from) {
-      is_outlasted(shown, entries, wiped.from, version)
+      @is_outlasted(shown, wiped.from)
     }
   }
 
   prove every last in all {
     if was_in_the_way(last, kept, all, free_rows) {
-      is_dropped(entries, origins, last.from)
-        and is_outlasted(shown, entries, last.from, version)
-        and height_of(shown) + rows_needed(entries, origins, last.from) > space.rows
+      @is_dropped(last.from)
+        and @is_outlasted(shown, last.from)
+        and height_of(shown) + @rows_needed(last.from) > @space.rows
     }
   }
 }
 
-proof fn columns_share_no_word(
+proof fn Revision.columns_share_no_word(
+  self,
   left: [Entry],
   right: [Entry],
   divider: Size,
   written: [Entry],
-  entries: [Entry],
-  lines: [Line],
-  origins: [Size?],
-  version: Int,
 ) {
-  require are_written_for(written, entries, lines, origins), divider < written.size
+  require @is_written_as(written), divider < written.size
   require has_distinct_words(left), has_distinct_words(right)
-  require every entry in left {
-    written[..divider].has(entry) or is_left_over(entry, :left, entries, lines, origins, version)
-  }
+  require every entry in left { written[..divider].has(entry) or @is_left_over(entry, :left) }
 
   require every entry in right {
-    written[divider + 1..].has(entry)
-      or is_left_over(entry, :right, entries, lines, origins, version)
+    written[divider + 1..].has(entry) or @is_left_over(entry, :right)
   }
 
   claim has_distinct_words(left + [written[divider]] + right)

@@ -56,25 +56,20 @@ spec fn are_origins(origins: [Size?], entries: [Entry], lines: [Line]) -> Bool {
 }
 
 // Whether `written` says the lines, with no word of an entry that none of them has taken over.
-spec fn are_written_for(
-  written: [Entry],
-  entries: [Entry],
-  lines: [Line],
-  origins: [Size?],
-) -> Bool {
-  are_origins(origins, entries, lines)
-    and has_distinct_words(entries)
+spec fn Revision.is_written_as(self, written: [Entry]) -> Bool {
+  are_origins(@origins, @entries, @lines)
+    and has_distinct_words(@entries)
     and has_distinct_words(written)
-    and written.size == lines.size
-    and (every to, entry in written { says(entry, lines[to]) })
-    and every from, entry in entries {
-      origins.has(from) or written.all(other => share_no_word(other, entry))
+    and written.size == @lines.size
+    and (every to, entry in written { says(entry, @lines[to]) })
+    and every from, entry in @entries {
+      @origins.has(from) or written.all(other => share_no_word(other, entry))
     }
 }
 
 // Whether the entry at `from` is a dish that no line is matched with.
-spec fn is_dropped(entries: [Entry], origins: [Size?], from: Int) -> Bool {
-  0 <= from < entries.size and entries[from].kind == :dish and not origins.has(from)
+spec fn Revision.is_dropped(self, from: Int) -> Bool {
+  0 <= from < @entries.size and @entries[from].kind == :dish and not @origins.has(from)
 }
 
 spec fn is_listed_once(lines: [Line], line: Line) -> Bool {
@@ -84,12 +79,12 @@ spec fn is_listed_once(lines: [Line], line: Line) -> Bool {
 }
 
 // No line could be the dish at `from`: any that's like it is plainly another dish, left unchanged.
-spec fn is_left_out(entries: [Entry], lines: [Line], origins: [Size?], from: Int) -> Bool {
-  every to, line in lines {
-    if is_alike(entries, lines, from, to) {
-      not says(entries[from], line)
-        and (any at in 0..entries.size { is_same_dish(entries, lines, origins, at, to) })
-        and is_listed_once(lines, line)
+spec fn Revision.is_left_out(self, from: Int) -> Bool {
+  every to, line in @lines {
+    if is_alike(@entries, @lines, from, to) {
+      not says(@entries[from], line)
+        and (any at in 0..@entries.size { is_same_dish(@entries, @lines, @origins, at, to) })
+        and is_listed_once(@lines, line)
     }
   }
 }
@@ -114,10 +109,10 @@ spec fn last_heading(entries: [Entry]) -> Int? {
 }
 
 // The position of the heading above the entry at `from`, if no line is matched with that.
-spec fn gone_heading(entries: [Entry], origins: [Size?], from: Int) -> Int? {
-  if not 0 <= from <= entries.size { return none }
-  at = try last_heading(entries[..from])
-  if origins.has(at) { none } else { at }
+spec fn Revision.gone_heading(self, from: Int) -> Int? {
+  if not 0 <= from <= @entries.size { return none }
+  at = try last_heading(@entries[..from])
+  if @origins.has(at) { none } else { at }
 }
 
 // The heading that an entry at this position in a column is under.
@@ -128,39 +123,25 @@ spec fn heading_over(entries: [Entry], at: Int) -> Entry? {
 
 // Whether `heading` is the one that the dish at `from` had: crossed out if no line has taken over
 // its entry, and otherwise as that line words it.
-spec fn is_own_heading(
-  heading: Entry?,
-  entries: [Entry],
-  lines: [Line],
-  origins: [Size?],
-  from: Int,
-  version: Int,
-) -> Bool {
-  if not 0 <= from <= entries.size { return false }
-  had = last_heading(entries[..from]) else return true
+spec fn Revision.is_own_heading(self, heading: Entry?, from: Int) -> Bool {
+  if not 0 <= from <= @entries.size { return false }
+  had = last_heading(@entries[..from]) else return true
   now = heading else return false
-  if not origins.has(had) { return is_crossed_out(now, entries[had], version) }
-  any to, line in lines {
-    origins.get(to) is some(some(used)) and used == had and says(now, line)
+  if not @origins.has(had) { return is_crossed_out(now, @entries[had], @version) }
+  any to, line in @lines {
+    @origins.get(to) is some(some(used)) and used == had and says(now, line)
   }
 }
 
 // Each sold-out dish that's shown belongs in this column, and is under the heading that it had.
-spec fn are_under_own_headings(
-  shown: [Entry],
-  column: Column,
-  entries: [Entry],
-  lines: [Line],
-  origins: [Size?],
-  version: Int,
-) -> Bool {
+spec fn Revision.are_under_own_headings(self, shown: [Entry], column: Column) -> Bool {
   opaque
   every at, entry in shown {
     if entry.kind == :dish and entry.is_sold_out() {
-      any from, dish in entries {
-        is_crossed_out(entry, dish, version)
-          and home_of(entries, lines, origins, from) == column
-          and is_own_heading(heading_over(shown, at), entries, lines, origins, from, version)
+      any from, dish in @entries {
+        is_crossed_out(entry, dish, @version)
+          and @home_of(from) == column
+          and @is_own_heading(heading_over(shown, at), from)
       }
     }
   }
@@ -187,46 +168,29 @@ spec fn has_no_bare_heading(entries: [Entry]) -> Bool {
 
 // The column in which the entry at `from` belongs if it's crossed out. That's the one to which its
 // heading goes, or else the one that it's in.
-spec fn home_of(entries: [Entry], lines: [Line], origins: [Size?], from: Int) -> Column {
-  if 0 <= from < entries.size
-      and last_heading(entries[..from + 1]) is some(heading)
-      and origins.find_where(origin => origin is some(used) and used == heading) is some(to) {
-    return column_of_line(lines, to)
+spec fn Revision.home_of(self, from: Int) -> Column {
+  if 0 <= from < @entries.size
+      and last_heading(@entries[..from + 1]) is some(heading)
+      and @origins.find_where(origin => origin is some(used) and used == heading) is some(to) {
+    return column_of_line(@lines, to)
   }
 
-  column_of_entry(entries, from)
+  column_of_entry(@entries, from)
 }
 
 // Whether `entry` is one that no line has taken over and that belongs in the column, crossed out.
-spec fn is_left_over(
-  entry: Entry,
-  column: Column,
-  entries: [Entry],
-  lines: [Line],
-  origins: [Size?],
-  version: Int,
-) -> Bool {
-  entry.kind != :divider and any from, had in entries {
-    not origins.has(from)
-      and home_of(entries, lines, origins, from) == column
-      and is_crossed_out(entry, had, version)
+spec fn Revision.is_left_over(self, entry: Entry, column: Column) -> Bool {
+  entry.kind != :divider and any from, had in @entries {
+    not @origins.has(from) and @home_of(from) == column and is_crossed_out(entry, had, @version)
   }
 }
 
 // The rules about a column's room and its headings.
-spec fn is_arranged(
-  shown: [Entry],
-  column: Column,
-  entries: [Entry],
-  lines: [Line],
-  origins: [Size?],
-  version: Int,
-  space: Space,
-) -> Bool {
+spec fn Revision.is_arranged(self, shown: [Entry], column: Column) -> Bool {
   opaque
-  height_of(shown) <= space.rows
-    and wipes_only_for_room(shown, column, entries, lines, origins, version, space)
-    and are_under_own_headings(shown, column, entries, lines, origins, version)
+  height_of(shown) <= @space.rows
+    and @wipes_only_for_room(shown, column)
+    and @are_under_own_headings(shown, column)
     and sells_nothing_under_crossed_heading(shown)
     and has_no_bare_heading(shown)
 }
