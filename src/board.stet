@@ -7,9 +7,7 @@ import ./columns { Column, Split, column_of_line, column_of_entry }
 import ./matching { Origins, is_unchanged, uses_entries_once }
 import ./menu { Line, Version }
 import ./resemblance { is_alike, is_repriced, is_same_dish }
-import ./entry {
-  Entry, Source, are_distinct, current_words, height_of, is_among, is_new, share_no_id,
-}
+import ./entry { Entry, Source, are_distinct, uncrossed, height_of, is_among, is_new, share_no_id }
 import ./sections { Section }
 import ./sequences
 import ./wrapping { Wrap, are_breaks }
@@ -86,7 +84,7 @@ pub fn Board.changed_to(self, lines: [Line], version: Int, space: Space) -> Boar
   claim every from, dish in @entries {
     every to in 0..lines.size {
       if is_repriced(@entries, lines, from, to) {
-        current_words(entries_on_sale(result.entries)[to].name) == current_words(dish.name)
+        uncrossed(entries_on_sale(result.entries)[to].name) == uncrossed(dish.name)
           and every entry in result.entries {
             if entry.is_sold_out() {
               any at, other in @entries { at != from and is_crossed_out(entry, other, version) }
@@ -155,7 +153,7 @@ fn Revision.revised_entries(self) -> List<Entry> {
     if @origins[to] is some(from)
         and from < @entries.size
         and @entries[from].line().name == @lines[to].name {
-      current_words(entry.name) == current_words(@entries[from].name)
+      uncrossed(entry.name) == uncrossed(@entries[from].name)
     }
   }
 

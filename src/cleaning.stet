@@ -9,7 +9,7 @@ pub spec fn show_only(entries: [Entry], lines: [Line]) -> Bool {
 }
 
 spec fn has_words_of(entry: Entry, had: Entry) -> Bool {
-  entry.name == current_words(had.name) and entry.price == current_words(had.price)
+  entry.name == uncrossed(had.name) and entry.price == uncrossed(had.price)
 }
 
 // Whether the entry is of the line's kind, and has its name.
@@ -23,9 +23,8 @@ fn Revision.renewed_entries(self) -> List<Entry> {
   claim show_only(result, @lines) and are_wrapped(result, @space.wrap)
   claim every to, entry in result {
     if @origins[to] is some(from) and is_named(@entries[from], @lines[to]) {
-      entry.name == current_words(@entries[from].name)
-        and (@entries[from].line() != @lines[to]
-          or entry.price == current_words(@entries[from].price))
+      entry.name == uncrossed(@entries[from].name)
+        and (@entries[from].line() != @lines[to] or entry.price == uncrossed(@entries[from].price))
     }
   }
 
@@ -77,9 +76,7 @@ pub fn Board.cleaned_to(self, lines: [Line], version: Int, space: Space) -> Boar
   // A dish whose prices alone change keeps the very words of its name.
   claim every from, dish in before {
     every to in 0..lines.size {
-      if is_repriced(before, lines, from, to) {
-        result.entries[to].name == current_words(dish.name)
-      }
+      if is_repriced(before, lines, from, to) { result.entries[to].name == uncrossed(dish.name) }
     }
   }
 

@@ -1,9 +1,10 @@
 // An entry is a line of the menu as it's written on the board. It takes one row, or several if it
 // wraps. This module says what happens to its words when the menu rewords it.
-import unicode
 import ./lettering
-import ./menu { Kind, Line, has_digit }
+import ./menu { Kind, Line }
+import ./prices { has_digit }
 import ./sequences
+import ./spelling { word_key }
 import ./wrapping { Wrap, are_breaks, breaks_in }
 
 // A line's place in the owner's file.
@@ -41,21 +42,20 @@ pub spec fn is_among(word: Word, words: [Word]) -> Bool {
   words.any(each => each.id == word.id and each.text == word.text and each.width == word.width)
 }
 
-pub spec fn current_words(words: [Word]) -> [Word] { words.filter(word => not word.is_replaced) }
+// The claims' own version of `uncrossed_words`.
+pub spec fn uncrossed(words: [Word]) -> [Word] { words.filter(word => not word.is_replaced) }
 
 fn uncrossed_words(words: [Word]) -> List<Word> { words.filter(word => not word.is_replaced) }
 
-fn current_texts(words: [Word]) -> List<Text> {
-  words.filter(word => not word.is_replaced).map(word => word.text)
-}
+fn uncrossed_texts(words: [Word]) -> List<Text> { uncrossed_words(words).map(word => word.text) }
 
 // What the entry says, or what it said before it sold out.
 pub fn Entry.line(self) -> Line {
   claim result.kind == @kind
-  claim result.name == current_words(@name).map(word => word.text)
-  claim result.price == current_words(@price).map(word => word.text)
+  claim result.name == uncrossed(@name).map(word => word.text)
+  claim result.price == uncrossed(@price).map(word => word.text)
 
-  Line { kind: @kind, name: current_texts(@name), price: current_texts(@price) }
+  Line { kind: @kind, name: uncrossed_texts(@name), price: uncrossed_texts(@price) }
 }
 
 pub fn Entry.is_sold_out(self) -> Bool { @sold_out_in is not none }
@@ -80,10 +80,10 @@ pub fn Entry.rows(self) -> List<Row> {
   claim result.size == @height()
   claim result.flat_map(row => row.name + row.price) == @name + @price
 
-  var rows = List<Row>(), indent: Size = 0, start: Size = 0, end: Size = 0, uncrossed = 0
+  var rows = List<Row>(), indent: Size = 0, start: Size = 0, end: Size = 0, counted = 0
   for wanted in @breaks {
-    while uncrossed < wanted {
-      if not @name[end].is_replaced { uncrossed += 1 }
+    while counted < wanted {
+      if not @name[end].is_replaced { counted += 1 }
       end += 1
     }
 
@@ -101,51 +101,8 @@ pub fn Entry.width(self) -> Int {
   @rows().map(row => row.width()).max() else panic("an entry has a row")
 }
 
-fn core_of(word: Str) -> Str {
-  unicode.trim_where(word, letter => unicode.is_punctuation_or_symbol(letter))
-}
-
-fn is_sign(word: Str) -> Bool { core_of(word).is_empty() }
-
-// To Unicode a backtick is a symbol, but on the board it's a quotation mark.
-fn is_punctuation(letter: Char) -> Bool {
-  letter == '`' or unicode.category(letter).label.starts_with("P")
-}
-
-// What two spellings of one word have in common, such as "Soup," and "soup", or "B.L.T." and "BLT".
-// Punctuation between two digits is kept, since 1.5l isn't 15l.
-fn word_key(word: Str) -> Text {
-  if is_sign(word) { return word }
-
-  var key = "", marks = "", is_after_digit = false
-  for letter in core_of(word).chars {
-    if is_punctuation(letter) {
-      marks.push_char(letter)
-      continue
-    }
-
-    if is_after_digit and letter.is_digit() { key.add(marks) }
-    key.push_char(letter)
-    marks.clear()
-    is_after_digit = letter.is_digit()
-  }
-
-  unicode.name_key(key)
-}
-
-// The words by which a line's name is compared, without their case and punctuation. Signs such as &
-// only count if there's nothing else.
-pub fn name_keys(line: Line) -> List<Text> {
-  is_all_signs = line.name.all(word => is_sign(word))
-  line.name.filter_map(word => if is_all_signs or not is_sign(word) {
-    word_key(word)
-  } else {
-    none
-  })
-}
-
 fn fresh_words(texts: [Text], kind: Kind, source: Source, is_price: Bool) -> List<Word> {
-  claim result.all(word => not word.is_replaced) and current_texts(result) == texts
+  claim result.all(word => not word.is_replaced) and uncrossed_texts(result) == texts
   claim every position, word in result { word.id == WordId { source, is_price, position } }
 
   var words = List<Word>()
@@ -192,15 +149,17 @@ fn reusable_words(written: [Word], wanted: [Word]) -> List<(Size, Size)> {
 }
 
 // Returns words that read as `wanted` does, using those that are already `written` where it can.
-// A word that's dropped is crossed out where it stood, until these words next change.
+// A word that's dropped is crossed out where it stood, until these words next change. But it's
+// wiped if a wanted word has its `word_key`. That goes for prices too, and a key leaves out the
+// currency sign, so £3 is wiped if the new price has another £3, or €3.
 fn revise_words(written: [Word], wanted: [Word]) -> List<Word> {
   require wanted.all(word => not word.is_replaced)
-  claim current_texts(result) == current_texts(wanted)
-  claim if current_texts(written) == current_texts(wanted) { result == written }
+  claim uncrossed_texts(result) == uncrossed_texts(wanted)
+  claim if uncrossed_texts(written) == uncrossed_texts(wanted) { result == written }
   claim every word in result { is_among(word, written) or wanted.has(word) }
   claim if are_distinct(written + wanted) { are_distinct(result) }
 
-  if current_texts(written) == current_texts(wanted) { return written }
+  if uncrossed_texts(written) == uncrossed_texts(wanted) { return written }
 
   kept = reusable_words(written, wanted)
   var words = copy wanted
@@ -224,7 +183,7 @@ fn revise_words(written: [Word], wanted: [Word]) -> List<Word> {
   // Crossing out a word that only moved, or changed its case, would say that it's gone.
   keys = Set.of(wanted.map(word => word_key(word.text)))
   for from, word in reverse written {
-    invariant current_texts(words) == current_texts(wanted)
+    invariant uncrossed_texts(words) == uncrossed_texts(wanted)
     invariant every each in words { is_among(each, written) or wanted.has(each) }
     invariant if are_distinct(written + wanted) { are_distinct(words) }
     invariant if are_distinct(written + wanted) {
@@ -245,7 +204,7 @@ fn revise_words(written: [Word], wanted: [Word]) -> List<Word> {
 
 // The words that are left once the crossed-out ones among `crowded` are wiped.
 fn without_crossed(words: [Word], crowded: Set<WordId>) -> List<Word> {
-  claim current_words(result) == current_words(words)
+  claim uncrossed(result) == uncrossed(words)
   claim every word in result { words.has(word) }
   claim if are_distinct(words) { are_distinct(result) }
 
@@ -266,8 +225,8 @@ fn Entry.crowded_words(self, max_width: Int) -> Set<WordId> {
 // Wipes the crossed-out words of each row that has no room for them, the price first.
 fn Entry.make_fit(edit self, max_width: Int) {
   claim @kind == old @kind and @breaks == old @breaks and @sold_out_in == old @sold_out_in
-  claim current_words(@name) == current_words(old @name)
-  claim current_words(@price) == current_words(old @price)
+  claim uncrossed(@name) == uncrossed(old @name)
+  claim uncrossed(@price) == uncrossed(old @price)
   claim every word in @words() { (old self).words().has(word) }
   claim if are_distinct((old self).words()) { are_distinct(@words()) }
 
@@ -287,7 +246,7 @@ pub fn Entry.revised(
   claim result.line() == line and not result.is_sold_out()
   claim if are_breaks(@breaks, @line(), wrap) { are_breaks(result.breaks, line, wrap) }
   claim if @line() == line { result.name == @name and result.price == @price }
-  claim if @line().name == line.name { current_words(result.name) == current_words(@name) }
+  claim if @line().name == line.name { uncrossed(result.name) == uncrossed(@name) }
   claim every word in result.words() { is_new(word, source) or is_among(word, @words()) }
   claim if are_distinct(@words()) and @words().all(word => word.id.source != source) {
     are_distinct(result.words())
@@ -325,8 +284,8 @@ pub fn Entry.renewed(self, line: Line, source: Source, wrap: Wrap?) -> Entry {
   claim result.words().all(word => not word.is_replaced)
 
   spec keeps_name = @kind == line.kind and @line().name == line.name
-  claim if keeps_name { result.name == current_words(@name) }
-  claim if keeps_name and @line().price == line.price { result.price == current_words(@price) }
+  claim if keeps_name { result.name == uncrossed(@name) }
+  claim if keeps_name and @line().price == line.price { result.price == uncrossed(@price) }
   claim every word in result.words() { is_new(word, source) or (keeps_name and @words().has(word)) }
 
   claim if are_distinct(@words()) and @words().all(word => word.id.source != source) {

@@ -5,7 +5,8 @@ import ./board { Board, Space, has_distinct_words }
 import ./columns { Column }
 import ./lettering { row_height }
 import ./menu { Version }
-import ./entry { Entry, Row, Source, Word, WordId, height_of, name_keys, total_width }
+import ./entry { Entry, Row, Source, Word, WordId, height_of, total_width }
+import ./spelling { name_keys }
 import ./wrapping { Wrap }
 
 type Side = Int where 1 <= it <= 100_000

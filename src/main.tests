@@ -645,7 +645,7 @@ test "a wrapped dish's last row has room for two old prices" with scenarios {
   with_tool(() => { expect boards_of(input, "--wrap 14") == boards })
 }
 
-test "signs don't join unrelated headings or dishes" with scenarios {
+test "symbols don't join unrelated headings or dishes" with scenarios {
   input = "@ 9:00\n# * Soups & salads *\nGreek salad £6\n# * Specials *\nLeek soup - £5\nHam & egg pie - £7\n* * *\n"
     + "@ 10:00\n# * Specials *\nPea soup - £5\nTuna & egg pie - £7\n* * *\n# * Cakes & pastries *\nBrownie £3\n"
   boards = """

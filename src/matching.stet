@@ -3,9 +3,10 @@ part candidates, ties, namesakes, specs/matching
 
 import ./menu { Kind, Line }
 import ./resemblance { closeness, is_alike, is_same_dish, may_become, rank }
-import ./entry { Entry, name_keys }
+import ./entry { Entry }
 import ./sections { DishNames, Pairing, Section, heading_above, headings_of, with_new_headings }
 import ./sequences
+import ./spelling { name_keys }
 
 // For each line, the position of its entry, or none if the line is new.
 pub type Origins = List<Size?>

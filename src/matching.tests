@@ -176,7 +176,7 @@ test "a sold-out dish comes back only under its own name" {
   expect matched("~Tea 2,Tea 2", "Tea {each(2, 3)}") == "1"
 }
 
-table Piece | text: Str | is_sign: Bool {
+table Piece | text: Str | is_symbol: Bool {
   leek      | "leek"    | false
   pea       | "pea"     | false
   soup      | "soup"    | false
@@ -200,14 +200,14 @@ fn text_of(name: [Piece], is_heading: Bool) -> Text {
   "{if is_heading { "# " } else { "" }}{name.map(piece => piece.text).join(" ")}"
 }
 
-test "two names are compared without their signs, unless both have nothing else" {
+test "two names are compared without their symbols, unless both have nothing else" {
   set_time_limit(120s)
   is_heading = each(false, true)
   for was in short_names() {
     for now in short_names() {
-      are_all_signs = (was + now).all(piece => piece.is_sign)
-      had = was.filter(piece => are_all_signs or not piece.is_sign)
-      has = now.filter(piece => are_all_signs or not piece.is_sign)
+      are_all_symbols = (was + now).all(piece => piece.is_symbol)
+      had = was.filter(piece => are_all_symbols or not piece.is_symbol)
+      has = now.filter(piece => are_all_symbols or not piece.is_symbol)
       shared = had.count(piece => has.has(piece))
       is_same = if is_heading { shared > 0 } else { 2 * shared > max(had.size, has.size) }
       (entry, line) = (text_of(was, is_heading), text_of(now, is_heading))
@@ -219,10 +219,10 @@ test "two names are compared without their signs, unless both have nothing else"
 type Pieces = List<Piece> where it.size <= 4
 type Lines = List<(Pieces, Bool)> where it.size <= 6
 
-// The lines with `sign` before and after each word, and no other sign.
-fn decorated(lines: Lines, sign: Str) -> Text {
+// The lines with `symbol` before and after each word, and no other symbol.
+fn decorated(lines: Lines, symbol: Str) -> Text {
   texts = lines.map(((name, is_heading)) => {
-    words = name.filter(piece => not piece.is_sign).map(piece => "{sign} {piece.text} {sign}")
+    words = name.filter(piece => not piece.is_symbol).map(piece => "{symbol} {piece.text} {symbol}")
     "{if is_heading and not words.is_empty() { "# " } else { "" }}{words.join(" ")}"
   })
 
@@ -234,7 +234,7 @@ test "decorating a menu changes none of its matches" (board: Lines, version: Lin
     == matched(decorated(board, ""), decorated(version, ""))
 }
 
-test "a sign has no say in which heading is a rewording" {
+test "a symbol has no say in which heading is a rewording" {
   expect matched("# * Hot *,Latte 3,# * Iced *,Latte 4", "# Hot deals,Latte 4,# * * *") == "0 1 +"
 }
 

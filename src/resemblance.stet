@@ -1,8 +1,9 @@
 // What makes a line of a new version the same dish as an entry, as the claims about matching put
 // it.
 import ./menu { Kind, Line }
-import ./entry { Entry, name_keys }
+import ./entry { Entry }
 import ./sections { heading_above, with_new_headings }
+import ./spelling { name_keys }
 
 // A dish needs more than half of the longer name's words to be in both. A heading needs just one.
 spec fn share_enough(kind: Kind, had: [Text], has: [Text]) -> Bool {
