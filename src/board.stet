@@ -4,10 +4,10 @@
 part sold_out, places, wiping, arranging, cleaning, specs/board, proofs/board
 
 import ./columns { Column, Split, column_of_line, column_of_entry }
+import ./entry { Entry, Source, are_distinct, uncrossed, height_of, is_among, is_new, share_no_id }
 import ./matching { Origins, is_unchanged, uses_entries_once }
 import ./menu { Line, Version }
 import ./resemblance { is_alike, is_repriced, is_same_dish }
-import ./entry { Entry, Source, are_distinct, uncrossed, height_of, is_among, is_new, share_no_id }
 import ./sections { Section }
 import ./sequences
 import ./wrapping { Wrap, are_breaks }

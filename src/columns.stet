@@ -1,7 +1,7 @@
 // A version's lines and a board's entries are each one list, with the left column first. On a board
 // of two columns, a divider stands between them.
-import ./menu { Line }
 import ./entry { Entry }
+import ./menu { Line }
 
 pub type Column = left | right
 

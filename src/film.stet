@@ -3,10 +3,12 @@ part proofs/film
 
 import ./board { Board, Space, are_wrapped, has_distinct_words, is_new_or_kept, is_written_before }
 import ./clock { ClockTime }
-import ./layout { Layout, Mark, Shape, are_marks_of }
+import ./entry { Entry }
+import ./layout { Layout }
+import ./marks { Mark, are_marks_of, place }
 import ./menu { Version }
 import ./playing { leads_to }
-import ./entry { Entry }
+import ./shape { Shape }
 import ./steps
 import ./timing { Scene }
 import ./wrapping { Wrap }
@@ -42,8 +44,8 @@ spec fn follows(before: Still, after: Still, version: Version, number: Size, spa
     and before.board.after(version, number, space) returns _
     and after.board == before.board.after(version, number, space)
     and after.board.entries.all(entry => entry.kind != :divider or entry.words().is_empty())
-    and layout.place(after.board, space.width) returns _
-    and after.marks == layout.place(after.board, space.width)
+    and place(after.board, space.width) returns _
+    and after.marks == place(after.board, space.width)
 }
 
 // Whether the scene is the steps from one still to the other, as `between` and `schedule` have
@@ -156,7 +158,7 @@ pub fn make(versions: [Version], settings: Settings) -> Film {
 
     spec entries_before = board.entries
     board = board.after(version, number, sizes.space)
-    next_marks = layout.place(board, sizes.space.width)
+    next_marks = place(board, sizes.space.width)
     proof marks_can_follow(marks, entries_before, next_marks, board.entries, number)
     film.stills = proof_only(film.stills + [Still { board, marks: next_marks }])
     due = settings.opens_at.map(time => due_after(time, version.time, versions[0].time)) else 0s

@@ -2,8 +2,8 @@
 import random
 import vectors { vec2 }
 import ./font { Point, Stroke }
-import ./layout { Mark }
 import ./lettering { row_height }
+import ./marks { Mark }
 import ./timing { Cue }
 
 const slant = 0.09

@@ -1,5 +1,5 @@
-import ./menu
 import ./entry { Source, WordId }
+import ./menu
 
 fn mark_of(text: Str, is_heading: Bool, line: Int = 0) -> Mark {
   kind: menu.Kind = if is_heading { :heading } else { :dish }

@@ -1,3 +1,4 @@
+import ./board { Board }
 import ./menu { Line }
 
 fn line_width(line: Line) -> Int { Entry.fresh(line, Source { version: 0, line: 0 }).width() }
@@ -20,22 +21,6 @@ test "the board holds every version, on a screen of any shape" (
   expect layout.top > 0 and layout.top + layout.space.rows * row_height < layout.height
   expect (layout.width * shape.down - layout.height * shape.across).abs()
     < max(shape.across, shape.down)
-}
-
-test "a heading is centered, a dish is on the left and its price on the right" {
-  lines = menu.parse("@ 9:00\n# Hot\n\nMint tea 2")[0].lines
-  marks = place(Board {}.changed_to(lines, 0, Space { rows: 3, width: 5000 }), 5000)
-  [heading, mint, tea, price] = marks else panic("there are four words")
-  expect heading.row == 0 and heading.x == (5000 - heading.width) / 2
-  expect mint.row == 2 and mint.x == 0 and tea.x == mint.width
-  expect price.row == 2 and price.x + price.width == 5000
-}
-
-test "a dish's later rows are indented, and its price is on the last" {
-  lines = menu.parse("@ 9:00\nPeppermint tea 2\nBun")[0].lines
-  marks = place(Board {}.changed_to(lines, 0, Space { rows: 3, width: 5000, wrap: 10 }), 5000)
-  expect marks.map(mark => (mark.row, mark.x))
-    == [(0, 0), (1, lettering.indent), (1, 5000 - marks[2].width), (2, 0)]
 }
 
 test "two columns fit on a screen of any shape, and a smaller board wouldn't hold them" (
@@ -128,6 +113,3 @@ test "the board is just wide enough for each dish with any other price of its na
   versions = menus.map(dishes => version_of(dishes.map(each => line_of(each.0, each.1))))
   expect fit(versions, Shape { across: 1, down: 10 }, 0, wrap).space.width == needed.round_up(8)
 }
-
-expect Shape.read("16:9") == Shape { across: 16, down: 9 }
-expect Shape.read(each("16", "0:9", "16:-9", "a:b", "1:100000", "11:1")) is none

@@ -4,9 +4,9 @@ import io
 import system
 import ./clock { ClockTime }
 import ./film
-import ./layout { Shape }
 import ./menu
 import ./proofreading
+import ./shape { Shape }
 import ./svg
 import ./wrapping { Wrap }
 

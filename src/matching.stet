@@ -1,9 +1,9 @@
 // Decides which entry of the board each line of a new version is.
 part candidates, ties, namesakes, specs/matching
 
+import ./entry { Entry }
 import ./menu { Kind, Line }
 import ./resemblance { closeness, is_alike, is_same_dish, may_become, rank }
-import ./entry { Entry }
 import ./sections { DishNames, Pairing, Section, heading_above, headings_of, with_new_headings }
 import ./sequences
 import ./spelling { name_keys }

@@ -1,5 +1,5 @@
-import ./menu
 import ./entry { Source }
+import ./menu
 
 // Lines are separated by commas, and an entry that starts with ~ is sold out.
 fn entries_of(board: Str) -> List<Entry> {

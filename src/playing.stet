@@ -1,6 +1,6 @@
 // What the steps do to each word on the board. Only claims use this.
-import ./layout { Mark }
 import ./entry { WordId }
+import ./marks { Mark }
 import ./steps { Move, Step }
 
 // A step's effect on one of its words.

@@ -1,9 +1,9 @@
 // Prints the board after each version as text, so that the owner can check it.
 import ./board { Board }
+import ./entry { Entry, Row }
 import ./film { Settings }
 import ./layout
 import ./menu { Version }
-import ./entry { Entry, Row }
 
 fn row_text(row: Row, entry: Entry) -> Text {
   start = if entry.kind == :heading { "# " } else if row.indent > 0 { "  " } else { "" }

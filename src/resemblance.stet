@@ -1,7 +1,7 @@
 // What makes a line of a new version the same dish as an entry, as the claims about matching put
 // it.
-import ./menu { Kind, Line }
 import ./entry { Entry }
+import ./menu { Kind, Line }
 import ./sections { heading_above, with_new_headings }
 import ./spelling { name_keys }
 

@@ -1,6 +1,6 @@
 // Says which section each line is in, and follows a heading that's reworded in the next version.
-import ./menu { Kind, Line }
 import ./entry { Entry }
+import ./menu { Kind, Line }
 import ./spelling { name_keys }
 
 // A section is a heading and the lines below it, up to the next heading or the end of the column.

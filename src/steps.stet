@@ -2,9 +2,9 @@
 part proofs/steps
 
 import ./columns { Column }
-import ./layout { Mark }
-import ./playing { Action, State, actions_of, actions_of_rows, leads_to, play, play_next, state_on }
 import ./entry { WordId }
+import ./marks { Mark }
+import ./playing { Action, State, actions_of, actions_of_rows, leads_to, play, play_next, state_on }
 
 pub data Move { from: Mark, to: Mark }
 

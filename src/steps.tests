@@ -16,7 +16,7 @@ fn last_change(versions: [Str], rows: Size = 9) -> Text {
     }
   }
 
-  steps = between(layout.place(before, space.width), layout.place(after, space.width))
+  steps = between(marks.place(before, space.width), marks.place(after, space.width))
   steps.map(step => step.description()).join("; ")
 }
 

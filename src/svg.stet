@@ -1,12 +1,13 @@
 // Draws a film as an animated SVG. Each word is one group, which holds all that ever happens to it.
 import vectors { vec2 }
+import ./entry { WordId }
 import ./film { Film }
 import ./font { Point }
 import ./hand { Gesture, TimedStroke }
-import ./layout { Layout, Mark }
+import ./layout { Layout }
 import ./lettering { row_height }
+import ./marks { Mark }
 import ./plate
-import ./entry { WordId }
 import ./scenery { Ink }
 import ./tags
 import ./timing { Cue }

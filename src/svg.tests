@@ -2,10 +2,10 @@
 import ./clock { ClockTime }
 import ./film
 import ./font
-import ./layout { Shape }
 import ./lettering
 import ./menu
 import ./proofreading
+import ./shape { Shape }
 import ./viewer { Picture, Seen }
 import ./wrapping { Wrap }
 

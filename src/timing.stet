@@ -1,5 +1,5 @@
 // Says when each step happens. Times count from when the picture is opened.
-import ./layout { Mark }
+import ./marks { Mark }
 import ./steps { Step }
 
 pub data Cue { start: Duration, length: Duration, step: Step }

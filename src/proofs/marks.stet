@@ -1,5 +1,5 @@
 // Why the marks of the two columns are those of the whole board.
-part of layout
+part of marks
 
 proof fn both_columns_are_marked(
   left: [Mark],
