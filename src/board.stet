@@ -22,6 +22,11 @@ pub fn Board.column(self, column: Column) -> [Entry] {
   columns.of_entries(@entries).column(@entries, column)
 }
 
+fn Board.height(self, column: Column) -> Int { @column(column).sum(entry => entry.height()) }
+
+// The rows that its taller column takes.
+pub fn Board.tallest(self) -> Int { max(@height(:left), @height(:right)) }
+
 fn entries_on_sale(entries: [Entry]) -> List<Entry> {
   entries.filter(entry => not entry.is_sold_out())
 }

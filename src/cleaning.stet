@@ -49,8 +49,6 @@ fn Revision.renewed_entries(self) -> List<Entry> {
   written
 }
 
-fn Board.height(self, column: Column) -> Int { @column(column).sum(entry => entry.height()) }
-
 // The board with `lines` on it and nothing else. It isn't simply written on an empty one, since an
 // unchanged line must never be erased and rewritten, and nor must a repriced dish's name.
 pub fn Board.cleaned_to(self, lines: [Line], version: Int, space: Space) -> Board {
@@ -96,7 +94,6 @@ pub fn Board.cleaned_to(self, lines: [Line], version: Int, space: Space) -> Boar
   entries = revision.renewed_entries()
   prove has_distinct_words(entries)
   cleaned = Board { entries }
-  tallest = max(cleaned.height(:left), cleaned.height(:right))
-  if tallest > space.rows { panic("the board is sized to hold every version") }
+  if cleaned.tallest() > space.rows { panic("the board is sized to hold every version") }
   cleaned
 }

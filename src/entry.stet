@@ -47,7 +47,9 @@ pub spec fn uncrossed(words: [Word]) -> [Word] { words.filter(word => not word.i
 
 fn uncrossed_words(words: [Word]) -> List<Word> { words.filter(word => not word.is_replaced) }
 
-fn uncrossed_texts(words: [Word]) -> List<Text> { uncrossed_words(words).map(word => word.text) }
+pub fn uncrossed_texts(words: [Word]) -> List<Text> {
+  uncrossed_words(words).map(word => word.text)
+}
 
 // What the entry says, or what it said before it sold out.
 pub fn Entry.line(self) -> Line {

@@ -1,8 +1,8 @@
 // Sizes the board to suit the menu.
-import ./board { Space }
+import ./board { Board, Space }
 import ./columns { Column }
-import ./entry { Entry, Row, Source, Word, WordId, height_of, total_width }
-import ./entry { Entry, Source, total_width }
+import ./entry { Entry, Row, Source, Word, WordId, height_of, total_width, uncrossed_texts }
+import ./entry { Entry, Source, total_width, uncrossed_texts }
 import ./lettering { row_height }
 import ./menu { Version }
 import ./shape { Shape }
@@ -29,16 +29,33 @@ const spare_width = 1000
 // The margin on each side is one of this many parts of the picture's shorter side.
 const margin_parts = 10
 
+// On a wide screen, a column is only an eighth wider than it has to be, so that prices stay near
+// enough to their dishes to be read with them.
+fn most_width(needed: Int) -> Int {
+  width = max(needed, least_width)
+  width + width / 8
+}
+
+// The version with this number, as it would be written on an empty board.
+fn written_afresh(version: Version, number: Int, wrap: Wrap?) -> Board {
+  entries = List.filled_by(version.lines.size, at => {
+    Entry.fresh(version.lines[at], Source { version: number, line: at }, wrap)
+  })
+
+  Board { entries }
+}
+
 // The width in which each row has room to spare, and a dish's last has room for any other price
-// that its name has. The entries are all written from one source, so equal prices have equal words.
+// that its name has.
 fn width_needed(entries: [Entry]) -> Int {
   var widest = 0
   for _, namesakes in entries.group_by(entry => (entry.kind, name_keys(entry.line()))) {
     var prices = namesakes.map(entry => entry.price).sorted_by(price => -total_width(price))
-    prices.dedup()
+    prices.dedup_by(price => uncrossed_texts(price))
     for entry in namesakes {
       widest = max(widest, entry.width() + spare_width)
-      other = prices.first_where(price => price != entry.price) else continue
+      own = uncrossed_texts(entry.price)
+      other = prices.first_where(price => uncrossed_texts(price) != own) else continue
       widest = max(widest, Entry { ..entry, price: other + entry.price }.width())
     }
   }
@@ -52,14 +69,10 @@ pub fn fit(versions: [Version], shape: Shape, spare_rows: Size, wrap: Wrap? = no
   claim result.space.wrap == wrap
 
   var rows = least_rows, all_written = List<Entry>()
-  for version in versions {
-    written = version.lines.map(line => Entry.fresh(line, Source { version: 0, line: 0 }, wrap))
-    for column in Column.all {
-      height = columns.of_entries(written).column(written, column).sum(entry => entry.height())
-      rows = max(rows, height + spare_rows)
-    }
-
-    all_written.append(written)
+  for number, version in versions {
+    written = written_afresh(version, number, wrap)
+    rows = max(rows, written.tallest() + spare_rows)
+    all_written.append(written.entries)
   }
 
   widest = width_needed(all_written)
@@ -77,10 +90,9 @@ pub fn fit(versions: [Version], shape: Shape, spare_rows: Size, wrap: Wrap? = no
   width = margin * parts_across / shorter
   height = margin * parts_down / shorter
 
-  // On a wide screen, prices stay near enough to their dishes to be read with them.
   space = Space {
     rows: (height - 2 * margin) / row_height,
-    width: min((width - 2 * margin - gap) / count, max(widest, least_width) * 9 / 8),
+    width: min((width - 2 * margin - gap) / count, most_width(widest)),
     wrap,
   }
 

@@ -1,4 +1,3 @@
-import ./board { Board }
 import ./menu { Line }
 
 fn line_width(line: Line) -> Int { Entry.fresh(line, Source { version: 0, line: 0 }).width() }
