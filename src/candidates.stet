@@ -50,6 +50,7 @@ spec fn Unmatched.is_entry(self, entries: [Entry], lines: [Line]) -> Bool {
   @position < entries.size
     and @line == entries[@position].line()
     and @heading == heading_above(with_new_headings(entries, lines), @position)
+    and name_keys(@line) returns _
     and @keys == name_keys(@line)
     and @is_sold_out == entries[@position].is_sold_out()
 }

@@ -22,9 +22,10 @@ type Comparison {
 }
   claim @said.size == @entries.size
     and every from, entry in @entries { @said[from] == entry.line() }
-  claim @old_headings.size == @entries.size and every from, heading in @old_headings {
-    heading == heading_above(with_new_headings(@entries, @lines), from)
-  }
+  claim with_new_headings(@entries, @lines) returns _
+    and @reworded == with_new_headings(@entries, @lines)
+  claim @old_headings.size == @entries.size
+    and every from, heading in @old_headings { heading == heading_above(@reworded, from) }
 
   claim @new_headings.size == @lines.size
     and every to, heading in @new_headings { heading == heading_above(@lines, to) }
