@@ -30,12 +30,6 @@ fn interleave(written: [Entry], take sold_out: List<SoldOut>) -> List<Entry> {
   )
   claim are_placed(result, written, old sold_out)
   claim entries_on_sale(result) == written
-  claim result.size == written.size + (old sold_out).size
-  claim every dish in old sold_out { result.has(dish.entry) }
-  claim every entry in result {
-    written.has(entry) or (old sold_out).any(dish => dish.entry == entry)
-  }
-
   claim is_permutation(result, written + (old sold_out).map(dish => dish.entry))
 
   proof on_sale_is_placed(written, sold_out)
@@ -128,12 +122,6 @@ fn arrange(written: [Entry], sold_out: [SoldOut]) -> List<Entry> {
   }
 
   claim entries_on_sale(result) == written
-  claim result.size == written.size + sold_out.size
-  claim every each in sold_out { result.has(each.entry) }
-  claim every entry in result {
-    written.has(entry) or sold_out.any(each => each.entry == entry)
-  }
-
   claim is_permutation(result, written + sold_out.map(each => each.entry))
   claim are_placed(result, written, sold_out) and has_no_bare_heading(result)
 

@@ -184,7 +184,6 @@ fn Revision.next_board(self, written: [Entry]) -> Board {
   require columns.of_entries(@entries).at is none or columns.of_lines(@lines).at is not none
   proved require @is_written_as(written)
   claim entries_on_sale(result.entries) == written and has_distinct_words(result.entries)
-  claim every entry in written { result.entries.has(entry) }
   claim every entry in result.entries {
     written.has(entry) or any from, had in @entries {
       not @origins.has(from) and is_crossed_out(entry, had, @version)

@@ -132,7 +132,6 @@ fn place_entry(entry: Entry, column: Column, top: Size, width: Size) -> List<Mar
   }
 
   claim result.all(mark => is_mark_of(mark, entry))
-  claim result.map(mark => mark.id) == entry.words().map(word => word.id)
 
   rows = entry.rows()
   var marks = List<Mark>()

@@ -147,11 +147,12 @@ fn goes_around(move: Move, staying_on: Set<(Column, Size)>) -> Bool {
 }
 
 fn by_row(marks: [Mark]) -> List<List<Mark>> {
+  claim result.flat_map(row => row) == marks
+
+  // This follows from the claim above, but `between`'s proof needs it spelled out.
   claim every row in result {
     every mark in row { marks.has(mark) }
   }
-
-  claim result.flat_map(row => row) == marks
 
   marks.chunks_by(mark => mark.slot()).map(row => copy row)
 }

@@ -52,7 +52,6 @@ pub fn schedule(steps: [Step], start: Duration, least_pause: Duration) -> Scene 
   claim result.start == start and result.cues.map(cue => cue.step) == steps
   claim every i in 1..result.cues.size { result.cues[i - 1].end() <= result.cues[i].start }
   claim every cue in result.cues { start <= cue.start and cue.end() <= result.still_from }
-  claim result.end >= result.still_from + least_pause
   claim result.end == result.still_from + (least_pause + 300ms * words_to_read(steps))
 
   var cues = List<Cue>(), now = start
