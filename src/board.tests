@@ -1,22 +1,16 @@
 import ./menu
+import ./notation { parse_lines, show_names }
 
-// The board after each of the versions in turn. Lines are separated by commas, and one that's
-// crossed out starts with ~.
+// The board after each of the versions in turn.
 fn after(versions: [Str], rows: Size = 9, wrap: Wrap? = none) -> Text {
   var board = Board {}
   for version, text in versions {
-    lines = text.split(',').map(line => menu.parse_line(line))
+    lines = parse_lines(text)
     board = board.changed_to(lines, version, Space { rows, width: 100_000, wrap })
     expect board.reading() == lines
   }
 
-  board.entries
-    .map(entry => {
-      if entry.kind == :divider { return "|" }
-      mark = if entry.is_sold_out() { "~" } else { "" }
-      "{mark}{if entry.kind == :heading { "# " } else { "" }}{entry.line().name.join(" ")}"
-    })
-    .join(",")
+  show_names(board.entries)
 }
 
 test "a sold-out dish stays in its place while there are free rows" {

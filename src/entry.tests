@@ -1,23 +1,34 @@
-import ./menu
+import ./menu { parse_line }
+import ./notation { width_of }
 
-// Rewords an entry through each of the texts. The result shows the version that wrote each word,
-// and has brackets around those that are crossed out.
-fn history(texts: [Str], max_width: Int = 100_000) -> Text {
-  var entry = Entry.fresh(menu.parse_line(texts[0]), Source { version: 0, line: 0 })
+// An entry that has been reworded through each of the texts.
+fn reworded(texts: [Str], max_width: Int, wrap: Wrap?) -> Entry {
+  var entry = Entry.fresh(parse_line(texts[0]), Source { version: 0, line: 0 }, wrap)
   for version in 1..texts.size {
-    entry = entry.revised(menu.parse_line(texts[version]), Source { version, line: 0 }, max_width)
+    entry = entry.revised(parse_line(texts[version]), Source { version, line: 0 }, max_width, wrap)
   }
 
-  (entry.name + entry.price)
-    .map(word => {
-      shown = "{word.text}:{word.id.source.version}"
-      if word.is_replaced { "[{shown}]" } else { shown }
-    })
-    .join(" ")
+  entry
 }
 
-fn width_of(text: Str) -> Int {
-  Entry.fresh(menu.parse_line(text), Source { version: 0, line: 0 }).width()
+// Slashes separate the rows, and crossed-out words are in brackets.
+fn shown(entry: Entry, label: fn(Word) -> Text) -> Text {
+  rows = entry.rows().map(row => {
+    words = row.name + row.price
+    words.map(word => if word.is_replaced { "[{label(word)}]" } else { label(word) }).join(" ")
+  })
+
+  rows.join(" / ")
+}
+
+// Shows the version that wrote each word.
+fn history(texts: [Str], max_width: Int = 100_000) -> Text {
+  shown(reworded(texts, max_width, wrap: none), word => "{word.text}:{word.id.source.version}")
+}
+
+// Shows a dish that wraps at 16 characters.
+fn wrapped(texts: [Str], max_width: Int = 100_000) -> Text {
+  shown(reworded(texts, max_width, wrap: 16), word => word.text)
 }
 
 test "a new price is written beside the old one, and only the latest old one is kept" {
@@ -44,10 +55,10 @@ type Pounds = Int where 1 <= it <= 6
 
 // A price's amounts rise from left to right, so those that stay never have to pass each other.
 test "an amount that stays is kept, whatever came before" (prices: List<List<Pounds>>) {
-  var entry = Entry.fresh(menu.parse_line("Tea"), Source { version: -1, line: 0 })
+  var entry = Entry.fresh(parse_line("Tea"), Source { version: -1, line: 0 })
   for version, pounds in prices {
     amounts = Set.of(pounds).keys().sorted().map(amount => "£{amount}")
-    line = menu.parse_line("Tea {amounts.join(" ")}")
+    line = parse_line("Tea {amounts.join(" ")}")
     staying = entry.price.filter(word => not word.is_replaced and amounts.has(word.text))
     entry = entry.revised(line, Source { version, line: 0 }, 100_000)
     expect staying.all(word => entry.price.has(word))
@@ -70,29 +81,14 @@ test "a word whose punctuation is mended is wiped and rewritten, and the rest st
 test "old prices side by side are wiped if the row needs the room" {
   texts = ["Latte £3.00 £3.50", "Latte £2.40 £2.90"]
   expect history(texts) == "Latte:0 [£3.00:0] [£3.50:0] £2.40:1 £2.90:1"
-  expect history(texts, width_of("Latte £3.00 £2.40 £2.90")) == "Latte:0 £2.40:1 £2.90:1"
+  expect history(texts, width_of(parse_line("Latte £3.00 £2.40 £2.90")))
+    == "Latte:0 £2.40:1 £2.90:1"
 }
 
 test "crossed-out words give way when the row is too wide, the price first" {
   texts = ["Leek pie 4", "Pea pie 5"]
-  expect history(texts, width_of("Leek Pea pie 5")) == "[Leek:0] Pea:1 pie:0 5:1"
-  expect history(texts, width_of("Leek Pea pie 5") - 1) == "Pea:1 pie:0 5:1"
-}
-
-// Rewords a dish that wraps at 16 characters. Its rows are separated by slashes.
-fn wrapped(texts: [Str], max_width: Int = 100_000) -> Text {
-  var entry = Entry.fresh(menu.parse_line(texts[0]), Source { version: 0, line: 0 }, 16)
-  for version in 1..texts.size {
-    entry =
-      entry.revised(menu.parse_line(texts[version]), Source { version, line: 0 }, max_width, 16)
-  }
-
-  entry.rows()
-    .map(row => {
-      words = row.name + row.price
-      words.map(word => if word.is_replaced { "[{word.text}]" } else { word.text }).join(" ")
-    })
-    .join(" / ")
+  expect history(texts, width_of(parse_line("Leek Pea pie 5"))) == "[Leek:0] Pea:1 pie:0 5:1"
+  expect history(texts, width_of(parse_line("Leek Pea pie 5")) - 1) == "Pea:1 pie:0 5:1"
 }
 
 test "a dropped word isn't counted, and goes with the next word of the name, or else the last" {
@@ -106,11 +102,11 @@ test "a dropped word isn't counted, and goes with the next word of the name, or 
 
 test "crossed-out words only give way in a part that's too wide, the price first" {
   texts = ["Leek and bean soup with rye 5", "Kale and bean stew with rye 6"]
-  last = lettering.indent + width_of("soup stew with rye 6")
+  last = lettering.indent + width_of(parse_line("soup stew with rye 6"))
   expect wrapped(texts, last) == "[Leek] Kale and bean / [soup] stew with rye 6"
   expect wrapped(texts, last - 1) == "[Leek] Kale and bean / stew with rye 6"
 
   long_first = ["Watercress and pea soup 5", "Cauliflower and pea soup 6"]
-  expect wrapped(long_first, width_of("Watercress Cauliflower and") - 1)
+  expect wrapped(long_first, width_of(parse_line("Watercress Cauliflower and")) - 1)
     == "Cauliflower and / pea soup [5] 6"
 }

@@ -1,6 +1,5 @@
 import ./menu { Line }
-
-fn line_width(line: Line) -> Int { Entry.fresh(line, Source { version: 0, line: 0 }).width() }
+import ./notation { width_of }
 
 test "the board holds every version, on a screen of any shape" (
   shape: Shape,
@@ -13,7 +12,7 @@ test "the board holds every version, on a screen of any shape" (
   layout = fit(versions, shape, spare_rows)
   for version in versions {
     expect version.lines.size + spare_rows <= layout.space.rows
-    expect version.lines.all(line => line_width(line) <= layout.space.width)
+    expect version.lines.all(line => width_of(line) <= layout.space.width)
   }
 
   expect layout.left > 0 and layout.left + layout.space.width < layout.width
@@ -35,7 +34,7 @@ test "two columns fit on a screen of any shape, and a smaller board wouldn't hol
   layout = fit([version], shape, spare_rows, wrap: 22)
 
   rows = max(max(on_left, 2 * on_right) + spare_rows, 5)
-  width = lettering.indent + line_width(menu.parse_line("Worcestershire toastie")) + spare_width
+  width = lettering.indent + width_of(menu.parse_line("Worcestershire toastie")) + spare_width
   expect layout.space.rows >= rows and layout.space.width >= width
   expect layout.space.rows <= rows + rows / 100 or layout.space.width <= width + width / 100
 

@@ -1,23 +1,8 @@
-import ./entry { Source }
-import ./menu
-
-// Lines are separated by commas, and an entry that starts with ~ is sold out.
-fn entries_of(board: Str) -> List<Entry> {
-  var entries = List<Entry>()
-  for text in board.split(',') {
-    fresh =
-      Entry.fresh(menu.parse_line(text.trim_prefix("~")), Source { version: 0, line: entries.size })
-    entries.push(Entry { ..fresh, sold_out_in: if text.starts_with("~") { 0 } else { none } })
-  }
-
-  entries
-}
-
-fn lines_of(version: Str) -> List<Line> { version.split(',').map(text => menu.parse_line(text)) }
+import ./notation { parse_entries, parse_lines }
 
 // Each line's entry is shown by its position, or as + if it has none.
 fn matched(board: Str, version: Str) -> Text {
-  origins = match_lines(entries_of(board), lines_of(version))
+  origins = match_lines(parse_entries(board), parse_lines(version))
   origins.map(origin => if origin is some(from) { "{from}" } else { "+" }).join(" ")
 }
 
@@ -270,7 +255,8 @@ test "sections keep their own rows, whichever go or move, and whatever their hea
 
   if version.is_empty() { return }
   version.sort_by(line => line.0)
-  (entries, lines) = (entries_of(board.join(",")), lines_of(version.map(line => line.1).join(",")))
+  (entries, lines) =
+    (parse_entries(board.join(",")), parse_lines(version.map(line => line.1).join(",")))
   var expected: Origins = version.map(line => some(line.2))
 
   // If the headings are right without their dishes' help, the Teas' ties aren't settled again.

@@ -1,14 +1,13 @@
 import ./board { Board, Space }
-import ./menu
+import ./notation { parse_lines }
 
-// The steps of the change to the last of the versions, whose lines are separated by commas. One
-// that starts with "clean:" is clean.
+// The steps of the change to the last of the versions. One that starts with "clean:" is clean.
 fn last_change(versions: [Str], rows: Size = 9) -> Text {
   space = Space { rows, width: 9000, wrap: 16 }
   var before = Board {}, after = Board {}
   for version, text in versions {
     before = after
-    lines = text.trim_prefix("clean:").split(',').map(line => menu.parse_line(line))
+    lines = parse_lines(text.trim_prefix("clean:"))
     after = if text.starts_with("clean:") {
       before.cleaned_to(lines, version, space)
     } else {
