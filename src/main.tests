@@ -11,6 +11,17 @@ fn refusal(exit_code: u8, message: Str) -> CommandResult {
   CommandResult { exit_code, stderr: "chalkboard: {message}\n" }
 }
 
+// What a run prints, which has to succeed.
+fn output_of(options: Str, input: Str) -> Text {
+  ran = run_command(options, input)
+  expect ran == CommandResult { stdout: ran.stdout }
+  ran.stdout
+}
+
+fn plan_of(input: Str, options: Str = "") -> Text { output_of("{options} --plan", input) }
+
+fn boards_of(input: Str, options: Str = "") -> Text { output_of("--boards {options}", input) }
+
 test "the plan lists each step and pause" with scenarios {
   plan = """
     @ 09:00
@@ -26,145 +37,153 @@ test "the plan lists each step and pause" with scenarios {
 
     """
   with_tool(() => {
-    expect run_command("menu --plan") == CommandResult { stdout: plan }
-    expect run_command("--plan", input: two_versions) == CommandResult { stdout: plan }
-    expect run_command("menu --plan --pause 10s").stdout.ends_with("pause for 11.2s\n")
+    expect plan_of(input: "", options: "menu") == plan
+    expect plan_of(two_versions) == plan
+    expect plan_of(input: "", options: "menu --pause 10s").ends_with("pause for 11.2s\n")
   })
 }
 
-// The plan for the last of these versions. Each also has a long line, which leaves room for old
-// prices.
-fn last_change(versions: [Str]) -> Text {
+// A menu whose versions are an hour apart, from 0:00. Each also has a long line, which leaves room
+// for old prices.
+fn hourly(versions: [Str]) -> Text {
   var input = ""
   for hour, lines in versions {
     input.add("@ {hour}:00\n{lines}\nEggs on sourdough toast with chilli £6.80\n")
   }
 
-  ran = run_command("--plan --from {versions.size - 1}:00", input)
-  expect ran.exit_code == 0 and ran.stderr == ""
-  ran.stdout.lines()[1..].map(line => line.trim()).join("\n")
+  input
 }
 
 test "prices side by side are replaced, and the dish's name stays" with scenarios {
+  input = hourly(["Latte £3.00 £3.50", "Latte £2.40 £2.90"])
   plan = """
-    0.2s  cross out "£3.00 £3.50"
-    0.8s  slide "£3.00 £3.50"
-    1.9s  write "£2.40 £2.90"
-    3.0s  pause for 4.2s
+    @ 01:00
+        0.2s  cross out "£3.00 £3.50"
+        0.8s  slide "£3.00 £3.50"
+        1.9s  write "£2.40 £2.90"
+        3.0s  pause for 4.2s
+
     """
-  with_tool(() => {
-    expect last_change(["Latte £3.00 £3.50", "Latte £2.40 £2.90"]) == plan
-  })
+  with_tool(() => { expect plan_of(input, "--from 1:00") == plan })
 }
 
 test "a price that stays beside a new one is kept" with scenarios {
+  input = hourly(["Latte £3.00 £3.50", "Latte £2.40 £3.50"])
   plan = """
-    0.2s  cross out "£3.00"
-    0.7s  slide "£3.00"
-    1.8s  write "£2.40"
-    2.5s  pause for 3.6s
+    @ 01:00
+        0.2s  cross out "£3.00"
+        0.7s  slide "£3.00"
+        1.8s  write "£2.40"
+        2.5s  pause for 3.6s
+
     """
-  with_tool(() => {
-    expect last_change(["Latte £3.00 £3.50", "Latte £2.40 £3.50"]) == plan
-  })
+  with_tool(() => { expect plan_of(input, "--from 1:00") == plan })
 }
 
 test "a dish can have three prices" with scenarios {
+  input = hourly(["Mocha 3,20 3,70 4,00", "Mocha 2,70 3,10 3,50"])
   plan = """
-    0.2s  cross out "3,20 3,70 4,00"
-    0.9s  slide "3,20 3,70 4,00"
-    2.0s  write "2,70 3,10 3,50"
-    3.1s  pause for 4.8s
+    @ 01:00
+        0.2s  cross out "3,20 3,70 4,00"
+        0.9s  slide "3,20 3,70 4,00"
+        2.0s  write "2,70 3,10 3,50"
+        3.1s  pause for 4.8s
+
     """
-  with_tool(() => {
-    expect last_change(["Mocha 3,20 3,70 4,00", "Mocha 2,70 3,10 3,50"]) == plan
-  })
+  with_tool(() => { expect plan_of(input, "--from 1:00") == plan })
 }
 
 test "prices side by side can be in pence or in whole pounds" with scenarios {
+  input = hourly(["Tea 80p 95p\nChai £3 £4", "Tea 60p 75p\nChai £1 £2"])
   plan = """
-    0.2s  cross out "80p 95p"
-    0.8s  cross out "£3 £4"
-    1.3s  slide "80p 95p", "£3 £4"
-    2.4s  write "60p 75p"
-    3.2s  write "£1 £2"
-    3.9s  pause for 5.4s
+    @ 01:00
+        0.2s  cross out "80p 95p"
+        0.8s  cross out "£3 £4"
+        1.3s  slide "80p 95p", "£3 £4"
+        2.4s  write "60p 75p"
+        3.2s  write "£1 £2"
+        3.9s  pause for 5.4s
+
     """
-  with_tool(() => {
-    expect last_change(["Tea 80p 95p\nChai £3 £4", "Tea 60p 75p\nChai £1 £2"]) == plan
-  })
+  with_tool(() => { expect plan_of(input, "--from 1:00") == plan })
 }
 
 test "a second price is written beside the first" with scenarios {
+  input = hourly(["Tea £2.00", "Tea £2.00 £2.50"])
   plan = """
-    0.2s  slide "£2.00"
-    1.3s  write "£2.50"
-    2.0s  pause for 3.3s
+    @ 01:00
+        0.2s  slide "£2.00"
+        1.3s  write "£2.50"
+        2.0s  pause for 3.3s
+
     """
-  with_tool(() => { expect last_change(["Tea £2.00", "Tea £2.00 £2.50"]) == plan })
+  with_tool(() => { expect plan_of(input, "--from 1:00") == plan })
 }
 
 test "a sold-out dish comes back with two new prices" with scenarios {
+  input = hourly(["Latte £3.00 £3.50", "", "Latte £2.40 £2.90"])
   plan = """
-    0.2s  uncross "Latte"
-    0.9s  slide "£3.00 £3.50"
-    2.0s  write "£2.40 £2.90"
-    3.0s  pause for 3.9s
+    @ 02:00
+        0.2s  uncross "Latte"
+        0.9s  slide "£3.00 £3.50"
+        2.0s  write "£2.40 £2.90"
+        3.0s  pause for 3.9s
+
     """
-  with_tool(() => {
-    expect last_change(["Latte £3.00 £3.50", "", "Latte £2.40 £2.90"]) == plan
-  })
+  with_tool(() => { expect plan_of(input, "--from 2:00") == plan })
 }
 
 test "a bare number before the price is part of the name" with scenarios {
+  input = hourly(["Combo 2 6.50", "Combo 3 6.50"])
   plan = """
-    0.2s  cross out "Combo 2 6.50"
-    0.9s  slide "Eggs on sourdough toast with chilli £6.80"
-    2.0s  write "Combo 3 6.50"
-    3.1s  pause for 4.8s
-    """
-  with_tool(() => { expect last_change(["Combo 2 6.50", "Combo 3 6.50"]) == plan })
-}
+    @ 01:00
+        0.2s  cross out "Combo 2 6.50"
+        0.9s  slide "Eggs on sourdough toast with chilli £6.80"
+        2.0s  write "Combo 3 6.50"
+        3.1s  pause for 4.8s
 
-// The steps of the change at 15:00.
-fn afternoon_steps(input: Str, options: Str = "") -> Text {
-  ran = run_command("--plan --from 15:00 {options}", input)
-  expect ran.exit_code == 0 and ran.stderr == "" and ran.stdout.starts_with("@ 15:00\n")
-  ran.stdout.lines()[1..].map(line => line.trim()).join("\n")
+    """
+  with_tool(() => { expect plan_of(input, "--from 1:00") == plan })
 }
 
 test "a dish slides under a new heading, and leaves its namesake behind" with scenarios {
   input = "@ 8:00\n# Coffee\nLatte £3\nLatte £4\n@ 15:00\n# Coffee\nLatte £3\n# Iced\nLatte £4\n"
   plan = """
-    0.2s  slide "Latte £4"
-    1.3s  write "Iced"
-    2.0s  pause for 3.3s
+    @ 15:00
+        0.2s  slide "Latte £4"
+        1.3s  write "Iced"
+        2.0s  pause for 3.3s
+
     """
-  with_tool(() => { expect afternoon_steps(input) == plan })
+  with_tool(() => { expect plan_of(input, "--from 15:00") == plan })
 }
 
 test "a heading that goes is crossed out with its dish" with scenarios {
   input = "@ 8:00\n# Iced\nLatte £4\n# Hot\nLatte £3\n@ 15:00\n# Iced\nLatte £4"
   plan = """
-    0.2s  cross out "Hot"
-    0.7s  cross out "Latte £3"
-    1.3s  pause for 3.9s
+    @ 15:00
+        0.2s  cross out "Hot"
+        0.7s  cross out "Latte £3"
+        1.3s  pause for 3.9s
+
     """
-  with_tool(() => { expect afternoon_steps(input) == plan })
+  with_tool(() => { expect plan_of(input, "--from 15:00") == plan })
 }
 
 test "a crossed-out section stays above the heading that takes its place" with scenarios {
   input = "@ 8:00\n# Breakfast\nPorridge £4\n# Drinks\nTea £2\n"
     + "@ 15:00\n# Lunch\nSoup £5\n# Drinks\nTea £2"
   plan = """
-    0.2s  cross out "Breakfast"
-    0.9s  cross out "Porridge £4"
-    1.5s  slide "Drinks", "Tea £2"
-    2.6s  write "Lunch"
-    3.4s  write "Soup £5"
-    4.2s  pause for 4.8s
+    @ 15:00
+        0.2s  cross out "Breakfast"
+        0.9s  cross out "Porridge £4"
+        1.5s  slide "Drinks", "Tea £2"
+        2.6s  write "Lunch"
+        3.4s  write "Soup £5"
+        4.2s  pause for 4.8s
+
     """
-  with_tool(() => { expect afternoon_steps(input) == plan })
+  with_tool(() => { expect plan_of(input, "--from 15:00") == plan })
 }
 
 test "a heading that comes back is uncrossed" with scenarios {
@@ -172,25 +191,29 @@ test "a heading that comes back is uncrossed" with scenarios {
     + "@ 12:00\n# Iced\nLatte £4\n"
     + "@ 15:00\n# Iced\nLatte £4\n# Hot\nLatte £3"
   plan = """
-    0.2s  uncross "Hot"
-    0.9s  uncross "Latte £3"
-    1.6s  pause for 3.9s
+    @ 15:00
+        0.2s  uncross "Hot"
+        0.9s  uncross "Latte £3"
+        1.6s  pause for 3.9s
+
     """
-  with_tool(() => { expect afternoon_steps(input) == plan })
+  with_tool(() => { expect plan_of(input, "--from 15:00") == plan })
 }
 
 test "a crossed-out section goes below a dish that's still on sale" with scenarios {
   input =
     "@ 8:00\n# Drinks\nTea £2\n# Iced\nLatte £4\nMocha £5\n@ 15:00\n# Drinks\nTea £2\nMocha £5"
   plan = """
-    0.2s  cross out "Iced"
-    0.7s  cross out "Latte £4"
-    1.3s  slide off "Mocha £5"
-    2.4s  slide "Iced", "Latte £4"
-    3.5s  slide on "Mocha £5"
-    4.6s  pause for 4.5s
+    @ 15:00
+        0.2s  cross out "Iced"
+        0.7s  cross out "Latte £4"
+        1.3s  slide off "Mocha £5"
+        2.4s  slide "Iced", "Latte £4"
+        3.5s  slide on "Mocha £5"
+        4.6s  pause for 4.5s
+
     """
-  with_tool(() => { expect afternoon_steps(input) == plan })
+  with_tool(() => { expect plan_of(input, "--from 15:00") == plan })
 }
 
 test "a full board wipes a crossed-out heading with its last dish" with scenarios {
@@ -198,19 +221,14 @@ test "a full board wipes a crossed-out heading with its last dish" with scenario
     + "@ 12:00\n# Hot\nTea £2\nChai £3\n"
     + "@ 15:00\n# Hot\nTea £2\nChai £3\nMocha £5"
   plan = """
-    0.2s  wipe "Iced"
-    0.9s  wipe "Latte £4"
-    1.6s  write "Mocha £5"
-    2.5s  pause for 3.6s
-    """
-  with_tool(() => { expect afternoon_steps(input, "--spare 0") == plan })
-}
+    @ 15:00
+        0.2s  wipe "Iced"
+        0.9s  wipe "Latte £4"
+        1.6s  write "Mocha £5"
+        2.5s  pause for 3.6s
 
-// What --boards prints.
-fn boards_of(input: Str, options: Str = "") -> Text {
-  ran = run_command("--boards {options}", input)
-  expect ran.exit_code == 0 and ran.stderr == ""
-  ran.stdout
+    """
+  with_tool(() => { expect plan_of(input, "--from 15:00 --spare 0") == plan })
 }
 
 test "--boards prints every version's board, whatever --from says" with scenarios {
@@ -439,9 +457,7 @@ test "the plan takes a dish to the other column, and writes a row at a time" wit
         6.6s  pause for 5.7s
 
     """
-  with_tool(() => {
-    expect run_command("--plan --wrap 13 --from 09:00", input) == CommandResult { stdout: plan }
-  })
+  with_tool(() => { expect plan_of(input, "--wrap 13 --from 09:00") == plan })
 }
 
 test "lunch starts on a clean board, and then sells out as usual" with scenarios {
@@ -489,9 +505,7 @@ test "a clean version wipes before it writes, and crosses nothing out" with scen
         6.5s  pause for 4.8s
 
     """
-  with_tool(() => {
-    expect run_command("--plan --from 11:30 --spare 6", input) == CommandResult { stdout: plan }
-  })
+  with_tool(() => { expect plan_of(input, "--from 11:30 --spare 6") == plan })
 }
 
 test "a new day starts clean in both columns" with scenarios {
@@ -540,9 +554,7 @@ test "a clean version with no lines leaves an empty board" with scenarios {
         2.5s  pause for 3.0s
 
     """
-  with_tool(() => {
-    expect run_command("--plan --from 17:00", input) == CommandResult { stdout: plan }
-  })
+  with_tool(() => { expect plan_of(input, "--from 17:00") == plan })
 }
 
 test "a dish that was wiped by a past cleaning is written as a new one" with scenarios {
@@ -556,9 +568,7 @@ test "a dish that was wiped by a past cleaning is written as a new one" with sce
         1.5s  pause for 3.9s
 
     """
-  with_tool(() => {
-    expect run_command("--plan --from 15:00", input) == CommandResult { stdout: plan }
-  })
+  with_tool(() => { expect plan_of(input, "--from 15:00") == plan })
 }
 
 test "only clean may follow a version's time, and --from doesn't take it" with scenarios {
@@ -606,12 +616,14 @@ test "a numbered dish with a lone currency sign slides to another heading" with 
   input = "@ 9:00\n# Lunch\nMenu 1 € 9,50\n"
     + "@ 15:00\n# Lunch\nMenu 2 € 12,50\n# Offers\nMenu 1 € 9,50\n"
   plan = """
-    0.2s  slide "Menu 1 € 9,50"
-    1.3s  write "Menu 2 € 12,50"
-    2.5s  write "Offers"
-    3.4s  pause for 4.5s
+    @ 15:00
+        0.2s  slide "Menu 1 € 9,50"
+        1.3s  write "Menu 2 € 12,50"
+        2.5s  write "Offers"
+        3.4s  pause for 4.5s
+
     """
-  with_tool(() => { expect afternoon_steps(input) == plan })
+  with_tool(() => { expect plan_of(input, "--from 15:00") == plan })
 }
 
 test "the longest row has room for a wide old price" with scenarios {
@@ -724,15 +736,17 @@ test "an unchanged heading stays at a clean version, and slides to its place" wi
   input = "@ 9:00\n# Morning specials\nPorridge £4\nBacon bap £5\n# Coffee\nLatte £3\n"
     + "@ 15:00 clean\n# Lunch specials\nQuiche £7\n# Coffee\nLatte £3\n"
   plan = """
-    0.2s  wipe "Morning specials"
-    1.1s  wipe "Porridge £4"
-    1.9s  wipe "Bacon bap £5"
-    2.7s  slide "Coffee", "Latte £3"
-    3.8s  write "Lunch specials"
-    5.2s  write "Quiche £7"
-    6.1s  pause for 4.2s
+    @ 15:00
+        0.2s  wipe "Morning specials"
+        1.1s  wipe "Porridge £4"
+        1.9s  wipe "Bacon bap £5"
+        2.7s  slide "Coffee", "Latte £3"
+        3.8s  write "Lunch specials"
+        5.2s  write "Quiche £7"
+        6.1s  pause for 4.2s
+
     """
-  with_tool(() => { expect afternoon_steps(input) == plan })
+  with_tool(() => { expect plan_of(input, "--from 15:00") == plan })
 }
 
 test "a second | in a version is refused" with scenarios {
@@ -836,8 +850,8 @@ test "--from needs a date if the menu has several, and nothing is saved" with sc
 
 test "--from with a date plays that day" with scenarios {
   with_tool(() => {
-    ran = run_command("--plan --from '2027-01-08 07:00'", input: two_days)
-    expect ran.stdout.starts_with("@ 2027-01-08 08:00\n 3600.2s  cross out \"Soup £4\"\n")
+    plan = plan_of(two_days, "--from '2027-01-08 07:00'")
+    expect plan.starts_with("@ 2027-01-08 08:00\n 3600.2s  cross out \"Soup £4\"\n")
   })
 }
 
@@ -857,9 +871,7 @@ test "--from needs no date if the menu has just one" with scenarios {
 
     """
   input = "@ 2027-01-07 8:00\nSoup £4\n@ {each("", "2027-01-07")} 15:00\nPie £5\n"
-  with_tool(() => {
-    expect run_command("--plan --from 15:00", input) == CommandResult { stdout: plan }
-  })
+  with_tool(() => { expect plan_of(input, "--from 15:00") == plan })
 }
 
 test "a reader that goes away ends the tool with 141" with scenarios {
