@@ -25,6 +25,21 @@ test "the plan lists each step and pause" with scenarios {
   })
 }
 
+test "--pause lengthens every pause" with scenarios {
+  input = "@ 9:00\nTea £2\nPie £4\n@ 12:00\nTea £2\n"
+  plan = """
+    @ 09:00
+        0.2s  write "Tea £2"
+        1.0s  write "Pie £4"
+        1.7s  pause for 11.2s
+    @ 12:00
+       13.1s  cross out "Pie £4"
+       13.6s  pause for 10.6s
+
+    """
+  with_tool(() => { expect plan_of(input, "--pause 10s") == plan })
+}
+
 test "--boards prints every version's board, whatever --from says" with scenarios {
   input = "@ 8:00\n# Hot\nTea  £2\n\n# Iced\nMocha £4\n@ 9:00\n# Hot\nTea £3\n\n@ 10:00"
   boards = """
@@ -70,6 +85,21 @@ test "a preview shows each version's time, and a board in real time doesn't" wit
 }
 
 // ---- --from ----
+
+test "a change waits for its time, and for the pause before it" with scenarios {
+  input = "@ 9:00\nTea £2\nPie £4\n@ 9:01\nTea £2\n"
+  plan = """
+    @ 09:00
+       60.2s  write "Tea £2"
+       61.0s  write "Pie £4"
+       61.7s  pause for 91.2s
+    @ 09:01
+      153.1s  cross out "Pie £4"
+      153.6s  pause for 90.6s
+
+    """
+  with_tool(() => { expect plan_of(input, "--from 08:59 --pause 90s") == plan })
+}
 
 test "--from with a date plays that day" with scenarios {
   with_tool(() => {
@@ -120,6 +150,7 @@ test "the picture is the same whether it's printed or saved" with scenarios {
 
 test "the picture never replaces the menu, and a bad menu leaves the old picture" with scenarios {
   with_tool(() => {
+    expect run_command("menu -o menu") == refusal(3, "saving to menu would replace the menu")
     expect run_command("menu -o ./menu") == refusal(3, "saving to ./menu would replace the menu")
     expect run_command("-o menu", input: "Tea").exit_code == 1
     expect read_file("menu") == two_versions
@@ -162,6 +193,8 @@ test "-o saves over any file but the menu, however that's given" (
 test "a mistake gets a message and an exit code" with scenarios {
   with_tool(() => {
     expect run_command("", input: "@ 9:00\n#") == refusal(1, "line 2: the heading has no words")
+    expect run_command("", input: "@ 9:00\nTea £2\n茶 £3\n")
+      == refusal(1, "line 3: there's no chalk letter for 茶 (U+8336)")
     expect run_command("x") == refusal(2, "\"x\": no such file or folder")
     expect run_command(
       "menu {each("--shape 16", "--spare=-1", "--pause=-1s", "--pause 25h", "--from noon")}"

@@ -67,6 +67,23 @@ test "an unchanged heading stays at a clean version, and slides to its place" wi
   with_tool(() => { expect plan_of(input, "--from 15:00") == plan })
 }
 
+test "a clean version writes the whole of a changed price, and a dish that comes back"
+    with scenarios {
+  input = "@ 9:00\nLatte £3.00 £3.50\nBrownie £3\n"
+    + "@ 12:00\nLatte £3.00 £3.50\n"
+    + "@ 15:00 clean\nLatte £2.40 £3.50\nBrownie £3\n"
+  plan = """
+    @ 15:00
+        0.2s  wipe "£3.00 £3.50"
+        1.0s  wipe "Brownie £3"
+        1.8s  write "£2.40 £3.50"
+        2.8s  write "Brownie £3"
+        3.8s  pause for 4.2s
+
+    """
+  with_tool(() => { expect plan_of(input, "--from 15:00") == plan })
+}
+
 test "a new day starts clean in both columns" with scenarios {
   input = "@ 2027-01-07 07:30 clean\n# Breakfast\nPorridge with honey £4.50\n|\n# Cakes\nBrownie £3\nFlapjack £2\n"
     + "@ 11:30\n# Lunch\nLeek soup £6\n|\n# Cakes\nFlapjack £2\n"

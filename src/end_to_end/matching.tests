@@ -39,6 +39,50 @@ test "a heading that's used twice keeps its own section's dishes" with scenarios
   with_tool(() => { expect boards_of(input) == boards })
 }
 
+test "a dish under a reworded heading isn't taken for its namesake" with scenarios {
+  input = "@ 9:00\n# Hot drinks\nLatte £3\nMocha £4\n# Iced drinks\nLatte £4\nFrappé £5\n"
+    + "@ 15:00\n# Hot drinks\nMocha £4\n# Iced drinks (happy hour)\nLatte £3\n"
+  boards = """
+    @ 09:00
+    # Hot drinks
+    Latte £3
+    Mocha £4
+    # Iced drinks
+    Latte £4
+    Frappé £5
+    @ 15:00
+    # Hot drinks
+    ~Latte~ ~£3~
+    Mocha £4
+    # Iced drinks (happy hour)
+    Latte ~£4~ £3
+    ~Frappé~ ~£5~
+
+    """
+  with_tool(() => { expect boards_of(input) == boards })
+}
+
+test "a heading that rewords two others is the one that has its dishes" with scenarios {
+  input = "@ 9:00\n# Hot drinks\nTea £2\n# Cold drinks\nJuice £3\nCola £2\n"
+    + "@ 15:00\n# Drinks\nCola £2\n"
+  boards = """
+    @ 09:00
+    # Hot drinks
+    Tea £2
+    # Cold drinks
+    Juice £3
+    Cola £2
+    @ 15:00
+    # ~Hot~ ~drinks~
+    ~Tea~ ~£2~
+    # Drinks
+    ~Juice~ ~£3~
+    Cola £2
+
+    """
+  with_tool(() => { expect boards_of(input) == boards })
+}
+
 test "symbols don't join unrelated headings or dishes" with scenarios {
   input = "@ 9:00\n# * Soups & salads *\nGreek salad £6\n# * Specials *\nLeek soup - £5\nHam & egg pie - £7\n* * *\n"
     + "@ 10:00\n# * Specials *\nPea soup - £5\nTuna & egg pie - £7\n* * *\n# * Cakes & pastries *\nBrownie £3\n"

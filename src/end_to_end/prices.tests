@@ -92,6 +92,29 @@ test "a sold-out dish comes back with two new prices" with scenarios {
   with_tool(() => { expect plan_of(input, "--from 2:00") == plan })
 }
 
+test "an old price stays until the next change, and is uncrossed if it comes back" with scenarios {
+  input = "@ 9:00\nBun £3.60\nScone £3\n"
+    + "@ 12:00\nBun £2.50\nScone £2\n"
+    + "@ 13:00\nBun £2.50\nScone £2\n"
+    + "@ 15:00\nBun £3.60\nScone £1\n"
+  boards = """
+    @ 09:00
+    Bun £3.60
+    Scone £3
+    @ 12:00
+    Bun ~£3.60~ £2.50
+    Scone ~£3~ £2
+    @ 13:00
+    Bun ~£3.60~ £2.50
+    Scone ~£3~ £2
+    @ 15:00
+    Bun £3.60 ~£2.50~
+    Scone ~£2~ £1
+
+    """
+  with_tool(() => { expect boards_of(input) == boards })
+}
+
 test "a bare number before the price is part of the name" with scenarios {
   input = hourly(["Combo 2 6.50", "Combo 3 6.50"])
   plan = """
