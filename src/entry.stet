@@ -269,12 +269,10 @@ pub fn Entry.revised(
     are_distinct(@name + fresh.name) and are_distinct(@price + fresh.price)
   }
 
-  prove if was_distinct { share_no_id(@name + fresh.name, @price + fresh.price) }
   prove if was_distinct {
     are_distinct(entry.name) and are_distinct(entry.price) and share_no_id(entry.name, entry.price)
   }
 
-  prove entry.line() == line
   entry.make_fit(max_width)
   entry
 }

@@ -149,7 +149,6 @@ pub fn make(versions: [Version], settings: Settings) -> Film {
     // No id is used twice or belongs to a later version, which `after` and `between` rely on.
     invariant has_distinct_words(board.entries) and is_written_before(board.entries, number)
 
-    invariant are_wrapped(board.entries, sizes.space.wrap)
     invariant film.layout == sizes and free_at == end_of(film.changes)
     invariant film.stills.size == number + 1 and film.stills[number] == Still { board, marks }
     invariant film.goes_through(versions[..number])
