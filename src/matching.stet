@@ -246,12 +246,14 @@ fn accept(take candidates: List<Candidate>, tiebreak: Tiebreak, edit origins: Or
     any winner in old candidates { beats(winner, candidate, origins) }
   }
 
-  var taken = Set.of(origins.filter_map(origin => origin))
-  candidates.sort_by(each => {
-    Likeness { grade, percent_shared } = each.likeness
-    (-grade.rank, -percent_shared, tiebreak.doubts(each.from, each.to))
-  })
+  // Sorting is stable, so the doubts only order candidates that are equally alike. Two short keys
+  // are faster than one long one.
+  candidates.sort_by(each => tiebreak.doubts(each.from, each.to))
+  candidates.sort_by(each => (-each.likeness.grade.rank, -each.likeness.percent_shared))
+  prove every candidate in old candidates { candidates.has(candidate) }
+  prove every candidate in candidates { (old candidates).has(candidate) }
 
+  var taken = Set.of(origins.filter_map(origin => origin))
   for done, candidate in candidates {
     invariant origins.size == (old origins).size and uses_entries_once(origins)
     invariant every from: Size { taken.has(from) == origins.has(from) }

@@ -3,16 +3,19 @@ part of matching
 
 // What speaks against a line being an entry. The first field that differs settles a tie, and false
 // or the lower number wins. If none differs, the earlier line wins, and then the earlier entry.
+// The numbers are narrow because a thousand namesakes have a million of these to sort.
 data Doubts {
-  minus_shared_dishes: Int = 0,   // so the two sections that share the most names win
-  overturns_match: Bool = false,  // their places gave the heading another match
-  is_in_other_section: Bool,      // which is only known from a Pairing
-  is_sold_out: Bool,
-  has_other_heading: Bool,
-  is_out_of_turn: Bool,  // among namesakes, counting from the top
-  takes_a_twin: Bool,    // one of the two has a free match that's word for word
-  has_other_neighbors: Bool,
-  distance: Int,  // between their positions
+  // These two are only set when headings are chosen by their dishes.
+  minus_shared_dishes: i32 = 0,   // so the two sections that share the most names win
+  overturns_match: Bool = false,  // the first round gave the line another entry, or none
+
+  is_in_other_section: Bool,  // only set once the sections are paired
+  is_sold_out: Bool,          // the entry is crossed out
+  has_other_heading: Bool,    // of the headings that are in both versions
+  is_out_of_turn: Bool,       // among namesakes, counting from the top
+  takes_a_twin: Bool,         // one of the two has a free match that's word for word
+  has_other_neighbors: Bool,  // the lines around it point to another entry, or none
+  distance: u32,              // between their positions
 }
 
 Doubts is Ordered
@@ -82,11 +85,11 @@ fn Tiebreak.doubts(self, from: Size, to: Size) -> Doubts {
     is_out_of_turn: @in_turn[to] != from,
     takes_a_twin: @entry_has_twin[from] or @line_has_twin[to],
     has_other_neighbors: @by_neighbors[to] != from,
-    distance: (from - to).abs(),
+    distance: u32((from - to).abs()),
   }
 
   if @evidence is :dishes(had, has, by_places) {
-    doubts.minus_shared_dishes = -has[to].count(name => had[from].has(name))
+    doubts.minus_shared_dishes = -i32(has[to].count(name => had[from].has(name)))
     doubts.overturns_match = by_places[to] != from
   }
 
