@@ -1,7 +1,6 @@
 // Sizes the board to suit the menu.
 import ./board { Board, Space }
 import ./columns { Column }
-import ./entry { Entry, Row, Source, Word, WordId, height_of, total_width, uncrossed_texts }
 import ./entry { Entry, Source, total_width, uncrossed_texts }
 import ./lettering { row_height }
 import ./menu { Version }
